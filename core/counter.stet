@@ -1,0 +1,55 @@
+// Follows a shaft by a counter that wraps around. The counter's size needn't be a multiple of the
+// counts in a turn, so the angle comes from adding up steps, and not from the latest reading.
+
+pub const max_counts = 1 << 32
+
+pub type Counts = Int where 1 <= it <= max_counts
+pub type Offset = Int where 0 <= it < max_counts
+pub type Step = Int where -max_counts <= it <= max_counts
+
+// How the shaft moved between two readings: `step` counts, from `from` counts into a turn.
+pub data Move { from: Offset, step: Step }
+
+pub type Counter {
+  pub readonly size: Counts,
+  pub readonly counts_per_turn: Counts,
+  pub readonly reading: Offset,
+  pub readonly turns: Int,
+  pub readonly offset: Offset,
+} where reading < size and offset < counts_per_turn
+
+// How many counts the shaft is from the start of the turn that it was first read in.
+pub spec fn Counter.position(self) -> Int { @turns * @counts_per_turn + @offset }
+
+pub fn Counter.new(size: Counts, counts_per_turn: Counts, reading: Int) -> Counter {
+  claim result.position() == reading.floor_mod(counts_per_turn)
+
+  Counter {
+    size,
+    counts_per_turn,
+    reading: reading.floor_mod(size),
+    turns: 0,
+    offset: reading.floor_mod(counts_per_turn),
+  }
+}
+
+// Takes the shaft to have gone the shorter way around the counter. A reading can be signed or
+// unsigned, since only its remainder matters.
+pub fn Counter.advance(edit self, reading: Int) -> Move {
+  claim @position() == (old self).position() + result.step
+  claim result.from == old @offset
+  claim @size == old @size and @counts_per_turn == old @counts_per_turn
+  claim @reading == reading.floor_mod(@size)
+  claim -@size < 2 * result.step <= @size
+  claim (old @reading + result.step).floor_mod(@size) == @reading
+
+  wrapped = reading.floor_mod(@size)
+  ahead = if wrapped >= @reading { wrapped - @reading } else { wrapped - @reading + @size }
+  move = Move { from: @offset, step: if 2 * ahead <= @size { ahead } else { ahead - @size } }
+
+  to = move.from + move.step
+  @reading = wrapped
+  @turns += to.floor_div(@counts_per_turn)
+  @offset = to.floor_mod(@counts_per_turn)
+  move
+}
