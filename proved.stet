@@ -2,6 +2,7 @@
 // proved.
 
 import ./core/counter { Counter, Counts }
+import ./core/lap { Lap, MinSamples }
 
 // Wherever the shaft really goes, a counter that's read before it has moved by half its size knows
 // exactly how far it went.
@@ -19,4 +20,40 @@ pub fn follow_shaft(size: Counts, counts_per_turn: Counts, path: [Int]) -> Count
   }
 
   counter
+}
+
+// Whatever a counter reads, each turn that's accepted was entered at one end and left at the other,
+// and had enough samples of its own in between. Returns false if one wasn't so.
+pub fn accepts_only_whole_turns(
+  edit counter: Counter,
+  min_samples: MinSamples,
+  readings: [Int],
+) -> Bool {
+  require min_samples <= counter.counts_per_turn
+  claim result
+
+  var lap = Lap.new(counter.counts_per_turn, min_samples)
+  var came_from = counter.turns, samples_here = 0
+  for reading in readings {
+    invariant lap.counts_per_turn == counter.counts_per_turn and lap.min_samples == min_samples
+    invariant lap.samples <= samples_here
+    invariant if lap.entered == :forward { came_from < counter.turns }
+    invariant if lap.entered == :backward { came_from > counter.turns }
+
+    here = counter.turns
+    move = counter.advance(reading)
+    if lap.advance(move, 1.0) is some(turn) and turn.flaw is none {
+      went_through = came_from < here < counter.turns or came_from > here > counter.turns
+      if not went_through or samples_here < min_samples { return false }
+    }
+
+    if counter.turns != here {
+      came_from = here
+      samples_here = 0
+    }
+
+    samples_here += 1
+  }
+
+  true
 }

@@ -1,0 +1,106 @@
+// Decides whether a turn is fit to be measured. A turn runs between two passes of angle zero, and a
+// lap is the time that the shaft spends between those two marks, whichever one it leaves by.
+
+import ./counter { Counts, Move, Offset }
+
+pub type Direction = forward | backward
+
+// Why a turn wasn't measured.
+pub type Flaw =
+  | partial  // The shaft didn't go all the way around.
+  | too_few_samples
+  | gap          // Two samples in a row were too far apart.
+  | backtracked  // The shaft went the other way for a while.
+
+// With four samples, the widest gap that's allowed is still less than half a turn.
+pub type MinSamples = Int where 4 <= it
+
+// A lap that has ended. Its speed is in turns per second, and is negative going backward. Only a
+// partial lap has no speed.
+pub data Turn { flaw: Flaw?, speed: F64? }
+
+pub type Lap {
+  pub readonly counts_per_turn: Counts,
+  pub readonly min_samples: MinSamples,
+  // The way that the shaft came in, which isn't known for the first lap.
+  pub readonly entered: Direction? = none,
+  // Only a sample that's further around than all before it counts, so a shaft that stands still or
+  // trembles gains none.
+  pub readonly samples: Size = 0,
+  pub readonly furthest: Offset = 0,
+  pub readonly flaw: Flaw? = none,
+  first_offset: Offset = 0,
+  seconds: F64 = 0.0,
+} where min_samples <= counts_per_turn
+
+pub fn Lap.new(counts_per_turn: Counts, min_samples: MinSamples) -> Lap {
+  require min_samples <= counts_per_turn
+
+  Lap { counts_per_turn, min_samples }
+}
+
+// Returns the lap that the move ended, if it passed angle zero.
+pub fn Lap.advance(edit self, move: Move, seconds: F64) -> Turn? {
+  require move.from < @counts_per_turn
+  claim (result is none) == (0 <= move.from + move.step < @counts_per_turn)
+  claim if result is some(turn) { (turn.flaw is none) == (old self).is_completed_by(move) }
+
+  to = move.from + move.step
+  is_gap = @is_too_far(move.step.abs())
+  if is_gap { @flaw = :gap }
+  @seconds += seconds
+  if 0 <= to < @counts_per_turn {
+    @reach(to)
+    return none
+  }
+
+  direction: Direction = if to < 0 { :backward } else { :forward }
+  turn = @finish(direction, to)
+  offset = to.floor_mod(@counts_per_turn)
+  self = Lap {
+    counts_per_turn: @counts_per_turn,
+    min_samples: @min_samples,
+    entered: direction,
+    samples: 1,
+    furthest: offset,
+    flaw: if is_gap { :gap } else { none },
+    first_offset: offset,
+  }
+
+  turn
+}
+
+pub spec fn Lap.is_completed_by(self, move: Move) -> Bool {
+  leaves_by_far_end = match @entered {
+    some(:forward) => move.from + move.step >= @counts_per_turn
+    some(:backward) => move.from + move.step < 0
+    none => false
+  }
+
+  leaves_by_far_end
+    and @samples >= @min_samples
+    and @flaw is none
+    and move.step.abs() * @min_samples < 2 * @counts_per_turn
+}
+
+// Twice the even spacing is too far, since enough samples are no use if they're bunched together.
+fn Lap.is_too_far(self, counts: Int) -> Bool { i128(counts) * @min_samples >= 2 * @counts_per_turn }
+
+fn Lap.reach(edit self, offset: Offset) {
+  direction = @entered else return
+  gained = if direction is :forward { offset - @furthest } else { @furthest - offset }
+  if gained > 0 {
+    @furthest = offset
+    @samples += 1
+  } else if @is_too_far(-gained) {
+    @flaw = :backtracked
+  }
+}
+
+fn Lap.finish(self, direction: Direction, to: Int) -> Turn {
+  if @entered != direction { return Turn { flaw: :partial, speed: none } }
+  Turn {
+    flaw: if @samples < @min_samples { :too_few_samples } else { @flaw },
+    speed: F64(to - @first_offset) / F64(@counts_per_turn) / @seconds,
+  }
+}
