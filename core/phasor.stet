@@ -1,0 +1,47 @@
+// The size and timing of one harmonic, as a complex number. For harmonic k, it stands for the wave
+// size * cos(k * angle + phase).
+pub data Phasor { re: F64, im: F64 }
+
+pub const zero = Phasor { re: 0.0, im: 0.0 }
+
+pub fn Phasor.polar(size: F64, phase: F64) -> Phasor {
+  Phasor { re: size * phase.cos(), im: size * phase.sin() }
+}
+
+// The wave's peak.
+pub fn Phasor.size(self) -> F64 { @re.hypot(@im) }
+
+// In radians, from -pi to pi.
+pub fn Phasor.phase(self) -> F64 { @im.atan2(@re) }
+
+pub fn Phasor.is_finite(self) -> Bool { @re.is_finite() and @im.is_finite() }
+
+pub fn Phasor.plus(self, other: Phasor) -> Phasor {
+  Phasor { re: @re + other.re, im: @im + other.im }
+}
+
+pub fn Phasor.minus(self, other: Phasor) -> Phasor {
+  Phasor { re: @re - other.re, im: @im - other.im }
+}
+
+pub fn Phasor.scaled(self, factor: F64) -> Phasor { Phasor { re: @re * factor, im: @im * factor } }
+
+pub fn Phasor.times(self, other: Phasor) -> Phasor {
+  Phasor { re: @re * other.re - @im * other.im, im: @re * other.im + @im * other.re }
+}
+
+// One sine and cosine then serve every harmonic of an angle.
+pub fn Phasor.power(self, exponent: Int) -> Phasor {
+  require exponent >= 0
+
+  var product = Phasor { re: 1.0, im: 0.0 }, square = self, left = exponent
+  while left > 0 {
+    decreases left
+
+    if left % 2 == 1 { product = product.times(square) }
+    square = square.times(square)
+    left /= 2
+  }
+
+  product
+}

@@ -1,0 +1,80 @@
+// Measures the chosen harmonics over each turn. It integrates over angle and not time, by the
+// trapezoid rule, so the speed can vary and the samples needn't be evenly spaced.
+
+import math { tau }
+import ./counter { Counts, Move }
+import ./phasor { Phasor, zero }
+
+pub type Order = Int where it >= 1
+
+type Bin {
+  order: Order,
+  sum: Phasor = zero,
+  // What the sum would be for a constant error of 1. That's only zero for even samples, so without
+  // it a sensor's offset would look like a harmonic.
+  leak: Phasor = zero,
+  wave: Phasor = zero,
+}
+
+pub type Spectrum {
+  counts_per_turn: Counts,
+  bins: List<Bin>,
+  mean: F64 = 0.0,
+  // The latest sample isn't in the sums yet, since the rest of its weight depends on the next.
+  latest_error: F64 = 0.0,
+  latest_weight: F64 = 0.0,
+}
+
+pub fn Spectrum.new(counts_per_turn: Counts, orders: [Order]) -> Spectrum {
+  Spectrum { counts_per_turn, bins: orders.map(order => Bin { order }) }
+}
+
+// Takes the error that was measured at the end of a move.
+pub fn Spectrum.advance(edit self, move: Move, error: F64) {
+  to = move.from + move.step
+
+  // The width has a sign, so a step back takes away what going over that arc again will add.
+  width = F64(move.step) / F64(@counts_per_turn)
+  if 0 <= to < @counts_per_turn {
+    @add(move.from, @latest_error, @latest_weight + width / 2.0)
+    @latest_weight = width / 2.0
+  } else {
+    // The trapezoid is cut at angle zero, and each turn gets its own part.
+    before = F64(if to < 0 { -move.from } else { @counts_per_turn - move.from }) / F64(move.step)
+    after = 1.0 - before
+    @add(move.from, @latest_error, @latest_weight + width * (1.0 - after * after) / 2.0)
+    @add(to, error, width * before * before / 2.0)
+    @end_turn(width.sign())
+    @add(move.from, @latest_error, width * after * after / 2.0)
+    @latest_weight = width * (1.0 - before * before) / 2.0
+  }
+
+  @latest_error = error
+}
+
+// A harmonic of the turn that ended last, by its place in `orders`. It only means something if that
+// turn had no flaw.
+pub fn Spectrum.wave(self, index: Size) -> Phasor { @bins[index].wave }
+
+// Whether every error in the turn that ended last was a number, and not so large as to overflow.
+pub fn Spectrum.is_finite(self) -> Bool { @bins.all(bin => bin.wave.size().is_finite()) }
+
+fn Spectrum.add(edit self, offset: Int, error: F64, weight: F64) {
+  unwound = Phasor.polar(1.0, -tau * F64(offset) / F64(@counts_per_turn))
+  @mean += error * weight
+  for edit bin in @bins {
+    part = unwound.power(bin.order).scaled(weight)
+    bin.sum = bin.sum.plus(part.scaled(error))
+    bin.leak = bin.leak.plus(part)
+  }
+}
+
+// A whole turn's weights add up to `direction`, which is 1 or -1.
+fn Spectrum.end_turn(edit self, direction: F64) {
+  for edit bin in @bins {
+    wave = bin.sum.scaled(direction).minus(bin.leak.scaled(@mean)).scaled(2.0)
+    bin = Bin { order: bin.order, wave }
+  }
+
+  @mean = 0.0
+}
