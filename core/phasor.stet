@@ -30,6 +30,8 @@ pub fn Phasor.times(self, other: Phasor) -> Phasor {
   Phasor { re: @re * other.re - @im * other.im, im: @re * other.im + @im * other.re }
 }
 
+pub fn Phasor.dot(self, other: Phasor) -> F64 { @re * other.re + @im * other.im }
+
 // One sine and cosine then serve every harmonic of an angle.
 pub fn Phasor.power(self, exponent: Int) -> Phasor {
   require exponent >= 0

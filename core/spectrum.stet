@@ -56,8 +56,8 @@ pub fn Spectrum.advance(edit self, move: Move, error: F64) {
 // turn had no flaw.
 pub fn Spectrum.wave(self, index: Size) -> Phasor { @bins[index].wave }
 
-// Whether every error in the turn that ended last was a number, and not so large as to overflow.
-pub fn Spectrum.is_finite(self) -> Bool { @bins.all(bin => bin.wave.size().is_finite()) }
+// Whether every error in the turn that ended last was a number, and not too large to square.
+pub fn Spectrum.is_finite(self) -> Bool { @bins.all(bin => bin.wave.dot(bin.wave).is_finite()) }
 
 fn Spectrum.add(edit self, offset: Int, error: F64, weight: F64) {
   unwound = Phasor.polar(1.0, -tau * F64(offset) / F64(@counts_per_turn))

@@ -1,0 +1,29 @@
+// Averages a harmonic over several turns, and judges from their scatter how far to trust the
+// result.
+
+import ./phasor { Phasor, zero }
+
+// The noise is the standard error of the wave.
+pub data Measurement { wave: Phasor, noise: F64 }
+
+// Turns that repeat exactly have no scatter, but their rounding errors still aren't a signal.
+const least_relative_noise = 1e-9
+
+// This is Welford's method, which stays accurate when the scatter is tiny beside the mean.
+pub type Average { pub readonly count: Size = 0, mean: Phasor = zero, squares: F64 = 0.0 }
+
+pub fn Average.new() -> Average { Average {} }
+
+pub fn Average.add(edit self, wave: Phasor) {
+  @count += 1
+  surprise = wave.minus(@mean)
+  @mean = @mean.plus(surprise.scaled(1.0 / F64(@count)))
+  @squares += surprise.dot(surprise) * F64(@count - 1) / F64(@count)
+}
+
+pub fn Average.measurement(self) -> Measurement {
+  require @count >= 2
+
+  scatter = (@squares / F64(@count - 1) / F64(@count)).sqrt()
+  Measurement { wave: @mean, noise: max(scatter, least_relative_noise * @mean.size()) }
+}

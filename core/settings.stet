@@ -1,0 +1,49 @@
+// What the user chooses, and the check that those choices make sense together.
+
+import ./counter { max_counts }
+
+pub data Settings {
+  // The multiples of the turning rate to cancel, such as [1, 2, 4].
+  harmonics: List<Int>,
+  counts_per_turn: Int,
+  // How many values the counter has before it wraps, such as 65_536 for 16 bits. For an encoder
+  // that starts again each turn, it's counts_per_turn. For a counter wider than 32 bits, it's 1
+  // << 32.
+  counter_size: Int,
+  // A turn needs this many samples for each cycle of the highest harmonic.
+  samples_per_cycle: Int = 8,
+  // How many turns are averaged into a measurement. Their scatter shows how noisy it is.
+  turns_per_measurement: Int = 4,
+}
+
+pub data InvalidSetting { name: Text, problem: Text }
+
+InvalidSetting is Shown {
+  fn text(self) -> Text { "{@name} {@problem}" }
+}
+
+pub fn Settings.check(self) fails InvalidSetting {
+  demand(not @harmonics.is_empty(), "harmonics", "can't be empty")
+  demand(@harmonics.all(order => order >= 1), "harmonics", "must each be at least 1")
+  demand(Set.of(@harmonics).size == @harmonics.size, "harmonics", "must all be different")
+  demand(1 <= @counts_per_turn <= max_counts, "counts_per_turn", "must be from 1 to 2^32")
+  demand(3 <= @counter_size <= max_counts, "counter_size", "must be from 3 to 2^32")
+  demand(@samples_per_cycle >= 4, "samples_per_cycle", "must be at least 4")
+  demand(
+    @harmonics.all(order => order <= @counts_per_turn / @samples_per_cycle),
+    "counts_per_turn",
+    "must be at least samples_per_cycle times the highest harmonic",
+  )
+
+  demand(@turns_per_measurement >= 2, "turns_per_measurement", "must be at least 2")
+}
+
+fn demand(is_met: Bool, name: Str, problem: Str) fails InvalidSetting {
+  if not is_met { fail InvalidSetting { name, problem } }
+}
+
+// The fewest samples that a turn can be measured from. The settings must have passed `check`.
+pub fn min_samples(settings: Settings) -> Int {
+  settings.samples_per_cycle
+    * (settings.harmonics.max() else panic("checked settings have a harmonic"))
+}

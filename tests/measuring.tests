@@ -1,0 +1,56 @@
+import math { tau }
+import onceperturn { Canceller, InvalidSetting, InvalidTime, Phasor, Settings }
+
+const usual = Settings { harmonics: [3, 1], counts_per_turn: 1000, counter_size: 4096 }
+
+fn disturbance(position: Int) -> F64 {
+  angle = tau * F64(position) / 1000.0
+  5.0 + 2.0 * (angle + 0.5).cos() + 0.7 * (3.0 * angle - 2.0).cos()
+}
+
+test "each harmonic's size and timing is reported, across many wraps" {
+  step = each(7, -7)
+  var canceller = Canceller.new(usual)
+  for i in 0..1000 {
+    _ = canceller.update((i * step).floor_mod(4096), disturbance(i * step), 0.001)
+  }
+
+  expect canceller.turns() == (999 * step).floor_div(1000)
+  [third, first] = canceller.reports() else panic("two reports")
+  expect third.harmonic == 3 and first.harmonic == 1
+  expect third.remaining is some(wave) and wave.minus(Phasor.polar(0.7, -2.0)).size() < 1e-4
+  expect first.remaining is some(wave) and wave.minus(Phasor.polar(2.0, 0.5)).size() < 1e-4
+}
+
+test "turns with too few samples are counted, but not measured" {
+  var canceller = Canceller.new(usual)
+  for i in 0..1000 {
+    _ = canceller.update(i * 50 % 4096, disturbance(i * 50), 0.001)
+  }
+
+  expect canceller.turns() == 49
+  expect canceller.last_turn == :skipped(:too_few_samples)
+  expect canceller.reports().all(report => report.remaining is none)
+}
+
+test "turns with a bad error are counted, but not measured" {
+  bad = each(F64.nan(), F64.infinity(), 1e300)
+  var canceller = Canceller.new(usual)
+  for i in 0..2000 {
+    _ = canceller.update(i * 10 % 4096, if i % 100 == 30 { bad } else { 1.0 }, 0.001)
+  }
+
+  expect canceller.turns() == 19
+  expect canceller.last_turn == :bad_error
+  expect canceller.reports().all(report => report.remaining is none)
+}
+
+test "a sample with an impossible time is refused" {
+  var canceller = Canceller.new(usual)
+  _ = canceller.update(0, 0.0, 0.0)
+  expect canceller.update(1500, 0.0, each(-0.001, F64.nan(), F64.infinity())) fails InvalidTime {
+    ..,
+  }
+
+  expect canceller.turns() == 0
+}

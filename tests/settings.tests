@@ -1,0 +1,27 @@
+import onceperturn { Canceller, Settings }
+
+const usual = Settings { harmonics: [3, 1], counts_per_turn: 1000, counter_size: 4096 }
+
+// The name of the setting that's refused.
+fn refused(settings: Settings) -> Text? {
+  _ = Canceller.new(settings) catch e { return e.name }
+  none
+}
+
+test "harmonics must be positive, different, and few enough for the encoder" {
+  expect refused(Settings { ..usual, harmonics: [] }) == "harmonics"
+  expect refused(Settings { ..usual, harmonics: [1, 0] }) == "harmonics"
+  expect refused(Settings { ..usual, harmonics: [2, 1, 2] }) == "harmonics"
+  expect refused(Settings { ..usual, harmonics: [125] }) is none
+  expect refused(Settings { ..usual, harmonics: [126] }) == "counts_per_turn"
+  expect refused(Settings { ..usual, harmonics: [Int.max_value()] }) == "counts_per_turn"
+}
+
+test "the counter and the measurements must be usable" {
+  expect refused(Settings { ..usual, counts_per_turn: each(0, (1 << 32) + 1) }) == "counts_per_turn"
+  expect refused(Settings { ..usual, counter_size: each(2, (1 << 32) + 1) }) == "counter_size"
+  expect refused(Settings { ..usual, samples_per_cycle: 3 }) == "samples_per_cycle"
+  expect refused(Settings { ..usual, turns_per_measurement: 1 }) == "turns_per_measurement"
+}
+
+test "no settings cause a panic" (settings: Settings) { expect refused(settings) != "" }
