@@ -3,11 +3,15 @@
 
 pub module
 
+import math { tau }
 import ./core/average { Average }
+import ./core/band { Band }
 import ./core/counter { Counter }
+import ./core/harmonic { Stage }
 import ./core/lap { Lap, Turn }
 import ./core/phasor
 import ./core/settings
+import ./core/settling { Settling }
 import ./core/spectrum { Spectrum }
 
 pub type Settings = settings.Settings
@@ -18,6 +22,7 @@ pub type Flaw = lap.Flaw
 // What became of a turn.
 pub type TurnUse =
   | measured
+  | settling  // The machine was still settling after a change.
   | skipped(Flaw)
   | bad_error  // One of its errors was NaN, infinite or too large to square.
 
@@ -28,11 +33,20 @@ InvalidTime is Shown {
   fn text(self) -> Text { "the time between two samples can't be {@seconds} seconds" }
 }
 
+pub type Status =
+  | learning  // Its response isn't known yet.
+  | cancelling
+  | unresponsive  // Its trials made no difference that showed above the noise, so it's left alone.
+
 // How one harmonic is doing.
 pub data Report {
   harmonic: Int,
+  status: Status,
   // The error that was left at the latest measurement, or none before the first.
   remaining: Phasor?,
+  correction: Phasor,
+  // The change in the error for each unit of correction, once a trial has shown it.
+  response: Phasor?,
 }
 
 pub type Canceller {
@@ -41,8 +55,9 @@ pub type Canceller {
   counter: Counter? = none,
   lap: Lap,
   spectrum: Spectrum,
+  settling: Settling,
   averages: List<Average>,
-  remaining: List<Phasor?>,
+  band: Band,
   // What became of the latest turn. If nothing is being learned, this says why.
   pub readonly last_turn: TurnUse? = none,
 }
@@ -52,15 +67,17 @@ pub fn Canceller.new(take chosen: Settings) -> Canceller fails InvalidSetting {
   Canceller {
     lap: Lap.new(chosen.counts_per_turn, settings.min_samples(chosen)),
     spectrum: Spectrum.new(chosen.counts_per_turn, chosen.harmonics.map(order => order)),
+    settling: Settling.new(chosen),
     averages: List.filled(chosen.harmonics.size, Average.new()),
-    remaining: chosen.harmonics.map(_ => none),
+    band: Band.new(chosen.harmonics.size),
     settings: chosen,
   }
 }
 
 // Takes a sample: the counter's reading, the error, and the time since the sample before. The
-// counter must have moved by less than half its size in that time.
-pub fn Canceller.update(edit self, count: Int, error: F64, seconds: F64) fails InvalidTime {
+// counter must have moved by less than half its size in that time. Returns the correction for the
+// shaft's angle, which has to be applied, since what's learned depends on it.
+pub fn Canceller.update(edit self, count: Int, error: F64, seconds: F64) -> F64 fails InvalidTime {
   if not (seconds >= 0.0 and seconds.is_finite()) { fail InvalidTime { seconds } }
 
   if @counter is none {
@@ -70,7 +87,21 @@ pub fn Canceller.update(edit self, count: Int, error: F64, seconds: F64) fails I
   edit counter = @counter else panic("the counter was just made")
   move = counter.advance(count)
   @spectrum.advance(move, error)
+  @settling.pass_time(seconds)
   if @lap.advance(move, seconds) is some(turn) { @last_turn = @use_turn(turn) }
+  @correction_at(@angle())
+}
+
+// The correction for any angle, in radians.
+pub fn Canceller.correction_at(self, angle: F64) -> F64 {
+  require angle.is_finite()
+
+  @band.correction_at(angle.floor_mod(tau), @settings.harmonics)
+}
+
+// The shaft's angle at the latest sample, in radians from 0 up to 2 pi.
+pub fn Canceller.angle(self) -> F64 {
+  tau * F64(@counter?.offset else 0) / F64(@settings.counts_per_turn)
 }
 
 // How many times the shaft has passed angle zero going forward, less the times going backward.
@@ -78,23 +109,44 @@ pub fn Canceller.turns(self) -> Int { @counter?.turns else 0 }
 
 // One report for each harmonic, in the order of the settings.
 pub fn Canceller.reports(self) -> List<Report> {
-  List.filled_by(@remaining.size, i => Report {
-    harmonic: @settings.harmonics[i],
-    remaining: @remaining[i],
+  List.filled_by(@band.harmonics.size, i => {
+    harmonic = @band.harmonics[i]
+    Report {
+      harmonic: @settings.harmonics[i],
+      status: status_of(harmonic.stage),
+      remaining: harmonic.latest?.measured.wave,
+      correction: harmonic.correction,
+      response: harmonic.response,
+    }
   })
+}
+
+fn status_of(stage: Stage) -> Status {
+  match stage {
+    :before_trial | :in_trial(_) | :after_trial(_) => :learning
+    :cancelling => :cancelling
+    :unresponsive => :unresponsive
+  }
 }
 
 fn Canceller.use_turn(edit self, turn: Turn) -> TurnUse {
   if turn.flaw is some(flaw) { return :skipped(flaw) }
   if not @spectrum.is_finite() { return :bad_error }
+  if not @settling.is_over {
+    @settling.pass_turn()
+    return :settling
+  }
 
   for i, edit average in @averages { average.add(@spectrum.wave(i)) }
   if @averages[0].count == @settings.turns_per_measurement {
-    for i, edit average in @averages {
-      @remaining[i] = average.measurement().wave
-      average = Average.new()
-    }
+    @band.learn(@averages, @settings)
+    @restart_measurement()
   }
 
   :measured
+}
+
+fn Canceller.restart_measurement(edit self) {
+  for edit average in @averages { average = Average.new() }
+  @settling = Settling.new(@settings)
 }

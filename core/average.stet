@@ -6,8 +6,9 @@ import ./phasor { Phasor, zero }
 // The noise is the standard error of the wave.
 pub data Measurement { wave: Phasor, noise: F64 }
 
-// Turns that repeat exactly have no scatter, but their rounding errors still aren't a signal.
-const least_relative_noise = 1e-9
+// The error that comes of sampling and of whole counts can change too slowly to show as scatter, so
+// no measurement is trusted further than this.
+const least_relative_noise = 1e-3
 
 // This is Welford's method, which stays accurate when the scatter is tiny beside the mean.
 pub type Average { pub readonly count: Size = 0, mean: Phasor = zero, squares: F64 = 0.0 }

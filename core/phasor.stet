@@ -14,8 +14,6 @@ pub fn Phasor.size(self) -> F64 { @re.hypot(@im) }
 // In radians, from -pi to pi.
 pub fn Phasor.phase(self) -> F64 { @im.atan2(@re) }
 
-pub fn Phasor.is_finite(self) -> Bool { @re.is_finite() and @im.is_finite() }
-
 pub fn Phasor.plus(self, other: Phasor) -> Phasor {
   Phasor { re: @re + other.re, im: @im + other.im }
 }
@@ -28,6 +26,11 @@ pub fn Phasor.scaled(self, factor: F64) -> Phasor { Phasor { re: @re * factor, i
 
 pub fn Phasor.times(self, other: Phasor) -> Phasor {
   Phasor { re: @re * other.re - @im * other.im, im: @re * other.im + @im * other.re }
+}
+
+// Goes by size and phase, so that no square can overflow or underflow on the way.
+pub fn Phasor.over(self, other: Phasor) -> Phasor {
+  Phasor.polar(@size() / other.size(), @phase() - other.phase())
 }
 
 pub fn Phasor.dot(self, other: Phasor) -> F64 { @re * other.re + @im * other.im }

@@ -2,6 +2,9 @@
 
 import ./counter { max_counts }
 
+// This leaves floats room to add corrections up without overflowing.
+const max_limit = 1e150
+
 pub data Settings {
   // The multiples of the turning rate to cancel, such as [1, 2, 4].
   harmonics: List<Int>,
@@ -10,6 +13,15 @@ pub data Settings {
   // that starts again each turn, it's counts_per_turn. For a counter wider than 32 bits, it's 1
   // << 32.
   counter_size: Int,
+  // The correction is never further from zero than this.
+  limit: F64,
+  // The size of each harmonic's trial correction. It should be harmless, but show above the noise.
+  trial: F64,
+  // How many trials may be lost in the noise before a harmonic is left alone.
+  trial_attempts: Int = 3,
+  // After a correction changes, nothing is measured until both of these have passed.
+  settle_turns: Int = 1,
+  settle_seconds: F64 = 0.0,
   // A turn needs this many samples for each cycle of the highest harmonic.
   samples_per_cycle: Int = 8,
   // How many turns are averaged into a measurement. Their scatter shows how noisy it is.
@@ -36,6 +48,20 @@ pub fn Settings.check(self) fails InvalidSetting {
   )
 
   demand(@turns_per_measurement >= 2, "turns_per_measurement", "must be at least 2")
+  demand(0.0 < @limit <= max_limit, "limit", "must be above 0, and at most 1e150")
+  demand(
+    0.0 < @trial <= @limit / F64(@harmonics.size),
+    "trial",
+    "must be above 0, and at most the limit divided by the number of harmonics",
+  )
+
+  demand(@trial_attempts >= 1, "trial_attempts", "must be at least 1")
+  demand(@settle_turns >= 0, "settle_turns", "can't be negative")
+  demand(
+    0.0 <= @settle_seconds < F64.infinity(),
+    "settle_seconds",
+    "must be finite, and at least 0",
+  )
 }
 
 fn demand(is_met: Bool, name: Str, problem: Str) fails InvalidSetting {

@@ -1,7 +1,13 @@
 import math { tau }
 import onceperturn { Canceller, InvalidSetting, InvalidTime, Phasor, Settings }
 
-const usual = Settings { harmonics: [3, 1], counts_per_turn: 1000, counter_size: 4096 }
+const usual = Settings {
+  harmonics: [3, 1],
+  counts_per_turn: 1000,
+  counter_size: 4096,
+  limit: 1.0,
+  trial: 0.1,
+}
 
 fn disturbance(position: Int) -> F64 {
   angle = tau * F64(position) / 1000.0

@@ -1,6 +1,12 @@
 import onceperturn { Canceller, Settings }
 
-const usual = Settings { harmonics: [3, 1], counts_per_turn: 1000, counter_size: 4096 }
+const usual = Settings {
+  harmonics: [3, 1],
+  counts_per_turn: 1000,
+  counter_size: 4096,
+  limit: 1.0,
+  trial: 0.1,
+}
 
 // The name of the setting that's refused.
 fn refused(settings: Settings) -> Text? {
@@ -22,6 +28,19 @@ test "the counter and the measurements must be usable" {
   expect refused(Settings { ..usual, counter_size: each(2, (1 << 32) + 1) }) == "counter_size"
   expect refused(Settings { ..usual, samples_per_cycle: 3 }) == "samples_per_cycle"
   expect refused(Settings { ..usual, turns_per_measurement: 1 }) == "turns_per_measurement"
+}
+
+test "the limit must have room for every trial at once" {
+  expect refused(Settings { ..usual, limit: each(0.0, F64.nan(), F64.infinity()) }) == "limit"
+  expect refused(Settings { ..usual, trial: each(0.0, F64.nan(), 0.51) }) == "trial"
+  expect refused(Settings { ..usual, trial: 0.5 }) is none
+  expect refused(Settings { ..usual, trial_attempts: 0 }) == "trial_attempts"
+}
+
+test "settling can't take less than no time, or forever" {
+  expect refused(Settings { ..usual, settle_turns: -1 }) == "settle_turns"
+  expect refused(Settings { ..usual, settle_seconds: each(-1.0, F64.infinity()) })
+    == "settle_seconds"
 }
 
 test "no settings cause a panic" (settings: Settings) { expect refused(settings) != "" }

@@ -1,0 +1,84 @@
+// What's known about one harmonic in one speed band, and what to do about it next.
+
+import ./average { Measurement }
+import ./phasor { Phasor, zero }
+import ./settings { Settings }
+
+// A trial's effect has to be this many times the noise. Noise alone seldom does that.
+const sure_ratio = 4.0
+
+// A correction, and what was measured while it was applied.
+pub data Outcome { correction: Phasor, measured: Measurement }
+
+pub data Trial { before: Measurement, during: Outcome }
+
+// The error is measured before, during and after a trial, so that a disturbance that happens to
+// change meanwhile isn't taken for the machine's response.
+pub type Stage =
+  | before_trial
+  | in_trial(Measurement)
+  | after_trial(Trial)
+  | cancelling
+  | unresponsive
+
+pub type Harmonic {
+  pub readonly stage: Stage = :before_trial,
+  pub readonly correction: Phasor = zero,
+  pub readonly latest: Outcome? = none,
+  // The change in the error for each unit of correction.
+  pub readonly response: Phasor? = none,
+  silent_trials: Size = 0,
+}
+
+pub fn Harmonic.new() -> Harmonic { Harmonic {} }
+
+// Takes a measurement that was made with the present correction.
+pub fn Harmonic.observe(edit self, measured: Measurement, settings: Settings) {
+  outcome = Outcome { correction: @correction, measured }
+  match @stage {
+    :before_trial => @stage = :in_trial(measured)
+    :in_trial(before) => {
+      @stage = :after_trial(Trial { before, during: outcome })
+      @correction = zero
+    }
+    :after_trial(trial) => @end_trial(trial, measured, settings.trial_attempts)
+    :cancelling | :unresponsive => {}
+  }
+
+  @latest = outcome
+}
+
+pub fn Harmonic.inject_trial(edit self, size: F64) {
+  if @stage is :in_trial(_) { @correction = Phasor { re: size, im: 0.0 } }
+}
+
+fn Harmonic.end_trial(edit self, trial: Trial, after: Measurement, attempts: Int) {
+  match trial.verdict(after) {
+    :response(response) => {
+      @response = response
+      @stage = :cancelling
+    }
+    :drifted => @stage = :in_trial(after)
+    :silent => {
+      @silent_trials += 1
+      @stage = if @silent_trials >= attempts { :unresponsive } else { :in_trial(after) }
+    }
+  }
+}
+
+type Verdict = response(Phasor) | drifted | silent
+
+fn Trial.verdict(self, after: Measurement) -> Verdict {
+  drift = after.wave.minus(@before.wave).size()
+  drift_noise = after.noise.hypot(@before.noise)
+  effect = @during.measured.wave.minus(@before.wave.plus(after.wave).scaled(0.5))
+  effect_noise = @during.measured.noise.hypot(drift_noise / 2.0)
+  response = effect.over(@during.correction)
+
+  is_clear = effect.size() > max(sure_ratio * effect_noise, 2.0 * drift)
+  if is_clear and response.size() > 0.0 and response.size().is_finite() {
+    return :response(response)
+  }
+
+  if drift > sure_ratio * drift_noise { :drifted } else { :silent }
+}

@@ -1,0 +1,46 @@
+const usual = Settings {
+  harmonics: [1],
+  counts_per_turn: 8,
+  counter_size: 8,
+  limit: 10.0,
+  trial: 0.5,
+}
+
+// Gives a harmonic one measurement for each error, as its band would.
+fn Harmonic.see(edit self, errors: [F64], noise: F64 = 0.01) {
+  for re in errors {
+    @observe(Measurement { wave: Phasor { re, im: 0.0 }, noise }, usual)
+    @inject_trial(usual.trial)
+  }
+}
+
+test "the trial is applied for one measurement, and gives the response" {
+  var harmonic = Harmonic.new()
+  harmonic.see([3.0])
+  expect harmonic.correction == Phasor { re: 0.5, im: 0.0 }
+  harmonic.see([4.0])
+  expect harmonic.correction == zero and harmonic.response is none
+  harmonic.see([3.0])
+  expect harmonic.stage is :cancelling and harmonic.response == Phasor { re: 2.0, im: 0.0 }
+}
+
+test "a steady drift doesn't bias the response" {
+  var harmonic = Harmonic.new()
+  harmonic.see([3.0, 4.125, 3.25])
+  expect harmonic.response == Phasor { re: 2.0, im: 0.0 }
+}
+
+test "a jump in the disturbance isn't taken for a response, and uses up no attempts" {
+  var harmonic = Harmonic.new()
+  harmonic.see([3.0])
+  for _ in 0..5 { harmonic.see([9.0, 9.0, 3.0, 3.0]) }
+  expect harmonic.stage is :in_trial(_) and harmonic.response is none
+}
+
+test "a harmonic is left alone after three trials are lost in the noise" {
+  var harmonic = Harmonic.new()
+  harmonic.see([3.0, 4.0, 3.0, 4.0, 3.0], noise: 0.3)
+  expect harmonic.stage is :in_trial(_)
+  harmonic.see([4.0, 3.0], noise: 0.3)
+  expect harmonic.stage is :unresponsive and harmonic.correction == zero
+}

@@ -1,0 +1,22 @@
+// Waits for the machine to settle after a correction changes, so that its transient isn't measured.
+
+import ./settings { Settings }
+
+pub type Settling { turns_left: Int, seconds_left: F64, pub readonly is_over: Bool }
+
+// Starts the wait, at the start of a turn.
+pub fn Settling.new(settings: Settings) -> Settling {
+  Settling {
+    turns_left: settings.settle_turns,
+    seconds_left: settings.settle_seconds,
+    is_over: settings.settle_turns == 0 and settings.settle_seconds == 0.0,
+  }
+}
+
+pub fn Settling.pass_time(edit self, seconds: F64) { @seconds_left -= seconds }
+
+// The wait only ends between turns, so a turn is either all inside it or all after it.
+pub fn Settling.pass_turn(edit self) {
+  if @turns_left > 0 { @turns_left -= 1 }
+  @is_over = @turns_left == 0 and @seconds_left <= 0.0
+}

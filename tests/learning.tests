@@ -1,0 +1,52 @@
+import math { tau }
+import onceperturn { Canceller, Settings }
+import ./machine { Machine, usual }
+
+test "the response that's learned is the machine's gain and lag" {
+  var canceller = Canceller.new(usual), machine = Machine { gain: -1.5 }
+  _ = machine.run(edit canceller, 17)
+
+  for report in canceller.reports() {
+    expect report.status == :cancelling
+    response = report.response else panic("it has been learned")
+
+    // Holding each correction until the next sample delays it by half a period.
+    radians_per_second = tau * 10.0 * F64(report.harmonic)
+    phase = tau / 2.0 - (radians_per_second * 0.005).atan() - radians_per_second * 0.00097 / 2.0
+    expect response.size().is_near(1.5 / (radians_per_second * 0.005).hypot(1.0), 0.01)
+    expect response.phase().is_near(phase, 0.01)
+  }
+}
+
+test "a machine that doesn't respond gets a few small trials, and then nothing" {
+  var canceller = Canceller.new(usual), machine = Machine { gain: 0.0, noise: each(0.0, 0.1) }
+  _ = machine.run(edit canceller, 60)
+
+  expect canceller.reports().all(report => report.status == :unresponsive)
+  expect 0.39 < machine.peak_drive <= 0.4
+  expect canceller.correction_at(1.0) == 0.0
+}
+
+test "no turn is measured until both the settling turns and the settling time have passed" {
+  (settle_turns, settle_seconds, expected) = each((0, 0.0, 0), (2, 0.05, 2), (1, 0.25, 3))
+  var canceller = Canceller.new(Settings { ..usual, settle_turns, settle_seconds })
+  var machine = Machine {}
+  while canceller.correction_at(0.0) == 0.0 { _ = machine.run(edit canceller, 1) }
+
+  for _ in 0..expected {
+    _ = machine.run(edit canceller, 1)
+    expect canceller.last_turn == :settling
+  }
+
+  _ = machine.run(edit canceller, 1)
+  expect canceller.last_turn == :measured
+}
+
+test "an angle can be any number of turns from zero" {
+  var canceller = Canceller.new(usual), machine = Machine {}
+  _ = machine.run(edit canceller, 8)
+
+  expect canceller.correction_at(1.0).is_near(0.2 * (1.0).cos() + 0.2 * (3.0).cos(), 1e-12)
+  expect canceller.correction_at(1.0 - 1000.0 * tau).is_near(canceller.correction_at(1.0), 1e-9)
+  expect canceller.correction_at(F64.max_value()).abs() <= 0.4
+}
