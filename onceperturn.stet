@@ -7,7 +7,7 @@ import math { tau }
 import ./core/average { Average }
 import ./core/band { Band }
 import ./core/counter { Counter }
-import ./core/harmonic { Stage }
+import ./core/harmonic { Harmonic }
 import ./core/lap { Lap, Turn }
 import ./core/phasor
 import ./core/settings
@@ -36,6 +36,7 @@ InvalidTime is Shown {
 pub type Status =
   | learning  // Its response isn't known yet.
   | cancelling
+  | limited  // It's being cancelled, but the limit has no room for all the correction it needs.
   | unresponsive  // Its trials made no difference that showed above the noise, so it's left alone.
 
 // How one harmonic is doing.
@@ -96,7 +97,11 @@ pub fn Canceller.update(edit self, count: Int, error: F64, seconds: F64) -> F64 
 pub fn Canceller.correction_at(self, angle: F64) -> F64 {
   require angle.is_finite()
 
-  @band.correction_at(angle.floor_mod(tau), @settings.harmonics)
+  total = @band.correction_at(angle.floor_mod(tau), @settings.harmonics)
+  if total.is_nan() { panic("every correction is finite") }
+
+  // The harmonics' sizes already fit the limit, so this only takes off rounding error.
+  total.clamp(-@settings.limit, @settings.limit)
 }
 
 // The shaft's angle at the latest sample, in radians from 0 up to 2 pi.
@@ -113,7 +118,7 @@ pub fn Canceller.reports(self) -> List<Report> {
     harmonic = @band.harmonics[i]
     Report {
       harmonic: @settings.harmonics[i],
-      status: status_of(harmonic.stage),
+      status: status_of(harmonic),
       remaining: harmonic.latest?.measured.wave,
       correction: harmonic.correction,
       response: harmonic.response,
@@ -121,10 +126,10 @@ pub fn Canceller.reports(self) -> List<Report> {
   })
 }
 
-fn status_of(stage: Stage) -> Status {
-  match stage {
+fn status_of(harmonic: Harmonic) -> Status {
+  match harmonic.stage {
     :before_trial | :in_trial(_) | :after_trial(_) => :learning
-    :cancelling => :cancelling
+    :cancelling => if harmonic.is_limited { :limited } else { :cancelling }
     :unresponsive => :unresponsive
   }
 }

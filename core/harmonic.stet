@@ -3,9 +3,17 @@
 import ./average { Measurement }
 import ./phasor { Phasor, zero }
 import ./settings { Settings }
+import ./sharing { Bid }
 
 // A trial's effect has to be this many times the noise. Noise alone seldom does that.
 const sure_ratio = 4.0
+
+// An error under this many times the noise isn't chased. One wild sample makes an error that's
+// about the same size as the noise that it adds, so it moves nothing.
+const chase_ratio = 2.0
+
+// A goal is at most this many times the limit away, so that sharing the limit stays accurate.
+const furthest_goal = 1e6
 
 // A correction, and what was measured while it was applied.
 pub data Outcome { correction: Phasor, measured: Measurement }
@@ -27,6 +35,10 @@ pub type Harmonic {
   pub readonly latest: Outcome? = none,
   // The change in the error for each unit of correction.
   pub readonly response: Phasor? = none,
+  // Whether the limit kept the latest step from aiming at the goal.
+  pub readonly is_limited: Bool = false,
+  // The correction that should cancel the error, by the latest measurement.
+  goal: Phasor = zero,
   silent_trials: Size = 0,
 }
 
@@ -46,6 +58,38 @@ pub fn Harmonic.observe(edit self, measured: Measurement, settings: Settings) {
   }
 
   @latest = outcome
+  if @stage is :cancelling and @response is some(response) {
+    @goal = outcome.goal(response, settings.limit)
+  }
+}
+
+fn Outcome.goal(self, response: Phasor, limit: F64) -> Phasor {
+  error = @measured.wave
+  if error.size() <= chase_ratio * @measured.noise { return @correction }
+
+  distance = min(error.size() / response.size(), furthest_goal * limit)
+  @correction.minus(Phasor.polar(distance, error.phase() - response.phase()))
+}
+
+// What the harmonic asks of the limit. Only one that's cancelling asks for any.
+pub fn Harmonic.bid(self) -> Bid {
+  if @stage is :cancelling and @response is some(response) {
+    Bid { size: @goal.size(), response: response.size() }
+  } else {
+    Bid { size: 0.0, response: 0.0 }
+  }
+}
+
+// Moves part of the way to the goal, or to as much of the goal as is allowed.
+pub fn Harmonic.step(edit self, part: F64, allowed: F64) {
+  if @stage is not :cancelling { return }
+
+  @is_limited = allowed < @goal.size()
+  @correction = @correction.plus(@goal.capped(allowed).minus(@correction).scaled(part))
+}
+
+pub fn Harmonic.give_way(edit self, factor: F64) {
+  if @stage is :cancelling { @correction = @correction.scaled(factor) }
 }
 
 pub fn Harmonic.inject_trial(edit self, size: F64) {

@@ -24,6 +24,12 @@ pub fn Phasor.minus(self, other: Phasor) -> Phasor {
 
 pub fn Phasor.scaled(self, factor: F64) -> Phasor { Phasor { re: @re * factor, im: @im * factor } }
 
+// Keeps the phase, and shrinks the size to `most` if it's larger.
+pub fn Phasor.capped(self, most: F64) -> Phasor {
+  size = @size()
+  if size > most { @scaled(most / size) } else { self }
+}
+
 pub fn Phasor.times(self, other: Phasor) -> Phasor {
   Phasor { re: @re * other.re - @im * other.im, im: @re * other.im + @im * other.re }
 }

@@ -17,6 +17,8 @@ pub data Settings {
   limit: F64,
   // The size of each harmonic's trial correction. It should be harmless, but show above the noise.
   trial: F64,
+  // The part of the remaining error that each step tries to remove, above 0 and at most 1.
+  step: F64 = 0.5,
   // How many trials may be lost in the noise before a harmonic is left alone.
   trial_attempts: Int = 3,
   // After a correction changes, nothing is measured until both of these have passed.
@@ -55,6 +57,7 @@ pub fn Settings.check(self) fails InvalidSetting {
     "must be above 0, and at most the limit divided by the number of harmonics",
   )
 
+  demand(0.0 < @step <= 1.0, "step", "must be above 0, and at most 1")
   demand(@trial_attempts >= 1, "trial_attempts", "must be at least 1")
   demand(@settle_turns >= 0, "settle_turns", "can't be negative")
   demand(

@@ -53,3 +53,8 @@ pub fn Machine.run(edit self, edit canceller: Canceller, turns: Int) -> F64 {
 
   peak
 }
+
+// The largest that the correction could be, if all its harmonics peaked together.
+pub fn total_size(canceller: Canceller) -> F64 {
+  canceller.reports().sum(report => report.correction.size())
+}

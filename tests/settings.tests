@@ -37,6 +37,11 @@ test "the limit must have room for every trial at once" {
   expect refused(Settings { ..usual, trial_attempts: 0 }) == "trial_attempts"
 }
 
+test "a step is some part of the way" {
+  expect refused(Settings { ..usual, step: each(0.0, 1.01, F64.nan()) }) == "step"
+  expect refused(Settings { ..usual, step: 1.0 }) is none
+}
+
 test "settling can't take less than no time, or forever" {
   expect refused(Settings { ..usual, settle_turns: -1 }) == "settle_turns"
   expect refused(Settings { ..usual, settle_seconds: each(-1.0, F64.infinity()) })

@@ -1,0 +1,60 @@
+import onceperturn { Canceller, Settings }
+import random
+import ./machine { Machine, Wave, total_size, usual }
+
+test "the error dies away, whatever the machine's sign, lag and direction" {
+  var canceller = Canceller.new(usual)
+  var machine = Machine { gain: each(1.5, -40.0), lag: each(0.001, 0.02), speed: each(10.0, -4.0) }
+  expect machine.run(edit canceller, 2) > 2.0
+  expect machine.run(edit canceller, 80) < 0.01
+
+  for report in canceller.reports() {
+    expect report.status == :cancelling
+    expect report.remaining is some(wave) and wave.size() < 0.002
+  }
+}
+
+test "the error falls well below the noise, and stays there" (seed: u16) {
+  var canceller = Canceller.new(usual), machine = Machine { noise: 0.1, rng: random.new(seed) }
+  _ = machine.run(edit canceller, 100)
+  for _ in 0..5 { expect machine.run(edit canceller, 10) < 0.06 }
+}
+
+test "a harmonic that wasn't chosen is left alone" {
+  var canceller = Canceller.new(usual), machine = Machine {}
+  machine.waves.push(Wave { order: 2, size: 1.0, phase: 0.0 })
+  expect machine.run(edit canceller, 80).is_near(1.0, 0.01)
+}
+
+test "a disturbance that changes is cancelled again" {
+  var canceller = Canceller.new(usual), machine = Machine {}
+  _ = machine.run(edit canceller, each(80..85))
+  machine.waves[0] = Wave { order: 1, size: 3.0, phase: -1.0 }
+  expect machine.run(edit canceller, 80) < 0.01
+}
+
+test "one wild sample doesn't move the correction" {
+  var canceller = Canceller.new(usual), machine = Machine {}
+  _ = machine.run(edit canceller, each(80..85))
+  count = (machine.position * 10_000.0).to_int() else panic("the position is finite")
+  _ = canceller.update(count + 1, 1e9, 0.0)
+  for _ in 0..12 { expect machine.run(edit canceller, 1) < 0.01 }
+}
+
+test "a tight limit is used in full, and never passed" {
+  var canceller = Canceller.new(Settings { ..usual, limit: 2.0 }), machine = Machine { lag: 1e-6 }
+  for _ in 0..100 {
+    _ = machine.run(edit canceller, 1)
+    expect total_size(canceller) <= 2.0 + 1e-12
+  }
+
+  // They need 2.7 between them, and the least squared error comes of sharing the shortfall evenly.
+  expect machine.peak_drive <= 2.0
+  for report in canceller.reports() {
+    expect report.status == :limited
+    expect report.remaining is some(wave) and wave.size().is_near(0.35, 0.01)
+  }
+
+  machine.waves[0].size = 1.0
+  expect machine.run(edit canceller, 80) < 0.01
+}
