@@ -37,6 +37,7 @@ pub type Status =
   | learning  // Its response isn't known yet.
   | cancelling
   | limited  // It's being cancelled, but the limit has no room for all the correction it needs.
+  | frozen  // It kept worsening, so it's held at its best earlier correction.
   | unresponsive  // Its trials made no difference that showed above the noise, so it's left alone.
 
 // How one harmonic is doing.
@@ -126,10 +127,16 @@ pub fn Canceller.reports(self) -> List<Report> {
   })
 }
 
+// Learns each frozen or unresponsive harmonic again, starting from no correction.
+pub fn Canceller.thaw(edit self) {
+  if @band.thaw() { @restart_measurement(Settling.mid_turn(@settings)) }
+}
+
 fn status_of(harmonic: Harmonic) -> Status {
   match harmonic.stage {
     :before_trial | :in_trial(_) | :after_trial(_) => :learning
     :cancelling => if harmonic.is_limited { :limited } else { :cancelling }
+    :frozen => :frozen
     :unresponsive => :unresponsive
   }
 }
@@ -145,13 +152,13 @@ fn Canceller.use_turn(edit self, turn: Turn) -> TurnUse {
   for i, edit average in @averages { average.add(@spectrum.wave(i)) }
   if @averages[0].count == @settings.turns_per_measurement {
     @band.learn(@averages, @settings)
-    @restart_measurement()
+    @restart_measurement(Settling.new(@settings))
   }
 
   :measured
 }
 
-fn Canceller.restart_measurement(edit self) {
+fn Canceller.restart_measurement(edit self, settling: Settling) {
   for edit average in @averages { average = Average.new() }
-  @settling = Settling.new(@settings)
+  @settling = settling
 }

@@ -22,18 +22,42 @@ pub fn Band.new(harmonic_count: Size) -> Band {
 // Takes a measurement of each harmonic, and chooses the next corrections. Their sizes add up to no
 // more than the limit, so their sum never has to be clipped, which would make new harmonics.
 pub fn Band.learn(edit self, averages: [Average], settings: Settings) {
-  for i, edit harmonic in @harmonics {
-    harmonic.observe(averages[i].measurement(), settings)
-    harmonic.inject_trial(settings.trial)
+  // Frozen harmonics have the first call on the limit, then trials, and then the rest.
+  var room = settings.limit
+  for harmonic in @harmonics {
+    if harmonic.stage is :frozen { room = room_beside(harmonic, room) }
   }
 
-  trials = @harmonics.sum(harmonic => if harmonic.stage is :cancelling {
-    0.0
-  } else {
-    harmonic.correction.size()
-  })
+  for i, edit harmonic in @harmonics {
+    was_frozen = harmonic.stage is :frozen
+    harmonic.observe(averages[i].measurement(), settings, room)
+    if harmonic.stage is :frozen and not was_frozen { room = room_beside(harmonic, room) }
+  }
 
-  @step(settings.step, max(0.0, settings.limit - trials))
+  for edit harmonic in @harmonics {
+    if harmonic.stage is :in_trial(_) {
+      harmonic.inject_trial(min(settings.trial, room))
+      room = room_beside(harmonic, room)
+    }
+  }
+
+  @step(settings.step, room)
+}
+
+// Only rounding could take this below zero.
+fn room_beside(harmonic: Harmonic, room: F64) -> F64 { max(0.0, room - harmonic.correction.size()) }
+
+// Starts afresh with each harmonic that has been given up on, and returns whether there were any.
+pub fn Band.thaw(edit self) -> Bool {
+  var has_thawed = false
+  for edit harmonic in @harmonics {
+    if harmonic.stage is :frozen | :unresponsive {
+      harmonic = Harmonic.new()
+      has_thawed = true
+    }
+  }
+
+  has_thawed
 }
 
 // Steps each harmonic that's cancelling, within the room that the others leave.

@@ -4,6 +4,7 @@ import ./average { Measurement }
 import ./phasor { Phasor, zero }
 import ./settings { Settings }
 import ./sharing { Bid }
+import ./watch { Watch }
 
 // A trial's effect has to be this many times the noise. Noise alone seldom does that.
 const sure_ratio = 4.0
@@ -27,26 +28,37 @@ pub type Stage =
   | in_trial(Measurement)
   | after_trial(Trial)
   | cancelling
+  | frozen
   | unresponsive
 
 pub type Harmonic {
   pub readonly stage: Stage = :before_trial,
   pub readonly correction: Phasor = zero,
   pub readonly latest: Outcome? = none,
+  // The outcome with the smallest error so far.
+  pub readonly best: Outcome? = none,
   // The change in the error for each unit of correction.
   pub readonly response: Phasor? = none,
   // Whether the limit kept the latest step from aiming at the goal.
   pub readonly is_limited: Bool = false,
   // The correction that should cancel the error, by the latest measurement.
   goal: Phasor = zero,
+  watch: Watch = Watch.new(0.0),
   silent_trials: Size = 0,
 }
 
 pub fn Harmonic.new() -> Harmonic { Harmonic {} }
 
-// Takes a measurement that was made with the present correction.
-pub fn Harmonic.observe(edit self, measured: Measurement, settings: Settings) {
+// Takes a measurement that was made with the present correction. `room` is how much of the limit
+// isn't held by frozen harmonics, in case this one freezes too.
+pub fn Harmonic.observe(edit self, measured: Measurement, settings: Settings, room: F64) {
   outcome = Outcome { correction: @correction, measured }
+  best = if @best is some(earlier) and not (outcome.error() < earlier.error()) {
+    earlier
+  } else {
+    outcome
+  }
+
   match @stage {
     :before_trial => @stage = :in_trial(measured)
     :in_trial(before) => {
@@ -54,14 +66,37 @@ pub fn Harmonic.observe(edit self, measured: Measurement, settings: Settings) {
       @correction = zero
     }
     :after_trial(trial) => @end_trial(trial, measured, settings.trial_attempts)
-    :cancelling | :unresponsive => {}
+    :cancelling => {
+      @watch_error(measured, settings.trial)
+      if @watch.strikes >= settings.patience {
+        @stage = :frozen
+        @correction = best.correction.capped(room)
+      }
+    }
+    :frozen | :unresponsive => {}
   }
 
   @latest = outcome
+  @best = best
   if @stage is :cancelling and @response is some(response) {
     @goal = outcome.goal(response, settings.limit)
   }
 }
+
+fn Harmonic.watch_error(edit self, measured: Measurement, trial: F64) {
+  response = @response else panic("cancelling starts with a response")
+  latest = @latest else panic("cancelling starts with a measurement")
+  predicted = latest.measured.wave.plus(response.times(@correction.minus(latest.correction)))
+  @watch.observe(
+    size: measured.wave.size(),
+    noise: max(measured.noise, latest.measured.noise),
+    expected: predicted.size() - latest.error(),
+    // The user chose the trial to be harmless, so an error as small as its effect is too.
+    harmless: response.size() * trial,
+  )
+}
+
+pub fn Outcome.error(self) -> F64 { @measured.wave.size() }
 
 fn Outcome.goal(self, response: Phasor, limit: F64) -> Phasor {
   error = @measured.wave
@@ -100,6 +135,7 @@ fn Harmonic.end_trial(edit self, trial: Trial, after: Measurement, attempts: Int
   match trial.verdict(after) {
     :response(response) => {
       @response = response
+      @watch = Watch.new(after.wave.size())
       @stage = :cancelling
     }
     :drifted => @stage = :in_trial(after)

@@ -9,7 +9,7 @@ const usual = Settings {
 // Gives a harmonic one measurement for each error, as its band would.
 fn Harmonic.see(edit self, errors: [F64], noise: F64 = 0.01) {
   for re in errors {
-    @observe(Measurement { wave: Phasor { re, im: 0.0 }, noise }, usual)
+    @observe(Measurement { wave: Phasor { re, im: 0.0 }, noise }, usual, usual.limit)
     @inject_trial(usual.trial)
   }
 }
@@ -43,4 +43,18 @@ test "a harmonic is left alone after three trials are lost in the noise" {
   expect harmonic.stage is :in_trial(_)
   harmonic.see([4.0, 3.0], noise: 0.3)
   expect harmonic.stage is :unresponsive and harmonic.correction == zero
+}
+
+test "the third rise in a row goes back to the correction that left the least error" {
+  var harmonic = Harmonic.new()
+  harmonic.see([8.0, 9.0, 8.0])
+  for error in [4.0, 2.0, 3.0, 5.0, 7.0] {
+    expect harmonic.stage is :cancelling
+    harmonic.step(0.5, usual.limit)
+    harmonic.see([error])
+  }
+
+  // The first two steps were of 2 and 1.
+  expect harmonic.stage is :frozen
+  expect harmonic.correction.minus(Phasor { re: -3.0, im: 0.0 }).size() < 1e-12
 }

@@ -21,6 +21,8 @@ pub data Settings {
   step: F64 = 0.5,
   // How many trials may be lost in the noise before a harmonic is left alone.
   trial_attempts: Int = 3,
+  // How many times a harmonic may worsen, with no improvement in between, before it's frozen.
+  patience: Int = 3,
   // After a correction changes, nothing is measured until both of these have passed.
   settle_turns: Int = 1,
   settle_seconds: F64 = 0.0,
@@ -59,6 +61,7 @@ pub fn Settings.check(self) fails InvalidSetting {
 
   demand(0.0 < @step <= 1.0, "step", "must be above 0, and at most 1")
   demand(@trial_attempts >= 1, "trial_attempts", "must be at least 1")
+  demand(@patience >= 1, "patience", "must be at least 1")
   demand(@settle_turns >= 0, "settle_turns", "can't be negative")
   demand(
     0.0 <= @settle_seconds < F64.infinity(),

@@ -37,7 +37,8 @@ test "the limit must have room for every trial at once" {
   expect refused(Settings { ..usual, trial_attempts: 0 }) == "trial_attempts"
 }
 
-test "a step is some part of the way" {
+test "a step is some part of the way, and patience is at least 1" {
+  expect refused(Settings { ..usual, patience: 0 }) == "patience"
   expect refused(Settings { ..usual, step: each(0.0, 1.01, F64.nan()) }) == "step"
   expect refused(Settings { ..usual, step: 1.0 }) is none
 }

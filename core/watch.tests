@@ -1,0 +1,29 @@
+// Starts from an error of 1, with a noise of 0.01. An error of 0.1 is harmless.
+fn strikes_after(sizes: [F64], expected: F64 = 0.0) -> Int {
+  var watch = Watch.new(1.0)
+  for size in sizes { watch.observe(size, 0.01, expected, 0.1) }
+  watch.strikes
+}
+
+test "each clear rise is a strike, until a clear fall" {
+  expect strikes_after([1.2, 1.4, 1.6]) == 3
+  expect strikes_after([1.2, 1.4, 1.2, 1.4]) == 1
+}
+
+test "noise, and an error that stays harmless, are no strikes" {
+  expect strikes_after([1.01, 1.02, 1.03, 0.98, 1.04]) == 0
+  expect strikes_after([0.0, 0.05, 0.1]) == 0
+}
+
+test "an error that creeps up is caught" {
+  expect strikes_after(List.filled_by(20, i => 1.0 + 0.01 * F64(i))) == 3
+}
+
+test "staying high is only a strike after a step has backfired" {
+  expect strikes_after([2.0, 2.0, 2.0]) == 1
+  expect strikes_after([2.0, 2.0, 2.0], expected: -0.5) == 3
+}
+
+test "a rise that was meant is no strike" {
+  expect strikes_after([1.2, 1.4, 1.6], expected: 0.2) == 0
+}

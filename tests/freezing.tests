@@ -1,0 +1,67 @@
+import onceperturn { Canceller, Phasor, Settings }
+import random
+import ./machine { Machine, total_size, usual }
+
+test "when the machine's response reverses, each harmonic returns to its best correction and stays" {
+  settings = Settings { ..usual, limit: each(3.3, 50.0), step: each(0.5, 1.0) }
+  var canceller = Canceller.new(settings), machine = Machine { noise: each(0.0, 0.05) }
+
+  // A measurement is of the correction that was in force before it.
+  var least = [F64.infinity(); 2], best = [Phasor { re: 0.0, im: 0.0 }; 2]
+  for turn in 0..150 {
+    if turn == 60 { machine.gain = -1.0 }
+    before = canceller.reports()
+    _ = machine.run(edit canceller, 1)
+    expect total_size(canceller) <= settings.limit + 1e-12
+    for i, report in canceller.reports() {
+      if before[i].status != :frozen and report.remaining is some(wave) and wave.size() < least[i] {
+        least[i] = wave.size()
+        best[i] = before[i].correction
+      }
+
+      if before[i].status == :frozen { expect report.status == :frozen }
+      if report.status == :frozen { expect report.correction == best[i] }
+    }
+  }
+
+  expect canceller.reports().all(report => report.status == :frozen)
+}
+
+test "one harmonic freezes while another carries on, until it's thawed" {
+  var canceller = Canceller.new(usual), machine = Machine {}
+  _ = machine.run(edit canceller, 60)
+  for _ in 0..25 {
+    machine.waves[0].size += 0.08
+    _ = machine.run(edit canceller, 1)
+  }
+
+  machine.waves[1].size = 0.4
+  _ = machine.run(edit canceller, 60)
+  [first, third] = canceller.reports() else panic("two reports")
+  expect first.status == :frozen
+    and first.remaining is some(wave)
+    and wave.size().is_near(2.0, 0.05)
+  expect third.status == :cancelling and third.remaining is some(wave) and wave.size() < 0.005
+
+  canceller.thaw()
+  expect canceller.reports().map(report => report.status) == [:learning, :cancelling]
+  expect machine.run(edit canceller, 80) < 0.01
+}
+
+test "the turn in which a harmonic is thawed isn't measured" {
+  var canceller = Canceller.new(Settings { ..usual, settle_turns: 0 })
+  var machine = Machine { gain: 0.0 }
+  _ = machine.run(edit canceller, 60)
+  canceller.thaw()
+  _ = machine.run(edit canceller, 1)
+  expect canceller.last_turn == :settling
+  _ = machine.run(edit canceller, 1)
+  expect canceller.last_turn == :measured
+}
+
+test "noise alone freezes nothing in a long run" {
+  var canceller = Canceller.new(Settings { ..usual, limit: each(2.0, 5.0) })
+  var machine = Machine { noise: 0.2, speed: 20.0, lag: 0.001, rng: random.new(each(1, 2)) }
+  _ = machine.run(edit canceller, 5000)
+  expect canceller.reports().all(report => report.status is :cancelling | :limited)
+}
