@@ -13,6 +13,7 @@ import ./core/phasor
 import ./core/settings
 import ./core/settling { Settling }
 import ./core/spectrum { Spectrum }
+import ./core/speeds
 
 pub type Settings = settings.Settings
 pub type InvalidSetting = settings.InvalidSetting
@@ -22,7 +23,7 @@ pub type Flaw = lap.Flaw
 // What became of a turn.
 pub type TurnUse =
   | measured
-  | settling  // The machine was still settling after a change.
+  | settling  // The machine was still settling after a change of correction or of band.
   | skipped(Flaw)
   | bad_error  // One of its errors was NaN, infinite or too large to square.
 
@@ -40,7 +41,7 @@ pub type Status =
   | frozen  // It kept worsening, so it's held at its best earlier correction.
   | unresponsive  // Its trials made no difference that showed above the noise, so it's left alone.
 
-// How one harmonic is doing.
+// How one harmonic is doing in one speed band.
 pub data Report {
   harmonic: Int,
   status: Status,
@@ -59,7 +60,10 @@ pub type Canceller {
   spectrum: Spectrum,
   settling: Settling,
   averages: List<Average>,
-  band: Band,
+  bands: List<Band>,
+  current: Size = 0,
+  // The mean speed of the latest whole turn, in turns per second. It's negative going backward.
+  pub readonly speed: F64? = none,
   // What became of the latest turn. If nothing is being learned, this says why.
   pub readonly last_turn: TurnUse? = none,
 }
@@ -71,7 +75,7 @@ pub fn Canceller.new(take chosen: Settings) -> Canceller fails InvalidSetting {
     spectrum: Spectrum.new(chosen.counts_per_turn, chosen.harmonics.map(order => order)),
     settling: Settling.new(chosen),
     averages: List.filled(chosen.harmonics.size, Average.new()),
-    band: Band.new(chosen.harmonics.size),
+    bands: List.filled(speeds.band_count(chosen.band_edges), Band.new(chosen.harmonics.size)),
     settings: chosen,
   }
 }
@@ -94,11 +98,11 @@ pub fn Canceller.update(edit self, count: Int, error: F64, seconds: F64) -> F64 
   @correction_at(@angle())
 }
 
-// The correction for any angle, in radians.
+// The correction for any angle, in radians, in the present speed band.
 pub fn Canceller.correction_at(self, angle: F64) -> F64 {
   require angle.is_finite()
 
-  total = @band.correction_at(angle.floor_mod(tau), @settings.harmonics)
+  total = @bands[@current].correction_at(angle.floor_mod(tau), @settings.harmonics)
   if total.is_nan() { panic("every correction is finite") }
 
   // The harmonics' sizes already fit the limit, so this only takes off rounding error.
@@ -113,10 +117,19 @@ pub fn Canceller.angle(self) -> F64 {
 // How many times the shaft has passed angle zero going forward, less the times going backward.
 pub fn Canceller.turns(self) -> Int { @counter?.turns else 0 }
 
-// One report for each harmonic, in the order of the settings.
-pub fn Canceller.reports(self) -> List<Report> {
-  List.filled_by(@band.harmonics.size, i => {
-    harmonic = @band.harmonics[i]
+// One report for each harmonic, in the order of the settings, for the present speed band.
+pub fn Canceller.reports(self) -> List<Report> { @reports_of(@bands[@current]) }
+
+// The same, for the band that holds a speed.
+pub fn Canceller.reports_at(self, speed: F64) -> List<Report> {
+  require not speed.is_nan()
+
+  @reports_of(@bands[speeds.band_of(@settings.band_edges, speed)])
+}
+
+fn Canceller.reports_of(self, band: Band) -> List<Report> {
+  List.filled_by(band.harmonics.size, i => {
+    harmonic = band.harmonics[i]
     Report {
       harmonic: @settings.harmonics[i],
       status: status_of(harmonic),
@@ -127,9 +140,14 @@ pub fn Canceller.reports(self) -> List<Report> {
   })
 }
 
-// Learns each frozen or unresponsive harmonic again, starting from no correction.
+// Learns each frozen or unresponsive harmonic again, in every band, starting from no correction.
 pub fn Canceller.thaw(edit self) {
-  if @band.thaw() { @restart_measurement(Settling.mid_turn(@settings)) }
+  var is_disturbed = false
+  for i, edit band in @bands {
+    if band.thaw() and i == @current { is_disturbed = true }
+  }
+
+  if is_disturbed { @restart_measurement(Settling.mid_turn(@settings)) }
 }
 
 fn status_of(harmonic: Harmonic) -> Status {
@@ -142,8 +160,13 @@ fn status_of(harmonic: Harmonic) -> Status {
 }
 
 fn Canceller.use_turn(edit self, turn: Turn) -> TurnUse {
+  // A turn that can't be measured still shows the speed, and the correction has to follow that.
+  has_switched = turn.speed is some(speed) and @follow_speed(speed)
   if turn.flaw is some(flaw) { return :skipped(flaw) }
   if not @spectrum.is_finite() { return :bad_error }
+
+  // This turn was made with the other band's correction.
+  if has_switched { return :settling }
   if not @settling.is_over {
     @settling.pass_turn()
     return :settling
@@ -151,11 +174,29 @@ fn Canceller.use_turn(edit self, turn: Turn) -> TurnUse {
 
   for i, edit average in @averages { average.add(@spectrum.wave(i)) }
   if @averages[0].count == @settings.turns_per_measurement {
-    @band.learn(@averages, @settings)
+    @bands[@current].learn(@averages, @settings)
     @restart_measurement(Settling.new(@settings))
   }
 
   :measured
+}
+
+// Returns whether the band changed.
+fn Canceller.follow_speed(edit self, speed: F64) -> Bool {
+  edges = @settings.band_edges
+  next = if @speed is none {
+    speeds.band_of(edges, speed)
+  } else {
+    speeds.next_band(edges, @current, speed)
+  }
+
+  @speed = speed
+  if next == @current { return false }
+
+  @bands[@current].leave()
+  @current = next
+  @restart_measurement(Settling.new(@settings))
+  true
 }
 
 fn Canceller.restart_measurement(edit self, settling: Settling) {

@@ -47,6 +47,12 @@ pub fn Band.learn(edit self, averages: [Average], settings: Settings) {
 // Only rounding could take this below zero.
 fn room_beside(harmonic: Harmonic, room: F64) -> F64 { max(0.0, room - harmonic.correction.size()) }
 
+// A trial's three measurements have to be made in a row, since the shaft may come back to the band
+// at another speed.
+pub fn Band.leave(edit self) {
+  for edit harmonic in @harmonics { harmonic.abandon_trial() }
+}
+
 // Starts afresh with each harmonic that has been given up on, and returns whether there were any.
 pub fn Band.thaw(edit self) -> Bool {
   var has_thawed = false

@@ -131,6 +131,13 @@ pub fn Harmonic.inject_trial(edit self, size: F64) {
   if @stage is :in_trial(_) { @correction = Phasor { re: size, im: 0.0 } }
 }
 
+pub fn Harmonic.abandon_trial(edit self) {
+  if @stage is :in_trial(_) | :after_trial(_) {
+    @stage = :before_trial
+    @correction = zero
+  }
+}
+
 fn Harmonic.end_trial(edit self, trial: Trial, after: Measurement, attempts: Int) {
   match trial.verdict(after) {
     :response(response) => {

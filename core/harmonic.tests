@@ -2,6 +2,7 @@ const usual = Settings {
   harmonics: [1],
   counts_per_turn: 8,
   counter_size: 8,
+  band_edges: [],
   limit: 10.0,
   trial: 0.5,
 }

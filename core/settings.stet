@@ -13,6 +13,10 @@ pub data Settings {
   // that starts again each turn, it's counts_per_turn. For a counter wider than 32 bits, it's 1
   // << 32.
   counter_size: Int,
+  // The speeds at which one band ends and the next begins, in turns per second and in rising order.
+  // The machine's response should shift by no more than about 45 degrees across a band. A machine
+  // with one speed needs no edges.
+  band_edges: List<F64>,
   // The correction is never further from zero than this.
   limit: F64,
   // The size of each harmonic's trial correction. It should be harmless, but show above the noise.
@@ -52,6 +56,16 @@ pub fn Settings.check(self) fails InvalidSetting {
   )
 
   demand(@turns_per_measurement >= 2, "turns_per_measurement", "must be at least 2")
+  demand(
+    @band_edges.all(edge => 0.0 < edge < F64.infinity()),
+    "band_edges",
+    "must each be finite, and above 0",
+  )
+
+  for i in 1..@band_edges.size {
+    demand(@band_edges[i - 1] < @band_edges[i], "band_edges", "must be in rising order")
+  }
+
   demand(0.0 < @limit <= max_limit, "limit", "must be above 0, and at most 1e150")
   demand(
     0.0 < @trial <= @limit / F64(@harmonics.size),

@@ -9,6 +9,7 @@ pub const usual = Settings {
   harmonics: [1, 3],
   counts_per_turn: 10_000,
   counter_size: 65_536,
+  band_edges: [],
   limit: 5.0,
   trial: 0.2,
 }

@@ -5,6 +5,7 @@ const usual = Settings {
   harmonics: [3, 1],
   counts_per_turn: 1000,
   counter_size: 4096,
+  band_edges: [],
   limit: 1.0,
   trial: 0.1,
 }

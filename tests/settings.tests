@@ -4,6 +4,7 @@ const usual = Settings {
   harmonics: [3, 1],
   counts_per_turn: 1000,
   counter_size: 4096,
+  band_edges: [],
   limit: 1.0,
   trial: 0.1,
 }
@@ -41,6 +42,12 @@ test "a step is some part of the way, and patience is at least 1" {
   expect refused(Settings { ..usual, patience: 0 }) == "patience"
   expect refused(Settings { ..usual, step: each(0.0, 1.01, F64.nan()) }) == "step"
   expect refused(Settings { ..usual, step: 1.0 }) is none
+}
+
+test "band edges must be positive and rising" {
+  for band_edges in [[0.0, 1.0], [2.0, 1.0], [1.0, 1.0], [1.0, F64.nan()]] {
+    expect refused(Settings { ..usual, band_edges: copy band_edges[..] }) == "band_edges"
+  }
 }
 
 test "settling can't take less than no time, or forever" {

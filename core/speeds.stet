@@ -1,0 +1,24 @@
+// Sorts speeds into bands. The forward bands come first, slowest to fastest, and then the backward
+// ones. They're separate because a lag in time shifts the angle the other way going backward.
+
+// How far past its edge a band reaches, as a part of the edge's speed. Without this, a machine that
+// runs right at an edge would keep switching bands, and learn in neither.
+const overlap = 0.02
+
+pub fn band_count(edges: [F64]) -> Int { 2 * (edges.size + 1) }
+
+// A speed that's exactly at an edge is in the faster band.
+pub fn band_of(edges: [F64], speed: F64) -> Int {
+  claim 0 <= result < band_count(edges)
+
+  rank = edges.count(edge => edge <= speed.abs())
+  if speed < 0.0 { edges.size + 1 + rank } else { rank }
+}
+
+pub fn next_band(edges: [F64], current: Int, speed: F64) -> Int {
+  claim result == current or result == band_of(edges, speed)
+
+  is_near =
+    band_of(edges, speed / (1.0 + overlap)) <= current <= band_of(edges, speed / (1.0 - overlap))
+  if is_near { current } else { band_of(edges, speed) }
+}

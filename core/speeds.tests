@@ -1,0 +1,14 @@
+const edges = [5.0, 10.0]
+
+test "every speed has a band, and each direction has its own" {
+  speeds = [0.001, 5.0, 9.99, 10.0, F64.infinity()]
+  expect speeds.map(speed => band_of(edges, speed)) == [0, 1, 1, 2, 2]
+  expect speeds.map(speed => band_of(edges, -speed)) == [3, 4, 4, 5, 5]
+  expect band_of([], 3.0) == 0 and band_of([], -3.0) == 1
+}
+
+test "a band is kept until the speed is 2% past its edge" {
+  speeds = [4.89, 4.91, 10.19, 10.21, -7.0]
+  expect speeds.map(speed => next_band(edges, 1, speed)) == [0, 1, 1, 2, 4]
+  expect speeds.map(speed => next_band(edges, 4, -speed)) == [3, 4, 4, 5, 1]
+}

@@ -1,0 +1,73 @@
+import onceperturn { Canceller, Settings }
+import ./machine { Machine, usual }
+
+const banded = Settings { ..usual, band_edges: [5.0, 15.0] }
+
+test "each band learns its own response, and has its correction ready when the speed returns" {
+  var canceller = Canceller.new(banded), machine = Machine {}
+  runs = [(3.0, 1.0), (10.0, -2.0), (-10.0, 1.5)]
+  for (speed, gain) in runs {
+    machine = Machine { ..machine, speed, gain }
+    expect machine.run(edit canceller, 80) < 0.01
+    expect canceller.speed is some(measured) and measured.is_near(speed, 0.01)
+  }
+
+  for (speed, gain) in runs {
+    machine = Machine { ..machine, speed, gain }
+    expect machine.run(edit canceller, 4) < 0.01
+  }
+
+  expect canceller.reports_at(20.0).all(report => report.remaining is none)
+}
+
+test "what happens in one band leaves another as it was" {
+  var canceller = Canceller.new(banded), machine = Machine {}
+  _ = machine.run(edit canceller, 60)
+  machine.speed = 3.0
+  _ = machine.run(edit canceller, 2)
+  learned = canceller.reports_at(10.0)
+
+  _ = machine.run(edit canceller, 60)
+  machine.gain = -1.0
+  _ = machine.run(edit canceller, 60)
+  expect canceller.reports().all(report => report.status == :frozen)
+  expect canceller.reports_at(10.0) == learned
+
+  machine.speed = 10.0
+  _ = machine.run(edit canceller, 2)
+  canceller.thaw()
+  expect canceller.reports() == learned
+  expect canceller.reports_at(3.0).all(report => report.status == :learning)
+}
+
+test "a speed that wanders across an edge is still cancelled" {
+  var canceller = Canceller.new(banded), machine = Machine {}
+  for i in 0..40 {
+    machine.speed = if i % 2 == 0 { 4.95 } else { 5.05 }
+    _ = machine.run(edit canceller, 2)
+  }
+
+  expect machine.run(edit canceller, 1) < 0.02
+}
+
+test "a trial that's interrupted by another band starts again" {
+  var canceller = Canceller.new(banded), machine = Machine {}
+  _ = machine.run(edit canceller, 9)
+  expect canceller.correction_at(0.0) == 0.4
+
+  machine.speed = 3.0
+  _ = machine.run(edit canceller, 2)
+  expect canceller.reports_at(10.0).all(report => report.correction.size() == 0.0)
+  machine.speed = 10.0
+  expect machine.run(edit canceller, 80) < 0.01
+}
+
+test "a speed that's too high to measure still drops the slower band's correction" {
+  var canceller = Canceller.new(banded), machine = Machine {}
+  _ = machine.run(edit canceller, 60)
+  machine.speed = 200.0
+  _ = machine.run(edit canceller, 50)
+  expect canceller.last_turn == :skipped(:too_few_samples)
+  expect canceller.correction_at(1.0) == 0.0
+  expect canceller.reports().all(report => report.remaining is none)
+}
