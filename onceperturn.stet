@@ -6,7 +6,7 @@ pub module
 import math { tau }
 import ./core/average { Average }
 import ./core/band { Band }
-import ./core/counter { Counter }
+import ./core/counter { Counter, Move }
 import ./core/harmonic { Harmonic }
 import ./core/lap { Lap, Turn }
 import ./core/phasor
@@ -67,8 +67,15 @@ pub type Canceller {
   // What became of the latest turn. If nothing is being learned, this says why.
   pub readonly last_turn: TurnUse? = none,
 }
+  claim @settings.limit > 0.0
 
 pub fn Canceller.new(take chosen: Settings) -> Canceller fails InvalidSetting {
+  claim if succeeds {
+    every order in result.settings.harmonics {
+      result.lap.min_samples >= order * result.settings.samples_per_cycle
+    }
+  }
+
   chosen.check()
   Canceller {
     lap: Lap.new(chosen.counts_per_turn, settings.min_samples(chosen)),
@@ -84,6 +91,29 @@ pub fn Canceller.new(take chosen: Settings) -> Canceller fails InvalidSetting {
 // counter must have moved by less than half its size in that time. Returns the correction for the
 // shaft's angle, which has to be applied, since what's learned depends on it.
 pub fn Canceller.update(edit self, count: Int, error: F64, seconds: F64) -> F64 fails InvalidTime {
+  claim fails == not (0.0 <= seconds < F64.infinity())
+  claim if fails {
+    identical(self, old self)
+  } else {
+    -@settings.limit <= result <= @settings.limit
+  }
+
+  claim if succeeds {
+    @counter is some(now) and now.reading == count.floor_mod(now.size)
+  }
+
+  claim if succeeds and old @counter is some(before) {
+    @counter is some(now) and now.follows(before)
+  }
+
+  claim every i, band in @bands {
+    band.has_estimates_of((old @bands)[i]) or (old @lap).samples >= (old @lap).min_samples
+  }
+
+  claim identical(@settings, old @settings)
+  claim keep_frozen(@bands, old @bands)
+  claim never allocates
+
   if not (seconds >= 0.0 and seconds.is_finite()) { fail InvalidTime { seconds } }
 
   if @counter is none {
@@ -92,15 +122,15 @@ pub fn Canceller.update(edit self, count: Int, error: F64, seconds: F64) -> F64 
 
   edit counter = @counter else panic("the counter was just made")
   move = counter.advance(count)
-  @spectrum.advance(move, error)
-  @settling.pass_time(seconds)
-  if @lap.advance(move, seconds) is some(turn) { @last_turn = @use_turn(turn) }
+  @take_sample(move, error, seconds)
   @correction_at(@angle())
 }
 
 // The correction for any angle, in radians, in the present speed band.
 pub fn Canceller.correction_at(self, angle: F64) -> F64 {
   require angle.is_finite()
+  claim -@settings.limit <= result <= @settings.limit
+  claim never allocates
 
   total = @bands[@current].correction_at(angle.floor_mod(tau), @settings.harmonics)
   if total.is_nan() { panic("every correction is finite") }
@@ -157,6 +187,29 @@ fn status_of(harmonic: Harmonic) -> Status {
     :frozen => :frozen
     :unresponsive => :unresponsive
   }
+}
+
+spec fn keep_frozen(bands: [Band], before: [Band]) -> Bool {
+  bands.size == before.size and every i, band in bands { band.keeps_frozen(before[i]) }
+}
+
+fn Canceller.take_sample(edit self, move: Move, error: F64, seconds: F64) {
+  // Only a complete turn changes an estimate, and only in the band that it began and ended in.
+  claim @bands.size == old @bands.size
+  claim every i, band in @bands {
+    band.has_estimates_of((old @bands)[i])
+      or ((old @lap).is_completed_by(move) and i == @current and i == old @current)
+  }
+
+  claim (old @lap).is_completed_by(move) or every i, average in @averages {
+    average.count == 0 or identical(average, (old @averages)[i])
+  }
+
+  claim keep_frozen(@bands, old @bands)
+
+  @spectrum.advance(move, error)
+  @settling.pass_time(seconds)
+  if @lap.advance(move, seconds) is some(turn) { @last_turn = @use_turn(turn) }
 }
 
 fn Canceller.use_turn(edit self, turn: Turn) -> TurnUse {

@@ -1,7 +1,7 @@
 // All the harmonics in one speed band, and the correction that they add up to.
 
 import ./average { Average }
-import ./harmonic { Harmonic }
+import ./harmonic { Harmonic, same_estimates, stays_frozen }
 import ./phasor { Phasor }
 import ./settings { Settings }
 import ./sharing { Bid, share }
@@ -10,6 +10,16 @@ pub type Band {
   pub readonly harmonics: List<Harmonic>,
   // Working space for `learn`, so that a control loop never waits for an allocation.
   bids: List<Bid>,
+}
+
+pub spec fn Band.has_estimates_of(self, before: Band) -> Bool {
+  @harmonics.size == before.harmonics.size
+    and every i, harmonic in @harmonics { same_estimates(harmonic, before.harmonics[i]) }
+}
+
+pub spec fn Band.keeps_frozen(self, before: Band) -> Bool {
+  @harmonics.size == before.harmonics.size
+    and every i, harmonic in @harmonics { stays_frozen(before.harmonics[i], harmonic) }
 }
 
 pub fn Band.new(harmonic_count: Size) -> Band {
@@ -22,6 +32,8 @@ pub fn Band.new(harmonic_count: Size) -> Band {
 // Takes a measurement of each harmonic, and chooses the next corrections. Their sizes add up to no
 // more than the limit, so their sum never has to be clipped, which would make new harmonics.
 pub fn Band.learn(edit self, averages: [Average], settings: Settings) {
+  claim @keeps_frozen(old self)
+
   // Frozen harmonics have the first call on the limit, then trials, and then the rest.
   var room = settings.limit
   for harmonic in @harmonics {
@@ -50,6 +62,8 @@ fn room_beside(harmonic: Harmonic, room: F64) -> F64 { max(0.0, room - harmonic.
 // A trial's three measurements have to be made in a row, since the shaft may come back to the band
 // at another speed.
 pub fn Band.leave(edit self) {
+  claim @has_estimates_of(old self) and @keeps_frozen(old self)
+
   for edit harmonic in @harmonics { harmonic.abandon_trial() }
 }
 
@@ -68,6 +82,8 @@ pub fn Band.thaw(edit self) -> Bool {
 
 // Steps each harmonic that's cancelling, within the room that the others leave.
 fn Band.step(edit self, part: F64, room: F64) {
+  claim @keeps_frozen(old self)
+
   for i, harmonic in @harmonics { @bids[i] = harmonic.bid() }
   share(edit @bids, room)
 

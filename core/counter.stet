@@ -21,6 +21,15 @@ pub type Counter {
 // How many counts the shaft is from the start of the turn that it was first read in.
 pub spec fn Counter.position(self) -> Int { @turns * @counts_per_turn + @offset }
 
+// Whether the position has moved just as the reading has, the shorter way around.
+pub spec fn Counter.follows(self, before: Counter) -> Bool {
+  step = @position() - before.position()
+  @size == before.size
+    and @counts_per_turn == before.counts_per_turn
+    and -@size < 2 * step <= @size
+    and (before.reading + step).floor_mod(@size) == @reading
+}
+
 pub fn Counter.new(size: Counts, counts_per_turn: Counts, reading: Int) -> Counter {
   claim result.position() == reading.floor_mod(counts_per_turn)
 
@@ -38,10 +47,8 @@ pub fn Counter.new(size: Counts, counts_per_turn: Counts, reading: Int) -> Count
 pub fn Counter.advance(edit self, reading: Int) -> Move {
   claim @position() == (old self).position() + result.step
   claim result.from == old @offset
-  claim @size == old @size and @counts_per_turn == old @counts_per_turn
   claim @reading == reading.floor_mod(@size)
-  claim -@size < 2 * result.step <= @size
-  claim (old @reading + result.step).floor_mod(@size) == @reading
+  claim @follows(old self)
 
   wrapped = reading.floor_mod(@size)
   ahead = if wrapped >= @reading { wrapped - @reading } else { wrapped - @reading + @size }

@@ -47,11 +47,40 @@ pub type Harmonic {
   silent_trials: Size = 0,
 }
 
+pub spec fn stays_frozen(before: Harmonic, after: Harmonic) -> Bool {
+  if before.stage is :frozen {
+    after.stage is :frozen and identical(after.correction, before.correction)
+  }
+}
+
+pub spec fn same_estimates(a: Harmonic, b: Harmonic) -> Bool {
+  identical(a.latest, b.latest) and identical(a.best, b.best) and identical(a.response, b.response)
+}
+
 pub fn Harmonic.new() -> Harmonic { Harmonic {} }
 
 // Takes a measurement that was made with the present correction. `room` is how much of the limit
 // isn't held by frozen harmonics, in case this one freezes too.
 pub fn Harmonic.observe(edit self, measured: Measurement, settings: Settings, room: F64) {
+  // The best is only ever replaced by what was just measured, and exactly when that's better.
+  claim @best is some(best)
+    and if old @best is some(earlier) and not (measured.wave.size() < earlier.error()) {
+      identical(best, earlier)
+    } else {
+      identical(best, Outcome { correction: old @correction, measured })
+    }
+
+  claim if old @stage is :cancelling {
+    (@stage is :frozen) == (@watch.strikes >= settings.patience)
+  }
+
+  claim if @stage is :frozen and old @stage is not :frozen {
+    @best is some(best)
+      and (best.correction.size() > room or identical(@correction, best.correction))
+  }
+
+  claim stays_frozen(old self, self)
+
   outcome = Outcome { correction: @correction, measured }
   best = if @best is some(earlier) and not (outcome.error() < earlier.error()) {
     earlier
