@@ -9,10 +9,12 @@ pub type Watch {
   // The size of the error when it last clearly changed. Comparing with that, and not with the
   // latest size, catches an error that creeps up.
   level: F64 = 0.0,
-  // How many times it has worsened since it last improved.
+  // How many times it has worsened since it last recovered.
   pub readonly strikes: Size = 0,
-  // Whether one of those came after a step that should clearly have helped.
-  has_backfired: Bool = false,
+  // Whether the last clear change was a rise.
+  has_risen: Bool = false,
+  // The level before the first of those strikes to follow a step that should clearly have helped.
+  backfired_from: F64? = none,
 }
 
 pub fn Watch.new(level: F64) -> Watch { Watch { level } }
@@ -24,14 +26,28 @@ pub fn Watch.observe(edit self, size: F64, noise: F64, expected: F64, harmless: 
   if expected > 0.0 { @level += expected }
 
   margin = noise_margin * noise + relative_margin * @level
-  if size <= harmless or size < @level - margin {
+  if size <= harmless {
     self = Watch.new(size)
+  } else if size < @level - margin {
+    @fall_to(size, margin)
   } else if size > @level + margin {
+    if expected < -margin and @backfired_from is none { @backfired_from = @level }
     @level = size
+    @has_risen = true
     @strikes += 1
-    if expected < -margin { @has_backfired = true }
-  } else if @has_backfired {
+  } else if @has_risen and @backfired_from is not none {
     // A runaway stops growing when it reaches the limit, and mustn't be left there.
     @strikes += 1
+  }
+}
+
+// An error that swings up and down against the limit falls every other time. So after a step has
+// backfired, the error has only recovered once it's better than before that step.
+fn Watch.fall_to(edit self, size: F64, margin: F64) {
+  if @backfired_from is some(before) and size >= before - margin {
+    @level = size
+    @has_risen = false
+  } else {
+    self = Watch.new(size)
   }
 }

@@ -24,6 +24,12 @@ test "staying high is only a strike after a step has backfired" {
   expect strikes_after([2.0, 2.0, 2.0], expected: -0.5) == 3
 }
 
+test "swinging up and down isn't a recovery, but falling steadily is" {
+  expect strikes_after([2.0, 1.0, 2.0, 1.0, 2.0], expected: -0.5) == 3
+  expect strikes_after([8.0, 4.0, 2.0, 2.0, 1.0], expected: -0.5) == 1
+  expect strikes_after([8.0, 4.0, 2.0, 1.0, 0.5], expected: -0.5) == 0
+}
+
 test "a rise that was meant is no strike" {
   expect strikes_after([1.2, 1.4, 1.6], expected: 0.2) == 0
 }

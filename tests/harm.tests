@@ -1,0 +1,99 @@
+// Things that must never happen, tried on machines and inputs that are as awkward as possible.
+
+import math { tau }
+import onceperturn { Canceller, Phasor, Settings }
+import random
+import ./machine { total_size, usual }
+
+const small = Settings { ..usual, harmonics: [1, 2, 3], counts_per_turn: 24, counter_size: 64 }
+
+// One turn of a machine with no lag. Each harmonic's error is its disturbance plus its response
+// times its correction.
+fn turn(edit canceller: Canceller, disturbances: [Phasor], responses: [Phasor]) {
+  reports = canceller.reports()
+  start = canceller.turns() * 24
+  for count in start + 1..=start + 24 {
+    var error = 0.0
+    for i, report in reports {
+      angle = tau * F64(report.harmonic * count) / 24.0
+      error += disturbances[i].size() * (angle + disturbances[i].phase()).cos()
+      error += responses[i].size() * report.correction.size()
+        * (angle + responses[i].phase() + report.correction.phase()).cos()
+    }
+
+    _ = canceller.update(count % 64, error, 0.001)
+  }
+}
+
+fn real(sizes: [F64]) -> List<Phasor> { sizes.map(re => Phasor { re, im: 0.0 }) }
+
+test "however the response changes, a harmonic isn't left worse than its best correction leaves it" {
+  response = Phasor.polar(each(0.3, 1.0, 3.0, 6.0), F64(each(0..24)) * tau / 24.0)
+  var canceller =
+    Canceller.new(Settings { ..small, harmonics: [1], limit: each(1.2, 3.0, 100.0), trial: 0.05 })
+  for _ in 0..100 { turn(edit canceller, real([1.0]), real([1.0])) }
+  for _ in 0..500 { turn(edit canceller, real([1.0]), [response]) }
+
+  // The best correction was -1.
+  at_best = (1.0 - response.re).hypot(response.im)
+  expect canceller.reports()[0].remaining is some(wave) and wave.size() <= 1.03 * at_best + 0.05
+}
+
+test "a harmonic that gives way to another isn't frozen for it" {
+  var canceller = Canceller.new(Settings { ..small, limit: 3.0, step: each(0.2, 0.5) })
+  for _ in 0..200 {
+    turn(edit canceller, real([3.0, 0.0, 0.0]), real([1.0, 1.0, 1.0]))
+  }
+
+  for _ in 0..200 {
+    turn(edit canceller, real([3.0, 3.0, 0.0]), real([1.0, 1.0, 1.0]))
+  }
+
+  for report in canceller.reports()[..2] {
+    expect report.status == :limited and report.correction.size().is_near(1.5, 0.01)
+  }
+}
+
+type Event =
+  | sample(Int, F64, F64)
+  | turns(u8, u16)  // How many turns to run, and the seed of the machine to run them on.
+  | thaw
+
+test "no input passes the limit, or makes a number that isn't finite" (
+  events: List<Event>,
+  scale: i8,
+) {
+  limit = (10.0).powi(Int(scale))
+  settings = Settings {
+    ..small,
+    limit,
+    trial: limit / 3.0,
+    patience: 1,
+    band_edges: [50.0],
+    turns_per_measurement: 2,
+  }
+
+  var canceller = Canceller.new(settings)
+  for event in events {
+    match event {
+      :sample(count, error, seconds) => {
+        drive = canceller.update(count, error, seconds) catch _ { continue }
+        expect drive.abs() <= limit
+      }
+      :turns(count, seed) => {
+        var rng = random.new(seed)
+        size = limit * (10.0).powi(rng.between(-3, 20))
+        gain = size / limit * (10.0).powi(rng.between(-2, 2))
+        disturbances = List.filled_by(3, _ => Phasor.polar(size * rng.float(), tau * rng.float()))
+        responses = List.filled_by(3, _ => Phasor.polar(gain * rng.float(), tau * rng.float()))
+        for _ in 0..count {
+          turn(edit canceller, disturbances, responses)
+          expect total_size(canceller) <= limit * (1.0 + 1e-12)
+        }
+      }
+      :thaw => canceller.thaw()
+    }
+
+    expect canceller.reports().all(report => (report.remaining?.size() else 0.0).is_finite())
+  }
+}
