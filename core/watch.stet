@@ -31,7 +31,7 @@ pub fn Watch.observe(edit self, size: F64, noise: F64, expected: F64, harmless: 
   } else if size < @level - margin {
     @fall_to(size, margin)
   } else if size > @level + margin {
-    if expected < -margin and @backfired_from is none { @backfired_from = @level }
+    if expected < -noise_margin * noise and @backfired_from is none { @backfired_from = @level }
     @level = size
     @has_risen = true
     @strikes += 1

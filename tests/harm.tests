@@ -28,9 +28,15 @@ fn turn(edit canceller: Canceller, disturbances: [Phasor], responses: [Phasor]) 
 fn real(sizes: [F64]) -> List<Phasor> { sizes.map(re => Phasor { re, im: 0.0 }) }
 
 test "however the response changes, a harmonic isn't left worse than its best correction leaves it" {
-  response = Phasor.polar(each(0.3, 1.0, 3.0, 6.0), F64(each(0..24)) * tau / 24.0)
-  var canceller =
-    Canceller.new(Settings { ..small, harmonics: [1], limit: each(1.2, 3.0, 100.0), trial: 0.05 })
+  response = Phasor.polar(each(0.3, 1.0, 3.0, 6.0, 30.0), F64(each(0..24)) * tau / 24.0)
+  var canceller = Canceller.new(Settings {
+    ..small,
+    harmonics: [1],
+    limit: each(1.2, 1.5, 3.0, 100.0),
+    trial: 0.05,
+    step: each(0.5, 1.0),
+  })
+
   for _ in 0..100 { turn(edit canceller, real([1.0]), real([1.0])) }
   for _ in 0..500 { turn(edit canceller, real([1.0]), [response]) }
 
