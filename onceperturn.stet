@@ -225,7 +225,8 @@ fn Canceller.use_turn(edit self, turn: Turn) -> TurnUse {
     return :settling
   }
 
-  for i, edit average in @averages { average.add(@spectrum.wave(i)) }
+  speed = turn.speed else panic("a turn with no flaw has a speed")
+  for i, edit average in @averages { average.add(@spectrum.wave(i), speed) }
   if @averages[0].count == @settings.turns_per_measurement {
     @bands[@current].learn(@averages, @settings)
     @restart_measurement(Settling.new(@settings))

@@ -3,20 +3,26 @@
 
 import ./phasor { Phasor, zero }
 
-// The noise is the standard error of the wave.
-pub data Measurement { wave: Phasor, noise: F64 }
+// The noise is the standard error of the wave, and the speed is the mean of the turns' speeds.
+pub data Measurement { wave: Phasor, noise: F64, speed: F64 }
 
 // The error that comes of sampling and of whole counts can change too slowly to show as scatter, so
 // no measurement is trusted further than this.
 const least_relative_noise = 1e-3
 
 // This is Welford's method, which stays accurate when the scatter is tiny beside the mean.
-pub type Average { pub readonly count: Size = 0, mean: Phasor = zero, squares: F64 = 0.0 }
+pub type Average {
+  pub readonly count: Size = 0,
+  mean: Phasor = zero,
+  squares: F64 = 0.0,
+  total_speed: F64 = 0.0,
+}
 
 pub fn Average.new() -> Average { Average {} }
 
-pub fn Average.add(edit self, wave: Phasor) {
+pub fn Average.add(edit self, wave: Phasor, speed: F64) {
   @count += 1
+  @total_speed += speed
   surprise = wave.minus(@mean)
   @mean = @mean.plus(surprise.scaled(1.0 / F64(@count)))
   @squares += surprise.dot(surprise) * F64(@count - 1) / F64(@count)
@@ -26,5 +32,9 @@ pub fn Average.measurement(self) -> Measurement {
   require @count >= 2
 
   scatter = (@squares / F64(@count - 1) / F64(@count)).sqrt()
-  Measurement { wave: @mean, noise: max(scatter, least_relative_noise * @mean.size()) }
+  Measurement {
+    wave: @mean,
+    noise: max(scatter, least_relative_noise * @mean.size()),
+    speed: @total_speed / F64(@count),
+  }
 }

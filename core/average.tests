@@ -1,10 +1,11 @@
 test "the noise is the standard error of the mean" {
   var average = Average.new()
   for (re, im) in [(4.0, 1.0), (2.0, 1.0), (3.0, 2.0), (3.0, 0.0)] {
-    average.add(Phasor { re, im })
+    average.add(Phasor { re, im }, speed: re)
   }
 
   measured = average.measurement()
   expect measured.wave.minus(Phasor { re: 3.0, im: 1.0 }).size() < 1e-15
+  expect measured.speed == 3.0
   expect measured.noise.is_near((1.0 / 3.0).sqrt(), 1e-15)
 }

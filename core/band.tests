@@ -14,7 +14,7 @@ fn Band.see(edit self, pairs: [[F64; 2]]) {
   for errors in pairs {
     averages = errors.map(re => {
       var average = Average.new()
-      for _ in 0..2 { average.add(Phasor { re, im: 0.0 }) }
+      for _ in 0..2 { average.add(Phasor { re, im: 0.0 }, speed: 1.0) }
       average
     })
 

@@ -16,6 +16,10 @@ const chase_ratio = 2.0
 // A goal is at most this many times the limit away, so that sharing the limit stays accurate.
 const furthest_goal = 1e6
 
+// A change of 1% in speed is taken to change a disturbance by up to this many percent. An unbalance
+// grows by 2, and its timing shifts too.
+const speed_sensitivity = 3.0
+
 // A correction, and what was measured while it was applied.
 pub data Outcome { correction: Phasor, measured: Measurement }
 
@@ -44,6 +48,8 @@ pub type Harmonic {
   // The correction that should cancel the error, by the latest measurement.
   goal: Phasor = zero,
   watch: Watch = Watch.new(0.0),
+  // The part of the disturbance that recent changes of speed may have left uncancelled.
+  speed_lag: F64 = 0.0,
   silent_trials: Size = 0,
 }
 
@@ -96,7 +102,7 @@ pub fn Harmonic.observe(edit self, measured: Measurement, settings: Settings, ro
     }
     :after_trial(trial) => @end_trial(trial, measured, settings.trial_attempts)
     :cancelling => {
-      @watch_error(measured, settings.trial)
+      @watch_error(measured, best, settings)
       if @watch.strikes >= settings.patience {
         @stage = :frozen
         @correction = best.correction.capped(room)
@@ -112,17 +118,29 @@ pub fn Harmonic.observe(edit self, measured: Measurement, settings: Settings, ro
   }
 }
 
-fn Harmonic.watch_error(edit self, measured: Measurement, trial: F64) {
+fn Harmonic.watch_error(edit self, measured: Measurement, best: Outcome, settings: Settings) {
   response = @response else panic("cancelling starts with a response")
   latest = @latest else panic("cancelling starts with a measurement")
   predicted = latest.measured.wave.plus(response.times(@correction.minus(latest.correction)))
+
+  // The user chose the trial to be harmless, so an error as small as its effect is too. Nor is the
+  // correction to blame for trailing a changing speed, unless it's worse than having none.
+  change = speed_change(latest.measured.speed, measured.speed)
+  @speed_lag = min(1.0, @speed_lag * (1.0 - settings.step) + speed_sensitivity * change)
+  uncorrected = best.measured.wave.minus(response.times(best.correction)).size()
+  harmless = max(response.size() * settings.trial, @speed_lag * uncorrected)
+
   @watch.observe(
     size: measured.wave.size(),
     noise: max(measured.noise, latest.measured.noise),
     expected: predicted.size() - latest.error(),
-    // The user chose the trial to be harmless, so an error as small as its effect is too.
-    harmless: response.size() * trial,
+    harmless,
   )
+}
+
+// As a part of the speed. Samples with no time between them give an infinite speed.
+fn speed_change(from: F64, to: F64) -> F64 {
+  if from == to { 0.0 } else { (to / from).abs().ln().abs() }
 }
 
 pub fn Outcome.error(self) -> F64 { @measured.wave.size() }

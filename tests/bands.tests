@@ -71,3 +71,41 @@ test "a speed that's too high to measure still drops the slower band's correctio
   expect canceller.correction_at(1.0) == 0.0
   expect canceller.reports().all(report => report.remaining is none)
 }
+
+// Sweeps from 8 to 16 turns a second and back, three times.
+fn sweep(edit machine: Machine, edit canceller: Canceller, turns_each_way: Int) {
+  for i in 0..6 * turns_each_way {
+    part = F64((i % (2 * turns_each_way) - turns_each_way).abs()) / F64(turns_each_way)
+    machine.speed = 16.0 - 8.0 * part
+    _ = machine.run(edit canceller, 1)
+  }
+}
+
+test "sweeping the speed freezes nothing" {
+  var canceller = Canceller.new(Settings {
+    ..usual,
+    band_edges: each(List<F64>(), [11.3]),
+    trial: 0.05,
+    limit: 10.0,
+  })
+
+  var machine = Machine { lag: 0.01 }
+  for speed in [14.0, 9.0] {
+    machine.speed = speed
+    _ = machine.run(edit canceller, 60)
+  }
+
+  sweep(edit machine, edit canceller, each(10, 20, 40, 80, 300))
+  for speed in [14.0, 9.0] {
+    machine.speed = speed
+    expect machine.run(edit canceller, 80) < 0.02
+  }
+}
+
+test "a runaway is frozen even while the speed sweeps" {
+  var canceller = Canceller.new(Settings { ..usual, limit: 10.0 }), machine = Machine {}
+  _ = machine.run(edit canceller, 60)
+  machine.gain = -1.0
+  sweep(edit machine, edit canceller, each(20, 40, 80))
+  expect canceller.reports().all(report => report.status == :frozen)
+}
