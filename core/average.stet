@@ -2,9 +2,11 @@
 // result.
 
 import ./phasor { Phasor, zero }
+import ./speeds { speed_change }
 
-// The noise is the standard error of the wave, and the speed is the mean of the turns' speeds.
-pub data Measurement { wave: Phasor, noise: F64, speed: F64 }
+// The noise is the standard error of the wave, and the speed is the mean of the turns' speeds. The
+// wobble is the largest change of speed from one turn to the next.
+pub data Measurement { wave: Phasor, noise: F64, speed: F64, wobble: F64 }
 
 // The error that comes of sampling and of whole counts can change too slowly to show as scatter, so
 // no measurement is trusted further than this.
@@ -16,12 +18,16 @@ pub type Average {
   mean: Phasor = zero,
   squares: F64 = 0.0,
   total_speed: F64 = 0.0,
+  last_speed: F64 = 0.0,
+  wobble: F64 = 0.0,
 }
 
 pub fn Average.new() -> Average { Average {} }
 
 pub fn Average.add(edit self, wave: Phasor, speed: F64) {
+  if @count > 0 { @wobble = max(@wobble, speed_change(@last_speed, speed)) }
   @count += 1
+  @last_speed = speed
   @total_speed += speed
   surprise = wave.minus(@mean)
   @mean = @mean.plus(surprise.scaled(1.0 / F64(@count)))
@@ -36,5 +42,6 @@ pub fn Average.measurement(self) -> Measurement {
     wave: @mean,
     noise: max(scatter, least_relative_noise * @mean.size()),
     speed: @total_speed / F64(@count),
+    wobble: @wobble,
   }
 }

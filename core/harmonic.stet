@@ -4,6 +4,7 @@ import ./average { Measurement }
 import ./phasor { Phasor, zero }
 import ./settings { Settings }
 import ./sharing { Bid }
+import ./speeds { speed_change }
 import ./watch { Watch }
 
 // A trial's effect has to be this many times the noise. Noise alone seldom does that.
@@ -19,6 +20,9 @@ const furthest_goal = 1e6
 // A change of 1% in speed is taken to change a disturbance by up to this many percent. An unbalance
 // grows by 2, and its timing shifts too.
 const speed_sensitivity = 3.0
+
+// A speed that changes by no more than this part from turn to turn is steady.
+const steady_wobble = 0.01
 
 // A correction, and what was measured while it was applied.
 pub data Outcome { correction: Phasor, measured: Measurement }
@@ -138,11 +142,6 @@ fn Harmonic.watch_error(edit self, measured: Measurement, best: Outcome, setting
   )
 }
 
-// As a part of the speed. Samples with no time between them give an infinite speed.
-fn speed_change(from: F64, to: F64) -> F64 {
-  if from == to { 0.0 } else { (to / from).abs().ln().abs() }
-}
-
 pub fn Outcome.error(self) -> F64 { @measured.wave.size() }
 
 fn Outcome.goal(self, response: Phasor, limit: F64) -> Phasor {
@@ -192,7 +191,7 @@ fn Harmonic.end_trial(edit self, trial: Trial, after: Measurement, attempts: Int
       @watch = Watch.new(after.wave.size())
       @stage = :cancelling
     }
-    :drifted => @stage = :in_trial(after)
+    :unsteady => @stage = :in_trial(after)
     :silent => {
       @silent_trials += 1
       @stage = if @silent_trials >= attempts { :unresponsive } else { :in_trial(after) }
@@ -200,7 +199,7 @@ fn Harmonic.end_trial(edit self, trial: Trial, after: Measurement, attempts: Int
   }
 }
 
-type Verdict = response(Phasor) | drifted | silent
+type Verdict = response(Phasor) | unsteady | silent
 
 fn Trial.verdict(self, after: Measurement) -> Verdict {
   drift = after.wave.minus(@before.wave).size()
@@ -209,10 +208,16 @@ fn Trial.verdict(self, after: Measurement) -> Verdict {
   effect_noise = @during.measured.noise.hypot(drift_noise / 2.0)
   response = effect.over(@during.correction)
 
-  is_clear = effect.size() > max(sure_ratio * effect_noise, 2.0 * drift)
+  // A steady rise in speed cancels out as any drift does, but a peak during the trial doesn't.
+  speed_peak = speed_change((@before.speed + after.speed) / 2.0, @during.measured.speed)
+  doubt = max(drift, speed_sensitivity * speed_peak * after.wave.size())
+
+  is_clear = effect.size() > max(sure_ratio * effect_noise, 2.0 * doubt)
   if is_clear and response.size() > 0.0 and response.size().is_finite() {
     return :response(response)
   }
 
-  if drift > sure_ratio * drift_noise { :drifted } else { :silent }
+  // Only a trial in steady conditions shows that the machine doesn't respond.
+  wobble = max(@before.wobble, max(@during.measured.wobble, after.wobble))
+  if doubt > sure_ratio * drift_noise or wobble > steady_wobble { :unsteady } else { :silent }
 }

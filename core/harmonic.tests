@@ -10,7 +10,11 @@ const usual = Settings {
 // Gives a harmonic one measurement for each error, as its band would.
 fn Harmonic.see(edit self, errors: [F64], noise: F64 = 0.01) {
   for re in errors {
-    @observe(Measurement { wave: Phasor { re, im: 0.0 }, noise, speed: 1.0 }, usual, usual.limit)
+    @observe(
+      Measurement { wave: Phasor { re, im: 0.0 }, noise, speed: 1.0, wobble: 0.0 },
+      usual,
+      usual.limit,
+    )
     @inject_trial(usual.trial)
   }
 }

@@ -22,3 +22,8 @@ pub fn next_band(edges: [F64], current: Int, speed: F64) -> Int {
     band_of(edges, speed / (1.0 + overlap)) <= current <= band_of(edges, speed / (1.0 - overlap))
   if is_near { current } else { band_of(edges, speed) }
 }
+
+// As a part of the speed. Samples with no time between them give an infinite speed.
+pub fn speed_change(from: F64, to: F64) -> F64 {
+  if from == to { 0.0 } else { (to / from).abs().ln().abs() }
+}

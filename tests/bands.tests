@@ -109,3 +109,19 @@ test "a runaway is frozen even while the speed sweeps" {
   sweep(edit machine, edit canceller, each(20, 40, 80))
   expect canceller.reports().all(report => report.status == :frozen)
 }
+
+test "trials made while the speed sweeps don't stop it from cancelling later" {
+  var canceller = Canceller.new(Settings { ..usual, trial: each(0.05, 0.2), limit: 10.0 })
+  var machine = Machine { lag: 0.01, speed: 8.0 }
+
+  // An unbalance grows with the square of the speed.
+  turns_each_way = each(3..25)
+  for i in 0..150 {
+    part = F64((i % (2 * turns_each_way) - turns_each_way).abs()) / F64(turns_each_way)
+    machine.speed = 12.0 - 4.0 * part
+    machine.waves[0].size = 0.02 * machine.speed * machine.speed
+    _ = machine.run(edit canceller, 1)
+  }
+
+  expect machine.run(edit canceller, 150) < 0.02
+}
