@@ -58,3 +58,24 @@ test "a tight limit is used in full, and never passed" {
   machine.waves[0].size = 1.0
   expect machine.run(edit canceller, 80) < 0.01
 }
+
+test "the coarsest and the finest encoders both work, with a speed that's never quite steady" {
+  (counts_per_turn, counter_size) = each((24, 24), (24, 5), (1 << 32, 1 << 32))
+  var canceller = Canceller.new(Settings { ..usual, counts_per_turn, counter_size })
+  var machine = Machine { counts_per_turn, counter_size, noise: 0.02 }
+  for _ in 0..150 {
+    machine.speed = 3.0 + 0.03 * machine.rng.normal()
+    _ = machine.run(edit canceller, 1)
+  }
+
+  for report in canceller.reports() {
+    expect report.status == :cancelling
+    expect report.remaining is some(wave) and wave.size() < 0.01
+  }
+}
+
+test "a machine that's sampled as sparsely as the settings allow is still cancelled" {
+  var canceller = Canceller.new(Settings { ..usual, samples_per_cycle: 4 })
+  var machine = Machine { speed: each(75.0, 80.0, 85.0), lag: 0.0005 }
+  expect machine.run(edit canceller, 150) < 0.01
+}

@@ -23,6 +23,8 @@ pub data Machine {
     Wave { order: 3, size: 0.7, phase: -2.0 },
   ],
   speed: F64 = 10.0,  // In turns per second.
+  counts_per_turn: Int = 10_000,
+  counter_size: Int = 65_536,
   gain: F64 = 1.0,
   lag: F64 = 0.005,
   noise: F64 = 0.0,
@@ -47,8 +49,10 @@ pub fn Machine.run(edit self, edit canceller: Canceller, turns: Int) -> F64 {
       + @waves.sum(wave => wave.size * (tau * F64(wave.order) * @position + wave.phase).cos())
     if (@position - start).abs() > F64(turns - 1) { peak = max(peak, error.abs()) }
 
-    count = (@position * 10_000.0).floor().to_int() else panic("the position is finite")
-    @drive = canceller.update(count.floor_mod(65_536), 5.0 + error + @noise * @rng.normal(), period)
+    count =
+      (@position * F64(@counts_per_turn)).floor().to_int() else panic("the position is finite")
+    @drive =
+      canceller.update(count.floor_mod(@counter_size), 5.0 + error + @noise * @rng.normal(), period)
     @peak_drive = max(@peak_drive, @drive.abs())
   }
 
