@@ -2,12 +2,30 @@
 
 ## Open questions
 - The spec has the user pass the angle and the error, but speed bands need time too. So each sample also says how long it has been since the last one.
-- What if the limit has no room for a harmonic's best earlier correction? The limit wins.
+- What if other frozen harmonics leave no room for a harmonic's best earlier correction? The limit wins, and that correction is scaled down to fit.
+- Should a harmonic be frozen when the disturbance itself keeps growing at a steady speed? It is, since that looks just like a correction that's doing harm.
+- How old may the best earlier correction be? It never expires, so after a long drift it may no longer suit the machine. A frozen harmonic stays so until `thaw`.
 
 ## Rules that must always hold
 1. The correction that I'm given is never beyond my limit, at any angle.
 2. My counter wrapping around never loses or adds a turn.
 3. Nothing is learned from part of a turn, or from a turn with too few samples.
 4. A harmonic that keeps getting worse goes back to its best earlier correction, and stays there.
-5. What's learned at one speed is never used or spoiled in another speed band.
+5. What happens in one speed band never spoils what was learned in another.
 6. On a steady machine that responds, each harmonic that I chose dies away, if the limit has room.
+
+## Other rules
+- The first reading, modulo the counts in a turn, sets the angle. A step of exactly half the counter is taken as forward.
+- A turn runs from angle zero to angle zero. Only samples that get further around count toward its minimum.
+- A turn is also skipped if two samples are twice as far apart as the minimum would be if evenly spaced, if the shaft goes back that far, or if an error is NaN, infinite or too large to square. The turn is still counted.
+- A constant offset in the error is ignored. An error that ramps steadily isn't, so take out any trend first.
+- Each direction has its own bands, and each band starts from no correction. The slowest reaches down to zero, and the fastest has no top.
+- The band is chosen from each whole turn's mean speed, and is kept until that's 2% past an edge. So after a change of speed or direction, the old correction stays for up to two turns, and a stopped shaft keeps it.
+- Corrections change in one jump, as the shaft passes angle zero, or at once on `thaw`.
+- A trial must move its harmonic by 4 times the noise, and at least about 0.5% of its size. One that's spoiled by a changing disturbance or speed, or by leaving the band, is repeated and uses up no attempt.
+- An error under twice the noise isn't chased.
+- The limit applies to the sum of the harmonics' sizes. Frozen harmonics have first call on it, then trials, and the rest share it so as to leave the least squared error.
+- Worsening is a rise of more than 3 times the noise plus 2%, and a fall that large clears the count. Once a step has made the error worse, staying at that height counts too, and only a fall to below where it was before clears the count.
+- It isn't worsening if the error is smaller than the trial's effect, if it comes of giving up some of the limit, or if a changing speed explains it and it's no worse than with no correction.
+- `remaining` is from the latest measurement in the band, so it's from before the latest change of correction, and includes a trial while one is being made.
+- The limit is at most 1e150, and all the trials together must fit inside it.
