@@ -34,6 +34,14 @@ pub fn Band.new(harmonic_count: Size) -> Band {
 pub fn Band.learn(edit self, averages: [Average], settings: Settings) {
   claim @keeps_frozen(old self)
 
+  // A harmonic that freezes ends up with its best correction, cut to fit if need be.
+  claim every i, harmonic in @harmonics {
+    if harmonic.stage is :frozen and (old @harmonics)[i].stage is not :frozen {
+      harmonic.best is some(best)
+        and any room: F64 { identical(harmonic.correction, best.correction.capped(room)) }
+    }
+  }
+
   // Frozen harmonics have the first call on the limit, then trials, and then the rest.
   var room = settings.limit
   for harmonic in @harmonics {

@@ -1,4 +1,4 @@
-import onceperturn { Canceller, Settings }
+import onceperturn { Canceller, InvalidSetting, Settings }
 
 const usual = Settings {
   harmonics: [3, 1],
@@ -57,3 +57,8 @@ test "settling can't take less than no time, or forever" {
 }
 
 test "no settings cause a panic" (settings: Settings) { expect refused(settings) != "" }
+
+test "a refusal says what's wrong" {
+  message = "{InvalidSetting { name: "patience", problem: "must be at least 1" }}"
+  expect message == "patience must be at least 1"
+}
