@@ -23,9 +23,9 @@
 - The band is chosen from each whole turn's mean speed, and is kept until that's 2% past an edge. So after a change of speed or direction, the old correction stays for up to two turns, and a stopped shaft keeps it.
 - Corrections change in one jump, as the shaft passes angle zero, or at once on `thaw`.
 - A trial must move its harmonic by 4 times the noise, and at least about 0.5% of its size. One that's spoiled by a changing disturbance or speed, or by leaving the band, is repeated and uses up no attempt.
-- An error under twice the noise isn't chased.
+- An error under twice the noise isn't chased. Nor is a change that comes partway through a measurement, until the next one. That shows as noise that's 4 times what it was, and over 1% of the error.
 - The limit applies to the sum of the harmonics' sizes. Frozen harmonics have first call on it, then trials, and the rest share it so as to leave the least squared error.
-- Worsening is a rise of more than 3 times the noise plus 2%, and a fall that large clears the count. Once a step has made the error worse, staying at that height counts too, and only a fall to below where it was before clears the count.
+- Worsening is a rise of more than 3 times the noise plus 2%, and a fall that large clears the count. Once a step has made the error worse, staying at that height counts too, and so does staying at a lower one while further steps promise a fall. Only a fall to below where it was before then clears the count.
 - It isn't worsening if the error is smaller than the trial's effect, if it comes of giving up some of the limit, or if a changing speed explains it and it's no worse than with no correction.
 - `remaining` is from the latest measurement in the band, so it's from before the latest change of correction, and includes a trial while one is being made.
 - The limit is at most 1e150, and all the trials together must fit inside it.

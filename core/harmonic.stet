@@ -14,6 +14,11 @@ const sure_ratio = 4.0
 // about the same size as the noise that it adds, so it moves nothing.
 const chase_ratio = 2.0
 
+// The machine changed partway through a measurement whose noise is this many times the last one's,
+// and more than this part of its size.
+const upset_ratio = 4.0
+const upset_part = 0.01
+
 // A goal is at most this many times the limit away, so that sharing the limit stays accurate.
 const furthest_goal = 1e6
 
@@ -98,6 +103,11 @@ pub fn Harmonic.observe(edit self, measured: Measurement, settings: Settings, ro
     outcome
   }
 
+  // A change that hasn't been measured cleanly isn't chased yet. Otherwise nothing would show
+  // whether the error that follows is the change's doing or the step's.
+  keeps_goal =
+    @stage is :cancelling and @latest is some(latest) and is_upset(measured, latest.measured)
+
   match @stage {
     :before_trial => @stage = :in_trial(measured)
     :in_trial(before) => {
@@ -117,15 +127,20 @@ pub fn Harmonic.observe(edit self, measured: Measurement, settings: Settings, ro
 
   @latest = outcome
   @best = best
-  if @stage is :cancelling and @response is some(response) {
+  if @stage is :cancelling and not keeps_goal and @response is some(response) {
     @goal = outcome.goal(response, settings.limit)
   }
+}
+
+fn is_upset(measured: Measurement, before: Measurement) -> Bool {
+  measured.noise > max(upset_ratio * before.noise, upset_part * measured.wave.size())
 }
 
 fn Harmonic.watch_error(edit self, measured: Measurement, best: Outcome, settings: Settings) {
   response = @response else panic("cancelling starts with a response")
   latest = @latest else panic("cancelling starts with a measurement")
-  predicted = latest.measured.wave.plus(response.times(@correction.minus(latest.correction)))
+  step = @correction.minus(latest.correction)
+  predicted = latest.measured.wave.plus(response.times(step))
 
   // The user chose the trial to be harmless, so an error as small as its effect is too. Nor is the
   // correction to blame for trailing a changing speed, unless it's worse than having none.
@@ -139,6 +154,7 @@ fn Harmonic.watch_error(edit self, measured: Measurement, best: Outcome, setting
     noise: max(measured.noise, latest.measured.noise),
     expected: predicted.size() - latest.error(),
     harmless,
+    stride: step.size() / latest.correction.size(),
   )
 }
 

@@ -5,7 +5,11 @@
 const noise_margin = 3.0
 const relative_margin = 0.02
 
+// Steps that have promised a fall of this many times that margin should have shown one.
+const overdue_ratio = 4.0
+
 pub type Watch {
+  latest: F64 = 0.0,
   // The size of the error when it last clearly changed. Comparing with that, and not with the
   // latest size, catches an error that creeps up.
   level: F64 = 0.0,
@@ -13,17 +17,26 @@ pub type Watch {
   pub readonly strikes: Size = 0,
   // Whether the last clear change was a rise.
   has_risen: Bool = false,
-  // The level before the first of those strikes to follow a step that should clearly have helped.
+  // The level before the first of those strikes that a step was to blame for.
   backfired_from: F64? = none,
+  // The fall that steps have clearly promised since the last clear change.
+  overdue: F64 = 0.0,
 }
 
-pub fn Watch.new(level: F64) -> Watch { Watch { level } }
+pub fn Watch.new(level: F64) -> Watch { Watch { latest: level, level } }
 
-// `expected` is the change in size that the latest step should have made. An error that's no larger
-// than `harmless` never counts as worsening.
-pub fn Watch.observe(edit self, size: F64, noise: F64, expected: F64, harmless: F64) {
+// `expected` is the change in size that the latest step should have made, and `stride` is that step
+// as a part of the correction. An error that's no larger than `harmless` never counts as worsening.
+pub fn Watch.observe(edit self, size: F64, noise: F64, expected: F64, harmless: F64, stride: F64) {
   // A harmonic that gave up some of the limit to another is meant to get worse.
   if expected > 0.0 { @level += expected }
+
+  // If the response has grown, a step can promise next to nothing and still do harm. So after one
+  // strike, any sizable step that was meant to help can be to blame.
+  was_promised = expected < -noise_margin * noise
+  is_suspect = @strikes > 0 and expected < 0.0 and stride > relative_margin
+  has_backfired = size > @latest and (was_promised or is_suspect)
+  @latest = size
 
   margin = noise_margin * noise + relative_margin * @level
   if size <= harmless {
@@ -31,13 +44,14 @@ pub fn Watch.observe(edit self, size: F64, noise: F64, expected: F64, harmless: 
   } else if size < @level - margin {
     @fall_to(size, margin)
   } else if size > @level + margin {
-    if expected < -noise_margin * noise and @backfired_from is none { @backfired_from = @level }
-    @level = size
-    @has_risen = true
+    if has_backfired and @backfired_from is none { @backfired_from = @level }
+    @move_to(size, has_risen: true)
     @strikes += 1
-  } else if @has_risen and @backfired_from is not none {
-    // A runaway stops growing when it reaches the limit, and mustn't be left there.
-    @strikes += 1
+  } else if @backfired_from is not none {
+    // A runaway stops growing when it reaches the limit, and mustn't be left there. Nor must one
+    // that drops back a little, and then circles at that height.
+    if @has_risen or @overdue > overdue_ratio * margin { @strikes += 1 }
+    if was_promised { @overdue -= expected }
   }
 }
 
@@ -45,9 +59,14 @@ pub fn Watch.observe(edit self, size: F64, noise: F64, expected: F64, harmless: 
 // backfired, the error has only recovered once it's better than before that step.
 fn Watch.fall_to(edit self, size: F64, margin: F64) {
   if @backfired_from is some(before) and size >= before - margin {
-    @level = size
-    @has_risen = false
+    @move_to(size, has_risen: false)
   } else {
     self = Watch.new(size)
   }
+}
+
+fn Watch.move_to(edit self, size: F64, has_risen: Bool) {
+  @level = size
+  @has_risen = has_risen
+  @overdue = 0.0
 }

@@ -1,7 +1,7 @@
 // Starts from an error of 1, with a noise of 0.01. An error of 0.1 is harmless.
-fn strikes_after(sizes: [F64], expected: F64 = 0.0) -> Int {
+fn strikes_after(sizes: [F64], expected: F64 = 0.0, stride: F64 = 0.0) -> Int {
   var watch = Watch.new(1.0)
-  for size in sizes { watch.observe(size, 0.01, expected, 0.1) }
+  for size in sizes { watch.observe(size, 0.01, expected, 0.1, stride) }
   watch.strikes
 }
 
@@ -32,4 +32,22 @@ test "swinging up and down isn't a recovery, but falling steadily is" {
 
 test "a rise that was meant is no strike" {
   expect strikes_after([1.2, 1.4, 1.6], expected: 0.2) == 0
+}
+
+test "after a backfire, an error that drops back and then ignores what steps promise is a strike" {
+  expect strikes_after([8.0, 7.0, 7.0, 7.0, 7.0, 7.0], expected: -0.5) == 3
+  expect strikes_after([8.0, 7.0, 7.0, 7.0, 7.0, 7.0], expected: -0.04) == 1
+}
+
+test "a step that promises too little to see is only blamed if it's sizable, and follows a strike" {
+  expect strikes_after([2.0, 3.0, 3.0], expected: -0.01, stride: 0.1) == 3
+  expect strikes_after([2.0, 3.0, 3.0], expected: -0.01, stride: 0.01) == 2
+  expect strikes_after([2.0, 2.0, 2.0], expected: -0.01, stride: 0.1) == 1
+}
+
+test "a step isn't blamed for a rise that came before it, and was hidden by noise" {
+  var watch = Watch.new(1.0)
+  watch.observe(2.0, 0.5, 0.0, 0.1, 0.0)
+  for _ in 0..3 { watch.observe(1.9, 0.01, -0.1, 0.1, 0.1) }
+  expect watch.strikes == 1
 }

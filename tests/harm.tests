@@ -45,6 +45,44 @@ test "however the response changes, a harmonic isn't left worse than its best co
   expect canceller.reports()[0].remaining is some(wave) and wave.size() <= 1.03 * at_best + 0.05
 }
 
+// Each of these used to end `limited`, with up to 70 times the error that its best correction
+// leaves.
+test "a harmonic that's stuck above its best is frozen, whichever turn the response changed in" {
+  (gain, degrees, limit, step) = each(
+    (1.0, 180.0, 1.5, 1.0),  // It reaches the limit in one step, and stays there.
+    (3.0, 175.0, 1.2, 1.0),
+    (30.0, 180.0, 1.1, 1.0),  // Its steps promise less than the noise.
+    (30.0, 155.0, 1.1, 0.5),
+    (30.0, 40.0, 3.0, 0.8),  // It drops back a little, and then circles at that height.
+    (30.0, 40.0, 3.0, 0.5),
+    (30.0, 35.0, 100.0, 0.8),
+  )
+
+  var canceller = Canceller.new(Settings { ..small, harmonics: [1], limit, trial: 0.05, step })
+  for _ in 0..each(100..105) { turn(edit canceller, real([1.0]), real([1.0])) }
+  for _ in 0..100 {
+    turn(edit canceller, real([1.0]), [Phasor.polar(gain, degrees.to_radians())])
+  }
+
+  report = canceller.reports()[0]
+  expect report.status == :frozen and report.correction.re.is_near(-1.0, 1e-4)
+}
+
+test "one jump in a cancelled disturbance freezes nothing, even if the limit has no room for it" {
+  disturbance = Phasor.polar(each(2.0, 5.0, 30.0), F64(each(0..4)) * tau / 6.0)
+  limit = each(0.5, 1.02, 1.5, 100.0)
+  var canceller =
+    Canceller.new(Settings { ..small, harmonics: [1], limit, trial: 0.05, step: each(0.5, 1.0) })
+
+  for _ in 0..each(100..105) { turn(edit canceller, real([1.0]), real([1.0])) }
+  for _ in 0..100 { turn(edit canceller, [disturbance], real([1.0])) }
+
+  report = canceller.reports()[0]
+  expect report.status is :cancelling | :limited
+  expect report.remaining is some(wave)
+    and wave.size().is_near(max(0.0, disturbance.size() - limit), 0.01)
+}
+
 test "a harmonic that gives way to another isn't frozen for it" {
   var canceller = Canceller.new(Settings { ..small, limit: 3.0, step: each(0.2, 0.5) })
   for _ in 0..200 {
