@@ -6,7 +6,7 @@ pub module
 import math { tau }
 import ./core/average { Average }
 import ./core/band { Band }
-import ./core/counter { Counter, Move }
+import ./core/counter { Counter, Counts, Move }
 import ./core/harmonic { Harmonic }
 import ./core/lap { Lap, Turn }
 import ./core/phasor
@@ -53,9 +53,9 @@ pub data Report {
 }
 
 pub type Canceller {
-  settings: Settings,
+  internal readonly settings: Settings,
   // This is none until the first sample.
-  counter: Counter? = none,
+  internal readonly counter: Counter? = none,
   lap: Lap,
   spectrum: Spectrum,
   settling: Settling,
@@ -69,11 +69,24 @@ pub type Canceller {
 }
   claim @settings.limit > 0.0
 
+  // Each part works to the settings, and those never change.
+  claim if @counter is some(counter) {
+    counter.size == @settings.counter_size and counter.counts_per_turn == @settings.counts_per_turn
+  }
+
+  claim @lap.counts_per_turn == @settings.counts_per_turn
+  claim every order in @settings.harmonics {
+    @lap.min_samples >= order * @settings.samples_per_cycle
+  }
+
+  claim every method { identical(@settings, old @settings) }
+
+  // Only a sample moves the shaft.
+  claim every method except [update] { identical(@counter, old @counter) }
+
 pub fn Canceller.new(take chosen: Settings) -> Canceller fails InvalidSetting {
   claim if succeeds {
-    every order in result.settings.harmonics {
-      result.lap.min_samples >= order * result.settings.samples_per_cycle
-    }
+    identical(result.settings, old chosen) and result.counter is none
   }
 
   chosen.check()
@@ -106,11 +119,14 @@ pub fn Canceller.update(edit self, count: Int, error: F64, seconds: F64) -> F64 
     @counter is some(now) and now.follows(before)
   }
 
+  claim if succeeds and old @counter is none {
+    @position() == count.floor_mod(@settings.counts_per_turn)
+  }
+
   claim every i, band in @bands {
     band.has_estimates_of((old @bands)[i]) or (old @lap).samples >= (old @lap).min_samples
   }
 
-  claim identical(@settings, old @settings)
   claim keep_frozen(@bands, old @bands)
   claim never allocates
 
@@ -141,11 +157,24 @@ pub fn Canceller.correction_at(self, angle: F64) -> F64 {
 
 // The shaft's angle at the latest sample, in radians from 0 up to 2 pi.
 pub fn Canceller.angle(self) -> F64 {
+  claim identical(result, angle_of(@position(), @settings.counts_per_turn))
+
   tau * F64(@counter?.offset else 0) / F64(@settings.counts_per_turn)
 }
 
 // How many times the shaft has passed angle zero going forward, less the times going backward.
-pub fn Canceller.turns(self) -> Int { @counter?.turns else 0 }
+pub fn Canceller.turns(self) -> Int {
+  claim result == @position().floor_div(@settings.counts_per_turn)
+
+  @counter?.turns else 0
+}
+
+// How many counts the shaft is from the start of the turn that it was first read in.
+internal spec fn Canceller.position(self) -> Int { @counter?.position() else 0 }
+
+internal spec fn angle_of(position: Int, counts_per_turn: Counts) -> F64 {
+  tau * F64(position.floor_mod(counts_per_turn)) / F64(counts_per_turn)
+}
 
 // One report for each harmonic, in the order of the settings, for the present speed band.
 pub fn Canceller.reports(self) -> List<Report> { @reports_of(@bands[@current]) }

@@ -3,6 +3,7 @@
 
 import ./core/counter { Counter, Counts }
 import ./core/lap { Lap, MinSamples }
+import ./onceperturn { Canceller, Settings }
 
 // Wherever the shaft really goes, a counter that's read before it has moved by half its size knows
 // exactly how far it went.
@@ -20,6 +21,55 @@ pub fn follow_shaft(size: Counts, counts_per_turn: Counts, path: [Int]) -> Count
   }
 
   counter
+}
+
+// Where the shaft really is, the sample that's taken there, and whether `thaw` is called after it.
+pub data Visit { position: Int, error: F64, seconds: F64, thaws: Bool }
+
+// The same through the public calls, which see only the wrapped counter. Returns `turns()`.
+pub fn count_turns(settings: Settings, path: [Visit]) -> Int {
+  require not path.is_empty()
+  require every i in 1..path.size {
+    -settings.counter_size < 2 * (path[i].position - path[i - 1].position) < settings.counter_size
+  }
+
+  // The first reading sets the angle.
+  spec shift = path[0].position - start_of(path[0].position, settings)
+  claim if succeeds {
+    result == (path[path.size - 1].position - shift).floor_div(settings.counts_per_turn)
+  }
+
+  var canceller = Canceller.new(settings)
+  for i, visit in path {
+    invariant identical(canceller.settings, settings) and (canceller.counter is none) == (i == 0)
+    invariant if canceller.counter is some(counter) {
+      counter.position() == path[i - 1].position - shift
+        and counter.reading == path[i - 1].position.floor_mod(counter.size)
+    }
+
+    spec before = canceller.position()
+    count = visit.position.floor_mod(settings.counter_size)
+    _ = canceller.update(count, visit.error, visit.seconds)
+    spec step = canceller.position() - before
+    prove if i > 0 { step == visit.position - path[i - 1].position } by {
+      one_short_way(settings.counter_size, path[i - 1].position, visit.position, step)
+    }
+
+    if visit.thaws { canceller.thaw() }
+  }
+
+  canceller.turns()
+}
+
+spec fn start_of(position: Int, settings: Settings) -> Int {
+  position.floor_mod(max(1, settings.counter_size)).floor_mod(max(1, settings.counts_per_turn))
+}
+
+// Only one step of less than half the counter leads from one reading to another.
+proof fn one_short_way(size: Int, from: Int, to: Int, step: Int) {
+  require -size < 2 * (to - from) < size, -size < 2 * step <= size
+  require (from.floor_mod(size) + step).floor_mod(size) == to.floor_mod(size)
+  claim step == to - from
 }
 
 // Whatever a counter reads, each turn that's accepted was entered at one end and left at the other,

@@ -61,3 +61,21 @@ test "a sample with an impossible time is refused" {
 
   expect canceller.turns() == 0
 }
+
+test "the turns and the angle follow the shaft, with steps of up to nearly half of any counter" {
+  counter_size = each(3, 1000, 4096, (1 << 31) + 1, 1 << 32)
+  counts_per_turn = each(24, 1000, 1 << 32)
+  var canceller = Canceller.new(Settings { ..usual, counter_size, counts_per_turn })
+  expect canceller.turns() == 0 and canceller.angle() == 0.0
+
+  longest = (counter_size - 1) / 2
+  var position = 0
+  for step in [0] + List.filled(30, longest) + [1, 0, -1] + List.filled(70, -longest) {
+    position += step
+    _ = canceller.update(position.floor_mod(counter_size), 0.0, 0.001)
+    expect canceller.turns() == position.floor_div(counts_per_turn)
+
+    part = F64(position.floor_mod(counts_per_turn)) / F64(counts_per_turn)
+    expect canceller.angle().is_near(tau * part, 1e-12)
+  }
+}
