@@ -81,6 +81,9 @@ pub type Canceller {
 
   claim every method { identical(@settings, old @settings) }
 
+  // The band in use is one for the speed of the latest whole turn.
+  claim if @speed is some(speed) { speeds.reaches(@settings.band_edges, @current, speed) }
+
   // Only a sample moves the shaft.
   claim every method except [update] { identical(@counter, old @counter) }
 
@@ -123,10 +126,7 @@ pub fn Canceller.update(edit self, count: Int, error: F64, seconds: F64) -> F64 
     @position() == count.floor_mod(@settings.counts_per_turn)
   }
 
-  claim every i, band in @bands {
-    band.has_estimates_of((old @bands)[i]) or (old @lap).samples >= (old @lap).min_samples
-  }
-
+  claim @changes_only_band_in_use(old self, @has_completed_turn(old self))
   claim keep_frozen(@bands, old @bands)
   claim never allocates
 
@@ -201,6 +201,9 @@ fn Canceller.reports_of(self, band: Band) -> List<Report> {
 
 // Learns each frozen or unresponsive harmonic again, in every band, starting from no correction.
 pub fn Canceller.thaw(edit self) {
+  claim @current == old @current and @bands.size == old @bands.size
+  claim every i, band in @bands { band.is_thaw_of((old @bands)[i]) }
+
   var is_disturbed = false
   for i, edit band in @bands {
     if band.thaw() and i == @current { is_disturbed = true }
@@ -222,15 +225,31 @@ spec fn keep_frozen(bands: [Band], before: [Band]) -> Bool {
   bands.size == before.size and every i, band in bands { band.keeps_frozen(before[i]) }
 }
 
-fn Canceller.take_sample(edit self, move: Move, error: F64, seconds: F64) {
-  // Only a complete turn changes an estimate, and only in the band that it began and ended in.
-  claim @bands.size == old @bands.size
-  claim every i, band in @bands {
-    band.has_estimates_of((old @bands)[i])
-      or ((old @lap).is_completed_by(move) and i == @current and i == old @current)
-  }
+// Whether the sample since `before` ended a turn that the shaft went right through, with enough
+// samples.
+spec fn Canceller.has_completed_turn(self, before: Canceller) -> Bool {
+  before.counter is some(counter)
+    and before.lap.is_completed_by(counter.offset, @position() - before.position())
+}
 
-  claim (old @lap).is_completed_by(move) or every i, average in @averages {
+// The band in use can only learn at the end of a complete turn, and only if it stays in use. A band
+// that's left drops its trials, and every other band stays exactly as it was.
+spec fn Canceller.changes_only_band_in_use(self, before: Canceller, is_complete: Bool) -> Bool {
+  @bands.size == before.bands.size and every i, band in @bands {
+    if i != before.current {
+      identical(band, before.bands[i])
+    } else if i != @current {
+      band.only_drops_trials_of(before.bands[i])
+    } else {
+      is_complete or identical(band, before.bands[i])
+    }
+  }
+}
+
+fn Canceller.take_sample(edit self, move: Move, error: F64, seconds: F64) {
+  spec is_complete = (old @lap).is_completed_by(move.from, move.step)
+  claim @changes_only_band_in_use(old self, is_complete)
+  claim is_complete or every i, average in @averages {
     average.count == 0 or identical(average, (old @averages)[i])
   }
 

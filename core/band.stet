@@ -1,7 +1,7 @@
 // All the harmonics in one speed band, and the correction that they add up to.
 
 import ./average { Average }
-import ./harmonic { Harmonic, same_estimates, stays_frozen }
+import ./harmonic { Harmonic, only_drops_trial, stays_frozen }
 import ./phasor { Phasor }
 import ./settings { Settings }
 import ./sharing { Bid, share }
@@ -12,14 +12,21 @@ pub type Band {
   bids: List<Bid>,
 }
 
-pub spec fn Band.has_estimates_of(self, before: Band) -> Bool {
+pub spec fn Band.only_drops_trials_of(self, before: Band) -> Bool {
   @harmonics.size == before.harmonics.size
-    and every i, harmonic in @harmonics { same_estimates(harmonic, before.harmonics[i]) }
+    and every i, harmonic in @harmonics { only_drops_trial(before.harmonics[i], harmonic) }
 }
 
 pub spec fn Band.keeps_frozen(self, before: Band) -> Bool {
   @harmonics.size == before.harmonics.size
     and every i, harmonic in @harmonics { stays_frozen(before.harmonics[i], harmonic) }
+}
+
+pub spec fn Band.is_thaw_of(self, before: Band) -> Bool {
+  @harmonics.size == before.harmonics.size and every i, harmonic in before.harmonics {
+    is_given_up = harmonic.stage is :frozen | :unresponsive
+    identical(@harmonics[i], if is_given_up { Harmonic.new() } else { harmonic })
+  }
 }
 
 pub fn Band.new(harmonic_count: Size) -> Band {
@@ -70,13 +77,16 @@ fn room_beside(harmonic: Harmonic, room: F64) -> F64 { max(0.0, room - harmonic.
 // A trial's three measurements have to be made in a row, since the shaft may come back to the band
 // at another speed.
 pub fn Band.leave(edit self) {
-  claim @has_estimates_of(old self) and @keeps_frozen(old self)
+  claim @only_drops_trials_of(old self) and @keeps_frozen(old self)
 
   for edit harmonic in @harmonics { harmonic.abandon_trial() }
 }
 
 // Starts afresh with each harmonic that has been given up on, and returns whether there were any.
 pub fn Band.thaw(edit self) -> Bool {
+  claim @is_thaw_of(old self)
+  claim result or identical(@harmonics, old @harmonics)
+
   var has_thawed = false
   for edit harmonic in @harmonics {
     if harmonic.stage is :frozen | :unresponsive {

@@ -68,8 +68,13 @@ pub spec fn stays_frozen(before: Harmonic, after: Harmonic) -> Bool {
   }
 }
 
-pub spec fn same_estimates(a: Harmonic, b: Harmonic) -> Bool {
-  identical(a.latest, b.latest) and identical(a.best, b.best) and identical(a.response, b.response)
+// A trial that was under way has been dropped, and nothing else has changed.
+pub spec fn only_drops_trial(before: Harmonic, after: Harmonic) -> Bool {
+  if before.stage is :in_trial(_) | :after_trial(_) {
+    identical(after, Harmonic { ..before, stage: :before_trial, correction: zero })
+  } else {
+    identical(after, before)
+  }
 }
 
 pub fn Harmonic.new() -> Harmonic { Harmonic {} }

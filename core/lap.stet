@@ -43,7 +43,9 @@ pub fn Lap.new(counts_per_turn: Counts, min_samples: MinSamples) -> Lap {
 pub fn Lap.advance(edit self, move: Move, seconds: F64) -> Turn? {
   require move.from < @counts_per_turn
   claim (result is none) == (0 <= move.from + move.step < @counts_per_turn)
-  claim if result is some(turn) { (turn.flaw is none) == (old self).is_completed_by(move) }
+  claim if result is some(turn) {
+    (turn.flaw is none) == (old self).is_completed_by(move.from, move.step)
+  }
 
   to = move.from + move.step
   is_gap = @is_too_far(move.step.abs())
@@ -70,17 +72,18 @@ pub fn Lap.advance(edit self, move: Move, seconds: F64) -> Turn? {
   turn
 }
 
-pub spec fn Lap.is_completed_by(self, move: Move) -> Bool {
+// Whether a step from that offset ends a whole turn that's fit to be measured.
+pub spec fn Lap.is_completed_by(self, from: Int, step: Int) -> Bool {
   leaves_by_far_end = match @entered {
-    some(:forward) => move.from + move.step >= @counts_per_turn
-    some(:backward) => move.from + move.step < 0
+    some(:forward) => from + step >= @counts_per_turn
+    some(:backward) => from + step < 0
     none => false
   }
 
   leaves_by_far_end
     and @samples >= @min_samples
     and @flaw is none
-    and move.step.abs() * @min_samples < 2 * @counts_per_turn
+    and step.abs() * @min_samples < 2 * @counts_per_turn
 }
 
 // Twice the even spacing is too far, since enough samples are no use if they're bunched together.

@@ -10,13 +10,32 @@ pub fn band_count(edges: [F64]) -> Int { 2 * (edges.size + 1) }
 // A speed that's exactly at an edge is in the faster band.
 pub fn band_of(edges: [F64], speed: F64) -> Int {
   claim 0 <= result < band_count(edges)
+  claim (result > edges.size) == (speed < 0.0)
+
+  // A band's speeds are at or above each edge below it, and under the rest.
+  claim if is_rising(edges) {
+    rank = if speed < 0.0 { result - edges.size - 1 } else { result }
+    every i, edge in edges { (edge <= speed.abs()) == (i < rank) }
+  }
 
   rank = edges.count(edge => edge <= speed.abs())
   if speed < 0.0 { edges.size + 1 + rank } else { rank }
 }
 
+spec fn is_rising(edges: [F64]) -> Bool {
+  every i in 0..edges.size {
+    every j in i + 1..edges.size { edges[i] < edges[j] }
+  }
+}
+
+// Whether a band holds a speed, or would if that were 2% faster or slower.
+pub spec fn reaches(edges: [F64], band: Int, speed: F64) -> Bool {
+  band == band_of(edges, speed)
+    or band_of(edges, speed / 1.02) <= band <= band_of(edges, speed / 0.98)
+}
+
 pub fn next_band(edges: [F64], current: Int, speed: F64) -> Int {
-  claim result == current or result == band_of(edges, speed)
+  claim result == if reaches(edges, current, speed) { current } else { band_of(edges, speed) }
 
   is_near =
     band_of(edges, speed / (1.0 + overlap)) <= current <= band_of(edges, speed / (1.0 - overlap))
