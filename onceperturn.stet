@@ -74,6 +74,9 @@ pub type Canceller {
     counter.size == @settings.counter_size and counter.counts_per_turn == @settings.counts_per_turn
   }
 
+  claim @current < @bands.size == speeds.band_count(@settings.band_edges)
+  claim 0 < @averages.size == @settings.harmonics.size
+  claim every average in @averages { average.count == @averages[0].count }
   claim @lap.counts_per_turn == @settings.counts_per_turn
   claim every order in @settings.harmonics {
     @lap.min_samples >= order * @settings.samples_per_cycle
@@ -84,12 +87,16 @@ pub type Canceller {
   // The band in use is one for the speed of the latest whole turn.
   claim if @speed is some(speed) { speeds.reaches(@settings.band_edges, @current, speed) }
 
+  // A measurement never mixes two bands or two corrections. After a change, the turns so far are
+  // dropped, and the wait starts again.
+  claim every pub method { @has_correction_of(old self) or @has_restarted() }
+
   // Only a sample moves the shaft.
   claim every method except [update] { identical(@counter, old @counter) }
 
 pub fn Canceller.new(take chosen: Settings) -> Canceller fails InvalidSetting {
   claim if succeeds {
-    identical(result.settings, old chosen) and result.counter is none
+    identical(result.settings, old chosen) and result.counter is none and result.has_averaged(0)
   }
 
   chosen.check()
@@ -127,6 +134,13 @@ pub fn Canceller.update(edit self, count: Int, error: F64, seconds: F64) -> F64 
   }
 
   claim @changes_only_band_in_use(old self, @has_completed_turn(old self))
+  claim @measures_only(old self, @has_completed_turn(old self))
+
+  // The correction only changes, and the wait only ends, as the shaft passes angle zero.
+  claim if @turns() == (old self).turns() {
+    @has_correction_of(old self) and @settling.is_over == (old @settling).is_over
+  }
+
   claim keep_frozen(@bands, old @bands)
   claim never allocates
 
@@ -204,6 +218,12 @@ pub fn Canceller.thaw(edit self) {
   claim @current == old @current and @bands.size == old @bands.size
   claim every i, band in @bands { band.is_thaw_of((old @bands)[i]) }
 
+  // Unless the band in use is left alone, the rest of this turn isn't measured either.
+  claim (@has_averaged(0) and not @settling.is_over)
+    or (@has_correction_of(old self)
+      and identical(@averages, old @averages)
+      and identical(@settling, old @settling))
+
   var is_disturbed = false
   for i, edit band in @bands {
     if band.thaw() and i == @current { is_disturbed = true }
@@ -246,11 +266,43 @@ spec fn Canceller.changes_only_band_in_use(self, before: Canceller, is_complete:
   }
 }
 
+// A turn is only averaged if it's complete and the wait was over, and the band in use only learns
+// from the turn that makes up a whole measurement.
+spec fn Canceller.measures_only(self, before: Canceller, is_complete: Bool) -> Bool {
+  is_usable = is_complete and before.settling.is_over
+  if @has_learned_since(before) {
+    is_usable and before.has_averaged(@settings.turns_per_measurement - 1) and @has_averaged(0)
+  } else {
+    @has_averaged(0)
+      or identical(@averages, before.averages)
+      or (is_usable and @has_averaged(before.turns_averaged() + 1))
+  }
+}
+
+internal spec fn Canceller.has_learned_since(self, before: Canceller) -> Bool {
+  @current == before.current and not identical(@bands[@current], before.bands[@current])
+}
+
+// Whether the same band is in use, and gives the same correction at every angle.
+internal spec fn Canceller.has_correction_of(self, before: Canceller) -> Bool {
+  @current == before.current and @bands[@current].has_corrections_of(before.bands[@current])
+}
+
+internal spec fn Canceller.turns_averaged(self) -> Int { @averages[0].count }
+
+spec fn Canceller.has_restarted(self) -> Bool { @has_averaged(0) and @settling.is_fresh(@settings) }
+
+spec fn Canceller.has_averaged(self, turns: Int) -> Bool {
+  every average in @averages { average.count == turns }
+}
+
 fn Canceller.take_sample(edit self, move: Move, error: F64, seconds: F64) {
   spec is_complete = (old @lap).is_completed_by(move.from, move.step)
   claim @changes_only_band_in_use(old self, is_complete)
-  claim is_complete or every i, average in @averages {
-    average.count == 0 or identical(average, (old @averages)[i])
+  claim @measures_only(old self, is_complete)
+  claim @has_correction_of(old self) or @has_restarted()
+  claim if 0 <= move.from + move.step < @settings.counts_per_turn {
+    @has_correction_of(old self) and @settling.is_over == (old @settling).is_over
   }
 
   claim keep_frozen(@bands, old @bands)
@@ -261,6 +313,11 @@ fn Canceller.take_sample(edit self, move: Move, error: F64, seconds: F64) {
 }
 
 fn Canceller.use_turn(edit self, turn: Turn) -> TurnUse {
+  claim @changes_only_band_in_use(old self, turn.flaw is none)
+  claim @measures_only(old self, turn.flaw is none)
+  claim @has_correction_of(old self) or @has_restarted()
+  claim keep_frozen(@bands, old @bands)
+
   // A turn that can't be measured still shows the speed, and the correction has to follow that.
   has_switched = turn.speed is some(speed) and @follow_speed(speed)
   if turn.flaw is some(flaw) { return :skipped(flaw) }
@@ -285,6 +342,14 @@ fn Canceller.use_turn(edit self, turn: Turn) -> TurnUse {
 
 // Returns whether the band changed.
 fn Canceller.follow_speed(edit self, speed: F64) -> Bool {
+  claim identical(@speed, speed) and result == (@current != old @current)
+  claim @changes_only_band_in_use(old self, false) and keep_frozen(@bands, old @bands)
+  claim if result {
+    @has_restarted()
+  } else {
+    identical(self, Canceller { ..old self, speed: @speed })
+  }
+
   edges = @settings.band_edges
   next = if @speed is none {
     speeds.band_of(edges, speed)

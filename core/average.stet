@@ -21,6 +21,10 @@ pub type Average {
   last_speed: F64 = 0.0,
   wobble: F64 = 0.0,
 }
+  // An average of no turns holds nothing from earlier ones.
+  claim if @count == 0 {
+    @mean == zero and @squares == 0.0 and @total_speed == 0.0 and @wobble == 0.0
+  }
 
 pub fn Average.new() -> Average { Average {} }
 

@@ -17,6 +17,12 @@ pub spec fn Band.only_drops_trials_of(self, before: Band) -> Bool {
     and every i, harmonic in @harmonics { only_drops_trial(before.harmonics[i], harmonic) }
 }
 
+pub spec fn Band.has_corrections_of(self, before: Band) -> Bool {
+  @harmonics.size == before.harmonics.size and every i, harmonic in @harmonics {
+    identical(harmonic.correction, before.harmonics[i].correction)
+  }
+}
+
 pub spec fn Band.keeps_frozen(self, before: Band) -> Bool {
   @harmonics.size == before.harmonics.size
     and every i, harmonic in @harmonics { stays_frozen(before.harmonics[i], harmonic) }

@@ -18,6 +18,13 @@ pub fn Settling.new(settings: Settings) -> Settling {
   }
 }
 
+// Whether all of the wait is still to come.
+pub spec fn Settling.is_fresh(self, settings: Settings) -> Bool {
+  @turns_left == settings.settle_turns
+    and identical(@seconds_left, settings.settle_seconds)
+    and if @is_over { @turns_left == 0 and @seconds_left == 0.0 }
+}
+
 pub fn Settling.pass_time(edit self, seconds: F64) { @seconds_left -= seconds }
 
 // The wait only ends between turns, so a turn is either all inside it or all after it.

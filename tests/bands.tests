@@ -40,6 +40,19 @@ test "what happens in one band leaves another as it was" {
   expect canceller.reports_at(3.0).all(report => report.status == :learning)
 }
 
+test "a band's first measurement has none of the turns that were made in the last one" {
+  var canceller = Canceller.new(Settings { ..banded, settle_turns: each(0, 1) })
+  var machine = Machine {}
+  _ = machine.run(edit canceller, each(60..65))
+  machine.speed = each(3.0, -10.0)
+  while canceller.reports_at(machine.speed)[0].remaining is none {
+    _ = machine.run(edit canceller, 1)
+  }
+
+  // The old band's turns had almost no error, and this band has no correction yet.
+  expect canceller.reports()[0].remaining is some(wave) and wave.size().is_near(2.0, 0.05)
+}
+
 test "a speed that wanders across an edge is still cancelled" {
   var canceller = Canceller.new(banded), machine = Machine {}
   for i in 0..40 {

@@ -59,6 +59,18 @@ test "the turn in which a harmonic is thawed isn't measured" {
   expect canceller.last_turn == :measured
 }
 
+test "the first measurement after a thaw has none of the turns with the frozen correction" {
+  var canceller = Canceller.new(usual), machine = Machine {}
+  _ = machine.run(edit canceller, 60)
+  machine.gain = -1.0
+  _ = machine.run(edit canceller, each(60..65))
+  expect canceller.reports()[0].status == :frozen
+
+  canceller.thaw()
+  while canceller.reports()[0].remaining is none { _ = machine.run(edit canceller, 1) }
+  expect canceller.reports()[0].remaining is some(wave) and wave.size().is_near(2.0, 0.01)
+}
+
 test "noise alone freezes nothing in a long run" {
   var canceller = Canceller.new(Settings { ..usual, limit: each(2.0, 5.0) })
   var machine = Machine { noise: 0.2, speed: 20.0, lag: 0.001, rng: random.new(each(1, 2)) }
