@@ -58,7 +58,7 @@ pub type Canceller {
   internal readonly counter: Counter? = none,
   lap: Lap,
   spectrum: Spectrum,
-  settling: Settling,
+  internal readonly settling: Settling,
   averages: List<Average>,
   bands: List<Band>,
   current: Size = 0,
@@ -247,7 +247,7 @@ spec fn keep_frozen(bands: [Band], before: [Band]) -> Bool {
 
 // Whether the sample since `before` ended a turn that the shaft went right through, with enough
 // samples.
-spec fn Canceller.has_completed_turn(self, before: Canceller) -> Bool {
+internal spec fn Canceller.has_completed_turn(self, before: Canceller) -> Bool {
   before.counter is some(counter)
     and before.lap.is_completed_by(counter.offset, @position() - before.position())
 }

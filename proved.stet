@@ -107,3 +107,41 @@ pub fn accepts_only_whole_turns(
 
   true
 }
+
+pub data Sample { count: Int, error: F64, seconds: F64 }
+pub type Call = update(Sample) | thaw
+
+// Whatever calls are made, a band only learns once the shaft has made a measurement's worth of
+// complete turns, each from start to finish in that band, and with the correction that it has now.
+pub fn learns_only_from_fresh_turns(settings: Settings, calls: [Call]) -> ProofOnly<Bool> {
+  claim if succeeds { result }
+
+  var canceller = Canceller.new(settings)
+  spec var has_held = true
+  spec var fresh_turns = 0
+  spec var is_this_turn_fresh = true
+  for call in calls {
+    invariant has_held and identical(canceller.settings, settings)
+    invariant canceller.turns_averaged() <= fresh_turns
+    invariant is_this_turn_fresh or not canceller.settling.is_over
+
+    spec before = canceller
+    match call {
+      :update(sample) => _ = canceller.update(sample.count, sample.error, sample.seconds)
+      :thaw => canceller.thaw()
+    }
+
+    spec is_fresh =
+      call is :update(_) and is_this_turn_fresh and canceller.has_completed_turn(before)
+    spec fresh_turns += if is_fresh { 1 } else { 0 }
+    spec has_learned = call is :update(_) and canceller.has_learned_since(before)
+    spec has_held = has_held and (not has_learned or fresh_turns >= settings.turns_per_measurement)
+
+    spec has_changed = not canceller.has_correction_of(before)
+    spec fresh_turns = if has_changed { 0 } else { fresh_turns }
+    spec is_this_turn_fresh =
+      canceller.turns() != before.turns() or (is_this_turn_fresh and not has_changed)
+  }
+
+  proof_only(has_held)
+}
