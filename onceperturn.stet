@@ -271,7 +271,10 @@ spec fn Canceller.changes_only_band_in_use(self, before: Canceller, is_complete:
 spec fn Canceller.measures_only(self, before: Canceller, is_complete: Bool) -> Bool {
   is_usable = is_complete and before.settling.is_over
   if @has_learned_since(before) {
-    is_usable and before.has_averaged(@settings.turns_per_measurement - 1) and @has_averaged(0)
+    is_usable
+      and before.has_averaged(@settings.turns_per_measurement - 1)
+      and @has_averaged(0)
+      and @bands[@current].has_learned_from(before.bands[@current], @settings)
   } else {
     @has_averaged(0)
       or identical(@averages, before.averages)

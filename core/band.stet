@@ -1,8 +1,9 @@
 // All the harmonics in one speed band, and the correction that they add up to.
 
 import ./average { Average }
-import ./harmonic { Harmonic, only_drops_trial, stays_frozen }
+import ./harmonic { Harmonic, only_drops_trial, only_moves, stays_frozen }
 import ./phasor { Phasor }
+import ./room { freeze_at_best, freezes, freezing_sizes, frozen_sizes, room_after, size_if }
 import ./settings { Settings }
 import ./sharing { Bid, share }
 
@@ -35,6 +36,22 @@ pub spec fn Band.is_thaw_of(self, before: Band) -> Bool {
   }
 }
 
+// All that `learn` promises.
+pub spec fn Band.has_learned_from(self, before: Band, settings: Settings) -> Bool {
+  room = room_after(settings.limit, frozen_sizes(before.harmonics))
+  @has_observed(before, settings.patience) and freeze_at_best(before.harmonics, @harmonics, room)
+}
+
+spec fn Band.has_observed(self, before: Band, patience: Int) -> Bool {
+  @harmonics.size == before.harmonics.size
+    and every i, harmonic in @harmonics { harmonic.has_observed(before.harmonics[i], patience) }
+}
+
+spec fn Band.only_moves(self, before: Band) -> Bool {
+  @harmonics.size == before.harmonics.size
+    and every i, harmonic in @harmonics { only_moves(before.harmonics[i], harmonic) }
+}
+
 pub fn Band.new(harmonic_count: Size) -> Band {
   Band {
     harmonics: List.filled(harmonic_count, Harmonic.new()),
@@ -46,35 +63,80 @@ pub fn Band.new(harmonic_count: Size) -> Band {
 // more than the limit, so their sum never has to be clipped, which would make new harmonics.
 pub fn Band.learn(edit self, averages: [Average], settings: Settings) {
   claim @keeps_frozen(old self)
-
-  // A harmonic that freezes ends up with its best correction, cut to fit if need be.
-  claim every i, harmonic in @harmonics {
-    if harmonic.stage is :frozen and (old @harmonics)[i].stage is not :frozen {
-      harmonic.best is some(best)
-        and any room: F64 { identical(harmonic.correction, best.correction.capped(room)) }
-    }
-  }
+  claim @has_learned_from(old self, settings)
 
   // Frozen harmonics have the first call on the limit, then trials, and then the rest.
-  var room = settings.limit
-  for harmonic in @harmonics {
+  var room = @room_beside_frozen(settings.limit)
+  room = @observe(averages, settings, room)
+  spec observed = self
+  room = @inject_trials(settings.trial, room)
+  @step(settings.step, room)
+  prove identical(
+    freezing_sizes(old @harmonics, @harmonics),
+    freezing_sizes(old @harmonics, observed.harmonics),
+  )
+}
+
+fn Band.room_beside_frozen(self, limit: F64) -> F64 {
+  claim identical(result, room_after(limit, frozen_sizes(@harmonics)))
+
+  var room = limit
+  for i, harmonic in @harmonics {
+    invariant identical(room, room_after(limit, frozen_sizes(@harmonics)[..i]))
+
     if harmonic.stage is :frozen { room = room_beside(harmonic, room) }
   }
 
+  room
+}
+
+// Returns the room that's left by any harmonics that freeze.
+fn Band.observe(edit self, averages: [Average], settings: Settings, room: F64) -> F64 {
+  claim @keeps_frozen(old self)
+  claim @has_observed(old self, settings.patience)
+    and freeze_at_best(old @harmonics, @harmonics, room)
+  claim identical(result, room_after(room, freezing_sizes(old @harmonics, @harmonics)))
+
+  var left = room
+  spec var sizes: [F64?] = []
   for i, edit harmonic in @harmonics {
+    invariant sizes.size == i and identical(left, room_after(room, sizes))
+    invariant every j in 0..i {
+      before = (old @harmonics)[j]
+      after = @harmonics[j]
+      identical(sizes[j], size_if(freezes(before, after), after))
+        and stays_frozen(before, after)
+        and after.has_observed(before, settings.patience)
+        and if freezes(before, after) { after.is_at_best(room_after(room, sizes[..j])) }
+    }
+
     was_frozen = harmonic.stage is :frozen
-    harmonic.observe(averages[i].measurement(), settings, room)
-    if harmonic.stage is :frozen and not was_frozen { room = room_beside(harmonic, room) }
+    harmonic.observe(averages[i].measurement(), settings, left)
+    has_frozen = harmonic.stage is :frozen and not was_frozen
+    spec sizes = sizes + [size_if(has_frozen, harmonic)]
+    if has_frozen { left = room_beside(harmonic, left) }
   }
 
+  prove identical(sizes, freezing_sizes(old @harmonics, @harmonics))
+  left
+}
+
+// Returns the room that the trials leave.
+fn Band.inject_trials(edit self, size: F64, room: F64) -> F64 {
+  claim @only_moves(old self)
+  claim every i, harmonic in @harmonics {
+    harmonic.stage is :in_trial(_) or identical(harmonic, (old @harmonics)[i])
+  }
+
+  var left = room
   for edit harmonic in @harmonics {
     if harmonic.stage is :in_trial(_) {
-      harmonic.inject_trial(min(settings.trial, room))
-      room = room_beside(harmonic, room)
+      harmonic.inject_trial(min(size, left))
+      left = room_beside(harmonic, left)
     }
   }
 
-  @step(settings.step, room)
+  left
 }
 
 // Only rounding could take this below zero.
@@ -106,7 +168,10 @@ pub fn Band.thaw(edit self) -> Bool {
 
 // Steps each harmonic that's cancelling, within the room that the others leave.
 fn Band.step(edit self, part: F64, room: F64) {
-  claim @keeps_frozen(old self)
+  claim @only_moves(old self)
+  claim every i, harmonic in @harmonics {
+    harmonic.stage is :cancelling or identical(harmonic, (old @harmonics)[i])
+  }
 
   for i, harmonic in @harmonics { @bids[i] = harmonic.bid() }
   share(edit @bids, room)

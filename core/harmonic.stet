@@ -77,28 +77,43 @@ pub spec fn only_drops_trial(before: Harmonic, after: Harmonic) -> Bool {
   }
 }
 
+// The correction may have changed, but not the stage or anything that has been learned.
+pub spec fn only_moves(before: Harmonic, after: Harmonic) -> Bool {
+  identical(after, Harmonic {
+    ..before,
+    correction: after.correction,
+    is_limited: after.is_limited,
+  })
+}
+
+// The latest outcome is of the correction that was in force, and replaces the best exactly when its
+// error is smaller. A harmonic freezes exactly when it's cancelling and its strikes reach
+// `patience`.
+pub spec fn Harmonic.has_observed(self, before: Harmonic, patience: Int) -> Bool {
+  latest = @latest else return false
+  best = @best else return false
+  is_out = before.stage is :cancelling and @watch.strikes >= patience
+  identical(latest.correction, before.correction)
+    and (@stage is :frozen) == (before.stage is :frozen or is_out)
+    and if before.best is some(earlier) and not (latest.error() < earlier.error()) {
+      identical(best, earlier)
+    } else {
+      identical(best, latest)
+    }
+}
+
+pub spec fn Harmonic.is_at_best(self, room: F64) -> Bool {
+  @best is some(best) and identical(@correction, best.correction.capped(room))
+}
+
 pub fn Harmonic.new() -> Harmonic { Harmonic {} }
 
 // Takes a measurement that was made with the present correction. `room` is how much of the limit
 // isn't held by frozen harmonics, in case this one freezes too.
 pub fn Harmonic.observe(edit self, measured: Measurement, settings: Settings, room: F64) {
-  // The best is only ever replaced by what was just measured, and exactly when that's better.
-  claim @best is some(best)
-    and if old @best is some(earlier) and not (measured.wave.size() < earlier.error()) {
-      identical(best, earlier)
-    } else {
-      identical(best, Outcome { correction: old @correction, measured })
-    }
-
-  claim if old @stage is :cancelling {
-    (@stage is :frozen) == (@watch.strikes >= settings.patience)
-  }
-
-  claim if @stage is :frozen and old @stage is not :frozen {
-    @best is some(best)
-      and (best.correction.size() > room or identical(@correction, best.correction))
-  }
-
+  claim @has_observed(old self, settings.patience)
+  claim @latest is some(latest) and identical(latest.measured, measured)
+  claim if @stage is :frozen and old @stage is not :frozen { @is_at_best(room) }
   claim stays_frozen(old self, self)
 
   outcome = Outcome { correction: @correction, measured }

@@ -26,6 +26,8 @@ pub fn Phasor.scaled(self, factor: F64) -> Phasor { Phasor { re: @re * factor, i
 
 // Keeps the phase, and shrinks the size to `most` if it's larger.
 pub fn Phasor.capped(self, most: F64) -> Phasor {
+  claim @size() > most or identical(result, self)
+
   size = @size()
   if size > most { @scaled(most / size) } else { self }
 }
