@@ -226,6 +226,9 @@ pub fn Canceller.thaw(edit self) {
 
   var is_disturbed = false
   for i, edit band in @bands {
+    invariant is_disturbed
+      or identical(@bands[@current].harmonics, (old @bands)[@current].harmonics)
+
     if band.thaw() and i == @current { is_disturbed = true }
   }
 

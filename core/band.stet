@@ -3,7 +3,10 @@
 import ./average { Average }
 import ./harmonic { Harmonic, only_drops_trial, only_moves, stays_frozen }
 import ./phasor { Phasor }
-import ./room { freeze_at_best, freezes, freezing_sizes, frozen_sizes, room_after, size_if }
+import ./room {
+  cancelling_sizes, each_fits, fit_limit, trial_sizes, freeze_at_best, freezes, freezing_sizes,
+  frozen_sizes, room_after, size_if,
+}
 import ./settings { Settings }
 import ./sharing { Bid, share }
 
@@ -39,7 +42,9 @@ pub spec fn Band.is_thaw_of(self, before: Band) -> Bool {
 // All that `learn` promises.
 pub spec fn Band.has_learned_from(self, before: Band, settings: Settings) -> Bool {
   room = room_after(settings.limit, frozen_sizes(before.harmonics))
-  @has_observed(before, settings.patience) and freeze_at_best(before.harmonics, @harmonics, room)
+  @has_observed(before, settings.patience)
+    and freeze_at_best(before.harmonics, @harmonics, room)
+    and fit_limit(before.harmonics, @harmonics, settings.limit)
 }
 
 spec fn Band.has_observed(self, before: Band, patience: Int) -> Bool {
@@ -62,6 +67,7 @@ pub fn Band.new(harmonic_count: Size) -> Band {
 // Takes a measurement of each harmonic, and chooses the next corrections. Their sizes add up to no
 // more than the limit, so their sum never has to be clipped, which would make new harmonics.
 pub fn Band.learn(edit self, averages: [Average], settings: Settings) {
+  proved require settings.limit > 0.0
   claim @keeps_frozen(old self)
   claim @has_learned_from(old self, settings)
 
@@ -70,7 +76,9 @@ pub fn Band.learn(edit self, averages: [Average], settings: Settings) {
   room = @observe(averages, settings, room)
   spec observed = self
   room = @inject_trials(settings.trial, room)
+  spec injected = self
   @step(settings.step, room)
+  prove identical(trial_sizes(@harmonics), trial_sizes(injected.harmonics))
   prove identical(
     freezing_sizes(old @harmonics, @harmonics),
     freezing_sizes(old @harmonics, observed.harmonics),
@@ -123,19 +131,34 @@ fn Band.observe(edit self, averages: [Average], settings: Settings, room: F64) -
 
 // Returns the room that the trials leave.
 fn Band.inject_trials(edit self, size: F64, room: F64) -> F64 {
+  proved require not (room < 0.0)
   claim @only_moves(old self)
   claim every i, harmonic in @harmonics {
     harmonic.stage is :in_trial(_) or identical(harmonic, (old @harmonics)[i])
   }
 
+  claim each_fits(room, trial_sizes(@harmonics))
+  claim identical(result, room_after(room, trial_sizes(@harmonics)))
+
   var left = room
-  for edit harmonic in @harmonics {
+  spec var sizes: [F64?] = []
+  for i, edit harmonic in @harmonics {
+    invariant sizes.size == i
+      and identical(left, room_after(room, sizes))
+      and each_fits(room, sizes)
+    invariant every j in 0..i {
+      identical(sizes[j], size_if(@harmonics[j].stage is :in_trial(_), @harmonics[j]))
+    }
+
     if harmonic.stage is :in_trial(_) {
-      harmonic.inject_trial(min(size, left))
+      harmonic.inject_trial(size, left)
       left = room_beside(harmonic, left)
     }
+
+    spec sizes = sizes + [size_if(harmonic.stage is :in_trial(_), harmonic)]
   }
 
+  prove identical(sizes, trial_sizes(@harmonics))
   left
 }
 
@@ -168,10 +191,13 @@ pub fn Band.thaw(edit self) -> Bool {
 
 // Steps each harmonic that's cancelling, within the room that the others leave.
 fn Band.step(edit self, part: F64, room: F64) {
+  proved require not (room < 0.0)
   claim @only_moves(old self)
   claim every i, harmonic in @harmonics {
     harmonic.stage is :cancelling or identical(harmonic, (old @harmonics)[i])
   }
+
+  claim each_fits(room, cancelling_sizes(@harmonics))
 
   for i, harmonic in @harmonics { @bids[i] = harmonic.bid() }
   share(edit @bids, room)
@@ -183,9 +209,38 @@ fn Band.step(edit self, part: F64, room: F64) {
   }
 
   // A step only goes part of the way, which isn't far enough if the room has just shrunk.
-  if total > room {
-    for edit harmonic in @harmonics { harmonic.give_way(room / total) }
+  @give_way(if total > room { room / total } else { 1.0 }, room)
+}
+
+// Scales down the harmonics that are cancelling. What rounding leaves over comes off the last ones.
+fn Band.give_way(edit self, factor: F64, room: F64) {
+  proved require not (room < 0.0)
+  claim @only_moves(old self)
+  claim every i, harmonic in @harmonics {
+    harmonic.stage is :cancelling or identical(harmonic, (old @harmonics)[i])
   }
+
+  claim each_fits(room, cancelling_sizes(@harmonics))
+
+  var left = room
+  spec var sizes: [F64?] = []
+  for i, edit harmonic in @harmonics {
+    invariant sizes.size == i
+      and identical(left, room_after(room, sizes))
+      and each_fits(room, sizes)
+    invariant every j in 0..i {
+      identical(sizes[j], size_if(@harmonics[j].stage is :cancelling, @harmonics[j]))
+    }
+
+    if harmonic.stage is :cancelling {
+      harmonic.give_way(factor, left)
+      left = room_beside(harmonic, left)
+    }
+
+    spec sizes = sizes + [size_if(harmonic.stage is :cancelling, harmonic)]
+  }
+
+  prove identical(sizes, cancelling_sizes(@harmonics))
 }
 
 pub fn Band.correction_at(self, angle: F64, orders: [Int]) -> F64 {

@@ -61,6 +61,8 @@ pub type Harmonic {
   speed_lag: F64 = 0.0,
   silent_trials: Size = 0,
 }
+  // The other stages have no part of the limit.
+  claim @stage is :in_trial(_) | :cancelling | :frozen or identical(@correction, zero)
 
 pub spec fn stays_frozen(before: Harmonic, after: Harmonic) -> Bool {
   if before.stage is :frozen {
@@ -205,12 +207,12 @@ pub fn Harmonic.step(edit self, part: F64, allowed: F64) {
   @correction = @correction.plus(@goal.capped(allowed).minus(@correction).scaled(part))
 }
 
-pub fn Harmonic.give_way(edit self, factor: F64) {
-  if @stage is :cancelling { @correction = @correction.scaled(factor) }
+pub fn Harmonic.give_way(edit self, factor: F64, room: F64) {
+  if @stage is :cancelling { @correction = @correction.scaled(factor).capped(room) }
 }
 
-pub fn Harmonic.inject_trial(edit self, size: F64) {
-  if @stage is :in_trial(_) { @correction = Phasor { re: size, im: 0.0 } }
+pub fn Harmonic.inject_trial(edit self, size: F64, room: F64) {
+  if @stage is :in_trial(_) { @correction = Phasor { re: size, im: 0.0 }.capped(room) }
 }
 
 pub fn Harmonic.abandon_trial(edit self) {
@@ -221,6 +223,8 @@ pub fn Harmonic.abandon_trial(edit self) {
 }
 
 fn Harmonic.end_trial(edit self, trial: Trial, after: Measurement, attempts: Int) {
+  proved require @stage is :after_trial(_)
+
   match trial.verdict(after) {
     :response(response) => {
       @response = response

@@ -15,7 +15,7 @@ fn Harmonic.see(edit self, errors: [F64], noise: F64 = 0.01) {
       usual,
       usual.limit,
     )
-    @inject_trial(usual.trial)
+    @inject_trial(usual.trial, usual.limit)
   }
 }
 

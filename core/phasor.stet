@@ -27,9 +27,15 @@ pub fn Phasor.scaled(self, factor: F64) -> Phasor { Phasor { re: @re * factor, i
 // Keeps the phase, and shrinks the size to `most` if it's larger.
 pub fn Phasor.capped(self, most: F64) -> Phasor {
   claim @size() > most or identical(result, self)
+  claim if not (most < 0.0) { not (result.size() > most) }
 
   size = @size()
-  if size > most { @scaled(most / size) } else { self }
+  if not (size > most) { return self }
+
+  // Aiming just short allows for rounding. That only fails for a size so tiny that it has lost
+  // digits.
+  cut = @scaled(most / size * (1.0 - 4.0 * F64.epsilon()))
+  if cut.size() > most { zero } else { cut }
 }
 
 pub fn Phasor.times(self, other: Phasor) -> Phasor {

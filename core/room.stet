@@ -5,6 +5,8 @@ import ./harmonic { Harmonic }
 
 // Each entry of `sizes` is what a harmonic takes, or none if it isn't in the group.
 pub spec fn room_after(room: F64, sizes: [F64?]) -> F64 {
+  claim if not (room < 0.0) { not (result < 0.0) }
+
   last = sizes.last() else return room
   left = room_after(room, sizes[..sizes.size - 1])
   if last is some(size) { max(0.0, left - size) } else { left }
@@ -34,4 +36,30 @@ pub spec fn freeze_at_best(before: [Harmonic], after: [Harmonic], room: F64) -> 
   after.size == before.size and every i, harmonic in after {
     if freezes(before[i], harmonic) { harmonic.is_at_best(room_after(room, sizes[..i])) }
   }
+}
+
+pub spec fn trial_sizes(harmonics: [Harmonic]) -> [F64?] {
+  harmonics.map(harmonic => size_if(harmonic.stage is :in_trial(_), harmonic))
+}
+
+pub spec fn cancelling_sizes(harmonics: [Harmonic]) -> [F64?] {
+  harmonics.map(harmonic => size_if(harmonic.stage is :cancelling, harmonic))
+}
+
+// No harmonic takes more than those ahead of it have left.
+pub spec fn each_fits(room: F64, sizes: [F64?]) -> Bool {
+  every i in 0..sizes.size {
+    if sizes[i] is some(size) { not (size > room_after(room, sizes[..i])) }
+  }
+}
+
+// Those that were frozen already keep what they had. Then come those that freeze, then trials, and
+// then those that are cancelling.
+pub spec fn fit_limit(before: [Harmonic], after: [Harmonic], limit: F64) -> Bool {
+  for_freezing = room_after(limit, frozen_sizes(before))
+  for_trials = room_after(for_freezing, freezing_sizes(before, after))
+  for_cancelling = room_after(for_trials, trial_sizes(after))
+  each_fits(for_freezing, freezing_sizes(before, after))
+    and each_fits(for_trials, trial_sizes(after))
+    and each_fits(for_cancelling, cancelling_sizes(after))
 }
