@@ -5,7 +5,7 @@ pub module
 
 import math { tau }
 import ./core/average { Average }
-import ./core/band { Band }
+import ./core/band { Band, sum_of_waves }
 import ./core/counter { Counter, Counts, Move }
 import ./core/harmonic { Harmonic }
 import ./core/lap { Lap, Turn }
@@ -118,7 +118,7 @@ pub fn Canceller.update(edit self, count: Int, error: F64, seconds: F64) -> F64 
   claim if fails {
     identical(self, old self)
   } else {
-    -@settings.limit <= result <= @settings.limit
+    -@settings.limit <= result <= @settings.limit and identical(result, @correction_at(@angle()))
   }
 
   claim if succeeds {
@@ -160,6 +160,9 @@ pub fn Canceller.update(edit self, count: Int, error: F64, seconds: F64) -> F64 
 pub fn Canceller.correction_at(self, angle: F64) -> F64 {
   require angle.is_finite()
   claim -@settings.limit <= result <= @settings.limit
+
+  spec sum = sum_of_waves(@bands[@current].harmonics, @settings.harmonics, angle.floor_mod(tau))
+  claim identical(result, sum.clamp(-@settings.limit, @settings.limit))
   claim never allocates
 
   total = @bands[@current].correction_at(angle.floor_mod(tau), @settings.harmonics)

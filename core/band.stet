@@ -57,6 +57,14 @@ spec fn Band.only_moves(self, before: Band) -> Bool {
     and every i, harmonic in @harmonics { only_moves(before.harmonics[i], harmonic) }
 }
 
+// Adds up each harmonic's correction, turned through its own multiple of the angle.
+pub spec fn sum_of_waves(harmonics: [Harmonic], orders: [Int], angle: F64) -> F64 {
+  last = harmonics.last() else return 0.0
+  order = (orders.get(harmonics.size - 1) else 0).clamp(0, Int.max_value())
+  wave = last.correction.times(Phasor.polar(1.0, angle).power(order))
+  sum_of_waves(harmonics[..harmonics.size - 1], orders, angle) + wave.re
+}
+
 pub fn Band.new(harmonic_count: Size) -> Band {
   Band {
     harmonics: List.filled(harmonic_count, Harmonic.new()),
@@ -244,9 +252,13 @@ fn Band.give_way(edit self, factor: F64, room: F64) {
 }
 
 pub fn Band.correction_at(self, angle: F64, orders: [Int]) -> F64 {
+  claim identical(result, sum_of_waves(@harmonics, orders, angle))
+
   shaft = Phasor.polar(1.0, angle)
   var total = 0.0
   for i, harmonic in @harmonics {
+    invariant identical(total, sum_of_waves(@harmonics[..i], orders, angle))
+
     total += harmonic.correction.times(shaft.power(orders[i])).re
   }
 

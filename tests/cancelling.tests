@@ -1,3 +1,4 @@
+import math { tau }
 import onceperturn { Canceller, Settings }
 import random
 import ./machine { Machine, Wave, total_size, usual }
@@ -78,4 +79,23 @@ test "a machine that's sampled as sparsely as the settings allow is still cancel
   var canceller = Canceller.new(Settings { ..usual, samples_per_cycle: 4 })
   var machine = Machine { speed: each(75.0, 80.0, 85.0), lag: 0.0005 }
   expect machine.run(edit canceller, 150) < 0.01
+}
+
+test "each sample gets the reported corrections, added up at the angle where it was taken" {
+  var canceller = Canceller.new(Settings { ..usual, limit: each(2.0, 5.0) })
+  var machine = Machine {}
+  _ = machine.run(edit canceller, each(8, 60))
+
+  // This goes on through a measurement, and then back into the other direction's band.
+  var position = (machine.position * 10_000.0).to_int() else panic("the position is finite")
+  for step in List.filled(700, 97) + List.filled(400, -97) {
+    position += step
+    drive = canceller.update(position.floor_mod(65_536), 1.0, 0.001)
+    angle = tau * F64(position) / 10_000.0
+    wanted = canceller.reports().sum(report => {
+      report.correction.size() * (F64(report.harmonic) * angle + report.correction.phase()).cos()
+    })
+
+    expect drive.is_near(wanted, 1e-9) and canceller.correction_at(angle).is_near(wanted, 1e-9)
+  }
 }
