@@ -67,7 +67,7 @@ pub type Canceller {
   // What became of the latest turn. If nothing is being learned, this says why.
   pub readonly last_turn: TurnUse? = none,
 }
-  claim @settings.limit > 0.0
+  claim @settings.is_valid()
 
   // Each part works to the settings, and those never change.
   claim if @counter is some(counter) {
@@ -95,6 +95,7 @@ pub type Canceller {
   claim every method except [update] { identical(@counter, old @counter) }
 
 pub fn Canceller.new(take chosen: Settings) -> Canceller fails InvalidSetting {
+  claim succeeds == (old chosen).is_valid()
   claim if succeeds {
     identical(result.settings, old chosen) and result.counter is none and result.has_averaged(0)
   }

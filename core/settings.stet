@@ -1,6 +1,7 @@
 // What the user chooses, and the check that those choices make sense together.
 
 import ./counter { max_counts }
+import ./speeds { is_rising }
 
 // This leaves floats room to add corrections up without overflowing.
 const max_limit = 1e150
@@ -42,7 +43,31 @@ InvalidSetting is Shown {
   fn text(self) -> Text { "{@name} {@problem}" }
 }
 
+pub spec fn Settings.is_valid(self) -> Bool {
+  count = @harmonics.size
+  count >= 1
+    and Set.of(@harmonics).size == count
+    and @samples_per_cycle >= 4
+    and every order in @harmonics {
+      1 <= order and order * @samples_per_cycle <= @counts_per_turn
+    }
+    and @counts_per_turn <= 1 << 32
+    and 3 <= @counter_size <= 1 << 32
+    and is_rising(@band_edges)
+    and every edge in @band_edges { 0.0 < edge < F64.infinity() }
+    and 0.0 < @limit <= 1e150
+    and 0.0 < @trial <= @limit / F64(count)
+    and 0.0 < @step <= 1.0
+    and @turns_per_measurement >= 2
+    and @trial_attempts >= 1
+    and @patience >= 1
+    and @settle_turns >= 0
+    and 0.0 <= @settle_seconds < F64.infinity()
+}
+
 pub fn Settings.check(self) fails InvalidSetting {
+  claim succeeds == @is_valid()
+
   demand(not @harmonics.is_empty(), "harmonics", "can't be empty")
   demand(@harmonics.all(order => order >= 1), "harmonics", "must each be at least 1")
   demand(Set.of(@harmonics).size == @harmonics.size, "harmonics", "must all be different")

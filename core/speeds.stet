@@ -22,7 +22,7 @@ pub fn band_of(edges: [F64], speed: F64) -> Int {
   if speed < 0.0 { edges.size + 1 + rank } else { rank }
 }
 
-spec fn is_rising(edges: [F64]) -> Bool {
+pub spec fn is_rising(edges: [F64]) -> Bool {
   every i in 0..edges.size {
     every j in i + 1..edges.size { edges[i] < edges[j] }
   }
