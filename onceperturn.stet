@@ -3,6 +3,9 @@
 
 pub module
 
+// A panic would stop a control loop, so a release has to prove each index, sum and conversion.
+must only panic explicitly
+
 import math { tau }
 import ./core/average { Average }
 import ./core/band { Band, sum_of_waves }
@@ -77,7 +80,9 @@ pub type Canceller {
   claim @current < @bands.size == speeds.band_count(@settings.band_edges)
   claim 0 < @averages.size == @settings.harmonics.size
   claim every average in @averages { average.count == @averages[0].count }
-  claim @lap.counts_per_turn == @settings.counts_per_turn
+  claim every band in @bands { band.harmonics.size == @settings.harmonics.size }
+  claim @spectrum.has_orders(@settings.harmonics)
+  claim @lap.counts_per_turn == @spectrum.counts_per_turn == @settings.counts_per_turn
   claim every order in @settings.harmonics {
     @lap.min_samples >= order * @settings.samples_per_cycle
   }
@@ -95,6 +100,7 @@ pub type Canceller {
   claim every method except [update] { identical(@counter, old @counter) }
 
 pub fn Canceller.new(take chosen: Settings) -> Canceller fails InvalidSetting {
+  claim never panics
   claim succeeds == (old chosen).is_valid()
   claim if succeeds {
     identical(result.settings, old chosen) and result.counter is none and result.has_averaged(0)
@@ -119,7 +125,7 @@ pub fn Canceller.update(edit self, count: Int, error: F64, seconds: F64) -> F64 
   claim if fails {
     identical(self, old self)
   } else {
-    -@settings.limit <= result <= @settings.limit and identical(result, @correction_at(@angle()))
+    -@settings.limit <= result <= @settings.limit and identical(result, @correction_for(@angle()))
   }
 
   claim if succeeds {
@@ -161,9 +167,7 @@ pub fn Canceller.update(edit self, count: Int, error: F64, seconds: F64) -> F64 
 pub fn Canceller.correction_at(self, angle: F64) -> F64 {
   require angle.is_finite()
   claim -@settings.limit <= result <= @settings.limit
-
-  spec sum = sum_of_waves(@bands[@current].harmonics, @settings.harmonics, angle.floor_mod(tau))
-  claim identical(result, sum.clamp(-@settings.limit, @settings.limit))
+  claim identical(result, @correction_for(angle))
   claim never allocates
 
   total = @bands[@current].correction_at(angle.floor_mod(tau), @settings.harmonics)
@@ -173,9 +177,15 @@ pub fn Canceller.correction_at(self, angle: F64) -> F64 {
   total.clamp(-@settings.limit, @settings.limit)
 }
 
+spec fn Canceller.correction_for(self, angle: F64) -> F64 {
+  sum = sum_of_waves(@bands[@current].harmonics, @settings.harmonics, angle.floor_mod(tau))
+  sum.clamp(-@settings.limit, @settings.limit)
+}
+
 // The shaft's angle at the latest sample, in radians from 0 up to 2 pi.
 pub fn Canceller.angle(self) -> F64 {
   claim identical(result, angle_of(@position(), @settings.counts_per_turn))
+  claim result.is_finite()
 
   tau * F64(@counter?.offset else 0) / F64(@settings.counts_per_turn)
 }
@@ -205,6 +215,8 @@ pub fn Canceller.reports_at(self, speed: F64) -> List<Report> {
 }
 
 fn Canceller.reports_of(self, band: Band) -> List<Report> {
+  require band.harmonics.size == @settings.harmonics.size
+
   List.filled_by(band.harmonics.size, i => {
     harmonic = band.harmonics[i]
     Report {
@@ -307,6 +319,8 @@ spec fn Canceller.has_averaged(self, turns: Int) -> Bool {
 }
 
 fn Canceller.take_sample(edit self, move: Move, error: F64, seconds: F64) {
+  require move.from < @lap.counts_per_turn
+
   spec is_complete = (old @lap).is_completed_by(move.from, move.step)
   claim @changes_only_band_in_use(old self, is_complete)
   claim @measures_only(old self, is_complete)

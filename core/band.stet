@@ -14,7 +14,7 @@ pub type Band {
   pub readonly harmonics: List<Harmonic>,
   // Working space for `learn`, so that a control loop never waits for an allocation.
   bids: List<Bid>,
-}
+} where bids.size == harmonics.size
 
 pub spec fn Band.only_drops_trials_of(self, before: Band) -> Bool {
   @harmonics.size == before.harmonics.size
@@ -75,6 +75,7 @@ pub fn Band.new(harmonic_count: Size) -> Band {
 // Takes a measurement of each harmonic, and chooses the next corrections. Their sizes add up to no
 // more than the limit, so their sum never has to be clipped, which would make new harmonics.
 pub fn Band.learn(edit self, averages: [Average], settings: Settings) {
+  proved require averages.size == @harmonics.size and averages.all(average => average.count >= 2)
   proved require settings.limit > 0.0
   claim @keeps_frozen(old self)
   claim @has_learned_from(old self, settings)
@@ -108,6 +109,7 @@ fn Band.room_beside_frozen(self, limit: F64) -> F64 {
 
 // Returns the room that's left by any harmonics that freeze.
 fn Band.observe(edit self, averages: [Average], settings: Settings, room: F64) -> F64 {
+  proved require averages.size == @harmonics.size and averages.all(average => average.count >= 2)
   claim @keeps_frozen(old self)
   claim @has_observed(old self, settings.patience)
     and freeze_at_best(old @harmonics, @harmonics, room)
@@ -252,6 +254,7 @@ fn Band.give_way(edit self, factor: F64, room: F64) {
 }
 
 pub fn Band.correction_at(self, angle: F64, orders: [Int]) -> F64 {
+  proved require orders.size == @harmonics.size and orders.all(order => order >= 0)
   claim identical(result, sum_of_waves(@harmonics, orders, angle))
 
   shaft = Phasor.polar(1.0, angle)

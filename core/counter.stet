@@ -56,7 +56,8 @@ pub fn Counter.advance(edit self, reading: Int) -> Move {
 
   to = move.from + move.step
   @reading = wrapped
-  @turns += to.floor_div(@counts_per_turn)
+  @turns =
+    @turns.checked_add(to.floor_div(@counts_per_turn)) else panic("under 2^63 turns are made")
   @offset = to.floor_mod(@counts_per_turn)
   move
 }

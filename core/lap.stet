@@ -1,7 +1,7 @@
 // Decides whether a turn is fit to be measured. A turn runs between two passes of angle zero, and a
 // lap is the time that the shaft spends between those two marks, whichever one it leaves by.
 
-import ./counter { Counts, Move, Offset }
+import ./counter { Counts, Move, Offset, max_counts }
 
 pub type Direction = forward | backward
 
@@ -101,6 +101,8 @@ fn Lap.reach(edit self, offset: Offset) {
 }
 
 fn Lap.finish(self, direction: Direction, to: Int) -> Turn {
+  require -max_counts <= to < 2 * max_counts
+
   if @entered != direction { return Turn { flaw: :partial, speed: none } }
   Turn {
     flaw: if @samples < @min_samples { :too_few_samples } else { @flaw },

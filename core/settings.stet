@@ -113,8 +113,10 @@ fn demand(is_met: Bool, name: Str, problem: Str) fails InvalidSetting {
   if not is_met { fail InvalidSetting { name, problem } }
 }
 
-// The fewest samples that a turn can be measured from. The settings must have passed `check`.
+// The fewest samples that a turn can be measured from.
 pub fn min_samples(settings: Settings) -> Int {
+  proved require settings.is_valid()
+
   settings.samples_per_cycle
     * (settings.harmonics.max() else panic("checked settings have a harmonic"))
 }

@@ -17,12 +17,16 @@ type Bin {
 }
 
 pub type Spectrum {
-  counts_per_turn: Counts,
+  pub readonly counts_per_turn: Counts,
   bins: List<Bin>,
   mean: F64 = 0.0,
   // The latest sample isn't in the sums yet, since the rest of its weight depends on the next.
   latest_error: F64 = 0.0,
   latest_weight: F64 = 0.0,
+}
+
+pub spec fn Spectrum.has_orders(self, orders: [Int]) -> Bool {
+  @bins.size == orders.size and every i, bin in @bins { bin.order == orders[i] }
 }
 
 pub fn Spectrum.new(counts_per_turn: Counts, orders: [Order]) -> Spectrum {
@@ -54,7 +58,11 @@ pub fn Spectrum.advance(edit self, move: Move, error: F64) {
 
 // A harmonic of the turn that ended last, by its place in `orders`. It only means something if that
 // turn had no flaw.
-pub fn Spectrum.wave(self, index: Size) -> Phasor { @bins[index].wave }
+pub fn Spectrum.wave(self, index: Size) -> Phasor {
+  require index < @bins.size
+
+  @bins[index].wave
+}
 
 // Whether every error in the turn that ended last was a number, and not too large to square.
 pub fn Spectrum.is_finite(self) -> Bool { @bins.all(bin => bin.wave.dot(bin.wave).is_finite()) }
