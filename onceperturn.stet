@@ -59,7 +59,7 @@ pub type Canceller {
   internal readonly settings: Settings,
   // This is none until the first sample.
   internal readonly counter: Counter? = none,
-  lap: Lap,
+  internal readonly lap: Lap,
   spectrum: Spectrum,
   internal readonly settling: Settling,
   averages: List<Average>,
@@ -98,12 +98,17 @@ pub type Canceller {
 
   // Only a sample moves the shaft.
   claim every method except [update] { identical(@counter, old @counter) }
+  claim every method except [update, take_sample] { identical(@lap, old @lap) }
 
 pub fn Canceller.new(take chosen: Settings) -> Canceller fails InvalidSetting {
   claim never panics
   claim succeeds == (old chosen).is_valid()
   claim if succeeds {
-    identical(result.settings, old chosen) and result.counter is none and result.has_averaged(0)
+    identical(result.settings, old chosen)
+      and result.counter is none
+      and result.has_averaged(0)
+      and result.lap.entered is none
+      and result.lap.samples == 0
   }
 
   chosen.check()
@@ -138,6 +143,11 @@ pub fn Canceller.update(edit self, count: Int, error: F64, seconds: F64) -> F64 
 
   claim if succeeds and old @counter is none {
     @position() == count.floor_mod(@settings.counts_per_turn)
+  }
+
+  claim if succeeds {
+    to = @position() - (old self).turns() * @settings.counts_per_turn
+    @lap.follows(old @lap, to)
   }
 
   claim @changes_only_band_in_use(old self, @has_completed_turn(old self))
@@ -324,6 +334,7 @@ fn Canceller.take_sample(edit self, move: Move, error: F64, seconds: F64) {
   spec is_complete = (old @lap).is_completed_by(move.from, move.step)
   claim @changes_only_band_in_use(old self, is_complete)
   claim @measures_only(old self, is_complete)
+  claim @lap.follows(old @lap, move.from + move.step)
   claim @has_correction_of(old self) or @has_restarted()
   claim if 0 <= move.from + move.step < @settings.counts_per_turn {
     @has_correction_of(old self) and @settling.is_over == (old @settling).is_over

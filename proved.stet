@@ -145,3 +145,47 @@ pub fn learns_only_from_fresh_turns(settings: Settings, calls: [Call]) -> ProofO
 
   proof_only(has_held)
 }
+
+// Whatever calls are made, a turn is only averaged or learned from if the shaft came in at one end
+// and left at the other, and was sampled `samples_per_cycle` times for each cycle of every
+// harmonic.
+pub fn learns_only_from_whole_turns(settings: Settings, calls: [Call]) -> ProofOnly<Bool> {
+  claim if succeeds { result }
+
+  var canceller = Canceller.new(settings)
+  var came_from = 0, samples_here = 0
+  spec var has_held = true
+  for call in calls {
+    invariant has_held and identical(canceller.settings, settings)
+    invariant canceller.lap.samples <= samples_here
+    invariant if canceller.lap.entered == :forward { came_from < canceller.turns() }
+    invariant if canceller.lap.entered == :backward { came_from > canceller.turns() }
+
+    :update(sample) = call else {
+      canceller.thaw()
+      continue
+    }
+
+    spec before = canceller
+    here = canceller.turns()
+    _ = canceller.update(sample.count, sample.error, sample.seconds)
+
+    spec went_through = came_from < here < canceller.turns() or came_from > here > canceller.turns()
+    spec had_enough = every order in settings.harmonics {
+      samples_here >= order * settings.samples_per_cycle
+    }
+
+    spec has_added = canceller.turns_averaged() > before.turns_averaged()
+    spec is_used = has_added or canceller.has_learned_since(before)
+    spec has_held = has_held and (not is_used or (went_through and had_enough))
+
+    if canceller.turns() != here {
+      came_from = here
+      samples_here = 0
+    }
+
+    samples_here += 1
+  }
+
+  proof_only(has_held)
+}

@@ -47,6 +47,8 @@ pub fn Lap.advance(edit self, move: Move, seconds: F64) -> Turn? {
     (turn.flaw is none) == (old self).is_completed_by(move.from, move.step)
   }
 
+  claim @follows(old self, move.from + move.step)
+
   to = move.from + move.step
   is_gap = @is_too_far(move.step.abs())
   if is_gap { @flaw = :gap }
@@ -70,6 +72,16 @@ pub fn Lap.advance(edit self, move: Move, seconds: F64) -> Turn? {
   }
 
   turn
+}
+
+// A sample at `to` counts at most once, and begins a new lap if it's past angle zero.
+pub spec fn Lap.follows(self, before: Lap, to: Int) -> Bool {
+  if 0 <= to < before.counts_per_turn {
+    @entered == before.entered and @samples <= before.samples + 1
+  } else {
+    direction: Direction = if to < 0 { :backward } else { :forward }
+    @entered == direction and @samples == 1
+  }
 }
 
 // Whether a step from that offset ends a whole turn that's fit to be measured.
