@@ -22,12 +22,27 @@ pub type Watch {
   // The fall that steps have clearly promised since the last clear change.
   overdue: F64 = 0.0,
 }
+  claim @strikes > 0 or @backfired_from is none
 
 pub fn Watch.new(level: F64) -> Watch { Watch { latest: level, level } }
 
 // `expected` is the change in size that the latest step should have made, and `stride` is that step
 // as a part of the correction. An error that's no larger than `harmless` never counts as worsening.
 pub fn Watch.observe(edit self, size: F64, noise: F64, expected: F64, harmless: F64, stride: F64) {
+  spec margin_before = 3.0 * noise + 0.02 * old @level
+  spec is_sane = 0.0 <= noise <= 1e50 and 0.0 <= old @level <= 1e50
+
+  // A clear rise that no step meant is always a strike, and nothing is ever more than one.
+  claim if is_sane and expected <= 0.0 and size > harmless and size > old @level + margin_before {
+    @strikes == old @strikes + 1
+  }
+
+  claim @strikes <= old @strikes + 1
+
+  // A harmless error has no strikes, and the first one takes a rise.
+  claim if size <= harmless { @strikes == 0 }
+  claim if is_sane and old @strikes == 0 and size <= old @level { @strikes == 0 }
+
   // A harmonic that gave up some of the limit to another is meant to get worse.
   if expected > 0.0 { @level += expected }
 
@@ -44,9 +59,9 @@ pub fn Watch.observe(edit self, size: F64, noise: F64, expected: F64, harmless: 
   } else if size < @level - margin {
     @fall_to(size, margin)
   } else if size > @level + margin {
+    @strikes += 1
     if has_backfired and @backfired_from is none { @backfired_from = @level }
     @move_to(size, has_risen: true)
-    @strikes += 1
   } else if @backfired_from is not none {
     // A runaway stops growing when it reaches the limit, and mustn't be left there. Nor must one
     // that drops back a little, and then circles at that height.
