@@ -63,6 +63,27 @@ test "a speed that wanders across an edge is still cancelled" {
   expect machine.run(edit canceller, 1) < 0.02
 }
 
+test "the overlap only keeps a band that's in use, and doesn't apply to the first, or to reports" {
+  var canceller = Canceller.new(banded), machine = Machine { speed: 5.05 }
+  _ = machine.run(edit canceller, 8)
+  expect canceller.reports_at(5.0)[0].remaining is not none
+  expect canceller.reports_at(4.99)[0].remaining is none
+}
+
+test "thawing another band doesn't interrupt the one in use" {
+  var canceller = Canceller.new(banded), machine = Machine { speed: 3.0, gain: 0.0 }
+  _ = machine.run(edit canceller, 60)
+  machine = Machine { ..machine, speed: 10.0, gain: 1.0 }
+  _ = machine.run(edit canceller, each(25..30))
+
+  var thawed = copy canceller, twin = copy machine
+  thawed.thaw()
+  _ = machine.run(edit canceller, 10)
+  _ = twin.run(edit thawed, 10)
+  expect thawed.reports() == canceller.reports()
+  expect thawed.reports_at(3.0) != canceller.reports_at(3.0)
+}
+
 test "a trial that's interrupted by another band starts again" {
   var canceller = Canceller.new(banded), machine = Machine {}
   _ = machine.run(edit canceller, 9)

@@ -59,6 +59,17 @@ test "the turn in which a harmonic is thawed isn't measured" {
   expect canceller.last_turn == :measured
 }
 
+test "the settling turns after a thaw are whole ones" {
+  var canceller = Canceller.new(Settings { ..usual, settle_turns: 2 })
+  var machine = Machine { gain: 0.0 }
+  _ = machine.run(edit canceller, 60)
+  canceller.thaw()
+  _ = machine.run(edit canceller, 3)
+  expect canceller.last_turn == :settling
+  _ = machine.run(edit canceller, 1)
+  expect canceller.last_turn == :measured
+}
+
 test "the first measurement after a thaw has none of the turns with the frozen correction" {
   var canceller = Canceller.new(usual), machine = Machine {}
   _ = machine.run(edit canceller, 60)

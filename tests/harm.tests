@@ -98,6 +98,64 @@ test "a harmonic that gives way to another isn't frozen for it" {
   }
 }
 
+test "on any steady machine that responds, each harmonic dies away at the chosen rate" (seed: u32) {
+  var rng = random.new(seed)
+
+  // Errors and corrections can be in any units, and each harmonic has its own gain and timing.
+  unit = (10.0).powi(rng.between(-30, 30))
+  gain = (10.0).powi(rng.between(-30, 30))
+  needs = List.filled_by(3, _ => Phasor.polar(unit * (0.1 + rng.float()), tau * rng.float()))
+  responses =
+    List.filled_by(3, _ => Phasor.polar(gain * (0.1 + 9.0 * rng.float()), tau * rng.float()))
+  disturbances = List.filled_by(3, i => needs[i].times(responses[i]))
+  settings = Settings {
+    ..small,
+    limit: 1.001 * needs.sum(need => need.size()),
+    trial: unit * (0.01 + 0.08 * rng.float()),
+    step: 0.1 + 0.9 * rng.float(),
+    patience: 1 + rng.below(3),
+    settle_turns: 1 + rng.below(2),
+    turns_per_measurement: 2 + rng.below(4),
+  }
+
+  // The first turn is partial, and the trial takes three measurements.
+  var canceller = Canceller.new(settings)
+  turns_per_step = settings.settle_turns + settings.turns_per_measurement
+  for _ in 0..1 + 3 * turns_per_step { turn(edit canceller, disturbances, responses) }
+
+  for steps in 1..=20 {
+    for _ in 0..turns_per_step { turn(edit canceller, disturbances, responses) }
+    for i, report in canceller.reports() {
+      left = report.remaining else panic("it has been measured")
+      expect report.status == :cancelling
+      expect (left.size() / disturbances[i].size()).is_near((1.0 - settings.step).powi(steps), 1e-6)
+    }
+  }
+}
+
+test "a tight limit is shared so as to leave the least squared error" {
+  var canceller = Canceller.new(Settings { ..small, limit: 3.0 })
+  for _ in 0..200 {
+    turn(edit canceller, real([2.0, 4.0, 0.0]), real([1.0, 2.0, 1.0]))
+  }
+
+  // Each needs 2. The second removes twice the error, so it gives up a quarter as much.
+  sizes = canceller.reports().map(report => report.correction.size())
+  expect sizes[0].is_near(1.2, 1e-3) and sizes[1].is_near(1.8, 1e-3)
+}
+
+test "an error that grows is frozen just the same in any units" {
+  gain = each(1e-6, 1.0, 1e6)
+  var canceller = Canceller.new(Settings { ..small, harmonics: [1], limit: 100.0 })
+  for _ in 0..100 { turn(edit canceller, real([gain]), real([gain])) }
+
+  // Each step now makes the error half as large again, but it's harmless until it passes 0.2.
+  for _ in 0..25 { turn(edit canceller, real([-0.99 * gain]), real([-gain])) }
+  expect canceller.reports()[0].status == :cancelling
+  for _ in 0..40 { turn(edit canceller, real([-0.99 * gain]), real([-gain])) }
+  expect canceller.reports()[0].status == :frozen
+}
+
 type Event =
   | sample(Int, F64, F64)
   | turns(u8, u16)  // How many turns to run, and the seed of the machine to run them on.

@@ -79,3 +79,30 @@ test "the turns and the angle follow the shaft, with steps of up to nearly half 
     expect canceller.angle().is_near(tau * part, 1e-12)
   }
 }
+
+test "a skipped turn adds nothing to a measurement, and takes nothing from it" {
+  is_sparse = each(true, false)
+  var canceller = Canceller.new(usual), position = 0
+
+  // Every other turn has a wild error, and either too few samples or a NaN.
+  while canceller.reports()[0].remaining is none and position < 20_000 {
+    is_spoiled = position / 1000 % 2 == 1 and 0 < position % 1000 < 990
+    error = if not is_spoiled { disturbance(position) } else if is_sparse { 1e6 } else { F64.nan() }
+    _ = canceller.update(position % 4096, error, 0.001)
+    position += if is_spoiled and is_sparse { 70 } else { 10 }
+  }
+
+  // The first turn is partial, and then it takes one good turn to settle and four to measure.
+  expect canceller.turns() == 11
+  expect canceller.reports()[1].remaining is some(wave)
+    and wave.minus(Phasor.polar(2.0, 0.5)).size() < 1e-9
+}
+
+test "one harmonic that's too large to square spoils the turn" {
+  var canceller = Canceller.new(usual)
+  for i in 0..1000 {
+    _ = canceller.update(i * 10 % 4096, 1e160 * (tau * F64(i) / 100.0).cos(), 0.001)
+  }
+
+  expect canceller.last_turn == :bad_error
+}
