@@ -9,3 +9,9 @@ test "the noise is the standard error of the mean" {
   expect measured.speed == 3.0
   expect measured.noise.is_near((1.0 / 3.0).sqrt(), 1e-15)
 }
+
+test "the wobble is the largest change of speed, and not the latest" {
+  var average = Average.new()
+  for speed in [1.0, 2.0, 2.0] { average.add(zero, speed) }
+  expect average.measurement().wobble.is_near((2.0).ln(), 1e-15)
+}

@@ -10,15 +10,17 @@ const usual = Settings {
 }
 
 // Gives the band a measurement for each pair of errors.
-fn Band.see(edit self, pairs: [[F64; 2]]) {
-  for errors in pairs {
+fn Band.see(edit self, pairs: [[F64; 2]]) { @see_with(usual, pairs) }
+
+fn Band.see_with<n>(edit self, settings: Settings, rows: [[F64; n]]) {
+  for errors in rows {
     averages = errors.map(re => {
       var average = Average.new()
       for _ in 0..2 { average.add(Phasor { re, im: 0.0 }, speed: 1.0) }
       average
     })
 
-    @learn(averages, usual)
+    @learn(averages, settings)
   }
 }
 
@@ -45,4 +47,29 @@ test "a harmonic that freezes takes its room back from the others at once" {
   for _ in 0..14 { band.see([[-0.1, 0.1]]) }
   band.see([[9.0, 0.1]])
   expect band.harmonics[1].is_limited and band.has_sizes([2.0, 1.0])
+}
+
+test "the others give way to a harmonic that freezes in proportion to their sizes" {
+  settings = Settings { ..usual, harmonics: [1, 2, 3], step: 0.5, limit: 6.0 }
+  var band = Band.new(3)
+  band.see_with(settings, [[4.0, 1.0, 1.0], [4.125, 1.125, 1.125], [4.0, 1.0, 1.0]])
+
+  // The first does best with 2, and then hands its room to the other two, which need the same.
+  band.see_with(settings, [[0.0, 1.0, 1.0]])
+  for _ in 0..30 { band.see_with(settings, [[-0.12, 0.1, 0.1]]) }
+  expect band.harmonics[1].correction.size() > 2.4
+
+  band.see_with(settings, [[9.0, 0.1, 0.1]])
+  sizes = band.harmonics.map(harmonic => harmonic.correction.size())
+  expect sizes[0].is_near(2.0, 1e-12)
+    and sizes[1].is_near(2.0, 1e-12)
+    and sizes[2].is_near(2.0, 1e-12)
+}
+
+test "a harmonic that would need far more than the limit still gets just what the others leave" {
+  var band = Band.new(2)
+  band.see([[2.0, 1e-30], [2.125, 2e-30], [2.0, 1e-30], [0.0, 1e-30]])
+  band.see_with(Settings { ..usual, patience: 9 }, [[0.0, 1e-12]])
+  expect band.harmonics[0].correction.size().is_near(2.0, 1e-6)
+  expect band.harmonics[1].correction.size().is_near(1.0, 1e-6)
 }

@@ -8,11 +8,17 @@ const usual = Settings {
 }
 
 // Gives a harmonic one measurement for each error, as its band would.
-fn Harmonic.see(edit self, errors: [F64], noise: F64 = 0.01) {
+fn Harmonic.see(
+  edit self,
+  errors: [F64],
+  noise: F64 = 0.01,
+  speed: F64 = 1.0,
+  settings: Settings = usual,
+) {
   for re in errors {
     @observe(
-      Measurement { wave: Phasor { re, im: 0.0 }, noise, speed: 1.0, wobble: 0.0 },
-      usual,
+      Measurement { wave: Phasor { re, im: 0.0 }, noise, speed, wobble: 0.0 },
+      settings,
       usual.limit,
     )
     @inject_trial(usual.trial, usual.limit)
@@ -62,4 +68,67 @@ test "the third rise in a row goes back to the correction that left the least er
   // The first two steps were of 2 and 1.
   expect harmonic.stage is :frozen
   expect harmonic.correction.minus(Phasor { re: -3.0, im: 0.0 }).size() < 1e-12
+}
+
+test "the number of trials is the one in the settings" {
+  trial_attempts = each(1, 2, 5)
+  var harmonic = Harmonic.new()
+  harmonic.see(List.filled(2 * trial_attempts, 3.0), settings: Settings { ..usual, trial_attempts })
+  expect harmonic.stage is :after_trial(_)
+  harmonic.see([3.0], settings: Settings { ..usual, trial_attempts })
+  expect harmonic.stage is :unresponsive
+}
+
+test "a trial that had no room shows no response, whatever the error did meanwhile" {
+  var harmonic = Harmonic.new()
+  harmonic.see([3.0])
+  harmonic.inject_trial(usual.trial, 0.0)
+  harmonic.see([4.0, 3.0])
+  expect harmonic.response is none
+}
+
+// Its response is 2, and it has just cancelled an error of 8. An error of 1 is harmless.
+fn cancelled() -> Harmonic {
+  var harmonic = Harmonic.new()
+  harmonic.see([8.0, 9.0, 8.0])
+  harmonic.step(1.0, usual.limit)
+  harmonic.see([0.0])
+  harmonic
+}
+
+test "an error is only chased if it's over twice the noise" {
+  var harmonic = cancelled()
+  harmonic.see([0.019])
+  expect harmonic.bid().size.is_near(4.0, 1e-12)
+  harmonic.see([0.022])
+  expect harmonic.bid().size.is_near(4.011, 1e-12)
+}
+
+test "a change that comes partway through a measurement isn't chased until the next" {
+  var harmonic = cancelled()
+  harmonic.see([2.0], noise: 0.05)
+  expect harmonic.bid().size.is_near(4.0, 1e-12)
+  harmonic.see([2.0], noise: 0.05)
+  expect harmonic.bid().size.is_near(5.0, 1e-12)
+}
+
+test "a rise from a noisy measurement has to stand above that noise" {
+  var harmonic = cancelled()
+  harmonic.see([0.9], noise: 0.5)
+  harmonic.see([2.0])
+  expect harmonic.watch.strikes == 0
+}
+
+test "a change of speed only excuses an error for a while" {
+  var harmonic = cancelled()
+  harmonic.see([2.0, 3.0], speed: 2.0)
+  expect harmonic.watch.strikes == 0
+  harmonic.see(List.filled(10, 0.0) + [2.0, 3.0, 4.0], speed: 2.0)
+  expect harmonic.stage is :frozen
+}
+
+test "no change of speed excuses an error that's worse than with no correction" {
+  var harmonic = cancelled()
+  for error in [9.0, 10.0, 11.0] { harmonic.see([error], speed: error * error) }
+  expect harmonic.stage is :frozen
 }

@@ -51,3 +51,7 @@ test "a step isn't blamed for a rise that came before it, and was hidden by nois
   for _ in 0..3 { watch.observe(1.9, 0.01, -0.1, 0.1, 0.1) }
   expect watch.strikes == 1
 }
+
+test "a fall that comes in time pays off what was promised" {
+  expect strikes_after([8.0, 7.0, 7.0, 6.0, 6.0, 5.0, 5.0, 4.0, 4.0], expected: -0.5) == 1
+}
