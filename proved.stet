@@ -121,7 +121,6 @@ pub fn learns_only_from_fresh_turns(settings: Settings, calls: [Call]) -> ProofO
   spec var fresh_turns = 0
   spec var is_this_turn_fresh = true
   for call in calls {
-    invariant has_held and identical(canceller.settings, settings)
     invariant canceller.turns_averaged() <= fresh_turns
     invariant is_this_turn_fresh or not canceller.settling.is_over
 

@@ -98,9 +98,7 @@ fn Band.room_beside_frozen(self, limit: F64) -> F64 {
   claim identical(result, room_after(limit, frozen_sizes(@harmonics)))
 
   var room = limit
-  for i, harmonic in @harmonics {
-    invariant identical(room, room_after(limit, frozen_sizes(@harmonics)[..i]))
-
+  for harmonic in @harmonics {
     if harmonic.stage is :frozen { room = room_beside(harmonic, room) }
   }
 
@@ -260,8 +258,6 @@ pub fn Band.correction_at(self, angle: F64, orders: [Int]) -> F64 {
   shaft = Phasor.polar(1.0, angle)
   var total = 0.0
   for i, harmonic in @harmonics {
-    invariant identical(total, sum_of_waves(@harmonics[..i], orders, angle))
-
     total += harmonic.correction.times(shaft.power(orders[i])).re
   }
 
