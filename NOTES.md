@@ -4,6 +4,7 @@
 - The spec has the user pass the angle and the error, but speed bands need time too. So each sample also says how long it has been since the last one.
 - What if other frozen harmonics leave no room for a harmonic's best earlier correction? The limit wins, and that correction is scaled down to fit.
 - Should a harmonic be frozen when the disturbance itself keeps growing at a steady speed? It is, since that looks just like a correction that's doing harm.
+- Should a harmonic be frozen when the disturbance jumps just as a step is taken, and the error then can't come down, as when the limit has no room? It can be, for the same reason. Only trying the best correction again would tell the two apart.
 - How old may the best earlier correction be? It never expires, so after a long drift it may no longer suit the machine. A frozen harmonic stays so until `thaw`.
 
 ## Rules that must always hold

@@ -69,15 +69,40 @@ The other settings have defaults:
 A sample took about 90 ns with 3 harmonics, and 210 ns with 16. [NOTES.md](NOTES.md) has the finer rules.
 
 ## What's proved
-- No correction that's returned is beyond the limit. That rests on a final clamp, and a check on every call that it's a number.
-- A counter that's read before it moves by half its size gives the shaft's exact position, through any number of wraps in either direction.
-- A sample changes an estimate only at the end of a turn that the shaft went right through, with enough samples, and only in the band that's in use.
-- A harmonic's best correction is replaced exactly when a smaller error is measured. When it freezes it's given that correction, if it fits the room that's left, and no later sample changes it.
-- `update` and `correction_at` never allocate memory, and a refused sample changes nothing.
+These hold for any settings, and any order of calls to `update` and `thaw`. [proved.stet](proved.stet) has the laws that span many calls.
+
+**The limit**
+- `update` returns the corrections of the band in use, added up at the shaft's angle, and clamped to the limit. So no correction that's returned is beyond it. That the sum is a number is checked on every call.
+- Before that clamp, no harmonic is given more of the limit than the others have left. Frozen ones come first, then trials, and then those that are cancelling. The rest have no correction. Sizes and what's left are as floats work them out, and that the clamp then only takes off rounding error is only tested.
+
+**The counter**
+- If it's read before it moves by half its size, `turns()` and `angle()` give the shaft's exact position, through any number of wraps in either direction.
+
+**Whole turns**
+- A turn is only averaged or learned from if the shaft came in at one end and left at the other, and had `samples_per_cycle` samples for each cycle of every harmonic.
+- A change of band or of correction, even by `thaw`, drops the turns so far and starts the wait again. A band only learns after `turns_per_measurement` turns that were made entirely in it, with its present correction.
+
+**Bands**
+- A sample leaves every band but the one in use exactly as it was, corrections included. A band that's left only drops its unfinished trials. `thaw` resets just the frozen and unresponsive harmonics.
+- The band in use holds `speed`, or would if that were 2% different. Measuring the speed is only tested.
+
+**Freezing**
+- A harmonic's best correction is replaced exactly when a smaller error is measured.
+- It freezes exactly when it's cancelling and its count of worsenings reaches `patience`. It's then given its best correction, and no later sample changes that. The correction is only cut if it doesn't fit the limit beside other frozen ones, and that the cut is no deeper than needed is only tested.
+- A rise that clears the noise, is past what's harmless and wasn't predicted always adds to that count, and a harmless error clears it. Working out the noise, the prediction and what's harmless is only tested.
+
+**Calls**
+- `Canceller.new` fails exactly when a setting is out of range, and never panics. `update` fails exactly when its time is negative or not finite, and then changes nothing.
+- No index, sum or conversion can go out of range, apart from counts that would take billions of samples to overflow.
+- `update` and `correction_at` never allocate memory.
+
+## What's checked at run time
+A call panics if `correction_at` is given an angle that isn't finite, if `reports_at` is given a NaN, or if the turns pass 2^63. A few more checks guard against a bug in the package, such as a correction that's NaN. That no input trips those is only tested.
 
 ## What's only tested
-On simulated machines, with no real hardware:
-- The accuracy of measurements and responses, that the error dies away, and that the right band is chosen.
-- Recognizing that a harmonic keeps worsening, and that noise or a changing speed isn't mistaken for it.
-- Sharing the limit, and working out the room that's left, so that the final clamp only ever takes off rounding error.
-- That no input causes a panic, apart from an angle that isn't finite, or a NaN given to `reports_at`.
+The proofs rule out harm, and a canceller that never learned would satisfy them. The rest is tested on simulated machines, with no real hardware:
+- That the error dies away at the rate that `step` sets, on generated machines in any units.
+- The accuracy of measurements and responses, the trigonometry behind a `Phasor`, and that reports show what's in use.
+- That gaps, backtracking and bad errors spoil a turn, and that the wait lasts as long as the settings say.
+- That a tight limit is used in full, and shared so as to leave the least error.
+- Recognizing that a harmonic keeps worsening, and that noise or a changing speed isn't mistaken for it. This is a judgment, and can go wrong both ways. In a one-off sweep of 148,000 sudden changes of response, 58 stayed unfrozen with more error than their best correction leaves, each with under 5 times the error that the trial first made. And a disturbance that jumps beyond the limit's reach can freeze a healthy harmonic, as NOTES.md explains.
