@@ -89,7 +89,7 @@ These hold for any settings, and any order of calls to `update` and `thaw`. [pro
 **Freezing**
 - A harmonic's best correction is replaced exactly when a smaller error is measured.
 - It freezes exactly when it's cancelling and its count of worsenings reaches `patience`. It's then given its best correction, and no later sample changes that. The correction is only cut if it doesn't fit the limit beside other frozen ones, and that the cut is no deeper than needed is only tested.
-- A rise that clears the noise, is past what's harmless and wasn't predicted always adds to that count, and a harmless error clears it. Working out the noise, the prediction and what's harmless is only tested.
+- A rise of over 3 times the noise plus 2% that's past what's harmless, and wasn't predicted, always adds to that count, and a harmless error clears it. Working out the noise, the prediction and what's harmless is only tested.
 
 **Calls**
 - `Canceller.new` fails exactly when a setting is out of range, and never panics. `update` fails exactly when its time is negative or not finite, and then changes nothing.

@@ -30,7 +30,7 @@ pub fn Watch.new(level: F64) -> Watch { Watch { latest: level, level } }
 // as a part of the correction. An error that's no larger than `harmless` never counts as worsening.
 pub fn Watch.observe(edit self, size: F64, noise: F64, expected: F64, harmless: F64, stride: F64) {
   spec margin_before = 3.0 * noise + 0.02 * old @level
-  spec is_sane = 0.0 <= noise <= 1e50 and 0.0 <= old @level <= 1e50
+  spec is_sane = noise >= 0.0 and old @level >= 0.0
 
   // A clear rise that no step meant is always a strike, and nothing is ever more than one.
   claim if is_sane and expected <= 0.0 and size > harmless and size > old @level + margin_before {
