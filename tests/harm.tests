@@ -3,29 +3,8 @@
 import math { tau }
 import onceperturn { Canceller, Phasor, Settings }
 import random
-import ./machine { total_size, usual }
-
-const small = Settings { ..usual, harmonics: [1, 2, 3], counts_per_turn: 24, counter_size: 64 }
-
-// One turn of a machine with no lag. Each harmonic's error is its disturbance plus its response
-// times its correction.
-fn turn(edit canceller: Canceller, disturbances: [Phasor], responses: [Phasor]) {
-  reports = canceller.reports()
-  start = canceller.turns() * 24
-  for count in start + 1..=start + 24 {
-    var error = 0.0
-    for i, report in reports {
-      angle = tau * F64(report.harmonic * count) / 24.0
-      error += disturbances[i].size() * (angle + disturbances[i].phase()).cos()
-      error += responses[i].size() * report.correction.size()
-        * (angle + responses[i].phase() + report.correction.phase()).cos()
-    }
-
-    _ = canceller.update(count % 64, error, 0.001)
-  }
-}
-
-fn real(sizes: [F64]) -> List<Phasor> { sizes.map(re => Phasor { re, im: 0.0 }) }
+import ./exact { real, small, turn }
+import ./machine { total_size }
 
 test "however the response changes, a harmonic isn't left worse than its best correction leaves it" {
   response = Phasor.polar(each(0.3, 1.0, 3.0, 6.0, 30.0), F64(each(0..24)) * tau / 24.0)
