@@ -1,6 +1,7 @@
 // What is and isn't taken for a harmonic that keeps worsening.
 
 import onceperturn { Canceller, Phasor, Settings }
+import random
 import ./exact { real, small, turn }
 
 const single = Settings { ..small, harmonics: [1], limit: 100.0, trial: 0.05 }
@@ -17,4 +18,52 @@ test "an unbalance is still cancelled after the speed doubles within a band" {
   report = canceller.reports()[0]
   expect report.status is :cancelling | :limited
   expect report.remaining is some(wave) and wave.size().is_near(max(0.0, 4.0 - limit), 0.01)
+}
+
+test "however the speed drifts in a band, a healthy harmonic is cancelled once it's steady" (
+  seed: u32,
+) {
+  var rng = random.new(seed)
+  settings = Settings {
+    ..single,
+    limit: 0.5 * (60.0).pow(rng.float()),
+    step: 0.3 + 0.7 * rng.float(),
+  }
+
+  var canceller = Canceller.new(settings)
+  for _ in 0..100 + rng.below(5) { turn(edit canceller, real([1.0]), real([1.0])) }
+
+  // The disturbance grows with up to the square of the speed, and its timing shifts too.
+  power = min(2.0, 3.0 * rng.float())
+  twist = 0.5 * rng.float()
+  var pace = 1.0, disturbance = Phasor { re: 1.0, im: 0.0 }
+  for _ in 0..4 {
+    rate = settings.step * (0.03 * rng.float() - 0.01)
+    for _ in 0..rng.below(100) {
+      pace = (pace * (1.0 + rate)).clamp(1.0, 4.0)
+      disturbance = Phasor.polar(pace.pow(power), -twist * pace.ln())
+      turn(edit canceller, [disturbance], real([1.0]), pace)
+    }
+  }
+
+  for _ in 0..100 { turn(edit canceller, [disturbance], real([1.0]), pace) }
+  report = canceller.reports()[0]
+  expect report.status is :cancelling | :limited
+  expect report.remaining is some(wave)
+    and wave.size().is_near(max(0.0, disturbance.size() - settings.limit), 0.02)
+}
+
+test "a runaway is frozen even while the speed rises, whether or not the disturbance does" {
+  response = Phasor.polar(each(0.5, 1.0, 5.0), each(100.0, 180.0, 240.0).to_radians())
+  power = each(0.0, 2.0)
+  var canceller = Canceller.new(Settings { ..single, limit: each(10.0, 100.0) })
+  for _ in 0..100 { turn(edit canceller, real([1.0]), real([1.0])) }
+
+  turns_to_double = each(20.0, 150.0)
+  for i in 0..200 {
+    pace = min(2.0, 1.0 + F64(i) / turns_to_double)
+    turn(edit canceller, real([pace.pow(power)]), [response], pace)
+  }
+
+  expect canceller.reports()[0].status == :frozen
 }
