@@ -4,7 +4,7 @@ import ./average { Measurement }
 import ./phasor { Phasor, zero }
 import ./settings { Settings }
 import ./sharing { Bid }
-import ./speeds { speed_change }
+import ./speeds { speed_change, speed_gain }
 import ./watch { Watch }
 
 // A trial's effect has to be this many times the noise. Noise alone seldom does that.
@@ -138,7 +138,7 @@ pub fn Harmonic.observe(edit self, measured: Measurement, settings: Settings, ro
     }
     :after_trial(trial) => @end_trial(trial, measured, settings.trial_attempts)
     :cancelling => {
-      @watch_error(measured, best, settings)
+      @watch_error(outcome, best, settings)
       if @watch.strikes >= settings.patience {
         @stage = :frozen
         @correction = best.correction.capped(room)
@@ -158,29 +158,62 @@ fn is_upset(measured: Measurement, before: Measurement) -> Bool {
   measured.noise > max(upset_ratio * before.noise, upset_part * measured.wave.size())
 }
 
-fn Harmonic.watch_error(edit self, measured: Measurement, best: Outcome, settings: Settings) {
+fn Harmonic.watch_error(edit self, now: Outcome, best: Outcome, settings: Settings) {
   response = @response else panic("cancelling starts with a response")
   latest = @latest else panic("cancelling starts with a measurement")
-  step = @correction.minus(latest.correction)
+  step = now.correction.minus(latest.correction)
   predicted = latest.measured.wave.plus(response.times(step))
 
   // The user chose the trial to be harmless, so an error as small as its effect is too. Nor is the
   // correction to blame for trailing a changing speed, unless it's worse than having none.
-  change = speed_change(latest.measured.speed, measured.speed)
+  change = speed_change(latest.measured.speed, now.measured.speed)
   @speed_lag = min(1.0, @speed_lag * (1.0 - settings.step) + speed_sensitivity * change)
-  uncorrected = best.measured.wave.minus(response.times(best.correction)).size()
-  harmless = max(response.size() * settings.trial, @speed_lag * uncorrected)
+  harmless = max(response.size() * settings.trial, @speed_lag * now.disturbance(best, response))
 
   @watch.observe(
-    size: measured.wave.size(),
-    noise: max(measured.noise, latest.measured.noise),
+    size: now.error(),
+    noise: max(now.measured.noise, latest.measured.noise),
     expected: predicted.size() - latest.error(),
     harmless,
     stride: step.size() / latest.correction.size(),
+    excused: if @is_limited { now.rise_from_speed(latest, best, response) } else { 0.0 },
   )
 }
 
 pub fn Outcome.error(self) -> F64 { @measured.wave.size() }
+
+// The error that there would have been with no correction, if the response is right.
+fn Outcome.uncorrected(self, response: Phasor) -> F64 {
+  @measured.wave.minus(response.times(@correction)).size()
+}
+
+// What that would be at a later outcome's speed, if it grew as an unbalance does.
+fn Outcome.grown_by(self, later: Outcome, response: Phasor) -> F64 {
+  @uncorrected(response) * (2.0 * speed_gain(@measured.speed, later.measured.speed)).exp()
+}
+
+// How large the disturbance is taken to be. In a runaway the response is wrong, and so would this
+// outcome's own figure be. But whatever its timing, a correction is doing good if the error is
+// under half its effect, and then the disturbance may really have grown with the speed.
+fn Outcome.disturbance(self, best: Outcome, response: Phasor) -> F64 {
+  at_best = best.uncorrected(response)
+  is_helping = 2.0 * @error() < response.size() * @correction.size()
+  if not is_helping { return at_best }
+
+  max(at_best, min(@uncorrected(response), best.grown_by(self, response)))
+}
+
+// A correction that's at its limit can't follow a disturbance that grows with the speed. This is
+// how much that could have added to the error. It's nothing if the error is worse than with no
+// correction, and a rise that the step can't have made also shows that the disturbance has grown.
+fn Outcome.rise_from_speed(self, latest: Outcome, best: Outcome, response: Phasor) -> F64 {
+  step_effect = response.size() * @correction.minus(latest.correction).size()
+  has_grown = @error() - latest.error() > step_effect
+  disturbance = if has_grown { best.grown_by(self, response) } else { @disturbance(best, response) }
+  if @error() > disturbance { return 0.0 }
+
+  speed_sensitivity * speed_gain(latest.measured.speed, @measured.speed) * @uncorrected(response)
+}
 
 fn Outcome.goal(self, response: Phasor, limit: F64) -> Phasor {
   error = @measured.wave

@@ -46,3 +46,8 @@ pub fn next_band(edges: [F64], current: Int, speed: F64) -> Int {
 pub fn speed_change(from: F64, to: F64) -> F64 {
   if from == to { 0.0 } else { (to / from).abs().ln().abs() }
 }
+
+// The same, but zero unless the speed rose.
+pub fn speed_gain(from: F64, to: F64) -> F64 {
+  if to.abs() > from.abs() { speed_change(from, to) } else { 0.0 }
+}

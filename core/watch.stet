@@ -27,13 +27,23 @@ pub type Watch {
 pub fn Watch.new(level: F64) -> Watch { Watch { latest: level, level } }
 
 // `expected` is the change in size that the latest step should have made, and `stride` is that step
-// as a part of the correction. An error that's no larger than `harmless` never counts as worsening.
-pub fn Watch.observe(edit self, size: F64, noise: F64, expected: F64, harmless: F64, stride: F64) {
-  spec margin_before = 3.0 * noise + 0.02 * old @level
-  spec is_sane = noise >= 0.0 and old @level >= 0.0
+// as a part of the correction. An error that's no larger than `harmless` never counts as worsening,
+// and nor does a rise of up to `excused`.
+pub fn Watch.observe(
+  edit self,
+  size: F64,
+  noise: F64,
+  expected: F64,
+  harmless: F64,
+  stride: F64,
+  excused: F64 = 0.0,
+) {
+  spec allowed = old @level + excused
+  spec is_clear_rise = size > allowed + (3.0 * noise + 0.02 * allowed)
+  spec is_sane = noise >= 0.0 and old @level >= 0.0 and excused >= 0.0
 
   // A clear rise that no step meant is always a strike, and nothing is ever more than one.
-  claim if is_sane and expected <= 0.0 and size > harmless and size > old @level + margin_before {
+  claim if is_sane and expected <= 0.0 and size > harmless and is_clear_rise {
     @strikes == old @strikes + 1
   }
 
@@ -41,10 +51,13 @@ pub fn Watch.observe(edit self, size: F64, noise: F64, expected: F64, harmless: 
 
   // A harmless error has no strikes, and the first one takes a rise.
   claim if size <= harmless { @strikes == 0 }
-  claim if is_sane and old @strikes == 0 and size <= old @level { @strikes == 0 }
+  claim if is_sane and old @strikes == 0 and size <= allowed { @strikes == 0 }
+
+  explained = min(size, @level + excused)
 
   // A harmonic that gave up some of the limit to another is meant to get worse.
   if expected > 0.0 { @level += expected }
+  if explained > @level { @level = explained }
 
   // If the response has grown, a step can promise next to nothing and still do harm. So after one
   // strike, any sizable step that was meant to help can be to blame.

@@ -55,3 +55,11 @@ test "a step isn't blamed for a rise that came before it, and was hidden by nois
 test "a fall that comes in time pays off what was promised" {
   expect strikes_after([8.0, 7.0, 7.0, 6.0, 6.0, 5.0, 5.0, 4.0, 4.0], expected: -0.5) == 1
 }
+
+test "only the part of a rise that's past its excuse is a strike, and an excuse isn't saved up" {
+  var watch = Watch.new(1.0)
+  for size in [1.5, 2.0, 2.0, 2.0] { watch.observe(size, 0.01, 0.0, 0.1, 0.0, excused: 0.5) }
+  expect watch.strikes == 0
+  watch.observe(2.7, 0.01, 0.0, 0.1, 0.0, excused: 0.5)
+  expect watch.strikes == 1
+}
