@@ -67,3 +67,11 @@ test "a runaway is frozen even while the speed rises, whether or not the disturb
 
   expect canceller.reports()[0].status == :frozen
 }
+
+test "a harmonic that gives way isn't frozen when its response is a fifth larger than was learned" {
+  var canceller = Canceller.new(Settings { ..single, harmonics: [1, 2], limit: 3.0 })
+  for _ in 0..20 { turn(edit canceller, real([2.0, 0.0]), real([1.0, 1.0])) }
+  for _ in 0..100 { turn(edit canceller, real([2.0, 0.0]), real([1.2, 1.0])) }
+  for _ in 0..100 { turn(edit canceller, real([2.0, 3.0]), real([1.2, 1.0])) }
+  expect canceller.reports().all(report => report.status == :limited)
+}
