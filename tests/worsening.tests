@@ -1,5 +1,6 @@
 // What is and isn't taken for a harmonic that keeps worsening.
 
+import math { tau }
 import onceperturn { Canceller, Phasor, Settings }
 import random
 import ./exact { real, small, turn }
@@ -74,4 +75,35 @@ test "a harmonic that gives way isn't frozen when its response is a fifth larger
   for _ in 0..100 { turn(edit canceller, real([2.0, 0.0]), real([1.2, 1.0])) }
   for _ in 0..100 { turn(edit canceller, real([2.0, 3.0]), real([1.2, 1.0])) }
   expect canceller.reports().all(report => report.status == :limited)
+}
+
+test "on any machine near the one that was learned, harmonics that share the limit aren't frozen" (
+  seed: u32,
+) {
+  var rng = random.new(seed)
+  settings = Settings {
+    ..small,
+    limit: 1.0 + rng.float(),
+    trial: 0.05,
+    step: 0.2 + 0.8 * rng.float(),
+  }
+
+  var canceller = Canceller.new(settings)
+  for _ in 0..16 {
+    turn(edit canceller, real([1.0, 0.0, 0.0]), real([1.0, 1.0, 1.0]))
+  }
+
+  responses = List.filled_by(3, _ => {
+    Phasor.polar(0.7 + 0.7 * rng.float(), (30.0 * rng.float() - 15.0).to_radians())
+  })
+
+  // The first has the limit to itself, and then the others want some, one after the other.
+  var disturbances = real([1.0, 0.0, 0.0])
+  for i in 1..3 {
+    for _ in 0..150 + rng.below(5) { turn(edit canceller, disturbances, responses) }
+    disturbances[i] = Phasor.polar(0.5 + 2.0 * rng.float(), tau * rng.float())
+  }
+
+  for _ in 0..150 { turn(edit canceller, disturbances, responses) }
+  expect canceller.reports().all(report => report.status is :cancelling | :limited)
 }
