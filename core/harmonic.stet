@@ -26,6 +26,9 @@ const furthest_goal = 1e6
 // grows by 2, and its timing shifts too.
 const speed_sensitivity = 3.0
 
+// Across a band, the response is taken to be up to this many times the one that was learned.
+const response_slack = 2.0
+
 // A speed that changes by no more than this part from turn to turn is steady.
 const steady_wobble = 0.01
 
@@ -170,13 +173,19 @@ fn Harmonic.watch_error(edit self, now: Outcome, best: Outcome, settings: Settin
   @speed_lag = min(1.0, @speed_lag * (1.0 - settings.step) + speed_sensitivity * change)
   harmless = max(response.size() * settings.trial, @speed_lag * now.disturbance(best, response))
 
+  // Giving up some of the limit is meant to raise the error, and the response is only known
+  // roughly.
+  gives_way = predicted.size() > latest.error() and now.correction.size() < latest.correction.size()
+  from_step = if gives_way { response_slack * response.size() * step.size() } else { 0.0 }
+  from_speed = if @is_limited { now.rise_from_speed(latest, best, response) } else { 0.0 }
+
   @watch.observe(
     size: now.error(),
     noise: max(now.measured.noise, latest.measured.noise),
     expected: predicted.size() - latest.error(),
     harmless,
     stride: step.size() / latest.correction.size(),
-    excused: if @is_limited { now.rise_from_speed(latest, best, response) } else { 0.0 },
+    excused: from_step + from_speed,
   )
 }
 
