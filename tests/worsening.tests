@@ -107,3 +107,14 @@ test "on any machine near the one that was learned, harmonics that share the lim
   for _ in 0..150 { turn(edit canceller, disturbances, responses) }
   expect canceller.reports().all(report => report.status is :cancelling | :limited)
 }
+
+test "one jump in the disturbance and two wild samples don't add up to a freeze" {
+  var canceller = Canceller.new(single)
+  for _ in 0..26 { turn(edit canceller, real([1.0]), real([1.0])) }
+  for i in 0..100 {
+    turn(edit canceller, real([3.0]), real([1.0]), spike: if i is 7 | 12 { 9999.0 } else { 0.0 })
+  }
+
+  report = canceller.reports()[0]
+  expect report.status == :cancelling and report.remaining is some(wave) and wave.size() < 0.01
+}
