@@ -49,6 +49,9 @@ pub fn Watch.observe(
 
   claim @strikes <= old @strikes + 1
 
+  // An error that's lost in the noise says nothing against the correction.
+  claim if is_sane and size <= 3.0 * noise { @strikes <= old @strikes }
+
   // A harmless error has no strikes, and the first one takes a rise.
   claim if size <= harmless { @strikes == 0 }
   claim if is_sane and old @strikes == 0 and size <= allowed { @strikes == 0 }
