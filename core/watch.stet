@@ -78,7 +78,7 @@ pub fn Watch.observe(
     @strikes += 1
     if has_backfired and @backfired_from is none { @backfired_from = @level }
     @move_to(size, has_risen: true)
-  } else if @backfired_from is not none {
+  } else if @backfired_from is not none and size > noise_margin * noise {
     // A runaway stops growing when it reaches the limit, and mustn't be left there. Nor must one
     // that drops back a little, and then circles at that height.
     if @has_risen or @overdue > overdue_ratio * margin { @strikes += 1 }
