@@ -118,3 +118,14 @@ test "one jump in the disturbance and two wild samples don't add up to a freeze"
   report = canceller.reports()[0]
   expect report.status == :cancelling and report.remaining is some(wave) and wave.size() < 0.01
 }
+
+test "a runaway is frozen even if the sensor glitches every ten turns" {
+  var canceller = Canceller.new(single)
+  for _ in 0..60 { turn(edit canceller, real([1.0]), real([1.0])) }
+  for i in 0..200 {
+    turn(edit canceller, real([1.0]), real([-1.0]), spike: if i % 10 == 3 { 9999.0 } else { 0.0 })
+  }
+
+  report = canceller.reports()[0]
+  expect report.status == :frozen and report.correction.re.is_near(-1.0, 0.01)
+}
