@@ -129,3 +129,22 @@ test "a runaway is frozen even if the sensor glitches every ten turns" {
   report = canceller.reports()[0]
   expect report.status == :frozen and report.correction.re.is_near(-1.0, 0.01)
 }
+
+test "wherever a wild sample falls in a runaway, the harmonic ends at its best correction" {
+  (gain, degrees, limit, step) =
+    each((1.0, 180.0, 1.5, 1.0), (3.0, 175.0, 1.2, 0.5), (10.0, 120.0, 3.0, 0.8))
+  response = Phasor.polar(gain, degrees.to_radians())
+  var canceller = Canceller.new(Settings { ..single, limit, step })
+  for _ in 0..each(100..105) { turn(edit canceller, real([1.0]), real([1.0])) }
+
+  // It comes once, or again in every second or third measurement.
+  first = each(0..20)
+  period = each(10, 15, 1000)
+  for i in 0..100 {
+    is_wild = i >= first and (i - first) % period == 0
+    turn(edit canceller, real([1.0]), [response], spike: if is_wild { 1e5 } else { 0.0 })
+  }
+
+  report = canceller.reports()[0]
+  expect report.status == :frozen and report.correction.re.is_near(-1.0, 1e-4)
+}
