@@ -25,6 +25,7 @@
 - Corrections change in one jump, as the shaft passes angle zero, or at once on `thaw`.
 - A trial must move its harmonic by 4 times the noise, and at least about 0.5% of its size. One that's spoiled by a changing disturbance or speed, or by leaving the band, is repeated and uses up no attempt.
 - An error under twice the noise isn't chased. Nor is a change that comes partway through a measurement, until the next one. That shows as noise that's 4 times what it was, and over 1% of the error.
+- If such noise goes away again, and was over a third of the change across it, it's taken for a wild sample. Worsening is then judged from the measurement before it.
 - The limit applies to the sum of the harmonics' sizes. Frozen harmonics have first call on it, then trials, and the rest share it so as to leave the least squared error.
 - Worsening is a rise of more than 3 times the noise plus 2%, and a fall that large clears the count. Once a step has made the error worse, staying at that height counts too, and so does staying at a lower one while further steps promise a fall. Only a fall to below where it was before then clears the count.
 - It isn't worsening if the error is smaller than the trial's effect or 3 times the noise, if it comes of giving up some of the limit and is at most twice what the response predicts, or if a changing speed explains it and it's no worse than with no correction.

@@ -5,7 +5,7 @@ import ./phasor { Phasor, zero }
 import ./settings { Settings }
 import ./sharing { Bid }
 import ./speeds { speed_change, speed_gain }
-import ./watch { Watch }
+import ./watch { Watch, noise_margin }
 
 // A trial's effect has to be this many times the noise. Noise alone seldom does that.
 const sure_ratio = 4.0
@@ -37,6 +37,8 @@ pub data Outcome { correction: Phasor, measured: Measurement }
 
 pub data Trial { before: Measurement, during: Outcome }
 
+data Checkpoint { outcome: Outcome, watch: Watch }
+
 // The error is measured before, during and after a trial, so that a disturbance that happens to
 // change meanwhile isn't taken for the machine's response.
 pub type Stage =
@@ -63,6 +65,8 @@ pub type Harmonic {
   // The part of the disturbance that recent changes of speed may have left uncancelled.
   speed_lag: F64 = 0.0,
   silent_trials: Size = 0,
+  // How things stood before the latest measurements, if those were upset.
+  before_upset: Checkpoint? = none,
 }
   // The other stages have no part of the limit.
   claim @stage is :in_trial(_) | :cancelling | :frozen or identical(@correction, zero)
@@ -163,7 +167,7 @@ fn is_upset(measured: Measurement, before: Measurement) -> Bool {
 
 fn Harmonic.watch_error(edit self, now: Outcome, best: Outcome, settings: Settings) {
   response = @response else panic("cancelling starts with a response")
-  latest = @latest else panic("cancelling starts with a measurement")
+  latest = @baseline_for(now.measured)
   step = now.correction.minus(latest.correction)
   predicted = latest.measured.wave.plus(response.times(step))
 
@@ -187,6 +191,30 @@ fn Harmonic.watch_error(edit self, now: Outcome, best: Outcome, settings: Settin
     stride: step.size() / latest.correction.size(),
     excused: from_step + from_speed,
   )
+}
+
+// Returns the outcome to compare a new measurement with. That's the latest, unless its noise came
+// and went, and would hide all that has changed meanwhile. That's what a wild sample does, so the
+// watch then goes back to before it.
+fn Harmonic.baseline_for(edit self, measured: Measurement) -> Outcome {
+  latest = @latest else panic("cancelling starts with a measurement")
+  earlier = @before_upset else {
+    if is_upset(measured, latest.measured) {
+      @before_upset = Checkpoint { outcome: latest, watch: @watch }
+    }
+
+    return latest
+  }
+
+  if is_upset(measured, earlier.outcome.measured) { return latest }
+
+  @before_upset = none
+  change = measured.wave.minus(earlier.outcome.measured.wave).size()
+  was_wild = is_upset(latest.measured, measured) and noise_margin * latest.measured.noise > change
+  if not was_wild { return latest }
+
+  @watch = earlier.watch
+  earlier.outcome
 }
 
 pub fn Outcome.error(self) -> F64 { @measured.wave.size() }

@@ -2,7 +2,7 @@
 
 // To count as a change, the error has to move by this many times the noise, and by this part of
 // its size.
-const noise_margin = 3.0
+pub const noise_margin = 3.0
 const relative_margin = 0.02
 
 // Steps that have promised a fall of this many times that margin should have shown one.
