@@ -1,5 +1,6 @@
 import math { tau }
 import onceperturn { Canceller, Settings }
+import ./exact { real, small, turn }
 import ./machine { Machine, usual }
 
 test "the response that's learned is the machine's gain and lag" {
@@ -49,4 +50,13 @@ test "an angle can be any number of turns from zero" {
   expect canceller.correction_at(1.0).is_near(0.2 * (1.0).cos() + 0.2 * (3.0).cos(), 1e-12)
   expect canceller.correction_at(1.0 - 1000.0 * tau).is_near(canceller.correction_at(1.0), 1e-9)
   expect canceller.correction_at(F64.max_value()).abs() <= 0.4
+}
+
+test "one jump in the disturbance doesn't use up two trials" {
+  var canceller = Canceller.new(Settings { ..small, harmonics: [1], trial_attempts: 2 })
+  for i in 0..100 {
+    turn(edit canceller, real([if i < 14 { 1.0 } else { 2.0 }]), real([1.0]))
+  }
+
+  expect canceller.reports()[0].status == :cancelling
 }
