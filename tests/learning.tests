@@ -60,3 +60,27 @@ test "one jump in the disturbance doesn't use up two trials" {
 
   expect canceller.reports()[0].status == :cancelling
 }
+
+test "whenever a jump or a wild sample spoils a trial, it's repeated and uses up no attempt" {
+  var canceller = Canceller.new(Settings {
+    ..small,
+    harmonics: [1],
+    trial_attempts: 1,
+    turns_per_measurement: each(2, 4),
+  })
+
+  (jump, spike) = each((0.3, 0.0), (-0.5, 0.0), (2.0, 0.0), (0.0, 10.0), (0.0, 1e6))
+  gain = each(1.0, 0.0)
+  at = each(0..17)
+  for i in 0..100 {
+    disturbance = if i < at { 1.0 } else { 1.0 + jump }
+    turn(
+      edit canceller,
+      real([disturbance]),
+      real([gain]),
+      spike: if i == at { spike } else { 0.0 },
+    )
+  }
+
+  expect canceller.reports()[0].status == if gain == 0.0 { :unresponsive } else { :cancelling }
+}
