@@ -327,7 +327,12 @@ fn Trial.verdict(self, after: Measurement) -> Verdict {
     return :response(response)
   }
 
-  // Only a trial in steady conditions shows that the machine doesn't respond.
+  // Only a trial in steady conditions shows that the machine doesn't respond. A change partway
+  // through a measurement shows only as noise that the others don't have.
+  noisiest = max(@before.noise, max(@during.measured.noise, after.noise))
+  quietest = min(@before.noise, min(@during.measured.noise, after.noise))
+  if noisiest > upset_ratio * quietest { return :unsteady }
+
   wobble = max(@before.wobble, max(@during.measured.wobble, after.wobble))
   if doubt > sure_ratio * drift_noise or wobble > steady_wobble { :unsteady } else { :silent }
 }
