@@ -159,3 +159,12 @@ test "trials made while the speed sweeps don't stop it from cancelling later" {
 
   expect machine.run(edit canceller, 150) < 0.02
 }
+
+test "a steady speed on a band's edge is cancelled with a coarse encoder" {
+  var canceller =
+    Canceller.new(Settings { ..usual, harmonics: [1], counts_per_turn: 16, band_edges: [50.3] })
+  var machine = Machine { counts_per_turn: 16, speed: 50.3, lag: 0.001 }
+  _ = machine.waves.pop()
+  _ = machine.run(edit canceller, 200)
+  expect canceller.reports()[0].remaining is some(wave) and wave.size() < 0.05
+}

@@ -84,3 +84,10 @@ test "whenever a jump or a wild sample spoils a trial, it's repeated and uses up
 
   expect canceller.reports()[0].status == if gain == 0.0 { :unresponsive } else { :cancelling }
 }
+
+test "the trials end on a machine that doesn't respond, with a 60-tooth wheel for an encoder" {
+  var canceller = Canceller.new(Settings { ..usual, counts_per_turn: 60 })
+  var machine = Machine { counts_per_turn: 60, speed: 14.65, gain: 0.0 }
+  _ = machine.run(edit canceller, 200)
+  expect canceller.reports().all(report => report.status == :unresponsive)
+}
