@@ -1,5 +1,7 @@
+import math { tau }
 import onceperturn { Canceller, Settings }
-import ./machine { Machine, usual }
+import random
+import ./machine { Machine, Wave, usual }
 
 const banded = Settings { ..usual, band_edges: [5.0, 15.0] }
 
@@ -167,4 +169,42 @@ test "a steady speed on a band's edge is cancelled with a coarse encoder" {
   _ = machine.waves.pop()
   _ = machine.run(edit canceller, 200)
   expect canceller.reports()[0].remaining is some(wave) and wave.size() < 0.05
+}
+
+test "with any encoder, a steady speed stays in one band, and its trials reach a verdict" (
+  seed: u32,
+) {
+  var rng = random.new(seed)
+  counts_per_turn = 12 + rng.below(100)
+  speed = (if rng.below(2) == 0 { 1.0 } else { -1.0 }) * (10.0 + 70.0 * rng.float())
+  edge = speed.abs() * (0.98 + 0.04 * rng.float())
+  gain = F64(rng.below(2))
+  var canceller = Canceller.new(Settings {
+    ..usual,
+    harmonics: [1],
+    counts_per_turn,
+    band_edges: [edge],
+    samples_per_cycle: 4,
+    trial: 1.0,
+  })
+
+  // Where samples beat slowly against counts, a disturbance seems to drift, and that rightly spoils
+  // trials. So the machine that doesn't respond has none.
+  waves: List<Wave> = [Wave { order: 1, size: 2.0 * gain, phase: 0.5 }]
+  var machine = Machine { waves, counts_per_turn, speed, gain, lag: 0.001, noise: 0.05 }
+  _ = machine.run(edit canceller, 150)
+  for _ in 0..10 {
+    _ = machine.run(edit canceller, 1)
+    expect canceller.reports()[0].status != :learning
+    expect canceller.speed is some(measured)
+      and (measured / speed).is_near(1.0, 2.0 / F64(counts_per_turn))
+  }
+
+  // Whole counts blur the correction as well.
+  needed = 2.0 * (tau * speed * machine.lag).hypot(1.0)
+  if gain > 0.0 {
+    expect canceller.reports()[0].correction
+      .size()
+      .is_near(needed, 0.1 + 3.0 / F64(counts_per_turn))
+  }
 }
