@@ -22,6 +22,7 @@
 - A constant offset in the error is ignored. An error that ramps steadily isn't, so take out any trend first.
 - Each direction has its own bands, and each band starts from no correction. The slowest reaches down to zero, and the fastest has no top.
 - The band is chosen from each whole turn's mean speed, and is kept until that's 2% past an edge. So after a change of speed or direction, the old correction stays for up to two turns, and a stopped shaft keeps it.
+- A turn's speed is only known to a count, or to a sample if those are closer. A change within that doesn't move `speed` or spoil a trial.
 - Corrections change in one jump, as the shaft passes angle zero, or at once on `thaw`.
 - A trial must move its harmonic by 4 times the noise, and at least about 0.5% of its size. One that's spoiled by a changing disturbance or speed, or by leaving the band, is repeated and uses up no attempt. So is one that doesn't show and has 4 times the noise in one of its three measurements as in another.
 - An error under twice the noise isn't chased. Nor is a change that comes partway through a measurement, until the next one. That shows as noise that's 4 times what it was, and over 1% of the error.

@@ -66,6 +66,7 @@ pub type Canceller {
   bands: List<Band>,
   current: Size = 0,
   // The mean speed of the latest whole turn, in turns per second. It's negative going backward.
+  // It doesn't follow changes that are too small for the counter and the samples to show.
   pub readonly speed: F64? = none,
   // What became of the latest turn. If nothing is being learned, this says why.
   pub readonly last_turn: TurnUse? = none,
@@ -354,7 +355,8 @@ fn Canceller.use_turn(edit self, turn: Turn) -> TurnUse {
   claim keep_frozen(@bands, old @bands)
 
   // A turn that can't be measured still shows the speed, and the correction has to follow that.
-  has_switched = turn.speed is some(speed) and @follow_speed(speed)
+  has_switched = turn.speed is some(speed)
+    and @follow_speed(speeds.steadied(@speed else speed, speed, turn.blur))
   if turn.flaw is some(flaw) { return :skipped(flaw) }
   if not @spectrum.is_finite() { return :bad_error }
 
@@ -366,7 +368,7 @@ fn Canceller.use_turn(edit self, turn: Turn) -> TurnUse {
   }
 
   speed = turn.speed else panic("a turn with no flaw has a speed")
-  for i, edit average in @averages { average.add(@spectrum.wave(i), speed) }
+  for i, edit average in @averages { average.add(@spectrum.wave(i), speed, turn.blur) }
   if @averages[0].count == @settings.turns_per_measurement {
     @bands[@current].learn(@averages, @settings)
     @restart_measurement(Settling.new(@settings))

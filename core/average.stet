@@ -5,7 +5,7 @@ import ./phasor { Phasor, zero }
 import ./speeds { speed_change }
 
 // The noise is the standard error of the wave, and the speed is the mean of the turns' speeds. The
-// wobble is the largest change of speed from one turn to the next.
+// wobble is the largest change of speed from one turn to the next, less what their blur explains.
 pub data Measurement { wave: Phasor, noise: F64, speed: F64, wobble: F64 }
 
 // The error that comes of sampling and of whole counts can change too slowly to show as scatter, so
@@ -28,8 +28,11 @@ pub type Average {
 
 pub fn Average.new() -> Average { Average {} }
 
-pub fn Average.add(edit self, wave: Phasor, speed: F64) {
-  if @count > 0 { @wobble = max(@wobble, speed_change(@last_speed, speed)) }
+pub fn Average.add(edit self, wave: Phasor, speed: F64, blur: F64 = 0.0) {
+  if @count > 0 {
+    @wobble = max(@wobble, speed_change(@last_speed, speed) - 2.0 * blur)
+  }
+
   @count += 1
   @last_speed = speed
   @total_speed += speed

@@ -16,8 +16,9 @@ pub type Flaw =
 pub type MinSamples = Int where 4 <= it
 
 // A lap that has ended. Its speed is in turns per second, and is negative going backward. Only a
-// partial lap has no speed.
-pub data Turn { flaw: Flaw?, speed: F64? }
+// partial lap has no speed. Its ends are only known to a count, or to a sample if those are closer,
+// and `blur` is the part of the speed by which that could put it out.
+pub data Turn { flaw: Flaw?, speed: F64?, blur: F64 = 0.0 }
 
 pub type Lap {
   pub readonly counts_per_turn: Counts,
@@ -30,6 +31,8 @@ pub type Lap {
   pub readonly furthest: Offset = 0,
   pub readonly flaw: Flaw? = none,
   first_offset: Offset = 0,
+  // The time between the two samples on either side of the way in.
+  first_wait: F64 = 0.0,
   seconds: F64 = 0.0,
 } where min_samples <= counts_per_turn
 
@@ -59,7 +62,7 @@ pub fn Lap.advance(edit self, move: Move, seconds: F64) -> Turn? {
   }
 
   direction: Direction = if to < 0 { :backward } else { :forward }
-  turn = @finish(direction, to)
+  turn = @finish(direction, to, seconds)
   offset = to.floor_mod(@counts_per_turn)
   self = Lap {
     counts_per_turn: @counts_per_turn,
@@ -69,6 +72,7 @@ pub fn Lap.advance(edit self, move: Move, seconds: F64) -> Turn? {
     furthest: offset,
     flaw: if is_gap { :gap } else { none },
     first_offset: offset,
+    first_wait: seconds,
   }
 
   turn
@@ -112,12 +116,16 @@ fn Lap.reach(edit self, offset: Offset) {
   }
 }
 
-fn Lap.finish(self, direction: Direction, to: Int) -> Turn {
+fn Lap.finish(self, direction: Direction, to: Int, last_wait: F64) -> Turn {
   require -max_counts <= to < 2 * max_counts
 
   if @entered != direction { return Turn { flaw: :partial, speed: none } }
+
+  one_count = 1.0 / F64(@counts_per_turn)
+  wait = max(@first_wait, last_wait)
   Turn {
     flaw: if @samples < @min_samples { :too_few_samples } else { @flaw },
     speed: F64(to - @first_offset) / F64(@counts_per_turn) / @seconds,
+    blur: if wait < one_count * @seconds { wait / @seconds } else { one_count },
   }
 }

@@ -18,8 +18,8 @@ fn times(n: Size, step: Int) -> List<Int> { List.filled(n, step) }
 
 test "the first lap is partial, and later ones have a speed" {
   partial = Turn { flaw: :partial, speed: none }
-  expect turns_of(times(11, 10)) == [partial, Turn { flaw: none, speed: 0.8 }]
-  expect turns_of(times(20, -10)) == [partial, Turn { flaw: none, speed: -0.8 }]
+  expect turns_of(times(11, 10)) == [partial, Turn { flaw: none, speed: 0.8, blur: 0.01 }]
+  expect turns_of(times(20, -10)) == [partial, Turn { flaw: none, speed: -0.8, blur: 0.01 }]
 }
 
 test "nine samples are too few" {
@@ -52,5 +52,10 @@ test "leaving by the way in isn't a turn" {
 }
 
 test "a shaft that jumps whole turns still has a speed" {
-  expect turns_of([250, 250])[1] == Turn { flaw: :too_few_samples, speed: 20.0 }
+  expect turns_of([250, 250])[1] == Turn { flaw: :too_few_samples, speed: 20.0, blur: 0.01 }
+}
+
+test "a turn with more samples than counts has its speed to within a sample" {
+  steps = List.filled_by(400, i => if i % 2 == 0 { 1 } else { 0 })
+  expect turns_of(steps)[1] == Turn { flaw: none, speed: 0.04, blur: 0.005 }
 }

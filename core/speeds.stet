@@ -42,6 +42,17 @@ pub fn next_band(edges: [F64], current: Int, speed: F64) -> Int {
   if is_near { current } else { band_of(edges, speed) }
 }
 
+// A turn's speed may be out by `blur` of itself, so even a steady shaft's jitters. If the speed
+// before could be the same one, this keeps as close to it as the turn allows.
+pub fn steadied(before: F64, speed: F64, blur: F64) -> F64 {
+  ratio = before / speed
+  if (ratio - 1.0).abs() <= 2.0 * blur {
+    speed * min(max(ratio, 1.0 - blur), 1.0 + blur)
+  } else {
+    speed
+  }
+}
+
 // As a part of the speed. Samples with no time between them give an infinite speed.
 pub fn speed_change(from: F64, to: F64) -> F64 {
   if from == to { 0.0 } else { (to / from).abs().ln().abs() }

@@ -12,3 +12,16 @@ test "a band is kept until the speed is 2% past its edge" {
   expect speeds.map(speed => next_band(edges, 1, speed)) == [0, 1, 1, 2, 4]
   expect speeds.map(speed => next_band(edges, 4, -speed)) == [3, 4, 4, 5, 1]
 }
+
+test "a speed only moves as far as a turn shows that it must, unless it has clearly changed" {
+  sign = each(1.0, -1.0)
+  expect steadied(8.5 * sign, 8.0 * sign, 0.125) == 8.5 * sign
+  expect steadied(9.5 * sign, 8.0 * sign, 0.125) == 9.0 * sign
+  expect steadied(6.5 * sign, 8.0 * sign, 0.125) == 7.0 * sign
+  expect steadied(each(10.5, 5.5, -8.0) * sign, 8.0 * sign, 0.125) == 8.0 * sign
+}
+
+test "a speed of zero or infinity is taken as it is" {
+  speed = each(0.0, F64.infinity())
+  expect steadied(each(0.0, 1.0, F64.infinity()), speed, 0.125) == speed
+}
