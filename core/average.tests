@@ -15,3 +15,9 @@ test "the wobble is the largest change of speed, and not the latest" {
   for speed in [1.0, 2.0, 2.0] { average.add(zero, speed) }
   expect average.measurement().wobble.is_near((2.0).ln(), 1e-15)
 }
+
+test "the wobble leaves out what two turns' blur could explain" {
+  var average = Average.new()
+  for speed in [1.0, 2.0] { average.add(zero, speed, blur: 0.125) }
+  expect average.measurement().wobble.is_near((2.0).ln() - 0.25, 1e-15)
+}

@@ -132,3 +132,51 @@ test "no change of speed excuses an error that's worse than with no correction" 
   for error in [9.0, 10.0, 11.0] { harmonic.see([error], speed: error * error) }
   expect harmonic.stage is :frozen
 }
+
+test "giving way excuses a rise of twice what the response predicts, and no more" {
+  (error, strikes) = each((7.9, 0), (8.4, 1))
+  var harmonic = cancelled()
+  harmonic.give_way(0.5, usual.limit)
+  harmonic.see([error])
+  expect harmonic.watch.strikes == strikes
+}
+
+test "a rise is seen across any number of wild measurements in a row" {
+  var harmonic = cancelled()
+  harmonic.see(List.filled(each(1..4), 50.0), noise: 50.0)
+  harmonic.see([3.0])
+  expect harmonic.watch.strikes == 1
+}
+
+const response_of_2 = Phasor { re: 2.0, im: 0.0 }
+
+fn outcome_of(correction: F64, error: F64, speed: F64) -> Outcome {
+  wave = Phasor { re: error, im: 0.0 }
+  Outcome {
+    correction: Phasor { re: correction, im: 0.0 },
+    measured: Measurement { wave, noise: 0.01, speed, wobble: 0.0 },
+  }
+}
+
+test "a disturbance may have grown with the square of the speed, if the correction is helping" {
+  (correction, error, speed, expected) = each(
+    (-10.0, 1.0, 2.0, 21.0),
+    (-40.0, 1.0, 2.0, 32.0),
+    (-40.0, 1.0, 0.5, 8.0),
+    (-10.0, 10.0, 2.0, 8.0),
+  )
+
+  best = outcome_of(-4.0, 0.0, 1.0)
+  expect outcome_of(correction, error, speed)
+    .disturbance(best, response_of_2)
+    .is_near(expected, 1e-9)
+}
+
+test "a rising speed is no excuse for an error that may be worse than with no correction" {
+  // The disturbance was 8, and an unbalance would now be 32.
+  before = outcome_of(-1.0, 6.0, 1.0)
+  (correction, error, is_excused) =
+    each((-1.0, 31.0, true), (-1.0, 33.0, false), (-20.0, 31.0, false), (-20.0, 7.0, true))
+  excuse = outcome_of(correction, error, 2.0).rise_from_speed(before, before, response_of_2)
+  expect (excuse > 0.0) == is_excused
+}

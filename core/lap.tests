@@ -59,3 +59,11 @@ test "a turn with more samples than counts has its speed to within a sample" {
   steps = List.filled_by(400, i => if i % 2 == 0 { 1 } else { 0 })
   expect turns_of(steps)[1] == Turn { flaw: none, speed: 0.04, blur: 0.005 }
 }
+
+test "the blur comes from the longer of the waits at a turn's two ends" {
+  (first_wait, last_wait) = each((2.0, 1.0), (1.0, 2.0))
+  var lap = Lap.new(100, 10)
+  _ = lap.advance(Move { from: 99, step: 1 }, first_wait)
+  _ = lap.advance(Move { from: 0, step: 99 }, 1000.0 - last_wait)
+  expect lap.advance(Move { from: 99, step: 1 }, last_wait)?.blur == 0.002
+}
