@@ -5,7 +5,9 @@
 - What if other frozen harmonics leave no room for a harmonic's best earlier correction? The limit wins, and that correction is scaled down to fit.
 - Should a harmonic be frozen when the disturbance itself keeps growing at a steady speed? It is, since that looks just like a correction that's doing harm.
 - Should a harmonic be frozen when the disturbance jumps just as a step is taken, and the error then can't come down, as when the limit has no room? It can be, for the same reason. Only trying the best correction again would tell the two apart.
-- How old may the best earlier correction be? It never expires, so after a long drift it may no longer suit the machine. A frozen harmonic stays so until `thaw`.
+- Should a harmonic be frozen when the speed rises so fast within a band that the correction falls far behind? It can be, for the same reason, once the error is over a third of the disturbance. Narrower bands or a larger `step` avoid it.
+- How old may the best earlier correction be? It never expires, so after a long drift it may no longer suit the machine, and can leave more error than no correction would. A frozen harmonic stays so until `thaw`. The alternative is to measure the best correction again before freezing, and carry on if it does worse.
+- What if the machine stops responding after its trial, as when its drive is switched off, or noise passes for a response? The error doesn't worsen, so nothing freezes, and the correction climbs to the limit. It's all applied when the drive comes back. The alternative is to call a harmonic unresponsive when its steps keep making no difference.
 
 ## Rules that must always hold
 1. The correction that I'm given is never beyond my limit, at any angle.
@@ -25,6 +27,7 @@
 - A turn's speed is only known to a count, or to a sample if those are closer. A change within that doesn't move `speed` or spoil a trial.
 - Corrections change in one jump, as the shaft passes angle zero, or at once on `thaw`.
 - A trial must move its harmonic by 4 times the noise, and at least about 0.5% of its size. One that's spoiled by a changing disturbance or speed, or by leaving the band, is repeated and uses up no attempt. So is one that doesn't show and has 4 times the noise in one of its three measurements as in another.
+- Spoiled trials are repeated without end. A coarse encoder can spoil them too, if its counts beat slowly against the samples.
 - An error under twice the noise isn't chased. Nor is a change that comes partway through a measurement, until the next one. That shows as noise that's 4 times what it was, and over 1% of the error.
 - If such noise goes away again, and was over a third of the change across it, it's taken for a wild sample. Worsening is then judged from the measurement before it.
 - The limit applies to the sum of the harmonics' sizes. Frozen harmonics have first call on it, then trials, and the rest share it so as to leave the least squared error.

@@ -51,7 +51,7 @@ This prints `1x: cancelling, 0.000 left`, and the same for `2x`. [demo/main.stet
 
 A status is `learning`, `cancelling`, `limited`, `frozen` or `unresponsive`. An error or a correction is a `Phasor`, which for harmonic k stands for `size() * cos(k * angle + phase())`.
 
-- **Read the counter before it moves by half its size.** It can be signed or unsigned, and can wrap at any angle. If your angle is in radians, scale it to counts, say 65,536 to a turn, and use that for `counter_size` too.
+- **Read the counter before it moves by half its size.** A sample that's refused doesn't count, so pass it again with a time of 0. The counter can be signed or unsigned, and can wrap at any angle. If your angle is in radians, scale it to counts, say 65,536 to a turn, and use that for `counter_size` too.
 - **Make the trial harmless, but large enough to show.** A tenth of the correction that you expect is a good start.
 - **Set the bands** so that the machine's response shifts by no more than about 45° across one. Use narrow ones near a resonance. With the defaults, a band learns in 15 turns, and then halves the error every 5.
 
@@ -76,11 +76,12 @@ These hold for any settings, and any order of calls to `update` and `thaw`. [pro
 - Before that clamp, no harmonic is given more of the limit than the others have left. Frozen ones come first, then trials, and then those that are cancelling. The rest have no correction. Sizes and what's left are as floats work them out, and that the clamp then only takes off rounding error is only tested.
 
 **The counter**
-- If it's read before it moves by half its size, `turns()` and `angle()` give the shaft's exact position, through any number of wraps in either direction.
+- If it moves by less than half its size between samples that are accepted, `turns()` and `angle()` give the shaft's exact position, through any number of wraps in either direction.
 
 **Whole turns**
 - A turn is only averaged or learned from if the shaft came in at one end and left at the other, and had `samples_per_cycle` samples for each cycle of every harmonic.
 - A change of band or of correction, even by `thaw`, drops the turns so far and starts the wait again. A band only learns after `turns_per_measurement` turns that were made entirely in it, with its present correction.
+- Those are claims about which turns are counted. That each harmonic's measurement holds just those turns' errors is only tested.
 
 **Bands**
 - A sample leaves every band but the one in use exactly as it was, corrections included. A band that's left only drops its unfinished trials. `thaw` resets just the frozen and unresponsive harmonics.
@@ -89,7 +90,7 @@ These hold for any settings, and any order of calls to `update` and `thaw`. [pro
 **Freezing**
 - A harmonic's best correction is replaced exactly when a smaller error is measured.
 - It freezes exactly when it's cancelling and its count of worsenings reaches `patience`. It's then given its best correction, and no later sample changes that. The correction is only cut if it doesn't fit the limit beside other frozen ones, and that the cut is no deeper than needed is only tested.
-- A rise of over 3 times the noise plus 2% that's past what's harmless, and wasn't predicted, always adds to that count, and a harmless error clears it. Working out the noise, the prediction and what's harmless is only tested.
+- By the rule that keeps that count, a rise of over 3 times the noise plus 2% always adds to it, unless it's harmless, predicted or excused. An error under 3 times the noise never does, and a harmless one clears it. That each measurement is put to this rule is only tested. So is working out the noise, the prediction, the excuses, what's harmless and which measurement to compare with.
 
 **Calls**
 - `Canceller.new` fails exactly when a setting is out of range, and never panics. `update` fails exactly when its time is negative or not finite, and then changes nothing.
@@ -105,4 +106,14 @@ The proofs rule out harm, and a canceller that never learned would satisfy them.
 - The accuracy of measurements and responses, the trigonometry behind a `Phasor`, and that reports show what's in use.
 - That gaps, backtracking and bad errors spoil a turn, and that the wait lasts as long as the settings say.
 - That a tight limit is used in full, and shared so as to leave the least error.
-- Recognizing that a harmonic keeps worsening, and that noise or a changing speed isn't mistaken for it. This is a judgment, and can go wrong both ways. In a one-off sweep of 148,000 sudden changes of response, 58 stayed unfrozen with more error than their best correction leaves, each with under 5 times the error that the trial first made. And a disturbance that jumps beyond the limit's reach can freeze a healthy harmonic, as NOTES.md explains.
+- Recognizing that a harmonic keeps worsening, and that noise, a wild sample, giving way or a changing speed isn't mistaken for it.
+
+That last is a judgment, and can go wrong both ways. These figures are from one-off sweeps of random machines, and NOTES.md has the questions that they raise.
+
+| What happened | How often it was misjudged |
+|-|-|
+| The response changed suddenly | 1 in 100,000 stayed unfrozen, with up to 1.1 times the error that the best correction leaves |
+| The same, while the speed changed or the sensor glitched | Under 0.6% did, with up to 8.5 times that error |
+| The disturbance jumped | Under 0.5% of healthy harmonics froze, nearly all of them under a tight limit |
+| A harmonic gave way, with its response up to 45° off | 5% froze, and 0.05% at up to 20° |
+| An unbalance sped up within a band, by up to 4 times in 10 to 300 turns | 6% to 21% froze. None did if the speed rose by under 2% of `step` each turn |
