@@ -54,6 +54,20 @@ test "however the speed drifts in a band, a healthy harmonic is cancelled once i
     and wave.size().is_near(max(0.0, disturbance.size() - settings.limit), 0.02)
 }
 
+test "a limited harmonic isn't frozen when a climb in speed all but stops" {
+  var canceller = Canceller.new(Settings { ..single, limit: 6.7, step: 0.65 })
+  for _ in 0..each(100..105) { turn(edit canceller, real([1.0]), real([1.0])) }
+
+  // The correction is still catching up with the shift in timing when the climb eases.
+  var pace = 1.0
+  for i in 0..150 {
+    pace *= if i < 92 { 1.0128 } else { 1.0002 }
+    turn(edit canceller, [Phasor.polar(pace * pace, -0.5 * pace.ln())], real([1.0]), pace)
+  }
+
+  expect canceller.reports()[0].status == :limited
+}
+
 test "a runaway is frozen even while the speed rises, whether or not the disturbance does" {
   response = Phasor.polar(each(0.5, 1.0, 5.0), each(100.0, 180.0, 240.0).to_radians())
   power = each(0.0, 2.0)
