@@ -33,6 +33,6 @@
 - The limit applies to the sum of the harmonics' sizes. Frozen harmonics have first call on it, then trials, and the rest share it so as to leave the least squared error.
 - Worsening is a rise of more than 3 times the noise plus 2%, and a fall that large clears the count. Once a step has made the error worse, staying at that height counts too, and so does staying at a lower one while further steps promise a fall. Only a fall to below where it was before then clears the count.
 - It isn't worsening if the error is smaller than the trial's effect or 3 times the noise, if it comes of giving up some of the limit and is at most twice what the response predicts, or if a changing speed explains it and it's no worse than with no correction.
-- A disturbance is allowed to grow with the square of the speed, as an unbalance does. That's believed while the error is under half the correction's effect, or when a limited harmonic's error rises by more than its step could cause.
+- A disturbance is allowed to grow with the square of the speed, as an unbalance does. That's believed while the error is under half the correction's effect, or when a limited harmonic's error rises by more than its step should change it.
 - `remaining` is from the latest measurement in the band, so it's from before the latest change of correction, and includes a trial while one is being made.
 - The limit is at most 1e150, and all the trials together must fit inside it.

@@ -169,7 +169,7 @@ fn Harmonic.watch_error(edit self, now: Outcome, best: Outcome, settings: Settin
   response = @response else panic("cancelling starts with a response")
   latest = @baseline_for(now.measured)
   step = now.correction.minus(latest.correction)
-  predicted = latest.measured.wave.plus(response.times(step))
+  expected = latest.change_by(now.correction, response)
 
   // The user chose the trial to be harmless, so an error as small as its effect is too. Nor is the
   // correction to blame for trailing a changing speed, unless it's worse than having none.
@@ -179,14 +179,14 @@ fn Harmonic.watch_error(edit self, now: Outcome, best: Outcome, settings: Settin
 
   // Giving up some of the limit is meant to raise the error, and the response is only known
   // roughly.
-  gives_way = predicted.size() > latest.error() and now.correction.size() < latest.correction.size()
+  gives_way = expected > 0.0 and now.correction.size() < latest.correction.size()
   from_step = if gives_way { response_slack * response.size() * step.size() } else { 0.0 }
   from_speed = if @is_limited { now.rise_from_speed(latest, best, response) } else { 0.0 }
 
   @watch.observe(
     size: now.error(),
     noise: max(now.measured.noise, latest.measured.noise),
-    expected: predicted.size() - latest.error(),
+    expected,
     harmless,
     stride: step.size() / latest.correction.size(),
     excused: from_step + from_speed,
@@ -224,6 +224,11 @@ fn Outcome.uncorrected(self, response: Phasor) -> F64 {
   @measured.wave.minus(response.times(@correction)).size()
 }
 
+// How much a move to another correction should add to the error.
+fn Outcome.change_by(self, correction: Phasor, response: Phasor) -> F64 {
+  @measured.wave.plus(response.times(correction.minus(@correction))).size() - @error()
+}
+
 // What that would be at a later outcome's speed, if it grew as an unbalance does.
 fn Outcome.grown_by(self, later: Outcome, response: Phasor) -> F64 {
   @uncorrected(response) * (2.0 * speed_gain(@measured.speed, later.measured.speed)).exp()
@@ -242,10 +247,10 @@ fn Outcome.disturbance(self, best: Outcome, response: Phasor) -> F64 {
 
 // A correction that's at its limit can't follow a disturbance that grows with the speed. This is
 // how much that could have added to the error. It's nothing if the error is worse than with no
-// correction, and a rise that the step can't have made also shows that the disturbance has grown.
+// correction, and a rise of more than the step should change it also shows that the disturbance has
+// grown.
 fn Outcome.rise_from_speed(self, latest: Outcome, best: Outcome, response: Phasor) -> F64 {
-  step_effect = response.size() * @correction.minus(latest.correction).size()
-  has_grown = @error() - latest.error() > step_effect
+  has_grown = @error() - latest.error() > latest.change_by(@correction, response).abs()
   disturbance = if has_grown { best.grown_by(self, response) } else { @disturbance(best, response) }
   if @error() > disturbance { return 0.0 }
 
