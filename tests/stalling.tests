@@ -1,6 +1,9 @@
 // What is and isn't taken for a harmonic that has stalled.
 
-import onceperturn { Settings }
+import math { tau }
+import onceperturn { Canceller, Phasor, Settings }
+import random
+import ./exact { real, small, turn }
 import ./rig { Rig, roomy }
 
 test "with the drive off, a harmonic is frozen at its best correction until it's thawed" {
@@ -56,4 +59,72 @@ test "a harmonic that follows a gentle drift hasn't stalled" {
 test "a harmonic that's merely limited hasn't stalled" {
   rig = Rig.new(Settings { ..roomy, limit: 0.5 }, turns: 600)
   expect rig.report().status == :limited and rig.left().is_near(0.7, 0.005)
+}
+
+test "whenever a machine stops responding, its correction only goes a few steps, and comes back" (
+  seed: u32,
+) {
+  var rng = random.new(seed)
+  need = Phasor.polar((10.0).powi(rng.between(-9, 9)), tau * rng.float())
+  response = Phasor.polar((10.0).powi(rng.between(-9, 9)), tau * rng.float())
+  settings = Settings {
+    ..small,
+    harmonics: [1],
+    limit: 100.0 * need.size(),
+    trial: 0.1 * need.size(),
+    step: 0.1 + 0.9 * rng.float(),
+    patience: 1 + rng.below(8),
+  }
+
+  var canceller = Canceller.new(settings)
+  for _ in 0..400 + rng.below(5) { turn(edit canceller, [need.times(response)], [response]) }
+
+  // The disturbance may change as the drive goes off, and the sensor may be noisy or glitch.
+  new_need = need.times(Phasor.polar(0.5 + 1.5 * rng.float(), tau * rng.float()))
+  disturbance = new_need.times(response)
+  noise = 0.04 * rng.float() * disturbance.size()
+  period = [10, 15, 1000][rng.below(3)]
+  first_glitch = rng.below(period)
+
+  // It takes `patience` steps, or enough to cover the error. A glitch can cost one at either end.
+  furthest = max(F64(settings.patience) * settings.step, 1.0 + settings.step) + 3.0 * settings.step
+  for i in 0..200 {
+    measured = disturbance.plus(Phasor.polar(noise, tau * rng.float()))
+    spike = if i % period == first_glitch { 1e4 * disturbance.size() } else { 0.0 }
+    turn(edit canceller, [measured], real([0.0]), spike: spike)
+    expect canceller.reports()[0].correction.plus(need).size() <= furthest * new_need.size()
+  }
+
+  report = canceller.reports()[0]
+  expect report.status == :frozen and report.correction.plus(need).size() < 0.01 * need.size()
+}
+
+test "no limit, size of step or gentle drift gets a machine that responds taken for stalled" (
+  seed: u32,
+) {
+  var rng = random.new(seed)
+  settings = Settings {
+    ..small,
+    harmonics: [1],
+    limit: 0.2 * (100.0).pow(rng.float()),
+    trial: 0.1,
+    step: (0.02).pow(rng.float()),
+    patience: 1 + rng.below(4),
+  }
+
+  var canceller = Canceller.new(settings)
+  var disturbance = Phasor.polar(1.0, tau * rng.float())
+  response = Phasor.polar(1.0, tau * rng.float())
+  for _ in 0..16 { turn(edit canceller, [disturbance], [response]) }
+
+  // The machine responds less than it did in its trial, or a little more. Its timing drifts, and
+  // the correction follows far enough to have covered the error many times.
+  actual = response.scaled(0.5 + 0.7 * rng.float())
+  drift = Phasor.polar(1.0, 0.005 * settings.step * (2.0 * rng.float() - 1.0))
+  for _ in 0..1000 {
+    disturbance = disturbance.times(drift)
+    turn(edit canceller, [disturbance], [actual])
+  }
+
+  expect canceller.reports()[0].status is :cancelling | :limited
 }
