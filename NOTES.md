@@ -7,7 +7,6 @@
 - Should a harmonic be frozen when the disturbance jumps just as a step is taken, and the error then can't come down, as when the limit has no room? It can be, for the same reason. Only trying the best correction again would tell the two apart.
 - Should a harmonic be frozen when the speed rises so fast within a band that the correction falls far behind? It can be, for the same reason, once the error is over a third of the disturbance. Narrower bands or a larger `step` avoid it.
 - How old may the best earlier correction be? It never expires, so after a long drift it may no longer suit the machine, and can leave more error than no correction would. A frozen harmonic stays so until `thaw`. The alternative is to measure the best correction again before freezing, and carry on if it does worse.
-- What if the machine stops responding after its trial, as when its drive is switched off, or noise passes for a response? The error doesn't worsen, so nothing freezes, and the correction climbs to the limit. It's all applied when the drive comes back. The alternative is to call a harmonic unresponsive when its steps keep making no difference.
 
 ## Rules that must always hold
 1. The correction that I'm given is never beyond my limit, at any angle.
@@ -16,6 +15,8 @@
 4. A harmonic that keeps getting worse goes back to its best earlier correction, and stays there.
 5. What happens in one speed band never spoils what was learned in another.
 6. On a steady machine that responds, each harmonic that I chose dies away, if the limit has room.
+7. A harmonic that has stalled goes back to its best correction and stays there, within my limit.
+8. A harmonic that's merely limited, taking small steps, or following a gentle drift is never taken for stalled.
 
 ## Other rules
 - The first reading, modulo the counts in a turn, sets the angle. A step of exactly half the counter is taken as forward.
@@ -34,5 +35,12 @@
 - Worsening is a rise of more than 3 times the noise plus 2%, and a fall that large clears the count. Once a step has made the error worse, staying at that height counts too, and so does staying at a lower one while further steps promise a fall. Only a fall to below where it was before then clears the count.
 - It isn't worsening if the error is smaller than the trial's effect or 3 times the noise, if it comes of giving up some of the limit and is at most twice what the response predicts, or if a changing speed explains it and it's no worse than with no correction.
 - A disturbance is allowed to grow with the square of the speed, as an unbalance does. That's believed while the error is under half the correction's effect, or when a limited harmonic's error rises by more than its step should change it.
+- A harmonic has stalled when all of these hold for a run of steps in a row, at a steady speed in one band. Steps count as far as the limit let them go.
+  - There are at least `patience` steps, and by the learned response they should together have changed the error by at least its whole size.
+  - The error has changed over them, in size and timing together, by under a fifth of its size.
+  - The error is more than the trial's effect, more than 3 times the noise at either end of the run, and more than a third of the expected effect of the correction that it had before those steps.
+- A run's speed is steady while it stays within 2% of where it began, beyond what the encoder blurs. The run also ends if a measurement along the way breaks the second or third condition by 3 times its noise, so a wild sample doesn't end it.
+- A run can start at any measurement, but only the oldest 8 that haven't ended are followed.
+- A stall isn't acted on at a step that shrinks the correction, but at the next one that doesn't. That lets a disturbance fade to nothing.
 - `remaining` is from the latest measurement in the band, so it's from before the latest change of correction, and includes a trial while one is being made.
 - The limit is at most 1e150, and all the trials together must fit inside it.

@@ -41,7 +41,7 @@ pub type Status =
   | learning  // Its response isn't known yet.
   | cancelling
   | limited  // It's being cancelled, but the limit has no room for all the correction it needs.
-  | frozen  // It kept worsening, so it's held at its best earlier correction.
+  | frozen  // It kept worsening or it stalled, so it's held at its best earlier correction.
   | unresponsive  // Its trials made no difference that showed above the noise, so it's left alone.
 
 // How one harmonic is doing in one speed band.
@@ -283,13 +283,13 @@ internal spec fn Canceller.has_completed_turn(self, before: Canceller) -> Bool {
 }
 
 // The band in use can only learn at the end of a complete turn, and only if it stays in use. A band
-// that's left drops its trials, and every other band stays exactly as it was.
+// that's left drops its trials and runs of steps, and every other band stays exactly as it was.
 spec fn Canceller.changes_only_band_in_use(self, before: Canceller, is_complete: Bool) -> Bool {
   @bands.size == before.bands.size and every i, band in @bands {
     if i != before.current {
       identical(band, before.bands[i])
     } else if i != @current {
-      band.only_drops_trials_of(before.bands[i])
+      band.is_interruption_of(before.bands[i])
     } else {
       is_complete or identical(band, before.bands[i])
     }

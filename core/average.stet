@@ -6,7 +6,8 @@ import ./speeds { speed_change }
 
 // The noise is the standard error of the wave, and the speed is the mean of the turns' speeds. The
 // wobble is the largest change of speed from one turn to the next, less what their blur explains.
-pub data Measurement { wave: Phasor, noise: F64, speed: F64, wobble: F64 }
+// The blur is the part of the mean speed by which whole counts and samples could put it out.
+pub data Measurement { wave: Phasor, noise: F64, speed: F64, wobble: F64, blur: F64 = 0.0 }
 
 // The error that comes of sampling and of whole counts can change too slowly to show as scatter, so
 // no measurement is trusted further than this.
@@ -20,10 +21,11 @@ pub type Average {
   total_speed: F64 = 0.0,
   last_speed: F64 = 0.0,
   wobble: F64 = 0.0,
+  blur: F64 = 0.0,
 }
   // An average of no turns holds nothing from earlier ones.
   claim if @count == 0 {
-    @mean == zero and @squares == 0.0 and @total_speed == 0.0 and @wobble == 0.0
+    @mean == zero and @squares == 0.0 and @total_speed == 0.0 and @wobble == 0.0 and @blur == 0.0
   }
 
 pub fn Average.new() -> Average { Average {} }
@@ -34,6 +36,7 @@ pub fn Average.add(edit self, wave: Phasor, speed: F64, blur: F64 = 0.0) {
   }
 
   @count += 1
+  @blur = max(@blur, blur)
   @last_speed = speed
   @total_speed += speed
   surprise = wave.minus(@mean)
@@ -50,5 +53,7 @@ pub fn Average.measurement(self) -> Measurement {
     noise: max(scatter, least_relative_noise * @mean.size()),
     speed: @total_speed / F64(@count),
     wobble: @wobble,
+    // Each turn starts where the last one ended, so only the two outer ends are in doubt.
+    blur: @blur / F64(@count),
   }
 }

@@ -21,3 +21,9 @@ test "the wobble leaves out what two turns' blur could explain" {
   for speed in [1.0, 2.0] { average.add(zero, speed, blur: 0.125) }
   expect average.measurement().wobble.is_near((2.0).ln() - 0.25, 1e-15)
 }
+
+test "the mean speed is only blurred by the ends of all its turns" {
+  var average = Average.new()
+  for blur in [0.25, 0.125] { average.add(zero, 1.0, blur) }
+  expect average.measurement().blur == 0.125
+}

@@ -1,7 +1,7 @@
 // All the harmonics in one speed band, and the correction that they add up to.
 
 import ./average { Average }
-import ./harmonic { Harmonic, only_drops_trial, only_moves, stays_frozen }
+import ./harmonic { Harmonic, is_interrupted, only_moves, stays_frozen }
 import ./phasor { Phasor }
 import ./room {
   cancelling_sizes, each_fits, fit_limit, trial_sizes, freeze_at_best, freezes, freezing_sizes,
@@ -16,9 +16,9 @@ pub type Band {
   bids: List<Bid>,
 } where bids.size == harmonics.size
 
-pub spec fn Band.only_drops_trials_of(self, before: Band) -> Bool {
+pub spec fn Band.is_interruption_of(self, before: Band) -> Bool {
   @harmonics.size == before.harmonics.size
-    and every i, harmonic in @harmonics { only_drops_trial(before.harmonics[i], harmonic) }
+    and every i, harmonic in @harmonics { is_interrupted(before.harmonics[i], harmonic) }
 }
 
 pub spec fn Band.has_corrections_of(self, before: Band) -> Bool {
@@ -42,14 +42,14 @@ pub spec fn Band.is_thaw_of(self, before: Band) -> Bool {
 // All that `learn` promises.
 pub spec fn Band.has_learned_from(self, before: Band, settings: Settings) -> Bool {
   room = room_after(settings.limit, frozen_sizes(before.harmonics))
-  @has_observed(before, settings.patience)
+  @has_observed(before, settings)
     and freeze_at_best(before.harmonics, @harmonics, room)
     and fit_limit(before.harmonics, @harmonics, settings.limit)
 }
 
-spec fn Band.has_observed(self, before: Band, patience: Int) -> Bool {
+spec fn Band.has_observed(self, before: Band, settings: Settings) -> Bool {
   @harmonics.size == before.harmonics.size
-    and every i, harmonic in @harmonics { harmonic.has_observed(before.harmonics[i], patience) }
+    and every i, harmonic in @harmonics { harmonic.has_observed(before.harmonics[i], settings) }
 }
 
 spec fn Band.only_moves(self, before: Band) -> Bool {
@@ -109,8 +109,7 @@ fn Band.room_beside_frozen(self, limit: F64) -> F64 {
 fn Band.observe(edit self, averages: [Average], settings: Settings, room: F64) -> F64 {
   proved require averages.size == @harmonics.size and averages.all(average => average.count >= 2)
   claim @keeps_frozen(old self)
-  claim @has_observed(old self, settings.patience)
-    and freeze_at_best(old @harmonics, @harmonics, room)
+  claim @has_observed(old self, settings) and freeze_at_best(old @harmonics, @harmonics, room)
   claim identical(result, room_after(room, freezing_sizes(old @harmonics, @harmonics)))
 
   var left = room
@@ -122,7 +121,7 @@ fn Band.observe(edit self, averages: [Average], settings: Settings, room: F64) -
       after = @harmonics[j]
       identical(sizes[j], size_if(freezes(before, after), after))
         and stays_frozen(before, after)
-        and after.has_observed(before, settings.patience)
+        and after.has_observed(before, settings)
         and if freezes(before, after) { after.is_at_best(room_after(room, sizes[..j])) }
     }
 
@@ -174,11 +173,11 @@ fn Band.inject_trials(edit self, size: F64, room: F64) -> F64 {
 fn room_beside(harmonic: Harmonic, room: F64) -> F64 { max(0.0, room - harmonic.correction.size()) }
 
 // A trial's three measurements have to be made in a row, since the shaft may come back to the band
-// at another speed.
+// at another speed. So do the steps that make a stall.
 pub fn Band.leave(edit self) {
-  claim @only_drops_trials_of(old self) and @keeps_frozen(old self)
+  claim @is_interruption_of(old self) and @keeps_frozen(old self)
 
-  for edit harmonic in @harmonics { harmonic.abandon_trial() }
+  for edit harmonic in @harmonics { harmonic.interrupt() }
 }
 
 // Starts afresh with each harmonic that has been given up on, and returns whether there were any.

@@ -5,6 +5,7 @@ import ./phasor { Phasor, zero }
 import ./settings { Settings }
 import ./sharing { Bid }
 import ./speeds { speed_change, speed_gain }
+import ./stall { Runs }
 import ./watch { Watch, noise_margin }
 
 // A trial's effect has to be this many times the noise. Noise alone seldom does that.
@@ -62,6 +63,7 @@ pub type Harmonic {
   // The correction that should cancel the error, by the latest measurement.
   goal: Phasor = zero,
   watch: Watch = Watch.new(0.0),
+  runs: Runs = Runs.new(),
   // The part of the disturbance that recent changes of speed may have left uncancelled.
   speed_lag: F64 = 0.0,
   silent_trials: Size = 0,
@@ -77,10 +79,12 @@ pub spec fn stays_frozen(before: Harmonic, after: Harmonic) -> Bool {
   }
 }
 
-// A trial that was under way has been dropped, and nothing else has changed.
-pub spec fn only_drops_trial(before: Harmonic, after: Harmonic) -> Bool {
+// A trial or any runs of steps that were under way have been dropped, and nothing else has changed.
+pub spec fn is_interrupted(before: Harmonic, after: Harmonic) -> Bool {
   if before.stage is :in_trial(_) | :after_trial(_) {
     identical(after, Harmonic { ..before, stage: :before_trial, correction: zero })
+  } else if before.stage is :cancelling {
+    identical(after, Harmonic { ..before, runs: Runs.new() })
   } else {
     identical(after, before)
   }
@@ -97,11 +101,12 @@ pub spec fn only_moves(before: Harmonic, after: Harmonic) -> Bool {
 
 // The latest outcome is of the correction that was in force, and replaces the best exactly when its
 // error is smaller. A harmonic freezes exactly when it's cancelling and its strikes reach
-// `patience`.
-pub spec fn Harmonic.has_observed(self, before: Harmonic, patience: Int) -> Bool {
+// `patience` or it stalls.
+pub spec fn Harmonic.has_observed(self, before: Harmonic, settings: Settings) -> Bool {
   latest = @latest else return false
   best = @best else return false
-  is_out = before.stage is :cancelling and @watch.strikes >= patience
+  is_out = before.stage is :cancelling
+    and (@watch.strikes >= settings.patience or before.stalls_at(latest, settings))
   identical(latest.correction, before.correction)
     and (@stage is :frozen) == (before.stage is :frozen or is_out)
     and if before.best is some(earlier) and not (latest.error() < earlier.error()) {
@@ -120,7 +125,7 @@ pub fn Harmonic.new() -> Harmonic { Harmonic {} }
 // Takes a measurement that was made with the present correction. `room` is how much of the limit
 // isn't held by frozen harmonics, in case this one freezes too.
 pub fn Harmonic.observe(edit self, measured: Measurement, settings: Settings, room: F64) {
-  claim @has_observed(old self, settings.patience)
+  claim @has_observed(old self, settings)
   claim @latest is some(latest) and identical(latest.measured, measured)
   claim if @stage is :frozen and old @stage is not :frozen { @is_at_best(room) }
   claim stays_frozen(old self, self)
@@ -146,7 +151,7 @@ pub fn Harmonic.observe(edit self, measured: Measurement, settings: Settings, ro
     :after_trial(trial) => @end_trial(trial, measured, settings.trial_attempts)
     :cancelling => {
       @watch_error(outcome, best, settings)
-      if @watch.strikes >= settings.patience {
+      if @watch.strikes >= settings.patience or @stalls_at(outcome, settings) {
         @stage = :frozen
         @correction = best.correction.capped(room)
       }
@@ -156,9 +161,17 @@ pub fn Harmonic.observe(edit self, measured: Measurement, settings: Settings, ro
 
   @latest = outcome
   @best = best
-  if @stage is :cancelling and not keeps_goal and @response is some(response) {
-    @goal = outcome.goal(response, settings.limit)
+  if @stage is :cancelling and @response is some(response) {
+    @runs.observe(outcome, response, settings.trial)
+    if not keeps_goal { @goal = outcome.goal(response, settings.limit) }
   }
+}
+
+// Following a disturbance that fades away looks just like a stall, once the correction is small. A
+// step that shrinks the correction is no climb, so the verdict can wait for one that doesn't.
+fn Harmonic.stalls_at(self, now: Outcome, settings: Settings) -> Bool {
+  has_shrunk = @latest is some(latest) and now.correction.size() < latest.correction.size()
+  not has_shrunk and @response is some(response) and @runs.stall_at(now, response, settings)
 }
 
 fn is_upset(measured: Measurement, before: Measurement) -> Bool {
@@ -290,10 +303,12 @@ pub fn Harmonic.inject_trial(edit self, size: F64, room: F64) {
   if @stage is :in_trial(_) { @correction = Phasor { re: size, im: 0.0 }.capped(room) }
 }
 
-pub fn Harmonic.abandon_trial(edit self) {
+pub fn Harmonic.interrupt(edit self) {
   if @stage is :in_trial(_) | :after_trial(_) {
     @stage = :before_trial
     @correction = zero
+  } else if @stage is :cancelling {
+    @runs = Runs.new()
   }
 }
 

@@ -26,7 +26,8 @@ pub data Settings {
   step: F64 = 0.5,
   // How many trials may be lost in the noise before a harmonic is left alone.
   trial_attempts: Int = 3,
-  // How many times a harmonic may worsen, without recovering in between, before it's frozen.
+  // How many times a harmonic may worsen, without recovering in between, before it's frozen. It's
+  // also the fewest steps that make a stall.
   patience: Int = 3,
   // After a correction changes, nothing is measured until both of these have passed.
   settle_turns: Int = 1,

@@ -1,9 +1,10 @@
 // What is and isn't taken for a harmonic that has stalled.
 
 import math { tau }
-import onceperturn { Canceller, Phasor, Settings }
+import onceperturn { Canceller, Phasor, Settings, Status }
 import random
 import ./exact { real, small, turn }
+import ./machine { Machine, usual }
 import ./rig { Rig, roomy }
 
 test "with the drive off, a harmonic is frozen at its best correction until it's thawed" {
@@ -56,12 +57,32 @@ test "a harmonic that follows a gentle drift hasn't stalled" {
   expect rig.report().status == :cancelling and rig.left().is_near(0.21, 0.005)
 }
 
+test "a harmonic that follows a disturbance as it fades to nothing hasn't stalled" {
+  // Any faster, and the error's rise can count as worsening.
+  rate = each(0.021, 0.022)
+  var rig = Rig.new(turns: each(100..105))
+  for _ in 0..150 {
+    rig.disturbance.re = max(0.0, rig.disturbance.re - rate)
+    _ = rig.run(1)
+  }
+
+  expect rig.report().status == :cancelling and rig.left() < 0.01
+}
+
+test "a stall that starts by shrinking the correction is frozen before that has grown again" {
+  var rig = Rig.new(Settings { ..roomy, limit: each(1.2, 20.0), step: each(0.05, 0.5) }, turns: 600)
+  rig.gain = 0.0
+  rig.disturbance.re = each(-0.25, -1.2)
+  _ = rig.run(600)
+  expect rig.report().status == :frozen and rig.peak_correction < 1.21
+}
+
 test "a harmonic that's merely limited hasn't stalled" {
   rig = Rig.new(Settings { ..roomy, limit: 0.5 }, turns: 600)
   expect rig.report().status == :limited and rig.left().is_near(0.7, 0.005)
 }
 
-test "whenever a machine stops responding, its correction only goes a few steps, and comes back" (
+test "whenever a machine stops responding, its correction only climbs a few steps, and comes back" (
   seed: u32,
 ) {
   var rng = random.new(seed)
@@ -92,7 +113,9 @@ test "whenever a machine stops responding, its correction only goes a few steps,
     measured = disturbance.plus(Phasor.polar(noise, tau * rng.float()))
     spike = if i % period == first_glitch { 1e4 * disturbance.size() } else { 0.0 }
     turn(edit canceller, [measured], real([0.0]), spike: spike)
-    expect canceller.reports()[0].correction.plus(need).size() <= furthest * new_need.size()
+    correction = canceller.reports()[0].correction
+    expect correction.size() < need.size()
+      or correction.plus(need).size() <= furthest * new_need.size()
   }
 
   report = canceller.reports()[0]
@@ -127,4 +150,52 @@ test "no limit, size of step or gentle drift gets a machine that responds taken 
   }
 
   expect canceller.reports()[0].status is :cancelling | :limited
+}
+
+test "steps from before a visit to another band don't count toward a stall" {
+  var canceller =
+    Canceller.new(Settings { ..small, harmonics: [1], limit: 100.0, band_edges: [60.0] })
+  for _ in 0..101 { turn(edit canceller, real([1.0]), real([1.0])) }
+
+  // That's three measurements, and the next would show a stall.
+  for _ in 0..15 { turn(edit canceller, real([1.0]), real([0.0])) }
+  (pace, status) = each((1.0, Status.frozen), (2.0, Status.cancelling))
+  for _ in 0..2 { turn(edit canceller, real([1.0]), real([0.0]), pace) }
+  for _ in 0..10 { turn(edit canceller, real([1.0]), real([0.0])) }
+  expect canceller.reports()[0].status == status
+
+  for _ in 0..15 { turn(edit canceller, real([1.0]), real([0.0])) }
+  expect canceller.reports()[0].status == :frozen
+}
+
+test "a drive that's off is noticed with a coarse encoder, or a speed that's never quite steady" (
+  seed: u32,
+) {
+  var rng = random.new(seed)
+  (counts_per_turn, jitter) = if rng.below(2) == 0 {
+    (12 + rng.below(20), 0.0)
+  } else {
+    (1000, 0.005)
+  }
+
+  speed = 10.0 + 60.0 * rng.float()
+  var canceller = Canceller.new(Settings {
+    ..usual,
+    harmonics: [1],
+    counts_per_turn,
+    samples_per_cycle: 4,
+    limit: 50.0,
+    trial: 1.0,
+  })
+
+  var machine = Machine { counts_per_turn, speed, lag: 0.001 }
+  _ = machine.waves.pop()
+  _ = machine.run(edit canceller, 100)
+  machine.gain = 0.0
+  for _ in 0..40 {
+    machine.speed = speed * (1.0 + jitter * rng.normal())
+    _ = machine.run(edit canceller, 1)
+  }
+
+  expect canceller.reports()[0].status == :frozen
 }

@@ -1,0 +1,80 @@
+// Watches for a run of steps that make no difference to the error, as when the drive is off.
+
+import ./harmonic { Outcome }
+import ./phasor { Phasor }
+import ./settings { Settings }
+import ./speeds { speed_change }
+import ./watch { noise_margin }
+
+// An error that changes by less than its size over this hasn't changed.
+const unchanged_ratio = 5.0
+
+// A correction that should remove this many times the error may just be trailing a drift, which
+// also leaves the error the same from step to step.
+const trailing_ratio = 3.0
+
+// A speed is steady while it stays within this part of what it was at the start of a run.
+const steady_change = 0.02
+
+// A run can start at any measurement, but a control loop can't allocate. So only this many are
+// followed at once, and the oldest are kept, since they have gone furthest.
+const most_runs = 8
+
+// Some steps in a row, and the outcome that they started from.
+pub data Run { start: Outcome, steps: Size }
+
+pub type Runs { pub readonly open: [Run?; most_runs] = [none; most_runs] }
+
+pub fn Runs.new() -> Runs { Runs {} }
+
+// Takes the outcome of a step. It adds to each run that it doesn't end, and starts another.
+pub fn Runs.observe(edit self, now: Outcome, response: Phasor, trial: F64) {
+  var has_started = false
+  for edit slot in @open {
+    if edit slot is some(run) and not run.is_ended_by(now, response, trial) {
+      run.steps += 1
+    } else {
+      slot = if has_started { none } else { Run { start: now, steps: 0 } }
+      has_started = true
+    }
+  }
+}
+
+// Whether one more step, with this outcome, makes any of the runs a stall.
+pub fn Runs.stall_at(self, now: Outcome, response: Phasor, settings: Settings) -> Bool {
+  @open.any(slot => slot is some(run) and run.stalls_at(now, response, settings))
+}
+
+fn Run.stalls_at(self, now: Outcome, response: Phasor, settings: Settings) -> Bool {
+  error = now.error()
+  expected = response.size() * now.correction.minus(@start.correction).size()
+  @is_steady_until(now)
+    and @steps + 1 >= settings.patience
+    and expected >= error
+    and @change_until(now) < error / unchanged_ratio
+    and error > @least_error(response, settings.trial)
+    and error > noise_margin * now.measured.noise
+}
+
+// Only a clear sign ends a run, or noise and wild samples would hide a stall.
+fn Run.is_ended_by(self, now: Outcome, response: Phasor, trial: F64) -> Bool {
+  doubt = noise_margin * now.measured.noise
+  not @is_steady_until(now)
+    or @change_until(now) - doubt >= now.error() / unchanged_ratio
+    or now.error() + doubt <= @least_error(response, trial)
+}
+
+fn Run.is_steady_until(self, now: Outcome) -> Bool {
+  blur = @start.measured.blur + now.measured.blur
+  speed_change(@start.measured.speed, now.measured.speed) <= steady_change + blur
+}
+
+fn Run.change_until(self, now: Outcome) -> F64 {
+  now.measured.wave.minus(@start.measured.wave).size()
+}
+
+// Only an error that's larger than this can stall.
+fn Run.least_error(self, response: Phasor, trial: F64) -> F64 {
+  trailing = response.size() * @start.correction.size() / trailing_ratio
+  max(response.size() * trial, max(trailing, noise_margin * @start.measured.noise))
+}
