@@ -101,7 +101,7 @@ pub spec fn only_moves(before: Harmonic, after: Harmonic) -> Bool {
 
 // The latest outcome is of the correction that was in force, and replaces the best exactly when its
 // error is smaller. A harmonic freezes exactly when it's cancelling and its strikes reach
-// `patience` or it stalls.
+// `patience` or it stalls. While it's cancelling, its runs of steps take in every outcome.
 pub spec fn Harmonic.has_observed(self, before: Harmonic, settings: Settings) -> Bool {
   latest = @latest else return false
   best = @best else return false
@@ -109,6 +109,9 @@ pub spec fn Harmonic.has_observed(self, before: Harmonic, settings: Settings) ->
     and (@watch.strikes >= settings.patience or before.stalls_at(latest, settings))
   identical(latest.correction, before.correction)
     and (@stage is :frozen) == (before.stage is :frozen or is_out)
+    and (if @stage is :cancelling and @response is some(response) {
+      @runs.follow(before.runs, latest, response, settings.trial)
+    })
     and if before.best is some(earlier) and not (latest.error() < earlier.error()) {
       identical(best, earlier)
     } else {

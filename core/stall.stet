@@ -27,10 +27,29 @@ pub type Runs { pub readonly open: [Run?; most_runs] = [none; most_runs] }
 
 pub fn Runs.new() -> Runs { Runs {} }
 
+// Each run that the outcome doesn't end is one step longer, and any other starts from the outcome.
+// One does start there, unless there's no room for it.
+pub spec fn Runs.follow(self, before: Runs, now: Outcome, response: Phasor, trial: F64) -> Bool {
+  every i, slot in @open {
+    if before.open[i] is some(earlier) and not earlier.is_ended_by(now, response, trial) {
+      slot is some(run) and identical(run.start, earlier.start) and run.steps == earlier.steps + 1
+    } else if slot is some(run) {
+      identical(run.start, now) and run.steps == 0
+    } else {
+      any other in @open { other is some(run) and run.steps == 0 }
+    }
+  }
+}
+
 // Takes the outcome of a step. It adds to each run that it doesn't end, and starts another.
 pub fn Runs.observe(edit self, now: Outcome, response: Phasor, trial: F64) {
+  claim @follow(old self, now, response, trial)
+
   var has_started = false
-  for edit slot in @open {
+  for i, edit slot in @open {
+    // This keeps the proof quick.
+    invariant has_started == any j in 0..i { @open[j] is some(run) and run.steps == 0 }
+
     if edit slot is some(run) and not run.is_ended_by(now, response, trial) {
       run.steps += 1
     } else {
@@ -46,12 +65,25 @@ pub fn Runs.stall_at(self, now: Outcome, response: Phasor, settings: Settings) -
 }
 
 fn Run.stalls_at(self, now: Outcome, response: Phasor, settings: Settings) -> Bool {
+  spec promised = response.size() * now.correction.minus(@start.correction).size()
+  spec delivered = now.measured.wave.minus(@start.measured.wave).size()
+  spec left = now.measured.wave.size()
+
+  // A machine that does a fifth of what the steps should do hasn't stalled. Nor has a harmonic
+  // whose steps were too few, too small or too limited to cover its error.
+  claim if 5.0 * delivered >= promised { not result }
+  claim if @steps + 1 < settings.patience or promised < left { not result }
+
+  // Nor has one that keeps up with a drift.
+  claim if left <= response.size() * settings.trial { not result }
+  claim if left <= response.size() * @start.correction.size() / 3.0 { not result }
+
   error = now.error()
   expected = response.size() * now.correction.minus(@start.correction).size()
   @is_steady_until(now)
     and @steps + 1 >= settings.patience
     and expected >= error
-    and @change_until(now) < error / unchanged_ratio
+    and unchanged_ratio * @change_until(now) < error
     and error > @least_error(response, settings.trial)
     and error > noise_margin * now.measured.noise
 }
@@ -60,7 +92,7 @@ fn Run.stalls_at(self, now: Outcome, response: Phasor, settings: Settings) -> Bo
 fn Run.is_ended_by(self, now: Outcome, response: Phasor, trial: F64) -> Bool {
   doubt = noise_margin * now.measured.noise
   not @is_steady_until(now)
-    or @change_until(now) - doubt >= now.error() / unchanged_ratio
+    or unchanged_ratio * (@change_until(now) - doubt) >= now.error()
     or now.error() + doubt <= @least_error(response, trial)
 }
 
