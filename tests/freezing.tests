@@ -1,6 +1,7 @@
 import onceperturn { Canceller, Phasor, Settings }
 import random
 import ./machine { Machine, total_size, usual }
+import ./rig { Rig }
 
 test "when the machine's response reverses, each harmonic returns to its best correction and stays" {
   settings = Settings { ..usual, limit: each(3.3, 50.0), step: each(0.5, 1.0) }
@@ -46,6 +47,22 @@ test "one harmonic freezes while another carries on, until it's thawed" {
   canceller.thaw()
   expect canceller.reports().map(report => report.status) == [:learning, :cancelling]
   expect machine.run(edit canceller, 80) < 0.01
+}
+
+test "after a long drift, a harmonic is frozen at a correction that suits the machine now" {
+  var rig = Rig.new()
+  for _ in 0..1800 {
+    rig.disturbance = rig.disturbance.times(Phasor.polar(1.0, (0.1).to_radians()))
+    _ = rig.run(1)
+  }
+
+  for _ in 0..20 {
+    rig.disturbance = rig.disturbance.scaled(1.05)
+    _ = rig.run(1)
+  }
+
+  _ = rig.run(100)
+  expect rig.report().status == :frozen and rig.left() < 2.2
 }
 
 test "the turn in which a harmonic is thawed isn't measured" {
