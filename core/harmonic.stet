@@ -99,8 +99,8 @@ pub spec fn only_moves(before: Harmonic, after: Harmonic) -> Bool {
   })
 }
 
-// The latest outcome is of the correction that was in force, and replaces the best exactly when its
-// error is smaller. A harmonic freezes exactly when it's cancelling and its strikes reach
+// The latest outcome is of the correction that was in force, and replaces the best exactly when
+// it's better. A harmonic freezes exactly when it's cancelling and its strikes reach
 // `patience` or it stalls. While it's cancelling, its runs of steps take in every outcome.
 pub spec fn Harmonic.has_observed(self, before: Harmonic, settings: Settings) -> Bool {
   latest = @latest else return false
@@ -112,11 +112,21 @@ pub spec fn Harmonic.has_observed(self, before: Harmonic, settings: Settings) ->
     and (if @stage is :cancelling and @response is some(response) {
       @runs.follow(before.runs, latest, response, settings.trial)
     })
-    and if before.best is some(earlier) and not (latest.error() < earlier.error()) {
+    and if before.best is some(earlier) and not before.is_better(latest, earlier, settings.trial) {
       identical(best, earlier)
     } else {
       identical(best, latest)
     }
+}
+
+// An outcome with a larger error is only better if that's under the trial's effect, and it took
+// another correction to get there.
+spec fn Harmonic.is_better(self, now: Outcome, best: Outcome, trial: F64) -> Bool {
+  now.error() < best.error()
+    or (@stage is :cancelling
+      and @response is some(response)
+      and now.error() < response.size() * trial
+      and now.correction.minus(best.correction).size() > trial)
 }
 
 pub spec fn Harmonic.is_at_best(self, room: F64) -> Bool {

@@ -1,5 +1,7 @@
+import math { tau }
 import onceperturn { Canceller, Phasor, Settings }
 import random
+import ./exact { small, turn }
 import ./machine { Machine, total_size, usual }
 import ./rig { Rig }
 
@@ -63,6 +65,42 @@ test "after a long drift, a harmonic is frozen at a correction that suits the ma
 
   _ = rig.run(100)
   expect rig.report().status == :frozen and rig.left() < 2.2
+}
+
+test "wherever a disturbance has wandered, a freeze goes back to a correction that suits it" (
+  seed: u32,
+) {
+  var rng = random.new(seed)
+  settings = Settings {
+    ..small,
+    harmonics: [1],
+    limit: 50.0,
+    trial: 0.1,
+    step: 0.3 + 0.7 * rng.float(),
+  }
+
+  var canceller = Canceller.new(settings)
+  var need = Phasor.polar(1.0, tau * rng.float())
+  response = Phasor.polar((10.0).powi(rng.between(-9, 9)), tau * rng.float())
+  for _ in 0..100 { turn(edit canceller, [need.times(response)], [response]) }
+
+  // It changes in size and timing, slowly enough to leave under half of the trial's effect.
+  for _ in 0..3 {
+    drift = Phasor.polar(0.01 * settings.step * rng.float(), tau * rng.float())
+    for _ in 0..rng.below(300) {
+      if need.plus(drift).size() > 0.5 { need = need.plus(drift) }
+      turn(edit canceller, [need.times(response)], [response])
+    }
+  }
+
+  // Then the drive goes off, or is reversed.
+  gain = -F64(rng.below(2))
+  for _ in 0..100 {
+    turn(edit canceller, [need.times(response)], [response.scaled(gain)])
+  }
+
+  report = canceller.reports()[0]
+  expect report.status == :frozen and report.correction.plus(need).size() < 2.0 * settings.trial
 }
 
 test "the turn in which a harmonic is thawed isn't measured" {
