@@ -6,7 +6,6 @@
 - Should a harmonic be frozen when the disturbance itself keeps growing at a steady speed? It is, since that looks just like a correction that's doing harm.
 - Should a harmonic be frozen when the disturbance jumps just as a step is taken, and the error then can't come down, as when the limit has no room? It can be, for the same reason. Only trying the best correction again would tell the two apart.
 - Should a harmonic be frozen when the speed rises so fast within a band that the correction falls far behind? It can be, for the same reason, once the error is over a third of the disturbance. Narrower bands or a larger `step` avoid it.
-- How old may the best earlier correction be? It never expires, so after a long drift it may no longer suit the machine, and can leave more error than no correction would. A frozen harmonic stays so until `thaw`. The alternative is to measure the best correction again before freezing, and carry on if it does worse.
 
 ## Rules that must always hold
 1. The correction that I'm given is never beyond my limit, at any angle.
@@ -17,6 +16,7 @@
 6. On a steady machine that responds, each harmonic that I chose dies away, if the limit has room.
 7. A harmonic that has stalled goes back to its best correction and stays there, within my limit.
 8. A harmonic that's merely limited, taking small steps, or following a gentle drift is never taken for stalled.
+9. A correction that left a larger error only replaces my best one if that error was smaller than my trial's effect.
 
 ## Other rules
 - The first reading, modulo the counts in a turn, sets the angle. A step of exactly half the counter is taken as forward.
@@ -35,6 +35,7 @@
 - Worsening is a rise of more than 3 times the noise plus 2%, and a fall that large clears the count. Once a step has made the error worse, staying at that height counts too, and so does staying at a lower one while further steps promise a fall. Only a fall to below where it was before then clears the count.
 - It isn't worsening if the error is smaller than the trial's effect or 3 times the noise, if it comes of giving up some of the limit and is at most twice what the response predicts, or if a changing speed explains it and it's no worse than with no correction.
 - A disturbance is allowed to grow with the square of the speed, as an unbalance does. That's believed while the error is under half the correction's effect, or when a limited harmonic's error rises by more than its step should change it.
+- A smaller error replaces the best correction. So does a measurement, made while cancelling, whose error is smaller than the trial's effect and whose correction differs from the best by more than `trial`, in size and timing together. Later errors are compared with the new best. A frozen correction stays as it is.
 - A harmonic has stalled when all of these hold for a run of steps in a row, at a steady speed in one band. Steps count as far as the limit let them go.
   - There are at least `patience` steps, and by the learned response they should together have changed the error by at least its whole size.
   - The error has changed over them, in size and timing together, by under a fifth of its size.

@@ -33,19 +33,20 @@ test "the limit wins when two best corrections don't fit together" {
   band.see([[2.0, 0.5], [2.125, 0.625], [2.0, 0.5]])
   expect band.has_sizes([2.0, 0.5])
 
-  // The first does best with 2, and then needs less. The second then does best with 2 as well.
-  band.see([[0.0, 0.1], [-0.1, 0.1]])
-  for _ in 0..13 { band.see([[-0.1, 0.1]]) }
+  // The first does best with 2, and then needs less, but its error never gets under the trial's
+  // effect. The second then does best with 2 as well.
+  band.see([[-0.2, 0.3]])
+  for _ in 0..6 { band.see([[-0.2, 0.2]]) }
   expect band.has_sizes([0.6, 2.0])
-  band.see([[0.0, 0.0], [9.0, 9.0]])
+  band.see([[-0.2, 0.0], [9.0, 9.0]])
   expect band.harmonics.all(harmonic => harmonic.stage is :frozen) and band.has_sizes([2.0, 1.0])
 }
 
 test "a harmonic that freezes takes its room back from the others at once" {
   var band = Band.new(2)
-  band.see([[2.0, 0.5], [2.125, 0.625], [2.0, 0.5], [0.0, 0.1]])
-  for _ in 0..14 { band.see([[-0.1, 0.1]]) }
-  band.see([[9.0, 0.1]])
+  band.see([[2.0, 0.5], [2.125, 0.625], [2.0, 0.5], [-0.2, 0.3]])
+  for _ in 0..6 { band.see([[-0.2, 0.2]]) }
+  band.see([[9.0, 0.2]])
   expect band.harmonics[1].is_limited and band.has_sizes([2.0, 1.0])
 }
 
@@ -55,11 +56,11 @@ test "the others give way to a harmonic that freezes in proportion to their size
   band.see_with(settings, [[4.0, 1.0, 1.0], [4.125, 1.125, 1.125], [4.0, 1.0, 1.0]])
 
   // The first does best with 2, and then hands its room to the other two, which need the same.
-  band.see_with(settings, [[0.0, 1.0, 1.0]])
-  for _ in 0..30 { band.see_with(settings, [[-0.12, 0.1, 0.1]]) }
+  band.see_with(settings, [[-0.2, 1.0, 1.0]])
+  for _ in 0..15 { band.see_with(settings, [[-0.2, 0.2, 0.2]]) }
   expect band.harmonics[1].correction.size() > 2.4
 
-  band.see_with(settings, [[9.0, 0.1, 0.1]])
+  band.see_with(settings, [[9.0, 0.2, 0.2]])
   sizes = band.harmonics.map(harmonic => harmonic.correction.size())
   expect sizes[0].is_near(2.0, 1e-12)
     and sizes[1].is_near(2.0, 1e-12)

@@ -54,7 +54,7 @@ pub type Harmonic {
   pub readonly stage: Stage = :before_trial,
   pub readonly correction: Phasor = zero,
   pub readonly latest: Outcome? = none,
-  // The outcome with the smallest error so far.
+  // The outcome with the smallest error since the machine was last seen to have changed.
   pub readonly best: Outcome? = none,
   // The change in the error for each unit of correction.
   pub readonly response: Phasor? = none,
@@ -144,11 +144,7 @@ pub fn Harmonic.observe(edit self, measured: Measurement, settings: Settings, ro
   claim stays_frozen(old self, self)
 
   outcome = Outcome { correction: @correction, measured }
-  best = if @best is some(earlier) and not (outcome.error() < earlier.error()) {
-    earlier
-  } else {
-    outcome
-  }
+  best = @best_with(outcome, settings.trial)
 
   // A change that hasn't been measured cleanly isn't chased yet. Otherwise nothing would show
   // whether the error that follows is the change's doing or the step's.
@@ -178,6 +174,17 @@ pub fn Harmonic.observe(edit self, measured: Measurement, settings: Settings, ro
     @runs.observe(outcome, response, settings.trial)
     if not keeps_goal { @goal = outcome.goal(response, settings.limit) }
   }
+}
+
+// A harmless error from quite another correction shows that the machine has changed, and then the
+// best one's smaller error is out of date.
+fn Harmonic.best_with(self, now: Outcome, trial: F64) -> Outcome {
+  best = @best else return now
+  if now.error() < best.error() { return now }
+
+  is_harmless =
+    @stage is :cancelling and @response is some(response) and now.error() < response.size() * trial
+  if is_harmless and now.correction.minus(best.correction).size() > trial { now } else { best }
 }
 
 // Following a disturbance that fades away looks just like a stall, once the correction is small. A

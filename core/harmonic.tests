@@ -96,6 +96,21 @@ fn cancelled() -> Harmonic {
   harmonic
 }
 
+test "a larger error is only the best if it's under the trial's effect, with another correction" {
+  (moved, error, is_best) = each((0.51, 0.99, true), (0.49, 0.99, false), (0.51, 1.0, false))
+  var harmonic = cancelled()
+  harmonic.give_way(1.0 - moved / 4.0, usual.limit)
+  harmonic.see([error])
+  expect harmonic.best?.error() == if is_best { error } else { 0.0 }
+}
+
+test "later errors are compared with the new best" {
+  var harmonic = cancelled()
+  harmonic.give_way(0.5, usual.limit)
+  harmonic.see([0.9, 0.5, 0.7])
+  expect harmonic.best?.error() == 0.5
+}
+
 test "an error is only chased if it's over twice the noise" {
   var harmonic = cancelled()
   harmonic.see([0.019])

@@ -17,9 +17,14 @@ test "when the machine's response reverses, each harmonic returns to its best co
     _ = machine.run(edit canceller, 1)
     expect total_size(canceller) <= settings.limit + 1e-12
     for i, report in canceller.reports() {
-      if before[i].status != :frozen and report.remaining is some(wave) and wave.size() < least[i] {
-        least[i] = wave.size()
-        best[i] = before[i].correction
+      is_measured = report.remaining != before[i].remaining
+      if before[i].status != :frozen and is_measured and report.remaining is some(wave) {
+        has_changed = wave.size() < (before[i].response?.size() else 0.0) * settings.trial
+          and before[i].correction.minus(best[i]).size() > settings.trial
+        if wave.size() < least[i] or has_changed {
+          least[i] = wave.size()
+          best[i] = before[i].correction
+        }
       }
 
       if before[i].status == :frozen { expect report.status == :frozen }
@@ -85,8 +90,9 @@ test "wherever a disturbance has wandered, a freeze goes back to a correction th
   for _ in 0..100 { turn(edit canceller, [need.times(response)], [response]) }
 
   // It changes in size and timing, slowly enough to leave under half of the trial's effect.
+  fastest = 0.01 * settings.step
   for _ in 0..3 {
-    drift = Phasor.polar(0.01 * settings.step * rng.float(), tau * rng.float())
+    drift = Phasor.polar(fastest * rng.float(), tau * rng.float())
     for _ in 0..rng.below(300) {
       if need.plus(drift).size() > 0.5 { need = need.plus(drift) }
       turn(edit canceller, [need.times(response)], [response])
@@ -99,8 +105,11 @@ test "wherever a disturbance has wandered, a freeze goes back to a correction th
     turn(edit canceller, [need.times(response)], [response.scaled(gain)])
   }
 
+  // The best is within `trial` of the last correction that was measured. That left under the
+  // trial's effect, and the disturbance has drifted for up to 6 turns since.
+  furthest = 2.0 * settings.trial + 6.0 * fastest
   report = canceller.reports()[0]
-  expect report.status == :frozen and report.correction.plus(need).size() < 2.0 * settings.trial
+  expect report.status == :frozen and report.correction.plus(need).size() < furthest
 }
 
 test "the turn in which a harmonic is thawed isn't measured" {
