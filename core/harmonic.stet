@@ -109,6 +109,7 @@ pub spec fn Harmonic.has_observed(self, before: Harmonic, settings: Settings) ->
     and (@watch.strikes >= settings.patience or before.stalls_at(latest, settings))
   identical(latest.correction, before.correction)
     and (@stage is :frozen) == (before.stage is :frozen or is_out)
+    and (if before.stage is :cancelling { @has_judged(before, latest, best, settings.trial) })
     and (if @stage is :cancelling and @response is some(response) {
       @runs.follow(before.runs, latest, response, settings.trial)
     })
@@ -117,6 +118,38 @@ pub spec fn Harmonic.has_observed(self, before: Harmonic, settings: Settings) ->
     } else {
       identical(best, latest)
     }
+}
+
+// The error is judged against the outcome before it, or the one before an upset.
+spec fn Harmonic.has_judged(
+  self,
+  before: Harmonic,
+  now: Outcome,
+  best: Outcome,
+  trial: F64,
+) -> Bool {
+  (before.latest is some(last) and @is_fair_since(last, before.watch, now, best, trial))
+    or (before.before_upset is some(earlier)
+      and @is_fair_since(earlier.outcome, earlier.watch, now, best, trial))
+}
+
+// Where the speed hasn't risen and the step wasn't expected to raise the error, nothing is excused.
+spec fn Harmonic.is_fair_since(
+  self,
+  earlier: Outcome,
+  watch: Watch,
+  now: Outcome,
+  best: Outcome,
+  trial: F64,
+) -> Bool {
+  response = @response else return false
+  has_sped_up = now.measured.speed.abs() > earlier.measured.speed.abs()
+  harmless = max(response.size() * trial, @speed_lag * now.disturbance(best, response))
+  if not has_sped_up
+      and earlier.change_by(now.correction, response) <= 0.0
+      and now.error() > harmless {
+    @watch.excuses_nothing(watch, now.error(), max(now.measured.noise, earlier.measured.noise))
+  }
 }
 
 // An outcome with a larger error is only better if that's under the trial's effect, and it took
@@ -199,6 +232,8 @@ fn is_upset(measured: Measurement, before: Measurement) -> Bool {
 }
 
 fn Harmonic.watch_error(edit self, now: Outcome, best: Outcome, settings: Settings) {
+  claim @has_judged(old self, now, best, settings.trial)
+
   response = @response else panic("cancelling starts with a response")
   latest = @baseline_for(now.measured)
   step = now.correction.minus(latest.correction)
@@ -283,11 +318,14 @@ fn Outcome.disturbance(self, best: Outcome, response: Phasor) -> F64 {
 // correction, and a rise of more than the step should change it also shows that the disturbance has
 // grown.
 fn Outcome.rise_from_speed(self, latest: Outcome, best: Outcome, response: Phasor) -> F64 {
+  gain = speed_gain(latest.measured.speed, @measured.speed)
+  if gain == 0.0 { return 0.0 }
+
   has_grown = @error() - latest.error() > latest.change_by(@correction, response).abs()
   disturbance = if has_grown { best.grown_by(self, response) } else { @disturbance(best, response) }
   if @error() > disturbance { return 0.0 }
 
-  speed_sensitivity * speed_gain(latest.measured.speed, @measured.speed) * @uncorrected(response)
+  speed_sensitivity * gain * @uncorrected(response)
 }
 
 fn Outcome.goal(self, response: Phasor, limit: F64) -> Phasor {

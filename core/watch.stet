@@ -26,6 +26,14 @@ pub type Watch {
 
 pub fn Watch.new(level: F64) -> Watch { Watch { latest: level, level } }
 
+// A clear rise is a strike, and a smaller one doesn't raise the level that the next is judged from.
+pub spec fn Watch.excuses_nothing(self, before: Watch, size: F64, noise: F64) -> Bool {
+  is_clear_rise = size > before.level + (3.0 * noise + 0.02 * before.level)
+  if noise >= 0.0 and before.level >= 0.0 {
+    @strikes == before.strikes + 1 or (not is_clear_rise and @level <= before.level)
+  }
+}
+
 // `expected` is the change in size that the latest step should have made, and `stride` is that step
 // as a part of the correction. An error that's no larger than `harmless` never counts as worsening,
 // and nor does a rise of up to `excused`.
@@ -48,6 +56,9 @@ pub fn Watch.observe(
   }
 
   claim @strikes <= old @strikes + 1
+  claim if excused == 0.0 and expected <= 0.0 and size > harmless {
+    @excuses_nothing(old self, size, noise)
+  }
 
   // An error that's lost in the noise says nothing against the correction.
   claim if is_sane and size <= 3.0 * noise { @strikes <= old @strikes }
