@@ -80,7 +80,8 @@ test "the speed has to stay within 2% all through, beyond what the encoder blurs
     (1.041, 0.01, false),
   )
 
-  var outcomes = [at(0.0, 10.0), at(3.0, 10.0, speed: speed), at(6.0, 10.0)]
+  var outcomes = [at(0.0, 10.0), at(3.0, 10.0), at(6.0, 10.0)]
+  outcomes[each(1, 2)].measured.speed = speed
   for edit outcome in outcomes { outcome.measured.blur = blur }
   expect stalls(outcomes) == is_stall
 }
@@ -88,6 +89,11 @@ test "the speed has to stay within 2% all through, beyond what the encoder blurs
 test "an error that went away and came back hasn't stalled, but a wild sample hides nothing" {
   expect not stalls([at(0.0, 10.0), at(3.0, each(4.0, 7.0, 13.0)), at(6.0, 10.0)])
   expect stalls([at(0.0, 10.0), at(3.0, 500.0, noise: 490.0), at(6.0, 10.0)])
+}
+
+test "a dip under the trial's effect only ends a run if it's clear of the noise" {
+  (noise, is_stall) = each((0.001, false), (0.01, true))
+  expect stalls([at(0.0, 1.1), at(0.3, 0.99, noise: noise), at(0.6, 1.1)], patience: 2) == is_stall
 }
 
 test "a run can start partway through another, and counts its own steps" {

@@ -39,6 +39,14 @@ test "a drive that's off is noticed when the steps are small" {
   expect rig.report().status == :frozen and rig.report().correction.size() < 1.25
 }
 
+test "steps count toward a stall as far as the limit let them go" {
+  (limit, status) = each((2.3, Status.limited), (2.5, Status.frozen))
+  var rig = Rig.new(Settings { ..roomy, limit, step: each(0.5, 1.0), patience: each(3, 8) })
+  rig.gain = 0.0
+  _ = rig.run(100)
+  expect rig.report().status == status
+}
+
 test "a drive that loses half its gain hasn't stalled" {
   var rig = Rig.new()
   rig.gain = 0.5
