@@ -1,11 +1,8 @@
 # Notes
 
 ## Open questions
-- The spec has the user pass the angle and the error, but speed bands need time too. So each sample also says how long it has been since the last one.
-- What if other frozen harmonics leave no room for a harmonic's best earlier correction? The limit wins, and that correction is scaled down to fit.
-- Should a harmonic be frozen when the disturbance itself keeps growing at a steady speed? It is, since that looks just like a correction that's doing harm.
-- Should a harmonic be frozen when the disturbance jumps just as a step is taken, and the error then can't come down, as when the limit has no room? It can be, for the same reason. Only trying the best correction again would tell the two apart.
-- Should a harmonic be frozen when the speed rises so fast within a band that the correction falls far behind? It can be, for the same reason, once the error is over a third of the disturbance. Narrower bands or a larger `step` avoid it.
+- Should a drive that's off be noticed when the error is no more than the trial's effect, or a third of the correction's? By the rule for stalls it isn't, and the correction still climbs to the limit. That happens to a disturbance of 0.15 with a trial of 0.2, or if the gain fell to 0.3 before the drive went off. Under the trial's effect, the best correction climbs with it.
+- Is a drift gentle if it leaves more than the trial's effect while the correction is small? With the default `step`, a trial of 0.2 and a gain of 1, a disturbance that grows from nothing or passes through it by 0.021 each turn meets every condition for a stall, and is frozen. It looks just like a drive that's off. So rule 8 takes gentle to mean that the error stays within the trial's effect or a third of the correction's, or that the correction is shrinking.
 
 ## Rules that must always hold
 1. The correction that I'm given is never beyond my limit, at any angle.
@@ -19,6 +16,7 @@
 9. A correction that left a larger error only replaces my best one if that error was smaller than my trial's effect.
 
 ## Other rules
+- Each sample says how long it has been since the last one, since speed bands need the time.
 - The first reading, modulo the counts in a turn, sets the angle. A step of exactly half the counter is taken as forward.
 - A turn runs from angle zero to angle zero. Only samples that get further around count toward its minimum.
 - A turn is also skipped if two samples are twice as far apart as the minimum would be if evenly spaced, if the shaft goes back that far, or if an error is NaN, infinite or too large to square. The turn is still counted.
@@ -32,9 +30,11 @@
 - An error under twice the noise isn't chased. Nor is a change that comes partway through a measurement, until the next one. That shows as noise that's 4 times what it was, and over 1% of the error.
 - If such noise goes away again, and was over a third of the change across it, it's taken for a wild sample. Worsening is then judged from the measurement before it.
 - The limit applies to the sum of the harmonics' sizes. Frozen harmonics have first call on it, then trials, and the rest share it so as to leave the least squared error.
+- The limit wins over a frozen correction. If other frozen harmonics leave no room for a harmonic's best, that's scaled down to fit.
 - Worsening is a rise of more than 3 times the noise plus 2%, and a fall that large clears the count. Once a step has made the error worse, staying at that height counts too, and so does staying at a lower one while further steps promise a fall. Only a fall to below where it was before then clears the count.
 - It isn't worsening if the error is smaller than the trial's effect or 3 times the noise, if it comes of giving up some of the limit and is at most twice what the response predicts, or if a changing speed explains it and it's no worse than with no correction.
 - A disturbance is allowed to grow with the square of the speed, as an unbalance does. That's believed while the error is under half the correction's effect, or when a limited harmonic's error rises by more than its step should change it.
+- A disturbance that keeps growing, jumps at a step, or outruns the correction as the speed rises may freeze a harmonic, since each looks like a correction that's doing harm. Its best correction gets no second try, and it stays frozen until `thaw`.
 - A smaller error replaces the best correction. So does a measurement, made while cancelling, whose error is smaller than the trial's effect and whose correction differs from the best by more than `trial`, in size and timing together. Later errors are compared with the new best. A frozen correction stays as it is.
 - A harmonic has stalled when all of these hold for a run of steps in a row, at a steady speed in one band. Steps count as far as the limit let them go.
   - There are at least `patience` steps, and by the learned response they should together have changed the error by at least its whole size.

@@ -55,6 +55,11 @@ A status is `learning`, `cancelling`, `limited`, `frozen` or `unresponsive`. An 
 - **Make the trial harmless, but large enough to show.** A tenth of the correction that you expect is a good start.
 - **Set the bands** so that the machine's response shifts by no more than about 45° across one. Use narrow ones near a resonance. With the defaults, a band learns in 15 turns, and then halves the error every 5.
 
+A harmonic goes back to its best earlier correction and is `frozen` if it keeps worsening, or if it stalls: its steps make no difference, as when the drive is off. The best correction is the one that left the least error, until a different one leaves less than the trial's effect, which shows that the machine has changed. Both rules have limits:
+- **A drive that's off while the speed changes can go unnoticed.** So can one that leaves no more error than the trial's effect, or a third of the correction's. The correction then climbs to the limit, and is all applied when the drive comes back.
+- **A machine that responds can look stalled,** if it has lost about nine tenths of its gain, or if a disturbance grows steadily from near nothing and leaves more than the trial's effect.
+- **A best correction can still go out of date** if the error never gets under the trial's effect, as under a tight limit.
+
 The other settings have defaults:
 
 | Setting | Default | Meaning |
@@ -63,7 +68,7 @@ The other settings have defaults:
 | `turns_per_measurement` | 4 | Turns that are averaged. Raise it for a noisy sensor. |
 | `settle_turns`, `settle_seconds` | 1, 0 | The wait after each change. Make it longer than the machine rings. |
 | `samples_per_cycle` | 8 | A turn needs this many samples for each cycle of the highest harmonic. At least 4. |
-| `patience` | 3 | Times that a harmonic may worsen before it's frozen. |
+| `patience` | 3 | Times that a harmonic may worsen before it's frozen, and the fewest steps that make a stall. |
 | `trial_attempts` | 3 | Trials lost in the noise before a harmonic is called unresponsive. |
 
 A sample took about 90 ns with 3 harmonics, and 210 ns with 16. [NOTES.md](NOTES.md) has the finer rules.
@@ -84,13 +89,15 @@ These hold for any settings, and any order of calls to `update` and `thaw`. [pro
 - Those are claims about which turns are counted. That each harmonic's measurement holds just those turns' errors is only tested.
 
 **Bands**
-- A sample leaves every band but the one in use exactly as it was, corrections included. A band that's left only drops its unfinished trials. `thaw` resets just the frozen and unresponsive harmonics.
+- A sample leaves every band but the one in use exactly as it was, corrections included. A band that's left only drops its unfinished trials, and the steps that it had counted toward a stall. `thaw` resets just the frozen and unresponsive harmonics.
 - The band in use holds `speed`, or would if that were 2% different. Measuring the speed is only tested.
 
 **Freezing**
-- A harmonic's best correction is replaced exactly when a smaller error is measured.
-- It freezes exactly when it's cancelling and its count of worsenings reaches `patience`. It's then given its best correction, and no later sample changes that. The correction is only cut if it doesn't fit the limit beside other frozen ones, and that the cut is no deeper than needed is only tested.
-- By the rule that keeps that count, a rise of over 3 times the noise plus 2% always adds to it, unless it's harmless, predicted or excused. An error under 3 times the noise never does, and a harmless one clears it. That each measurement is put to this rule is only tested. So is working out the noise, the prediction, the excuses, what's harmless and which measurement to compare with.
+- A harmonic's best correction is replaced exactly when a smaller error is measured, or when it's cancelling and measures an error under the trial's effect with a correction that's more than `trial` from the best.
+- It freezes exactly when it's cancelling and its count of worsenings reaches `patience`, or the rule for stalls finds one. It's then given its best correction, and no later sample changes that. The correction is only cut if it doesn't fit the limit beside other frozen ones, and that the cut is no deeper than needed is only tested.
+- By the rule that keeps that count, a rise of over 3 times the noise plus 2% always adds to it, unless it's harmless, predicted or excused. An error under 3 times the noise never does, and a harmless one clears it. That every measurement gets all of this rule is only tested.
+- Where the speed hasn't risen and the step wasn't expected to raise the error, nothing is excused. At every such measurement that isn't harmless, a rise that large adds to the count, and a smaller one doesn't raise the level that the next is judged from. Working out the noise, the prediction, what's harmless, the size of an excuse elsewhere, and whether to compare with the last measurement or the one before a wild sample is only tested.
+- By the rule for stalls, a run of steps isn't one if it has fewer than `patience`, if it should have changed the error by less than its size, or if it changed it by a fifth of what it should. Nor is it if the error is within the trial's effect, or a third of the earlier correction's. Every measurement while cancelling ends or lengthens each run. Which runs it ends, and that a harmonic is called stalled just when one of its runs meets the conditions, are only tested.
 
 **Calls**
 - `Canceller.new` fails exactly when a setting is out of range, and never panics. `update` fails exactly when its time is negative or not finite, and then changes nothing.
@@ -107,8 +114,9 @@ The proofs rule out harm, and a canceller that never learned would satisfy them.
 - That gaps, backtracking and bad errors spoil a turn, and that the wait lasts as long as the settings say.
 - That a tight limit is used in full, and shared so as to leave the least error.
 - Recognizing that a harmonic keeps worsening, and that noise, a wild sample, giving way or a changing speed isn't mistaken for it.
+- Recognizing a stall through noise and wild samples, and that a limit, small steps or a gentle drift isn't mistaken for one.
 
-That last is a judgment, and can go wrong both ways. These figures are from one-off sweeps of random machines, and NOTES.md has the questions that they raise.
+Those last two are judgments, and can go wrong both ways. These figures are from one-off sweeps of random machines. All but the last row were taken with the rule for worsening alone, and with a best correction that only a smaller error replaced.
 
 | What happened | How often it was misjudged |
 |-|-|
@@ -117,3 +125,4 @@ That last is a judgment, and can go wrong both ways. These figures are from one-
 | The disturbance jumped | Under 0.5% of healthy harmonics froze, nearly all of them under a tight limit |
 | A harmonic gave way, with its response up to 45° off | 5% froze, and 0.05% at up to 20° |
 | An unbalance sped up within a band, by up to 4 times in 10 to 300 turns | 6% to 21% froze. None did if the speed rose by under 2% of `step` each turn |
+| The drive went off at a steady speed, with noise on each turn of up to about 40% of the error | 1 in 10,000 stayed unfrozen |

@@ -100,8 +100,8 @@ pub spec fn only_moves(before: Harmonic, after: Harmonic) -> Bool {
 }
 
 // The latest outcome is of the correction that was in force, and replaces the best exactly when
-// it's better. A harmonic freezes exactly when it's cancelling and its strikes reach
-// `patience` or it stalls. While it's cancelling, its runs of steps take in every outcome.
+// it's better. A harmonic freezes exactly when it's cancelling and its strikes reach `patience` or
+// it stalls. While it's cancelling, every outcome is judged for both.
 pub spec fn Harmonic.has_observed(self, before: Harmonic, settings: Settings) -> Bool {
   latest = @latest else return false
   best = @best else return false

@@ -6,7 +6,7 @@ import ./settings { Settings }
 import ./speeds { speed_change }
 import ./watch { noise_margin }
 
-// An error that changes by less than its size over this hasn't changed.
+// An error has stayed put if it's more than this many times its change.
 const unchanged_ratio = 5.0
 
 // A correction that should remove this many times the error may just be trailing a drift, which
