@@ -46,10 +46,7 @@ pub fn Runs.observe(edit self, now: Outcome, response: Phasor, trial: F64) {
   claim @follow(old self, now, response, trial)
 
   var has_started = false
-  for i, edit slot in @open {
-    // This keeps the proof quick.
-    invariant has_started == any j in 0..i { @open[j] is some(run) and run.steps == 0 }
-
+  for edit slot in @open {
     if edit slot is some(run) and not run.is_ended_by(now, response, trial) {
       run.steps += 1
     } else {
