@@ -1,8 +1,7 @@
 # Notes
 
 ## Open questions
-- Should a drive that's off be noticed when the error is no more than the trial's effect, or a third of the correction's? By the rule for stalls it isn't, and the correction still climbs to the limit. That happens to a disturbance of 0.15 with a trial of 0.2, or if the gain fell to 0.3 before the drive went off. Under the trial's effect, the best correction climbs with it.
-- Is a drift gentle if it leaves more than the trial's effect while the correction is small? With the default `step`, a trial of 0.2 and a gain of 1, a disturbance that grows from nothing or passes through it by 0.021 each turn meets every condition for a stall, and is frozen. It looks just like a drive that's off. So rule 8 takes gentle to mean that the error stays within the trial's effect or a third of the correction's, or that the correction is shrinking.
+- What should `kept` do with a save that was made while waiting for the mark? Its timings are still from the zero before last, so applying them as saved would break rules 10 and 11. It goes on waiting for the mark, as if I had said `marked`.
 
 ## Rules that must always hold
 1. The correction that I'm given is never beyond my limit, at any angle.
@@ -12,8 +11,11 @@
 5. What happens in one speed band never spoils what was learned in another.
 6. On a steady machine that responds, each harmonic that I chose dies away, if the limit has room.
 7. A harmonic that has stalled goes back to its best correction and stays there, within my limit.
-8. A harmonic that's merely limited, taking small steps, or following a gentle drift is never taken for stalled.
+8. A harmonic that's merely limited, taking small steps, or following a gentle drift is never taken for stalled. A drift is gentle if the error stays within the trial's effect or a third of the correction's, or if the correction is shrinking.
 9. A correction that left a larger error only replaces my best one if that error was smaller than my trial's effect.
+10. With the same settings, and my zero kept or marked, each restored correction is the one that I saved, at the same place on the shaft.
+11. No saved correction is applied before the speed and its place on the shaft are known.
+12. No text, however it was made, crashes my program or takes the correction past my limit.
 
 ## Other rules
 - Each sample says how long it has been since the last one, since speed bands need the time.
@@ -43,5 +45,16 @@
 - A run's speed is steady while it stays within 2% of where it began, beyond what the encoder blurs. The run also ends if a measurement along the way breaks the second or third condition by 3 times its noise, so a wild sample doesn't end it.
 - A run can start at any measurement, but only the oldest 8 that haven't ended are followed.
 - A stall isn't acted on at a step that shrinks the correction, but at the next one that doesn't. That lets a disturbance fade to nothing.
+- A drive that's off isn't a stall while the error is within the trial's effect or a third of the correction's, so the correction climbs to the limit. Under the trial's effect, the best correction climbs with it.
+- A drift that isn't gentle can meet every condition for a stall, and is then frozen. With the default `step`, a trial of 0.2 and a gain of 1, that's a disturbance that grows from nothing, or passes through it, by 0.021 each turn.
 - `remaining` is from the latest measurement in the band, so it's from before the latest change of correction, and includes a trial while one is being made.
 - The limit is at most 1e150, and all the trials together must fit inside it.
+- A mark that's exactly half the counter from the latest sample is taken as ahead of it.
+- With the zero kept, the saved mark is carried on to the next save, until I give one. With the zero lost, it's dropped.
+- Any whole turn shows a restored canceller the speed, even one that's skipped. Once it has that and any mark that it needs, the correction starts at the next pass of angle zero, either way.
+- While the mark is awaited, each turn is reported as `waiting_for_mark`, whatever else was wrong with it.
+- While it waits, reports show the restored corrections, though none is applied. Their timings are turned when I give the mark. `thaw` works as usual.
+- A restored `limited` or `cancelling` status stays as it was saved until the next step, whatever the new limit. With the zero lost, the first measurement is the level that worsening is judged from.
+- Corrections fit a limit if their sizes add up to no more than it, give or take a part in 10^12 for rounding. A best correction isn't cut to a lower limit until the harmonic freezes.
+- If a lower limit's cut should raise the error, the next measurement is neither a rise nor a fall, however large, and later ones are judged from it. A runaway whose error fell with the cut still counts as staying at its height.
+- Bad settings are reported before a bad text, and that before a missing mark. A text may end with a line break or spaces. One with a right checksum is still `damaged` if it holds a correction, a response, an error or a count that no canceller could have.
