@@ -12,6 +12,7 @@ import ./core/band { Band, sum_of_waves }
 import ./core/counter { Counter, Counts, Move }
 import ./core/harmonic { Harmonic }
 import ./core/lap { Lap, Turn }
+import ./core/mark { Mark }
 import ./core/phasor
 import ./core/settings
 import ./core/settling { Settling }
@@ -35,6 +36,13 @@ pub data InvalidTime { seconds: F64 }
 
 InvalidTime is Shown {
   fn text(self) -> Text { "the time between two samples can't be {@seconds} seconds" }
+}
+
+// The mark was given before any sample, so there was no reading to place it by.
+pub data NoSample {}
+
+NoSample is Shown {
+  fn text(self) -> Text { "the mark can't be given before the first sample" }
 }
 
 pub type Status =
@@ -65,6 +73,7 @@ pub type Canceller {
   averages: List<Average>,
   bands: List<Band>,
   current: Size = 0,
+  internal readonly index: Mark = :unknown,
   // The mean speed of the latest whole turn, in turns per second. It's negative going backward.
   // It doesn't follow changes that are too small for the counter and the samples to show.
   pub readonly speed: F64? = none,
@@ -172,6 +181,20 @@ pub fn Canceller.update(edit self, count: Int, error: F64, seconds: F64) -> F64 
   move = counter.advance(count)
   @take_sample(move, error, seconds)
   @correction_at(@angle())
+}
+
+// Takes the counter's reading that was latched at the index mark. It must be less than half the
+// counter's size from the latest sample. Only the first mark counts.
+pub fn Canceller.mark(edit self, count: Int) fails NoSample {
+  claim fails == (@counter is none)
+  claim if fails or old @index is :given(_) { identical(self, old self) }
+  claim identical(self, Canceller { ..old self, index: @index })
+  claim never allocates
+
+  counter = @counter else fail NoSample {}
+  if @index is :given(_) { return }
+
+  @index = :given(F64(counter.offset_of(count)) / F64(counter.counts_per_turn))
 }
 
 // The correction for any angle, in radians, in the present speed band.

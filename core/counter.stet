@@ -51,8 +51,7 @@ pub fn Counter.advance(edit self, reading: Int) -> Move {
   claim @follows(old self)
 
   wrapped = reading.floor_mod(@size)
-  ahead = if wrapped >= @reading { wrapped - @reading } else { wrapped - @reading + @size }
-  move = Move { from: @offset, step: if 2 * ahead <= @size { ahead } else { ahead - @size } }
+  move = Move { from: @offset, step: @step_to(wrapped) }
 
   to = move.from + move.step
   @reading = wrapped
@@ -60,4 +59,18 @@ pub fn Counter.advance(edit self, reading: Int) -> Move {
     @turns.checked_add(to.floor_div(@counts_per_turn)) else panic("under 2^63 turns are made")
   @offset = to.floor_mod(@counts_per_turn)
   move
+}
+
+// How far into its turn a reading is, if it lies the shorter way around the counter.
+pub fn Counter.offset_of(self, reading: Int) -> Offset {
+  claim result < @counts_per_turn
+
+  (@offset + @step_to(reading.floor_mod(@size))).floor_mod(@counts_per_turn)
+}
+
+fn Counter.step_to(self, wrapped: Offset) -> Step {
+  proved require wrapped < @size
+
+  ahead = if wrapped >= @reading { wrapped - @reading } else { wrapped - @reading + @size }
+  if 2 * ahead <= @size { ahead } else { ahead - @size }
 }

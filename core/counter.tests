@@ -31,3 +31,11 @@ test "every small counter follows the shaft out and back" {
     }
   }
 }
+
+test "a reading is placed the shorter way around the counter, ahead or behind" {
+  var counter = Counter.new(65_536, 1000, 65_530)
+  _ = counter.advance(4)
+  expect counter.offset_of(65_530) == 530 and counter.offset_of(-6) == 530
+  expect counter.offset_of(504) == 40 and counter.offset_of(64_000) == 0
+  expect counter.offset_of(4 + 32_768) == 308 and counter.offset_of(4 + 32_769) == 773
+}

@@ -1,0 +1,7 @@
+// Where the encoder's index mark is. It's fixed to the shaft, so it shows how far the zero has
+// moved.
+
+// A part of a turn from angle zero, which means the same whatever the counts in a turn.
+pub type Place = F64 where 0.0 <= it <= 1.0
+
+pub type Mark = unknown | given(Place)
