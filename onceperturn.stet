@@ -14,6 +14,7 @@ import ./core/harmonic { Harmonic }
 import ./core/lap { Lap, Turn }
 import ./core/mark { Mark }
 import ./core/phasor
+import ./core/save { Save, SavedBand, SavedHarmonic }
 import ./core/settings
 import ./core/settling { Settling }
 import ./core/spectrum { Spectrum }
@@ -283,6 +284,22 @@ pub fn Canceller.thaw(edit self) {
   }
 
   if is_disturbed { @restart_measurement(Settling.mid_turn(@settings)) }
+}
+
+// One line of plain text, which holds what every band has learned, and where the mark is.
+pub fn Canceller.save(self) -> Text { @learned().line() }
+
+internal fn Canceller.learned(self) -> Save {
+  Save {
+    mark: @index.place(),
+    bands: List.filled_by(@bands.size, band => SavedBand {
+      speeds: speeds.span_of(@settings.band_edges, band),
+      harmonics: List.filled_by(@settings.harmonics.size, i => SavedHarmonic {
+        order: @settings.harmonics[i],
+        memory: @bands[band].harmonics[i].memory(),
+      }),
+    }),
+  }
 }
 
 fn status_of(harmonic: Harmonic) -> Status {

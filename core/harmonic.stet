@@ -1,5 +1,7 @@
 // What's known about one harmonic in one speed band, and what to do about it next.
 
+part memory
+
 import ./average { Measurement }
 import ./phasor { Phasor, zero }
 import ./settings { Settings }
@@ -38,7 +40,7 @@ pub data Outcome { correction: Phasor, measured: Measurement }
 
 pub data Trial { before: Measurement, during: Outcome }
 
-data Checkpoint { outcome: Outcome, watch: Watch }
+pub data Checkpoint { outcome: Outcome, watch: Watch }
 
 // The error is measured before, during and after a trial, so that a disturbance that happens to
 // change meanwhile isn't taken for the machine's response.

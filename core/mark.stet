@@ -5,3 +5,10 @@
 pub type Place = F64 where 0.0 <= it <= 1.0
 
 pub type Mark = unknown | given(Place)
+
+pub fn Mark.place(self) -> Place? {
+  match self {
+    :unknown => none
+    :given(place) => place
+  }
+}

@@ -7,6 +7,15 @@ const overlap = 0.02
 
 pub fn band_count(edges: [F64]) -> Int { 2 * (edges.size + 1) }
 
+// A band's direction and edges. The fastest has no top.
+pub data Span { is_backward: Bool, from: F64, to: F64? }
+
+pub fn span_of(edges: [F64], band: Size) -> Span {
+  is_backward = band > edges.size
+  rank = if is_backward { band - edges.size - 1 } else { band }
+  Span { is_backward, from: edges.get(rank - 1) else 0.0, to: edges.get(rank) }
+}
+
 // A speed that's exactly at an edge is in the faster band.
 pub fn band_of(edges: [F64], speed: F64) -> Int {
   claim 0 <= result < band_count(edges)

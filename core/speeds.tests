@@ -25,3 +25,10 @@ test "a speed of zero or infinity is taken as it is" {
   speed = each(0.0, F64.infinity())
   expect steadied(each(0.0, 1.0, F64.infinity()), speed, 0.125) == speed
 }
+
+test "a band is known by its direction and its two edges" {
+  expect span_of([5.0, 15.0], 0) == Span { is_backward: false, from: 0.0, to: 5.0 }
+  expect span_of([5.0, 15.0], 2) == Span { is_backward: false, from: 15.0, to: none }
+  expect span_of([5.0, 15.0], 4) == Span { is_backward: true, from: 5.0, to: 15.0 }
+  expect span_of([], 1) == Span { is_backward: true, from: 0.0, to: none }
+}

@@ -1,5 +1,7 @@
 // Watches a harmonic's error for signs that it keeps getting worse.
 
+import json { Json }
+
 // To count as a change, the error has to move by this many times the noise, and by this part of
 // its size.
 pub const noise_margin = 3.0
@@ -23,6 +25,8 @@ pub type Watch {
   overdue: F64 = 0.0,
 }
   claim @strikes > 0 or @backfired_from is none
+
+pub Watch is Json
 
 pub fn Watch.new(level: F64) -> Watch { Watch { latest: level, level } }
 

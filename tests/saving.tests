@@ -1,5 +1,5 @@
 import onceperturn { Canceller, NoSample }
-import ./shaft { Shaft, usual }
+import ./shaft { Shaft, saved_after, usual }
 
 test "a mark is refused before any sample" {
   var canceller = Canceller.new(usual)
@@ -15,5 +15,28 @@ test "a mark changes neither the angle, the count of turns nor the correction" {
     expect marked.sample(1) == plain.sample(1)
     expect marked.canceller.angle() == plain.canceller.angle()
     expect marked.canceller.turns() == plain.canceller.turns()
+  }
+}
+
+test "only the first mark counts" {
+  var canceller = Canceller.new(usual)
+  _ = canceller.update(65_530, 0.0, 0.0)
+  canceller.mark(4)
+  canceller.mark(100)
+  expect canceller.save().contains(`"mark":0.54,`)
+}
+
+test "a save is one line of plain text, with a version" {
+  text = saved_after(each(0, 9, 100))
+  expect text.starts_with("onceperturn 1 ") and text.bytes.all(byte => byte is ' '..='~')
+}
+
+test "a canceller that's saved after every turn returns the same corrections as one that never is" {
+  var saved = Shaft { canceller: Canceller.new(usual) }, never_saved = copy saved
+  for sample in 0..10_000 {
+    if sample % 100 == 0 { _ = saved.canceller.save() }
+    _ = saved.sample(1)
+    _ = never_saved.sample(1)
+    expect saved.drive == never_saved.drive
   }
 }

@@ -55,3 +55,10 @@ pub fn Shaft.sample(edit self, samples: Int) -> Peaks {
 
   peaks
 }
+
+// What a new canceller that's given the mark has learned after some turns.
+pub fn saved_after(turns: Int = 100, settings: Settings = usual) -> Text {
+  var shaft = Shaft { canceller: Canceller.new(settings), gives_mark: true }
+  _ = shaft.run(turns)
+  shaft.canceller.save()
+}

@@ -1,0 +1,40 @@
+// What a harmonic keeps across a power-up. That's all that it keeps when the shaft leaves its band.
+
+part of harmonic
+
+// A stage, with its correction if it has one. An unfinished trial is dropped.
+pub type Standing = learning | cancelling(Phasor) | frozen(Phasor) | unresponsive
+
+// The other fields are a Harmonic's.
+pub data Memory {
+  standing: Standing,
+  latest: Outcome?,
+  best: Outcome?,
+  response: Phasor?,
+  is_limited: Bool,
+  goal: Phasor,
+  watch: Watch,
+  speed_lag: F64,
+  silent_trials: Size,
+  before_upset: Checkpoint?,
+}
+
+pub fn Harmonic.memory(self) -> Memory {
+  Memory {
+    standing: match @stage {
+      :before_trial | :in_trial(_) | :after_trial(_) => :learning
+      :cancelling => :cancelling(@correction)
+      :frozen => :frozen(@correction)
+      :unresponsive => :unresponsive
+    },
+    latest: @latest,
+    best: @best,
+    response: @response,
+    is_limited: @is_limited,
+    goal: @goal,
+    watch: @watch,
+    speed_lag: @speed_lag,
+    silent_trials: @silent_trials,
+    before_upset: @before_upset,
+  }
+}

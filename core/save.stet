@@ -1,0 +1,54 @@
+// What a canceller has learned, and the line of text that holds it.
+
+import crc
+import json { Json }
+import ./harmonic { Memory }
+import ./mark { Place }
+import ./speeds { Span }
+
+const title = "onceperturn"
+const version = 1
+
+pub data Save {
+  // Where the mark is, from the same zero as the timings.
+  mark: Place?,
+  bands: List<SavedBand>,
+}
+
+pub Save is Json { is_saved = true }
+
+pub data SavedBand { speeds: Span, harmonics: List<SavedHarmonic> }
+pub data SavedHarmonic { order: Int, memory: Memory }
+
+// Why a text can't be restored.
+pub type InvalidSave =
+  | damaged  // It was cut short or changed, or it isn't a save at all.
+  | unknown_version(u64)
+
+InvalidSave is Shown {
+  fn text(self) -> Text {
+    match self {
+      :damaged => "the saved text is cut short or damaged"
+      :unknown_version(found) => "the saved text has version {found}, and only {version} is known"
+    }
+  }
+}
+
+// The title, the version, a checksum of the JSON, and the JSON, with a space between each.
+pub fn Save.line(self) -> Text { sealed(json.encode(self)) }
+
+fn sealed(body: Str) -> Text { "{title} {version} {crc.crc32(0, body).hex(8)} {body}" }
+
+pub fn Save.read(text: Str) -> Save fails InvalidSave {
+  // A line that's read back from a file may still have its line break.
+  line = text.trim_end()
+  (number, rest) = (line.strip_prefix("{title} ") else fail InvalidSave.damaged).cut(' ')
+
+  // Another version may lay out the rest in another way.
+  if number.to_u64() is some(found) and found != version { fail InvalidSave.unknown_version(found) }
+
+  body = rest?.cut(' ').1 else fail InvalidSave.damaged
+  if line != sealed(body) { fail InvalidSave.damaged }
+
+  json.decode_saved<Save>(body) catch _ { fail InvalidSave.damaged }
+}
