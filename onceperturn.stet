@@ -24,6 +24,8 @@ pub type Settings = settings.Settings
 pub type InvalidSetting = settings.InvalidSetting
 pub type Phasor = phasor.Phasor
 pub type Flaw = lap.Flaw
+pub type Zero = save.Zero
+pub type InvalidSave = save.InvalidSave
 
 // What became of a turn.
 pub type TurnUse =
@@ -75,6 +77,8 @@ pub type Canceller {
   bands: List<Band>,
   current: Size = 0,
   internal readonly index: Mark = :unknown,
+  // A restored canceller gives no correction, and learns nothing, until it knows what to apply.
+  internal readonly is_waiting: Bool = false,
   // The mean speed of the latest whole turn, in turns per second. It's negative going backward.
   // It doesn't follow changes that are too small for the counter and the samples to show.
   pub readonly speed: F64? = none,
@@ -131,6 +135,22 @@ pub fn Canceller.new(take chosen: Settings) -> Canceller fails InvalidSetting {
     bands: List.filled(speeds.band_count(chosen.band_edges), Band.new(chosen.harmonics.size)),
     settings: chosen,
   }
+}
+
+// Makes a canceller that carries on from a text that `save` returned, with these settings. It gives
+// no correction until a whole turn has shown the speed.
+pub fn Canceller.restore(take chosen: Settings, text: Str, zero: Zero) -> Canceller
+    fails InvalidSetting | InvalidSave {
+  var canceller = Canceller.new(chosen)
+  saved = Save.read(text)
+  for i, edit band in canceller.bands {
+    span = speeds.span_of(canceller.settings.band_edges, i)
+    band = Band.restore(saved.recall(span, canceller.settings.harmonics))
+  }
+
+  canceller.index = saved.mark_for(zero)
+  canceller.is_waiting = true
+  canceller
 }
 
 // Takes a sample: the counter's reading, the error, and the time since the sample before. The
@@ -205,6 +225,8 @@ pub fn Canceller.correction_at(self, angle: F64) -> F64 {
   claim identical(result, @correction_for(angle))
   claim never allocates
 
+  if @is_waiting { return 0.0 }
+
   total = @bands[@current].correction_at(angle.floor_mod(tau), @settings.harmonics)
   if total.is_nan() { panic("every correction is finite") }
 
@@ -213,6 +235,8 @@ pub fn Canceller.correction_at(self, angle: F64) -> F64 {
 }
 
 spec fn Canceller.correction_for(self, angle: F64) -> F64 {
+  if @is_waiting { return 0.0 }
+
   sum = sum_of_waves(@bands[@current].harmonics, @settings.harmonics, angle.floor_mod(tau))
   sum.clamp(-@settings.limit, @settings.limit)
 }
@@ -358,7 +382,9 @@ internal spec fn Canceller.has_learned_since(self, before: Canceller) -> Bool {
 
 // Whether the same band is in use, and gives the same correction at every angle.
 internal spec fn Canceller.has_correction_of(self, before: Canceller) -> Bool {
-  @current == before.current and @bands[@current].has_corrections_of(before.bands[@current])
+  @current == before.current
+    and @is_waiting == before.is_waiting
+    and (@is_waiting or @bands[@current].has_corrections_of(before.bands[@current]))
 }
 
 internal spec fn Canceller.turns_averaged(self) -> Int { @averages[0].count }
@@ -397,11 +423,18 @@ fn Canceller.use_turn(edit self, turn: Turn) -> TurnUse {
   // A turn that can't be measured still shows the speed, and the correction has to follow that.
   has_switched = turn.speed is some(speed)
     and @follow_speed(speeds.steadied(@speed else speed, speed, turn.blur))
+
+  was_waiting = @is_waiting
+  if was_waiting and @speed is not none {
+    @is_waiting = false
+    @restart_measurement(Settling.new(@settings))
+  }
+
   if turn.flaw is some(flaw) { return :skipped(flaw) }
   if not @spectrum.is_finite() { return :bad_error }
 
-  // This turn was made with the other band's correction.
-  if has_switched { return :settling }
+  // This turn was made with the other band's correction, or with none.
+  if has_switched or was_waiting { return :settling }
   if not @settling.is_over {
     @settling.pass_turn()
     return :settling

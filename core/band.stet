@@ -72,6 +72,10 @@ pub fn Band.new(harmonic_count: Size) -> Band {
   }
 }
 
+pub fn Band.restore(take harmonics: List<Harmonic>) -> Band {
+  Band { bids: List.filled(harmonics.size, Bid { size: 0.0, response: 0.0 }), harmonics }
+}
+
 // Takes a measurement of each harmonic, and chooses the next corrections. Their sizes add up to no
 // more than the limit, so their sum never has to be clipped, which would make new harmonics.
 pub fn Band.learn(edit self, averages: [Average], settings: Settings) {

@@ -4,11 +4,14 @@
 // A part of a turn from angle zero, which means the same whatever the counts in a turn.
 pub type Place = F64 where 0.0 <= it <= 1.0
 
-pub type Mark = unknown | given(Place)
+pub type Mark =
+  | unknown
+  | carried(Place)  // It comes from a save with the same zero, and holds until one is given.
+  | given(Place)
 
 pub fn Mark.place(self) -> Place? {
   match self {
     :unknown => none
-    :given(place) => place
+    :carried(place) | :given(place) => place
   }
 }

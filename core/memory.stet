@@ -38,3 +38,26 @@ pub fn Harmonic.memory(self) -> Memory {
     before_upset: @before_upset,
   }
 }
+
+pub fn Memory.recall(self) -> Harmonic {
+  (stage, correction) = match @standing {
+    :learning => (Stage.before_trial, zero)
+    :cancelling(correction) => (Stage.cancelling, correction)
+    :frozen(correction) => (Stage.frozen, correction)
+    :unresponsive => (Stage.unresponsive, zero)
+  }
+
+  Harmonic {
+    stage,
+    correction,
+    latest: @latest,
+    best: @best,
+    response: @response,
+    is_limited: @is_limited,
+    goal: @goal,
+    watch: @watch,
+    speed_lag: @speed_lag,
+    silent_trials: @silent_trials,
+    before_upset: @before_upset,
+  }
+}

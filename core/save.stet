@@ -2,8 +2,8 @@
 
 import crc
 import json { Json }
-import ./harmonic { Memory }
-import ./mark { Place }
+import ./harmonic { Harmonic, Memory }
+import ./mark { Mark, Place }
 import ./speeds { Span }
 
 const title = "onceperturn"
@@ -19,6 +19,10 @@ pub Save is Json { is_saved = true }
 
 pub data SavedBand { speeds: Span, harmonics: List<SavedHarmonic> }
 pub data SavedHarmonic { order: Int, memory: Memory }
+
+// What has become of the encoder's zero since a save.
+pub type Zero =
+  | kept  // Each place on the shaft has the same angle as before, as with an absolute encoder.
 
 // Why a text can't be restored.
 pub type InvalidSave =
@@ -51,4 +55,22 @@ pub fn Save.read(text: Str) -> Save fails InvalidSave {
   if line != sealed(body) { fail InvalidSave.damaged }
 
   json.decode_saved<Save>(body) catch _ { fail InvalidSave.damaged }
+}
+
+// What was saved of each of these harmonics, in the band with just these speeds. Any other is new.
+pub fn Save.recall(self, speeds: Span, orders: [Int]) -> List<Harmonic> {
+  claim result.size == orders.size
+
+  band = @bands.first_where(band => band.speeds == speeds)
+  orders.map(order => {
+    saved = band?.harmonics.first_where(saved => saved.order == order) else return Harmonic.new()
+    saved.memory.recall()
+  })
+}
+
+// What a restored canceller knows of the mark.
+pub fn Save.mark_for(self, zero: Zero) -> Mark {
+  match zero {
+    :kept => if @mark is some(place) { :carried(place) } else { :unknown }
+  }
 }

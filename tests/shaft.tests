@@ -2,7 +2,7 @@
 // mark.
 
 import math { tau }
-import onceperturn { Canceller, Settings }
+import onceperturn { Canceller, Report, Settings, Status }
 
 pub const usual = Settings {
   harmonics: [1, 2],
@@ -61,4 +61,16 @@ pub fn saved_after(turns: Int = 100, settings: Settings = usual) -> Text {
   var shaft = Shaft { canceller: Canceller.new(settings), gives_mark: true }
   _ = shaft.run(turns)
   shaft.canceller.save()
+}
+
+pub fn Shaft.all_are(self, status: Status) -> Bool {
+  @canceller.reports().all(report => report.status == status)
+}
+
+pub fn have_sizes(reports: [Report], sizes: [F64], tolerance: F64 = 1e-3) -> Bool {
+  for i, report in reports {
+    if not report.correction.size().is_near(sizes[i], tolerance) { return false }
+  }
+
+  true
 }
