@@ -32,7 +32,8 @@ pub type TurnUse =
   | measured
   | settling  // The machine was still settling after a change of correction or of band.
   | skipped(Flaw)
-  | bad_error  // One of its errors was NaN, infinite or too large to square.
+  | bad_error         // One of its errors was NaN, infinite or too large to square.
+  | waiting_for_mark  // A restored canceller can't place its corrections until `mark` is called.
 
 // The time since the last sample was negative or not finite.
 pub data InvalidTime { seconds: F64 }
@@ -104,6 +105,8 @@ pub type Canceller {
 
   claim every method { identical(@settings, old @settings) }
 
+  claim if @index is :awaited(_) { @is_waiting }
+
   // The band in use is one for the speed of the latest whole turn.
   claim if @speed is some(speed) { speeds.reaches(@settings.band_edges, @current, speed) }
 
@@ -138,7 +141,8 @@ pub fn Canceller.new(take chosen: Settings) -> Canceller fails InvalidSetting {
 }
 
 // Makes a canceller that carries on from a text that `save` returned, with these settings. It gives
-// no correction until a whole turn has shown the speed.
+// no correction until a whole turn has shown the speed and, if the zero is marked, until the mark
+// is given.
 pub fn Canceller.restore(take chosen: Settings, text: Str, zero: Zero) -> Canceller
     fails InvalidSetting | InvalidSave {
   var canceller = Canceller.new(chosen)
@@ -209,13 +213,19 @@ pub fn Canceller.update(edit self, count: Int, error: F64, seconds: F64) -> F64 
 pub fn Canceller.mark(edit self, count: Int) fails NoSample {
   claim fails == (@counter is none)
   claim if fails or old @index is :given(_) { identical(self, old self) }
-  claim identical(self, Canceller { ..old self, index: @index })
+  claim identical(self, Canceller { ..old self, index: @index, bands: @bands })
+  claim old @index is :awaited(_) or identical(@bands, old @bands)
   claim never allocates
 
   counter = @counter else fail NoSample {}
   if @index is :given(_) { return }
 
-  @index = :given(F64(counter.offset_of(count)) / F64(counter.counts_per_turn))
+  place = F64(counter.offset_of(count)) / F64(counter.counts_per_turn)
+  if @index is :awaited(saved) {
+    for edit band in @bands { band.retime(place - saved, @settings.harmonics) }
+  }
+
+  @index = :given(place)
 }
 
 // The correction for any angle, in radians, in the present speed band.
@@ -316,6 +326,7 @@ pub fn Canceller.save(self) -> Text { @learned().line() }
 internal fn Canceller.learned(self) -> Save {
   Save {
     mark: @index.place(),
+    awaits_mark: @index is :awaited(_),
     bands: List.filled_by(@bands.size, band => SavedBand {
       speeds: speeds.span_of(@settings.band_edges, band),
       harmonics: List.filled_by(@settings.harmonics.size, i => SavedHarmonic {
@@ -423,6 +434,8 @@ fn Canceller.use_turn(edit self, turn: Turn) -> TurnUse {
   // A turn that can't be measured still shows the speed, and the correction has to follow that.
   has_switched = turn.speed is some(speed)
     and @follow_speed(speeds.steadied(@speed else speed, speed, turn.blur))
+
+  if @index is :awaited(_) { return :waiting_for_mark }
 
   was_waiting = @is_waiting
   if was_waiting and @speed is not none {

@@ -1,5 +1,6 @@
 // All the harmonics in one speed band, and the correction that they add up to.
 
+import math { tau }
 import ./average { Average }
 import ./harmonic { Harmonic, is_interrupted, only_moves, stays_frozen }
 import ./phasor { Phasor }
@@ -74,6 +75,16 @@ pub fn Band.new(harmonic_count: Size) -> Band {
 
 pub fn Band.restore(take harmonics: List<Harmonic>) -> Band {
   Band { bids: List.filled(harmonics.size, Bid { size: 0.0, response: 0.0 }), harmonics }
+}
+
+// Keeps a restored band's waves where they were on the shaft, now that each place there has an
+// angle that's larger by `shift` of a turn.
+pub fn Band.retime(edit self, shift: F64, orders: [Int]) {
+  proved require orders.size == @harmonics.size
+
+  for i, edit harmonic in @harmonics {
+    harmonic.retime(Phasor.polar(1.0, -tau * F64(orders[i]) * shift))
+  }
 }
 
 // Takes a measurement of each harmonic, and chooses the next corrections. Their sizes add up to no

@@ -61,3 +61,18 @@ pub fn Memory.recall(self) -> Harmonic {
     before_upset: @before_upset,
   }
 }
+
+// Turns every timing by the phase of `turn`, whose size is 1. A response only relates one timing to
+// another, so it stays as it is.
+pub fn Harmonic.retime(edit self, turn: Phasor) {
+  if @stage is :cancelling | :frozen { @correction = @correction.times(turn) }
+  @goal = @goal.times(turn)
+  if edit @latest is some(latest) { latest.retime(turn) }
+  if edit @best is some(best) { best.retime(turn) }
+  if edit @before_upset is some(earlier) { earlier.outcome.retime(turn) }
+}
+
+fn Outcome.retime(edit self, turn: Phasor) {
+  @correction = @correction.times(turn)
+  @measured.wave = @measured.wave.times(turn)
+}

@@ -12,6 +12,9 @@ const version = 1
 pub data Save {
   // Where the mark is, from the same zero as the timings.
   mark: Place?,
+  // Whether that's an earlier zero than the canceller's own, since it was still waiting for the
+  // mark.
+  awaits_mark: Bool = false,
   bands: List<SavedBand>,
 }
 
@@ -22,18 +25,21 @@ pub data SavedHarmonic { order: Int, memory: Memory }
 
 // What has become of the encoder's zero since a save.
 pub type Zero =
-  | kept  // Each place on the shaft has the same angle as before, as with an absolute encoder.
+  | kept    // Each place on the shaft has the same angle as before, as with an absolute encoder.
+  | marked  // It has moved, and the index mark will show how far.
 
 // Why a text can't be restored.
 pub type InvalidSave =
   | damaged  // It was cut short or changed, or it isn't a save at all.
   | unknown_version(u64)
+  | no_mark  // It's sound, but its timings can only be placed by a mark, and it has none.
 
 InvalidSave is Shown {
   fn text(self) -> Text {
     match self {
       :damaged => "the saved text is cut short or damaged"
       :unknown_version(found) => "the saved text has version {found}, and only {version} is known"
+      :no_mark => "the saved text has no mark to place its timings by"
     }
   }
 }
@@ -69,8 +75,8 @@ pub fn Save.recall(self, speeds: Span, orders: [Int]) -> List<Harmonic> {
 }
 
 // What a restored canceller knows of the mark.
-pub fn Save.mark_for(self, zero: Zero) -> Mark {
-  match zero {
-    :kept => if @mark is some(place) { :carried(place) } else { :unknown }
-  }
+pub fn Save.mark_for(self, zero: Zero) -> Mark fails InvalidSave {
+  if zero is :marked or @awaits_mark { return :awaited(@mark else fail InvalidSave.no_mark) }
+
+  if @mark is some(place) { :carried(place) } else { :unknown }
 }
