@@ -103,7 +103,7 @@ pub spec fn only_moves(before: Harmonic, after: Harmonic) -> Bool {
 
 // The latest outcome is of the correction that was in force, and replaces the best exactly when
 // it's better. A harmonic freezes exactly when it's cancelling and its strikes reach `patience` or
-// it stalls. While it's cancelling, every outcome is judged for both.
+// it stalls. While it's cancelling, every outcome is judged for both, if there's one before it.
 pub spec fn Harmonic.has_observed(self, before: Harmonic, settings: Settings) -> Bool {
   latest = @latest else return false
   best = @best else return false
@@ -111,7 +111,13 @@ pub spec fn Harmonic.has_observed(self, before: Harmonic, settings: Settings) ->
     and (@watch.strikes >= settings.patience or before.stalls_at(latest, settings))
   identical(latest.correction, before.correction)
     and (@stage is :frozen) == (before.stage is :frozen or is_out)
-    and (if before.stage is :cancelling { @has_judged(before, latest, best, settings.trial) })
+    and (if before.stage is :cancelling {
+      if before.latest is none {
+        identical(@watch, Watch.new(latest.error()))
+      } else {
+        @has_judged(before, latest, best, settings.trial)
+      }
+    })
     and (if @stage is :cancelling and @response is some(response) {
       @runs.follow(before.runs, latest, response, settings.trial)
     })
@@ -194,7 +200,13 @@ pub fn Harmonic.observe(edit self, measured: Measurement, settings: Settings, ro
     }
     :after_trial(trial) => @end_trial(trial, measured, settings.trial_attempts)
     :cancelling => {
-      @watch_error(outcome, best, settings)
+      // One that was restored without its timings has no earlier error to be judged by.
+      if @latest is none {
+        @watch = Watch.new(outcome.error())
+      } else {
+        @watch_error(outcome, best, settings)
+      }
+
       if @watch.strikes >= settings.patience or @stalls_at(outcome, settings) {
         @stage = :frozen
         @correction = best.correction.capped(room)
@@ -267,7 +279,7 @@ fn Harmonic.watch_error(edit self, now: Outcome, best: Outcome, settings: Settin
 // and went, and would hide all that has changed meanwhile. That's what a wild sample does, so the
 // watch then goes back to before it.
 fn Harmonic.baseline_for(edit self, measured: Measurement) -> Outcome {
-  latest = @latest else panic("cancelling starts with a measurement")
+  latest = @latest else panic("the first measurement isn't judged")
   earlier = @before_upset else {
     if is_upset(measured, latest.measured) {
       @before_upset = Checkpoint { outcome: latest, watch: @watch }

@@ -62,6 +62,11 @@ pub fn Memory.recall(self) -> Harmonic {
   }
 }
 
+// Keeps just the status and the response, which are the same wherever angle zero is.
+pub fn Memory.recall_without_timings(self) -> Harmonic {
+  Harmonic { stage: @recall().stage, response: @response, is_limited: @is_limited }
+}
+
 // Turns every timing by the phase of `turn`, whose size is 1. A response only relates one timing to
 // another, so it stays as it is.
 pub fn Harmonic.retime(edit self, turn: Phasor) {

@@ -27,6 +27,7 @@ pub data SavedHarmonic { order: Int, memory: Memory }
 pub type Zero =
   | kept    // Each place on the shaft has the same angle as before, as with an absolute encoder.
   | marked  // It has moved, and the index mark will show how far.
+  | lost    // It has moved, and nothing will show how far.
 
 // Why a text can't be restored.
 pub type InvalidSave =
@@ -64,18 +65,19 @@ pub fn Save.read(text: Str) -> Save fails InvalidSave {
 }
 
 // What was saved of each of these harmonics, in the band with just these speeds. Any other is new.
-pub fn Save.recall(self, speeds: Span, orders: [Int]) -> List<Harmonic> {
+pub fn Save.recall(self, speeds: Span, orders: [Int], zero: Zero) -> List<Harmonic> {
   claim result.size == orders.size
 
   band = @bands.first_where(band => band.speeds == speeds)
   orders.map(order => {
     saved = band?.harmonics.first_where(saved => saved.order == order) else return Harmonic.new()
-    saved.memory.recall()
+    if zero is :lost { saved.memory.recall_without_timings() } else { saved.memory.recall() }
   })
 }
 
 // What a restored canceller knows of the mark.
 pub fn Save.mark_for(self, zero: Zero) -> Mark fails InvalidSave {
+  if zero is :lost { return :unknown }
   if zero is :marked or @awaits_mark { return :awaited(@mark else fail InvalidSave.no_mark) }
 
   if @mark is some(place) { :carried(place) } else { :unknown }

@@ -1,7 +1,7 @@
 // Carrying on from a save, with the zero kept.
 
 import onceperturn { Canceller, InvalidSave, InvalidSetting, Settings }
-import ./shaft { Shaft, have_sizes, saved_after, usual }
+import ./shaft { Shaft, have_sizes, saved_after, saved_frozen, usual }
 
 fn restored(text: Str, settings: Settings = usual) -> Shaft {
   Shaft { canceller: Canceller.restore(settings, text, :kept) }
@@ -91,14 +91,7 @@ test "an unfinished trial is dropped" {
 }
 
 test "worsenings add up across power-ups, and a frozen harmonic stays frozen until it's thawed" {
-  var text = saved_after()
-  for _ in 0..4 {
-    var reversed = Shaft { ..restored(text), gain: -1.0 }
-    _ = reversed.run(9)
-    text = reversed.canceller.save()
-  }
-
-  var shaft = restored(text)
+  var shaft = restored(saved_frozen())
   _ = shaft.run(each(0, 100))
   expect shaft.all_are(:frozen) and have_sizes(shaft.canceller.reports(), [1.2, 0.5])
   shaft.canceller.thaw()

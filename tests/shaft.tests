@@ -74,3 +74,15 @@ pub fn have_sizes(reports: [Report], sizes: [F64], tolerance: F64 = 1e-3) -> Boo
 
   true
 }
+
+// The same after four more runs with the drive reversed, each long enough for just one measurement.
+pub fn saved_frozen() -> Text {
+  var text = saved_after()
+  for _ in 0..4 {
+    var shaft = Shaft { canceller: Canceller.restore(usual, text, :kept), gain: -1.0 }
+    _ = shaft.run(9)
+    text = shaft.canceller.save()
+  }
+
+  text
+}
