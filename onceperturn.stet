@@ -149,7 +149,8 @@ pub fn Canceller.restore(take chosen: Settings, text: Str, zero: Zero) -> Cancel
   saved = Save.read(text)
   for i, edit band in canceller.bands {
     span = speeds.span_of(canceller.settings.band_edges, i)
-    band = Band.restore(saved.recall(span, canceller.settings.harmonics, zero))
+    harmonics = saved.recall(span, canceller.settings.harmonics, zero)
+    band = Band.restore(harmonics, canceller.settings.limit)
   }
 
   canceller.index = saved.mark_for(zero)

@@ -11,6 +11,9 @@ import ./room {
 import ./settings { Settings }
 import ./sharing { Bid, share }
 
+// Sizes that were fitted to a limit can add up to a little more, by rounding.
+const rounding = 1e-12
+
 pub type Band {
   pub readonly harmonics: List<Harmonic>,
   // Working space for `learn`, so that a control loop never waits for an allocation.
@@ -73,8 +76,31 @@ pub fn Band.new(harmonic_count: Size) -> Band {
   }
 }
 
-pub fn Band.restore(take harmonics: List<Harmonic>) -> Band {
-  Band { bids: List.filled(harmonics.size, Bid { size: 0.0, response: 0.0 }), harmonics }
+// Corrections that fit the limit are left exactly as they were saved.
+pub fn Band.restore(take harmonics: List<Harmonic>, limit: F64) -> Band {
+  proved require limit > 0.0
+
+  total = harmonics.sum(harmonic => harmonic.correction.size())
+  var band = Band { ..Band.new(harmonics.size), harmonics }
+  if total > limit * (1.0 + rounding) { band.cut_to(limit) }
+  band
+}
+
+// Frozen harmonics are served first, in order, and the rest are scaled down together.
+fn Band.cut_to(edit self, limit: F64) {
+  proved require limit > 0.0
+
+  var room = limit, total = 0.0
+  for edit harmonic in @harmonics {
+    if harmonic.stage is :frozen {
+      harmonic.cut_frozen(room)
+      room = room_beside(harmonic, room)
+    } else {
+      total += harmonic.correction.size()
+    }
+  }
+
+  @give_way(if total > room { room / total } else { 1.0 }, room)
 }
 
 // Keeps a restored band's waves where they were on the shaft, now that each place there has an

@@ -67,6 +67,10 @@ pub fn Memory.recall_without_timings(self) -> Harmonic {
   Harmonic { stage: @recall().stage, response: @response, is_limited: @is_limited }
 }
 
+pub fn Harmonic.cut_frozen(edit self, room: F64) {
+  if @stage is :frozen { @correction = @correction.capped(room) }
+}
+
 // Turns every timing by the phase of `turn`, whose size is 1. A response only relates one timing to
 // another, so it stays as it is.
 pub fn Harmonic.retime(edit self, turn: Phasor) {
