@@ -100,6 +100,10 @@ fn Band.cut_to(edit self, limit: F64) {
     }
   }
 
+  if total > room {
+    for edit harmonic in @harmonics { harmonic.note_cut() }
+  }
+
   @give_way(if total > room { room / total } else { 1.0 }, room)
 }
 

@@ -262,12 +262,17 @@ fn Harmonic.watch_error(edit self, now: Outcome, best: Outcome, settings: Settin
   // Giving up some of the limit is meant to raise the error, and the response is only known
   // roughly.
   gives_way = expected > 0.0 and now.correction.size() < latest.correction.size()
+  noise = max(now.measured.noise, latest.measured.noise)
+  if gives_way and @watch.is_cut and now.error() > harmless {
+    return @watch.observe_cut(now.error(), noise)
+  }
+
   from_step = if gives_way { response_slack * response.size() * step.size() } else { 0.0 }
   from_speed = if @is_limited { now.rise_from_speed(latest, best, response) } else { 0.0 }
 
   @watch.observe(
     size: now.error(),
-    noise: max(now.measured.noise, latest.measured.noise),
+    noise,
     expected,
     harmless,
     stride: step.size() / latest.correction.size(),

@@ -71,6 +71,14 @@ pub fn Harmonic.cut_frozen(edit self, room: F64) {
   if @stage is :frozen { @correction = @correction.capped(room) }
 }
 
+// The watch is told, and so is the one that a wild sample would bring back.
+pub fn Harmonic.note_cut(edit self) {
+  if @stage is not :cancelling { return }
+
+  @watch.note_cut()
+  if edit @before_upset is some(earlier) { earlier.watch.note_cut() }
+}
+
 // Turns every timing by the phase of `turn`, whose size is 1. A response only relates one timing to
 // another, so it stays as it is.
 pub fn Harmonic.retime(edit self, turn: Phasor) {

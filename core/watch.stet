@@ -23,6 +23,8 @@ pub type Watch {
   backfired_from: F64? = none,
   // The fall that steps have clearly promised since the last clear change.
   overdue: F64 = 0.0,
+  // Whether a lower limit has cut the correction since the latest error.
+  pub readonly is_cut: Bool = false,
 }
   claim @strikes > 0 or @backfired_from is none
 
@@ -71,6 +73,7 @@ pub fn Watch.observe(
   claim if size <= harmless { @strikes == 0 }
   claim if is_sane and old @strikes == 0 and size <= allowed { @strikes == 0 }
 
+  @is_cut = false
   explained = min(size, @level + excused)
 
   // A harmonic that gave up some of the limit to another is meant to get worse.
@@ -84,7 +87,7 @@ pub fn Watch.observe(
   has_backfired = size > @latest and (was_promised or is_suspect)
   @latest = size
 
-  margin = noise_margin * noise + relative_margin * @level
+  margin = @margin(noise)
   if size <= harmless {
     self = Watch.new(size)
   } else if size < @level - margin {
@@ -100,6 +103,20 @@ pub fn Watch.observe(
     if was_promised { @overdue -= expected }
   }
 }
+
+pub fn Watch.note_cut(edit self) { @is_cut = true }
+
+// Takes an error that a cut was expected to raise, as the level that later ones are judged from. If
+// it didn't rise, less correction did no harm, so a runaway is still at its height.
+pub fn Watch.observe_cut(edit self, size: F64, noise: F64) {
+  claim @strikes == old @strikes and not @is_cut
+
+  @move_to(size, has_risen: @has_risen and size <= @level + @margin(noise))
+  @latest = size
+  @is_cut = false
+}
+
+fn Watch.margin(self, noise: F64) -> F64 { noise_margin * noise + relative_margin * @level }
 
 // An error that swings up and down against the limit falls every other time. So after a step has
 // backfired, the error has only recovered once it's better than before that step.

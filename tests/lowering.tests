@@ -60,3 +60,40 @@ test "corrections that use all of the same limit are restored exactly" {
       == before.canceller.reports()
   }
 }
+
+test "the error that a cut adds isn't worsening, even if it's far more than the response predicts" {
+  // The gain has risen since the trial, and a single worsening would freeze it.
+  settings = Settings { ..usual, harmonics: [1], step: 0.2 }
+  var before = Shaft { canceller: Canceller.new(Settings { ..settings, patience: 9 }) }
+  _ = before.run(100)
+  before.gain = each(1.0, 3.0, 6.0)
+  _ = before.run(200)
+  expect before.all_are(:cancelling)
+
+  limit = 0.4 / before.gain
+  touchy = Settings { ..settings, patience: 1, trial: 0.05 }
+  var shaft = limited_to(limit, before.canceller.save(), touchy)
+
+  // A save that's made before the next measurement remembers the cut.
+  if each(false, true) { shaft = limited_to(limit, shaft.canceller.save(), touchy) }
+  shaft.gain = before.gain
+  _ = shaft.run(100)
+  expect shaft.all_are(:limited)
+}
+
+test "a runaway that a lower limit cuts short is still frozen at its best" {
+  settings = Settings { ..usual, harmonics: [1], limit: 100.0, patience: 7 }
+  var before = Shaft { canceller: Canceller.new(settings) }
+  _ = before.run(100)
+  before.gain = -1.0
+  _ = before.run(each(17, 22, 27))
+  expect before.all_are(:cancelling)
+
+  var shaft = Shaft {
+    ..limited_to(each(1.5, 2.0, 4.0), before.canceller.save(), settings),
+    gain: -1.0,
+  }
+
+  _ = shaft.run(100)
+  expect shaft.all_are(:frozen) and have_sizes(shaft.canceller.reports(), [1.2])
+}
