@@ -2,6 +2,12 @@
 
 part of harmonic
 
+// No correction, goal or error is ever this large, and any number of them can be added up.
+const largest_wave = 1e160
+
+// No count is ever this large, and it leaves room to go on counting.
+const largest_count = 1 << 48
+
 // A stage, with its correction if it has one. An unfinished trial is dropped.
 pub type Standing = learning | cancelling(Phasor) | frozen(Phasor) | unresponsive
 
@@ -38,6 +44,28 @@ pub fn Harmonic.memory(self) -> Memory {
     before_upset: @before_upset,
   }
 }
+
+// Whether it's safe to carry on from, since a text may have been made by anything. The numbers that
+// are left out only judge an error and never reach a correction, and a real one may be infinite.
+pub fn Memory.is_sound(self) -> Bool {
+  is_standing_sound = match @standing {
+    :cancelling(correction) => is_in_range(correction) and @response is not none
+    :frozen(correction) => is_in_range(correction)
+    :learning | :unresponsive => true
+  }
+
+  is_standing_sound
+    and is_in_range(@goal)
+    and (@response.map(response => 0.0 < response.size() < F64.infinity()) else true)
+    and (@latest?.is_sound() else true)
+    and (@best?.is_sound() else true)
+    and (@before_upset?.is_sound() else true)
+    and max(@watch.strikes, @silent_trials) <= largest_count
+}
+
+fn Outcome.is_sound(self) -> Bool { is_in_range(@correction) and is_in_range(@measured.wave) }
+fn Checkpoint.is_sound(self) -> Bool { @outcome.is_sound() and @watch.strikes <= largest_count }
+fn is_in_range(wave: Phasor) -> Bool { wave.size() <= largest_wave }
 
 pub fn Memory.recall(self) -> Harmonic {
   (stage, correction) = match @standing {

@@ -61,7 +61,14 @@ pub fn Save.read(text: Str) -> Save fails InvalidSave {
   body = rest?.cut(' ').1 else fail InvalidSave.damaged
   if line != sealed(body) { fail InvalidSave.damaged }
 
-  json.decode_saved<Save>(body) catch _ { fail InvalidSave.damaged }
+  save = json.decode_saved<Save>(body) catch _ { fail InvalidSave.damaged }
+  if not save.is_sound() { fail InvalidSave.damaged }
+
+  save
+}
+
+fn Save.is_sound(self) -> Bool {
+  @bands.all(band => band.harmonics.all(harmonic => harmonic.memory.is_sound()))
 }
 
 // What was saved of each of these harmonics, in the band with just these speeds. Any other is new.

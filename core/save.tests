@@ -1,5 +1,11 @@
-test "a save reads back as it was written, whatever its numbers" (save: Save) {
-  expect Save.read(save.line()).line() == save.line()
+test "any save either reads back as it was written, or is one that no canceller could make" (
+  save: Save,
+) {
+  if save.is_sound() {
+    expect Save.read(save.line()).line() == save.line()
+  } else {
+    expect Save.read(save.line()) fails :damaged
+  }
 }
 
 test "a line break after the text is ignored" {

@@ -1,7 +1,7 @@
 // Things that must never happen, tried on machines and inputs that are as awkward as possible.
 
 import math { tau }
-import onceperturn { Canceller, Phasor, Settings }
+import onceperturn { Canceller, InvalidSave, Phasor, Settings, Zero }
 import random
 import ./exact { real, small, turn }
 import ./machine { total_size }
@@ -139,6 +139,8 @@ type Event =
   | sample(Int, F64, F64)
   | turns(u8, u16)  // How many turns to run, and the seed of the machine to run them on.
   | thaw
+  | mark(Int)
+  | power_up(Zero)
 
 test "no input passes the limit, or makes a number that isn't finite" (
   events: List<Event>,
@@ -173,6 +175,17 @@ test "no input passes the limit, or makes a number that isn't finite" (
         }
       }
       :thaw => canceller.thaw()
+      :mark(count) => canceller.mark(count) catch _ {}
+      :power_up(zero) => {
+        // Whatever it has been through, its own save is never called damaged.
+        canceller = Canceller.restore(
+          settings,
+          canceller.save(),
+          zero,
+        ) catch InvalidSave(:no_mark) {
+          continue
+        }
+      }
     }
 
     expect canceller.reports().all(report => (report.remaining?.size() else 0.0).is_finite())

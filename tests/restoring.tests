@@ -1,6 +1,7 @@
 // Carrying on from a save, with the zero kept.
 
 import onceperturn { Canceller, InvalidSave, InvalidSetting, Settings }
+import ./exact { real, small, turn }
 import ./shaft { Shaft, have_sizes, saved_after, saved_frozen, usual }
 
 fn restored(text: Str, settings: Settings = usual) -> Shaft {
@@ -171,4 +172,17 @@ test "bad settings are refused, whatever the text" {
     ..usual,
     limit: 0.0,
   }) fails InvalidSetting { name: "limit", .. }
+}
+
+test "a save is accepted however large its errors were, and even if its samples took no time" {
+  (limit, size) = each((1e150, 1e153), (1e150, 1e149), (1e-150, 1e-140))
+  settings = Settings { ..small, limit, trial: limit / 3.0 }
+  var canceller = Canceller.new(settings)
+  pace = each(1.0, F64.infinity())
+  for i in 0..60 {
+    sign = if i > 30 and i % 2 == 0 { -1.0 } else { 1.0 }
+    turn(edit canceller, real([sign * size; 3]), real([size / limit / 2.0; 3]), pace)
+    text = canceller.save()
+    expect Canceller.restore(settings, text, :kept).save() == text
+  }
 }
