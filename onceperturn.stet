@@ -105,7 +105,14 @@ pub type Canceller {
 
   claim every method { identical(@settings, old @settings) }
 
+  // No correction is given while the mark is awaited, and only `mark` changes what's known of it.
   claim if @index is :awaited(_) { @is_waiting }
+  claim every method except [mark] { identical(@index, old @index) }
+
+  // Only a sample shows the speed or ends the wait.
+  claim every pub method except [update] {
+    @is_waiting == old @is_waiting and identical(@speed, old @speed)
+  }
 
   // The band in use is one for the speed of the latest whole turn.
   claim if @speed is some(speed) { speeds.reaches(@settings.band_edges, @current, speed) }
@@ -121,13 +128,7 @@ pub type Canceller {
 pub fn Canceller.new(take chosen: Settings) -> Canceller fails InvalidSetting {
   claim never panics
   claim succeeds == (old chosen).is_valid()
-  claim if succeeds {
-    identical(result.settings, old chosen)
-      and result.counter is none
-      and result.has_averaged(0)
-      and result.lap.entered is none
-      and result.lap.samples == 0
-  }
+  claim if succeeds { result.is_unused(old chosen) and not result.is_waiting }
 
   chosen.check()
   Canceller {
@@ -145,6 +146,11 @@ pub fn Canceller.new(take chosen: Settings) -> Canceller fails InvalidSetting {
 // is given.
 pub fn Canceller.restore(take chosen: Settings, text: Str, zero: Zero) -> Canceller
     fails InvalidSetting | InvalidSave {
+  claim never panics
+  claim if not (old chosen).is_valid() { fails InvalidSetting }
+  claim if succeeds { result.is_unused(old chosen) and result.is_waiting }
+  claim if succeeds and zero is :marked { result.index is :awaited(_) }
+
   var canceller = Canceller.new(chosen)
   saved = Save.read(text)
   for i, edit band in canceller.bands {
@@ -156,6 +162,15 @@ pub fn Canceller.restore(take chosen: Settings, text: Str, zero: Zero) -> Cancel
   canceller.index = saved.mark_for(zero)
   canceller.is_waiting = true
   canceller
+}
+
+internal spec fn Canceller.is_unused(self, chosen: Settings) -> Bool {
+  identical(@settings, chosen)
+    and @counter is none
+    and @speed is none
+    and @has_averaged(0)
+    and @lap.entered is none
+    and @lap.samples == 0
 }
 
 // Takes a sample: the counter's reading, the error, and the time since the sample before. The
@@ -184,6 +199,7 @@ pub fn Canceller.update(edit self, count: Int, error: F64, seconds: F64) -> F64 
   claim if succeeds {
     to = @position() - (old self).turns() * @settings.counts_per_turn
     @lap.follows(old @lap, to)
+      and @waits_rightly(old self, (old @lap).is_crossed_by(to), @turns() != (old self).turns())
   }
 
   claim @changes_only_band_in_use(old self, @has_completed_turn(old self))
@@ -214,8 +230,21 @@ pub fn Canceller.update(edit self, count: Int, error: F64, seconds: F64) -> F64 
 pub fn Canceller.mark(edit self, count: Int) fails NoSample {
   claim fails == (@counter is none)
   claim if fails or old @index is :given(_) { identical(self, old self) }
+  claim if @counter is some(counter) and old @index is not :given(_) {
+    offset = (counter.offset + counter.short_way_to(count)).floor_mod(counter.counts_per_turn)
+    @index is :given(place) and identical(place, F64(offset) / F64(counter.counts_per_turn))
+  }
+
+  // All that it changes besides is the timings that were waiting for it.
   claim identical(self, Canceller { ..old self, index: @index, bands: @bands })
-  claim old @index is :awaited(_) or identical(@bands, old @bands)
+  claim if old @index is :awaited(saved) and @index is :given(place) {
+    every i, band in @bands {
+      band.is_retiming_of((old @bands)[i], place - saved, @settings.harmonics)
+    }
+  } else {
+    identical(@bands, old @bands)
+  }
+
   claim never allocates
 
   counter = @counter else fail NoSample {}
@@ -388,6 +417,17 @@ spec fn Canceller.measures_only(self, before: Canceller, is_complete: Bool) -> B
   }
 }
 
+// Only a whole turn first shows the speed. The wait ends exactly when the shaft passes angle zero
+// with the speed known and no mark awaited, and nothing is averaged or learned until it has.
+spec fn Canceller.waits_rightly(self, before: Canceller, is_whole: Bool, has_passed: Bool) -> Bool {
+  is_ready = has_passed and @speed is not none and @index is not :awaited(_)
+  (@speed is not none) == (before.speed is not none or is_whole)
+    and @is_waiting == (before.is_waiting and not is_ready)
+    and if before.is_waiting {
+      not @has_learned_since(before) and @turns_averaged() <= before.turns_averaged()
+    }
+}
+
 internal spec fn Canceller.has_learned_since(self, before: Canceller) -> Bool {
   @current == before.current and not identical(@bands[@current], before.bands[@current])
 }
@@ -413,9 +453,12 @@ fn Canceller.take_sample(edit self, move: Move, error: F64, seconds: F64) {
   spec is_complete = (old @lap).is_completed_by(move.from, move.step)
   claim @changes_only_band_in_use(old self, is_complete)
   claim @measures_only(old self, is_complete)
-  claim @lap.follows(old @lap, move.from + move.step)
+  spec to = move.from + move.step
+  spec has_passed = not (0 <= to < (old @settings).counts_per_turn)
+  claim @lap.follows(old @lap, to)
+  claim @waits_rightly(old self, (old @lap).is_crossed_by(to), has_passed)
   claim @has_correction_of(old self) or @has_restarted()
-  claim if 0 <= move.from + move.step < @settings.counts_per_turn {
+  claim if not has_passed {
     @has_correction_of(old self) and @settling.is_over == (old @settling).is_over
   }
 
@@ -429,6 +472,8 @@ fn Canceller.take_sample(edit self, move: Move, error: F64, seconds: F64) {
 fn Canceller.use_turn(edit self, turn: Turn) -> TurnUse {
   claim @changes_only_band_in_use(old self, turn.flaw is none)
   claim @measures_only(old self, turn.flaw is none)
+  claim @waits_rightly(old self, turn.speed is not none, true)
+  claim (result is :waiting_for_mark) == (@index is :awaited(_))
   claim @has_correction_of(old self) or @has_restarted()
   claim keep_frozen(@bands, old @bands)
 
@@ -467,6 +512,7 @@ fn Canceller.use_turn(edit self, turn: Turn) -> TurnUse {
 // Returns whether the band changed.
 fn Canceller.follow_speed(edit self, speed: F64) -> Bool {
   claim identical(@speed, speed) and result == (@current != old @current)
+  claim @is_waiting == old @is_waiting
   claim @changes_only_band_in_use(old self, false) and keep_frozen(@bands, old @bands)
   claim if result {
     @has_restarted()

@@ -3,7 +3,7 @@
 
 import ./core/counter { Counter, Counts }
 import ./core/lap { Lap, MinSamples }
-import ./onceperturn { Canceller, Settings }
+import ./onceperturn { Canceller, Settings, Zero }
 
 // Wherever the shaft really goes, a counter that's read before it has moved by half its size knows
 // exactly how far it went.
@@ -23,11 +23,21 @@ pub fn follow_shaft(size: Counts, counts_per_turn: Counts, path: [Int]) -> Count
   counter
 }
 
-// Where the shaft really is, the sample that's taken there, and whether `thaw` is called after it.
-pub data Visit { position: Int, error: F64, seconds: F64, thaws: Bool }
+// A canceller is either new, or restored from any text.
+pub type Origin = fresh | restored(Text, Zero)
+
+fn start(settings: Settings, origin: Origin) -> Canceller {
+  match origin {
+    :fresh => Canceller.new(settings)
+    :restored(text, zero) => Canceller.restore(settings, text, zero)
+  }
+}
+
+// Where the shaft really is, the sample that's taken there, and the calls that are made after it.
+pub data Visit { position: Int, error: F64, seconds: F64, thaws: Bool, mark: Int? }
 
 // The same through the public calls, which see only the wrapped counter. Returns `turns()`.
-pub fn count_turns(settings: Settings, path: [Visit]) -> Int {
+pub fn count_turns(settings: Settings, origin: Origin, path: [Visit]) -> Int {
   require not path.is_empty()
   require every i in 1..path.size {
     -settings.counter_size < 2 * (path[i].position - path[i - 1].position) < settings.counter_size
@@ -39,7 +49,7 @@ pub fn count_turns(settings: Settings, path: [Visit]) -> Int {
     result == (path[path.size - 1].position - shift).floor_div(settings.counts_per_turn)
   }
 
-  var canceller = Canceller.new(settings)
+  var canceller = start(settings, origin)
   for i, visit in path {
     invariant identical(canceller.settings, settings) and (canceller.counter is none) == (i == 0)
     invariant if canceller.counter is some(counter) {
@@ -56,6 +66,7 @@ pub fn count_turns(settings: Settings, path: [Visit]) -> Int {
     }
 
     if visit.thaws { canceller.thaw() }
+    if visit.mark is some(latched) { canceller.mark(latched) }
   }
 
   canceller.turns()
@@ -109,14 +120,18 @@ pub fn accepts_only_whole_turns(
 }
 
 pub data Sample { count: Int, error: F64, seconds: F64 }
-pub type Call = update(Sample) | thaw
+pub type Call = update(Sample) | thaw | mark(Int)
 
 // Whatever calls are made, a band only learns once the shaft has made a measurement's worth of
 // complete turns, each from start to finish in that band, and with the correction that it has now.
-pub fn learns_only_from_fresh_turns(settings: Settings, calls: [Call]) -> ProofOnly<Bool> {
+pub fn learns_only_from_fresh_turns(
+  settings: Settings,
+  origin: Origin,
+  calls: [Call],
+) -> ProofOnly<Bool> {
   claim if succeeds { result }
 
-  var canceller = Canceller.new(settings)
+  var canceller = start(settings, origin)
   spec var has_held = true
   spec var fresh_turns = 0
   spec var is_this_turn_fresh = true
@@ -128,6 +143,7 @@ pub fn learns_only_from_fresh_turns(settings: Settings, calls: [Call]) -> ProofO
     match call {
       :update(sample) => _ = canceller.update(sample.count, sample.error, sample.seconds)
       :thaw => canceller.thaw()
+      :mark(count) => canceller.mark(count)
     }
 
     spec is_fresh =
@@ -148,10 +164,14 @@ pub fn learns_only_from_fresh_turns(settings: Settings, calls: [Call]) -> ProofO
 // Whatever calls are made, a turn is only averaged or learned from if the shaft came in at one end
 // and left at the other, and was sampled `samples_per_cycle` times for each cycle of every
 // harmonic.
-pub fn learns_only_from_whole_turns(settings: Settings, calls: [Call]) -> ProofOnly<Bool> {
+pub fn learns_only_from_whole_turns(
+  settings: Settings,
+  origin: Origin,
+  calls: [Call],
+) -> ProofOnly<Bool> {
   claim if succeeds { result }
 
-  var canceller = Canceller.new(settings)
+  var canceller = start(settings, origin)
   var came_from = 0, samples_here = 0
   spec var has_held = true
   for call in calls {
@@ -161,7 +181,7 @@ pub fn learns_only_from_whole_turns(settings: Settings, calls: [Call]) -> ProofO
     invariant if canceller.lap.entered == :backward { came_from > canceller.turns() }
 
     :update(sample) = call else {
-      canceller.thaw()
+      if call is :mark(count) { canceller.mark(count) } else { canceller.thaw() }
       continue
     }
 
@@ -187,4 +207,47 @@ pub fn learns_only_from_whole_turns(settings: Settings, calls: [Call]) -> ProofO
   }
 
   proof_only(has_held)
+}
+
+// Whatever the text and the calls, a restored canceller gives no correction at an angle until the
+// shaft has gone right through a turn and, if the zero is marked, the mark has been given. Returns
+// false if it did.
+pub fn waits_for_speed_and_mark(
+  settings: Settings,
+  text: Str,
+  zero: Zero,
+  calls: [Call],
+  angle: F64,
+) -> Bool {
+  require angle.is_finite()
+  claim if succeeds { result }
+
+  var canceller = Canceller.restore(settings, text, zero)
+  var came_from = 0, has_gone_through = false, is_placed = zero is not :marked
+  for call in calls {
+    invariant if canceller.lap.entered == :forward { came_from < canceller.turns() }
+    invariant if canceller.lap.entered == :backward { came_from > canceller.turns() }
+    invariant has_gone_through or (canceller.is_waiting and canceller.speed is none)
+    invariant is_placed or canceller.index is :awaited(_)
+
+    here = canceller.turns()
+    var drive = 0.0
+    match call {
+      :update(sample) => drive = canceller.update(sample.count, sample.error, sample.seconds)
+      :thaw => canceller.thaw()
+      :mark(count) => {
+        canceller.mark(count)
+        is_placed = true
+      }
+    }
+
+    now = canceller.turns()
+    if came_from < here < now or came_from > here > now { has_gone_through = true }
+    if now != here { came_from = here }
+
+    is_silent = drive == 0.0 and canceller.correction_at(angle) == 0.0
+    if not (is_silent or (has_gone_through and is_placed)) { return false }
+  }
+
+  true
 }

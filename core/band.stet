@@ -2,7 +2,7 @@
 
 import math { tau }
 import ./average { Average }
-import ./harmonic { Harmonic, is_interrupted, only_moves, stays_frozen }
+import ./harmonic { Harmonic, is_interrupted, is_retimed, only_moves, stays_frozen }
 import ./phasor { Phasor }
 import ./room {
   cancelling_sizes, each_fits, fit_limit, trial_sizes, freeze_at_best, freezes, freezing_sizes,
@@ -40,6 +40,12 @@ pub spec fn Band.is_thaw_of(self, before: Band) -> Bool {
   @harmonics.size == before.harmonics.size and every i, harmonic in before.harmonics {
     is_given_up = harmonic.stage is :frozen | :unresponsive
     identical(@harmonics[i], if is_given_up { Harmonic.new() } else { harmonic })
+  }
+}
+
+pub spec fn Band.is_retiming_of(self, before: Band, shift: F64, orders: [Int]) -> Bool {
+  @harmonics.size == before.harmonics.size == orders.size and every i, harmonic in @harmonics {
+    is_retimed(before.harmonics[i], harmonic, turn_for(orders[i], shift))
   }
 }
 
@@ -111,11 +117,18 @@ fn Band.cut_to(edit self, limit: F64) {
 // angle that's larger by `shift` of a turn.
 pub fn Band.retime(edit self, shift: F64, orders: [Int]) {
   proved require orders.size == @harmonics.size
+  claim @is_retiming_of(old self, shift, orders)
 
   for i, edit harmonic in @harmonics {
-    harmonic.retime(Phasor.polar(1.0, -tau * F64(orders[i]) * shift))
+    invariant every j in 0..i {
+      is_retimed((old @harmonics)[j], @harmonics[j], turn_for(orders[j], shift))
+    }
+
+    harmonic.retime(turn_for(orders[i], shift))
   }
 }
+
+fn turn_for(order: Int, shift: F64) -> Phasor { Phasor.polar(1.0, -tau * F64(order) * shift) }
 
 // Takes a measurement of each harmonic, and chooses the next corrections. Their sizes add up to no
 // more than the limit, so their sum never has to be clipped, which would make new harmonics.

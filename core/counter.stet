@@ -30,6 +30,12 @@ pub spec fn Counter.follows(self, before: Counter) -> Bool {
     and (before.reading + step).floor_mod(@size) == @reading
 }
 
+// The step to a reading that's under half the counter backward, or up to half of it forward.
+pub spec fn Counter.short_way_to(self, reading: Int) -> Int {
+  furthest_back = (@size - 1) / 2
+  (reading - @reading + furthest_back).floor_mod(@size) - furthest_back
+}
+
 pub fn Counter.new(size: Counts, counts_per_turn: Counts, reading: Int) -> Counter {
   claim result.position() == reading.floor_mod(counts_per_turn)
 
@@ -63,7 +69,7 @@ pub fn Counter.advance(edit self, reading: Int) -> Move {
 
 // How far into its turn a reading is, if it lies the shorter way around the counter.
 pub fn Counter.offset_of(self, reading: Int) -> Offset {
-  claim result < @counts_per_turn
+  claim result == (@offset + @short_way_to(reading)).floor_mod(@counts_per_turn)
 
   (@offset + @step_to(reading.floor_mod(@size))).floor_mod(@counts_per_turn)
 }

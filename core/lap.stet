@@ -48,6 +48,7 @@ pub fn Lap.advance(edit self, move: Move, seconds: F64) -> Turn? {
   claim (result is none) == (0 <= move.from + move.step < @counts_per_turn)
   claim if result is some(turn) {
     (turn.flaw is none) == (old self).is_completed_by(move.from, move.step)
+      and (turn.speed is not none) == (old self).is_crossed_by(move.from + move.step)
   }
 
   claim @follows(old self, move.from + move.step)
@@ -88,15 +89,18 @@ pub spec fn Lap.follows(self, before: Lap, to: Int) -> Bool {
   }
 }
 
-// Whether a step from that offset ends a whole turn that's fit to be measured.
-pub spec fn Lap.is_completed_by(self, from: Int, step: Int) -> Bool {
-  leaves_by_far_end = match @entered {
-    some(:forward) => from + step >= @counts_per_turn
-    some(:backward) => from + step < 0
+// Whether a sample at `to` leaves by the other end from the one that the shaft came in at.
+pub spec fn Lap.is_crossed_by(self, to: Int) -> Bool {
+  match @entered {
+    some(:forward) => to >= @counts_per_turn
+    some(:backward) => to < 0
     none => false
   }
+}
 
-  leaves_by_far_end
+// Whether a step from that offset ends a whole turn that's fit to be measured.
+pub spec fn Lap.is_completed_by(self, from: Int, step: Int) -> Bool {
+  @is_crossed_by(from + step)
     and @samples >= @min_samples
     and @flaw is none
     and step.abs() * @min_samples < 2 * @counts_per_turn

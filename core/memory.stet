@@ -107,9 +107,33 @@ pub fn Harmonic.note_cut(edit self) {
   if edit @before_upset is some(earlier) { earlier.watch.note_cut() }
 }
 
+// Every timing has been turned by the same phasor, and nothing else has changed.
+pub spec fn is_retimed(before: Harmonic, after: Harmonic, turn: Phasor) -> Bool {
+  is_applied = before.stage is :cancelling | :frozen
+  identical(after, Harmonic {
+    ..before,
+    correction: if is_applied { before.correction.times(turn) } else { before.correction },
+    goal: before.goal.times(turn),
+    latest: before.latest.map(latest => turned(latest, turn)),
+    best: before.best.map(best => turned(best, turn)),
+    before_upset: before.before_upset.map(earlier => {
+      Checkpoint { ..earlier, outcome: turned(earlier.outcome, turn) }
+    }),
+  })
+}
+
+spec fn turned(outcome: Outcome, turn: Phasor) -> Outcome {
+  Outcome {
+    correction: outcome.correction.times(turn),
+    measured: Measurement { ..outcome.measured, wave: outcome.measured.wave.times(turn) },
+  }
+}
+
 // Turns every timing by the phase of `turn`, whose size is 1. A response only relates one timing to
 // another, so it stays as it is.
 pub fn Harmonic.retime(edit self, turn: Phasor) {
+  claim is_retimed(old self, self, turn)
+
   if @stage is :cancelling | :frozen { @correction = @correction.times(turn) }
   @goal = @goal.times(turn)
   if edit @latest is some(latest) { latest.retime(turn) }
