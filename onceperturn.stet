@@ -75,7 +75,7 @@ pub type Canceller {
   spectrum: Spectrum,
   internal readonly settling: Settling,
   averages: List<Average>,
-  bands: List<Band>,
+  internal readonly bands: List<Band>,
   current: Size = 0,
   internal readonly index: Mark = :unknown,
   // A restored canceller gives no correction, and learns nothing, until it knows what to apply.
@@ -354,6 +354,15 @@ pub fn Canceller.thaw(edit self) {
 pub fn Canceller.save(self) -> Text { @learned().line() }
 
 internal fn Canceller.learned(self) -> Save {
+  claim result.bands.size == @bands.size and every band, saved in result.bands {
+    identical(saved.speeds, speeds.span_of(@settings.band_edges, band))
+      and saved.harmonics.size == @settings.harmonics.size
+      and every i, harmonic in saved.harmonics {
+        harmonic.order == @settings.harmonics[i]
+          and identical(harmonic.memory, @bands[band].harmonics[i].memory())
+      }
+  }
+
   Save {
     mark: @index.place(),
     awaits_mark: @index is :awaited(_),

@@ -2,7 +2,9 @@
 // proved.
 
 import ./core/counter { Counter, Counts }
+import ./core/harmonic { is_recalled }
 import ./core/lap { Lap, MinSamples }
+import ./core/speeds { span_of }
 import ./onceperturn { Canceller, Settings, Zero }
 
 // Wherever the shaft really goes, a counter that's read before it has moved by half its size knows
@@ -250,4 +252,28 @@ pub fn waits_for_speed_and_mark(
   }
 
   true
+}
+
+// With the same settings, each harmonic of each band gets back its own state from a save, less only
+// an unfinished trial and its steps toward a stall.
+pub fn recalls_what_was_saved(
+  canceller: Canceller,
+  zero: Zero,
+  band: Size,
+  i: Size,
+) -> ProofOnly<Bool> {
+  require zero is not :lost
+  require band < canceller.bands.size and i < canceller.settings.harmonics.size
+  claim result
+
+  settings = canceller.settings
+  saved = canceller.learned()
+  span = span_of(settings.band_edges, band)
+  prove every other in 0..saved.bands.size {
+    (saved.bands[other].speeds == span) == (other == band)
+  }
+
+  prove every j, order in settings.harmonics { (order == settings.harmonics[i]) == (j == i) }
+  recalled = saved.recall(span, settings.harmonics, zero)
+  proof_only(is_recalled(canceller.bands[band].harmonics[i], recalled[i]))
 }

@@ -5,8 +5,8 @@ import ./average { Average }
 import ./harmonic { Harmonic, is_interrupted, is_retimed, only_moves, stays_frozen }
 import ./phasor { Phasor }
 import ./room {
-  cancelling_sizes, each_fits, fit_limit, trial_sizes, freeze_at_best, freezes, freezing_sizes,
-  frozen_sizes, room_after, size_if,
+  cancelling_sizes, each_fits, fit_limit, fit_lower_limit, trial_sizes, freeze_at_best, freezes,
+  freezing_sizes, frozen_sizes, room_after, size_if,
 }
 import ./settings { Settings }
 import ./sharing { Bid, share }
@@ -85,32 +85,67 @@ pub fn Band.new(harmonic_count: Size) -> Band {
 // Corrections that fit the limit are left exactly as they were saved.
 pub fn Band.restore(take harmonics: List<Harmonic>, limit: F64) -> Band {
   proved require limit > 0.0
+  claim result.harmonics.size == (old harmonics).size
+  claim if total_size(old harmonics) > limit * (1.0 + 1e-12) {
+    fit_lower_limit(result.harmonics, limit)
+  } else {
+    identical(result.harmonics, old harmonics)
+  }
 
-  total = harmonics.sum(harmonic => harmonic.correction.size())
   var band = Band { ..Band.new(harmonics.size), harmonics }
-  if total > limit * (1.0 + rounding) { band.cut_to(limit) }
+  if total_size(band.harmonics) > limit * (1.0 + rounding) { band.cut_to(limit) }
   band
+}
+
+pub fn total_size(harmonics: [Harmonic]) -> F64 {
+  harmonics.sum(harmonic => harmonic.correction.size())
 }
 
 // Frozen harmonics are served first, in order, and the rest are scaled down together.
 fn Band.cut_to(edit self, limit: F64) {
   proved require limit > 0.0
+  claim @harmonics.size == old @harmonics.size and fit_lower_limit(@harmonics, limit)
 
-  var room = limit, total = 0.0
-  for edit harmonic in @harmonics {
-    if harmonic.stage is :frozen {
-      harmonic.cut_frozen(room)
-      room = room_beside(harmonic, room)
-    } else {
-      total += harmonic.correction.size()
-    }
-  }
+  room = @cut_frozen(limit)
+  spec served = self
+  total = @harmonics.sum(harmonic => {
+    if harmonic.stage is :cancelling { harmonic.correction.size() } else { 0.0 }
+  })
 
   if total > room {
     for edit harmonic in @harmonics { harmonic.note_cut() }
   }
 
   @give_way(if total > room { room / total } else { 1.0 }, room)
+  prove identical(frozen_sizes(@harmonics), frozen_sizes(served.harmonics))
+}
+
+// Returns the room that the frozen harmonics leave.
+fn Band.cut_frozen(edit self, limit: F64) -> F64 {
+  proved require limit > 0.0
+  claim @harmonics.size == old @harmonics.size and each_fits(limit, frozen_sizes(@harmonics))
+  claim identical(result, room_after(limit, frozen_sizes(@harmonics)))
+
+  var left = limit
+  spec var sizes: [F64?] = []
+  for i, edit harmonic in @harmonics {
+    invariant sizes.size == i
+      and identical(left, room_after(limit, sizes))
+      and each_fits(limit, sizes)
+    invariant every j in 0..i {
+      identical(sizes[j], size_if(@harmonics[j].stage is :frozen, @harmonics[j]))
+    }
+
+    if harmonic.stage is :frozen {
+      harmonic.cut_frozen(left)
+      left = room_beside(harmonic, left)
+    }
+
+    spec sizes = sizes + [size_if(harmonic.stage is :frozen, harmonic)]
+  }
+
+  prove identical(sizes, frozen_sizes(@harmonics))
+  left
 }
 
 // Keeps a restored band's waves where they were on the shaft, now that each place there has an

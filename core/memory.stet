@@ -25,7 +25,23 @@ pub data Memory {
   before_upset: Checkpoint?,
 }
 
+// An unfinished trial and any runs of steps have been dropped, and nothing else has changed.
+pub spec fn is_recalled(before: Harmonic, after: Harmonic) -> Bool {
+  if before.stage is :in_trial(_) | :after_trial(_) {
+    identical(after, Harmonic {
+      ..before,
+      stage: :before_trial,
+      correction: zero,
+      runs: Runs.new(),
+    })
+  } else {
+    identical(after, Harmonic { ..before, runs: Runs.new() })
+  }
+}
+
 pub fn Harmonic.memory(self) -> Memory {
+  claim is_recalled(self, result.recall())
+
   Memory {
     standing: match @stage {
       :before_trial | :in_trial(_) | :after_trial(_) => :learning
@@ -92,6 +108,8 @@ pub fn Memory.recall(self) -> Harmonic {
 
 // Keeps just the status and the response, which are the same wherever angle zero is.
 pub fn Memory.recall_without_timings(self) -> Harmonic {
+  claim identical(result.correction, zero) and result.best is none and result.latest is none
+
   Harmonic { stage: @recall().stage, response: @response, is_limited: @is_limited }
 }
 

@@ -47,7 +47,7 @@ InvalidSetting is Shown {
 pub spec fn Settings.is_valid(self) -> Bool {
   count = @harmonics.size
   count >= 1
-    and Set.of(@harmonics).size == count
+    and @harmonics.all_distinct(order => order)
     and @samples_per_cycle >= 4
     and every order in @harmonics {
       1 <= order and order * @samples_per_cycle <= @counts_per_turn
