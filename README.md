@@ -46,8 +46,11 @@ This prints `1x: cancelling, 0.000 left`, and the same for `2x`. [demo/main.stet
 | `correction_at(angle)` | The correction for any finite angle, in radians. |
 | `reports()`, `reports_at(speed)` | Each harmonic's `status`, `remaining` error, `correction` and `response`, in the present band or another. |
 | `thaw()` | Learns every frozen or unresponsive harmonic again. |
+| `mark(count)` | Takes the reading that was latched at the index mark. Only the first counts. Fails with `NoSample` before any sample. |
+| `save()` | One line of plain text, with what every band has learned and where the mark is. It allocates memory, so call it outside a tight loop. |
+| `Canceller.restore(settings, text, zero)` | Carries on from a save, as [below](#across-a-power-up). Fails with `InvalidSetting` or `InvalidSave`. |
 | `angle()`, `turns()`, `speed` | Where the shaft is, and how fast it's turning. |
-| `last_turn` | Whether the latest turn was measured, and if not, why. Look here if nothing is being learned. |
+| `last_turn` | Whether the latest turn was measured, and if not, why. Look here if nothing is being learned. It's `waiting_for_mark` if a restored canceller needs the mark. |
 
 A status is `learning`, `cancelling`, `limited`, `frozen` or `unresponsive`. An error or a correction is a `Phasor`, which for harmonic k stands for `size() * cos(k * angle + phase())`.
 
@@ -56,8 +59,8 @@ A status is `learning`, `cancelling`, `limited`, `frozen` or `unresponsive`. An 
 - **Set the bands** so that the machine's response shifts by no more than about 45° across one. Use narrow ones near a resonance. With the defaults, a band learns in 15 turns, and then halves the error every 5.
 
 A harmonic goes back to its best earlier correction and is `frozen` if it keeps worsening, or if it stalls: its steps make no difference, as when the drive is off. The best correction is the one that left the least error, until a different one leaves less than the trial's effect, which shows that the machine has changed. Both rules have limits:
-- **A drive that's off while the speed changes can go unnoticed.** So can one that leaves no more error than the trial's effect, or a third of the correction's. The correction then climbs to the limit, and is all applied when the drive comes back.
-- **A machine that responds can look stalled,** if it has lost about nine tenths of its gain, or if a disturbance grows steadily from near nothing and leaves more than the trial's effect.
+- **A drive that's off while the speed changes can go unnoticed.** So can one that leaves no more error than the trial's effect, or a third of the correction's, as with a disturbance of 0.15 and a trial of 0.2, or a gain that had first fallen to 0.3. The correction then climbs to the limit, and is all applied when the drive comes back. Under the trial's effect, the best correction climbs with it.
+- **A machine that responds can look stalled,** if it has lost about nine tenths of its gain, or if a disturbance grows steadily from near nothing, or passes through it, and leaves more than the trial's effect. With the default `step`, a trial of 0.2 and a gain of 1, that takes 0.021 a turn.
 - **A best correction can still go out of date** if the error never gets under the trial's effect, as under a tight limit.
 
 The other settings have defaults:
@@ -73,12 +76,73 @@ The other settings have defaults:
 
 A sample took about 90 ns with 3 harmonics, and 210 ns with 16. [NOTES.md](NOTES.md) has the finer rules.
 
+## Across a power-up
+Save what's been learned, and start from it the next time. Here the encoder's zero moves in between, so the timings are placed by its index mark.
+
+```stet
+import local/onceperturn { Canceller, Settings }
+import math { tau }
+
+const settings = Settings {
+  harmonics: [1],
+  counts_per_turn: 1000,
+  counter_size: 65_536,
+  band_edges: [],
+  limit: 2.0,
+  trial: 0.1,
+}
+
+// Stands in for your machine. The counter starts from 0, when the shaft is `start` counts around.
+fn run(edit canceller: Canceller, start: Int, turns: Int) {
+  var correction = 0.0, error = 0.0
+  for tick in 0..100 * turns {
+    count = tick * 10 % 65_536
+    place = (start + tick * 10) % 1000
+    error = (tau * F64(place) / 1000.0).cos() + 0.8 * correction
+    correction = canceller.update(count, error, 0.001)
+
+    // Whenever your encoder has latched a reading at its index mark, pass that on.
+    if place == 300 { canceller.mark(count) }
+  }
+
+  Console.print("{error.abs().to_fixed(3)} left after {turns} turns")
+}
+
+fn main() {
+  var today = Canceller.new(settings)
+  run(edit today, start: 0, turns: 100)
+  text = today.save()  // Keep this in a file, or in flash.
+
+  var tomorrow = Canceller.restore(settings, text, :marked)
+  run(edit tomorrow, start: 550, turns: 3)
+}
+```
+
+This prints `0.000 left after 100 turns`, and then `0.000 left after 3 turns`.
+
+| Your zero is | What's restored |
+|-|-|
+| `:kept`, as with an absolute encoder | Everything but unfinished trials and steps toward a stall. |
+| `:marked` | The same, with the timings turned to the same places on the shaft. |
+| `:lost` | Only statuses and responses. Each harmonic starts from no correction, and needs no trial if it has a response. A frozen one has no correction until `thaw`. |
+
+A restored canceller gives no correction and learns nothing until a whole turn has shown the speed and, if marked, you've given the mark. The correction then starts as the shaft passes angle zero. You can save while it waits. If it was still waiting for the mark, that text needs the mark even when it's restored as `:kept`.
+
+The new settings apply. Harmonics are matched by number, and bands by their direction and both edges. Any others start afresh. Under a lower limit, frozen harmonics are served first, in order, and the rest are scaled down together.
+
+A text is refused whole with an `InvalidSave`: `damaged` if it's cut short or changed, `unknown_version`, or `no_mark` if the zero is marked and the save has none. That last one can still be restored as `:lost`.
+
+Restoring has limits:
+- **A zero that's wrongly called kept can't be detected.** The corrections then fall on the wrong places, and can double the error. The zero is only kept if each place on the shaft has the same `angle()` as before. The first reading sets that, so a counter that survives a restart isn't enough unless its size is a multiple of `counts_per_turn`.
+- **An encoder that slips after the mark can't be detected,** since later marks are ignored. The next save then has its mark in the wrong place.
+- **The checksum catches accidents,** and not a text from another machine or one that was made to pass it.
+
 ## What's proved
-These hold for any settings, and any order of calls to `update` and `thaw`. [proved.stet](proved.stet) has the laws that span many calls.
+These hold for any settings, for a new canceller or one restored from any text, and for any order of calls to `update`, `thaw` and `mark`. [proved.stet](proved.stet) has the laws that span many calls.
 
 **The limit**
-- `update` returns the corrections of the band in use, added up at the shaft's angle, and clamped to the limit. So no correction that's returned is beyond it. That the sum is a number is checked on every call.
-- Before that clamp, no harmonic is given more of the limit than the others have left. Frozen ones come first, then trials, and then those that are cancelling. The rest have no correction. Sizes and what's left are as floats work them out, and that the clamp then only takes off rounding error is only tested.
+- `update` returns the corrections of the band in use, added up at the shaft's angle, and clamped to the limit, or 0 while a restored canceller waits. So no correction that's returned is beyond it. That the sum is a number is checked on every call.
+- Before that clamp, no measurement gives a harmonic more of the limit than the others have left. Frozen ones come first, then trials, and then those that are cancelling. The rest have no correction. Sizes and what's left are as floats work them out, and that the clamp then only takes off rounding error is only tested.
 
 **The counter**
 - If it moves by less than half its size between samples that are accepted, `turns()` and `angle()` give the shaft's exact position, through any number of wraps in either direction.
@@ -96,16 +160,22 @@ These hold for any settings, and any order of calls to `update` and `thaw`. [pro
 - A harmonic's best correction is replaced exactly when a smaller error is measured, or when it's cancelling and measures an error under the trial's effect with a correction that's more than `trial` from the best.
 - It freezes exactly when it's cancelling and its count of worsenings reaches `patience`, or the rule for stalls finds one. It's then given its best correction, and no later sample changes that. The correction is only cut if it doesn't fit the limit beside other frozen ones, and that the cut is no deeper than needed is only tested.
 - By the rule that keeps that count, a rise of over 3 times the noise plus 2% always adds to it, unless it's harmless, predicted or excused. An error under 3 times the noise never does, and a harmless one clears it. That every measurement gets all of this rule is only tested.
-- Where the speed hasn't risen and the step wasn't expected to raise the error, nothing is excused. At every such measurement that isn't harmless, a rise that large adds to the count, and a smaller one doesn't raise the level that the next is judged from. Working out the noise, the prediction, what's harmless, the size of an excuse elsewhere, and whether to compare with the last measurement or the one before a wild sample is only tested.
+- Where the speed hasn't risen and the step wasn't expected to raise the error, nothing is excused. At every such measurement that isn't harmless, and isn't the first since the zero was lost, a rise that large adds to the count, and a smaller one doesn't raise the level that the next is judged from. Working out the noise, the prediction, what's harmless, the size of an excuse elsewhere, and whether to compare with the last measurement or the one before a wild sample is only tested.
 - By the rule for stalls, a run of steps isn't one if it has fewer than `patience`, if it should have changed the error by less than its size, or if it changed it by a fifth of what it should. Nor is it if the error is within the trial's effect, or a third of the earlier correction's. Every measurement while cancelling ends or lengthens each run. Which runs it ends, and that a harmonic is called stalled just when one of its runs meets the conditions, are only tested.
 
+**Saving and restoring**
+- A restored canceller gives no correction, at any angle, until the shaft has gone right through a turn and, if the zero is marked, the mark has been given. It learns nothing meanwhile. The wait ends at the first pass of angle zero when the speed is known and no mark is awaited.
+- With the same settings, and the zero kept or marked, what's saved gives each harmonic of each band its own state back, less only an unfinished trial and its steps toward a stall. Writing that as text, reading it again and putting each band in its place are only tested.
+- A restored band whose sizes add up to no more than the limit, give or take a part in 10^12, is left exactly as it is. In any other, no harmonic gets more than the others have left, with frozen ones first. That the cut is even, and no deeper than needed, is only tested.
+- The mark is placed the shorter way around the counter, and only the first counts. If it was awaited, it turns every timing of a harmonic by the same amount, in every band. It changes nothing else. That this amount puts a correction on the same place on the shaft is only tested.
+
 **Calls**
-- `Canceller.new` fails exactly when a setting is out of range, and never panics. `update` fails exactly when its time is negative or not finite, and then changes nothing.
-- No index, sum or conversion can go out of range, apart from counts that would take billions of samples to overflow.
-- `update` and `correction_at` never allocate memory.
+- `Canceller.new` fails exactly when a setting is out of range, and never panics. `Canceller.restore` refuses the same settings, and never panics on any text. `mark` fails exactly when there has been no sample. `update` fails exactly when its time is negative or not finite, and then changes nothing.
+- No index, sum or conversion can go out of range, apart from counts that would take billions of samples to overflow. That a text with such a count is refused is only tested.
+- `update`, `correction_at` and `mark` never allocate memory.
 
 ## What's checked at run time
-A call panics if `correction_at` is given an angle that isn't finite, if `reports_at` is given a NaN, or if the turns pass 2^63. A few more checks guard against a bug in the package, such as a correction that's NaN. That no input trips those is only tested.
+A call panics if `correction_at` is given an angle that isn't finite, if `reports_at` is given a NaN, or if the turns pass 2^63. A few more checks guard against a bug in the package, such as a correction that's NaN. That no input trips those, even after restoring a forged text, is only tested.
 
 ## What's only tested
 The proofs rule out harm, and a canceller that never learned would satisfy them. The rest is tested on simulated machines, with no real hardware:
@@ -113,6 +183,8 @@ The proofs rule out harm, and a canceller that never learned would satisfy them.
 - The accuracy of measurements and responses, the trigonometry behind a `Phasor`, and that reports show what's in use.
 - That gaps, backtracking and bad errors spoil a turn, and that the wait lasts as long as the settings say.
 - That a tight limit is used in full, and shared so as to leave the least error.
+- That a text which is cut short or changed is refused, and that a canceller's own save never is.
+- Matching harmonics and bands to other settings, starting again with the zero lost, and that a lower limit's cut isn't taken for worsening.
 - Recognizing that a harmonic keeps worsening, and that noise, a wild sample, giving way or a changing speed isn't mistaken for it.
 - Recognizing a stall through noise and wild samples, and that a limit, small steps or a gentle drift isn't mistaken for one.
 
