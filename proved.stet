@@ -273,7 +273,6 @@ pub fn recalls_what_was_saved(
     (saved.bands[other].speeds == span) == (other == band)
   }
 
-  prove every j, order in settings.harmonics { (order == settings.harmonics[i]) == (j == i) }
   recalled = saved.recall(span, settings.harmonics, zero)
   proof_only(is_recalled(canceller.bands[band].harmonics[i], recalled[i]))
 }

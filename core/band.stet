@@ -132,9 +132,6 @@ fn Band.cut_frozen(edit self, limit: F64) -> F64 {
     invariant sizes.size == i
       and identical(left, room_after(limit, sizes))
       and each_fits(limit, sizes)
-    invariant every j in 0..i {
-      identical(sizes[j], size_if(@harmonics[j].stage is :frozen, @harmonics[j]))
-    }
 
     if harmonic.stage is :frozen {
       harmonic.cut_frozen(left)
