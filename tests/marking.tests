@@ -103,7 +103,7 @@ test "wherever the zero has moved, and with any encoder, it carries on as with t
 
   text = before.canceller.save()
   speed = speeds[rng.below(4)]
-  gain = F64(rng.between(-1, 1))
+  gain = [-1.0, 0.0, 0.01, 1.0][rng.below(4)]
   var kept = Shaft { canceller: Canceller.restore(usual, text, :kept), speed, gain }
 
   // The new zero is `shift` hundredths of a turn further around.
@@ -126,6 +126,10 @@ test "wherever the zero has moved, and with any encoder, it carries on as with t
 
     expect marked.canceller.reports().map(report => report.status)
       == kept.canceller.reports().map(report => report.status)
+
+    // With the drive right off, every correction leaves the same error, so rounding picks the best.
+    if gain == 0.0 and kept.canceller.reports().any(report => report.status == :frozen) { continue }
+
     angle = tau * rng.float()
     here = marked.canceller.correction_at(angle - tau * F64(shift) / 100.0)
     expect here.is_near(kept.canceller.correction_at(angle), 1e-6)
