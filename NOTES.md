@@ -1,10 +1,11 @@
 # Notes
 
 ## Open questions
-- What should `kept` do with a save that was made while waiting for the mark? Its timings are still from the zero before last, so applying them as saved would break rules 10 and 11. It goes on waiting for the mark, as if I had said `marked`.
+- Should a frozen correction grow back when the limit is raised again? Extra room is taken up by steps, and a frozen harmonic takes none. So it stays as it was cut until `thaw`, as it does after restoring.
+- Should a lower limit spare the bands that aren't in use until the shaft gets to them? The limit holds at once at every speed, so each band that doesn't fit is cut by the call, even if the one in use fits.
 
 ## Rules that must always hold
-1. The correction that I'm given is never beyond my limit, at any angle.
+1. The correction that I'm given is never beyond my limit, at any angle. A new limit holds from the moment that I set it.
 2. My counter wrapping around never loses or adds a turn.
 3. Nothing is learned from part of a turn, or from a turn with too few samples.
 4. A harmonic that keeps getting worse goes back to its best earlier correction, and stays there.
@@ -16,6 +17,7 @@
 10. With the same settings, and my zero kept or marked, each restored correction is the one that I saved, at the same place on the shaft.
 11. No saved correction is applied before the speed and its place on the shaft are known.
 12. No text, however it was made, crashes my program or takes the correction past my limit.
+13. Being able to set the limit changes no correction in a program that never sets one.
 
 ## Other rules
 - Each sample says how long it has been since the last one, since speed bands need the time.
@@ -26,7 +28,7 @@
 - Each direction has its own bands, and each band starts from no correction. The slowest reaches down to zero, and the fastest has no top.
 - The band is chosen from each whole turn's mean speed, and is kept until that's 2% past an edge. So after a change of speed or direction, the old correction stays for up to two turns, and a stopped shaft keeps it.
 - A turn's speed is only known to a count, or to a sample if those are closer. A change within that doesn't move `speed` or spoil a trial.
-- Corrections change in one jump, as the shaft passes angle zero, or at once on `thaw`.
+- Corrections change in one jump, as the shaft passes angle zero, or at once on `thaw` or when a lower limit cuts them.
 - A trial must move its harmonic by 4 times the noise, and at least about 0.5% of its size. One that's spoiled by a changing disturbance or speed, or by leaving the band, is repeated and uses up no attempt. So is one that doesn't show and has 4 times the noise in one of its three measurements as in another.
 - Spoiled trials are repeated without end. A coarse encoder can spoil them too, if its counts beat slowly against the samples.
 - An error under twice the noise isn't chased. Nor is a change that comes partway through a measurement, until the next one. That shows as noise that's 4 times what it was, and over 1% of the error.
@@ -53,8 +55,12 @@
 - With the zero kept, the saved mark is carried on to the next save, until I give one. With the zero lost, it's dropped.
 - Any whole turn shows a restored canceller the speed, even one that's skipped. Once it has that and any mark that it needs, the correction starts at the next pass of angle zero, either way.
 - While the mark is awaited, each turn is reported as `waiting_for_mark`, whatever else was wrong with it.
+- A save that was made while waiting for the mark goes on waiting for it, even with the zero kept, since its timings are still from the zero before.
 - While it waits, reports show the restored corrections, though none is applied. Their timings are turned when I give the mark. `thaw` works as usual.
-- A restored `limited` or `cancelling` status stays as it was saved until the next step, whatever the new limit. With the zero lost, the first measurement is the level that worsening is judged from.
+- A `limited` or `cancelling` status stays as it was until the next step, whatever limit is set or restored with. With the zero lost, the first measurement is the level that worsening is judged from.
 - Corrections fit a limit if their sizes add up to no more than it, give or take a part in 10^12 for rounding. A best correction isn't cut to a lower limit until the harmonic freezes.
 - If a lower limit's cut should raise the error, the next measurement is neither a rise nor a fall, however large, and later ones are judged from it. A runaway whose error fell with the cut still counts as staying at its height.
+- A cut in the band in use drops the measurement that's under way. The rest of that turn is waited for, and then the usual settling. A cut in another band interrupts nothing.
+- A trial goes on through a cut, and is only made smaller if frozen harmonics leave it too little room. If it then doesn't show, it uses up an attempt as usual.
+- A cut isn't a step toward a stall. It ends each run that began with a larger correction than it leaves. In any other, it only takes back part of the steps.
 - Bad settings are reported before a bad text, and that before a missing mark. A text may end with a line break or spaces. One with a right checksum is still `damaged` if it holds a correction, a response, an error or a count that no canceller could have.
