@@ -38,7 +38,8 @@ pub data Settings {
   turns_per_measurement: Int = 4,
 }
 
-pub data InvalidSetting { name: Text, problem: Text }
+// These are literals, so that a control loop can be refused a limit without an allocation.
+pub data InvalidSetting { name: Literal, problem: Literal }
 
 InvalidSetting is Shown {
   fn text(self) -> Text { "{@name} {@problem}" }
@@ -92,13 +93,7 @@ pub fn Settings.check(self) fails InvalidSetting {
     demand(@band_edges[i - 1] < @band_edges[i], "band_edges", "must be in rising order")
   }
 
-  demand(0.0 < @limit <= max_limit, "limit", "must be above 0, and at most 1e150")
-  demand(
-    0.0 < @trial <= @limit / F64(@harmonics.size),
-    "trial",
-    "must be above 0, and at most the limit divided by the number of harmonics",
-  )
-
+  @check_limit(@limit)
   demand(0.0 < @step <= 1.0, "step", "must be above 0, and at most 1")
   demand(@trial_attempts >= 1, "trial_attempts", "must be at least 1")
   demand(@patience >= 1, "patience", "must be at least 1")
@@ -110,7 +105,19 @@ pub fn Settings.check(self) fails InvalidSetting {
   )
 }
 
-fn demand(is_met: Bool, name: Str, problem: Str) fails InvalidSetting {
+// Whether this limit would do, beside the other settings.
+pub fn Settings.check_limit(self, limit: F64) fails InvalidSetting {
+  claim never allocates
+
+  demand(0.0 < limit <= max_limit, "limit", "must be above 0, and at most 1e150")
+  demand(
+    0.0 < @trial <= limit / F64(@harmonics.size),
+    "trial",
+    "must be above 0, and at most the limit divided by the number of harmonics",
+  )
+}
+
+fn demand(is_met: Bool, name: Literal, problem: Literal) fails InvalidSetting {
   if not is_met { fail InvalidSetting { name, problem } }
 }
 
