@@ -88,7 +88,7 @@ pub type Canceller {
 }
   claim @settings.is_valid()
 
-  // Each part works to the settings, and those never change.
+  // Each part works to the settings, and only the limit ever changes.
   claim if @counter is some(counter) {
     counter.size == @settings.counter_size and counter.counts_per_turn == @settings.counts_per_turn
   }
@@ -103,7 +103,7 @@ pub type Canceller {
     @lap.min_samples >= order * @settings.samples_per_cycle
   }
 
-  claim every method { identical(@settings, old @settings) }
+  claim every method except [set_limit] { identical(@settings, old @settings) }
 
   // No correction is given while the mark is awaited, and only `mark` changes what's known of it.
   claim if @index is :awaited(_) { @is_waiting }
@@ -156,7 +156,7 @@ pub fn Canceller.restore(take chosen: Settings, text: Str, zero: Zero) -> Cancel
   for i, edit band in canceller.bands {
     span = speeds.span_of(canceller.settings.band_edges, i)
     harmonics = saved.recall(span, canceller.settings.harmonics, zero)
-    band = Band.restore(harmonics, canceller.settings.limit)
+    band = Band.restore(harmonics, canceller.settings)
   }
 
   canceller.index = saved.mark_for(zero)
@@ -257,6 +257,25 @@ pub fn Canceller.mark(edit self, count: Int) fails NoSample {
 
   @index = :given(place)
 }
+
+// Sets the limit for every speed. Corrections that don't fit it are cut at once, and any extra room
+// is taken up from the next step. It's refused just as it would be in the settings.
+pub fn Canceller.set_limit(edit self, limit: F64) fails InvalidSetting {
+  claim never allocates
+
+  @settings.check_limit(limit)
+  @settings.limit = limit
+
+  var is_disturbed = false
+  for i, edit band in @bands {
+    if band.fit(@settings) and i == @current { is_disturbed = true }
+  }
+
+  if is_disturbed { @restart_measurement(Settling.mid_turn(@settings)) }
+}
+
+// The limit that's in force.
+pub fn Canceller.limit(self) -> F64 { @settings.limit }
 
 // The correction for any angle, in radians, in the present speed band.
 pub fn Canceller.correction_at(self, angle: F64) -> F64 {

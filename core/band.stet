@@ -49,6 +49,20 @@ pub spec fn Band.is_retiming_of(self, before: Band, shift: F64, orders: [Int]) -
   }
 }
 
+// Corrections that were too large for the limit now fit it, and any others are as they were.
+pub spec fn Band.is_fitting_of(self, before: [Harmonic], limit: F64) -> Bool {
+  @harmonics.size == before.size
+    and if exceed(before, limit) {
+      fit_lower_limit(@harmonics, limit)
+    } else {
+      identical(@harmonics, before)
+    }
+}
+
+pub spec fn exceed(harmonics: [Harmonic], limit: F64) -> Bool {
+  total_size(harmonics) > limit * (1.0 + 1e-12)
+}
+
 // All that `learn` promises.
 pub spec fn Band.has_learned_from(self, before: Band, settings: Settings) -> Bool {
   room = room_after(settings.limit, frozen_sizes(before.harmonics))
@@ -83,31 +97,38 @@ pub fn Band.new(harmonic_count: Size) -> Band {
 }
 
 // Corrections that fit the limit are left exactly as they were saved.
-pub fn Band.restore(take harmonics: List<Harmonic>, limit: F64) -> Band {
-  proved require limit > 0.0
-  claim result.harmonics.size == (old harmonics).size
-  claim if total_size(old harmonics) > limit * (1.0 + 1e-12) {
-    fit_lower_limit(result.harmonics, limit)
-  } else {
-    identical(result.harmonics, old harmonics)
-  }
+pub fn Band.restore(take harmonics: List<Harmonic>, settings: Settings) -> Band {
+  proved require settings.limit > 0.0
+  claim result.is_fitting_of(old harmonics, settings.limit)
 
   var band = Band { ..Band.new(harmonics.size), harmonics }
-  if total_size(band.harmonics) > limit * (1.0 + rounding) { band.cut_to(limit) }
+  _ = band.fit(settings)
   band
+}
+
+// Cuts the corrections if they don't fit the limit, and returns whether it had to.
+pub fn Band.fit(edit self, settings: Settings) -> Bool {
+  proved require settings.limit > 0.0
+  claim @is_fitting_of(old @harmonics, settings.limit)
+  claim result == exceed(old @harmonics, settings.limit)
+
+  is_over = total_size(@harmonics) > settings.limit * (1.0 + rounding)
+  if is_over { @cut_to(settings.limit, settings.trial) }
+  is_over
 }
 
 pub fn total_size(harmonics: [Harmonic]) -> F64 {
   harmonics.sum(harmonic => harmonic.correction.size())
 }
 
-// Frozen harmonics are served first, in order, and the rest are scaled down together.
-fn Band.cut_to(edit self, limit: F64) {
+// Frozen harmonics are served first, in order, and then trials. The rest are scaled down together.
+fn Band.cut_to(edit self, limit: F64, trial: F64) {
   proved require limit > 0.0
   claim @harmonics.size == old @harmonics.size and fit_lower_limit(@harmonics, limit)
 
-  room = @cut_frozen(limit)
+  var room = @cut_frozen(limit)
   spec served = self
+  room = @inject_trials(trial, room)
   total = @harmonics.sum(harmonic => {
     if harmonic.stage is :cancelling { harmonic.correction.size() } else { 0.0 }
   })

@@ -64,8 +64,11 @@ pub spec fn fit_limit(before: [Harmonic], after: [Harmonic], limit: F64) -> Bool
     and each_fits(for_cancelling, cancelling_sizes(after))
 }
 
-// In a restored band there are no trials. Frozen harmonics come first, and then the rest.
+// Frozen harmonics come first, then trials, and then those that are cancelling.
 pub spec fn fit_lower_limit(harmonics: [Harmonic], limit: F64) -> Bool {
+  for_trials = room_after(limit, frozen_sizes(harmonics))
+  for_cancelling = room_after(for_trials, trial_sizes(harmonics))
   each_fits(limit, frozen_sizes(harmonics))
-    and each_fits(room_after(limit, frozen_sizes(harmonics)), cancelling_sizes(harmonics))
+    and each_fits(for_trials, trial_sizes(harmonics))
+    and each_fits(for_cancelling, cancelling_sizes(harmonics))
 }
