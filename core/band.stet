@@ -133,11 +133,11 @@ fn Band.cut_to(edit self, limit: F64, trial: F64) {
     if harmonic.stage is :cancelling { harmonic.correction.size() } else { 0.0 }
   })
 
+  @give_way(if total > room { room / total } else { 1.0 }, room)
   if total > room {
     for edit harmonic in @harmonics { harmonic.note_cut() }
   }
 
-  @give_way(if total > room { room / total } else { 1.0 }, room)
   prove identical(frozen_sizes(@harmonics), frozen_sizes(served.harmonics))
 }
 

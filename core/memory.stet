@@ -117,10 +117,11 @@ pub fn Harmonic.cut_frozen(edit self, room: F64) {
   if @stage is :frozen { @correction = @correction.capped(room) }
 }
 
-// The watch is told, and so is the one that a wild sample would bring back.
+// Follows a cut. The watch is told, and so is the one that a wild sample would bring back.
 pub fn Harmonic.note_cut(edit self) {
   if @stage is not :cancelling { return }
 
+  @runs.note_cut(@correction.size())
   @watch.note_cut()
   if edit @before_upset is some(earlier) { earlier.watch.note_cut() }
 }

@@ -105,3 +105,10 @@ test "runs that can't become a stall leave room for one that can" {
   useless = each(at(20.0, 10.0), at(0.0, 10.0, noise: 5.0))
   expect stalls(List.filled(20, useless) + [at(0.0, 10.0), at(6.0, 10.0)])
 }
+
+test "a cut ends just the runs that began with a larger correction than it leaves" {
+  var runs = Runs.new()
+  for correction in [1.0, 2.0, 3.0] { runs.observe(at(correction, 10.0), response, usual.trial) }
+  runs.note_cut(2.5)
+  expect runs.open.filter_map(slot => slot?.start.correction.re) == [1.0, 2.0]
+}
