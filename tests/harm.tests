@@ -112,6 +112,39 @@ test "on any steady machine that responds, each harmonic dies away at the chosen
   }
 }
 
+test "however the limit has moved, nothing on a steady machine freezes or fails to die away" (
+  seed: u32,
+) {
+  var rng = random.new(seed)
+  needs = List.filled_by(3, _ => Phasor.polar(0.1 + rng.float(), tau * rng.float()))
+  responses = List.filled_by(3, _ => Phasor.polar(0.1 + 9.0 * rng.float(), tau * rng.float()))
+  disturbances = List.filled_by(3, i => needs[i].times(responses[i]))
+  var canceller = Canceller.new(Settings {
+    ..small,
+    trial: 0.01 + 0.08 * rng.float(),
+    step: 0.2 + 0.8 * rng.float(),
+    patience: 1 + rng.below(3),
+    settle_turns: 1 + rng.below(2),
+    turns_per_measurement: 2 + rng.below(3),
+  })
+
+  longest_wait = 1 + rng.below(20)
+  for _ in 0..20 {
+    limit = 0.3 + 3.0 * rng.float()
+    canceller.set_limit(limit)
+    for _ in 0..rng.below(longest_wait + 1) {
+      expect total_size(canceller) <= limit * (1.0 + 1e-12)
+      turn(edit canceller, disturbances, responses)
+    }
+  }
+
+  canceller.set_limit(5.0)
+  for _ in 0..200 { turn(edit canceller, disturbances, responses) }
+  for i, report in canceller.reports() {
+    expect report.status == :cancelling and report.correction.plus(needs[i]).size() < 0.001
+  }
+}
+
 test "a tight limit is shared so as to leave the least squared error" {
   var canceller = Canceller.new(Settings { ..small, limit: 3.0 })
   for _ in 0..200 {
@@ -141,12 +174,13 @@ type Event =
   | thaw
   | mark(Int)
   | power_up(Zero)
+  | set_limit(u8)  // The limit becomes 1 to 256 times the least that it can be.
 
 test "no input passes the limit, or makes a number that isn't finite" (
   events: List<Event>,
   scale: i8,
 ) {
-  limit = (10.0).powi(Int(scale))
+  var limit = (10.0).powi(Int(scale))
   settings = Settings {
     ..small,
     limit,
@@ -185,7 +219,19 @@ test "no input passes the limit, or makes a number that isn't finite" (
         ) catch InvalidSave(:no_mark) {
           continue
         }
+
+        limit = settings.limit
       }
+      :set_limit(extra) => {
+        limit = settings.limit * (1.0 + F64(extra))
+        canceller.set_limit(limit)
+      }
+    }
+
+    expect canceller.limit() == limit
+    for speed in [1.0, 99.0, -1.0, -99.0] {
+      expect canceller.reports_at(speed).sum(report => report.correction.size())
+        <= limit * (1.0 + 1e-12)
     }
 
     expect canceller.reports().all(report => (report.remaining?.size() else 0.0).is_finite())
