@@ -8,7 +8,7 @@ must only panic explicitly
 
 import math { tau }
 import ./core/average { Average }
-import ./core/band { Band, sum_of_waves }
+import ./core/band { Band, exceed, sum_of_waves }
 import ./core/counter { Counter, Counts, Move }
 import ./core/harmonic { Harmonic }
 import ./core/lap { Lap, Turn }
@@ -261,6 +261,21 @@ pub fn Canceller.mark(edit self, count: Int) fails NoSample {
 // Sets the limit for every speed. Corrections that don't fit it are cut at once, and any extra room
 // is taken up from the next step. It's refused just as it would be in the settings.
 pub fn Canceller.set_limit(edit self, limit: F64) fails InvalidSetting {
+  spec chosen = Settings { ..old @settings, limit }
+  claim succeeds == chosen.is_valid()
+  claim if fails { identical(self, old self) } else { identical(@settings, chosen) }
+  claim @current == old @current and @bands.size == old @bands.size
+  claim if succeeds {
+    every i, band in @bands { band.is_fitting_of((old @bands)[i].harmonics, limit) }
+  }
+
+  // Only a cut in the band in use interrupts the measurement, and then for the rest of this turn.
+  claim if succeeds and exceed((old @bands)[@current].harmonics, limit) {
+    @has_averaged(0) and not @settling.is_over
+  } else {
+    identical(self, Canceller { ..old self, settings: @settings, bands: @bands })
+  }
+
   claim never allocates
 
   @settings.check_limit(limit)
@@ -268,6 +283,9 @@ pub fn Canceller.set_limit(edit self, limit: F64) fails InvalidSetting {
 
   var is_disturbed = false
   for i, edit band in @bands {
+    invariant every j in 0..i { @bands[j].is_fitting_of((old @bands)[j].harmonics, limit) }
+    invariant is_disturbed == (@current < i and exceed((old @bands)[@current].harmonics, limit))
+
     if band.fit(@settings) and i == @current { is_disturbed = true }
   }
 
