@@ -35,8 +35,12 @@ fn start(settings: Settings, origin: Origin) -> Canceller {
   }
 }
 
+spec fn differ_only_in_limit(now: Settings, before: Settings) -> Bool {
+  identical(now, Settings { ..before, limit: now.limit })
+}
+
 // Where the shaft really is, the sample that's taken there, and the calls that are made after it.
-pub data Visit { position: Int, error: F64, seconds: F64, thaws: Bool, mark: Int? }
+pub data Visit { position: Int, error: F64, seconds: F64, thaws: Bool, mark: Int?, limit: F64? }
 
 // The same through the public calls, which see only the wrapped counter. Returns `turns()`.
 pub fn count_turns(settings: Settings, origin: Origin, path: [Visit]) -> Int {
@@ -53,7 +57,8 @@ pub fn count_turns(settings: Settings, origin: Origin, path: [Visit]) -> Int {
 
   var canceller = start(settings, origin)
   for i, visit in path {
-    invariant identical(canceller.settings, settings) and (canceller.counter is none) == (i == 0)
+    invariant differ_only_in_limit(canceller.settings, settings)
+    invariant (canceller.counter is none) == (i == 0)
     invariant if canceller.counter is some(counter) {
       counter.position() == path[i - 1].position - shift
         and counter.reading == path[i - 1].position.floor_mod(counter.size)
@@ -69,6 +74,7 @@ pub fn count_turns(settings: Settings, origin: Origin, path: [Visit]) -> Int {
 
     if visit.thaws { canceller.thaw() }
     if visit.mark is some(latched) { canceller.mark(latched) }
+    if visit.limit is some(limit) { canceller.set_limit(limit) }
   }
 
   canceller.turns()
@@ -122,7 +128,41 @@ pub fn accepts_only_whole_turns(
 }
 
 pub data Sample { count: Int, error: F64, seconds: F64 }
-pub type Call = update(Sample) | thaw | mark(Int)
+pub type Call = update(Sample) | thaw | mark(Int) | set_limit(F64)
+
+// Whatever calls are made, the limit in force is the latest that was accepted, and no correction is
+// beyond it, from an update or at an angle. Returns false if that wasn't so.
+pub fn keeps_to_latest_limit(
+  settings: Settings,
+  origin: Origin,
+  calls: [Call],
+  angle: F64,
+) -> Bool {
+  require angle.is_finite()
+  claim if succeeds { result }
+
+  var canceller = start(settings, origin)
+  var latest = settings.limit
+  for call in calls {
+    invariant identical(canceller.settings.limit, latest)
+
+    var drive = 0.0
+    match call {
+      :update(sample) => drive = canceller.update(sample.count, sample.error, sample.seconds)
+      :thaw => canceller.thaw()
+      :mark(count) => canceller.mark(count)
+      :set_limit(limit) => {
+        canceller.set_limit(limit) catch _ { continue }
+        latest = limit
+      }
+    }
+
+    is_within = -latest <= drive <= latest and -latest <= canceller.correction_at(angle) <= latest
+    if not (is_within and canceller.limit() == latest) { return false }
+  }
+
+  true
+}
 
 // Whatever calls are made, a band only learns once the shaft has made a measurement's worth of
 // complete turns, each from start to finish in that band, and with the correction that it has now.
@@ -146,6 +186,7 @@ pub fn learns_only_from_fresh_turns(
       :update(sample) => _ = canceller.update(sample.count, sample.error, sample.seconds)
       :thaw => canceller.thaw()
       :mark(count) => canceller.mark(count)
+      :set_limit(limit) => canceller.set_limit(limit)
     }
 
     spec is_fresh =
@@ -177,13 +218,15 @@ pub fn learns_only_from_whole_turns(
   var came_from = 0, samples_here = 0
   spec var has_held = true
   for call in calls {
-    invariant has_held and identical(canceller.settings, settings)
+    invariant has_held and differ_only_in_limit(canceller.settings, settings)
     invariant canceller.lap.samples <= samples_here
     invariant if canceller.lap.entered == :forward { came_from < canceller.turns() }
     invariant if canceller.lap.entered == :backward { came_from > canceller.turns() }
 
     :update(sample) = call else {
-      if call is :mark(count) { canceller.mark(count) } else { canceller.thaw() }
+      if call is :thaw { canceller.thaw() }
+      if call is :mark(count) { canceller.mark(count) }
+      if call is :set_limit(limit) { canceller.set_limit(limit) }
       continue
     }
 
@@ -241,6 +284,7 @@ pub fn waits_for_speed_and_mark(
         canceller.mark(count)
         is_placed = true
       }
+      :set_limit(limit) => canceller.set_limit(limit)
     }
 
     now = canceller.turns()

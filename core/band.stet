@@ -2,7 +2,7 @@
 
 import math { tau }
 import ./average { Average }
-import ./harmonic { Harmonic, is_interrupted, is_retimed, only_moves, stays_frozen }
+import ./harmonic { Harmonic, is_interrupted, is_retimed, keeps_learning, only_moves, stays_frozen }
 import ./phasor { Phasor }
 import ./room {
   cancelling_sizes, each_fits, fit_limit, fit_lower_limit, trial_sizes, freeze_at_best, freezes,
@@ -53,10 +53,15 @@ pub spec fn Band.is_retiming_of(self, before: Band, shift: F64, orders: [Int]) -
 pub spec fn Band.is_fitting_of(self, before: [Harmonic], limit: F64) -> Bool {
   @harmonics.size == before.size
     and if exceed(before, limit) {
-      fit_lower_limit(@harmonics, limit)
+      fit_lower_limit(@harmonics, limit) and @keeps_learning_of(before)
     } else {
       identical(@harmonics, before)
     }
+}
+
+spec fn Band.keeps_learning_of(self, before: [Harmonic]) -> Bool {
+  @harmonics.size == before.size
+    and every i, harmonic in @harmonics { keeps_learning(before[i], harmonic) }
 }
 
 pub spec fn exceed(harmonics: [Harmonic], limit: F64) -> Bool {
@@ -124,7 +129,7 @@ pub fn total_size(harmonics: [Harmonic]) -> F64 {
 // Frozen harmonics are served first, in order, and then trials. The rest are scaled down together.
 fn Band.cut_to(edit self, limit: F64, trial: F64) {
   proved require limit > 0.0
-  claim @harmonics.size == old @harmonics.size and fit_lower_limit(@harmonics, limit)
+  claim @keeps_learning_of(old @harmonics) and fit_lower_limit(@harmonics, limit)
 
   var room = @cut_frozen(limit)
   spec served = self
@@ -144,7 +149,7 @@ fn Band.cut_to(edit self, limit: F64, trial: F64) {
 // Returns the room that the frozen harmonics leave.
 fn Band.cut_frozen(edit self, limit: F64) -> F64 {
   proved require limit > 0.0
-  claim @harmonics.size == old @harmonics.size and each_fits(limit, frozen_sizes(@harmonics))
+  claim @keeps_learning_of(old @harmonics) and each_fits(limit, frozen_sizes(@harmonics))
   claim identical(result, room_after(limit, frozen_sizes(@harmonics)))
 
   var left = limit

@@ -113,6 +113,14 @@ pub fn Memory.recall_without_timings(self) -> Harmonic {
   Harmonic { stage: @recall().stage, response: @response, is_limited: @is_limited }
 }
 
+// A cut keeps the stage, with any trial, and the response, the best outcome and the worsenings.
+pub spec fn keeps_learning(before: Harmonic, after: Harmonic) -> Bool {
+  identical(after.stage, before.stage)
+    and identical(after.response, before.response)
+    and identical(after.best, before.best)
+    and after.watch.strikes == before.watch.strikes
+}
+
 pub fn Harmonic.cut_frozen(edit self, room: F64) {
   if @stage is :frozen { @correction = @correction.capped(room) }
 }
