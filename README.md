@@ -46,6 +46,7 @@ This prints `1x: cancelling, 0.000 left`, and the same for `2x`. [demo/main.stet
 | `correction_at(angle)` | The correction for any finite angle, in radians. |
 | `reports()`, `reports_at(speed)` | Each harmonic's `status`, `remaining` error, `correction` and `response`, in the present band or another. |
 | `thaw()` | Learns every frozen or unresponsive harmonic again. |
+| `set_limit(limit)`, `limit()` | Sets a new limit, as [below](#changing-the-limit), and reads the one in force. Fails with `InvalidSetting` if the settings would refuse it, and then changes nothing. |
 | `mark(count)` | Takes the reading that was latched at the index mark. Only the first counts. Fails with `NoSample` before any sample. |
 | `save()` | One line of plain text, with what every band has learned and where the mark is. It allocates memory, so call it outside a tight loop. |
 | `Canceller.restore(settings, text, zero)` | Carries on from a save, as [below](#across-a-power-up). Fails with `InvalidSetting` or `InvalidSave`. |
@@ -75,6 +76,46 @@ The other settings have defaults:
 | `trial_attempts` | 3 | Trials lost in the noise before a harmonic is called unresponsive. |
 
 A sample took about 90 ns with 3 harmonics, and 210 ns with 16. [NOTES.md](NOTES.md) has the finer rules.
+
+## Changing the limit
+You can set a new limit at any time, and it never allocates memory. It holds at once, at every speed, until you set another.
+
+```stet
+import local/onceperturn { Canceller, Settings }
+import math { tau }
+
+fn main() {
+  var canceller = Canceller.new(Settings {
+    harmonics: [1],
+    counts_per_turn: 1000,
+    counter_size: 65_536,
+    band_edges: [],
+    limit: 2.0,
+    trial: 0.1,
+  })
+
+  var correction = 0.0
+  for tick in 0..30_000 {
+    is_hot = 10_000 <= tick < 20_000  // This stands in for your drive's thermostat.
+    canceller.set_limit(if is_hot { 0.5 } else { 2.0 })
+
+    error = (tau * F64(tick) / 100.0).sin() + 0.8 * correction
+    correction = canceller.update(tick * 10 % 65_536, error, 0.001)
+    if tick % 10_000 == 9999 {
+      size = canceller.reports()[0].correction.size()
+      Console.print("{size.to_fixed(2)} of {canceller.limit()}")
+    }
+  }
+}
+```
+
+This prints `1.25 of 2`, `0.50 of 0.5` and `1.25 of 2`.
+
+In each band whose corrections don't fit, they're cut at once. Frozen harmonics are served first, in order, and then trials, and the rest are scaled down together. The error that this adds isn't worsening. Where they do fit, no correction changes and no measurement is interrupted, so you can make the call before every sample. Extra room is taken up from the next step. The limit isn't saved, and a restored canceller takes it from its settings.
+
+- **Lower it in a few large steps.** Each cut in the band in use starts the measurement again. So while cuts come less than a measurement and its settling apart, about 6 turns by default, nothing is learned and nothing is frozen. If one comes before every measurement, a runaway that stays at the limit may not be frozen until they stop.
+- **A frozen correction that's cut doesn't grow back** when you raise the limit, in any band. `thaw` learns it again.
+- **The call looks at every band.** It took about 0.1 µs with 3 harmonics in 6 bands, and 0.6 ms with 1,000 in 202.
 
 ## Across a power-up
 Save what's been learned, and start from it the next time. Here the encoder's zero moves in between, so the timings are placed by its index mark.
@@ -138,18 +179,20 @@ Restoring has limits:
 - **The checksum catches accidents,** and not a text from another machine or one that was made to pass it.
 
 ## What's proved
-These hold for any settings, for a new canceller or one restored from any text, and for any order of calls to `update`, `thaw` and `mark`. [proved.stet](proved.stet) has the laws that span many calls.
+These hold for any settings, for a new canceller or one restored from any text, and for any order of calls to `update`, `thaw`, `mark` and `set_limit`. [proved.stet](proved.stet) has the laws that span many calls.
 
 **The limit**
 - `update` returns the corrections of the band in use, added up at the shaft's angle, and clamped to the limit, or 0 while a restored canceller waits. So no correction that's returned is beyond it. That the sum is a number is checked on every call.
 - Before that clamp, no measurement gives a harmonic more of the limit than the others have left. Frozen ones come first, then trials, and then those that are cancelling. The rest have no correction. Sizes and what's left are as floats work them out, and that the clamp then only takes off rounding error is only tested.
+- The limit in force is the latest that `set_limit` accepted, or else the one in the settings. From that call on, no correction is beyond it, at any angle.
+- `set_limit` leaves a band exactly as it is if its sizes add up to no more than the new limit, give or take a part in 10^12. If that's so of the band in use, the measurement goes on untouched. In any other band, no harmonic gets more than the others have left, with frozen ones first and then trials. Each keeps its trial, its response, its best correction and its count of worsenings, and stays frozen if it was. That the cut is even, and no deeper than needed, is only tested.
 
 **The counter**
 - If it moves by less than half its size between samples that are accepted, `turns()` and `angle()` give the shaft's exact position, through any number of wraps in either direction.
 
 **Whole turns**
 - A turn is only averaged or learned from if the shaft came in at one end and left at the other, and had `samples_per_cycle` samples for each cycle of every harmonic.
-- A change of band or of correction, even by `thaw`, drops the turns so far and starts the wait again. A band only learns after `turns_per_measurement` turns that were made entirely in it, with its present correction.
+- A change of band or of correction, even by `thaw` or a cut, drops the turns so far and starts the wait again. A band only learns after `turns_per_measurement` turns that were made entirely in it, with its present correction.
 - Those are claims about which turns are counted. That each harmonic's measurement holds just those turns' errors is only tested.
 
 **Bands**
@@ -170,9 +213,9 @@ These hold for any settings, for a new canceller or one restored from any text, 
 - The mark is placed the shorter way around the counter, and only the first counts. If it was awaited, it turns every timing of a harmonic by the same amount, in every band. It changes nothing else. That this amount puts a correction on the same place on the shaft is only tested.
 
 **Calls**
-- `Canceller.new` fails exactly when a setting is out of range, and never panics. `Canceller.restore` refuses the same settings, and never panics on any text. `mark` fails exactly when there has been no sample. `update` fails exactly when its time is negative or not finite, and then changes nothing.
+- `Canceller.new` fails exactly when a setting is out of range, and never panics. `Canceller.restore` refuses the same settings, and never panics on any text. `set_limit` fails exactly when the settings would be out of range with that limit, and then changes nothing. That it gives the same reason is only tested. `mark` fails exactly when there has been no sample. `update` fails exactly when its time is negative or not finite, and then changes nothing.
 - No index, sum or conversion can go out of range, apart from counts that would take billions of samples to overflow. That a text with such a count is refused is only tested.
-- `update`, `correction_at` and `mark` never allocate memory.
+- `update`, `correction_at`, `mark` and `set_limit` never allocate memory, even when they fail.
 
 ## What's checked at run time
 A call panics if `correction_at` is given an angle that isn't finite, if `reports_at` is given a NaN, or if the turns pass 2^63. A few more checks guard against a bug in the package, such as a correction that's NaN. That no input trips those, even after restoring a forged text, is only tested.
@@ -184,7 +227,8 @@ The proofs rule out harm, and a canceller that never learned would satisfy them.
 - That gaps, backtracking and bad errors spoil a turn, and that the wait lasts as long as the settings say.
 - That a tight limit is used in full, and shared so as to leave the least error.
 - That a text which is cut short or changed is refused, and that a canceller's own save never is.
-- Matching harmonics and bands to other settings, starting again with the zero lost, and that a lower limit's cut isn't taken for worsening.
+- Matching harmonics and bands to other settings, starting again with the zero lost, and that a lower limit's cut isn't taken for worsening or a stall.
+- That extra room is taken up, and that a limit which goes up and down doesn't hide a runaway or a stall.
 - Recognizing that a harmonic keeps worsening, and that noise, a wild sample, giving way or a changing speed isn't mistaken for it.
 - Recognizing a stall through noise and wild samples, and that a limit, small steps or a gentle drift isn't mistaken for one.
 
