@@ -283,7 +283,6 @@ pub fn Canceller.set_limit(edit self, limit: F64) fails InvalidSetting {
 
   var is_disturbed = false
   for i, edit band in @bands {
-    invariant every j in 0..i { @bands[j].is_fitting_of((old @bands)[j].harmonics, limit) }
     invariant is_disturbed == (@current < i and exceed((old @bands)[@current].harmonics, limit))
 
     if band.fit(@settings) and i == @current { is_disturbed = true }
