@@ -182,17 +182,19 @@ Restoring has limits:
 These hold for any settings, for a new canceller or one restored from any text, and for any order of calls to `update`, `thaw`, `mark` and `set_limit`. [proved.stet](proved.stet) has the laws that span many calls.
 
 **The limit**
-- `update` returns the corrections of the band in use, added up at the shaft's angle, and clamped to the limit, or 0 while a restored canceller waits. So no correction that's returned is beyond it. That the sum is a number is checked on every call.
-- Before that clamp, no measurement gives a harmonic more of the limit than the others have left. Frozen ones come first, then trials, and then those that are cancelling. The rest have no correction. Sizes and what's left are as floats work them out, and that the clamp then only takes off rounding error is only tested.
-- The limit in force is the latest that `set_limit` accepted, or else the one in the settings. From that call on, no correction is beyond it, at any angle.
-- `set_limit` leaves a band exactly as it is if its sizes add up to no more than the new limit, give or take a part in 10^12. If that's so of the band in use, the measurement goes on untouched. In any other band, no harmonic gets more than the others have left, with frozen ones first and then trials. Each keeps its trial, its response, its best correction and its count of worsenings, and stays frozen if it was. That the cut is even, and no deeper than needed, is only tested.
+- No correction that's returned is beyond the limit in force, at any angle. That's the latest limit that `set_limit` accepted, or else the one in the settings.
+- `update` returns the corrections of the band in use, added up at the shaft's angle and clamped to the limit, or 0 while a restored canceller waits. That the sum is a number is checked on every call.
+- Before that clamp, no step or trial gives a harmonic more of the limit than the others have left. Only harmonics that are frozen, in a trial or cancelling have a correction.
+- `set_limit` changes no correction in a band whose sizes add up to no more than the limit, give or take a part in 10^12. If the band in use fits, its measurement goes on untouched.
+- A band that doesn't fit is cut until it does. Each harmonic keeps its response, its best correction and its count of worsenings. A frozen one stays frozen, and a trial goes on, though it may be cut to nothing.
+- That proves that no harmonic gets too much, but not that it gets enough. It's only tested that frozen harmonics and trials get their full share first, that a cut is even, keeps each timing and is no deeper than needed, and that the clamp only takes off rounding error.
 
 **The counter**
 - If it moves by less than half its size between samples that are accepted, `turns()` and `angle()` give the shaft's exact position, through any number of wraps in either direction.
 
 **Whole turns**
 - A turn is only averaged or learned from if the shaft came in at one end and left at the other, and had `samples_per_cycle` samples for each cycle of every harmonic.
-- A change of band or of correction, even by `thaw` or a cut, drops the turns so far and starts the wait again. A band only learns after `turns_per_measurement` turns that were made entirely in it, with its present correction.
+- A change of band or of correction, even by `thaw` or a cut, drops the turns so far and starts the wait again. A band only learns after `turns_per_measurement` whole turns with that band in use, and with its present correction.
 - Those are claims about which turns are counted. That each harmonic's measurement holds just those turns' errors is only tested.
 
 **Bands**
@@ -201,15 +203,15 @@ These hold for any settings, for a new canceller or one restored from any text, 
 
 **Freezing**
 - A harmonic's best correction is replaced exactly when a smaller error is measured, or when it's cancelling and measures an error under the trial's effect with a correction that's more than `trial` from the best.
-- It freezes exactly when it's cancelling and its count of worsenings reaches `patience`, or the rule for stalls finds one. It's then given its best correction, and no later sample changes that. The correction is only cut if it doesn't fit the limit beside other frozen ones, and that the cut is no deeper than needed is only tested.
-- By the rule that keeps that count, a rise of over 3 times the noise plus 2% always adds to it, unless it's harmless, predicted or excused. An error under 3 times the noise never does, and a harmless one clears it. That every measurement gets all of this rule is only tested.
-- Where the speed hasn't risen and the step wasn't expected to raise the error, nothing is excused. At every such measurement that isn't harmless, and isn't the first since the zero was lost, a rise that large adds to the count, and a smaller one doesn't raise the level that the next is judged from. Working out the noise, the prediction, what's harmless, the size of an excuse elsewhere, and whether to compare with the last measurement or the one before a wild sample is only tested.
-- By the rule for stalls, a run of steps isn't one if it has fewer than `patience`, if it should have changed the error by less than its size, or if it changed it by a fifth of what it should. Nor is it if the error is within the trial's effect, or a third of the earlier correction's. Every measurement while cancelling ends or lengthens each run. Which runs it ends, and that a harmonic is called stalled just when one of its runs meets the conditions, are only tested.
+- It freezes exactly when it's cancelling and either its count of worsenings reaches `patience` or it's found to have stalled. It's then given its best correction, which is cut if it doesn't fit the limit beside other frozen ones. No later sample changes that, but a lower limit can cut it.
+- A rise of over 3 times the noise plus 2% adds to that count, and a smaller one doesn't raise the level that the next is judged from. That's proved unless the speed rose, the step or a cut was expected to raise the error, the error is small enough to be harmless, or it's the first measurement since the zero was lost.
+- The rule that keeps the count never adds to it for an error under 3 times the noise, and clears it for a harmless one. That this is applied at every measurement is only tested.
+- It's only tested that the noise, the expected change, what's harmless and what a rise in speed or a cut excuses are worked out rightly, and that a wild sample is passed over. So it isn't proved that a healthy harmonic never freezes, and [REVIEWS.md](REVIEWS.md) has cases where one does.
+- A run of steps isn't a stall if it has fewer than `patience` steps, if it should have changed the error by less than the error's size, or if it made at least a fifth of the change that it should. Nor is it one if the error is within the trial's effect, or a third of the earlier correction's. Which runs are followed, and that a harmonic is called stalled just when one of them is a stall, are only tested.
 
 **Saving and restoring**
 - A restored canceller gives no correction, at any angle, until the shaft has gone right through a turn and, if the zero is marked, the mark has been given. It learns nothing meanwhile. The wait ends at the first pass of angle zero when the speed is known and no mark is awaited.
-- With the same settings, and the zero kept or marked, what's saved gives each harmonic of each band its own state back, less only an unfinished trial and its steps toward a stall. Writing that as text, reading it again and putting each band in its place are only tested.
-- A restored band whose sizes add up to no more than the limit, give or take a part in 10^12, is left exactly as it is. In any other, no harmonic gets more than the others have left, with frozen ones first. That the cut is even, and no deeper than needed, is only tested.
+- With the same settings, and the zero kept or marked, what's saved gives each harmonic of each band its own state back, less only an unfinished trial and its steps toward a stall. A band is fitted to the limit by the same rule as in `set_limit`. Writing the text, reading it again, and that `restore` does all this for every band are only tested.
 - The mark is placed the shorter way around the counter, and only the first counts. If it was awaited, it turns every timing of a harmonic by the same amount, in every band. It changes nothing else. That this amount puts a correction on the same place on the shaft is only tested.
 
 **Calls**
