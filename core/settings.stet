@@ -38,8 +38,27 @@ pub data Settings {
   turns_per_measurement: Int = 4,
 }
 
-// These are literals, so that a control loop can be refused a limit without an allocation.
-pub data InvalidSetting { name: Literal, problem: Literal }
+// Which setting is wrong, and why. It holds no text of its own, so that a control loop can be
+// refused a limit without an allocation.
+pub table InvalidSetting | name: Str               | problem: Str {
+  no_harmonics           | "harmonics"             | "can't be empty"
+  low_harmonic           | "harmonics"             | "must each be at least 1"
+  repeated_harmonic      | "harmonics"             | "must all be different"
+  counts_per_turn        | "counts_per_turn"       | "must be from 1 to 2^32"
+  coarse_encoder         | "counts_per_turn"       | "must be at least samples_per_cycle times the highest harmonic"
+  counter_size           | "counter_size"          | "must be from 3 to 2^32"
+  samples_per_cycle      | "samples_per_cycle"     | "must be at least 4"
+  turns_per_measurement  | "turns_per_measurement" | "must be at least 2"
+  band_edge              | "band_edges"            | "must each be finite, and above 0"
+  unsorted_edges         | "band_edges"            | "must be in rising order"
+  limit                  | "limit"                 | "must be above 0, and at most 1e150"
+  trial                  | "trial"                 | "must be above 0, and at most the limit divided by the number of harmonics"
+  step                   | "step"                  | "must be above 0, and at most 1"
+  trial_attempts         | "trial_attempts"        | "must be at least 1"
+  patience               | "patience"              | "must be at least 1"
+  settle_turns           | "settle_turns"          | "can't be negative"
+  settle_seconds         | "settle_seconds"        | "must be finite, and at least 0"
+}
 
 InvalidSetting is Shown {
   fn text(self) -> Text { "{@name} {@problem}" }
@@ -70,55 +89,35 @@ pub spec fn Settings.is_valid(self) -> Bool {
 pub fn Settings.check(self) fails InvalidSetting {
   claim succeeds == @is_valid()
 
-  demand(not @harmonics.is_empty(), "harmonics", "can't be empty")
-  demand(@harmonics.all(order => order >= 1), "harmonics", "must each be at least 1")
-  demand(Set.of(@harmonics).size == @harmonics.size, "harmonics", "must all be different")
-  demand(1 <= @counts_per_turn <= max_counts, "counts_per_turn", "must be from 1 to 2^32")
-  demand(3 <= @counter_size <= max_counts, "counter_size", "must be from 3 to 2^32")
-  demand(@samples_per_cycle >= 4, "samples_per_cycle", "must be at least 4")
-  demand(
-    @harmonics.all(order => order <= @counts_per_turn / @samples_per_cycle),
-    "counts_per_turn",
-    "must be at least samples_per_cycle times the highest harmonic",
-  )
-
-  demand(@turns_per_measurement >= 2, "turns_per_measurement", "must be at least 2")
-  demand(
-    @band_edges.all(edge => 0.0 < edge < F64.infinity()),
-    "band_edges",
-    "must each be finite, and above 0",
-  )
-
-  for i in 1..@band_edges.size {
-    demand(@band_edges[i - 1] < @band_edges[i], "band_edges", "must be in rising order")
-  }
+  demand(not @harmonics.is_empty(), :no_harmonics)
+  demand(@harmonics.all(order => order >= 1), :low_harmonic)
+  demand(Set.of(@harmonics).size == @harmonics.size, :repeated_harmonic)
+  demand(1 <= @counts_per_turn <= max_counts, :counts_per_turn)
+  demand(3 <= @counter_size <= max_counts, :counter_size)
+  demand(@samples_per_cycle >= 4, :samples_per_cycle)
+  demand(@harmonics.all(order => order <= @counts_per_turn / @samples_per_cycle), :coarse_encoder)
+  demand(@turns_per_measurement >= 2, :turns_per_measurement)
+  demand(@band_edges.all(edge => 0.0 < edge < F64.infinity()), :band_edge)
+  for i in 1..@band_edges.size { demand(@band_edges[i - 1] < @band_edges[i], :unsorted_edges) }
 
   @check_limit(@limit)
-  demand(0.0 < @step <= 1.0, "step", "must be above 0, and at most 1")
-  demand(@trial_attempts >= 1, "trial_attempts", "must be at least 1")
-  demand(@patience >= 1, "patience", "must be at least 1")
-  demand(@settle_turns >= 0, "settle_turns", "can't be negative")
-  demand(
-    0.0 <= @settle_seconds < F64.infinity(),
-    "settle_seconds",
-    "must be finite, and at least 0",
-  )
+  demand(0.0 < @step <= 1.0, :step)
+  demand(@trial_attempts >= 1, :trial_attempts)
+  demand(@patience >= 1, :patience)
+  demand(@settle_turns >= 0, :settle_turns)
+  demand(0.0 <= @settle_seconds < F64.infinity(), :settle_seconds)
 }
 
 // Whether this limit would do, beside the other settings.
 pub fn Settings.check_limit(self, limit: F64) fails InvalidSetting {
   claim never allocates
 
-  demand(0.0 < limit <= max_limit, "limit", "must be above 0, and at most 1e150")
-  demand(
-    0.0 < @trial <= limit / F64(@harmonics.size),
-    "trial",
-    "must be above 0, and at most the limit divided by the number of harmonics",
-  )
+  demand(0.0 < limit <= max_limit, :limit)
+  demand(0.0 < @trial <= limit / F64(@harmonics.size), :trial)
 }
 
-fn demand(is_met: Bool, name: Literal, problem: Literal) fails InvalidSetting {
-  if not is_met { fail InvalidSetting { name, problem } }
+fn demand(is_met: Bool, otherwise: InvalidSetting) fails InvalidSetting {
+  if not is_met { fail otherwise }
 }
 
 // The fewest samples that a turn can be measured from.

@@ -171,7 +171,7 @@ test "bad settings are refused, whatever the text" {
   expect restored(each(saved_after(1), "junk"), Settings {
     ..usual,
     limit: 0.0,
-  }) fails InvalidSetting { name: "limit", .. }
+  }) fails InvalidSetting.limit
 }
 
 test "a save is accepted however large its errors were, and even if its samples took no time" {

@@ -1,4 +1,4 @@
-import onceperturn { Canceller, InvalidSetting, Settings }
+import onceperturn { Canceller, Settings }
 
 const usual = Settings {
   harmonics: [3, 1],
@@ -59,6 +59,7 @@ test "settling can't take less than no time, or forever" {
 test "no settings cause a panic" (settings: Settings) { expect refused(settings) != "" }
 
 test "a refusal says what's wrong" {
-  message = "{InvalidSetting { name: "patience", problem: "must be at least 1" }}"
+  var message = ""
+  _ = Canceller.new(Settings { ..usual, patience: 0 }) catch e { message = "{e}" }
   expect message == "patience must be at least 1"
 }
