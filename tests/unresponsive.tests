@@ -1,0 +1,55 @@
+// Trials that make no difference to the error.
+
+import onceperturn { Settings }
+import ./bench { Bench, usual }
+
+const one_band = Settings { ..usual, band_edges: [] }
+const pair = Settings { ..one_band, harmonics: [1, 2] }
+
+test "a stuck sensor teaches nothing, and a thaw recovers once it works" {
+  var bench = Bench { ..Bench.new(one_band), stride: 103, offset: 2048.0, sensitivity: 0.0 }
+  for turns in [100, 2900] {
+    _ = bench.run(turns)
+    expect bench.report().status == :unresponsive and bench.report().response is none
+    expect bench.peak_drive <= 0.2
+  }
+
+  bench.sensitivity = 1.0
+  bench.canceller.thaw()
+  _ = bench.run(100)
+  expect bench.shows(:cancelling, [1.2])
+}
+
+test "a faint response on a large offset is still learned" {
+  sensitivity = each(1e-6, 1e-9)
+  var bench = Bench { ..Bench.new(one_band), stride: 103, offset: 2048.0, sensitivity }
+  _ = bench.run(100)
+  expect bench.shows(:cancelling, [1.2])
+}
+
+test "with the drive off, what uneven samples leak from one harmonic to another teaches nothing" {
+  var bench = Bench { ..Bench.new(pair), stride: each(90, 130, 270), gain: 0.0 }
+  _ = bench.run(100)
+  expect bench.shows(:unresponsive, [0.0, 0.0])
+}
+
+test "a trial that frozen harmonics left next to no room teaches nothing" {
+  var before = Bench.new(one_band, turns: 100)
+  before.gain = 0.0
+  _ = before.run(50)
+  expect before.shows(:frozen, [1.2])
+
+  // The disturbance happens to change for just as long as the trial.
+  var bench = Bench { ..before.restored(pair), gain: 1.0 }
+  bench.canceller.set_limit(each(0.85, before.report().correction.size() + 1e-5))
+  for (size, turns) in [(0.5, 7), (0.52, 5), (0.5, 88)] {
+    bench.sizes = [1.2, size]
+    _ = bench.run(turns)
+    expect bench.canceller.reports()[1].response is none
+  }
+
+  bench.canceller.set_limit(20.0)
+  bench.canceller.thaw()
+  _ = bench.run(100)
+  expect bench.shows(:cancelling, [1.2, 0.5])
+}
