@@ -1,6 +1,7 @@
 // Trials that make no difference to the error.
 
 import onceperturn { Settings }
+import random
 import ./bench { Bench, usual }
 
 const one_band = Settings { ..usual, band_edges: [] }
@@ -52,4 +53,30 @@ test "a trial that frozen harmonics left next to no room teaches nothing" {
   bench.canceller.thaw()
   _ = bench.run(100)
   expect bench.shows(:cancelling, [1.2, 0.5])
+}
+
+test "whatever a steady sensor reads, at any speed, only a drive that works has a response" (
+  seed: u32,
+) {
+  var rng = random.new(seed)
+  offset = (2.0 * rng.float() - 1.0) * (10.0).powi(rng.between(-140, 140))
+  var bench = Bench {
+    ..Bench.new(pair),
+    sizes: List.filled_by(2, _ => F64(rng.below(2)) * rng.float()),
+    offset,
+    stride: 30 + rng.below(370),
+  }
+
+  (bench.gain, bench.sensitivity) = match rng.below(3) {
+    0 => (1.0, 0.0)
+    1 => (0.0, offset * (0.1).powi(rng.below(16)))
+    else => (1.0, offset * (0.1).powi(rng.below(12)))
+  }
+
+  _ = bench.run(60)
+  responds = bench.gain != 0.0 and bench.sensitivity != 0.0
+  for report in bench.canceller.reports() {
+    expect (report.response is not none) == responds
+    if bench.sensitivity == 0.0 { expect report.status == :unresponsive }
+  }
 }
