@@ -18,6 +18,8 @@
 11. No saved correction is applied before the speed and its place on the shaft are known.
 12. No text, however it was made, crashes my program or takes the correction past my limit.
 13. Being able to set the limit changes no correction in a program that never sets one.
+14. Importing it takes no trust and no permissions.
+15. No response is learned from a trial that made no difference to the error.
 
 ## Other rules
 - Each sample says how long it has been since the last one, since speed bands need the time.
@@ -30,6 +32,7 @@
 - A turn's speed is only known to a count, or to a sample if those are closer. A change within that doesn't move `speed` or spoil a trial.
 - Corrections change in one jump, as the shaft passes angle zero, or at once on `thaw` or when a lower limit cuts them.
 - A trial must move its harmonic by 4 times the noise, and at least about 0.5% of its size. One that's spoiled by a changing disturbance or speed, or by leaving the band, is repeated and uses up no attempt. So is one that doesn't show and has 4 times the noise in one of its three measurements as in another.
+- The noise is never taken to be less than what rounding could add to a harmonic, or uneven samples could leak into it from the rest of the error. With 100 samples a turn, a trial has to move a steady reading by about a part in 10^14.
 - Spoiled trials are repeated without end. A coarse encoder can spoil them too, if its counts beat slowly against the samples.
 - An error under twice the noise isn't chased. Nor is a change that comes partway through a measurement, until the next one. That shows as noise that's 4 times what it was, and over 1% of the error.
 - If such noise goes away again, and was over a third of the change across it, it's taken for a wild sample. Worsening is then judged from the measurement before it.
@@ -61,6 +64,6 @@
 - Corrections fit a limit if their sizes add up to no more than it, give or take a part in 10^12 for rounding. A best correction isn't cut to a lower limit until the harmonic freezes.
 - If a lower limit's cut should raise the error, the next measurement is neither a rise nor a fall, however large, and later ones are judged from it. A runaway whose error fell with the cut still counts as staying at its height.
 - A cut in the band in use drops the measurement that's under way. The rest of that turn is waited for, and then the usual settling. A cut in another band interrupts nothing.
-- A trial goes on through a cut, and is only made smaller if frozen harmonics leave it too little room. If it then doesn't show, it uses up an attempt as usual.
+- A trial goes on through a cut, and is only made smaller if frozen harmonics leave it too little room. If it then doesn't show, it uses up an attempt as usual. One that's left a hundredth of its size or less never shows.
 - A cut isn't a step toward a stall. It ends each run that began with a larger correction than it leaves. In any other, it only takes back part of the steps.
 - Bad settings are reported before a bad text, and that before a missing mark. A text may end with a line break or spaces. One with a right checksum is still `damaged` if it holds a correction, a response, an error or a count that no canceller could have.

@@ -545,7 +545,10 @@ fn Canceller.use_turn(edit self, turn: Turn) -> TurnUse {
   }
 
   speed = turn.speed else panic("a turn with no flaw has a speed")
-  for i, edit average in @averages { average.add(@spectrum.wave(i), speed, turn.blur) }
+  for i, edit average in @averages {
+    average.add(@spectrum.wave(i), speed, turn.blur, @spectrum.grain(i))
+  }
+
   if @averages[0].count == @settings.turns_per_measurement {
     @bands[@current].learn(@averages, @settings)
     @restart_measurement(Settling.new(@settings))

@@ -22,21 +22,28 @@ pub type Average {
   last_speed: F64 = 0.0,
   wobble: F64 = 0.0,
   blur: F64 = 0.0,
+  grain: F64 = 0.0,
 }
   // An average of no turns holds nothing from earlier ones.
   claim if @count == 0 {
-    @mean == zero and @squares == 0.0 and @total_speed == 0.0 and @wobble == 0.0 and @blur == 0.0
+    @mean == zero
+      and @squares == 0.0
+      and @total_speed == 0.0
+      and @wobble == 0.0
+      and @blur == 0.0
+      and @grain == 0.0
   }
 
 pub fn Average.new() -> Average { Average {} }
 
-pub fn Average.add(edit self, wave: Phasor, speed: F64, blur: F64 = 0.0) {
+pub fn Average.add(edit self, wave: Phasor, speed: F64, blur: F64 = 0.0, grain: F64 = 0.0) {
   if @count > 0 {
     @wobble = max(@wobble, speed_change(@last_speed, speed) - 2.0 * blur)
   }
 
   @count += 1
   @blur = max(@blur, blur)
+  @grain = max(@grain, grain)
   @last_speed = speed
   @total_speed += speed
   surprise = wave.minus(@mean)
@@ -50,7 +57,7 @@ pub fn Average.measurement(self) -> Measurement {
   scatter = (@squares / F64(@count - 1) / F64(@count)).sqrt()
   Measurement {
     wave: @mean,
-    noise: max(scatter, least_relative_noise * @mean.size()),
+    noise: max(scatter, max(@grain, least_relative_noise * @mean.size())),
     speed: @total_speed / F64(@count),
     wobble: @wobble,
     // Each turn starts where the last one ended, so only the two outer ends are in doubt.

@@ -13,6 +13,10 @@ import ./watch { Watch, noise_margin }
 // A trial's effect has to be this many times the noise. Noise alone seldom does that.
 const sure_ratio = 4.0
 
+// A trial that frozen harmonics have cut to this part of its size is too small to show anything, so
+// what does show is the disturbance's doing.
+const least_trial_part = 0.01
+
 // An error under this many times the noise isn't chased. One wild sample makes an error that's
 // about the same size as the noise that it adds, so it moves nothing.
 const chase_ratio = 2.0
@@ -198,7 +202,7 @@ pub fn Harmonic.observe(edit self, measured: Measurement, settings: Settings, ro
       @stage = :after_trial(Trial { before, during: outcome })
       @correction = zero
     }
-    :after_trial(trial) => @end_trial(trial, measured, settings.trial_attempts)
+    :after_trial(trial) => @end_trial(trial, measured, settings)
     :cancelling => {
       // One that was restored without its timings has no earlier error to be judged by.
       if @latest is none {
@@ -389,10 +393,10 @@ pub fn Harmonic.interrupt(edit self) {
   }
 }
 
-fn Harmonic.end_trial(edit self, trial: Trial, after: Measurement, attempts: Int) {
+fn Harmonic.end_trial(edit self, trial: Trial, after: Measurement, settings: Settings) {
   proved require @stage is :after_trial(_)
 
-  match trial.verdict(after) {
+  match trial.verdict(after, settings.trial) {
     :response(response) => {
       @response = response
       @watch = Watch.new(after.wave.size())
@@ -401,14 +405,18 @@ fn Harmonic.end_trial(edit self, trial: Trial, after: Measurement, attempts: Int
     :unsteady => @stage = :in_trial(after)
     :silent => {
       @silent_trials += 1
-      @stage = if @silent_trials >= attempts { :unresponsive } else { :in_trial(after) }
+      @stage = if @silent_trials >= settings.trial_attempts {
+        :unresponsive
+      } else {
+        :in_trial(after)
+      }
     }
   }
 }
 
 type Verdict = response(Phasor) | unsteady | silent
 
-fn Trial.verdict(self, after: Measurement) -> Verdict {
+fn Trial.verdict(self, after: Measurement, full_size: F64) -> Verdict {
   drift = after.wave.minus(@before.wave).size()
   drift_noise = after.noise.hypot(@before.noise)
   effect = @during.measured.wave.minus(@before.wave.plus(after.wave).scaled(0.5))
@@ -420,7 +428,8 @@ fn Trial.verdict(self, after: Measurement) -> Verdict {
   doubt = max(drift, speed_sensitivity * speed_peak * after.wave.size())
 
   is_clear = effect.size() > max(sure_ratio * effect_noise, 2.0 * doubt)
-  if is_clear and response.size() > 0.0 and response.size().is_finite() {
+  had_room = @during.correction.size() > least_trial_part * full_size
+  if is_clear and had_room and response.size() > 0.0 and response.size().is_finite() {
     return :response(response)
   }
 

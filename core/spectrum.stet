@@ -7,6 +7,9 @@ import ./phasor { Phasor, zero }
 
 pub type Order = Int where it >= 1
 
+// A wave is taken to leak into a harmonic this many times as much as a constant of its size would.
+const leak_ratio = 4.0
+
 type Bin {
   order: Order,
   sum: Phasor = zero,
@@ -14,12 +17,17 @@ type Bin {
   // it a sensor's offset would look like a harmonic.
   leak: Phasor = zero,
   wave: Phasor = zero,
+  grain: F64 = 0.0,
 }
 
 pub type Spectrum {
   pub readonly counts_per_turn: Counts,
   bins: List<Bin>,
   mean: F64 = 0.0,
+  // How many errors are in the sums, and their range.
+  terms: F64 = 0.0,
+  lowest: F64 = F64.infinity(),
+  highest: F64 = -F64.infinity(),
   // The latest sample isn't in the sums yet, since the rest of its weight depends on the next.
   latest_error: F64 = 0.0,
   latest_weight: F64 = 0.0,
@@ -64,12 +72,23 @@ pub fn Spectrum.wave(self, index: Size) -> Phasor {
   @bins[index].wave
 }
 
+// About how much of that wave may just be rounding, or the rest of the error leaking in through
+// uneven samples. Neither is random, so the scatter between turns can't be trusted to show it.
+pub fn Spectrum.grain(self, index: Size) -> F64 {
+  require index < @bins.size
+
+  @bins[index].grain
+}
+
 // Whether every error in the turn that ended last was a number, and not too large to square.
 pub fn Spectrum.is_finite(self) -> Bool { @bins.all(bin => bin.wave.dot(bin.wave).is_finite()) }
 
 fn Spectrum.add(edit self, offset: Int, error: F64, weight: F64) {
   unwound = Phasor.polar(1.0, -tau * F64(offset) / F64(@counts_per_turn))
   @mean += error * weight
+  @terms += 1.0
+  @lowest = min(@lowest, error)
+  @highest = max(@highest, error)
   for edit bin in @bins {
     part = unwound.power(bin.order).scaled(weight)
     bin.sum = bin.sum.plus(part.scaled(error))
@@ -79,10 +98,22 @@ fn Spectrum.add(edit self, offset: Int, error: F64, weight: F64) {
 
 // A whole turn's weights add up to `direction`, which is 1 or -1.
 fn Spectrum.end_turn(edit self, direction: F64) {
+  var curvature = 0.0
   for edit bin in @bins {
-    wave = bin.sum.scaled(direction).minus(bin.leak.scaled(@mean)).scaled(2.0)
-    bin = Bin { order: bin.order, wave }
+    bin.wave = bin.sum.scaled(direction).minus(bin.leak.scaled(@mean)).scaled(2.0)
+    curvature += bin.wave.size() * F64(bin.order).powi(2)
+  }
+
+  rounding = 0.5 * F64.epsilon() * @terms.sqrt() * max(-@lowest, @highest)
+  swing = @highest / 2.0 - @lowest / 2.0
+  for edit bin in @bins {
+    // A higher harmonic leaks more, by the square of how much higher it is.
+    leaked = leak_ratio * bin.leak.size() * max(swing, curvature / F64(bin.order).powi(2))
+    bin = Bin { order: bin.order, wave: bin.wave, grain: rounding + leaked }
   }
 
   @mean = 0.0
+  @terms = 0.0
+  @lowest = F64.infinity()
+  @highest = -F64.infinity()
 }
