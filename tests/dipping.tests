@@ -1,0 +1,92 @@
+// What's left after the limit has dipped and come back.
+
+import math { tau }
+import onceperturn { Phasor, Settings, Zero }
+import ./bench { Bench, usual }
+import ./shaft { have_sizes }
+
+const pair = Settings { ..usual, harmonics: [1, 2] }
+
+fn Bench.go_fast(edit self) {
+  @seconds = 0.0005
+  @sizes = [3.0, 1.0]
+}
+
+// It has run for 100 fast turns, and then for 100 slow ones with a tenth of the disturbance.
+fn fast_then_slow() -> Bench {
+  var bench = Bench.new(pair)
+  bench.go_fast()
+  _ = bench.run(100)
+  bench.seconds = 0.001
+  bench.sizes = [0.3, 0.1]
+  _ = bench.run(100)
+  bench
+}
+
+test "a dip at low speed takes nothing from the fast band, or from its save" {
+  var bench = fast_then_slow()
+  bench.canceller.set_limit(0.85)
+  _ = bench.run(50)
+  expect have_sizes(bench.canceller.reports_at(20.0), [3.0, 1.0])
+  expect have_sizes(bench.restored(pair).canceller.reports_at(20.0), [3.0, 1.0])
+
+  bench.canceller.set_limit(20.0)
+  bench.go_fast()
+  _ = bench.run(3)
+  expect bench.run(20) < 0.01
+}
+
+test "a band is cut as it comes into use, and nothing is clipped" {
+  var bench = fast_then_slow()
+  bench.canceller.set_limit(0.85)
+  bench.go_fast()
+  for sample in 0..10_300 {
+    if sample == 300 {
+      expect have_sizes(bench.canceller.reports(), [0.6375, 0.2125])
+    }
+
+    _ = bench.sample()
+    sum = bench.canceller.reports().sum(report => {
+      report.correction.times(Phasor.polar(1.0, tau * F64(report.harmonic * sample) / 100.0)).re
+    })
+
+    expect bench.drive.is_near(sum, 1e-9)
+  }
+
+  expect bench.shows(:limited, [0.85, 0.0])
+}
+
+test "a dip while a restored canceller waits takes nothing from any band" {
+  var bench = fast_then_slow().restored(pair)
+  text = bench.canceller.save()
+  bench.go_fast()
+  bench.canceller.set_limit(0.4)
+  _ = bench.run(each(0, 2))
+  bench.canceller.set_limit(20.0)
+  expect bench.canceller.save() == text
+}
+
+test "frozen corrections that were cut go back to their best, as far as there's room" {
+  var bench = Bench { ..Bench.new(pair), sizes: [1.2, 0.5] }
+  _ = bench.run(100)
+  bench.gain = 0.0
+  _ = bench.run(50)
+  expect bench.shows(:frozen, [1.2, 0.5])
+
+  bench.gain = 1.0
+  bench.canceller.set_limit(0.4)
+  _ = bench.run(50)
+  expect bench.shows(:frozen, [0.4, 0.0])
+
+  (zero, sizes) = each((Zero.kept, [1.2, 0.5]), (Zero.lost, [0.0, 0.0]))
+  var restored = bench.restored(pair, zero)
+  _ = restored.run(15)
+  expect restored.shows(:frozen, sizes)
+
+  bench.canceller.set_limit(1.4)
+  _ = bench.run(10)
+  expect bench.shows(:frozen, [1.2, 0.2])
+  bench.canceller.set_limit(20.0)
+  _ = bench.run(10)
+  expect bench.shows(:frozen, [1.2, 0.5]) and bench.run(1) < 0.01
+}
