@@ -269,6 +269,11 @@ pub fn Canceller.set_limit(edit self, limit: F64) fails InvalidSetting {
     every i, band in @bands { band.is_fitting_of((old @bands)[i].harmonics, limit) }
   }
 
+  // A band that isn't in use loses nothing.
+  claim every i, band in @bands {
+    if i != @current or @is_waiting { identical(band, (old @bands)[i]) }
+  }
+
   // Only a cut in the band in use interrupts the measurement, and then for the rest of this turn.
   claim if succeeds and exceed((old @bands)[@current].harmonics, limit) {
     @has_averaged(0) and not @settling.is_over

@@ -81,7 +81,9 @@ pub type Harmonic {
 
 pub spec fn stays_frozen(before: Harmonic, after: Harmonic) -> Bool {
   if before.stage is :frozen {
-    after.stage is :frozen and identical(after.correction, before.correction)
+    after.stage is :frozen
+      and identical(after.correction, before.correction)
+      and (before.best is none or identical(after.best, before.best))
   }
 }
 

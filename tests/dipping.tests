@@ -2,6 +2,7 @@
 
 import math { tau }
 import onceperturn { Phasor, Settings, Zero }
+import random
 import ./bench { Bench, usual }
 import ./shaft { have_sizes }
 
@@ -89,4 +90,46 @@ test "frozen corrections that were cut go back to their best, as far as there's 
   bench.canceller.set_limit(20.0)
   _ = bench.run(10)
   expect bench.shows(:frozen, [1.2, 0.5]) and bench.run(1) < 0.01
+}
+
+test "whatever happens under low limits, unused bands and frozen corrections are as they were" (
+  seed: u32,
+) {
+  var rng = random.new(seed)
+  settings = Settings { ..pair, band_edges: [7.0, 15.0] }
+  speeds = [5.0, 10.0, 20.0]
+  var bench = Bench { ..Bench.new(settings), stride: 400 }
+
+  // Each band learns for a while, and the slower two are then frozen by a reversed drive.
+  for speed in speeds {
+    bench.seconds = 0.04 / speed
+    bench.sizes = List.filled_by(2, _ => 0.5 + 2.0 * rng.float())
+    bench.gain = 1.0
+    _ = bench.run(30 + rng.below(30))
+    bench.gain = -1.0
+    if speed < 15.0 { _ = bench.run(40) }
+  }
+
+  bench.seconds = 0.04 / speeds[0]
+  _ = bench.run(3)
+  before = bench.canceller
+  for _ in 0..10 {
+    if rng.below(4) == 0 { bench = bench.restored(settings) }
+    bench.canceller.set_limit(0.4 + 4.0 * rng.float())
+    bench.seconds = 0.04 / speeds[rng.below(2)]
+    bench.sizes = List.filled_by(2, _ => F64(rng.below(2)) * rng.float())
+    bench.gain = F64(rng.between(-1, 1))
+    _ = bench.run(rng.below(15))
+    expect bench.canceller.reports_at(20.0) == before.reports_at(20.0)
+  }
+
+  bench.canceller.set_limit(20.0)
+  for speed in speeds[..2] {
+    bench.seconds = 0.04 / speed
+    _ = bench.run(10)
+    for i, report in bench.canceller.reports() {
+      expect report.status == :frozen
+        and report.correction == before.reports_at(speed)[i].correction
+    }
+  }
 }
