@@ -1,11 +1,10 @@
 # Notes
 
 ## Open questions
-- Should a frozen correction grow back when the limit is raised again? Extra room is taken up by steps, and a frozen harmonic takes none. So it stays as it was cut until `thaw`, as it does after restoring.
-- Should a lower limit spare the bands that aren't in use until the shaft gets to them? The limit holds at once at every speed, so each band that doesn't fit is cut by the call, even if the one in use fits.
+None.
 
 ## Rules that must always hold
-1. The correction that I'm given is never beyond my limit, at any angle. A new limit holds from the moment that I set it.
+1. The correction that I'm given is never beyond my limit, at any angle, in any band. A new limit holds from the moment that I set it.
 2. My counter wrapping around never loses or adds a turn.
 3. Nothing is learned from part of a turn, or from a turn with too few samples.
 4. A harmonic that keeps getting worse goes back to its best earlier correction, and stays there.
@@ -20,6 +19,7 @@
 13. Being able to set the limit changes no correction in a program that never sets one.
 14. Importing it takes no trust and no permissions.
 15. No response is learned from a trial that made no difference to the error.
+16. A lower limit takes nothing from a band that wasn't used under it, and never costs a frozen harmonic its best correction.
 
 ## Other rules
 - Each sample says how long it has been since the last one, since speed bands need the time.
@@ -37,12 +37,12 @@
 - An error under twice the noise isn't chased. Nor is a change that comes partway through a measurement, until the next one. That shows as noise that's 4 times what it was, and over 1% of the error.
 - If such noise goes away again, and was over a third of the change across it, it's taken for a wild sample. Worsening is then judged from the measurement before it.
 - The limit applies to the sum of the harmonics' sizes. Frozen harmonics have first call on it, then trials, and the rest share it so as to leave the least squared error.
-- The limit wins over a frozen correction. If other frozen harmonics leave no room for a harmonic's best, that's scaled down to fit.
+- The limit wins over a frozen correction. If other frozen harmonics leave no room for a harmonic's best, that's scaled down to fit. It grows back into room that no frozen harmonic holds, so a step never makes a frozen correction smaller.
 - Worsening is a rise of more than 3 times the noise plus 2%, and a fall that large clears the count. Once a step has made the error worse, staying at that height counts too, and so does staying at a lower one while further steps promise a fall. Only a fall to below where it was before then clears the count.
 - It isn't worsening if the error is smaller than the trial's effect or 3 times the noise, if it comes of giving up some of the limit and is at most twice what the response predicts, or if a changing speed explains it and it's no worse than with no correction.
 - A disturbance is allowed to grow with the square of the speed, as an unbalance does. That's believed while the error is under half the correction's effect, or when a limited harmonic's error rises by more than its step should change it.
 - A disturbance that keeps growing, jumps at a step, or outruns the correction as the speed rises may freeze a harmonic, since each looks like a correction that's doing harm. Its best correction gets no second try, and it stays frozen until `thaw`.
-- A smaller error replaces the best correction. So does a measurement, made while cancelling, whose error is smaller than the trial's effect and whose correction differs from the best by more than `trial`, in size and timing together. Later errors are compared with the new best. A frozen correction stays as it is.
+- A smaller error replaces the best correction. So does a measurement, made while cancelling, whose error is smaller than the trial's effect and whose correction differs from the best by more than `trial`, in size and timing together. Later errors are compared with the new best. A frozen harmonic's best is never replaced.
 - A harmonic has stalled when all of these hold for a run of steps in a row, at a steady speed in one band. Steps count as far as the limit let them go.
   - There are at least `patience` steps, and by the learned response they should together have changed the error by at least its whole size.
   - The error has changed over them, in size and timing together, by under a fifth of its size.
@@ -63,7 +63,7 @@
 - A `limited` or `cancelling` status stays as it was until the next step, whatever limit is set or restored with. With the zero lost, the first measurement is the level that worsening is judged from.
 - Corrections fit a limit if their sizes add up to no more than it, give or take a part in 10^12 for rounding. A best correction isn't cut to a lower limit until the harmonic freezes.
 - If a lower limit's cut should raise the error, the next measurement is neither a rise nor a fall, however large, and later ones are judged from it. A runaway whose error fell with the cut still counts as staying at its height.
-- A cut in the band in use drops the measurement that's under way. The rest of that turn is waited for, and then the usual settling. A cut in another band interrupts nothing.
+- A cut in the band in use drops the measurement that's under way. The rest of that turn is waited for, and then the usual settling.
 - A trial goes on through a cut, and is only made smaller if frozen harmonics leave it too little room. If it then doesn't show, it uses up an attempt as usual. One that's left a hundredth of its size or less never shows.
 - A cut isn't a step toward a stall. It ends each run that began with a larger correction than it leaves. In any other, it only takes back part of the steps.
 - Bad settings are reported before a bad text, and that before a missing mark. A text may end with a line break or spaces. One with a right checksum is still `damaged` if it holds a correction, a response, an error or a count that no canceller could have.

@@ -121,6 +121,9 @@ pub type Canceller {
   // dropped, and the wait starts again.
   claim every pub method { @has_correction_of(old self) or @has_restarted() }
 
+  // No limit costs a frozen harmonic its best correction.
+  claim every pub method except [thaw, mark] { keep_frozen(@bands, old @bands) }
+
   // Only a sample moves the shaft.
   claim every method except [update] { identical(@counter, old @counter) }
   claim every method except [update, take_sample] { identical(@lap, old @lap) }
@@ -210,7 +213,6 @@ pub fn Canceller.update(edit self, count: Int, error: F64, seconds: F64) -> F64 
     @has_correction_of(old self) and @settling.is_over == (old @settling).is_over
   }
 
-  claim keep_frozen(@bands, old @bands)
   claim never allocates
 
   if not (seconds >= 0.0 and seconds.is_finite()) { fail InvalidTime { seconds } }
@@ -258,24 +260,24 @@ pub fn Canceller.mark(edit self, count: Int) fails NoSample {
   @index = :given(place)
 }
 
-// Sets the limit for every speed. Corrections that don't fit it are cut at once, and any extra room
-// is taken up from the next step. It's refused just as it would be in the settings.
+// Sets the limit for every speed. The band in use is cut at once if it doesn't fit, and any other
+// as it comes into use. Extra room is taken up from the next step. The limit is refused just as it
+// would be in the settings.
 pub fn Canceller.set_limit(edit self, limit: F64) fails InvalidSetting {
   spec chosen = Settings { ..old @settings, limit }
+  spec in_use = (old @bands)[old @current].harmonics
   claim succeeds == chosen.is_valid()
   claim if fails { identical(self, old self) } else { identical(@settings, chosen) }
   claim @current == old @current and @bands.size == old @bands.size
-  claim if succeeds {
-    every i, band in @bands { band.is_fitting_of((old @bands)[i].harmonics, limit) }
-  }
+  claim if succeeds and not @is_waiting { @bands[@current].is_fitting_of(in_use, limit) }
 
   // A band that isn't in use loses nothing.
   claim every i, band in @bands {
     if i != @current or @is_waiting { identical(band, (old @bands)[i]) }
   }
 
-  // Only a cut in the band in use interrupts the measurement, and then for the rest of this turn.
-  claim if succeeds and exceed((old @bands)[@current].harmonics, limit) {
+  // Only a cut interrupts the measurement, and then for the rest of this turn.
+  claim if succeeds and not @is_waiting and exceed(in_use, limit) {
     @has_averaged(0) and not @settling.is_over
   } else {
     identical(self, Canceller { ..old self, settings: @settings, bands: @bands })
@@ -285,15 +287,9 @@ pub fn Canceller.set_limit(edit self, limit: F64) fails InvalidSetting {
 
   @settings.check_limit(limit)
   @settings.limit = limit
-
-  var is_disturbed = false
-  for i, edit band in @bands {
-    invariant is_disturbed == (@current < i and exceed((old @bands)[@current].harmonics, limit))
-
-    if band.fit(@settings) and i == @current { is_disturbed = true }
+  if not @is_waiting and @bands[@current].fit(@settings) {
+    @restart_measurement(Settling.mid_turn(@settings))
   }
-
-  if is_disturbed { @restart_measurement(Settling.mid_turn(@settings)) }
 }
 
 // The limit that's in force.
@@ -438,10 +434,13 @@ internal spec fn Canceller.has_completed_turn(self, before: Canceller) -> Bool {
 }
 
 // The band in use can only learn at the end of a complete turn, and only if it stays in use. A band
-// that's left drops its trials and runs of steps, and every other band stays exactly as it was.
+// that's left drops its trials and runs of steps, and one that comes into use is fitted to the
+// limit. Every other band stays exactly as it was.
 spec fn Canceller.changes_only_band_in_use(self, before: Canceller, is_complete: Bool) -> Bool {
   @bands.size == before.bands.size and every i, band in @bands {
-    if i != before.current {
+    if i == @current and @has_entered_band(before) {
+      band.is_fitting_of(before.bands[i].harmonics, @settings.limit)
+    } else if i != before.current {
       identical(band, before.bands[i])
     } else if i != @current {
       band.is_interruption_of(before.bands[i])
@@ -449,6 +448,11 @@ spec fn Canceller.changes_only_band_in_use(self, before: Canceller, is_complete:
       is_complete or identical(band, before.bands[i])
     }
   }
+}
+
+// No band is in use while a restored canceller waits.
+spec fn Canceller.has_entered_band(self, before: Canceller) -> Bool {
+  not @is_waiting and (before.is_waiting or @current != before.current)
 }
 
 // A turn is only averaged if it's complete and the wait was over, and the band in use only learns
@@ -479,7 +483,9 @@ spec fn Canceller.waits_rightly(self, before: Canceller, is_whole: Bool, has_pas
 }
 
 internal spec fn Canceller.has_learned_since(self, before: Canceller) -> Bool {
-  @current == before.current and not identical(@bands[@current], before.bands[@current])
+  @current == before.current
+    and not @has_entered_band(before)
+    and not identical(@bands[@current], before.bands[@current])
 }
 
 // Whether the same band is in use, and gives the same correction at every angle.
@@ -536,7 +542,7 @@ fn Canceller.use_turn(edit self, turn: Turn) -> TurnUse {
   was_waiting = @is_waiting
   if was_waiting and @speed is not none {
     @is_waiting = false
-    @restart_measurement(Settling.new(@settings))
+    @enter_band()
   }
 
   if turn.flaw is some(flaw) { return :skipped(flaw) }
@@ -585,8 +591,14 @@ fn Canceller.follow_speed(edit self, speed: F64) -> Bool {
 
   @bands[@current].leave()
   @current = next
-  @restart_measurement(Settling.new(@settings))
+  @enter_band()
   true
+}
+
+// The limit may have fallen since the band was last in use.
+fn Canceller.enter_band(edit self) {
+  if not @is_waiting { _ = @bands[@current].fit(@settings) }
+  @restart_measurement(Settling.new(@settings))
 }
 
 fn Canceller.restart_measurement(edit self, settling: Settling) {

@@ -5,14 +5,11 @@ import ./average { Average }
 import ./harmonic { Harmonic, is_interrupted, is_retimed, keeps_learning, only_moves, stays_frozen }
 import ./phasor { Phasor }
 import ./room {
-  cancelling_sizes, each_fits, fit_limit, fit_lower_limit, trial_sizes, freeze_at_best, freezes,
-  freezing_sizes, frozen_sizes, room_after, size_if,
+  cancelling_sizes, each_fits, fit_limit, fit_lower_limit, trial_sizes, frozen_gain, frozen_gains,
+  serve_frozen, frozen_sizes, room_after, size_if,
 }
-import ./settings { Settings }
+import ./settings { Settings, rounding }
 import ./sharing { Bid, share }
-
-// Sizes that were fitted to a limit can add up to a little more, by rounding.
-const rounding = 1e-12
 
 pub type Band {
   pub readonly harmonics: List<Harmonic>,
@@ -72,7 +69,7 @@ pub spec fn exceed(harmonics: [Harmonic], limit: F64) -> Bool {
 pub spec fn Band.has_learned_from(self, before: Band, settings: Settings) -> Bool {
   room = room_after(settings.limit, frozen_sizes(before.harmonics))
   @has_observed(before, settings)
-    and freeze_at_best(before.harmonics, @harmonics, room)
+    and serve_frozen(before.harmonics, @harmonics, room, settings.limit)
     and fit_limit(before.harmonics, @harmonics, settings.limit)
 }
 
@@ -205,8 +202,8 @@ pub fn Band.learn(edit self, averages: [Average], settings: Settings) {
   @step(settings.step, room)
   prove identical(trial_sizes(@harmonics), trial_sizes(injected.harmonics))
   prove identical(
-    freezing_sizes(old @harmonics, @harmonics),
-    freezing_sizes(old @harmonics, observed.harmonics),
+    frozen_gains(old @harmonics, @harmonics),
+    frozen_gains(old @harmonics, observed.harmonics),
   )
 }
 
@@ -221,12 +218,14 @@ fn Band.room_beside_frozen(self, limit: F64) -> F64 {
   room
 }
 
-// Returns the room that's left by any harmonics that freeze.
+// Returns the room that's left by any harmonics that freeze, or that take back what they lost to a
+// cut.
 fn Band.observe(edit self, averages: [Average], settings: Settings, room: F64) -> F64 {
   proved require averages.size == @harmonics.size and averages.all(average => average.count >= 2)
   claim @keeps_frozen(old self)
-  claim @has_observed(old self, settings) and freeze_at_best(old @harmonics, @harmonics, room)
-  claim identical(result, room_after(room, freezing_sizes(old @harmonics, @harmonics)))
+  claim @has_observed(old self, settings)
+    and serve_frozen(old @harmonics, @harmonics, room, settings.limit)
+  claim identical(result, room_after(room, frozen_gains(old @harmonics, @harmonics)))
 
   var left = room
   spec var sizes: [F64?] = []
@@ -235,20 +234,21 @@ fn Band.observe(edit self, averages: [Average], settings: Settings, room: F64) -
     invariant every j in 0..i {
       before = (old @harmonics)[j]
       after = @harmonics[j]
-      identical(sizes[j], size_if(freezes(before, after), after))
+      identical(sizes[j], frozen_gain(before, after))
         and stays_frozen(before, after)
         and after.has_observed(before, settings)
-        and if freezes(before, after) { after.is_at_best(room_after(room, sizes[..j])) }
+        and if after.stage is :frozen {
+          after.is_served(before, room_after(room, sizes[..j]), settings.limit)
+        }
     }
 
-    was_frozen = harmonic.stage is :frozen
+    held = if harmonic.stage is :frozen { harmonic.correction.size() } else { 0.0 }
     harmonic.observe(averages[i].measurement(), settings, left)
-    has_frozen = harmonic.stage is :frozen and not was_frozen
-    spec sizes = sizes + [size_if(has_frozen, harmonic)]
-    if has_frozen { left = room_beside(harmonic, left) }
+    spec sizes = sizes + [frozen_gain((old @harmonics)[i], harmonic)]
+    if harmonic.stage is :frozen { left = max(0.0, left - (harmonic.correction.size() - held)) }
   }
 
-  prove identical(sizes, freezing_sizes(old @harmonics, @harmonics))
+  prove identical(sizes, frozen_gains(old @harmonics, @harmonics))
   left
 }
 

@@ -40,6 +40,11 @@ test "the limit wins when two best corrections don't fit together" {
   expect band.has_sizes([0.6, 2.0])
   band.see([[-0.2, 0.0], [9.0, 9.0]])
   expect band.harmonics.all(harmonic => harmonic.stage is :frozen) and band.has_sizes([2.0, 1.0])
+
+  // What rounding leaves of the limit isn't room to grow into.
+  frozen = band.harmonics.map(harmonic => harmonic.correction)
+  band.see([[0.0, 0.0], [0.0, 0.0]])
+  expect band.harmonics.map(harmonic => harmonic.correction) == frozen
 }
 
 test "a harmonic that freezes takes its room back from the others at once" {

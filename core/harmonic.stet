@@ -4,7 +4,7 @@ part memory
 
 import ./average { Measurement }
 import ./phasor { Phasor, zero }
-import ./settings { Settings }
+import ./settings { Settings, rounding }
 import ./sharing { Bid }
 import ./speeds { speed_change, speed_gain }
 import ./stall { Runs }
@@ -79,11 +79,11 @@ pub type Harmonic {
   // The other stages have no part of the limit.
   claim @stage is :in_trial(_) | :cancelling | :frozen or identical(@correction, zero)
 
+// A frozen harmonic stays so, and keeps its best correction, however little of that it has room
+// for.
 pub spec fn stays_frozen(before: Harmonic, after: Harmonic) -> Bool {
   if before.stage is :frozen {
-    after.stage is :frozen
-      and identical(after.correction, before.correction)
-      and (before.best is none or identical(after.best, before.best))
+    after.stage is :frozen and (before.best is none or identical(after.best, before.best))
   }
 }
 
@@ -167,27 +167,42 @@ spec fn Harmonic.is_fair_since(
 }
 
 // An outcome with a larger error is only better if that's under the trial's effect, and it took
-// another correction to get there.
+// another correction to get there. Nothing is better once the harmonic is frozen.
 spec fn Harmonic.is_better(self, now: Outcome, best: Outcome, trial: F64) -> Bool {
-  now.error() < best.error()
+  (@stage is not :frozen and now.error() < best.error())
     or (@stage is :cancelling
       and @response is some(response)
       and now.error() < response.size() * trial
       and now.correction.minus(best.correction).size() > trial)
 }
 
-pub spec fn Harmonic.is_at_best(self, room: F64) -> Bool {
-  @best is some(best) and identical(@correction, best.correction.capped(room))
+// One that freezes gets as much of its best correction as fits the room. One that was frozen
+// already has what it held as well, and stays as it was if there's no room but what rounding
+// leaves.
+pub spec fn Harmonic.is_served(self, before: Harmonic, room: F64, limit: F64) -> Bool {
+  if before.stage is not :frozen {
+    @is_at_best(room)
+  } else if room > 1e-12 * limit {
+    @is_at_best(before.correction.size() + room)
+  } else {
+    identical(@correction, before.correction)
+  }
+}
+
+spec fn Harmonic.is_at_best(self, room: F64) -> Bool {
+  @best is some(best)
+    and identical(@correction, best.correction.capped(room))
+    and (room < 0.0 or not (@correction.size() > room))
 }
 
 pub fn Harmonic.new() -> Harmonic { Harmonic {} }
 
 // Takes a measurement that was made with the present correction. `room` is how much of the limit
-// isn't held by frozen harmonics, in case this one freezes too.
+// isn't held by frozen harmonics, in case this one freezes too, or was frozen and then cut.
 pub fn Harmonic.observe(edit self, measured: Measurement, settings: Settings, room: F64) {
   claim @has_observed(old self, settings)
   claim @latest is some(latest) and identical(latest.measured, measured)
-  claim if @stage is :frozen and old @stage is not :frozen { @is_at_best(room) }
+  claim if @stage is :frozen { @is_served(old self, room, settings.limit) }
   claim stays_frozen(old self, self)
 
   outcome = Outcome { correction: @correction, measured }
@@ -218,6 +233,9 @@ pub fn Harmonic.observe(edit self, measured: Measurement, settings: Settings, ro
         @correction = best.correction.capped(room)
       }
     }
+    :frozen if room > rounding * settings.limit => {
+      @correction = best.correction.capped(@correction.size() + room)
+    }
     :frozen | :unresponsive => {}
   }
 
@@ -233,6 +251,7 @@ pub fn Harmonic.observe(edit self, measured: Measurement, settings: Settings, ro
 // best one's smaller error is out of date.
 fn Harmonic.best_with(self, now: Outcome, trial: F64) -> Outcome {
   best = @best else return now
+  if @stage is :frozen { return best }
   if now.error() < best.error() { return now }
 
   is_harmless =

@@ -20,21 +20,24 @@ pub spec fn frozen_sizes(harmonics: [Harmonic]) -> [F64?] {
   harmonics.map(harmonic => size_if(harmonic.stage is :frozen, harmonic))
 }
 
-pub spec fn freezing_sizes(before: [Harmonic], after: [Harmonic]) -> [F64?] {
-  range_list(0, min(before.size, after.size))
-    .map(i => size_if(freezes(before[i], after[i]), after[i]))
+pub spec fn frozen_gains(before: [Harmonic], after: [Harmonic]) -> [F64?] {
+  range_list(0, min(before.size, after.size)).map(i => frozen_gain(before[i], after[i]))
 }
 
-pub spec fn freezes(before: Harmonic, after: Harmonic) -> Bool {
-  before.stage is not :frozen and after.stage is :frozen
+// How much more a harmonic holds, if it's frozen, than it did as a frozen one before.
+pub spec fn frozen_gain(before: Harmonic, after: Harmonic) -> F64? {
+  held = if before.stage is :frozen { before.correction.size() } else { 0.0 }
+  if after.stage is :frozen { after.correction.size() - held } else { none }
 }
 
-// Each harmonic that freezes gets its best correction. That's only cut if it doesn't fit what's
-// left of the room by those that freeze ahead of it.
-pub spec fn freeze_at_best(before: [Harmonic], after: [Harmonic], room: F64) -> Bool {
-  sizes = freezing_sizes(before, after)
+// Each frozen harmonic gets its best correction. That's only cut if it doesn't fit what's left of
+// the room by those ahead of it.
+pub spec fn serve_frozen(before: [Harmonic], after: [Harmonic], room: F64, limit: F64) -> Bool {
+  gains = frozen_gains(before, after)
   after.size == before.size and every i, harmonic in after {
-    if freezes(before[i], harmonic) { harmonic.is_at_best(room_after(room, sizes[..i])) }
+    if harmonic.stage is :frozen {
+      harmonic.is_served(before[i], room_after(room, gains[..i]), limit)
+    }
   }
 }
 
@@ -53,15 +56,12 @@ pub spec fn each_fits(room: F64, sizes: [F64?]) -> Bool {
   }
 }
 
-// Those that were frozen already keep what they had. Then come those that freeze, then trials, and
-// then those that are cancelling.
+// Trials come after what frozen harmonics held and have gained, and then those that are cancelling.
 pub spec fn fit_limit(before: [Harmonic], after: [Harmonic], limit: F64) -> Bool {
-  for_freezing = room_after(limit, frozen_sizes(before))
-  for_trials = room_after(for_freezing, freezing_sizes(before, after))
+  for_frozen = room_after(limit, frozen_sizes(before))
+  for_trials = room_after(for_frozen, frozen_gains(before, after))
   for_cancelling = room_after(for_trials, trial_sizes(after))
-  each_fits(for_freezing, freezing_sizes(before, after))
-    and each_fits(for_trials, trial_sizes(after))
-    and each_fits(for_cancelling, cancelling_sizes(after))
+  each_fits(for_trials, trial_sizes(after)) and each_fits(for_cancelling, cancelling_sizes(after))
 }
 
 // Frozen harmonics come first, then trials, and then those that are cancelling.

@@ -32,7 +32,7 @@ test "a cut drops the turns so far, and waits out this turn and the usual settli
   expect shaft.canceller.reports()[0].remaining is some(after) and after.size().is_near(0.6, 0.005)
 }
 
-test "every band is cut, and a cut in another band interrupts nothing" {
+test "another band is only cut as it comes into use, and interrupts nothing" {
   speed = each(20.0, -10.0)
   var shaft = Shaft { canceller: Canceller.new(usual), speed }
   _ = shaft.run(100)
@@ -42,7 +42,7 @@ test "every band is cut, and a cut in another band interrupts nothing" {
   _ = shaft.sample(2850)
   var untouched = copy shaft
   shaft.canceller.set_limit(0.85)
-  expect have_sizes(shaft.canceller.reports_at(speed), [0.6, 0.25])
+  expect have_sizes(shaft.canceller.reports_at(speed), [1.2, 0.5])
   for _ in 0..2000 {
     _ = shaft.sample(1)
     _ = untouched.sample(1)
@@ -50,7 +50,8 @@ test "every band is cut, and a cut in another band interrupts nothing" {
   }
 
   shaft = Shaft { ..shaft, speed, gain: 1.0 }
-  expect shaft.run(200).drive <= 0.85
+  expect shaft.run(2).drive <= 0.85 and have_sizes(shaft.canceller.reports(), [0.6, 0.25])
+  expect shaft.run(198).drive <= 0.85
   expect shaft.all_are(:limited) and have_sizes(shaft.canceller.reports(), [0.775, 0.075], 0.005)
 }
 
@@ -71,7 +72,7 @@ test "a trial is served after frozen harmonics and before the rest, and still sh
     and response.size().is_near(1.0, 0.005)
 }
 
-test "frozen harmonics are served in order, and stay as they were cut until they're thawed" {
+test "frozen harmonics are served in order, and grow back without a thaw" {
   var shaft = restored(saved_frozen())
   _ = shaft.run(10)
   shaft.canceller.set_limit(1.5)
@@ -79,7 +80,7 @@ test "frozen harmonics are served in order, and stay as they were cut until they
 
   shaft.canceller.set_limit(20.0)
   _ = shaft.run(50)
-  expect shaft.all_are(:frozen) and have_sizes(shaft.canceller.reports(), [1.2, 0.3])
+  expect shaft.all_are(:frozen) and have_sizes(shaft.canceller.reports(), [1.2, 0.5])
   shaft.canceller.thaw()
   _ = shaft.run(80)
   expect shaft.run(1).error < 0.01

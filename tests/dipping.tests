@@ -133,3 +133,19 @@ test "whatever happens under low limits, unused bands and frozen corrections are
     }
   }
 }
+
+test "a frozen correction gets new room before a harmonic that's cancelling" {
+  var before = Bench { ..Bench.new(turns: 100), gain: 0.0 }
+  _ = before.run(50)
+
+  // 2x comes first in the settings, and needs 0.5.
+  settings = Settings { ..usual, harmonics: [2, 1], patience: 1 }
+  var bench = Bench { ..before.restored(settings), gain: 1.0, sizes: [1.2, 0.5] }
+  _ = bench.run(100)
+  bench.canceller.set_limit(0.4)
+  _ = bench.run(50)
+  bench.canceller.set_limit(1.5)
+  _ = bench.run(100)
+  expect bench.canceller.reports().map(report => report.status) == [:limited, :frozen]
+  expect have_sizes(bench.canceller.reports(), [0.3, 1.2])
+}
