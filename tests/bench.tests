@@ -26,6 +26,9 @@ pub data Bench {
   position: Int = 0,
   stride: Int = 100,
   seconds: F64 = 0.001,
+  // How many samples a correction takes to reach the error, and those that are on their way.
+  delay: Int = 1,
+  pending: Deque<F64> = Deque(),
   drive: F64 = 0.0,
   peak_drive: F64 = 0.0,
 }
@@ -48,11 +51,13 @@ pub fn Bench.run(edit self, turns: Int) -> F64 {
 // Returns the error.
 pub fn Bench.sample(edit self) -> F64 {
   count = @position / 10
-  var error = @gain * @drive
+  var error = 0.0
+  if @pending.size == @delay and @pending.pop_front() is some(drive) { error = @gain * drive }
   for i, size in @sizes { error += size * (tau * F64((i + 1) * count) / 1000.0).cos() }
 
   @drive = @canceller.update(count % 65_536, @offset + @sensitivity * error, @seconds)
   expect @drive.abs() <= @canceller.limit()
+  @pending.push_back(@drive)
   @peak_drive = max(@peak_drive, @drive.abs())
   @position += @stride
   error
@@ -61,7 +66,7 @@ pub fn Bench.sample(edit self) -> F64 {
 // The same machine after a power-up, starting again from angle zero.
 pub fn Bench.restored(self, settings: Settings, zero: Zero = :kept) -> Bench {
   canceller = Canceller.restore(settings, @canceller.save(), zero)
-  Bench { ..self, canceller, position: 0, drive: 0.0 }
+  Bench { ..self, canceller, position: 0, pending: Deque(), drive: 0.0 }
 }
 
 pub fn Bench.report(self) -> Report { @canceller.reports()[0] }
