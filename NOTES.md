@@ -9,7 +9,7 @@ None.
 3. Nothing is learned from part of a turn, or from a turn with too few samples.
 4. A harmonic that keeps getting worse goes back to its best earlier correction, and stays there.
 5. What happens in one speed band never spoils what was learned in another.
-6. On a steady machine that responds, each harmonic that I chose dies away, if the limit has room.
+6. On a steady machine that responds, each harmonic that I chose dies away, if the limit has room. A spell under a lower limit doesn't change that, with the response up to 45° from the learned one.
 7. A harmonic that has stalled goes back to its best correction and stays there, within my limit.
 8. A harmonic that's merely limited, taking small steps, or following a gentle drift is never taken for stalled. A drift is gentle if the error stays within the trial's effect or a third of the correction's, or if the correction is shrinking.
 9. A correction that left a larger error only replaces my best one if that error was smaller than my trial's effect.
@@ -40,6 +40,7 @@ None.
 - The limit wins over a frozen correction. If other frozen harmonics leave no room for a harmonic's best, that's scaled down to fit. It grows back into room that no frozen harmonic holds, so a step never makes a frozen correction smaller.
 - Worsening is a rise of more than 3 times the noise plus 2%, and a fall that large clears the count. Once a step has made the error worse, staying at that height counts too, and so does staying at a lower one while further steps promise a fall. Only a fall to below where it was before then clears the count.
 - It isn't worsening if the error is smaller than the trial's effect or 3 times the noise, if it comes of giving up some of the limit and is at most twice what the response predicts, or if a changing speed explains it and it's no worse than with no correction.
+- Nor is it worsening if the step was limited or cut, and the error followed the correction as it does on a machine where a step with room would lower it. That's judged from each measurement and the one before, whether the limit was set or came from the settings.
 - A disturbance is allowed to grow with the square of the speed, as an unbalance does. That's believed while the error is under half the correction's effect, or when a limited harmonic's error rises by more than its step should change it.
 - A disturbance that keeps growing, jumps at a step, or outruns the correction as the speed rises may freeze a harmonic, since each looks like a correction that's doing harm. Its best correction gets no second try, and it stays frozen until `thaw`.
 - A smaller error replaces the best correction. So does a measurement, made while cancelling, whose error is smaller than the trial's effect and whose correction differs from the best by more than `trial`, in size and timing together. Later errors are compared with the new best. A frozen harmonic's best is never replaced.

@@ -121,7 +121,7 @@ pub spec fn Harmonic.has_observed(self, before: Harmonic, settings: Settings) ->
       if before.latest is none {
         identical(@watch, Watch.new(latest.error()))
       } else {
-        @has_judged(before, latest, best, settings.trial)
+        @has_judged(before, latest, best, settings)
       }
     })
     and (if @stage is :cancelling and @response is some(response) {
@@ -140,26 +140,29 @@ spec fn Harmonic.has_judged(
   before: Harmonic,
   now: Outcome,
   best: Outcome,
-  trial: F64,
+  settings: Settings,
 ) -> Bool {
-  (before.latest is some(last) and @is_fair_since(last, before.watch, now, best, trial))
+  (before.latest is some(last) and @is_fair_since(last, before.watch, now, best, settings))
     or (before.before_upset is some(earlier)
-      and @is_fair_since(earlier.outcome, earlier.watch, now, best, trial))
+      and @is_fair_since(earlier.outcome, earlier.watch, now, best, settings))
 }
 
-// Where the speed hasn't risen and the step wasn't expected to raise the error, nothing is excused.
+// Where the speed hasn't risen and the step wasn't expected to raise the error, nothing is excused
+// but a step that the limit held back, on a machine where steps converge.
 spec fn Harmonic.is_fair_since(
   self,
   earlier: Outcome,
   watch: Watch,
   now: Outcome,
   best: Outcome,
-  trial: F64,
+  settings: Settings,
 ) -> Bool {
   response = @response else return false
   has_sped_up = now.measured.speed.abs() > earlier.measured.speed.abs()
-  harmless = max(response.size() * trial, @speed_lag * now.disturbance(best, response))
+  harmless = max(response.size() * settings.trial, @speed_lag * now.disturbance(best, response))
+  is_held_back = @is_limited or watch.is_cut
   if not has_sped_up
+      and not (is_held_back and now.shows_convergence(earlier, response, settings.step))
       and earlier.change_by(now.correction, response) <= 0.0
       and now.error() > harmless {
     @watch.excuses_nothing(watch, now.error(), max(now.measured.noise, earlier.measured.noise))
@@ -271,7 +274,7 @@ fn is_upset(measured: Measurement, before: Measurement) -> Bool {
 }
 
 fn Harmonic.watch_error(edit self, now: Outcome, best: Outcome, settings: Settings) {
-  claim @has_judged(old self, now, best, settings.trial)
+  claim @has_judged(old self, now, best, settings)
 
   response = @response else panic("cancelling starts with a response")
   latest = @baseline_for(now.measured)
@@ -293,6 +296,11 @@ fn Harmonic.watch_error(edit self, now: Outcome, best: Outcome, settings: Settin
   }
 
   from_step = if gives_way { response_slack * response.size() * step.size() } else { 0.0 }
+
+  // The limit turns a step aside, and then a response that's a little off can raise the error.
+  is_held_back = @is_limited or @watch.is_cut
+  is_limits_doing = is_held_back and now.shows_convergence(latest, response, settings.step)
+  from_limit = if is_limits_doing { max(0.0, now.error() - latest.error()) } else { 0.0 }
   from_speed = if @is_limited { now.rise_from_speed(latest, best, response) } else { 0.0 }
 
   @watch.observe(
@@ -301,7 +309,7 @@ fn Harmonic.watch_error(edit self, now: Outcome, best: Outcome, settings: Settin
     expected,
     harmless,
     stride: step.size() / latest.correction.size(),
-    excused: from_step + from_speed,
+    excused: max(from_step, from_limit) + from_speed,
   )
 }
 
@@ -355,6 +363,14 @@ fn Outcome.disturbance(self, best: Outcome, response: Phasor) -> F64 {
   if not is_helping { return at_best }
 
   max(at_best, min(@uncorrected(response), best.grown_by(self, response)))
+}
+
+// Whether the error has followed the correction closely enough that a step with room would lower
+// it.
+fn Outcome.shows_convergence(self, latest: Outcome, response: Phasor, step: F64) -> Bool {
+  promised = response.times(@correction.minus(latest.correction))
+  delivered = @measured.wave.minus(latest.measured.wave)
+  promised.minus(delivered.scaled(step)).size() < promised.size()
 }
 
 // A correction that's at its limit can't follow a disturbance that grows with the speed. This is

@@ -156,6 +156,20 @@ test "giving way excuses a rise of twice what the response predicts, and no more
   expect harmonic.watch.strikes == strikes
 }
 
+test "a limited step's rise is only excused if the response is near enough for steps to converge" {
+  (degrees, is_limited, strikes) = each((70.0, true, 0), (80.0, true, 1), (70.0, false, 1))
+  var harmonic = Harmonic { ..cancelled(), is_limited }
+  harmonic.see([4.0, 4.0])
+  before = harmonic.watch.strikes
+
+  // The step is nearly square to the error, and should lower it a little.
+  step = Phasor.polar(0.2, (100.0).to_radians())
+  harmonic.correction = harmonic.correction.plus(step)
+  wave = Phasor { re: 4.0, im: 0.0 }.plus(step.times(Phasor.polar(2.0, -degrees.to_radians())))
+  harmonic.observe(Measurement { wave, noise: 0.01, speed: 1.0, wobble: 0.0 }, usual, usual.limit)
+  expect harmonic.watch.strikes == before + strikes
+}
+
 test "a rise is seen across any number of wild measurements in a row" {
   var harmonic = cancelled()
   harmonic.see(List.filled(each(1..4), 50.0), noise: 50.0)
