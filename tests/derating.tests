@@ -1,6 +1,7 @@
 // A limit that falls smoothly.
 
 import onceperturn { Settings }
+import random
 import ./bench { Bench, usual }
 
 // Lowers the limit steadily, setting it before every sample.
@@ -26,5 +27,65 @@ test "a runaway or a stall is still frozen while the limit falls" {
   var bench = Bench { ..Bench.new(Settings { ..usual, step: 1.0 }, turns: 100), gain }
   bench.canceller.set_limit(first)
   bench.lower_to(last, turns: 100)
+  expect bench.shows(:frozen, [1.2])
+}
+
+// Lowers the limit by up to 0.5% a turn, in cuts that come anything from a sample to 8 turns apart.
+// Returns how many turns were measured.
+fn Bench.derate(edit self, edit rng: random.Rng, turns: Int) -> Int {
+  per_turn = 1.0 - min(0.005, 0.007 * rng.float())
+  samples_between = (800.0).pow(rng.float()).to_int_clamped(1, 800)
+  first = rng.below(samples_between)
+  var measured = 0
+  for sample in 0..100 * turns {
+    if sample % samples_between == first {
+      @canceller.set_limit(@canceller.limit() * per_turn.pow(F64(samples_between) / 100.0))
+    }
+
+    _ = @sample()
+    if sample % 100 == 0 and @canceller.last_turn == :measured { measured += 1 }
+  }
+
+  measured
+}
+
+test "however a limit falls by up to 0.5% a turn, a healthy machine is measured, and not frozen" (
+  seed: u32,
+) {
+  var rng = random.new(seed)
+  settings = Settings {
+    ..usual,
+    harmonics: [1, 2],
+    trial: 0.05,
+    step: 0.2 + 0.3 * rng.float(),
+    patience: 1 + rng.below(3),
+  }
+
+  sizes = List.filled_by(2, _ => 0.5 + rng.float())
+  var bench = Bench { ..Bench.new(settings), sizes }
+  _ = bench.run(16)
+
+  // The gain has changed since the trial. The limit starts on either side of what's needed.
+  bench.gain = 0.5 * (5.0).pow(rng.float())
+  _ = bench.run(150)
+  bench.canceller.set_limit(sizes.sum() / bench.gain * (0.8 + 0.4 * rng.float()))
+  _ = bench.run(10)
+  expect bench.derate(edit rng, turns: 100) >= 79
+  for i, report in bench.canceller.reports() {
+    expect report.status is :cancelling | :limited
+    error = sizes[i] - bench.gain * report.correction.size()
+    expect report.remaining is some(left) and left.size().is_near(error.abs(), 0.2)
+  }
+}
+
+test "however a limit falls by up to 0.5% a turn, a runaway or a stall is frozen at its best" (
+  seed: u32,
+) {
+  var rng = random.new(seed)
+  settings = Settings { ..usual, step: 0.5 + 0.5 * rng.float(), patience: 2 + rng.below(5) }
+  var bench = Bench.new(settings, turns: 100 + rng.below(5))
+  bench.gain = [0.0, -0.5, -1.0, -5.0, -30.0][rng.below(5)]
+  bench.canceller.set_limit(3.0 + rng.float())
+  _ = bench.derate(edit rng, turns: 60)
   expect bench.shows(:frozen, [1.2])
 }
