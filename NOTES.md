@@ -50,10 +50,10 @@ None.
   - The error is more than the trial's effect, more than 3 times the noise at either end of the run, and more than a third of the expected effect of the correction that it had before those steps.
 - A run's speed is steady while it stays within 2% of where it began, beyond what the encoder blurs. The run also ends if a measurement along the way breaks the second or third condition by 3 times its noise, so a wild sample doesn't end it.
 - A run can start at any measurement, but only the oldest 8 that haven't ended are followed.
-- A stall isn't acted on at a step that shrinks the correction, but at the next one that doesn't. That lets a disturbance fade to nothing.
+- A stall isn't acted on at a step that shrinks the correction, but at the next one that doesn't. That lets a disturbance fade to nothing. Small cuts don't put it off.
 - A drive that's off isn't a stall while the error is within the trial's effect or a third of the correction's, so the correction climbs to the limit. Under the trial's effect, the best correction climbs with it.
 - A drift that isn't gentle can meet every condition for a stall, and is then frozen. With the default `step`, a trial of 0.2 and a gain of 1, that's a disturbance that grows from nothing, or passes through it, by 0.021 each turn.
-- `remaining` is from the latest measurement in the band, so it's from before the latest change of correction, and includes a trial while one is being made.
+- `remaining` is from the latest measurement in the band, so it's from before the latest step, and includes a trial while one is being made.
 - The limit is at most 1e150, and all the trials together must fit inside it.
 - A mark that's exactly half the counter from the latest sample is taken as ahead of it.
 - With the zero kept, the saved mark is carried on to the next save, until I give one. With the zero lost, it's dropped.
@@ -63,8 +63,10 @@ None.
 - While it waits, reports show the restored corrections, though none is applied. Their timings are turned when I give the mark. `thaw` works as usual.
 - A `limited` or `cancelling` status stays as it was until the next step, whatever limit is set or restored with. With the zero lost, the first measurement is the level that worsening is judged from.
 - Corrections fit a limit if their sizes add up to no more than it, give or take a part in 10^12 for rounding. A best correction isn't cut to a lower limit until the harmonic freezes.
-- If a lower limit's cut should raise the error, the next measurement is neither a rise nor a fall, however large, and later ones are judged from it. A runaway whose error fell with the cut still counts as staying at its height.
-- A cut in the band in use drops the measurement that's under way. The rest of that turn is waited for, and then the usual settling.
+- If a large cut should raise the error, the next measurement is neither a rise nor a fall, however large, and later ones are judged from it. A runaway whose error fell with the cut still counts as staying at its height.
+- A cut is small if the limit is at least 95% of what the band's sizes added up to as the measurement's settling began. The cut of a band that's restored, or that comes into use, always counts as large.
+- A large cut drops the measurement that's under way. The rest of that turn is waited for, and then the usual settling.
+- A measurement goes on through small cuts, and is taken to be of the mean correction over its turns. The error that they add is judged as a limited step's is. A runaway whose error falls with them still counts as staying at its height.
 - A trial goes on through a cut, and is only made smaller if frozen harmonics leave it too little room. If it then doesn't show, it uses up an attempt as usual. One that's left a hundredth of its size or less never shows.
 - A cut isn't a step toward a stall. It ends each run that began with a larger correction than it leaves. In any other, it only takes back part of the steps.
 - Bad settings are reported before a bad text, and that before a missing mark. A text may end with a line break or spaces. One with a right checksum is still `damaged` if it holds a correction, a response, an error or a count that no canceller could have.

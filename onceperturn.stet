@@ -8,7 +8,7 @@ must only panic explicitly
 
 import math { tau }
 import ./core/average { Average }
-import ./core/band { Band, exceed, sum_of_waves }
+import ./core/band { Band, exceed, sum_of_waves, total_size }
 import ./core/counter { Counter, Counts, Move }
 import ./core/harmonic { Harmonic }
 import ./core/lap { Lap, Turn }
@@ -19,6 +19,9 @@ import ./core/settings
 import ./core/settling { Settling }
 import ./core/spectrum { Spectrum }
 import ./core/speeds
+
+// A measurement goes on through cuts that together leave at least this part of the correction.
+const least_left_by_trims = 0.95
 
 pub type Settings = settings.Settings
 pub type InvalidSetting = settings.InvalidSetting
@@ -76,6 +79,8 @@ pub type Canceller {
   internal readonly settling: Settling,
   averages: List<Average>,
   internal readonly bands: List<Band>,
+  // What the corrections' sizes added up to as this measurement began, if they've been cut since.
+  untrimmed: F64? = none,
   current: Size = 0,
   internal readonly index: Mark = :unknown,
   // A restored canceller gives no correction, and learns nothing, until it knows what to apply.
@@ -117,9 +122,9 @@ pub type Canceller {
   // The band in use is one for the speed of the latest whole turn.
   claim if @speed is some(speed) { speeds.reaches(@settings.band_edges, @current, speed) }
 
-  // A measurement never mixes two bands or two corrections. After a change, the turns so far are
-  // dropped, and the wait starts again.
-  claim every pub method { @has_correction_of(old self) or @has_restarted() }
+  // A measurement never mixes two bands, or two corrections that differ by more than small cuts.
+  // After any other change, the turns so far are dropped, and the wait starts again.
+  claim every pub method except [set_limit] { @goes_on_from(old self) or @has_restarted() }
 
   // No limit costs a frozen harmonic its best correction.
   claim every pub method except [thaw, mark] { keep_frozen(@bands, old @bands) }
@@ -276,9 +281,16 @@ pub fn Canceller.set_limit(edit self, limit: F64) fails InvalidSetting {
     if i != @current or @is_waiting { identical(band, (old @bands)[i]) }
   }
 
-  // Only a cut interrupts the measurement, and then for the rest of this turn.
-  claim if succeeds and not @is_waiting and exceed(in_use, limit) {
-    @has_averaged(0) and not @settling.is_over
+  // Only a large cut interrupts the measurement, and then for the rest of this turn. Small ones add
+  // up.
+  spec is_cut = not (old @is_waiting) and exceed(in_use, limit)
+  spec uncut_size = (old self).size_as_measurement_began()
+  claim if succeeds and is_cut and not (limit >= 0.95 * uncut_size) {
+    @has_restarted() and not @settling.is_over
+  } else if succeeds and is_cut {
+    @has_averaged((old self).turns_averaged())
+      and identical(@settling, old @settling)
+      and identical(@untrimmed, uncut_size)
   } else {
     identical(self, Canceller { ..old self, settings: @settings, bands: @bands })
   }
@@ -287,9 +299,26 @@ pub fn Canceller.set_limit(edit self, limit: F64) fails InvalidSetting {
 
   @settings.check_limit(limit)
   @settings.limit = limit
-  if not @is_waiting and @bands[@current].fit(@settings) {
-    @restart_measurement(Settling.mid_turn(@settings))
+  if @is_waiting or not @bands[@current].exceeds(limit) { return }
+
+  is_trim = limit >= least_left_by_trims * @size_as_measurement_began()
+  if is_trim { @prepare_for_trim() } else { @restart_measurement(Settling.mid_turn(@settings)) }
+  @bands[@current].fit(@settings, is_trim)
+}
+
+// Records the corrections that the measurement has been made with so far.
+fn Canceller.prepare_for_trim(edit self) {
+  @untrimmed = @size_as_measurement_began()
+  if not @settling.is_over { return }
+
+  part = (F64(@averages[0].count) + @lap.progress()) / F64(@settings.turns_per_measurement)
+  for i, edit average in @averages {
+    average.note_cut(@bands[@current].harmonics[i].correction, part)
   }
+}
+
+internal fn Canceller.size_as_measurement_began(self) -> F64 {
+  @untrimmed else total_size(@bands[@current].harmonics)
 }
 
 // The limit that's in force.
@@ -495,9 +524,15 @@ internal spec fn Canceller.has_correction_of(self, before: Canceller) -> Bool {
     and (@is_waiting or @bands[@current].has_corrections_of(before.bands[@current]))
 }
 
+spec fn Canceller.goes_on_from(self, before: Canceller) -> Bool {
+  @has_correction_of(before) and identical(@untrimmed, before.untrimmed)
+}
+
 internal spec fn Canceller.turns_averaged(self) -> Int { @averages[0].count }
 
-spec fn Canceller.has_restarted(self) -> Bool { @has_averaged(0) and @settling.is_fresh(@settings) }
+spec fn Canceller.has_restarted(self) -> Bool {
+  @has_averaged(0) and @settling.is_fresh(@settings) and @untrimmed is none
+}
 
 spec fn Canceller.has_averaged(self, turns: Int) -> Bool {
   every average in @averages { average.count == turns }
@@ -513,7 +548,7 @@ fn Canceller.take_sample(edit self, move: Move, error: F64, seconds: F64) {
   spec has_passed = not (0 <= to < (old @settings).counts_per_turn)
   claim @lap.follows(old @lap, to)
   claim @waits_rightly(old self, (old @lap).is_crossed_by(to), has_passed)
-  claim @has_correction_of(old self) or @has_restarted()
+  claim @goes_on_from(old self) or @has_restarted()
   claim if not has_passed {
     @has_correction_of(old self) and @settling.is_over == (old @settling).is_over
   }
@@ -530,7 +565,7 @@ fn Canceller.use_turn(edit self, turn: Turn) -> TurnUse {
   claim @measures_only(old self, turn.flaw is none)
   claim @waits_rightly(old self, turn.speed is not none, true)
   claim (result is :waiting_for_mark) == (@index is :awaited(_))
-  claim @has_correction_of(old self) or @has_restarted()
+  claim @goes_on_from(old self) or @has_restarted()
   claim keep_frozen(@bands, old @bands)
 
   // A turn that can't be measured still shows the speed, and the correction has to follow that.
@@ -556,16 +591,22 @@ fn Canceller.use_turn(edit self, turn: Turn) -> TurnUse {
   }
 
   speed = turn.speed else panic("a turn with no flaw has a speed")
-  for i, edit average in @averages {
-    average.add(@spectrum.wave(i), speed, turn.blur, @spectrum.grain(i))
-  }
-
+  @average_turn(speed, turn.blur)
   if @averages[0].count == @settings.turns_per_measurement {
     @bands[@current].learn(@averages, @settings)
     @restart_measurement(Settling.new(@settings))
   }
 
   :measured
+}
+
+fn Canceller.average_turn(edit self, speed: F64, blur: F64) {
+  claim @has_averaged((old self).turns_averaged() + 1)
+  claim identical(self, Canceller { ..old self, averages: @averages })
+
+  for i, edit average in @averages {
+    average.add(@spectrum.wave(i), speed, blur, @spectrum.grain(i))
+  }
 }
 
 // Returns whether the band changed.
@@ -597,11 +638,12 @@ fn Canceller.follow_speed(edit self, speed: F64) -> Bool {
 
 // The limit may have fallen since the band was last in use.
 fn Canceller.enter_band(edit self) {
-  if not @is_waiting { _ = @bands[@current].fit(@settings) }
+  if not @is_waiting { @bands[@current].fit(@settings) }
   @restart_measurement(Settling.new(@settings))
 }
 
 fn Canceller.restart_measurement(edit self, settling: Settling) {
   for edit average in @averages { average = Average.new() }
   @settling = settling
+  @untrimmed = none
 }

@@ -104,19 +104,23 @@ pub fn Band.restore(take harmonics: List<Harmonic>, settings: Settings) -> Band 
   claim result.is_fitting_of(old harmonics, settings.limit)
 
   var band = Band { ..Band.new(harmonics.size), harmonics }
-  _ = band.fit(settings)
+  band.fit(settings)
   band
 }
 
-// Cuts the corrections if they don't fit the limit, and returns whether it had to.
-pub fn Band.fit(edit self, settings: Settings) -> Bool {
+// Cuts the corrections if they don't fit the limit. A trim is a cut that's small enough for the
+// measurement to go on.
+pub fn Band.fit(edit self, settings: Settings, is_trim: Bool = false) {
   proved require settings.limit > 0.0
   claim @is_fitting_of(old @harmonics, settings.limit)
-  claim result == exceed(old @harmonics, settings.limit)
 
-  is_over = total_size(@harmonics) > settings.limit * (1.0 + rounding)
-  if is_over { @cut_to(settings.limit, settings.trial) }
-  is_over
+  if @exceeds(settings.limit) { @cut_to(settings.limit, settings.trial, is_trim) }
+}
+
+pub fn Band.exceeds(self, limit: F64) -> Bool {
+  claim result == exceed(@harmonics, limit)
+
+  total_size(@harmonics) > limit * (1.0 + rounding)
 }
 
 pub fn total_size(harmonics: [Harmonic]) -> F64 {
@@ -124,7 +128,7 @@ pub fn total_size(harmonics: [Harmonic]) -> F64 {
 }
 
 // Frozen harmonics are served first, in order, and then trials. The rest are scaled down together.
-fn Band.cut_to(edit self, limit: F64, trial: F64) {
+fn Band.cut_to(edit self, limit: F64, trial: F64, is_trim: Bool) {
   proved require limit > 0.0
   claim @keeps_learning_of(old @harmonics) and fit_lower_limit(@harmonics, limit)
 
@@ -136,8 +140,8 @@ fn Band.cut_to(edit self, limit: F64, trial: F64) {
   })
 
   @give_way(if total > room { room / total } else { 1.0 }, room)
-  if total > room {
-    for edit harmonic in @harmonics { harmonic.note_cut() }
+  for edit harmonic in @harmonics {
+    if is_trim { harmonic.note_trim() } else if total > room { harmonic.note_cut() }
   }
 
   prove identical(frozen_sizes(@harmonics), frozen_sizes(served.harmonics))
@@ -243,7 +247,8 @@ fn Band.observe(edit self, averages: [Average], settings: Settings, room: F64) -
     }
 
     held = if harmonic.stage is :frozen { harmonic.correction.size() } else { 0.0 }
-    harmonic.observe(averages[i].measurement(), settings, left)
+    mean_correction = averages[i].mean_correction(harmonic.correction)
+    harmonic.observe(averages[i].measurement(), settings, left, mean_correction)
     spec sizes = sizes + [frozen_gain((old @harmonics)[i], harmonic)]
     if harmonic.stage is :frozen { left = max(0.0, left - (harmonic.correction.size() - held)) }
   }

@@ -75,6 +75,8 @@ pub type Harmonic {
   silent_trials: Size = 0,
   // How things stood before the latest measurements, if those were upset.
   before_upset: Checkpoint? = none,
+  // Whether small cuts have come between the latest outcome's correction and the present one.
+  is_trimmed: Bool = false,
 }
   // The other stages have no part of the limit.
   claim @stage is :in_trial(_) | :cancelling | :frozen or identical(@correction, zero)
@@ -107,15 +109,16 @@ pub spec fn only_moves(before: Harmonic, after: Harmonic) -> Bool {
   })
 }
 
-// The latest outcome is of the correction that was in force, and replaces the best exactly when
-// it's better. A harmonic freezes exactly when it's cancelling and its strikes reach `patience` or
-// it stalls. While it's cancelling, every outcome is judged for both, if there's one before it.
+// The latest outcome is of the correction that was in force, unless small cuts changed that, and
+// replaces the best exactly when it's better. A harmonic freezes exactly when it's cancelling and
+// its strikes reach `patience` or it stalls. While it's cancelling, every outcome is judged for
+// both, if there's one before it.
 pub spec fn Harmonic.has_observed(self, before: Harmonic, settings: Settings) -> Bool {
   latest = @latest else return false
   best = @best else return false
   is_out = before.stage is :cancelling
     and (@watch.strikes >= settings.patience or before.stalls_at(latest, settings))
-  identical(latest.correction, before.correction)
+  (before.is_trimmed or identical(latest.correction, before.correction))
     and (@stage is :frozen) == (before.stage is :frozen or is_out)
     and (if before.stage is :cancelling {
       if before.latest is none {
@@ -142,15 +145,16 @@ spec fn Harmonic.has_judged(
   best: Outcome,
   settings: Settings,
 ) -> Bool {
-  (before.latest is some(last) and @is_fair_since(last, before.watch, now, best, settings))
+  (before.latest is some(last) and @is_fair_since(before, last, before.watch, now, best, settings))
     or (before.before_upset is some(earlier)
-      and @is_fair_since(earlier.outcome, earlier.watch, now, best, settings))
+      and @is_fair_since(before, earlier.outcome, earlier.watch, now, best, settings))
 }
 
 // Where the speed hasn't risen and the step wasn't expected to raise the error, nothing is excused
 // but a step that the limit held back, on a machine where steps converge.
 spec fn Harmonic.is_fair_since(
   self,
+  before: Harmonic,
   earlier: Outcome,
   watch: Watch,
   now: Outcome,
@@ -160,7 +164,7 @@ spec fn Harmonic.is_fair_since(
   response = @response else return false
   has_sped_up = now.measured.speed.abs() > earlier.measured.speed.abs()
   harmless = max(response.size() * settings.trial, @speed_lag * now.disturbance(best, response))
-  is_held_back = @is_limited or watch.is_cut
+  is_held_back = before.is_limited or before.is_trimmed or watch.is_cut
   if not has_sped_up
       and not (is_held_back and now.shows_convergence(earlier, response, settings.step))
       and earlier.change_by(now.correction, response) <= 0.0
@@ -200,15 +204,27 @@ spec fn Harmonic.is_at_best(self, room: F64) -> Bool {
 
 pub fn Harmonic.new() -> Harmonic { Harmonic {} }
 
-// Takes a measurement that was made with the present correction. `room` is how much of the limit
-// isn't held by frozen harmonics, in case this one freezes too, or was frozen and then cut.
-pub fn Harmonic.observe(edit self, measured: Measurement, settings: Settings, room: F64) {
+// Takes a measurement that was made with the present correction or, if small cuts changed that
+// meanwhile, with `mean_correction`. `room` is how much of the limit isn't held by frozen
+// harmonics, in case this one freezes too, or was frozen and then cut.
+pub fn Harmonic.observe(
+  edit self,
+  measured: Measurement,
+  settings: Settings,
+  room: F64,
+  mean_correction: Phasor = zero,
+) {
   claim @has_observed(old self, settings)
   claim @latest is some(latest) and identical(latest.measured, measured)
   claim if @stage is :frozen { @is_served(old self, room, settings.limit) }
   claim stays_frozen(old self, self)
 
-  outcome = Outcome { correction: @correction, measured }
+  outcome = Outcome {
+    correction: if @is_trimmed { mean_correction } else { @correction },
+    measured,
+  }
+
+  is_still_trimmed = outcome.correction != @correction
   best = @best_with(outcome, settings.trial)
 
   // A change that hasn't been measured cleanly isn't chased yet. Otherwise nothing would show
@@ -244,6 +260,7 @@ pub fn Harmonic.observe(edit self, measured: Measurement, settings: Settings, ro
 
   @latest = outcome
   @best = best
+  @is_trimmed = is_still_trimmed
   if @stage is :cancelling and @response is some(response) {
     @runs.observe(outcome, response, settings.trial)
     if not keeps_goal { @goal = outcome.goal(response, settings.limit) }
@@ -263,10 +280,13 @@ fn Harmonic.best_with(self, now: Outcome, trial: F64) -> Outcome {
 }
 
 // Following a disturbance that fades away looks just like a stall, once the correction is small. A
-// step that shrinks the correction is no climb, so the verdict can wait for one that doesn't.
+// step that shrinks the correction is no climb, so the verdict can wait for one that doesn't. It
+// can't wait for a limit to stop falling.
 fn Harmonic.stalls_at(self, now: Outcome, settings: Settings) -> Bool {
   has_shrunk = @latest is some(latest) and now.correction.size() < latest.correction.size()
-  not has_shrunk and @response is some(response) and @runs.stall_at(now, response, settings)
+  (@is_trimmed or not has_shrunk)
+    and @response is some(response)
+    and @runs.stall_at(now, response, settings)
 }
 
 fn is_upset(measured: Measurement, before: Measurement) -> Bool {
@@ -298,7 +318,7 @@ fn Harmonic.watch_error(edit self, now: Outcome, best: Outcome, settings: Settin
   from_step = if gives_way { response_slack * response.size() * step.size() } else { 0.0 }
 
   // The limit turns a step aside, and then a response that's a little off can raise the error.
-  is_held_back = @is_limited or @watch.is_cut
+  is_held_back = @is_limited or @is_trimmed or @watch.is_cut
   is_limits_doing = is_held_back and now.shows_convergence(latest, response, settings.step)
   from_limit = if is_limits_doing { max(0.0, now.error() - latest.error()) } else { 0.0 }
   from_speed = if @is_limited { now.rise_from_speed(latest, best, response) } else { 0.0 }
@@ -310,6 +330,7 @@ fn Harmonic.watch_error(edit self, now: Outcome, best: Outcome, settings: Settin
     harmless,
     stride: step.size() / latest.correction.size(),
     excused: max(from_step, from_limit) + from_speed,
+    is_trimmed: @is_trimmed,
   )
 }
 

@@ -79,6 +79,12 @@ pub fn Lap.advance(edit self, move: Move, seconds: F64) -> Turn? {
   turn
 }
 
+// The part of a turn that the shaft has got around.
+pub fn Lap.progress(self) -> F64 {
+  part = F64(@furthest) / F64(@counts_per_turn)
+  if @entered == :backward { 1.0 - part } else { part }
+}
+
 // A sample at `to` counts at most once, and begins a new lap if it's past angle zero.
 pub spec fn Lap.follows(self, before: Lap, to: Int) -> Bool {
   if 0 <= to < before.counts_per_turn {

@@ -23,6 +23,7 @@ pub data Memory {
   speed_lag: F64,
   silent_trials: Size,
   before_upset: Checkpoint?,
+  is_trimmed: Bool = false,
 }
 
 // An unfinished trial and any runs of steps have been dropped, and nothing else has changed.
@@ -58,6 +59,7 @@ pub fn Harmonic.memory(self) -> Memory {
     speed_lag: @speed_lag,
     silent_trials: @silent_trials,
     before_upset: @before_upset,
+    is_trimmed: @is_trimmed,
   }
 }
 
@@ -103,6 +105,7 @@ pub fn Memory.recall(self) -> Harmonic {
     speed_lag: @speed_lag,
     silent_trials: @silent_trials,
     before_upset: @before_upset,
+    is_trimmed: @is_trimmed,
   }
 }
 
@@ -132,6 +135,13 @@ pub fn Harmonic.note_cut(edit self) {
   @runs.note_cut(@correction.size())
   @watch.note_cut()
   if edit @before_upset is some(earlier) { earlier.watch.note_cut() }
+}
+
+// Follows a cut that the measurement goes on through. Those can come without end, so unlike a large
+// one, it mustn't excuse whatever the error does next.
+pub fn Harmonic.note_trim(edit self) {
+  @runs.note_cut(@correction.size())
+  @is_trimmed = true
 }
 
 // Every timing has been turned by the same phasor, and nothing else has changed.

@@ -42,7 +42,7 @@ pub spec fn Watch.excuses_nothing(self, before: Watch, size: F64, noise: F64) ->
 
 // `expected` is the change in size that the latest step should have made, and `stride` is that step
 // as a part of the correction. An error that's no larger than `harmless` never counts as worsening,
-// and nor does a rise of up to `excused`.
+// and nor does a rise of up to `excused`. `is_trimmed` says that the step includes small cuts.
 pub fn Watch.observe(
   edit self,
   size: F64,
@@ -51,6 +51,7 @@ pub fn Watch.observe(
   harmless: F64,
   stride: F64,
   excused: F64 = 0.0,
+  is_trimmed: Bool = false,
 ) {
   spec allowed = old @level + excused
   spec is_clear_rise = size > allowed + (3.0 * noise + 0.02 * allowed)
@@ -79,6 +80,11 @@ pub fn Watch.observe(
   // A harmonic that gave up some of the limit to another is meant to get worse.
   if expected > 0.0 { @level += expected }
   if explained > @level { @level = explained }
+
+  // A runaway's error falls with the limit, where it should rise, and that's no recovery.
+  if is_trimmed and expected > 0.0 and @backfired_from is some(before) and size >= before {
+    @level = min(@level, size)
+  }
 
   // If the response has grown, a step can promise next to nothing and still do harm. So after one
   // strike, any sizable step that was meant to help can be to blame.

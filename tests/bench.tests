@@ -55,7 +55,7 @@ pub fn Bench.sample(edit self) -> F64 {
   if @pending.size == @delay and @pending.pop_front() is some(drive) { error = @gain * drive }
   for i, size in @sizes { error += size * (tau * F64((i + 1) * count) / 1000.0).cos() }
 
-  @drive = @canceller.update(count % 65_536, @offset + @sensitivity * error, @seconds)
+  @drive = @canceller.update(count.floor_mod(65_536), @offset + @sensitivity * error, @seconds)
   expect @drive.abs() <= @canceller.limit()
   @pending.push_back(@drive)
   @peak_drive = max(@peak_drive, @drive.abs())

@@ -1,6 +1,6 @@
 // A limit that falls smoothly.
 
-import onceperturn { Settings }
+import onceperturn { Settings, TurnUse }
 import random
 import ./bench { Bench, usual }
 
@@ -28,6 +28,53 @@ test "a runaway or a stall is still frozen while the limit falls" {
   bench.canceller.set_limit(first)
   bench.lower_to(last, turns: 100)
   expect bench.shows(:frozen, [1.2])
+}
+
+test "small cuts only restart a measurement once they add up to over 5%" {
+  var bench = Bench.new(turns: 102)
+  _ = bench.sample()
+  (parts, last_turn) = each(([0.98, 0.951], TurnUse.measured), ([0.98, 0.949], TurnUse.settling))
+  for part in parts {
+    bench.canceller.set_limit(part * 1.2)
+    expect bench.report().correction.size().is_near(part * 1.2, 1e-9)
+    _ = bench.run(1)
+  }
+
+  expect bench.canceller.last_turn == last_turn
+}
+
+test "the fastest fall that README.md gives is followed, even straight after a large cut" {
+  var bench = Bench.new(turns: 100)
+  _ = bench.sample()
+  bench.canceller.set_limit(1.0)
+  for _ in 0..3000 {
+    bench.canceller.set_limit(bench.canceller.limit() * (0.992).pow(0.01))
+    _ = bench.sample()
+  }
+
+  // Measurements end after 6 turns and then every 5, so the latest is centered on the 24th.
+  expect bench.report().remaining is some(left)
+    and left.size().is_near(1.2 - (0.992).powi(24), 0.001)
+}
+
+test "a trial that small cuts shrink still shows the true response, in either direction" {
+  var before = Bench { ..Bench.new(), stride: each(100, -100) }
+  for (gain, samples) in [(1.0, 10_000), (0.0, 5000)] {
+    before.gain = gain
+    for _ in 0..samples { _ = before.sample() }
+  }
+
+  // 1x is frozen at 1.2, so each cut comes off the trial of 2x.
+  var bench = before.restored(Settings { ..usual, harmonics: [1, 2], limit: 1.4 })
+  bench.gain = 1.0
+  cut_at = each(850, 950, 1099, 1198)
+  for sample in 0..1800 {
+    if sample == cut_at { bench.canceller.set_limit(1.35) }
+    _ = bench.sample()
+  }
+
+  expect bench.canceller.reports()[1].response is some(response)
+    and response.size().is_near(1.0, 0.015)
 }
 
 // Lowers the limit by up to 0.5% a turn, in cuts that come anything from a sample to 8 turns apart.
