@@ -82,9 +82,8 @@ pub fn Watch.observe(
   if explained > @level { @level = explained }
 
   // A runaway's error falls with the limit, where it should rise, and that's no recovery.
-  if is_trimmed and expected > 0.0 and @backfired_from is some(before) and size >= before {
-    @level = min(@level, size)
-  }
+  is_still_high = @backfired_from is some(before) and size >= before and size > noise_margin * noise
+  if is_trimmed and expected > 0.0 and is_still_high { @level = min(@level, size) }
 
   // If the response has grown, a step can promise next to nothing and still do harm. So after one
   // strike, any sizable step that was meant to help can be to blame.
