@@ -104,7 +104,8 @@ fn Spectrum.end_turn(edit self, direction: F64) {
     curvature += bin.wave.size() * F64(bin.order).powi(2)
   }
 
-  rounding = 0.5 * F64.epsilon() * @terms.sqrt() * max(-@lowest, @highest)
+  last_digit = max(F64.epsilon() * max(-@lowest, @highest), F64.smallest_normal())
+  rounding = 0.5 * last_digit * @terms.sqrt()
   swing = @highest / 2.0 - @lowest / 2.0
   for edit bin in @bins {
     // A higher harmonic leaks more, by the square of how much higher it is.

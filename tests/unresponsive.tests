@@ -21,6 +21,19 @@ test "a stuck sensor teaches nothing, and a thaw recovers once it works" {
   expect bench.shows(:cancelling, [1.2])
 }
 
+test "nor does one that's stuck at a reading so small that it has lost digits" {
+  stride = each(70..140)
+  var bench = Bench {
+    ..Bench.new(one_band),
+    stride,
+    offset: each(1e-310, 3e-318),
+    sensitivity: 0.0,
+  }
+
+  _ = bench.run(60)
+  expect bench.report().status == :unresponsive
+}
+
 test "a faint response on a large offset is still learned" {
   sensitivity = each(1e-6, 1e-9)
   var bench = Bench { ..Bench.new(one_band), stride: 103, offset: 2048.0, sensitivity }
