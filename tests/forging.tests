@@ -65,6 +65,12 @@ test "nor does a field that's missing" {
   expect_no_harm("{body[..start - 1]}{body[end..]}", each(Zero.all), 20.0)
 }
 
+test "a save from before small cuts were recorded is restored as it was" {
+  body = full_body()
+  older = body.replace(`,"is_trimmed":false`, "")
+  expect older != body and Canceller.restore(single, sealed(older), :kept).save() == sealed(body)
+}
+
 test "what no canceller could have learned is refused" {
   body = full_body()
   expect Canceller.restore(single, sealed(body), :kept) succeeds
