@@ -1,7 +1,7 @@
 # Notes
 
 ## Open questions
-None.
+- Should a response be confirmed by a second trial? Rule 15 can only be judged from the error, so a change that comes and goes with a trial is still taken for a response. With the drive off, noise did that in 3 of 2,000 runs, and an encoder's whole counts in 12 of 2,000 that had no noise. A second trial would make that far rarer, but each band would take 25 turns to learn, not 15. For now there's one.
 
 ## Rules that must always hold
 1. The correction that I'm given is never beyond my limit, at any angle, in any band. A new limit holds from the moment that I set it.
@@ -62,7 +62,7 @@ None.
 - A save that was made while waiting for the mark goes on waiting for it, even with the zero kept, since its timings are still from the zero before.
 - While it waits, reports show the restored corrections, though none is applied. Their timings are turned when I give the mark. `thaw` works as usual.
 - A `limited` or `cancelling` status stays as it was until the next step, whatever limit is set or restored with. With the zero lost, the first measurement is the level that worsening is judged from.
-- Corrections fit a limit if their sizes add up to no more than it, give or take a part in 10^12 for rounding. A best correction isn't cut to a lower limit until the harmonic freezes.
+- Corrections fit a limit if their sizes add up to no more than it, give or take a part in 10^12 for rounding. A best correction is remembered whole, however little of it fits.
 - If a large cut should raise the error, the next measurement is neither a rise nor a fall, however large, and later ones are judged from it. A runaway whose error fell with the cut still counts as staying at its height.
 - A cut is small if the limit is at least 95% of what the band's sizes added up to as the measurement's settling began. The cut of a band that's restored, or that comes into use, always counts as large.
 - A large cut drops the measurement that's under way. The rest of that turn is waited for, and then the usual settling.

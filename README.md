@@ -3,7 +3,7 @@
 A Stet package that cancels errors that repeat with a shaft's angle, as on a roller, a turntable or a pump. You pass in the angle and the measured error, and choose the harmonics (multiples of the turning rate) to cancel. It needs no model of your machine: in each speed band it measures each harmonic over whole turns, learns the response from a small trial correction, and steps toward cancellation.
 
 ## Using it
-Add it with `stet add PATH/TO/THIS/FOLDER local/onceperturn`.
+Add it with `stet add PATH/TO/THIS/FOLDER local/onceperturn`. It needs no trust and no permissions.
 
 ```stet
 import local/onceperturn { Canceller, Settings }
@@ -41,7 +41,7 @@ This prints `1x: cancelling, 0.000 left`, and the same for `2x`. [demo/main.stet
 
 | Call | What it does |
 |-|-|
-| `Canceller.new(settings)` | Fails with `InvalidSetting`, which names the setting, if one is out of range. |
+| `Canceller.new(settings)` | Fails with `InvalidSetting` if one is out of range. Its `name` says which, and its `problem` says why. |
 | `update(count, error, seconds)` | Takes a sample and the time since the last, and returns the correction to apply. Fails with `InvalidTime` if that time is negative or not finite. |
 | `correction_at(angle)` | The correction for any finite angle, in radians. |
 | `reports()`, `reports_at(speed)` | Each harmonic's `status`, `remaining` error, `correction` and `response`, in the present band or another. |
@@ -56,7 +56,7 @@ This prints `1x: cancelling, 0.000 left`, and the same for `2x`. [demo/main.stet
 A status is `learning`, `cancelling`, `limited`, `frozen` or `unresponsive`. An error or a correction is a `Phasor`, which for harmonic k stands for `size() * cos(k * angle + phase())`.
 
 - **Read the counter before it moves by half its size.** A sample that's refused doesn't count, so pass it again with a time of 0. The counter can be signed or unsigned, and can wrap at any angle. If your angle is in radians, scale it to counts, say 65,536 to a turn, and use that for `counter_size` too.
-- **Make the trial harmless, but large enough to show.** A tenth of the correction that you expect is a good start.
+- **Make the trial harmless, but large enough to show.** A tenth of the correction that you expect is a good start. A stuck sensor or a drive that's off leaves a harmonic `unresponsive`, so `thaw` once it's mended. But a change in the error that comes and goes with the trial looks just like a response, and noise or an encoder's whole counts occasionally make one.
 - **Set the bands** so that the machine's response shifts by no more than about 45° across one. Use narrow ones near a resonance. With the defaults, a band learns in 15 turns, and then halves the error every 5.
 
 A harmonic goes back to its best earlier correction and is `frozen` if it keeps worsening, or if it stalls: its steps make no difference, as when the drive is off. The best correction is the one that left the least error, until a different one leaves less than the trial's effect, which shows that the machine has changed. Both rules have limits:
@@ -111,11 +111,13 @@ fn main() {
 
 This prints `1.25 of 2`, `0.50 of 0.5` and `1.25 of 2`.
 
-In each band whose corrections don't fit, they're cut at once. Frozen harmonics are served first, in order, and then trials, and the rest are scaled down together. The error that this adds isn't worsening. Where they do fit, no correction changes and no measurement is interrupted, so you can make the call before every sample. Extra room is taken up from the next step. The limit isn't saved, and a restored canceller takes it from its settings.
+If the corrections of the band in use don't fit, they're cut at once. Any other band is left as it was, in reports and saves too, and is cut to the limit then in force as it comes into use. No band is in use while a restored canceller waits. Frozen harmonics are served first, in order, and then trials, and the rest are scaled down together. The error that this adds isn't worsening. Where they do fit, no correction changes and no measurement is interrupted, so you can make the call before every sample. Extra room is taken up from the next step, first by frozen corrections that were cut. Those go back to their best, in order, and stay `frozen`. The limit isn't saved, and a restored canceller takes it from its settings.
 
-- **Lower it in a few large steps.** Each cut in the band in use starts the measurement again. So while cuts come less than a measurement and its settling apart, about 6 turns by default, nothing is learned and nothing is frozen. If one comes before every measurement, a runaway that stays at the limit may not be frozen until they stop.
-- **A frozen correction that's cut doesn't grow back** when you raise the limit, in any band. `thaw` learns it again.
-- **The call looks at every band.** It took about 0.1 µs with 3 harmonics in 6 bands, and 0.6 ms with 1,000 in 202.
+Under a tight limit, a response that's 45° off leaves up to 1.4 times the least error that the limit allows. A limited harmonic's rising error isn't worsening if it followed the correction as it does on a machine where a step with room would lower it. With the learned gain, that's a response up to 75° off with the default `step`, and 60° with a step of 1.
+
+- **A limit that falls by up to 0.8% a turn is followed,** with the default turns for measuring and settling, however often you set it. In general it may fall by 5% over a measurement, its settling and one more turn. Cuts that add up to more start the measurement again, so while it falls faster, nothing may be learned or frozen. If a large cut comes before every measurement, a runaway that stays at the limit may not be frozen until they stop.
+- **A runaway at the limit is only told from a healthy harmonic by its steps.** Each is judged by itself, so one that's lost in the noise, or that the disturbance moves with, can be judged either way. A harmonic that's already at the limit when the drive reverses or goes off may have no step to take, and then stays `limited` until there's room.
+- **The call only looks at the band in use.** It took about 0.04 µs with 3 harmonics, or 0.3 µs if it had to cut them, and 4 µs with 1,000 that fit.
 
 ## Across a power-up
 Save what's been learned, and start from it the next time. Here the encoder's zero moves in between, so the timings are placed by its index mark.
@@ -169,7 +171,7 @@ This prints `0.000 left after 100 turns`, and then `0.000 left after 3 turns`.
 
 A restored canceller gives no correction and learns nothing until a whole turn has shown the speed and, if marked, you've given the mark. The correction then starts as the shaft passes angle zero. You can save while it waits. If it was still waiting for the mark, that text needs the mark even when it's restored as `:kept`.
 
-The new settings apply. Harmonics are matched by number, and bands by their direction and both edges. Any others start afresh. Under a lower limit, frozen harmonics are served first, in order, and the rest are scaled down together.
+The new settings apply. Harmonics are matched by number, and bands by their direction and both edges. Any others start afresh. Under a lower limit, every band is cut at once. Frozen harmonics are served first, in order, and the rest are scaled down together.
 
 A text is refused whole with an `InvalidSave`: `damaged` if it's cut short or changed, `unknown_version`, or `no_mark` if the zero is marked and the save has none. That last one can still be restored as `:lost`.
 
@@ -185,8 +187,8 @@ These hold for any settings, for a new canceller or one restored from any text, 
 - No correction that's returned is beyond the limit in force, at any angle. That's the latest limit that `set_limit` accepted, or else the one in the settings.
 - `update` returns the corrections of the band in use, added up at the shaft's angle and clamped to the limit, or 0 while a restored canceller waits. That the sum is a number is checked on every call.
 - Before that clamp, no step or trial gives a harmonic more of the limit than the others have left. Only harmonics that are frozen, in a trial or cancelling have a correction.
-- `set_limit` changes no correction in a band whose sizes add up to no more than the limit, give or take a part in 10^12. If the band in use fits, its measurement goes on untouched.
-- A band that doesn't fit is cut until it does. Each harmonic keeps its response, its best correction and its count of worsenings. A frozen one stays frozen, and a trial goes on, though it may be cut to nothing.
+- `set_limit` changes nothing in a band that isn't in use, or in any band while a restored canceller waits. If the sizes in the band in use add up to no more than the limit, give or take a part in 10^12, its corrections and its measurement go on untouched.
+- If the band in use doesn't fit, or one that comes into use, it's cut until it does. Each harmonic keeps its response, its best correction and its count of worsenings. A frozen one stays frozen, and a trial goes on, though it may be cut to nothing.
 - That proves that no harmonic gets too much, but not that it gets enough. It's only tested that frozen harmonics and trials get their full share first, that a cut is even, keeps each timing and is no deeper than needed, and that the clamp only takes off rounding error.
 
 **The counter**
@@ -194,19 +196,19 @@ These hold for any settings, for a new canceller or one restored from any text, 
 
 **Whole turns**
 - A turn is only averaged or learned from if the shaft came in at one end and left at the other, and had `samples_per_cycle` samples for each cycle of every harmonic.
-- A change of band or of correction, even by `thaw` or a cut, drops the turns so far and starts the wait again. A band only learns after `turns_per_measurement` whole turns with that band in use, and with its present correction.
-- Those are claims about which turns are counted. That each harmonic's measurement holds just those turns' errors is only tested.
+- A change of band or of correction, even by `thaw`, drops the turns so far and starts the wait again. A cut does so exactly when the limit is under 95% of what the sizes added up to before that measurement's first cut. A band only learns after `turns_per_measurement` whole turns with that band in use, and with its present correction, apart from smaller cuts.
+- Those are claims about which turns are counted. That each harmonic's measurement holds just those turns' errors, and is put down to their mean correction, is only tested.
 
 **Bands**
-- A sample leaves every band but the one in use exactly as it was, corrections included. A band that's left only drops its unfinished trials, and the steps that it had counted toward a stall. `thaw` resets just the frozen and unresponsive harmonics.
+- A sample leaves every band but the one in use exactly as it was, corrections included. A band that's left only drops its unfinished trials, and the steps that it had counted toward a stall. One that comes into use is only fitted to the limit. `thaw` resets just the frozen and unresponsive harmonics.
 - The band in use holds `speed`, or would if that were 2% different. Measuring the speed is only tested.
 
 **Freezing**
-- A harmonic's best correction is replaced exactly when a smaller error is measured, or when it's cancelling and measures an error under the trial's effect with a correction that's more than `trial` from the best.
-- It freezes exactly when it's cancelling and either its count of worsenings reaches `patience` or it's found to have stalled. It's then given its best correction, which is cut if it doesn't fit the limit beside other frozen ones. No later sample changes that, but a lower limit can cut it.
-- A rise of over 3 times the noise plus 2% adds to that count, and a smaller one doesn't raise the level that the next is judged from. That's proved unless the speed rose, the step or a cut was expected to raise the error, the error is small enough to be harmless, or it's the first measurement since the zero was lost.
+- Until a harmonic is frozen, its best correction is replaced exactly when a smaller error is measured, or when it's cancelling and measures an error under the trial's effect with a correction that's more than `trial` from the best.
+- It freezes exactly when it's cancelling and either its count of worsenings reaches `patience` or it's found to have stalled. It's then given its best correction, which is cut if it doesn't fit the limit beside other frozen ones. It then stays frozen, with the same best, through any samples and limits. At each step it's given as much of that best as fits what it holds and what other frozen harmonics leave, unless they leave under a part in 10^12 of the limit.
+- A rise of over 3 times the noise plus 2% adds to that count, and a smaller one doesn't raise the level that the next is judged from. That's proved unless the speed rose, the step or a cut was expected to raise the error, a limited or cut step showed that steps would converge, the error is small enough to be harmless, or it's the first measurement since the zero was lost.
 - The rule that keeps the count never adds to it for an error under 3 times the noise, and clears it for a harmless one. That this is applied at every measurement is only tested.
-- It's only tested that the noise, the expected change, what's harmless and what a rise in speed or a cut excuses are worked out rightly, and that a wild sample is passed over. So it isn't proved that a healthy harmonic never freezes, and [REVIEWS.md](REVIEWS.md) has cases where one does.
+- It's only tested that the noise, the expected change, what's harmless and what a rise in speed, a cut or a limited step excuses are worked out rightly, and that a wild sample is passed over. So it isn't proved that a healthy harmonic never freezes, and [REVIEWS.md](REVIEWS.md) has cases where one does.
 - A run of steps isn't a stall if it has fewer than `patience` steps, if it should have changed the error by less than the error's size, or if it made at least a fifth of the change that it should. Nor is it one if the error is within the trial's effect, or a third of the earlier correction's. Which runs are followed, and that a harmonic is called stalled just when one of them is a stall, are only tested.
 
 **Saving and restoring**
@@ -226,21 +228,24 @@ A call panics if `correction_at` is given an angle that isn't finite, if `report
 The proofs rule out harm, and a canceller that never learned would satisfy them. The rest is tested on simulated machines, with no real hardware:
 - That the error dies away at the rate that `step` sets, on generated machines in any units.
 - The accuracy of measurements and responses, the trigonometry behind a `Phasor`, and that reports show what's in use.
+- That a stuck sensor, a drive that's off or a trial with no room teaches no response, and that a faint one is still learned.
 - That gaps, backtracking and bad errors spoil a turn, and that the wait lasts as long as the settings say.
 - That a tight limit is used in full, and shared so as to leave the least error.
 - That a text which is cut short or changed is refused, and that a canceller's own save never is.
 - Matching harmonics and bands to other settings, starting again with the zero lost, and that a lower limit's cut isn't taken for worsening or a stall.
-- That extra room is taken up, and that a limit which goes up and down doesn't hide a runaway or a stall.
-- Recognizing that a harmonic keeps worsening, and that noise, a wild sample, giving way or a changing speed isn't mistaken for it.
+- That extra room is taken up, and that a limit which goes up and down, or falls smoothly, doesn't hide a runaway or a stall.
+- That the package needs no trust or permissions, by adding it to a new project and running the examples above.
+- Recognizing that a harmonic keeps worsening, and that noise, a wild sample, giving way, a tight limit or a changing speed isn't mistaken for it.
 - Recognizing a stall through noise and wild samples, and that a limit, small steps or a gentle drift isn't mistaken for one.
 
-Those last two are judgments, and can go wrong both ways. These figures are from one-off sweeps of random machines. All but the last row were taken with the rule for worsening alone, and with a best correction that only a smaller error replaced.
+Those last two are judgments, and can go wrong both ways. These figures are from one-off sweeps of random machines. All but the last three rows were taken with the rule for worsening alone, and with a best correction that only a smaller error replaced.
 
 | What happened | How often it was misjudged |
 |-|-|
 | The response changed suddenly | 1 in 100,000 stayed unfrozen, with up to 1.1 times the error that the best correction leaves |
 | The same, while the speed changed or the sensor glitched | Under 0.6% did, with up to 8.5 times that error |
 | The disturbance jumped | Under 0.5% of healthy harmonics froze, nearly all of them under a tight limit |
-| A harmonic gave way, with its response up to 45° off | 5% froze, and 0.05% at up to 20° |
 | An unbalance sped up within a band, by up to 4 times in 10 to 300 turns | 6% to 21% froze. None did if the speed rose by under 2% of `step` each turn |
 | The drive went off at a steady speed, with noise on each turn of up to about 40% of the error | 1 in 10,000 stayed unfrozen |
+| A harmonic gave way, with its response up to 45° off | None of 10,000 froze |
+| The limit was lowered, at once or smoothly, with the response up to 45° off | None of 40,000 froze |
