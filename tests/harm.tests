@@ -181,6 +181,7 @@ test "no input passes the limit, or makes a number that isn't finite" (
   scale: i8,
 ) {
   var limit = (10.0).powi(Int(scale))
+  var highest_limit = limit
   settings = Settings {
     ..small,
     limit,
@@ -221,17 +222,21 @@ test "no input passes the limit, or makes a number that isn't finite" (
         }
 
         limit = settings.limit
+        highest_limit = limit
       }
       :set_limit(extra) => {
         limit = settings.limit * (1.0 + F64(extra))
+        highest_limit = max(highest_limit, limit)
         canceller.set_limit(limit)
       }
     }
 
-    expect canceller.limit() == limit
+    expect canceller.limit() == limit and total_size(canceller) <= limit * (1.0 + 1e-12)
+
+    // A band that isn't in use keeps what it had under an earlier limit.
     for speed in [1.0, 99.0, -1.0, -99.0] {
       expect canceller.reports_at(speed).sum(report => report.correction.size())
-        <= limit * (1.0 + 1e-12)
+        <= highest_limit * (1.0 + 1e-12)
     }
 
     expect canceller.reports().all(report => (report.remaining?.size() else 0.0).is_finite())
