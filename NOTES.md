@@ -1,31 +1,23 @@
 # Notes
 
-## Open questions
-- Should a response be confirmed by a second trial? Rule 15 can only be judged from the error, so a change that comes and goes with a trial is still taken for a response. With the drive off, noise did that in 3 of 2,000 runs, and an encoder's whole counts in 12 of 2,000 that had no noise. A second trial would make that far rarer, but each band would take 25 turns to learn, not 15. For now there's one.
-
 ## Rules that must always hold
-1. The correction that I'm given is never beyond my limit, at any angle, in any band. A new limit holds from the moment that I set it.
+1. The correction that I'm given is never beyond my limit, at any angle, in any band. A new limit holds from the moment that I set it. No saved text, however it was made, takes the correction past it or crashes my program.
 2. My counter wrapping around never loses or adds a turn.
 3. Nothing is learned from part of a turn, or from a turn with too few samples.
-4. A harmonic that keeps getting worse goes back to its best earlier correction, and stays there.
-5. What happens in one speed band never spoils what was learned in another.
+4. A harmonic that keeps getting worse, or has stalled, goes back to its best earlier correction and stays there, within my limit. A lower limit never costs it that best correction.
+5. What happens in one speed band never spoils what was learned in another, and a lower limit that I set takes nothing from a band that wasn't used under it.
 6. On a steady machine that responds, each harmonic that I chose dies away, if the limit has room. A spell under a lower limit doesn't change that, with the response up to 45° from the learned one.
-7. A harmonic that has stalled goes back to its best correction and stays there, within my limit.
-8. A harmonic that's merely limited, taking small steps, or following a gentle drift is never taken for stalled. A drift is gentle if the error stays within the trial's effect or a third of the correction's, or if the correction is shrinking.
-9. A correction that left a larger error only replaces my best one if that error was smaller than my trial's effect.
-10. With the same settings, and my zero kept or marked, each restored correction is the one that I saved, at the same place on the shaft.
-11. No saved correction is applied before the speed and its place on the shaft are known.
-12. No text, however it was made, crashes my program or takes the correction past my limit.
-13. Being able to set the limit changes no correction in a program that never sets one.
-14. Importing it takes no trust and no permissions.
-15. No response is learned from a trial that made no difference to the error.
-16. A lower limit takes nothing from a band that wasn't used under it, and never costs a frozen harmonic its best correction.
+7. A harmonic that's merely limited, taking small steps, or following a gentle drift is never taken for stalled. A drift is gentle if the error stays within the trial's effect or a third of the correction's, or if the correction is shrinking.
+8. A correction that left a larger error only replaces my best one if that error was smaller than my trial's effect.
+9. With the same settings, and my zero kept or marked, each restored correction is the one that I saved, at the same place on the shaft. None is applied before the speed and that place are known.
+10. No response is learned from a trial that made no difference to the error. That's judged from one trial, so README.md says how often chance passes for a response.
+11. Importing it takes no trust and no permissions.
 
 ## Other rules
 - Each sample says how long it has been since the last one, since speed bands need the time.
 - The first reading, modulo the counts in a turn, sets the angle. A step of exactly half the counter is taken as forward.
 - A turn runs from angle zero to angle zero. Only samples that get further around count toward its minimum.
-- A turn is also skipped if two samples are twice as far apart as the minimum would be if evenly spaced, if the shaft goes back that far, or if an error is NaN, infinite or too large to square. The turn is still counted.
+- A turn is also skipped if two samples are twice as far apart as the minimum would be if evenly spaced, if the shaft goes back that far, if an error is NaN or infinite, or if a harmonic's size over the turn is too large to square, which is above about 1.3e154. One sample of 1e155 among 100 is therefore measured. A skipped turn is still counted.
 - A constant offset in the error is ignored. An error that ramps steadily isn't, so take out any trend first.
 - Each direction has its own bands, and each band starts from no correction. The slowest reaches down to zero, and the fastest has no top.
 - The band is chosen from each whole turn's mean speed, and is kept until that's 2% past an edge. So after a change of speed or direction, the old correction stays for up to two turns, and a stopped shaft keeps it.

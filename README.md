@@ -56,7 +56,7 @@ This prints `1x: cancelling, 0.000 left`, and the same for `2x`. [demo/main.stet
 A status is `learning`, `cancelling`, `limited`, `frozen` or `unresponsive`. An error or a correction is a `Phasor`, which for harmonic k stands for `size() * cos(k * angle + phase())`.
 
 - **Read the counter before it moves by half its size.** A sample that's refused doesn't count, so pass it again with a time of 0. The counter can be signed or unsigned, and can wrap at any angle. If your angle is in radians, scale it to counts, say 65,536 to a turn, and use that for `counter_size` too.
-- **Make the trial harmless, but large enough to show.** A tenth of the correction that you expect is a good start. A stuck sensor or a drive that's off leaves a harmonic `unresponsive`, so `thaw` once it's mended. But a change in the error that comes and goes with the trial looks just like a response, and noise or an encoder's whole counts occasionally make one.
+- **Make the trial harmless, but large enough to show.** A tenth of the correction that you expect is a good start. A stuck sensor or a drive that's off leaves a harmonic `unresponsive`, so `thaw` once it's mended. But a change in the error that comes and goes with the trial looks just like a response, and chance occasionally makes one. With the drive off, noise did in 3 of 2,000 runs, and an encoder's whole counts in 12 of 2,000 that had no noise.
 - **Set the bands** so that the machine's response shifts by no more than about 45° across one. Use narrow ones near a resonance. With the defaults, a band learns in 15 turns, and then halves the error every 5.
 
 A harmonic goes back to its best earlier correction and is `frozen` if it keeps worsening, or if it stalls: its steps make no difference, as when the drive is off. The best correction is the one that left the least error, until a different one leaves less than the trial's effect, which shows that the machine has changed. Both rules have limits:
