@@ -1,7 +1,7 @@
 // What a cut does to other bands, to trials, and to harmonics that are frozen or going wrong.
 
 import onceperturn { Canceller, Settings }
-import ./rig { Rig }
+import ./bench { Bench, roomy }
 import ./shaft { Shaft, have_sizes, saved_frozen, usual }
 
 const single = Settings { ..usual, harmonics: [1] }
@@ -134,20 +134,20 @@ test "a limit that keeps going up and down doesn't hide a runaway or a stall" {
 }
 
 test "a limited harmonic isn't taken for stalled if its disturbance fades as the limit falls" {
-  var rig = Rig.new()
-  rig.canceller.set_limit(0.8)
-  _ = rig.run(50)
+  var bench = Bench.new(roomy, turns: 100)
+  bench.canceller.set_limit(0.8)
+  _ = bench.run(50)
 
   // The error stays at 0.4, though the cuts add up to more than that.
   cuts = each(1, 10)
   turns_between = each(7, 20)
   for cut in 1..=cuts {
     limit = 0.8 - 0.5 * F64(cut) / F64(cuts)
-    rig.canceller.set_limit(limit)
-    rig.disturbance.re = limit + 0.4
-    _ = rig.run(turns_between)
+    bench.canceller.set_limit(limit)
+    bench.sizes[0] = limit + 0.4
+    _ = bench.run(turns_between)
   }
 
-  _ = rig.run(50)
-  expect rig.report().status == :limited
+  _ = bench.run(50)
+  expect bench.report().status == :limited
 }

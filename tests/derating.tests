@@ -9,7 +9,7 @@ fn Bench.lower_to(edit self, last: F64, turns: Int) {
   first = @canceller.limit()
   for sample in 1..=100 * turns {
     @canceller.set_limit(first + (last - first) * F64(sample) / F64(100 * turns))
-    _ = @sample()
+    _ = @sample(1)
   }
 }
 
@@ -18,7 +18,7 @@ test "a disturbance is still measured and followed while the limit falls" {
   _ = bench.run(100)
   bench.sizes = [each(-4.0, 4.0)]
   bench.lower_to(2.0, turns: 300)
-  expect bench.report().status == :limited and bench.run(1).is_near(2.0, 0.1)
+  expect bench.report().status == :limited and bench.run(1).error.is_near(2.0, 0.1)
   expect bench.report().remaining is some(left) and left.size().is_near(2.0, 0.1)
 }
 
@@ -32,7 +32,7 @@ test "a runaway or a stall is still frozen while the limit falls" {
 
 test "small cuts only restart a measurement once they add up to over 5%" {
   var bench = Bench.new(turns: 102)
-  _ = bench.sample()
+  _ = bench.sample(1)
   (parts, last_turn) = each(([0.98, 0.951], TurnUse.measured), ([0.98, 0.949], TurnUse.settling))
   for part in parts {
     bench.canceller.set_limit(part * 1.2)
@@ -45,11 +45,11 @@ test "small cuts only restart a measurement once they add up to over 5%" {
 
 test "the fastest fall that README.md gives is followed, even straight after a large cut" {
   var bench = Bench.new(turns: 100)
-  _ = bench.sample()
+  _ = bench.sample(1)
   bench.canceller.set_limit(1.0)
   for _ in 0..3000 {
     bench.canceller.set_limit(bench.canceller.limit() * (0.992).pow(0.01))
-    _ = bench.sample()
+    _ = bench.sample(1)
   }
 
   // Measurements end after 6 turns and then every 5, so the latest is centered on the 24th.
@@ -58,11 +58,10 @@ test "the fastest fall that README.md gives is followed, even straight after a l
 }
 
 test "a trial that small cuts shrink still shows the true response, in either direction" {
-  var before = Bench { ..Bench.new(), stride: each(100, -100) }
-  for (gain, samples) in [(1.0, 10_000), (0.0, 5000)] {
-    before.gain = gain
-    for _ in 0..samples { _ = before.sample() }
-  }
+  var before = Bench { ..Bench.new(), speed: each(10.0, -10.0) }
+  _ = before.run(100)
+  before.gain = 0.0
+  _ = before.run(50)
 
   // 1x is frozen at 1.2, so each cut comes off the trial of 2x.
   var bench = before.restored(Settings { ..usual, harmonics: [1, 2], limit: 1.4 })
@@ -70,7 +69,7 @@ test "a trial that small cuts shrink still shows the true response, in either di
   cut_at = each(850, 950, 1099, 1198)
   for sample in 0..1800 {
     if sample == cut_at { bench.canceller.set_limit(1.35) }
-    _ = bench.sample()
+    _ = bench.sample(1)
   }
 
   expect bench.canceller.reports()[1].response is some(response)
@@ -89,7 +88,7 @@ fn Bench.derate(edit self, edit rng: random.Rng, turns: Int) -> Int {
       @canceller.set_limit(@canceller.limit() * per_turn.pow(F64(samples_between) / 100.0))
     }
 
-    _ = @sample()
+    _ = @sample(1)
     if sample % 100 == 0 and @canceller.last_turn == :measured { measured += 1 }
   }
 

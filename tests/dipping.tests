@@ -9,7 +9,7 @@ import ./shaft { have_sizes }
 const pair = Settings { ..usual, harmonics: [1, 2] }
 
 fn Bench.go_fast(edit self) {
-  @seconds = 0.0005
+  @speed = 20.0
   @sizes = [3.0, 1.0]
 }
 
@@ -18,7 +18,7 @@ fn fast_then_slow() -> Bench {
   var bench = Bench.new(pair)
   bench.go_fast()
   _ = bench.run(100)
-  bench.seconds = 0.001
+  bench.speed = 10.0
   bench.sizes = [0.3, 0.1]
   _ = bench.run(100)
   bench
@@ -34,7 +34,7 @@ test "a dip at low speed takes nothing from the fast band, or from its save" {
   bench.canceller.set_limit(20.0)
   bench.go_fast()
   _ = bench.run(3)
-  expect bench.run(20) < 0.01
+  expect bench.run(20).error < 0.01
 }
 
 test "a band is cut as it comes into use, and nothing is clipped" {
@@ -46,7 +46,7 @@ test "a band is cut as it comes into use, and nothing is clipped" {
       expect have_sizes(bench.canceller.reports(), [0.6375, 0.2125])
     }
 
-    _ = bench.sample()
+    _ = bench.sample(1)
     sum = bench.canceller.reports().sum(report => {
       report.correction.times(Phasor.polar(1.0, tau * F64(report.harmonic * sample) / 100.0)).re
     })
@@ -89,7 +89,7 @@ test "frozen corrections that were cut go back to their best, as far as there's 
   expect bench.shows(:frozen, [1.2, 0.2])
   bench.canceller.set_limit(20.0)
   _ = bench.run(10)
-  expect bench.shows(:frozen, [1.2, 0.5]) and bench.run(1) < 0.01
+  expect bench.shows(:frozen, [1.2, 0.5]) and bench.run(1).error < 0.01
 }
 
 test "whatever happens under low limits, unused bands and frozen corrections are as they were" (
@@ -102,7 +102,7 @@ test "whatever happens under low limits, unused bands and frozen corrections are
 
   // Each band learns for a while, and the slower two are then frozen by a reversed drive.
   for speed in speeds {
-    bench.seconds = 0.04 / speed
+    bench.speed = speed
     bench.sizes = List.filled_by(2, _ => 0.5 + 2.0 * rng.float())
     bench.gain = 1.0
     _ = bench.run(30 + rng.below(30))
@@ -110,13 +110,13 @@ test "whatever happens under low limits, unused bands and frozen corrections are
     if speed < 15.0 { _ = bench.run(40) }
   }
 
-  bench.seconds = 0.04 / speeds[0]
+  bench.speed = speeds[0]
   _ = bench.run(3)
   before = bench.canceller
   for _ in 0..10 {
     if rng.below(4) == 0 { bench = bench.restored(settings) }
     bench.canceller.set_limit(0.4 + 4.0 * rng.float())
-    bench.seconds = 0.04 / speeds[rng.below(2)]
+    bench.speed = speeds[rng.below(2)]
     bench.sizes = List.filled_by(2, _ => F64(rng.below(2)) * rng.float())
     bench.gain = F64(rng.between(-1, 1))
     _ = bench.run(rng.below(15))
@@ -125,7 +125,7 @@ test "whatever happens under low limits, unused bands and frozen corrections are
 
   bench.canceller.set_limit(20.0)
   for speed in speeds[..2] {
-    bench.seconds = 0.04 / speed
+    bench.speed = speed
     _ = bench.run(10)
     for i, report in bench.canceller.reports() {
       expect report.status == :frozen

@@ -1,9 +1,9 @@
 import math { tau }
 import onceperturn { Canceller, Phasor, Settings }
 import random
+import ./bench { Bench, roomy }
 import ./exact { small, turn }
 import ./machine { Machine, total_size, usual }
-import ./rig { Rig }
 
 test "when the machine's response reverses, each harmonic returns to its best correction and stays" {
   settings = Settings { ..usual, limit: each(3.3, 50.0), step: each(0.5, 1.0) }
@@ -57,19 +57,19 @@ test "one harmonic freezes while another carries on, until it's thawed" {
 }
 
 test "after a long drift, a harmonic is frozen at a correction that suits the machine now" {
-  var rig = Rig.new()
+  var bench = Bench.new(roomy, turns: 100)
   for _ in 0..1800 {
-    rig.disturbance = rig.disturbance.times(Phasor.polar(1.0, (0.1).to_radians()))
-    _ = rig.run(1)
+    bench.phase += (0.1).to_radians()
+    _ = bench.run(1)
   }
 
   for _ in 0..20 {
-    rig.disturbance = rig.disturbance.scaled(1.05)
-    _ = rig.run(1)
+    bench.sizes[0] *= 1.05
+    _ = bench.run(1)
   }
 
-  _ = rig.run(100)
-  expect rig.report().status == :frozen and rig.left() < 2.2
+  _ = bench.run(100)
+  expect bench.report().status == :frozen and bench.left() < 2.2
 }
 
 test "wherever a disturbance has wandered, a freeze goes back to a correction that suits it" (

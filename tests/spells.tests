@@ -11,6 +11,7 @@ fn shifted(delay: Int) -> Bench {
   var bench = Bench { ..Bench.new(), delay }
   _ = bench.run(100)
   bench.stride = 140
+  bench.speed = 14.0
   _ = bench.run(100)
   bench
 }
@@ -20,7 +21,7 @@ fn Bench.expect_to_recover(edit self) {
   expect @report().status == :limited
   @canceller.set_limit(20.0)
   _ = @run(100)
-  expect @report().status == :cancelling and @run(1) < 0.01
+  expect @report().status == :cancelling and @run(1).error < 0.01
 }
 
 test "a healthy harmonic is limited under a lower limit, and then cancels the error again" {

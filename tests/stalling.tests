@@ -3,91 +3,94 @@
 import math { tau }
 import onceperturn { Canceller, Phasor, Settings, Status }
 import random
+import ./bench { Bench, roomy }
 import ./exact { real, small, turn }
 import ./machine { Machine, usual }
-import ./rig { Rig, roomy }
 
 test "with the drive off, a harmonic is frozen at its best correction until it's thawed" {
-  var rig = Rig.new()
-  rig.gain = 0.0
-  _ = rig.run(40)
-  expect rig.report().status == :frozen and rig.report().correction.size().is_near(1.2, 0.05)
-  _ = rig.run(160)
-  expect rig.peak_correction <= 4.5
+  var bench = Bench.new(roomy, turns: 100)
+  bench.gain = 0.0
+  _ = bench.run(40)
+  expect bench.report().status == :frozen and bench.report().correction.size().is_near(1.2, 0.05)
+  _ = bench.run(160)
+  expect bench.peak_correction <= 4.5
 
-  rig.gain = 1.0
-  expect rig.run(100) < 0.1 and rig.report().status == :frozen
-  rig.canceller.thaw()
-  _ = rig.run(100)
-  expect rig.report().status == :cancelling and rig.left() < 0.01
+  bench.gain = 1.0
+  expect bench.run(100).error < 0.1 and bench.report().status == :frozen
+  bench.canceller.thaw()
+  _ = bench.run(100)
+  expect bench.report().status == :cancelling and bench.left() < 0.01
 }
 
 test "a drive that's off is noticed through noise, whichever turn it went off in" {
-  var rig = Rig.new(turns: each(100..105), noise: 0.05)
-  rig.gain = 0.0
-  _ = rig.run(40)
-  expect rig.report().status == :frozen and rig.report().correction.size().is_near(1.2, 0.05)
-  _ = rig.run(160)
-  expect rig.peak_correction <= 4.5
+  var bench = Bench { ..Bench.new(roomy), noise: 0.05 }
+  _ = bench.run(each(100..105))
+  bench.gain = 0.0
+  _ = bench.run(40)
+  expect bench.report().status == :frozen and bench.report().correction.size().is_near(1.2, 0.05)
+  _ = bench.run(160)
+  expect bench.peak_correction <= 4.5
 }
 
 test "a drive that's off is noticed when the steps are small" {
-  var rig = Rig.new(Settings { ..roomy, step: 0.02 }, turns: 600)
-  expect rig.report().status == :cancelling
-  rig.gain = 0.0
-  _ = rig.run(400)
-  expect rig.report().status == :frozen and rig.report().correction.size() < 1.25
+  var bench = Bench.new(Settings { ..roomy, step: 0.02 }, turns: 600)
+  expect bench.report().status == :cancelling
+  bench.gain = 0.0
+  _ = bench.run(400)
+  expect bench.report().status == :frozen and bench.report().correction.size() < 1.25
 }
 
 test "steps count toward a stall as far as the limit let them go" {
   (limit, status) = each((2.3, Status.limited), (2.5, Status.frozen))
-  var rig = Rig.new(Settings { ..roomy, limit, step: each(0.5, 1.0), patience: each(3, 8) })
-  rig.gain = 0.0
-  _ = rig.run(100)
-  expect rig.report().status == status
+  var bench =
+    Bench.new(Settings { ..roomy, limit, step: each(0.5, 1.0), patience: each(3, 8) }, turns: 100)
+  bench.gain = 0.0
+  _ = bench.run(100)
+  expect bench.report().status == status
 }
 
 test "a drive that loses half its gain hasn't stalled" {
-  var rig = Rig.new()
-  rig.gain = 0.5
-  _ = rig.run(500)
-  expect rig.report().status == :cancelling and rig.left() < 0.01
-  expect rig.report().correction.size().is_near(2.4, 0.01)
+  var bench = Bench.new(roomy, turns: 100)
+  bench.gain = 0.5
+  _ = bench.run(500)
+  expect bench.report().status == :cancelling and bench.left() < 0.01
+  expect bench.report().correction.size().is_near(2.4, 0.01)
 }
 
 test "a harmonic that follows a gentle drift hasn't stalled" {
-  var rig = Rig.new()
+  var bench = Bench.new(roomy, turns: 100)
   for _ in 0..200 {
-    rig.disturbance.re += 0.021
-    _ = rig.run(1)
+    bench.sizes[0] += 0.021
+    _ = bench.run(1)
   }
 
-  expect rig.report().status == :cancelling and rig.left().is_near(0.21, 0.005)
+  expect bench.report().status == :cancelling and bench.left().is_near(0.21, 0.005)
 }
 
 test "a harmonic that follows a disturbance as it fades to nothing hasn't stalled" {
   // Any faster, and the error's rise can count as worsening.
   rate = each(0.021, 0.022)
-  var rig = Rig.new(turns: each(100..105))
+  var bench = Bench.new(roomy, turns: each(100..105))
   for _ in 0..150 {
-    rig.disturbance.re = max(0.0, rig.disturbance.re - rate)
-    _ = rig.run(1)
+    bench.sizes[0] = max(0.0, bench.sizes[0] - rate)
+    _ = bench.run(1)
   }
 
-  expect rig.report().status == :cancelling and rig.left() < 0.01
+  expect bench.report().status == :cancelling and bench.left() < 0.01
 }
 
 test "a stall that starts by shrinking the correction is frozen before that has grown again" {
-  var rig = Rig.new(Settings { ..roomy, limit: each(1.2, 20.0), step: each(0.05, 0.5) }, turns: 600)
-  rig.gain = 0.0
-  rig.disturbance.re = each(-0.25, -1.2)
-  _ = rig.run(600)
-  expect rig.report().status == :frozen and rig.peak_correction < 1.21
+  var bench =
+    Bench.new(Settings { ..roomy, limit: each(1.2, 20.0), step: each(0.05, 0.5) }, turns: 600)
+  bench.gain = 0.0
+  bench.sizes[0] = each(-0.25, -1.2)
+  _ = bench.run(600)
+  expect bench.report().status == :frozen and bench.peak_correction < 1.21
 }
 
 test "a harmonic that's merely limited hasn't stalled" {
-  rig = Rig.new(Settings { ..roomy, limit: 0.5 }, turns: 600)
-  expect rig.report().status == :limited and rig.left().is_near(0.7, 0.005)
+  bench = Bench.new(Settings { ..roomy, limit: 0.5 }, turns: 600)
+  expect bench.report().status == :limited and bench.left().is_near(0.7, 0.005)
 }
 
 test "whenever a machine stops responding, its correction only climbs a few steps, and comes back" (

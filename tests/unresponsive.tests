@@ -7,12 +7,16 @@ import ./bench { Bench, usual }
 const one_band = Settings { ..usual, band_edges: [] }
 const pair = Settings { ..one_band, harmonics: [1, 2] }
 
+// It's sampled each millisecond at any speed, so its samples needn't divide a turn evenly.
+fn uneven(settings: Settings, stride: Int) -> Bench {
+  Bench { ..Bench.new(settings), stride, speed: F64(stride) / 10.0 }
+}
+
 test "a stuck sensor teaches nothing, and a thaw recovers once it works" {
-  var bench = Bench { ..Bench.new(one_band), stride: 103, offset: 2048.0, sensitivity: 0.0 }
+  var bench = Bench { ..uneven(one_band, stride: 103), offset: 2048.0, sensitivity: 0.0 }
   for turns in [100, 2900] {
-    _ = bench.run(turns)
+    expect bench.run(turns).drive <= 0.2
     expect bench.report().status == :unresponsive and bench.report().response is none
-    expect bench.peak_drive <= 0.2
   }
 
   bench.sensitivity = 1.0
@@ -22,27 +26,21 @@ test "a stuck sensor teaches nothing, and a thaw recovers once it works" {
 }
 
 test "nor does one that's stuck at a reading so small that it has lost digits" {
-  stride = each(70..140)
-  var bench = Bench {
-    ..Bench.new(one_band),
-    stride,
-    offset: each(1e-310, 3e-318),
-    sensitivity: 0.0,
-  }
-
+  offset = each(1e-310, 3e-318)
+  var bench = Bench { ..uneven(one_band, stride: each(70..140)), offset, sensitivity: 0.0 }
   _ = bench.run(60)
   expect bench.report().status == :unresponsive
 }
 
 test "a faint response on a large offset is still learned" {
   sensitivity = each(1e-6, 1e-9)
-  var bench = Bench { ..Bench.new(one_band), stride: 103, offset: 2048.0, sensitivity }
+  var bench = Bench { ..uneven(one_band, stride: 103), offset: 2048.0, sensitivity }
   _ = bench.run(100)
   expect bench.shows(:cancelling, [1.2])
 }
 
 test "with the drive off, what uneven samples leak from one harmonic to another teaches nothing" {
-  var bench = Bench { ..Bench.new(pair), stride: each(90, 130, 270), gain: 0.0 }
+  var bench = Bench { ..uneven(pair, stride: each(90, 130, 270)), gain: 0.0 }
   _ = bench.run(100)
   expect bench.shows(:unresponsive, [0.0, 0.0])
 }
@@ -73,13 +71,8 @@ test "whatever a steady sensor reads, at any speed, only a drive that works has 
 ) {
   var rng = random.new(seed)
   offset = (2.0 * rng.float() - 1.0) * (10.0).powi(rng.between(-140, 140))
-  var bench = Bench {
-    ..Bench.new(pair),
-    sizes: List.filled_by(2, _ => F64(rng.below(2)) * rng.float()),
-    offset,
-    stride: 30 + rng.below(370),
-  }
-
+  sizes = List.filled_by(2, _ => F64(rng.below(2)) * rng.float())
+  var bench = Bench { ..uneven(pair, stride: 30 + rng.below(370)), sizes, offset }
   (bench.gain, bench.sensitivity) = match rng.below(3) {
     0 => (1.0, 0.0)
     1 => (0.0, offset * (0.1).powi(rng.below(16)))
