@@ -4,7 +4,6 @@
 import math { tau }
 import onceperturn { Canceller, Report, Settings, Status, Zero }
 import random
-import ./shaft { have_sizes }
 
 pub const usual = Settings {
   harmonics: [1],
@@ -15,11 +14,14 @@ pub const usual = Settings {
   trial: 0.2,
 }
 
+pub const pair = Settings { ..usual, harmonics: [1, 2] }
+
 // It has one band, and a counter that starts again each turn.
 pub const roomy = Settings { ..usual, counter_size: 1000, band_edges: [] }
 
 // The shaft's position is in these parts of a turn, so samples can fall between counts.
 const whole_turn = 10_000
+const mark_position = 3000
 
 pub data Bench {
   canceller: Canceller,
@@ -34,6 +36,9 @@ pub data Bench {
   counts_per_turn: Int,
   counter_size: Int,
   reading: Int = 0,
+  // Whether each index mark is given to the canceller, after the sample that follows it.
+  gives_mark: Bool = false,
+  latched: Int? = none,
   // The sensor reads `offset` plus `sensitivity` times the error, plus noise.
   offset: F64 = 0.0,
   sensitivity: F64 = 1.0,
@@ -63,6 +68,32 @@ pub fn Bench.new(settings: Settings = usual, turns: Int = 0) -> Bench {
   bench
 }
 
+// One with a disturbance at 2x as well, whichever harmonics the settings choose.
+pub fn Bench.oval(settings: Settings = pair, turns: Int = 0) -> Bench {
+  var bench = Bench { ..Bench.new(settings), sizes: [1.2, 0.5] }
+  _ = bench.run(turns)
+  bench
+}
+
+// An oval one that has been given the mark, so that its save can be restored with any zero.
+pub fn Bench.marked(settings: Settings = pair, turns: Int = 100) -> Bench {
+  var bench = Bench { ..Bench.oval(settings), gives_mark: true }
+  _ = bench.run(turns)
+  bench
+}
+
+// A marked one with both harmonics frozen. Its drive was reversed for four runs, each long enough
+// for just one measurement, and has been mended since.
+pub fn Bench.frozen() -> Bench {
+  var bench = Bench { ..Bench.marked(), gain: -1.0 }
+  for _ in 0..4 {
+    bench = bench.restored(pair)
+    _ = bench.run(9)
+  }
+
+  Bench { ..bench, gain: 1.0 }
+}
+
 // The same machine after a power-up with its canceller's save, starting again from angle zero.
 pub fn Bench.restored(self, settings: Settings, zero: Zero = :kept) -> Bench {
   Bench {
@@ -71,9 +102,16 @@ pub fn Bench.restored(self, settings: Settings, zero: Zero = :kept) -> Bench {
     counts_per_turn: settings.counts_per_turn,
     position: 0,
     reading: 0,
+    gives_mark: false,
+    latched: none,
     pending: Deque(),
     drive: 0.0,
   }
+}
+
+// Starts at 0.55 of a turn, with a reading that wraps just after the mark.
+pub fn Bench.moved(self, gives_mark: Bool) -> Bench {
+  Bench { ..self, position: 5500, reading: 64_780, gives_mark }
 }
 
 pub fn Bench.run(edit self, turns: Int) -> Peaks { @sample((whole_turn * turns).ceil_div(@stride)) }
@@ -110,6 +148,9 @@ fn Bench.next_error(edit self) -> F64 {
 }
 
 fn Bench.advance(edit self) {
+  if @latched.take() is some(count) and @gives_mark { @canceller.mark(count) }
+  if @position == mark_position { @latched = @reading }
+
   next = if @speed < 0.0 { @position - @stride } else { @position + @stride }
   @reading = (@reading + @count_at(next) - @count_at(@position)).floor_mod(@counter_size)
   @position = next.floor_mod(whole_turn)
@@ -126,8 +167,19 @@ pub fn Bench.left(self) -> F64 {
   @report().remaining?.size() else panic("it has been measured")
 }
 
+pub fn Bench.all_are(self, status: Status) -> Bool {
+  @canceller.reports().all(report => report.status == status)
+}
+
 // Whether every harmonic has this status, and the corrections have these sizes.
 pub fn Bench.shows(self, status: Status, sizes: [F64]) -> Bool {
-  reports = @canceller.reports()
-  reports.all(report => report.status == status) and have_sizes(reports, sizes, 0.005)
+  @all_are(status) and have_sizes(@canceller.reports(), sizes, 0.005)
+}
+
+pub fn have_sizes(reports: [Report], sizes: [F64], tolerance: F64 = 1e-3) -> Bool {
+  for i, report in reports {
+    if not report.correction.size().is_near(sizes[i], tolerance) { return false }
+  }
+
+  true
 }

@@ -3,10 +3,7 @@
 import math { tau }
 import onceperturn { Phasor, Settings, Zero }
 import random
-import ./bench { Bench, usual }
-import ./shaft { have_sizes }
-
-const pair = Settings { ..usual, harmonics: [1, 2] }
+import ./bench { Bench, have_sizes, pair, usual }
 
 fn Bench.go_fast(edit self) {
   @speed = 20.0
@@ -68,8 +65,7 @@ test "a dip while a restored canceller waits takes nothing from any band" {
 }
 
 test "frozen corrections that were cut go back to their best, as far as there's room" {
-  var bench = Bench { ..Bench.new(pair), sizes: [1.2, 0.5] }
-  _ = bench.run(100)
+  var bench = Bench.oval(turns: 100)
   bench.gain = 0.0
   _ = bench.run(50)
   expect bench.shows(:frozen, [1.2, 0.5])

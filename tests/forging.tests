@@ -2,20 +2,19 @@
 
 import crc
 import onceperturn { Canceller, InvalidSave, Settings, Zero }
-import ./shaft { Shaft, usual }
+import ./bench { Bench, pair }
 
-const single = Settings { ..usual, band_edges: [] }
+const single = Settings { ..pair, band_edges: [] }
 
 fn sealed(body: Str) -> Text { "onceperturn 1 {crc.crc32(0, body).hex(8)} {body}" }
 
 // The JSON of a save that has every field, since its last measurement was upset by a reversed
 // drive.
 fn full_body() -> Text {
-  var shaft = Shaft { canceller: Canceller.new(single), gives_mark: true }
-  _ = shaft.run(48)
-  shaft.gain = -1.0
-  _ = shaft.run(4)
-  text = shaft.canceller.save()
+  var bench = Bench.marked(single, turns: 48)
+  bench.gain = -1.0
+  _ = bench.run(4)
+  text = bench.canceller.save()
   expect text.contains("before_upset")
   text[sealed("").size..]
 }
@@ -37,11 +36,11 @@ fn with_each_number(body: Str, value: Str) -> List<Text> {
 fn expect_no_harm(body: Str, zero: Zero, limit: F64) {
   settings = Settings { ..single, limit, patience: 2, turns_per_measurement: 2, settle_turns: 0 }
   canceller = Canceller.restore(settings, sealed(body), zero) catch InvalidSave(_) { return }
-  var shaft = Shaft.moved(canceller, gives_mark: true)
+  var bench = Bench { ..Bench.oval(), canceller }.moved(gives_mark: true)
   for turn in 0..8 {
-    shaft.gain = if turn < 2 { 1.0 } else { -1.0 }
-    expect shaft.run(1).drive <= limit
-    expect shaft.canceller.reports().sum(report => report.correction.size())
+    bench.gain = if turn < 2 { 1.0 } else { -1.0 }
+    expect bench.run(1).drive <= limit
+    expect bench.canceller.reports().sum(report => report.correction.size())
       <= limit * (1.0 + 1e-11)
   }
 }

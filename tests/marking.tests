@@ -3,97 +3,96 @@
 import math { tau }
 import onceperturn { Canceller, InvalidSave, Settings, Zero }
 import random
-import ./shaft { Shaft, saved_after, usual }
+import ./bench { Bench, pair }
 
-fn moved(text: Str, gives_mark: Bool = true, zero: Zero = :marked) -> Shaft {
-  Shaft.moved(Canceller.restore(usual, text, zero), gives_mark)
+fn moved(before: Bench, gives_mark: Bool = true, zero: Zero = :marked) -> Bench {
+  before.restored(pair, zero).moved(gives_mark)
 }
 
 // The mark is given after 77 samples, and the first whole turn ends at the 123rd.
-fn expect_cancelled_from_the_third_turn(take shaft: Shaft) {
-  var fresh = Shaft.moved(Canceller.new(usual), gives_mark: false)
+fn expect_cancelled_from_the_third_turn(take bench: Bench) {
+  var fresh = Bench.oval().moved(gives_mark: false)
   for sample in 0..10_000 {
-    peaks = shaft.sample(1)
+    peaks = bench.sample(1)
     if sample <= 122 { expect (peaks.drive == 0.0) == (sample < 122) }
     if sample >= 200 { expect peaks.error < 0.01 }
 
     _ = fresh.sample(1)
-    expect shaft.canceller.angle() == fresh.canceller.angle()
-    expect shaft.canceller.turns() == fresh.canceller.turns()
+    expect bench.canceller.angle() == fresh.canceller.angle()
+    expect bench.canceller.turns() == fresh.canceller.turns()
   }
 }
 
 test "the mark puts each correction back where it was on the shaft" {
-  expect_cancelled_from_the_third_turn(moved(saved_after()))
+  expect_cancelled_from_the_third_turn(moved(Bench.marked()))
 }
 
 test "it waits for the mark, says so, and can be saved meanwhile" {
-  var shaft = moved(saved_after(), gives_mark: false)
-  before = shaft.canceller.reports()
-  expect shaft.run(50).drive == 0.0 and shaft.canceller.correction_at(1.0) == 0.0
-  expect shaft.canceller.turns() == 50 and shaft.canceller.last_turn == :waiting_for_mark
-  expect shaft.canceller.reports() == before
-  expect_cancelled_from_the_third_turn(moved(shaft.canceller.save()))
+  var bench = moved(Bench.marked(), gives_mark: false)
+  before = bench.canceller.reports()
+  expect bench.run(50).drive == 0.0 and bench.canceller.correction_at(1.0) == 0.0
+  expect bench.canceller.turns() == 50 and bench.canceller.last_turn == :waiting_for_mark
+  expect bench.canceller.reports() == before
+  expect_cancelled_from_the_third_turn(moved(bench))
 }
 
 test "a turn that's skipped still says that the mark is awaited" {
-  var shaft = moved(saved_after(), gives_mark: false)
-  _ = shaft.sample(23)
-  expect shaft.canceller.last_turn == :waiting_for_mark
+  var bench = moved(Bench.marked(), gives_mark: false)
+  _ = bench.sample(23)
+  expect bench.canceller.last_turn == :waiting_for_mark
 }
 
 test "after a late mark, the correction starts as the shaft passes angle zero" {
-  var shaft = moved(saved_after(), gives_mark: false)
-  _ = shaft.run(5)
-  shaft.gives_mark = true
-  expect shaft.sample(122).drive == 0.0
-  expect shaft.sample(1).drive > 0.0 and shaft.canceller.last_turn == :settling
-  expect shaft.run(20).error < 0.01
+  var bench = moved(Bench.marked(), gives_mark: false)
+  _ = bench.run(5)
+  bench.gives_mark = true
+  expect bench.sample(122).drive == 0.0
+  expect bench.sample(1).drive > 0.0 and bench.canceller.last_turn == :settling
+  expect bench.run(20).error < 0.01
 }
 
 test "a save that was made while the mark was awaited still needs it, even with the zero kept" {
-  text = moved(saved_after()).canceller.save()
-  var shaft = moved(text, gives_mark: false, zero: :kept)
-  expect shaft.run(5).drive == 0.0 and shaft.canceller.last_turn == :waiting_for_mark
-  expect_cancelled_from_the_third_turn(moved(text, zero: :kept))
+  awaiting = moved(Bench.marked())
+  var bench = moved(awaiting, gives_mark: false, zero: :kept)
+  expect bench.run(5).drive == 0.0 and bench.canceller.last_turn == :waiting_for_mark
+  expect_cancelled_from_the_third_turn(moved(awaiting, zero: :kept))
 }
 
 test "a save that was made after the mark has its timings from the new zero" {
-  var shaft = moved(saved_after())
-  _ = shaft.sample(each(80, 2000))
-  text = shaft.canceller.save()
-  expect_cancelled_from_the_third_turn(moved(text, gives_mark: false, zero: :kept))
+  var bench = moved(Bench.marked())
+  _ = bench.sample(each(80, 2000))
+  expect_cancelled_from_the_third_turn(moved(bench, gives_mark: false, zero: :kept))
 
-  var back = Shaft { canceller: Canceller.restore(usual, text, :marked), gives_mark: true }
+  var back = Bench { ..bench.restored(pair, :marked), gives_mark: true }
   _ = back.run(3)
   expect back.run(20).error < 0.01
 }
 
 test "a save with no mark is refused as marked, and accepted as kept" {
-  var shaft = Shaft { canceller: Canceller.new(usual) }
-  _ = shaft.run(each(0, 100))
-  expect Canceller.restore(usual, shaft.canceller.save(), :marked) fails InvalidSave.no_mark
-  expect Canceller.restore(usual, shaft.canceller.save(), :kept) succeeds
+  var bench = Bench.oval()
+  _ = bench.run(each(0, 100))
+  expect Canceller.restore(pair, bench.canceller.save(), :marked) fails InvalidSave.no_mark
+  expect Canceller.restore(pair, bench.canceller.save(), :kept) succeeds
 }
 
 test "with the zero kept, the saved mark is carried on until another is given" {
-  var shaft = Shaft { canceller: Canceller.restore(usual, saved_after(), :kept) }
-  _ = shaft.run(10)
-  expect_cancelled_from_the_third_turn(moved(shaft.canceller.save()))
+  var bench = Bench.marked().restored(pair)
+  _ = bench.run(10)
+  expect_cancelled_from_the_third_turn(moved(bench))
 
-  before = shaft.canceller.reports()
-  shaft.canceller.mark(10_301)
-  expect shaft.canceller.reports() == before and shaft.canceller.save().contains(`"mark":0.301,`)
+  before = bench.canceller.reports()
+  bench.canceller.mark(10_301)
+  expect bench.canceller.reports() == before and bench.canceller.save().contains(`"mark":0.301,`)
 }
 
 test "wherever the zero has moved, and with any encoder, it carries on as with the zero kept" (
   seed: u32,
 ) {
   var rng = random.new(seed)
-  var before = Shaft { canceller: Canceller.new(usual), gives_mark: true }
+  var before = Bench { ..Bench.oval(), gives_mark: true }
   speeds = [10.0, 20.0, -10.0, -20.0]
   for speed in speeds {
-    before = Shaft { ..before, speed, gain: 1.0 }
+    before = Bench { ..before, speed, gain: 1.0 }
     _ = before.run(20 + rng.below(20))
 
     // Some are saved partway to being frozen, and some after.
@@ -101,19 +100,17 @@ test "wherever the zero has moved, and with any encoder, it carries on as with t
     _ = before.run(rng.below(25))
   }
 
-  text = before.canceller.save()
   speed = speeds[rng.below(4)]
   gain = [-1.0, 0.0, 0.01, 1.0][rng.below(4)]
-  var kept = Shaft { canceller: Canceller.restore(usual, text, :kept), speed, gain }
+  var kept = Bench { ..before.restored(pair), speed, gain }
 
   // The new zero is `shift` hundredths of a turn further around.
   shift = rng.below(100)
   counts_per_sample = 1 + rng.below(600)
-  settings = Settings { ..usual, counts_per_turn: 100 * counts_per_sample }
-  var marked = Shaft {
-    canceller: Canceller.restore(settings, text, :marked),
-    position: shift,
-    counts_per_sample,
+  settings = Settings { ..pair, counts_per_turn: 100 * counts_per_sample }
+  var marked = Bench {
+    ..before.restored(settings, :marked),
+    position: 100 * shift,
     speed,
     gain,
     gives_mark: true,

@@ -2,63 +2,59 @@
 
 import onceperturn { Canceller, InvalidSave, InvalidSetting, Settings }
 import ./exact { real, small, turn }
-import ./shaft { Shaft, have_sizes, saved_after, saved_frozen, usual }
-
-fn restored(text: Str, settings: Settings = usual) -> Shaft {
-  Shaft { canceller: Canceller.restore(settings, text, :kept) }
-}
+import ./bench { Bench, have_sizes, pair }
 
 test "with the zero kept, the error is cancelled as soon as a whole turn has shown the speed" {
-  var shaft = restored(saved_after())
-  expect shaft.run(2).drive == 0.0 and shaft.canceller.correction_at(1.0) == 0.0
-  expect shaft.run(1).drive > 1.0
+  var bench = Bench.marked().restored(pair)
+  expect bench.run(2).drive == 0.0 and bench.canceller.correction_at(1.0) == 0.0
+  expect bench.run(1).drive > 1.0
   for _ in 4..=100 {
-    expect shaft.run(1).error < 0.01 and shaft.all_are(:cancelling)
+    expect bench.run(1).error < 0.01 and bench.all_are(:cancelling)
   }
 }
 
 test "the correction is followed by the usual settling" {
   settle_turns = each(0, 1, 3)
-  var shaft = restored(saved_after(), Settings { ..usual, settle_turns })
-  _ = shaft.sample(101)
-  expect shaft.canceller.last_turn == :skipped(:partial)
+  var bench = Bench.marked().restored(Settings { ..pair, settle_turns })
+  _ = bench.sample(101)
+  expect bench.canceller.last_turn == :skipped(:partial)
 
   // The turn that shows the speed had no correction, so it isn't measured either.
   for _ in 0..=settle_turns {
-    _ = shaft.run(1)
-    expect shaft.canceller.last_turn == :settling
+    _ = bench.run(1)
+    expect bench.canceller.last_turn == :settling
   }
 
-  _ = shaft.run(1)
-  expect shaft.canceller.last_turn == :measured
+  _ = bench.run(1)
+  expect bench.canceller.last_turn == :measured
 }
 
 test "time spent waiting doesn't count as settling" {
-  var shaft = restored(saved_after(), Settings { ..usual, settle_seconds: 0.25 })
-  _ = shaft.sample(501)
-  expect shaft.canceller.last_turn == :settling
-  _ = shaft.run(1)
-  expect shaft.canceller.last_turn == :measured
+  var bench = Bench.marked().restored(Settings { ..pair, settle_seconds: 0.25 })
+  _ = bench.sample(501)
+  expect bench.canceller.last_turn == :settling
+  _ = bench.run(1)
+  expect bench.canceller.last_turn == :measured
 }
 
 test "a shaft that only rocks across angle zero gets no correction, and loses nothing" {
-  text = saved_after()
-  var shaft = restored(text)
+  before = Bench.marked()
+  var bench = before.restored(pair)
   for _ in 0..20 {
-    shaft.speed = -shaft.speed
-    expect shaft.sample(70).drive == 0.0
+    bench.speed = -bench.speed
+    expect bench.sample(70).drive == 0.0
   }
 
-  expect shaft.canceller.save() == text
+  expect bench.canceller.save() == before.canceller.save()
 }
 
 test "a band's correction isn't applied at another band's speed" {
-  var shaft = Shaft { ..restored(saved_after()), speed: each(20.0, -10.0) }
-  expect shaft.run(6).drive == 0.0
+  var bench = Bench { ..Bench.marked().restored(pair), speed: each(20.0, -10.0) }
+  expect bench.run(6).drive == 0.0
 }
 
 test "a restored harmonic carries on just as if the shaft had left its band and come back" {
-  var stayed = Shaft { canceller: Canceller.new(usual) }
+  var stayed = Bench.oval()
   _ = stayed.run(each(3, 9, 14, 22, 60))
   stayed.gain = each(1.0, 0.0, -1.0)
   _ = stayed.run(each(0, 7, 12, 40))
@@ -67,9 +63,9 @@ test "a restored harmonic carries on just as if the shaft had left its band and 
   stayed.speed = 20.0
   _ = stayed.run(2)
   stayed.speed = 10.0
-  var resumed = Shaft {
+  var resumed = Bench {
     ..stayed,
-    canceller: Canceller.restore(usual, stayed.canceller.save(), :kept),
+    canceller: Canceller.restore(pair, stayed.canceller.save(), :kept),
   }
 
   resumed.reading = 0
@@ -84,40 +80,35 @@ test "a restored harmonic carries on just as if the shaft had left its band and 
 }
 
 test "an unfinished trial is dropped" {
-  var shaft = restored(saved_after(each(9, 14)))
-  expect shaft.all_are(:learning) and have_sizes(shaft.canceller.reports(), [0.0, 0.0], 0.0)
-  expect shaft.run(7).drive == 0.0
-  _ = shaft.run(80)
-  expect shaft.run(1).error < 0.01
+  var bench = Bench.marked(turns: each(9, 14)).restored(pair)
+  expect bench.all_are(:learning) and have_sizes(bench.canceller.reports(), [0.0, 0.0], 0.0)
+  expect bench.run(7).drive == 0.0
+  _ = bench.run(80)
+  expect bench.run(1).error < 0.01
 }
 
 test "worsenings add up across power-ups, and a frozen harmonic stays frozen until it's thawed" {
-  var shaft = restored(saved_frozen())
-  _ = shaft.run(each(0, 100))
-  expect shaft.all_are(:frozen) and have_sizes(shaft.canceller.reports(), [1.2, 0.5])
-  shaft.canceller.thaw()
-  expect shaft.all_are(:learning)
-  _ = shaft.run(80)
-  expect shaft.run(1).error < 0.01
+  var bench = Bench.frozen().restored(pair)
+  _ = bench.run(each(0, 100))
+  expect bench.all_are(:frozen) and have_sizes(bench.canceller.reports(), [1.2, 0.5])
+  bench.canceller.thaw()
+  expect bench.all_are(:learning)
+  _ = bench.run(80)
+  expect bench.run(1).error < 0.01
 }
 
 test "harmonics are matched by number and bands by their edges, with another encoder" {
-  var before = Shaft { canceller: Canceller.new(usual) }
+  var before = Bench.oval()
   for speed in [10.0, 20.0, -10.0] {
     before.speed = speed
     _ = before.run(100)
   }
 
-  settings = Settings {
-    ..usual,
-    harmonics: [3, 1],
-    band_edges: [15.0, 30.0],
-    counts_per_turn: 2000,
-  }
+  settings = Settings { ..pair, harmonics: [3, 1], band_edges: [15.0, 30.0], counts_per_turn: 2000 }
 
-  var shaft = Shaft { ..restored(before.canceller.save(), settings), counts_per_sample: 20 }
+  var bench = Bench { ..before.restored(settings), speed: 10.0 }
   for speed in [10.0, -10.0] {
-    reports = shaft.canceller.reports_at(speed)
+    reports = bench.canceller.reports_at(speed)
     expect reports.map(report => (report.harmonic, report.status))
       == [(3, :learning), (1, :cancelling)]
     expect have_sizes(reports, [0.0, 1.2])
@@ -125,53 +116,56 @@ test "harmonics are matched by number and bands by their edges, with another enc
   }
 
   for speed in [20.0, 40.0] {
-    expect shaft.canceller.reports_at(speed) == Canceller.new(settings).reports()
+    expect bench.canceller.reports_at(speed) == Canceller.new(settings).reports()
   }
 
   for _ in 0..100 {
-    _ = shaft.run(1)
-    expect shaft.canceller.reports()[1].correction.size() <= 1.25
+    _ = bench.run(1)
+    expect bench.canceller.reports()[1].correction.size() <= 1.25
   }
 
-  expect shaft.canceller.reports()[1].remaining is some(wave) and wave.size() < 0.01
+  expect bench.canceller.reports()[1].remaining is some(wave) and wave.size() < 0.01
 }
 
 test "a band is found by its edges, wherever it now comes in the list" {
-  text = saved_after(settings: Settings { ..usual, band_edges: [5.0, 15.0] })
-  shaft = restored(text, Settings { ..usual, band_edges: [2.0, 5.0, 15.0] })
-  expect have_sizes(shaft.canceller.reports_at(10.0), [1.2, 0.5])
-  expect have_sizes(restored(text).canceller.reports_at(10.0), [0.0, 0.0])
+  before = Bench.marked(Settings { ..pair, band_edges: [5.0, 15.0] })
+  bench = before.restored(Settings { ..pair, band_edges: [2.0, 5.0, 15.0] })
+  expect have_sizes(bench.canceller.reports_at(10.0), [1.2, 0.5])
+  expect have_sizes(before.restored(pair).canceller.reports_at(10.0), [0.0, 0.0])
 }
 
 test "a text that's cut short is refused" {
-  text = saved_after()
+  text = Bench.marked().canceller.save()
   for size in 0..text.size {
-    expect Canceller.restore(usual, text[..size], :kept) fails InvalidSave.damaged
+    expect Canceller.restore(pair, text[..size], :kept) fails InvalidSave.damaged
   }
 }
 
 test "a text with any one character changed is refused" {
-  text = saved_after()
+  text = Bench.marked().canceller.save()
+  version_at = "onceperturn ".size
+
+  // If the checksum has no letters, a digit in place of the space before it makes one long version.
+  is_checksum_decimal = text.bytes[version_at + 2..version_at + 10].all(byte => byte.is_digit())
   for at, byte in text.bytes {
+    is_version = at == version_at or (at == version_at + 1 and is_checksum_decimal)
     neighbors = [Char(byte ^ 1), Char(byte ^ 32)]
     for other in [neighbors[0], neighbors[1], '0', '7', ' ', '\n', '+', 'é'] {
       if other == Char(byte) { continue }
 
       changed = "{text[..at]}{other}{text[at + 1..]}"
-      if at == "onceperturn ".size and other.is_digit() {
-        expect Canceller.restore(usual, changed, :kept) fails InvalidSave.unknown_version(_)
+      if is_version and other.is_digit() {
+        expect Canceller.restore(pair, changed, :kept) fails InvalidSave.unknown_version(_)
       } else {
-        expect Canceller.restore(usual, changed, :kept) fails InvalidSave.damaged
+        expect Canceller.restore(pair, changed, :kept) fails InvalidSave.damaged
       }
     }
   }
 }
 
 test "bad settings are refused, whatever the text" {
-  expect restored(each(saved_after(1), "junk"), Settings {
-    ..usual,
-    limit: 0.0,
-  }) fails InvalidSetting.limit
+  text = each(Bench.marked(turns: 1).canceller.save(), "junk")
+  expect Canceller.restore(Settings { ..pair, limit: 0.0 }, text, :kept) fails InvalidSetting.limit
 }
 
 test "a save is accepted however large its errors were, and even if its samples took no time" {
