@@ -1,9 +1,10 @@
 import math { tau }
 import onceperturn { Canceller, Settings }
 import random
-import ./machine { Machine, Wave, usual }
+import ./helpers/machine { Machine, Wave }
+import ./helpers/presets { fine }
 
-const banded = Settings { ..usual, band_edges: [5.0, 15.0] }
+const banded = Settings { ..fine, band_edges: [5.0, 15.0] }
 
 test "each band learns its own response, and has its correction ready when the speed returns" {
   var canceller = Canceller.new(banded), machine = Machine {}
@@ -119,7 +120,7 @@ fn sweep(edit machine: Machine, edit canceller: Canceller, turns_each_way: Int) 
 
 test "sweeping the speed freezes nothing" {
   var canceller = Canceller.new(Settings {
-    ..usual,
+    ..fine,
     band_edges: each(List<F64>(), [11.3]),
     trial: 0.05,
     limit: 10.0,
@@ -139,7 +140,7 @@ test "sweeping the speed freezes nothing" {
 }
 
 test "a runaway is frozen even while the speed sweeps" {
-  var canceller = Canceller.new(Settings { ..usual, limit: 10.0 }), machine = Machine {}
+  var canceller = Canceller.new(Settings { ..fine, limit: 10.0 }), machine = Machine {}
   _ = machine.run(edit canceller, 60)
   machine.gain = -1.0
   sweep(edit machine, edit canceller, each(20, 40, 80))
@@ -147,7 +148,7 @@ test "a runaway is frozen even while the speed sweeps" {
 }
 
 test "trials made while the speed sweeps don't stop it from cancelling later" {
-  var canceller = Canceller.new(Settings { ..usual, trial: each(0.05, 0.2), limit: 10.0 })
+  var canceller = Canceller.new(Settings { ..fine, trial: each(0.05, 0.2), limit: 10.0 })
   var machine = Machine { lag: 0.01, speed: 8.0 }
 
   // An unbalance grows with the square of the speed.
@@ -164,7 +165,7 @@ test "trials made while the speed sweeps don't stop it from cancelling later" {
 
 test "a steady speed on a band's edge is cancelled with a coarse encoder" {
   var canceller =
-    Canceller.new(Settings { ..usual, harmonics: [1], counts_per_turn: 16, band_edges: [50.3] })
+    Canceller.new(Settings { ..fine, harmonics: [1], counts_per_turn: 16, band_edges: [50.3] })
   var machine = Machine { counts_per_turn: 16, speed: 50.3, lag: 0.001 }
   _ = machine.waves.pop()
   _ = machine.run(edit canceller, 200)
@@ -180,7 +181,7 @@ test "with any encoder, a steady speed stays in one band, and its trials reach a
   edge = speed.abs() * (0.98 + 0.04 * rng.float())
   gain = F64(rng.below(2))
   var canceller = Canceller.new(Settings {
-    ..usual,
+    ..fine,
     harmonics: [1],
     counts_per_turn,
     band_edges: [edge],

@@ -1,10 +1,11 @@
 import math { tau }
 import onceperturn { Canceller, Settings }
 import random
-import ./machine { Machine, Wave, total_size, usual }
+import ./helpers/machine { Machine, Wave, total_size }
+import ./helpers/presets { fine }
 
 test "the error dies away, whatever the machine's sign, lag and direction" {
-  var canceller = Canceller.new(usual)
+  var canceller = Canceller.new(fine)
   var machine = Machine { gain: each(1.5, -40.0), lag: each(0.001, 0.02), speed: each(10.0, -4.0) }
   expect machine.run(edit canceller, 2) > 2.0
   expect machine.run(edit canceller, 80) < 0.01
@@ -16,26 +17,26 @@ test "the error dies away, whatever the machine's sign, lag and direction" {
 }
 
 test "the error falls well below the noise, and stays there" (seed: u16) {
-  var canceller = Canceller.new(usual), machine = Machine { noise: 0.1, rng: random.new(seed) }
+  var canceller = Canceller.new(fine), machine = Machine { noise: 0.1, rng: random.new(seed) }
   _ = machine.run(edit canceller, 100)
   for _ in 0..5 { expect machine.run(edit canceller, 10) < 0.06 }
 }
 
 test "a harmonic that wasn't chosen is left alone" {
-  var canceller = Canceller.new(usual), machine = Machine {}
+  var canceller = Canceller.new(fine), machine = Machine {}
   machine.waves.push(Wave { order: 2, size: 1.0, phase: 0.0 })
   expect machine.run(edit canceller, 80).is_near(1.0, 0.01)
 }
 
 test "a disturbance that changes is cancelled again" {
-  var canceller = Canceller.new(usual), machine = Machine {}
+  var canceller = Canceller.new(fine), machine = Machine {}
   _ = machine.run(edit canceller, each(80..85))
   machine.waves[0] = Wave { order: 1, size: 3.0, phase: -1.0 }
   expect machine.run(edit canceller, 80) < 0.01
 }
 
 test "one wild sample doesn't move the correction" {
-  var canceller = Canceller.new(usual), machine = Machine {}
+  var canceller = Canceller.new(fine), machine = Machine {}
   _ = machine.run(edit canceller, each(80..85))
   count = (machine.position * 10_000.0).to_int() else panic("the position is finite")
   _ = canceller.update(count + 1, 1e9, 0.0)
@@ -43,7 +44,7 @@ test "one wild sample doesn't move the correction" {
 }
 
 test "a tight limit is used in full, and never passed" {
-  var canceller = Canceller.new(Settings { ..usual, limit: 2.0 }), machine = Machine { lag: 1e-6 }
+  var canceller = Canceller.new(Settings { ..fine, limit: 2.0 }), machine = Machine { lag: 1e-6 }
   for _ in 0..100 {
     _ = machine.run(edit canceller, 1)
     expect total_size(canceller) <= 2.0 + 1e-12
@@ -62,7 +63,7 @@ test "a tight limit is used in full, and never passed" {
 
 test "the coarsest and the finest encoders both work, with a speed that's never quite steady" {
   (counts_per_turn, counter_size) = each((24, 24), (24, 5), (1 << 32, 1 << 32))
-  var canceller = Canceller.new(Settings { ..usual, counts_per_turn, counter_size })
+  var canceller = Canceller.new(Settings { ..fine, counts_per_turn, counter_size })
   var machine = Machine { counts_per_turn, counter_size, noise: 0.02 }
   for _ in 0..150 {
     machine.speed = 3.0 + 0.03 * machine.rng.normal()
@@ -76,13 +77,13 @@ test "the coarsest and the finest encoders both work, with a speed that's never 
 }
 
 test "a machine that's sampled as sparsely as the settings allow is still cancelled" {
-  var canceller = Canceller.new(Settings { ..usual, samples_per_cycle: 4 })
+  var canceller = Canceller.new(Settings { ..fine, samples_per_cycle: 4 })
   var machine = Machine { speed: each(75.0, 80.0, 85.0), lag: 0.0005 }
   expect machine.run(edit canceller, 150) < 0.01
 }
 
 test "each sample gets the reported corrections, added up at the angle where it was taken" {
-  var canceller = Canceller.new(Settings { ..usual, limit: each(2.0, 5.0) })
+  var canceller = Canceller.new(Settings { ..fine, limit: each(2.0, 5.0) })
   var machine = Machine {}
   _ = machine.run(edit canceller, each(8, 60))
 

@@ -1,7 +1,8 @@
 // What a cut does to other bands, to trials, and to harmonics that are frozen or going wrong.
 
-import onceperturn { Canceller, Settings }
-import ./bench { Bench, have_sizes, pair, roomy, usual }
+import onceperturn { Settings }
+import ./helpers/bench { Bench, have_sizes }
+import ./helpers/presets { absolute, pair, usual }
 
 test "a cut drops the turns so far, and waits out this turn and the usual settling" {
   settle_turns = each(0, 1, 3)
@@ -120,7 +121,7 @@ test "a limit that keeps going up and down doesn't hide a runaway or a stall" {
 }
 
 test "a limited harmonic isn't taken for stalled if its disturbance fades as the limit falls" {
-  var bench = Bench.new(roomy, turns: 100)
+  var bench = Bench.new(absolute, turns: 100)
   bench.canceller.set_limit(0.8)
   _ = bench.run(50)
 

@@ -2,7 +2,8 @@
 
 import onceperturn { Settings, TurnUse }
 import random
-import ./bench { Bench, usual }
+import ./helpers/bench { Bench }
+import ./helpers/presets { usual }
 
 // Lowers the limit steadily, setting it before every sample.
 fn Bench.lower_to(edit self, last: F64, turns: Int) {

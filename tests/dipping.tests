@@ -3,7 +3,8 @@
 import math { tau }
 import onceperturn { Phasor, Settings, Zero }
 import random
-import ./bench { Bench, have_sizes, pair, usual }
+import ./helpers/bench { Bench, have_sizes }
+import ./helpers/presets { pair, usual }
 
 fn Bench.go_fast(edit self) {
   @speed = 20.0

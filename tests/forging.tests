@@ -2,16 +2,15 @@
 
 import crc
 import onceperturn { Canceller, InvalidSave, Settings, Zero }
-import ./bench { Bench, pair }
-
-const single = Settings { ..pair, band_edges: [] }
+import ./helpers/bench { Bench }
+import ./helpers/presets { one_band_pair }
 
 fn sealed(body: Str) -> Text { "onceperturn 1 {crc.crc32(0, body).hex(8)} {body}" }
 
 // The JSON of a save that has every field, since its last measurement was upset by a reversed
 // drive.
 fn full_body() -> Text {
-  var bench = Bench.marked(single, turns: 48)
+  var bench = Bench.marked(one_band_pair, turns: 48)
   bench.gain = -1.0
   _ = bench.run(4)
   text = bench.canceller.save()
@@ -34,7 +33,14 @@ fn with_each_number(body: Str, value: Str) -> List<Text> {
 
 // The drive reverses during the first measurement, so that the saved goal is used as well.
 fn expect_no_harm(body: Str, zero: Zero, limit: F64) {
-  settings = Settings { ..single, limit, patience: 2, turns_per_measurement: 2, settle_turns: 0 }
+  settings = Settings {
+    ..one_band_pair,
+    limit,
+    patience: 2,
+    turns_per_measurement: 2,
+    settle_turns: 0,
+  }
+
   canceller = Canceller.restore(settings, sealed(body), zero) catch InvalidSave(_) { return }
   var bench = Bench { ..Bench.oval(), canceller }.moved(gives_mark: true)
   for turn in 0..8 {
@@ -67,12 +73,13 @@ test "nor does a field that's missing" {
 test "a save from before small cuts were recorded is restored as it was" {
   body = full_body()
   older = body.replace(`,"is_trimmed":false`, "")
-  expect older != body and Canceller.restore(single, sealed(older), :kept).save() == sealed(body)
+  expect older != body
+    and Canceller.restore(one_band_pair, sealed(older), :kept).save() == sealed(body)
 }
 
 test "what no canceller could have learned is refused" {
   body = full_body()
-  expect Canceller.restore(single, sealed(body), :kept) succeeds
+  expect Canceller.restore(one_band_pair, sealed(body), :kept) succeeds
 
   (from, to) = each(
     (`"strikes":1`, `"strikes":72057594037927936`),
@@ -81,5 +88,9 @@ test "what no canceller could have learned is refused" {
   )
 
   expect body.contains(from)
-  expect Canceller.restore(single, sealed(body.replace(from, to)), :kept) fails InvalidSave.damaged
+  expect Canceller.restore(
+    one_band_pair,
+    sealed(body.replace(from, to)),
+    :kept,
+  ) fails InvalidSave.damaged
 }

@@ -1,12 +1,13 @@
 import math { tau }
 import onceperturn { Canceller, Phasor, Settings }
 import random
-import ./bench { Bench, roomy }
-import ./exact { small, turn }
-import ./machine { Machine, total_size, usual }
+import ./helpers/bench { Bench }
+import ./helpers/exact { turn }
+import ./helpers/machine { Machine, total_size }
+import ./helpers/presets { absolute, coarse, fine }
 
 test "when the machine's response reverses, each harmonic returns to its best correction and stays" {
-  settings = Settings { ..usual, limit: each(3.3, 50.0), step: each(0.5, 1.0) }
+  settings = Settings { ..fine, limit: each(3.3, 50.0), step: each(0.5, 1.0) }
   var canceller = Canceller.new(settings), machine = Machine { noise: each(0.0, 0.05) }
 
   // A measurement is of the correction that was in force before it.
@@ -36,7 +37,7 @@ test "when the machine's response reverses, each harmonic returns to its best co
 }
 
 test "one harmonic freezes while another carries on, until it's thawed" {
-  var canceller = Canceller.new(usual), machine = Machine {}
+  var canceller = Canceller.new(fine), machine = Machine {}
   _ = machine.run(edit canceller, 60)
   for _ in 0..25 {
     machine.waves[0].size += 0.08
@@ -57,7 +58,7 @@ test "one harmonic freezes while another carries on, until it's thawed" {
 }
 
 test "after a long drift, a harmonic is frozen at a correction that suits the machine now" {
-  var bench = Bench.new(roomy, turns: 100)
+  var bench = Bench.new(absolute, turns: 100)
   for _ in 0..1800 {
     bench.phase += (0.1).to_radians()
     _ = bench.run(1)
@@ -77,7 +78,7 @@ test "wherever a disturbance has wandered, a freeze goes back to a correction th
 ) {
   var rng = random.new(seed)
   settings = Settings {
-    ..small,
+    ..coarse,
     harmonics: [1],
     limit: 50.0,
     trial: 0.1,
@@ -113,7 +114,7 @@ test "wherever a disturbance has wandered, a freeze goes back to a correction th
 }
 
 test "the turn in which a harmonic is thawed isn't measured" {
-  var canceller = Canceller.new(Settings { ..usual, settle_turns: 0 })
+  var canceller = Canceller.new(Settings { ..fine, settle_turns: 0 })
   var machine = Machine { gain: 0.0 }
   _ = machine.run(edit canceller, 60)
   canceller.thaw()
@@ -124,7 +125,7 @@ test "the turn in which a harmonic is thawed isn't measured" {
 }
 
 test "the settling turns after a thaw are whole ones" {
-  var canceller = Canceller.new(Settings { ..usual, settle_turns: 2 })
+  var canceller = Canceller.new(Settings { ..fine, settle_turns: 2 })
   var machine = Machine { gain: 0.0 }
   _ = machine.run(edit canceller, 60)
   canceller.thaw()
@@ -135,7 +136,7 @@ test "the settling turns after a thaw are whole ones" {
 }
 
 test "the first measurement after a thaw has none of the turns with the frozen correction" {
-  var canceller = Canceller.new(usual), machine = Machine {}
+  var canceller = Canceller.new(fine), machine = Machine {}
   _ = machine.run(edit canceller, 60)
   machine.gain = -1.0
   _ = machine.run(edit canceller, each(60..65))
@@ -147,7 +148,7 @@ test "the first measurement after a thaw has none of the turns with the frozen c
 }
 
 test "noise alone freezes nothing in a long run" {
-  var canceller = Canceller.new(Settings { ..usual, limit: each(2.0, 5.0) })
+  var canceller = Canceller.new(Settings { ..fine, limit: each(2.0, 5.0) })
   var machine = Machine { noise: 0.2, speed: 20.0, lag: 0.001, rng: random.new(each(1, 2)) }
   _ = machine.run(edit canceller, 5000)
   expect canceller.reports().all(report => report.status is :cancelling | :limited)

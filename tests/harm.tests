@@ -3,13 +3,14 @@
 import math { tau }
 import onceperturn { Canceller, InvalidSave, Phasor, Settings, Zero }
 import random
-import ./exact { real, small, turn }
-import ./machine { total_size }
+import ./helpers/exact { real, turn }
+import ./helpers/machine { total_size }
+import ./helpers/presets { coarse }
 
 test "however the response changes, a harmonic isn't left worse than its best correction leaves it" {
   response = Phasor.polar(each(0.3, 1.0, 3.0, 6.0, 30.0), F64(each(0..24)) * tau / 24.0)
   var canceller = Canceller.new(Settings {
-    ..small,
+    ..coarse,
     harmonics: [1],
     limit: each(1.2, 1.5, 3.0, 100.0),
     trial: 0.05,
@@ -37,7 +38,7 @@ test "a harmonic that's stuck above its best is frozen, whichever turn the respo
     (30.0, 35.0, 100.0, 0.8),
   )
 
-  var canceller = Canceller.new(Settings { ..small, harmonics: [1], limit, trial: 0.05, step })
+  var canceller = Canceller.new(Settings { ..coarse, harmonics: [1], limit, trial: 0.05, step })
   for _ in 0..each(100..105) { turn(edit canceller, real([1.0]), real([1.0])) }
   for _ in 0..100 {
     turn(edit canceller, real([1.0]), [Phasor.polar(gain, degrees.to_radians())])
@@ -51,7 +52,7 @@ test "one jump in a cancelled disturbance freezes nothing, even if the limit has
   disturbance = Phasor.polar(each(2.0, 5.0, 30.0), F64(each(0..4)) * tau / 6.0)
   limit = each(0.5, 1.02, 1.5, 100.0)
   var canceller =
-    Canceller.new(Settings { ..small, harmonics: [1], limit, trial: 0.05, step: each(0.5, 1.0) })
+    Canceller.new(Settings { ..coarse, harmonics: [1], limit, trial: 0.05, step: each(0.5, 1.0) })
 
   for _ in 0..each(100..105) { turn(edit canceller, real([1.0]), real([1.0])) }
   for _ in 0..100 { turn(edit canceller, [disturbance], real([1.0])) }
@@ -63,7 +64,7 @@ test "one jump in a cancelled disturbance freezes nothing, even if the limit has
 }
 
 test "a harmonic that gives way to another isn't frozen for it" {
-  var canceller = Canceller.new(Settings { ..small, limit: 3.0, step: each(0.2, 0.5) })
+  var canceller = Canceller.new(Settings { ..coarse, limit: 3.0, step: each(0.2, 0.5) })
   for _ in 0..200 {
     turn(edit canceller, real([3.0, 0.0, 0.0]), real([1.0, 1.0, 1.0]))
   }
@@ -88,7 +89,7 @@ test "on any steady machine that responds, each harmonic dies away at the chosen
     List.filled_by(3, _ => Phasor.polar(gain * (0.1 + 9.0 * rng.float()), tau * rng.float()))
   disturbances = List.filled_by(3, i => needs[i].times(responses[i]))
   settings = Settings {
-    ..small,
+    ..coarse,
     limit: 1.001 * needs.sum(need => need.size()),
     trial: unit * (0.01 + 0.08 * rng.float()),
     step: 0.1 + 0.9 * rng.float(),
@@ -120,7 +121,7 @@ test "however the limit has moved, nothing on a steady machine freezes or fails 
   responses = List.filled_by(3, _ => Phasor.polar(0.1 + 9.0 * rng.float(), tau * rng.float()))
   disturbances = List.filled_by(3, i => needs[i].times(responses[i]))
   var canceller = Canceller.new(Settings {
-    ..small,
+    ..coarse,
     trial: 0.01 + 0.08 * rng.float(),
     step: 0.2 + 0.8 * rng.float(),
     patience: 1 + rng.below(3),
@@ -146,7 +147,7 @@ test "however the limit has moved, nothing on a steady machine freezes or fails 
 }
 
 test "a tight limit is shared so as to leave the least squared error" {
-  var canceller = Canceller.new(Settings { ..small, limit: 3.0 })
+  var canceller = Canceller.new(Settings { ..coarse, limit: 3.0 })
   for _ in 0..200 {
     turn(edit canceller, real([2.0, 4.0, 0.0]), real([1.0, 2.0, 1.0]))
   }
@@ -158,7 +159,7 @@ test "a tight limit is shared so as to leave the least squared error" {
 
 test "an error that grows is frozen just the same in any units" {
   gain = each(1e-6, 1.0, 1e6)
-  var canceller = Canceller.new(Settings { ..small, harmonics: [1], limit: 100.0 })
+  var canceller = Canceller.new(Settings { ..coarse, harmonics: [1], limit: 100.0 })
   for _ in 0..100 { turn(edit canceller, real([gain]), real([gain])) }
 
   // Each step now makes the error half as large again, but it's harmless until it passes 0.2.
@@ -183,7 +184,7 @@ test "no input passes the limit, or makes a number that isn't finite" (
   var limit = (10.0).powi(Int(scale))
   var highest_limit = limit
   settings = Settings {
-    ..small,
+    ..coarse,
     limit,
     trial: limit / 3.0,
     patience: 1,

@@ -1,10 +1,11 @@
 import math { tau }
 import onceperturn { Canceller, Settings }
-import ./exact { real, small, turn }
-import ./machine { Machine, usual }
+import ./helpers/exact { real, turn }
+import ./helpers/machine { Machine }
+import ./helpers/presets { coarse, fine }
 
 test "the response that's learned is the machine's gain and lag" {
-  var canceller = Canceller.new(usual), machine = Machine { gain: -1.5 }
+  var canceller = Canceller.new(fine), machine = Machine { gain: -1.5 }
   _ = machine.run(edit canceller, 17)
 
   for report in canceller.reports() {
@@ -20,7 +21,7 @@ test "the response that's learned is the machine's gain and lag" {
 }
 
 test "a machine that doesn't respond gets a few small trials, and then nothing" {
-  var canceller = Canceller.new(usual), machine = Machine { gain: 0.0, noise: each(0.0, 0.1) }
+  var canceller = Canceller.new(fine), machine = Machine { gain: 0.0, noise: each(0.0, 0.1) }
   _ = machine.run(edit canceller, 60)
 
   expect canceller.reports().all(report => report.status == :unresponsive)
@@ -30,7 +31,7 @@ test "a machine that doesn't respond gets a few small trials, and then nothing" 
 
 test "no turn is measured until both the settling turns and the settling time have passed" {
   (settle_turns, settle_seconds, expected) = each((0, 0.0, 0), (2, 0.05, 2), (1, 0.25, 3))
-  var canceller = Canceller.new(Settings { ..usual, settle_turns, settle_seconds })
+  var canceller = Canceller.new(Settings { ..fine, settle_turns, settle_seconds })
   var machine = Machine {}
   while canceller.correction_at(0.0) == 0.0 { _ = machine.run(edit canceller, 1) }
 
@@ -44,7 +45,7 @@ test "no turn is measured until both the settling turns and the settling time ha
 }
 
 test "an angle can be any number of turns from zero" {
-  var canceller = Canceller.new(usual), machine = Machine {}
+  var canceller = Canceller.new(fine), machine = Machine {}
   _ = machine.run(edit canceller, 8)
 
   expect canceller.correction_at(1.0).is_near(0.2 * (1.0).cos() + 0.2 * (3.0).cos(), 1e-12)
@@ -53,7 +54,7 @@ test "an angle can be any number of turns from zero" {
 }
 
 test "one jump in the disturbance doesn't use up two trials" {
-  var canceller = Canceller.new(Settings { ..small, harmonics: [1], trial_attempts: 2 })
+  var canceller = Canceller.new(Settings { ..coarse, harmonics: [1], trial_attempts: 2 })
   for i in 0..100 {
     turn(edit canceller, real([if i < 14 { 1.0 } else { 2.0 }]), real([1.0]))
   }
@@ -63,7 +64,7 @@ test "one jump in the disturbance doesn't use up two trials" {
 
 test "whenever a jump or a wild sample spoils a trial, it's repeated and uses up no attempt" {
   var canceller = Canceller.new(Settings {
-    ..small,
+    ..coarse,
     harmonics: [1],
     trial_attempts: 1,
     turns_per_measurement: each(2, 4),
@@ -86,7 +87,7 @@ test "whenever a jump or a wild sample spoils a trial, it's repeated and uses up
 }
 
 test "the trials end on a machine that doesn't respond, with a 60-tooth wheel for an encoder" {
-  var canceller = Canceller.new(Settings { ..usual, counts_per_turn: 60 })
+  var canceller = Canceller.new(Settings { ..fine, counts_per_turn: 60 })
   var machine = Machine { counts_per_turn: 60, speed: 14.65, gain: 0.0 }
   _ = machine.run(edit canceller, 200)
   expect canceller.reports().all(report => report.status == :unresponsive)

@@ -2,7 +2,8 @@
 
 import math { tau }
 import onceperturn { Canceller, InvalidSetting, Settings }
-import ./bench { Bench, have_sizes, pair }
+import ./helpers/bench { Bench, have_sizes }
+import ./helpers/presets { pair }
 
 // It ran for 100 turns and a half, and then for 200 more with a limit of 0.85.
 fn long_limited() -> Bench {

@@ -1,7 +1,8 @@
 // Carrying on from a save, with nothing to show where the zero was.
 
 import onceperturn { Canceller, InvalidSave, Settings }
-import ./bench { Bench, have_sizes, pair }
+import ./helpers/bench { Bench, have_sizes }
+import ./helpers/presets { pair }
 
 fn lost(before: Bench, settings: Settings = pair) -> Bench {
   before.restored(settings, :lost).moved(gives_mark: false)

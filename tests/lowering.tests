@@ -1,7 +1,8 @@
 // Carrying on from a save, with a lower limit.
 
-import onceperturn { Canceller, Settings }
-import ./bench { Bench, have_sizes, pair, usual }
+import onceperturn { Settings }
+import ./helpers/bench { Bench, have_sizes }
+import ./helpers/presets { pair, usual }
 
 test "corrections that don't fit are scaled down together, and then share the limit as usual" {
   var bench = Bench.marked().restored(Settings { ..pair, limit: 0.85, patience: each(3, 1) })

@@ -3,7 +3,8 @@
 import math { tau }
 import onceperturn { Canceller, InvalidSave, Settings, Zero }
 import random
-import ./bench { Bench, pair }
+import ./helpers/bench { Bench }
+import ./helpers/presets { pair }
 
 fn moved(before: Bench, gives_mark: Bool = true, zero: Zero = :marked) -> Bench {
   before.restored(pair, zero).moved(gives_mark)

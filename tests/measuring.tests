@@ -1,14 +1,6 @@
 import math { tau }
-import onceperturn { Canceller, InvalidSetting, InvalidTime, Phasor, Settings }
-
-const usual = Settings {
-  harmonics: [3, 1],
-  counts_per_turn: 1000,
-  counter_size: 4096,
-  band_edges: [],
-  limit: 1.0,
-  trial: 0.1,
-}
+import onceperturn { Canceller, InvalidTime, Phasor, Settings }
+import ./helpers/presets { unsorted }
 
 fn disturbance(position: Int) -> F64 {
   angle = tau * F64(position) / 1000.0
@@ -17,7 +9,7 @@ fn disturbance(position: Int) -> F64 {
 
 test "each harmonic's size and timing is reported, across many wraps" {
   step = each(7, -7)
-  var canceller = Canceller.new(usual)
+  var canceller = Canceller.new(unsorted)
   for i in 0..1000 {
     _ = canceller.update((i * step).floor_mod(4096), disturbance(i * step), 0.001)
   }
@@ -30,7 +22,7 @@ test "each harmonic's size and timing is reported, across many wraps" {
 }
 
 test "turns with too few samples are counted, but not measured" {
-  var canceller = Canceller.new(usual)
+  var canceller = Canceller.new(unsorted)
   for i in 0..1000 {
     _ = canceller.update(i * 50 % 4096, disturbance(i * 50), 0.001)
   }
@@ -42,7 +34,7 @@ test "turns with too few samples are counted, but not measured" {
 
 test "turns with a bad error are counted, but not measured" {
   bad = each(F64.nan(), F64.infinity(), 1e300)
-  var canceller = Canceller.new(usual)
+  var canceller = Canceller.new(unsorted)
   for i in 0..2000 {
     _ = canceller.update(i * 10 % 4096, if i % 100 == 30 { bad } else { 1.0 }, 0.001)
   }
@@ -53,7 +45,7 @@ test "turns with a bad error are counted, but not measured" {
 }
 
 test "a sample with an impossible time is refused" {
-  var canceller = Canceller.new(usual)
+  var canceller = Canceller.new(unsorted)
   _ = canceller.update(0, 0.0, 0.0)
   expect canceller.update(1500, 0.0, each(-0.001, F64.nan(), F64.infinity())) fails InvalidTime {
     ..,
@@ -65,7 +57,7 @@ test "a sample with an impossible time is refused" {
 test "the turns and the angle follow the shaft, with steps of up to nearly half of any counter" {
   counter_size = each(3, 1000, 4096, (1 << 31) + 1, 1 << 32)
   counts_per_turn = each(24, 1000, 1 << 32)
-  var canceller = Canceller.new(Settings { ..usual, counter_size, counts_per_turn })
+  var canceller = Canceller.new(Settings { ..unsorted, counter_size, counts_per_turn })
   expect canceller.turns() == 0 and canceller.angle() == 0.0
 
   longest = (counter_size - 1) / 2
@@ -82,7 +74,7 @@ test "the turns and the angle follow the shaft, with steps of up to nearly half 
 
 test "a skipped turn adds nothing to a measurement, and takes nothing from it" {
   is_sparse = each(true, false)
-  var canceller = Canceller.new(usual), position = 0
+  var canceller = Canceller.new(unsorted), position = 0
 
   // Every other turn has a wild error, and either too few samples or a NaN.
   while canceller.reports()[0].remaining is none and position < 20_000 {
@@ -99,7 +91,7 @@ test "a skipped turn adds nothing to a measurement, and takes nothing from it" {
 }
 
 test "one harmonic that's too large to square spoils the turn" {
-  var canceller = Canceller.new(usual)
+  var canceller = Canceller.new(unsorted)
   for i in 0..1000 {
     _ = canceller.update(i * 10 % 4096, 1e160 * (tau * F64(i) / 100.0).cos(), 0.001)
   }

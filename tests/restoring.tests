@@ -1,8 +1,9 @@
 // Carrying on from a save, with the zero kept.
 
 import onceperturn { Canceller, InvalidSave, InvalidSetting, Settings }
-import ./exact { real, small, turn }
-import ./bench { Bench, have_sizes, pair }
+import ./helpers/bench { Bench, have_sizes }
+import ./helpers/exact { real, turn }
+import ./helpers/presets { coarse, pair }
 
 test "with the zero kept, the error is cancelled as soon as a whole turn has shown the speed" {
   var bench = Bench.marked().restored(pair)
@@ -170,7 +171,7 @@ test "bad settings are refused, whatever the text" {
 
 test "a save is accepted however large its errors were, and even if its samples took no time" {
   (limit, size) = each((1e150, 1e153), (1e150, 1e149), (1e-150, 1e-140))
-  settings = Settings { ..small, limit, trial: limit / 3.0 }
+  settings = Settings { ..coarse, limit, trial: limit / 3.0 }
   var canceller = Canceller.new(settings)
   pace = each(1.0, F64.infinity())
   for i in 0..60 {

@@ -1,5 +1,6 @@
 import onceperturn { Canceller, NoSample }
-import ./bench { Bench, pair }
+import ./helpers/bench { Bench }
+import ./helpers/presets { pair }
 
 test "a mark is refused before any sample" {
   var canceller = Canceller.new(pair)

@@ -3,8 +3,9 @@
 import math { tau }
 import onceperturn { Canceller, Phasor, Settings, Zero }
 import random
-import ./bench { Bench, usual }
-import ./exact { small, turn }
+import ./helpers/bench { Bench }
+import ./helpers/exact { turn }
+import ./helpers/presets { coarse, usual }
 
 // The faster speed shifts the response by 22 degrees with a delay of 15, and by 40 with 28.
 fn shifted(delay: Int) -> Bench {
@@ -41,7 +42,7 @@ test "no spells of low limits freeze a steady machine whose response is up to 45
 ) {
   var rng = random.new(seed)
   settings = Settings {
-    ..small,
+    ..coarse,
     limit: 10.0,
     trial: 0.01 + 0.08 * rng.float(),
     step: 0.2 + 0.7 * rng.float(),
@@ -80,7 +81,7 @@ test "no spells of low limits freeze a steady machine whose response is up to 45
 
 test "a runaway under a low limit isn't left worse than its best correction leaves it" {
   response = Phasor.polar(each(1.0, 3.0), each(100.0, 135.0, -160.0).to_radians())
-  var canceller = Canceller.new(Settings { ..small, harmonics: [1], step: each(0.5, 1.0) })
+  var canceller = Canceller.new(Settings { ..coarse, harmonics: [1], step: each(0.5, 1.0) })
   need = Phasor { re: 1.2, im: 0.0 }
   limit = each(0.85, 1.0, 1.5)
   cut_at = each(100, 150, 160)

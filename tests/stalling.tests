@@ -3,12 +3,13 @@
 import math { tau }
 import onceperturn { Canceller, Phasor, Settings, Status }
 import random
-import ./bench { Bench, roomy }
-import ./exact { real, small, turn }
-import ./machine { Machine, usual }
+import ./helpers/bench { Bench }
+import ./helpers/exact { real, turn }
+import ./helpers/machine { Machine }
+import ./helpers/presets { absolute, coarse, fine }
 
 test "with the drive off, a harmonic is frozen at its best correction until it's thawed" {
-  var bench = Bench.new(roomy, turns: 100)
+  var bench = Bench.new(absolute, turns: 100)
   bench.gain = 0.0
   _ = bench.run(40)
   expect bench.report().status == :frozen and bench.report().correction.size().is_near(1.2, 0.05)
@@ -23,7 +24,7 @@ test "with the drive off, a harmonic is frozen at its best correction until it's
 }
 
 test "a drive that's off is noticed through noise, whichever turn it went off in" {
-  var bench = Bench { ..Bench.new(roomy), noise: 0.05 }
+  var bench = Bench { ..Bench.new(absolute), noise: 0.05 }
   _ = bench.run(each(100..105))
   bench.gain = 0.0
   _ = bench.run(40)
@@ -33,7 +34,7 @@ test "a drive that's off is noticed through noise, whichever turn it went off in
 }
 
 test "a drive that's off is noticed when the steps are small" {
-  var bench = Bench.new(Settings { ..roomy, step: 0.02 }, turns: 600)
+  var bench = Bench.new(Settings { ..absolute, step: 0.02 }, turns: 600)
   expect bench.report().status == :cancelling
   bench.gain = 0.0
   _ = bench.run(400)
@@ -42,15 +43,17 @@ test "a drive that's off is noticed when the steps are small" {
 
 test "steps count toward a stall as far as the limit let them go" {
   (limit, status) = each((2.3, Status.limited), (2.5, Status.frozen))
-  var bench =
-    Bench.new(Settings { ..roomy, limit, step: each(0.5, 1.0), patience: each(3, 8) }, turns: 100)
+  var bench = Bench.new(
+    Settings { ..absolute, limit, step: each(0.5, 1.0), patience: each(3, 8) },
+    turns: 100,
+  )
   bench.gain = 0.0
   _ = bench.run(100)
   expect bench.report().status == status
 }
 
 test "a drive that loses half its gain hasn't stalled" {
-  var bench = Bench.new(roomy, turns: 100)
+  var bench = Bench.new(absolute, turns: 100)
   bench.gain = 0.5
   _ = bench.run(500)
   expect bench.report().status == :cancelling and bench.left() < 0.01
@@ -58,7 +61,7 @@ test "a drive that loses half its gain hasn't stalled" {
 }
 
 test "a harmonic that follows a gentle drift hasn't stalled" {
-  var bench = Bench.new(roomy, turns: 100)
+  var bench = Bench.new(absolute, turns: 100)
   for _ in 0..200 {
     bench.sizes[0] += 0.021
     _ = bench.run(1)
@@ -70,7 +73,7 @@ test "a harmonic that follows a gentle drift hasn't stalled" {
 test "a harmonic that follows a disturbance as it fades to nothing hasn't stalled" {
   // Any faster, and the error's rise can count as worsening.
   rate = each(0.021, 0.022)
-  var bench = Bench.new(roomy, turns: each(100..105))
+  var bench = Bench.new(absolute, turns: each(100..105))
   for _ in 0..150 {
     bench.sizes[0] = max(0.0, bench.sizes[0] - rate)
     _ = bench.run(1)
@@ -81,7 +84,7 @@ test "a harmonic that follows a disturbance as it fades to nothing hasn't stalle
 
 test "a stall that starts by shrinking the correction is frozen before that has grown again" {
   var bench =
-    Bench.new(Settings { ..roomy, limit: each(1.2, 20.0), step: each(0.05, 0.5) }, turns: 600)
+    Bench.new(Settings { ..absolute, limit: each(1.2, 20.0), step: each(0.05, 0.5) }, turns: 600)
   bench.gain = 0.0
   bench.sizes[0] = each(-0.25, -1.2)
   _ = bench.run(600)
@@ -89,7 +92,7 @@ test "a stall that starts by shrinking the correction is frozen before that has 
 }
 
 test "a harmonic that's merely limited hasn't stalled" {
-  bench = Bench.new(Settings { ..roomy, limit: 0.5 }, turns: 600)
+  bench = Bench.new(Settings { ..absolute, limit: 0.5 }, turns: 600)
   expect bench.report().status == :limited and bench.left().is_near(0.7, 0.005)
 }
 
@@ -100,7 +103,7 @@ test "whenever a machine stops responding, its correction only climbs a few step
   need = Phasor.polar((10.0).powi(rng.between(-9, 9)), tau * rng.float())
   response = Phasor.polar((10.0).powi(rng.between(-9, 9)), tau * rng.float())
   settings = Settings {
-    ..small,
+    ..coarse,
     harmonics: [1],
     limit: 100.0 * need.size(),
     trial: 0.1 * need.size(),
@@ -138,7 +141,7 @@ test "no limit, size of step or gentle drift gets a machine that responds taken 
 ) {
   var rng = random.new(seed)
   settings = Settings {
-    ..small,
+    ..coarse,
     harmonics: [1],
     limit: 0.2 * (100.0).pow(rng.float()),
     trial: 0.1,
@@ -165,7 +168,7 @@ test "no limit, size of step or gentle drift gets a machine that responds taken 
 
 test "steps from before a visit to another band don't count toward a stall" {
   var canceller =
-    Canceller.new(Settings { ..small, harmonics: [1], limit: 100.0, band_edges: [60.0] })
+    Canceller.new(Settings { ..coarse, harmonics: [1], limit: 100.0, band_edges: [60.0] })
   for _ in 0..101 { turn(edit canceller, real([1.0]), real([1.0])) }
 
   // That's three measurements, and the next would show a stall.
@@ -191,7 +194,7 @@ test "a drive that's off is noticed with a coarse encoder, or a speed that's nev
 
   speed = 10.0 + 60.0 * rng.float()
   var canceller = Canceller.new(Settings {
-    ..usual,
+    ..fine,
     harmonics: [1],
     counts_per_turn,
     samples_per_cycle: 4,

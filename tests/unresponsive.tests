@@ -2,10 +2,8 @@
 
 import onceperturn { Settings }
 import random
-import ./bench { Bench, usual }
-
-const one_band = Settings { ..usual, band_edges: [] }
-const pair = Settings { ..one_band, harmonics: [1, 2] }
+import ./helpers/bench { Bench }
+import ./helpers/presets { one_band, one_band_pair }
 
 // It's sampled each millisecond at any speed, so its samples needn't divide a turn evenly.
 fn uneven(settings: Settings, stride: Int) -> Bench {
@@ -40,7 +38,7 @@ test "a faint response on a large offset is still learned" {
 }
 
 test "with the drive off, what uneven samples leak from one harmonic to another teaches nothing" {
-  var bench = Bench { ..uneven(pair, stride: each(90, 130, 270)), gain: 0.0 }
+  var bench = Bench { ..uneven(one_band_pair, stride: each(90, 130, 270)), gain: 0.0 }
   _ = bench.run(100)
   expect bench.shows(:unresponsive, [0.0, 0.0])
 }
@@ -52,7 +50,7 @@ test "a trial that frozen harmonics left next to no room teaches nothing" {
   expect before.shows(:frozen, [1.2])
 
   // The disturbance happens to change for just as long as the trial.
-  var bench = Bench { ..before.restored(pair), gain: 1.0 }
+  var bench = Bench { ..before.restored(one_band_pair), gain: 1.0 }
   bench.canceller.set_limit(each(0.85, before.report().correction.size() + 1e-5))
   for (size, turns) in [(0.5, 7), (0.52, 5), (0.5, 88)] {
     bench.sizes = [1.2, size]
@@ -72,7 +70,7 @@ test "whatever a steady sensor reads, at any speed, only a drive that works has 
   var rng = random.new(seed)
   offset = (2.0 * rng.float() - 1.0) * (10.0).powi(rng.between(-140, 140))
   sizes = List.filled_by(2, _ => F64(rng.below(2)) * rng.float())
-  var bench = Bench { ..uneven(pair, stride: 30 + rng.below(370)), sizes, offset }
+  var bench = Bench { ..uneven(one_band_pair, stride: 30 + rng.below(370)), sizes, offset }
   (bench.gain, bench.sensitivity) = match rng.below(3) {
     0 => (1.0, 0.0)
     1 => (0.0, offset * (0.1).powi(rng.below(16)))

@@ -3,9 +3,10 @@
 import math { tau }
 import onceperturn { Canceller, Phasor, Settings }
 import random
-import ./exact { real, small, turn }
+import ./helpers/exact { real, turn }
+import ./helpers/presets { coarse }
 
-const single = Settings { ..small, harmonics: [1], limit: 100.0, trial: 0.05 }
+const single = Settings { ..coarse, harmonics: [1], limit: 100.0, trial: 0.05 }
 
 test "an unbalance is still cancelled after the speed doubles within a band" {
   limit = each(100.0, 0.7)
@@ -96,7 +97,7 @@ test "on any machine near the one that was learned, harmonics that share the lim
 ) {
   var rng = random.new(seed)
   settings = Settings {
-    ..small,
+    ..coarse,
     limit: 1.0 + rng.float(),
     trial: 0.05,
     step: 0.2 + 0.8 * rng.float(),

@@ -4,20 +4,7 @@
 import math { tau }
 import onceperturn { Canceller, Report, Settings, Status, Zero }
 import random
-
-pub const usual = Settings {
-  harmonics: [1],
-  counts_per_turn: 1000,
-  counter_size: 65_536,
-  band_edges: [15.0],
-  limit: 20.0,
-  trial: 0.2,
-}
-
-pub const pair = Settings { ..usual, harmonics: [1, 2] }
-
-// It has one band, and a counter that starts again each turn.
-pub const roomy = Settings { ..usual, counter_size: 1000, band_edges: [] }
+import ./presets { pair, usual }
 
 // The shaft's position is in these parts of a turn, so samples can fall between counts.
 const whole_turn = 10_000

@@ -1,10 +1,7 @@
 // A simulated machine with no lag or noise, whose disturbances and responses a test sets each turn.
 
 import math { tau }
-import onceperturn { Canceller, Phasor, Settings }
-import ./machine { usual }
-
-pub const small = Settings { ..usual, harmonics: [1, 2, 3], counts_per_turn: 24, counter_size: 64 }
+import onceperturn { Canceller, Phasor }
 
 // Makes one turn, in which each harmonic's error is its disturbance plus its response times its
 // correction. `pace` multiplies the speed, and `spike` is added to one sample.

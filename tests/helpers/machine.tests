@@ -1,18 +1,9 @@
-// A simulated machine for the tests, which shares no code with the package.
+// A simulated machine with a lag and noise, which is sampled by the clock. It shares no code with
+// the package.
 
 import math { tau }
-import onceperturn { Canceller, Settings }
+import onceperturn { Canceller }
 import random
-
-// The counter wraps at a different angle each time.
-pub const usual = Settings {
-  harmonics: [1, 3],
-  counts_per_turn: 10_000,
-  counter_size: 65_536,
-  band_edges: [],
-  limit: 5.0,
-  trial: 0.2,
-}
 
 pub data Wave { order: Int, size: F64, phase: F64 }
 
