@@ -1,10 +1,10 @@
-// What's left after the limit has dipped and come back.
+// What a lower limit does to a band that isn't in use. None is while a restored canceller waits.
 
 import math { tau }
-import onceperturn { Phasor, Settings, Zero }
+import onceperturn { Phasor, Settings }
 import random
-import ./helpers/bench { Bench, have_sizes }
-import ./helpers/presets { pair, usual }
+import ../helpers/bench { Bench, have_sizes }
+import ../helpers/presets { pair }
 
 fn Bench.go_fast(edit self) {
   @speed = 20.0
@@ -20,6 +20,29 @@ fn fast_then_slow() -> Bench {
   bench.sizes = [0.3, 0.1]
   _ = bench.run(100)
   bench
+}
+
+test "another band is only cut as it comes into use, and interrupts nothing" {
+  speed = each(20.0, -10.0)
+  var bench = Bench { ..Bench.oval(), speed }
+  _ = bench.run(100)
+
+  // It needs a quarter as much at this speed.
+  bench = Bench { ..bench, speed: 10.0, gain: 4.0 }
+  _ = bench.sample(2850)
+  var untouched = copy bench
+  bench.canceller.set_limit(0.85)
+  expect have_sizes(bench.canceller.reports_at(speed), [1.2, 0.5])
+  for _ in 0..2000 {
+    _ = bench.sample(1)
+    _ = untouched.sample(1)
+    expect bench.drive == untouched.drive
+  }
+
+  bench = Bench { ..bench, speed, gain: 1.0 }
+  expect bench.run(2).drive <= 0.85 and have_sizes(bench.canceller.reports(), [0.6, 0.25])
+  expect bench.run(198).drive <= 0.85
+  expect bench.all_are(:limited) and have_sizes(bench.canceller.reports(), [0.775, 0.075], 0.005)
 }
 
 test "a dip at low speed takes nothing from the fast band, or from its save" {
@@ -53,40 +76,6 @@ test "a band is cut as it comes into use, and nothing is clipped" {
   }
 
   expect bench.shows(:limited, [0.85, 0.0])
-}
-
-test "a dip while a restored canceller waits takes nothing from any band" {
-  var bench = fast_then_slow().restored(pair)
-  text = bench.canceller.save()
-  bench.go_fast()
-  bench.canceller.set_limit(0.4)
-  _ = bench.run(each(0, 2))
-  bench.canceller.set_limit(20.0)
-  expect bench.canceller.save() == text
-}
-
-test "frozen corrections that were cut go back to their best, as far as there's room" {
-  var bench = Bench.oval(turns: 100)
-  bench.gain = 0.0
-  _ = bench.run(50)
-  expect bench.shows(:frozen, [1.2, 0.5])
-
-  bench.gain = 1.0
-  bench.canceller.set_limit(0.4)
-  _ = bench.run(50)
-  expect bench.shows(:frozen, [0.4, 0.0])
-
-  (zero, sizes) = each((Zero.kept, [1.2, 0.5]), (Zero.lost, [0.0, 0.0]))
-  var restored = bench.restored(pair, zero)
-  _ = restored.run(15)
-  expect restored.shows(:frozen, sizes)
-
-  bench.canceller.set_limit(1.4)
-  _ = bench.run(10)
-  expect bench.shows(:frozen, [1.2, 0.2])
-  bench.canceller.set_limit(20.0)
-  _ = bench.run(10)
-  expect bench.shows(:frozen, [1.2, 0.5]) and bench.run(1).error < 0.01
 }
 
 test "whatever happens under low limits, unused bands and frozen corrections are as they were" (
@@ -131,18 +120,44 @@ test "whatever happens under low limits, unused bands and frozen corrections are
   }
 }
 
-test "a frozen correction gets new room before a harmonic that's cancelling" {
-  var before = Bench { ..Bench.new(turns: 100), gain: 0.0 }
-  _ = before.run(50)
+test "every band is fitted to the limit, and not just the one that was in use" {
+  var before = Bench { ..Bench.oval(), speed: -20.0 }
+  _ = before.run(100)
+  before.speed = 10.0
+  _ = before.run(2)
+  bench = before.restored(Settings { ..pair, limit: 0.85 })
+  expect have_sizes(bench.canceller.reports_at(-20.0), [0.6, 0.25])
+}
 
-  // 2x comes first in the settings, and needs 0.5.
-  settings = Settings { ..usual, harmonics: [2, 1], patience: 1 }
-  var bench = Bench { ..before.restored(settings), gain: 1.0, sizes: [1.2, 0.5] }
-  _ = bench.run(100)
+test "a restored canceller takes a limit while it waits, and goes on waiting" {
+  var bench = Bench.marked().restored(pair)
+  bench.canceller.set_limit(0.85)
+  expect bench.run(2).drive == 0.0
+  expect bench.sample(1).drive > 0.0 and have_sizes(bench.canceller.reports(), [0.6, 0.25], 0.005)
+}
+
+test "at any time in the wait, that's just like restoring under the lower limit" {
+  before = if each(false, true) { Bench.frozen() } else { Bench.marked() }
+  lower = Settings { ..pair, limit: 0.85 }
+  var bench = before.restored(pair, :marked).moved(gives_mark: true)
+  var other = before.restored(lower, :marked).moved(gives_mark: true)
+
+  // The mark is given after 77 samples, and the wait ends at the 123rd.
+  set_at = each(0, 50, 100, 122)
+  for sample in 0..3000 {
+    if sample == set_at { bench.canceller.set_limit(0.85) }
+    _ = bench.sample(1)
+    _ = other.sample(1)
+    expect bench.drive.is_near(other.drive, 1e-9)
+  }
+}
+
+test "a dip while a restored canceller waits takes nothing from any band" {
+  var bench = fast_then_slow().restored(pair)
+  text = bench.canceller.save()
+  bench.go_fast()
   bench.canceller.set_limit(0.4)
-  _ = bench.run(50)
-  bench.canceller.set_limit(1.5)
-  _ = bench.run(100)
-  expect bench.canceller.reports().map(report => report.status) == [:limited, :frozen]
-  expect have_sizes(bench.canceller.reports(), [0.3, 1.2])
+  _ = bench.run(each(0, 2))
+  bench.canceller.set_limit(20.0)
+  expect bench.canceller.save() == text
 }
