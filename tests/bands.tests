@@ -1,3 +1,5 @@
+// Speed bands, and speeds that change.
+
 import math { tau }
 import onceperturn { Canceller, Settings }
 import random

@@ -1,8 +1,11 @@
+// That the error dies away on a machine that responds.
+
 import math { tau }
-import onceperturn { Canceller, Settings }
+import onceperturn { Canceller, Phasor, Settings }
 import random
-import ./helpers/machine { Machine, Wave, total_size }
-import ./helpers/presets { fine }
+import ./helpers/exact { turn }
+import ./helpers/machine { Machine, Wave }
+import ./helpers/presets { coarse, fine }
 
 test "the error dies away, whatever the machine's sign, lag and direction" {
   var canceller = Canceller.new(fine)
@@ -43,24 +46,6 @@ test "one wild sample doesn't move the correction" {
   for _ in 0..12 { expect machine.run(edit canceller, 1) < 0.01 }
 }
 
-test "a tight limit is used in full, and never passed" {
-  var canceller = Canceller.new(Settings { ..fine, limit: 2.0 }), machine = Machine { lag: 1e-6 }
-  for _ in 0..100 {
-    _ = machine.run(edit canceller, 1)
-    expect total_size(canceller) <= 2.0 + 1e-12
-  }
-
-  // They need 2.7 between them, and the least squared error comes of sharing the shortfall evenly.
-  expect machine.peak_drive <= 2.0
-  for report in canceller.reports() {
-    expect report.status == :limited
-    expect report.remaining is some(wave) and wave.size().is_near(0.35, 0.01)
-  }
-
-  machine.waves[0].size = 1.0
-  expect machine.run(edit canceller, 80) < 0.01
-}
-
 test "the coarsest and the finest encoders both work, with a speed that's never quite steady" {
   (counts_per_turn, counter_size) = each((24, 24), (24, 5), (1 << 32, 1 << 32))
   var canceller = Canceller.new(Settings { ..fine, counts_per_turn, counter_size })
@@ -98,5 +83,40 @@ test "each sample gets the reported corrections, added up at the angle where it 
     })
 
     expect drive.is_near(wanted, 1e-9) and canceller.correction_at(angle).is_near(wanted, 1e-9)
+  }
+}
+
+test "on any steady machine that responds, each harmonic dies away at the chosen rate" (seed: u32) {
+  var rng = random.new(seed)
+
+  // Errors and corrections can be in any units, and each harmonic has its own gain and timing.
+  unit = (10.0).powi(rng.between(-30, 30))
+  gain = (10.0).powi(rng.between(-30, 30))
+  needs = List.filled_by(3, _ => Phasor.polar(unit * (0.1 + rng.float()), tau * rng.float()))
+  responses =
+    List.filled_by(3, _ => Phasor.polar(gain * (0.1 + 9.0 * rng.float()), tau * rng.float()))
+  disturbances = List.filled_by(3, i => needs[i].times(responses[i]))
+  settings = Settings {
+    ..coarse,
+    limit: 1.001 * needs.sum(need => need.size()),
+    trial: unit * (0.01 + 0.08 * rng.float()),
+    step: 0.1 + 0.9 * rng.float(),
+    patience: 1 + rng.below(3),
+    settle_turns: 1 + rng.below(2),
+    turns_per_measurement: 2 + rng.below(4),
+  }
+
+  // The first turn is partial, and the trial takes three measurements.
+  var canceller = Canceller.new(settings)
+  turns_per_step = settings.settle_turns + settings.turns_per_measurement
+  for _ in 0..1 + 3 * turns_per_step { turn(edit canceller, disturbances, responses) }
+
+  for steps in 1..=20 {
+    for _ in 0..turns_per_step { turn(edit canceller, disturbances, responses) }
+    for i, report in canceller.reports() {
+      left = report.remaining else panic("it has been measured")
+      expect report.status == :cancelling
+      expect (left.size() / disturbances[i].size()).is_near((1.0 - settings.step).powi(steps), 1e-6)
+    }
   }
 }

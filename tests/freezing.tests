@@ -1,3 +1,5 @@
+// Which correction a frozen harmonic goes back to, and thawing it.
+
 import math { tau }
 import onceperturn { Canceller, Phasor, Settings }
 import random

@@ -1,3 +1,5 @@
+// Trials, and the responses that they show.
+
 import math { tau }
 import onceperturn { Canceller, Settings }
 import ./helpers/exact { real, turn }

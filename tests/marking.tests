@@ -1,7 +1,7 @@
-// Carrying on from a save, after the zero has moved.
+// Giving the index mark, and carrying on from a save after the zero has moved.
 
 import math { tau }
-import onceperturn { Canceller, InvalidSave, Settings, Zero }
+import onceperturn { Canceller, InvalidSave, NoSample, Settings, Zero }
 import random
 import ./helpers/bench { Bench }
 import ./helpers/presets { pair }
@@ -132,4 +132,29 @@ test "wherever the zero has moved, and with any encoder, it carries on as with t
     here = marked.canceller.correction_at(angle - tau * F64(shift) / 100.0)
     expect here.is_near(kept.canceller.correction_at(angle), 1e-6)
   }
+}
+
+test "a mark is refused before any sample" {
+  var canceller = Canceller.new(pair)
+  expect canceller.mark(300) fails NoSample {}
+  _ = canceller.update(0, 0.0, 0.0)
+  expect canceller.mark(300) succeeds
+}
+
+test "a mark changes neither the angle, the count of turns nor the correction" {
+  var marked = Bench.oval().moved(gives_mark: true)
+  var plain = Bench.oval().moved(gives_mark: false)
+  for _ in 0..3000 {
+    expect marked.sample(1) == plain.sample(1)
+    expect marked.canceller.angle() == plain.canceller.angle()
+    expect marked.canceller.turns() == plain.canceller.turns()
+  }
+}
+
+test "only the first mark counts" {
+  var canceller = Canceller.new(pair)
+  _ = canceller.update(65_530, 0.0, 0.0)
+  canceller.mark(4)
+  canceller.mark(100)
+  expect canceller.save().contains(`"mark":0.54,`)
 }

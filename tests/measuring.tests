@@ -1,3 +1,5 @@
+// Following the shaft, and which turns are measured.
+
 import math { tau }
 import onceperturn { Canceller, InvalidTime, Phasor, Settings }
 import ./helpers/presets { unsorted }

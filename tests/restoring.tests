@@ -1,9 +1,8 @@
 // Carrying on from a save, with the zero kept.
 
-import onceperturn { Canceller, InvalidSave, InvalidSetting, Settings }
+import onceperturn { Canceller, InvalidSetting, Settings }
 import ./helpers/bench { Bench, have_sizes }
-import ./helpers/exact { real, turn }
-import ./helpers/presets { coarse, pair }
+import ./helpers/presets { pair }
 
 test "with the zero kept, the error is cancelled as soon as a whole turn has shown the speed" {
   var bench = Bench.marked().restored(pair)
@@ -135,49 +134,7 @@ test "a band is found by its edges, wherever it now comes in the list" {
   expect have_sizes(before.restored(pair).canceller.reports_at(10.0), [0.0, 0.0])
 }
 
-test "a text that's cut short is refused" {
-  text = Bench.marked().canceller.save()
-  for size in 0..text.size {
-    expect Canceller.restore(pair, text[..size], :kept) fails InvalidSave.damaged
-  }
-}
-
-test "a text with any one character changed is refused" {
-  text = Bench.marked().canceller.save()
-  version_at = "onceperturn ".size
-
-  // If the checksum has no letters, a digit in place of the space before it makes one long version.
-  is_checksum_decimal = text.bytes[version_at + 2..version_at + 10].all(byte => byte.is_digit())
-  for at, byte in text.bytes {
-    is_version = at == version_at or (at == version_at + 1 and is_checksum_decimal)
-    neighbors = [Char(byte ^ 1), Char(byte ^ 32)]
-    for other in [neighbors[0], neighbors[1], '0', '7', ' ', '\n', '+', 'é'] {
-      if other == Char(byte) { continue }
-
-      changed = "{text[..at]}{other}{text[at + 1..]}"
-      if is_version and other.is_digit() {
-        expect Canceller.restore(pair, changed, :kept) fails InvalidSave.unknown_version(_)
-      } else {
-        expect Canceller.restore(pair, changed, :kept) fails InvalidSave.damaged
-      }
-    }
-  }
-}
-
 test "bad settings are refused, whatever the text" {
   text = each(Bench.marked(turns: 1).canceller.save(), "junk")
   expect Canceller.restore(Settings { ..pair, limit: 0.0 }, text, :kept) fails InvalidSetting.limit
-}
-
-test "a save is accepted however large its errors were, and even if its samples took no time" {
-  (limit, size) = each((1e150, 1e153), (1e150, 1e149), (1e-150, 1e-140))
-  settings = Settings { ..coarse, limit, trial: limit / 3.0 }
-  var canceller = Canceller.new(settings)
-  pace = each(1.0, F64.infinity())
-  for i in 0..60 {
-    sign = if i > 30 and i % 2 == 0 { -1.0 } else { 1.0 }
-    turn(edit canceller, real([sign * size; 3]), real([size / limit / 2.0; 3]), pace)
-    text = canceller.save()
-    expect Canceller.restore(settings, text, :kept).save() == text
-  }
 }

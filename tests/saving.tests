@@ -1,31 +1,9 @@
-import onceperturn { Canceller, NoSample }
+// The text of a save, and that a damaged one is refused.
+
+import onceperturn { Canceller, InvalidSave, Settings }
 import ./helpers/bench { Bench }
-import ./helpers/presets { pair }
-
-test "a mark is refused before any sample" {
-  var canceller = Canceller.new(pair)
-  expect canceller.mark(300) fails NoSample {}
-  _ = canceller.update(0, 0.0, 0.0)
-  expect canceller.mark(300) succeeds
-}
-
-test "a mark changes neither the angle, the count of turns nor the correction" {
-  var marked = Bench.oval().moved(gives_mark: true)
-  var plain = Bench.oval().moved(gives_mark: false)
-  for _ in 0..3000 {
-    expect marked.sample(1) == plain.sample(1)
-    expect marked.canceller.angle() == plain.canceller.angle()
-    expect marked.canceller.turns() == plain.canceller.turns()
-  }
-}
-
-test "only the first mark counts" {
-  var canceller = Canceller.new(pair)
-  _ = canceller.update(65_530, 0.0, 0.0)
-  canceller.mark(4)
-  canceller.mark(100)
-  expect canceller.save().contains(`"mark":0.54,`)
-}
+import ./helpers/exact { real, turn }
+import ./helpers/presets { coarse, pair }
 
 test "a save is one line of plain text, with a version" {
   text = Bench.marked(turns: each(0, 9, 100)).canceller.save()
@@ -39,5 +17,47 @@ test "a canceller that's saved after every turn returns the same corrections as 
     _ = saved.sample(1)
     _ = never_saved.sample(1)
     expect saved.drive == never_saved.drive
+  }
+}
+
+test "a text that's cut short is refused" {
+  text = Bench.marked().canceller.save()
+  for size in 0..text.size {
+    expect Canceller.restore(pair, text[..size], :kept) fails InvalidSave.damaged
+  }
+}
+
+test "a text with any one character changed is refused" {
+  text = Bench.marked().canceller.save()
+  version_at = "onceperturn ".size
+
+  // If the checksum has no letters, a digit in place of the space before it makes one long version.
+  is_checksum_decimal = text.bytes[version_at + 2..version_at + 10].all(byte => byte.is_digit())
+  for at, byte in text.bytes {
+    is_version = at == version_at or (at == version_at + 1 and is_checksum_decimal)
+    neighbors = [Char(byte ^ 1), Char(byte ^ 32)]
+    for other in [neighbors[0], neighbors[1], '0', '7', ' ', '\n', '+', 'é'] {
+      if other == Char(byte) { continue }
+
+      changed = "{text[..at]}{other}{text[at + 1..]}"
+      if is_version and other.is_digit() {
+        expect Canceller.restore(pair, changed, :kept) fails InvalidSave.unknown_version(_)
+      } else {
+        expect Canceller.restore(pair, changed, :kept) fails InvalidSave.damaged
+      }
+    }
+  }
+}
+
+test "a save is accepted however large its errors were, and even if its samples took no time" {
+  (limit, size) = each((1e150, 1e153), (1e150, 1e149), (1e-150, 1e-140))
+  settings = Settings { ..coarse, limit, trial: limit / 3.0 }
+  var canceller = Canceller.new(settings)
+  pace = each(1.0, F64.infinity())
+  for i in 0..60 {
+    sign = if i > 30 and i % 2 == 0 { -1.0 } else { 1.0 }
+    turn(edit canceller, real([sign * size; 3]), real([size / limit / 2.0; 3]), pace)
+    text = canceller.save()
+    expect Canceller.restore(settings, text, :kept).save() == text
   }
 }

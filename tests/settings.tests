@@ -1,3 +1,5 @@
+// Which settings are refused, and why.
+
 import onceperturn { Canceller, Settings }
 import ./helpers/presets { unsorted }
 

@@ -41,17 +41,6 @@ test "a drive that's off is noticed when the steps are small" {
   expect bench.report().status == :frozen and bench.report().correction.size() < 1.25
 }
 
-test "steps count toward a stall as far as the limit let them go" {
-  (limit, status) = each((2.3, Status.limited), (2.5, Status.frozen))
-  var bench = Bench.new(
-    Settings { ..absolute, limit, step: each(0.5, 1.0), patience: each(3, 8) },
-    turns: 100,
-  )
-  bench.gain = 0.0
-  _ = bench.run(100)
-  expect bench.report().status == status
-}
-
 test "a drive that loses half its gain hasn't stalled" {
   var bench = Bench.new(absolute, turns: 100)
   bench.gain = 0.5
@@ -89,11 +78,6 @@ test "a stall that starts by shrinking the correction is frozen before that has 
   bench.sizes[0] = each(-0.25, -1.2)
   _ = bench.run(600)
   expect bench.report().status == :frozen and bench.peak_correction < 1.21
-}
-
-test "a harmonic that's merely limited hasn't stalled" {
-  bench = Bench.new(Settings { ..absolute, limit: 0.5 }, turns: 600)
-  expect bench.report().status == :limited and bench.left().is_near(0.7, 0.005)
 }
 
 test "whenever a machine stops responding, its correction only climbs a few steps, and comes back" (

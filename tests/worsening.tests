@@ -55,20 +55,6 @@ test "however the speed drifts in a band, a healthy harmonic is cancelled once i
     and wave.size().is_near(max(0.0, disturbance.size() - settings.limit), 0.02)
 }
 
-test "a limited harmonic isn't frozen when a climb in speed all but stops" {
-  var canceller = Canceller.new(Settings { ..single, limit: 6.7, step: 0.65 })
-  for _ in 0..each(100..105) { turn(edit canceller, real([1.0]), real([1.0])) }
-
-  // The correction is still catching up with the shift in timing when the climb eases.
-  var pace = 1.0
-  for i in 0..150 {
-    pace *= if i < 92 { 1.0128 } else { 1.0002 }
-    turn(edit canceller, [Phasor.polar(pace * pace, -0.5 * pace.ln())], real([1.0]), pace)
-  }
-
-  expect canceller.reports()[0].status == :limited
-}
-
 test "a runaway is frozen even while the speed rises, whether or not the disturbance does" {
   response = Phasor.polar(each(0.5, 1.0, 5.0), each(100.0, 180.0, 240.0).to_radians())
   power = each(0.0, 2.0)
@@ -82,45 +68,6 @@ test "a runaway is frozen even while the speed rises, whether or not the disturb
   }
 
   expect canceller.reports()[0].status == :frozen
-}
-
-test "a harmonic that gives way isn't frozen when its response is a fifth larger than was learned" {
-  var canceller = Canceller.new(Settings { ..single, harmonics: [1, 2], limit: 3.0 })
-  for _ in 0..20 { turn(edit canceller, real([2.0, 0.0]), real([1.0, 1.0])) }
-  for _ in 0..100 { turn(edit canceller, real([2.0, 0.0]), real([1.2, 1.0])) }
-  for _ in 0..100 { turn(edit canceller, real([2.0, 3.0]), real([1.2, 1.0])) }
-  expect canceller.reports().all(report => report.status == :limited)
-}
-
-test "on any machine near the one that was learned, harmonics that share the limit aren't frozen" (
-  seed: u32,
-) {
-  var rng = random.new(seed)
-  settings = Settings {
-    ..coarse,
-    limit: 1.0 + rng.float(),
-    trial: 0.05,
-    step: 0.2 + 0.8 * rng.float(),
-  }
-
-  var canceller = Canceller.new(settings)
-  for _ in 0..16 {
-    turn(edit canceller, real([1.0, 0.0, 0.0]), real([1.0, 1.0, 1.0]))
-  }
-
-  responses = List.filled_by(3, _ => {
-    Phasor.polar(0.7 + 0.7 * rng.float(), (30.0 * rng.float() - 15.0).to_radians())
-  })
-
-  // The first has the limit to itself, and then the others want some, one after the other.
-  var disturbances = real([1.0, 0.0, 0.0])
-  for i in 1..3 {
-    for _ in 0..150 + rng.below(5) { turn(edit canceller, disturbances, responses) }
-    disturbances[i] = Phasor.polar(0.5 + 2.0 * rng.float(), tau * rng.float())
-  }
-
-  for _ in 0..150 { turn(edit canceller, disturbances, responses) }
-  expect canceller.reports().all(report => report.status is :cancelling | :limited)
 }
 
 test "one jump in the disturbance and two wild samples don't add up to a freeze" {
@@ -162,4 +109,34 @@ test "wherever a wild sample falls in a runaway, the harmonic ends at its best c
 
   report = canceller.reports()[0]
   expect report.status == :frozen and report.correction.re.is_near(-1.0, 1e-4)
+}
+
+test "however the response changes, a harmonic isn't left worse than its best correction leaves it" {
+  response = Phasor.polar(each(0.3, 1.0, 3.0, 6.0, 30.0), F64(each(0..24)) * tau / 24.0)
+  var canceller = Canceller.new(Settings {
+    ..coarse,
+    harmonics: [1],
+    limit: each(1.2, 1.5, 3.0, 100.0),
+    trial: 0.05,
+    step: each(0.5, 1.0),
+  })
+
+  for _ in 0..100 { turn(edit canceller, real([1.0]), real([1.0])) }
+  for _ in 0..500 { turn(edit canceller, real([1.0]), [response]) }
+
+  // The best correction was -1.
+  at_best = (1.0 - response.re).hypot(response.im)
+  expect canceller.reports()[0].remaining is some(wave) and wave.size() <= 1.03 * at_best + 0.05
+}
+
+test "an error that grows is frozen just the same in any units" {
+  gain = each(1e-6, 1.0, 1e6)
+  var canceller = Canceller.new(Settings { ..coarse, harmonics: [1], limit: 100.0 })
+  for _ in 0..100 { turn(edit canceller, real([gain]), real([gain])) }
+
+  // Each step now makes the error half as large again, but it's harmless until it passes 0.2.
+  for _ in 0..25 { turn(edit canceller, real([-0.99 * gain]), real([-gain])) }
+  expect canceller.reports()[0].status == :cancelling
+  for _ in 0..40 { turn(edit canceller, real([-0.99 * gain]), real([-gain])) }
+  expect canceller.reports()[0].status == :frozen
 }

@@ -4,8 +4,9 @@ import math { tau }
 import onceperturn { Canceller, Phasor, Settings, Zero }
 import random
 import ../helpers/bench { Bench }
-import ../helpers/exact { turn }
+import ../helpers/exact { real, turn }
 import ../helpers/limits { derate }
+import ../helpers/machine { total_size }
 import ../helpers/presets { absolute, coarse, usual }
 
 test "the error that cuts add isn't worsening, even if it's far more than the response predicts" {
@@ -161,5 +162,127 @@ test "no spells of low limits freeze a steady machine whose response is up to 45
   for i, report in canceller.reports() {
     expect report.status == :cancelling
     expect report.remaining is some(left) and left.size() < 0.001 * disturbances[i].size()
+  }
+}
+
+test "a harmonic that's merely limited hasn't stalled" {
+  bench = Bench.new(Settings { ..absolute, limit: 0.5 }, turns: 600)
+  expect bench.report().status == :limited and bench.left().is_near(0.7, 0.005)
+}
+
+test "one jump in a cancelled disturbance freezes nothing, even if the limit has no room for it" {
+  disturbance = Phasor.polar(each(2.0, 5.0, 30.0), F64(each(0..4)) * tau / 6.0)
+  limit = each(0.5, 1.02, 1.5, 100.0)
+  var canceller =
+    Canceller.new(Settings { ..coarse, harmonics: [1], limit, trial: 0.05, step: each(0.5, 1.0) })
+
+  for _ in 0..each(100..105) { turn(edit canceller, real([1.0]), real([1.0])) }
+  for _ in 0..100 { turn(edit canceller, [disturbance], real([1.0])) }
+
+  report = canceller.reports()[0]
+  expect report.status is :cancelling | :limited
+  expect report.remaining is some(wave)
+    and wave.size().is_near(max(0.0, disturbance.size() - limit), 0.01)
+}
+
+test "a harmonic that gives way to another isn't frozen for it" {
+  var canceller = Canceller.new(Settings { ..coarse, limit: 3.0, step: each(0.2, 0.5) })
+  for _ in 0..200 {
+    turn(edit canceller, real([3.0, 0.0, 0.0]), real([1.0, 1.0, 1.0]))
+  }
+
+  for _ in 0..200 {
+    turn(edit canceller, real([3.0, 3.0, 0.0]), real([1.0, 1.0, 1.0]))
+  }
+
+  for report in canceller.reports()[..2] {
+    expect report.status == :limited and report.correction.size().is_near(1.5, 0.01)
+  }
+}
+
+test "a harmonic that gives way isn't frozen when its response is a fifth larger than was learned" {
+  var canceller = Canceller.new(Settings { ..coarse, harmonics: [1, 2], limit: 3.0, trial: 0.05 })
+  for _ in 0..20 { turn(edit canceller, real([2.0, 0.0]), real([1.0, 1.0])) }
+  for _ in 0..100 { turn(edit canceller, real([2.0, 0.0]), real([1.2, 1.0])) }
+  for _ in 0..100 { turn(edit canceller, real([2.0, 3.0]), real([1.2, 1.0])) }
+  expect canceller.reports().all(report => report.status == :limited)
+}
+
+test "on any machine near the one that was learned, harmonics that share the limit aren't frozen" (
+  seed: u32,
+) {
+  var rng = random.new(seed)
+  settings = Settings {
+    ..coarse,
+    limit: 1.0 + rng.float(),
+    trial: 0.05,
+    step: 0.2 + 0.8 * rng.float(),
+  }
+
+  var canceller = Canceller.new(settings)
+  for _ in 0..16 {
+    turn(edit canceller, real([1.0, 0.0, 0.0]), real([1.0, 1.0, 1.0]))
+  }
+
+  responses = List.filled_by(3, _ => {
+    Phasor.polar(0.7 + 0.7 * rng.float(), (30.0 * rng.float() - 15.0).to_radians())
+  })
+
+  // The first has the limit to itself, and then the others want some, one after the other.
+  var disturbances = real([1.0, 0.0, 0.0])
+  for i in 1..3 {
+    for _ in 0..150 + rng.below(5) { turn(edit canceller, disturbances, responses) }
+    disturbances[i] = Phasor.polar(0.5 + 2.0 * rng.float(), tau * rng.float())
+  }
+
+  for _ in 0..150 { turn(edit canceller, disturbances, responses) }
+  expect canceller.reports().all(report => report.status is :cancelling | :limited)
+}
+
+test "a limited harmonic isn't frozen when a climb in speed all but stops" {
+  var canceller =
+    Canceller.new(Settings { ..coarse, harmonics: [1], limit: 6.7, trial: 0.05, step: 0.65 })
+  for _ in 0..each(100..105) { turn(edit canceller, real([1.0]), real([1.0])) }
+
+  // The correction is still catching up with the shift in timing when the climb eases.
+  var pace = 1.0
+  for i in 0..150 {
+    pace *= if i < 92 { 1.0128 } else { 1.0002 }
+    turn(edit canceller, [Phasor.polar(pace * pace, -0.5 * pace.ln())], real([1.0]), pace)
+  }
+
+  expect canceller.reports()[0].status == :limited
+}
+
+test "however the limit has moved, nothing on a steady machine freezes or fails to die away" (
+  seed: u32,
+) {
+  var rng = random.new(seed)
+  needs = List.filled_by(3, _ => Phasor.polar(0.1 + rng.float(), tau * rng.float()))
+  responses = List.filled_by(3, _ => Phasor.polar(0.1 + 9.0 * rng.float(), tau * rng.float()))
+  disturbances = List.filled_by(3, i => needs[i].times(responses[i]))
+  var canceller = Canceller.new(Settings {
+    ..coarse,
+    trial: 0.01 + 0.08 * rng.float(),
+    step: 0.2 + 0.8 * rng.float(),
+    patience: 1 + rng.below(3),
+    settle_turns: 1 + rng.below(2),
+    turns_per_measurement: 2 + rng.below(3),
+  })
+
+  longest_wait = 1 + rng.below(20)
+  for _ in 0..20 {
+    limit = 0.3 + 3.0 * rng.float()
+    canceller.set_limit(limit)
+    for _ in 0..rng.below(longest_wait + 1) {
+      expect total_size(canceller) <= limit * (1.0 + 1e-12)
+      turn(edit canceller, disturbances, responses)
+    }
+  }
+
+  canceller.set_limit(5.0)
+  for _ in 0..200 { turn(edit canceller, disturbances, responses) }
+  for i, report in canceller.reports() {
+    expect report.status == :cancelling and report.correction.plus(needs[i]).size() < 0.001
   }
 }

@@ -1,11 +1,11 @@
 // The limit doesn't hide a runaway or a stall, whether it's tight, cut or falling.
 
-import onceperturn { Canceller, Phasor, Settings }
+import onceperturn { Canceller, Phasor, Settings, Status }
 import random
 import ../helpers/bench { Bench, have_sizes }
-import ../helpers/exact { turn }
+import ../helpers/exact { real, turn }
 import ../helpers/limits { derate, lower_to }
-import ../helpers/presets { coarse, usual }
+import ../helpers/presets { absolute, coarse, usual }
 
 test "a runaway that's cut short is still frozen, at as much of its best as now fits" {
   var bench = Bench.oval(Settings { ..usual, limit: 100.0, patience: 7 }, turns: 100)
@@ -79,4 +79,38 @@ test "however a limit falls by up to 0.5% a turn, a runaway or a stall is frozen
   bench.canceller.set_limit(3.0 + rng.float())
   _ = derate(edit bench, edit rng, turns: 60)
   expect bench.shows(:frozen, [1.2])
+}
+
+// Each of these used to end `limited`, with up to 70 times the error that its best correction
+// leaves.
+test "a harmonic that's stuck above its best is frozen, whichever turn the response changed in" {
+  (gain, degrees, limit, step) = each(
+    (1.0, 180.0, 1.5, 1.0),  // It reaches the limit in one step, and stays there.
+    (3.0, 175.0, 1.2, 1.0),
+    (30.0, 180.0, 1.1, 1.0),  // Its steps promise less than the noise.
+    (30.0, 155.0, 1.1, 0.5),
+    (30.0, 40.0, 3.0, 0.8),  // It drops back a little, and then circles at that height.
+    (30.0, 40.0, 3.0, 0.5),
+    (30.0, 35.0, 100.0, 0.8),
+  )
+
+  var canceller = Canceller.new(Settings { ..coarse, harmonics: [1], limit, trial: 0.05, step })
+  for _ in 0..each(100..105) { turn(edit canceller, real([1.0]), real([1.0])) }
+  for _ in 0..100 {
+    turn(edit canceller, real([1.0]), [Phasor.polar(gain, degrees.to_radians())])
+  }
+
+  report = canceller.reports()[0]
+  expect report.status == :frozen and report.correction.re.is_near(-1.0, 1e-4)
+}
+
+test "steps count toward a stall as far as the limit let them go" {
+  (limit, status) = each((2.3, Status.limited), (2.5, Status.frozen))
+  var bench = Bench.new(
+    Settings { ..absolute, limit, step: each(0.5, 1.0), patience: each(3, 8) },
+    turns: 100,
+  )
+  bench.gain = 0.0
+  _ = bench.run(100)
+  expect bench.report().status == status
 }

@@ -2,10 +2,12 @@
 // then trials, and then the rest.
 
 import math { tau }
-import onceperturn { Settings, Zero }
+import onceperturn { Canceller, Settings, Zero }
 import ../helpers/bench { Bench, have_sizes }
+import ../helpers/exact { real, turn }
 import ../helpers/limits { long_limited }
-import ../helpers/presets { pair, usual }
+import ../helpers/machine { Machine, total_size }
+import ../helpers/presets { coarse, fine, pair, usual }
 
 test "corrections that don't fit are scaled down at once, and then share the limit as usual" {
   var bench = Bench.oval(Settings { ..pair, patience: each(3, 1) })
@@ -138,4 +140,33 @@ test "a frozen correction gets new room before a harmonic that's cancelling" {
   _ = bench.run(100)
   expect bench.canceller.reports().map(report => report.status) == [:limited, :frozen]
   expect have_sizes(bench.canceller.reports(), [0.3, 1.2])
+}
+
+test "a tight limit is used in full, and never passed" {
+  var canceller = Canceller.new(Settings { ..fine, limit: 2.0 }), machine = Machine { lag: 1e-6 }
+  for _ in 0..100 {
+    _ = machine.run(edit canceller, 1)
+    expect total_size(canceller) <= 2.0 + 1e-12
+  }
+
+  // They need 2.7 between them, and the least squared error comes of sharing the shortfall evenly.
+  expect machine.peak_drive <= 2.0
+  for report in canceller.reports() {
+    expect report.status == :limited
+    expect report.remaining is some(wave) and wave.size().is_near(0.35, 0.01)
+  }
+
+  machine.waves[0].size = 1.0
+  expect machine.run(edit canceller, 80) < 0.01
+}
+
+test "a tight limit is shared so as to leave the least squared error" {
+  var canceller = Canceller.new(Settings { ..coarse, limit: 3.0 })
+  for _ in 0..200 {
+    turn(edit canceller, real([2.0, 4.0, 0.0]), real([1.0, 2.0, 1.0]))
+  }
+
+  // Each needs 2. The second removes twice the error, so it gives up a quarter as much.
+  sizes = canceller.reports().map(report => report.correction.size())
+  expect sizes[0].is_near(1.2, 1e-3) and sizes[1].is_near(1.8, 1e-3)
 }
