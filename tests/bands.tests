@@ -3,6 +3,7 @@
 import math { tau }
 import onceperturn { Canceller, Settings }
 import random
+import ./helpers/bench { Bench }
 import ./helpers/machine { Machine, Wave }
 import ./helpers/presets { fine }
 
@@ -209,5 +210,28 @@ test "with any encoder, a steady speed stays in one band, and its trials reach a
     expect canceller.reports()[0].correction
       .size()
       .is_near(needed, 0.1 + 3.0 / F64(counts_per_turn))
+  }
+}
+
+test "a shaft that stands still keeps its correction, and the time counts toward that turn's speed" {
+  var bench = Bench.new(turns: 100)
+  _ = bench.sample(50)
+
+  // The shaft is half a turn around, where the disturbance is -1.2.
+  var drives = List<F64>()
+  for _ in 0..2000 {
+    drives.push(
+      bench.canceller.update(bench.reading, (drives.last() else bench.drive) - 1.2, 0.001)
+    )
+    expect drives.last() == drives[0] and bench.shows(:cancelling, [1.2])
+  }
+
+  for (samples, speed) in [(51, 0.476), (100, 10.0)] {
+    for _ in 0..samples {
+      _ = bench.sample(1)
+      expect bench.shows(:cancelling, [1.2])
+    }
+
+    expect bench.canceller.speed is some(measured) and measured.is_near(speed, 0.0005)
   }
 }

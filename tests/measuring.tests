@@ -1,8 +1,8 @@
 // Following the shaft, and which turns are measured.
 
 import math { tau }
-import onceperturn { Canceller, InvalidTime, Phasor, Settings }
-import ./helpers/presets { unsorted }
+import onceperturn { Canceller, InvalidTime, Phasor, Settings, TurnUse }
+import ./helpers/presets { one_band, unsorted }
 
 fn disturbance(position: Int) -> F64 {
   angle = tau * F64(position) / 1000.0
@@ -99,4 +99,14 @@ test "one harmonic that's too large to square spoils the turn" {
   }
 
   expect canceller.last_turn == :bad_error
+}
+
+test "one sample that's too large to square is measured, unless it makes a harmonic so too" {
+  (error, last_turn) = each((1e155, TurnUse.measured), (1e156, TurnUse.bad_error))
+  var canceller = Canceller.new(one_band)
+  for i in 0..=500 {
+    _ = canceller.update(i * 10, if i == 450 { error } else { 0.0 }, 0.001)
+  }
+
+  expect canceller.last_turn == last_turn
 }

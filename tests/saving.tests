@@ -1,9 +1,9 @@
 // The text of a save, and that a damaged one is refused.
 
 import onceperturn { Canceller, InvalidSave, Settings }
-import ./helpers/bench { Bench }
+import ./helpers/bench { Bench, have_sizes }
 import ./helpers/exact { real, turn }
-import ./helpers/presets { coarse, pair }
+import ./helpers/presets { coarse, pair, usual }
 
 test "a save is one line of plain text, with a version" {
   text = Bench.marked(turns: each(0, 9, 100)).canceller.save()
@@ -60,4 +60,15 @@ test "a save is accepted however large its errors were, and even if its samples 
     text = canceller.save()
     expect Canceller.restore(settings, text, :kept).save() == text
   }
+}
+
+test "a save records whether the latest cut was small or large" {
+  (limit, field) = each((1.18, `"is_trimmed":true`), (0.85, `"is_cut":true`))
+  var before = Bench.new(turns: 103)
+  before.canceller.set_limit(limit)
+  text = before.canceller.save()
+  expect text.contains(field)
+
+  bench = before.restored(usual)
+  expect have_sizes(bench.canceller.reports(), [limit]) and bench.canceller.save() == text
 }

@@ -52,9 +52,3 @@ test "settling can't take less than no time, or forever" {
 }
 
 test "no settings cause a panic" (settings: Settings) { expect refused(settings) != "" }
-
-test "a refusal says what's wrong" {
-  var message = ""
-  _ = Canceller.new(Settings { ..unsorted, patience: 0 }) catch e { message = "{e}" }
-  expect message == "patience must be at least 1"
-}

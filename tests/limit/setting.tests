@@ -78,3 +78,17 @@ test "the limit isn't saved" {
   _ = bench.sample(5799)
   expect bench.run(20).error < 0.01
 }
+
+test "a thaw starts a harmonic afresh, and leaves the limit as it was set" {
+  var bench = Bench { ..Bench.new(turns: 100), gain: 0.0 }
+  _ = bench.run(50)
+  bench.gain = 1.0
+  bench.canceller.set_limit(0.85)
+  expect bench.shows(:frozen, [0.85])
+
+  bench.canceller.thaw()
+  expect bench.report().correction.size() == 0.0 and bench.report().response is none
+  expect bench.all_are(:learning) and bench.canceller.limit() == 0.85
+  _ = bench.run(100)
+  expect bench.shows(:limited, [0.85]) and bench.left().is_near(0.35, 0.005)
+}

@@ -161,3 +161,35 @@ test "a dip while a restored canceller waits takes nothing from any band" {
   bench.canceller.set_limit(20.0)
   expect bench.canceller.save() == text
 }
+
+test "a frozen band is only cut as it comes into use, and then grows back" {
+  var bench = Bench { ..Bench.oval(), speed: 20.0 }
+  _ = bench.run(100)
+  bench.gain = 0.0
+  _ = bench.run(50)
+  bench = Bench { ..bench, gain: 1.0, speed: 10.0 }
+  _ = bench.run(3)
+  bench.canceller.set_limit(0.4)
+  fast = bench.canceller.reports_at(20.0)
+  expect fast.all(report => report.status == :frozen) and have_sizes(fast, [1.2, 0.5], 0.005)
+
+  bench.speed = 20.0
+  _ = bench.run(3)
+  expect bench.shows(:frozen, [0.4, 0.0])
+  bench.canceller.set_limit(20.0)
+  _ = bench.run(10)
+  expect bench.shows(:frozen, [1.2, 0.5])
+}
+
+test "a band that's restored under a lower limit stays cut until it's used, even if that's raised" {
+  var before = Bench { ..Bench.oval(), speed: 20.0 }
+  _ = before.run(100)
+  var bench = Bench { ..before.restored(Settings { ..pair, limit: 0.85 }), speed: 10.0 }
+  bench.canceller.set_limit(20.0)
+  _ = bench.run(50)
+  expect have_sizes(bench.canceller.reports_at(20.0), [0.6, 0.25], 0.005)
+
+  bench.speed = 20.0
+  _ = bench.run(63)
+  expect bench.shows(:cancelling, [1.2, 0.5])
+}
