@@ -21,7 +21,7 @@ import ./core/spectrum { Spectrum }
 import ./core/speeds
 
 // A measurement goes on through cuts that together leave at least this part of the correction.
-const least_left_by_trims = 0.95
+const least_left_by_small_cuts = 0.95
 
 pub type Settings = settings.Settings
 pub type InvalidSetting = settings.InvalidSetting
@@ -80,7 +80,7 @@ pub type Canceller {
   averages: List<Average>,
   internal readonly bands: List<Band>,
   // What the corrections' sizes added up to as this measurement began, if they've been cut since.
-  untrimmed: F64? = none,
+  size_before_small_cuts: F64? = none,
   current: Size = 0,
   internal readonly index: Mark = :unknown,
   // A restored canceller gives no correction, and learns nothing, until it knows what to apply.
@@ -290,7 +290,7 @@ pub fn Canceller.set_limit(edit self, limit: F64) fails InvalidSetting {
   } else if succeeds and is_cut {
     @has_averaged((old self).turns_averaged())
       and identical(@settling, old @settling)
-      and identical(@untrimmed, uncut_size)
+      and identical(@size_before_small_cuts, uncut_size)
   } else {
     identical(self, Canceller { ..old self, settings: @settings, bands: @bands })
   }
@@ -301,24 +301,28 @@ pub fn Canceller.set_limit(edit self, limit: F64) fails InvalidSetting {
   @settings.limit = limit
   if @is_waiting or not @bands[@current].exceeds(limit) { return }
 
-  is_trim = limit >= least_left_by_trims * @size_as_measurement_began()
-  if is_trim { @prepare_for_trim() } else { @restart_measurement(Settling.mid_turn(@settings)) }
-  @bands[@current].fit(@settings, is_trim)
+  if limit >= least_left_by_small_cuts * @size_as_measurement_began() {
+    @record_small_cut()
+    @bands[@current].make_small_cut(@settings)
+  } else {
+    @restart_measurement(Settling.mid_turn(@settings))
+    @bands[@current].make_large_cut(@settings)
+  }
 }
 
 // Records the corrections that the measurement has been made with so far.
-fn Canceller.prepare_for_trim(edit self) {
-  @untrimmed = @size_as_measurement_began()
+fn Canceller.record_small_cut(edit self) {
+  @size_before_small_cuts = @size_as_measurement_began()
   if not @settling.is_over { return }
 
   part = (F64(@averages[0].count) + @lap.progress()) / F64(@settings.turns_per_measurement)
   for i, edit average in @averages {
-    average.note_cut(@bands[@current].harmonics[i].correction, part)
+    average.note_small_cut(@bands[@current].harmonics[i].correction, part)
   }
 }
 
 internal fn Canceller.size_as_measurement_began(self) -> F64 {
-  @untrimmed else total_size(@bands[@current].harmonics)
+  @size_before_small_cuts else total_size(@bands[@current].harmonics)
 }
 
 // The limit that's in force.
@@ -525,13 +529,13 @@ internal spec fn Canceller.has_correction_of(self, before: Canceller) -> Bool {
 }
 
 spec fn Canceller.goes_on_from(self, before: Canceller) -> Bool {
-  @has_correction_of(before) and identical(@untrimmed, before.untrimmed)
+  @has_correction_of(before) and identical(@size_before_small_cuts, before.size_before_small_cuts)
 }
 
 internal spec fn Canceller.turns_averaged(self) -> Int { @averages[0].count }
 
 spec fn Canceller.has_restarted(self) -> Bool {
-  @has_averaged(0) and @settling.is_fresh(@settings) and @untrimmed is none
+  @has_averaged(0) and @settling.is_fresh(@settings) and @size_before_small_cuts is none
 }
 
 spec fn Canceller.has_averaged(self, turns: Int) -> Bool {
@@ -645,5 +649,5 @@ fn Canceller.enter_band(edit self) {
 fn Canceller.restart_measurement(edit self, settling: Settling) {
   for edit average in @averages { average = Average.new() }
   @settling = settling
-  @untrimmed = none
+  @size_before_small_cuts = none
 }

@@ -196,8 +196,9 @@ pub fn learns_only_from_fresh_turns(
     spec has_learned = call is :update(_) and canceller.has_learned_since(before)
     spec has_held = has_held and (not has_learned or fresh_turns >= settings.turns_per_measurement)
 
-    spec is_trim = call is :set_limit(limit) and limit >= 0.95 * before.size_as_measurement_began()
-    spec has_changed = not is_trim and not canceller.has_correction_of(before)
+    spec is_small_cut =
+      call is :set_limit(limit) and limit >= 0.95 * before.size_as_measurement_began()
+    spec has_changed = not is_small_cut and not canceller.has_correction_of(before)
     spec fresh_turns = if has_changed { 0 } else { fresh_turns }
     spec is_this_turn_fresh =
       canceller.turns() != before.turns() or (is_this_turn_fresh and not has_changed)

@@ -56,7 +56,7 @@ pub fn Average.add(edit self, wave: Phasor, speed: F64, blur: F64 = 0.0, grain: 
 }
 
 // Takes a correction that's about to be cut, with this part of the measurement made.
-pub fn Average.note_cut(edit self, correction: Phasor, part: F64) {
+pub fn Average.note_small_cut(edit self, correction: Phasor, part: F64) {
   // A turn that was skipped is made again.
   if part <= @cut_at { return }
 

@@ -1,5 +1,7 @@
 // All the harmonics in one speed band, and the correction that they add up to.
 
+part cut
+
 import math { tau }
 import ./average { Average }
 import ./harmonic { Harmonic, is_interrupted, is_retimed, keeps_learning, only_moves, stays_frozen }
@@ -46,25 +48,6 @@ pub spec fn Band.is_retiming_of(self, before: Band, shift: F64, orders: [Int]) -
   }
 }
 
-// Corrections that were too large for the limit now fit it, and any others are as they were.
-pub spec fn Band.is_fitting_of(self, before: [Harmonic], limit: F64) -> Bool {
-  @harmonics.size == before.size
-    and if exceed(before, limit) {
-      fit_lower_limit(@harmonics, limit) and @keeps_learning_of(before)
-    } else {
-      identical(@harmonics, before)
-    }
-}
-
-spec fn Band.keeps_learning_of(self, before: [Harmonic]) -> Bool {
-  @harmonics.size == before.size
-    and every i, harmonic in @harmonics { keeps_learning(before[i], harmonic) }
-}
-
-pub spec fn exceed(harmonics: [Harmonic], limit: F64) -> Bool {
-  total_size(harmonics) > limit * (1.0 + 1e-12)
-}
-
 // All that `learn` promises.
 pub spec fn Band.has_learned_from(self, before: Band, settings: Settings) -> Bool {
   room = room_after(settings.limit, frozen_sizes(before.harmonics))
@@ -106,70 +89,6 @@ pub fn Band.restore(take harmonics: List<Harmonic>, settings: Settings) -> Band 
   var band = Band { ..Band.new(harmonics.size), harmonics }
   band.fit(settings)
   band
-}
-
-// Cuts the corrections if they don't fit the limit. A trim is a cut that's small enough for the
-// measurement to go on.
-pub fn Band.fit(edit self, settings: Settings, is_trim: Bool = false) {
-  proved require settings.limit > 0.0
-  claim @is_fitting_of(old @harmonics, settings.limit)
-
-  if @exceeds(settings.limit) { @cut_to(settings.limit, settings.trial, is_trim) }
-}
-
-pub fn Band.exceeds(self, limit: F64) -> Bool {
-  claim result == exceed(@harmonics, limit)
-
-  total_size(@harmonics) > limit * (1.0 + rounding)
-}
-
-pub fn total_size(harmonics: [Harmonic]) -> F64 {
-  harmonics.sum(harmonic => harmonic.correction.size())
-}
-
-// Frozen harmonics are served first, in order, and then trials. The rest are scaled down together.
-fn Band.cut_to(edit self, limit: F64, trial: F64, is_trim: Bool) {
-  proved require limit > 0.0
-  claim @keeps_learning_of(old @harmonics) and fit_lower_limit(@harmonics, limit)
-
-  var room = @cut_frozen(limit)
-  spec served = self
-  room = @inject_trials(trial, room)
-  total = @harmonics.sum(harmonic => {
-    if harmonic.stage is :cancelling { harmonic.correction.size() } else { 0.0 }
-  })
-
-  @give_way(if total > room { room / total } else { 1.0 }, room)
-  for edit harmonic in @harmonics {
-    if is_trim { harmonic.note_trim() } else if total > room { harmonic.note_cut() }
-  }
-
-  prove identical(frozen_sizes(@harmonics), frozen_sizes(served.harmonics))
-}
-
-// Returns the room that the frozen harmonics leave.
-fn Band.cut_frozen(edit self, limit: F64) -> F64 {
-  proved require limit > 0.0
-  claim @keeps_learning_of(old @harmonics) and each_fits(limit, frozen_sizes(@harmonics))
-  claim identical(result, room_after(limit, frozen_sizes(@harmonics)))
-
-  var left = limit
-  spec var sizes: [F64?] = []
-  for i, edit harmonic in @harmonics {
-    invariant sizes.size == i
-      and identical(left, room_after(limit, sizes))
-      and each_fits(limit, sizes)
-
-    if harmonic.stage is :frozen {
-      harmonic.cut_frozen(left)
-      left = room_beside(harmonic, left)
-    }
-
-    spec sizes = sizes + [size_if(harmonic.stage is :frozen, harmonic)]
-  }
-
-  prove identical(sizes, frozen_sizes(@harmonics))
-  left
 }
 
 // Keeps a restored band's waves where they were on the shaft, now that each place there has an

@@ -1,7 +1,8 @@
 // What's known about one harmonic in one speed band, and what to do about it next.
 
-part memory
+part cutting, memory
 
+import json { Json }
 import ./average { Measurement }
 import ./phasor { Phasor, zero }
 import ./settings { Settings, rounding }
@@ -76,7 +77,7 @@ pub type Harmonic {
   // How things stood before the latest measurements, if those were upset.
   before_upset: Checkpoint? = none,
   // Whether small cuts have come between the latest outcome's correction and the present one.
-  is_trimmed: Bool = false,
+  had_small_cut: Bool = false,
 }
   // The other stages have no part of the limit.
   claim @stage is :in_trial(_) | :cancelling | :frozen or identical(@correction, zero)
@@ -118,7 +119,7 @@ pub spec fn Harmonic.has_observed(self, before: Harmonic, settings: Settings) ->
   best = @best else return false
   is_out = before.stage is :cancelling
     and (@watch.strikes >= settings.patience or before.stalls_at(latest, settings))
-  (before.is_trimmed or identical(latest.correction, before.correction))
+  (before.had_small_cut or identical(latest.correction, before.correction))
     and (@stage is :frozen) == (before.stage is :frozen or is_out)
     and (if before.stage is :cancelling {
       if before.latest is none {
@@ -164,7 +165,7 @@ spec fn Harmonic.is_fair_since(
   response = @response else return false
   has_sped_up = now.measured.speed.abs() > earlier.measured.speed.abs()
   harmless = max(response.size() * settings.trial, @speed_lag * now.disturbance(best, response))
-  is_held_back = before.is_limited or before.is_trimmed or watch.is_cut
+  is_held_back = before.is_limited or before.had_small_cut or watch.had_large_cut
   if not has_sped_up
       and not (is_held_back and now.shows_convergence(earlier, response, settings.step))
       and earlier.change_by(now.correction, response) <= 0.0
@@ -220,11 +221,11 @@ pub fn Harmonic.observe(
   claim stays_frozen(old self, self)
 
   outcome = Outcome {
-    correction: if @is_trimmed { mean_correction } else { @correction },
+    correction: if @had_small_cut { mean_correction } else { @correction },
     measured,
   }
 
-  is_still_trimmed = outcome.correction != @correction
+  has_shrunk_since = outcome.correction != @correction
   best = @best_with(outcome, settings.trial)
 
   // A change that hasn't been measured cleanly isn't chased yet. Otherwise nothing would show
@@ -260,7 +261,7 @@ pub fn Harmonic.observe(
 
   @latest = outcome
   @best = best
-  @is_trimmed = is_still_trimmed
+  @had_small_cut = has_shrunk_since
   if @stage is :cancelling and @response is some(response) {
     @runs.observe(outcome, response, settings.trial)
     if not keeps_goal { @goal = outcome.goal(response, settings.limit) }
@@ -284,7 +285,7 @@ fn Harmonic.best_with(self, now: Outcome, trial: F64) -> Outcome {
 // can't wait for a limit to stop falling.
 fn Harmonic.stalls_at(self, now: Outcome, settings: Settings) -> Bool {
   has_shrunk = @latest is some(latest) and now.correction.size() < latest.correction.size()
-  (@is_trimmed or not has_shrunk)
+  (@had_small_cut or not has_shrunk)
     and @response is some(response)
     and @runs.stall_at(now, response, settings)
 }
@@ -311,14 +312,14 @@ fn Harmonic.watch_error(edit self, now: Outcome, best: Outcome, settings: Settin
   // roughly.
   gives_way = expected > 0.0 and now.correction.size() < latest.correction.size()
   noise = max(now.measured.noise, latest.measured.noise)
-  if gives_way and @watch.is_cut and now.error() > harmless {
-    return @watch.observe_cut(now.error(), noise)
+  if gives_way and @watch.had_large_cut and now.error() > harmless {
+    return @watch.observe_after_large_cut(now.error(), noise)
   }
 
   from_step = if gives_way { response_slack * response.size() * step.size() } else { 0.0 }
 
   // The limit turns a step aside, and then a response that's a little off can raise the error.
-  is_held_back = @is_limited or @is_trimmed or @watch.is_cut
+  is_held_back = @is_limited or @had_small_cut or @watch.had_large_cut
   is_limits_doing = is_held_back and now.shows_convergence(latest, response, settings.step)
   from_limit = if is_limits_doing { max(0.0, now.error() - latest.error()) } else { 0.0 }
   from_speed = if @is_limited { now.rise_from_speed(latest, best, response) } else { 0.0 }
@@ -330,7 +331,7 @@ fn Harmonic.watch_error(edit self, now: Outcome, best: Outcome, settings: Settin
     harmless,
     stride: step.size() / latest.correction.size(),
     excused: max(from_step, from_limit) + from_speed,
-    is_trimmed: @is_trimmed,
+    had_small_cut: @had_small_cut,
   )
 }
 
@@ -432,10 +433,6 @@ pub fn Harmonic.step(edit self, part: F64, allowed: F64) {
 
   @is_limited = allowed < @goal.size()
   @correction = @correction.plus(@goal.capped(allowed).minus(@correction).scaled(part))
-}
-
-pub fn Harmonic.give_way(edit self, factor: F64, room: F64) {
-  if @stage is :cancelling { @correction = @correction.scaled(factor).capped(room) }
 }
 
 pub fn Harmonic.inject_trial(edit self, size: F64, room: F64) {

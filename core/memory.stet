@@ -23,8 +23,11 @@ pub data Memory {
   speed_lag: F64,
   silent_trials: Size,
   before_upset: Checkpoint?,
-  is_trimmed: Bool = false,
+  had_small_cut: Bool = false,
 }
+
+// Saves keep the name that they were first written with.
+pub Memory is Json { had_small_cut as "is_trimmed" }
 
 // An unfinished trial and any runs of steps have been dropped, and nothing else has changed.
 pub spec fn is_recalled(before: Harmonic, after: Harmonic) -> Bool {
@@ -59,7 +62,7 @@ pub fn Harmonic.memory(self) -> Memory {
     speed_lag: @speed_lag,
     silent_trials: @silent_trials,
     before_upset: @before_upset,
-    is_trimmed: @is_trimmed,
+    had_small_cut: @had_small_cut,
   }
 }
 
@@ -105,7 +108,7 @@ pub fn Memory.recall(self) -> Harmonic {
     speed_lag: @speed_lag,
     silent_trials: @silent_trials,
     before_upset: @before_upset,
-    is_trimmed: @is_trimmed,
+    had_small_cut: @had_small_cut,
   }
 }
 
@@ -114,34 +117,6 @@ pub fn Memory.recall_without_timings(self) -> Harmonic {
   claim identical(result.correction, zero) and result.best is none and result.latest is none
 
   Harmonic { stage: @recall().stage, response: @response, is_limited: @is_limited }
-}
-
-// A cut keeps the stage, with any trial, and the response, the best outcome and the worsenings.
-pub spec fn keeps_learning(before: Harmonic, after: Harmonic) -> Bool {
-  identical(after.stage, before.stage)
-    and identical(after.response, before.response)
-    and identical(after.best, before.best)
-    and after.watch.strikes == before.watch.strikes
-}
-
-pub fn Harmonic.cut_frozen(edit self, room: F64) {
-  if @stage is :frozen { @correction = @correction.capped(room) }
-}
-
-// Follows a cut. The watch is told, and so is the one that a wild sample would bring back.
-pub fn Harmonic.note_cut(edit self) {
-  if @stage is not :cancelling { return }
-
-  @runs.note_cut(@correction.size())
-  @watch.note_cut()
-  if edit @before_upset is some(earlier) { earlier.watch.note_cut() }
-}
-
-// Follows a cut that the measurement goes on through. Those can come without end, so unlike a large
-// one, it mustn't excuse whatever the error does next.
-pub fn Harmonic.note_trim(edit self) {
-  @runs.note_cut(@correction.size())
-  @is_trimmed = true
 }
 
 // Every timing has been turned by the same phasor, and nothing else has changed.

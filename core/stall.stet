@@ -58,7 +58,7 @@ pub fn Runs.observe(edit self, now: Outcome, response: Phasor, trial: F64) {
 
 // A cut isn't a step, so it ends each run that began with a larger correction than it leaves. In
 // the others it only takes back some steps, and ending those would let a moving limit hide a stall.
-pub fn Runs.note_cut(edit self, size_left: F64) {
+pub fn Runs.end_above(edit self, size_left: F64) {
   for edit slot in @open {
     if slot is some(run) and run.start.correction.size() > size_left { slot = none }
   }

@@ -109,6 +109,6 @@ test "runs that can't become a stall leave room for one that can" {
 test "a cut ends just the runs that began with a larger correction than it leaves" {
   var runs = Runs.new()
   for correction in [1.0, 2.0, 3.0] { runs.observe(at(correction, 10.0), response, usual.trial) }
-  runs.note_cut(2.5)
+  runs.end_above(2.5)
   expect runs.open.filter_map(slot => slot?.start.correction.re) == [1.0, 2.0]
 }

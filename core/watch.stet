@@ -23,12 +23,13 @@ pub type Watch {
   backfired_from: F64? = none,
   // The fall that steps have clearly promised since the last clear change.
   overdue: F64 = 0.0,
-  // Whether a lower limit has cut the correction since the latest error.
-  pub readonly is_cut: Bool = false,
+  // Whether a large cut has shrunk the correction since the latest error.
+  pub readonly had_large_cut: Bool = false,
 }
   claim @strikes > 0 or @backfired_from is none
 
-pub Watch is Json
+// Saves keep the name that they were first written with.
+pub Watch is Json { had_large_cut as "is_cut" }
 
 pub fn Watch.new(level: F64) -> Watch { Watch { latest: level, level } }
 
@@ -42,7 +43,7 @@ pub spec fn Watch.excuses_nothing(self, before: Watch, size: F64, noise: F64) ->
 
 // `expected` is the change in size that the latest step should have made, and `stride` is that step
 // as a part of the correction. An error that's no larger than `harmless` never counts as worsening,
-// and nor does a rise of up to `excused`. `is_trimmed` says that the step includes small cuts.
+// and nor does a rise of up to `excused`. `had_small_cut` says that the step includes small cuts.
 pub fn Watch.observe(
   edit self,
   size: F64,
@@ -51,7 +52,7 @@ pub fn Watch.observe(
   harmless: F64,
   stride: F64,
   excused: F64 = 0.0,
-  is_trimmed: Bool = false,
+  had_small_cut: Bool = false,
 ) {
   spec allowed = old @level + excused
   spec is_clear_rise = size > allowed + (3.0 * noise + 0.02 * allowed)
@@ -74,7 +75,7 @@ pub fn Watch.observe(
   claim if size <= harmless { @strikes == 0 }
   claim if is_sane and old @strikes == 0 and size <= allowed { @strikes == 0 }
 
-  @is_cut = false
+  @had_large_cut = false
   explained = min(size, @level + excused)
 
   // A harmonic that gave up some of the limit to another is meant to get worse.
@@ -83,7 +84,7 @@ pub fn Watch.observe(
 
   // A runaway's error falls with the limit, where it should rise, and that's no recovery.
   is_still_high = @backfired_from is some(before) and size >= before and size > noise_margin * noise
-  if is_trimmed and expected > 0.0 and is_still_high { @level = min(@level, size) }
+  if had_small_cut and expected > 0.0 and is_still_high { @level = min(@level, size) }
 
   // If the response has grown, a step can promise next to nothing and still do harm. So after one
   // strike, any sizable step that was meant to help can be to blame.
@@ -109,16 +110,16 @@ pub fn Watch.observe(
   }
 }
 
-pub fn Watch.note_cut(edit self) { @is_cut = true }
+pub fn Watch.note_large_cut(edit self) { @had_large_cut = true }
 
-// Takes an error that a cut was expected to raise, as the level that later ones are judged from. If
-// it didn't rise, less correction did no harm, so a runaway is still at its height.
-pub fn Watch.observe_cut(edit self, size: F64, noise: F64) {
-  claim @strikes == old @strikes and not @is_cut
+// Takes an error that a large cut was expected to raise, as the level that later ones are judged
+// from. If it didn't rise, less correction did no harm, so a runaway is still at its height.
+pub fn Watch.observe_after_large_cut(edit self, size: F64, noise: F64) {
+  claim @strikes == old @strikes and not @had_large_cut
 
   @move_to(size, has_risen: @has_risen and size <= @level + @margin(noise))
   @latest = size
-  @is_cut = false
+  @had_large_cut = false
 }
 
 fn Watch.margin(self, noise: F64) -> F64 { noise_margin * noise + relative_margin * @level }

@@ -64,15 +64,15 @@ test "only the part of a rise that's past its excuse is a strike, and an excuse 
   expect watch.strikes == 1
 }
 
-test "a cut keeps the count of worsenings, and only excuses the next error" {
+test "a large cut keeps the count of worsenings, and only excuses the next error" {
   var watch = Watch.new(1.0)
   watch.observe(2.0, noise: 0.01, expected: -0.5, harmless: 0.1, stride: 0.5)
-  watch.note_cut()
-  watch.observe_cut(9.0, noise: 0.01)
+  watch.note_large_cut()
+  watch.observe_after_large_cut(9.0, noise: 0.01)
   watch.observe(9.0, noise: 0.01, expected: 0.0, harmless: 0.1, stride: 0.0)
   expect watch.strikes == 1
 
-  watch.note_cut()
+  watch.note_large_cut()
   watch.observe(10.0, noise: 0.01, expected: 0.0, harmless: 0.1, stride: 0.0)
-  expect watch.strikes == 2 and not watch.is_cut
+  expect watch.strikes == 2 and not watch.had_large_cut
 }
