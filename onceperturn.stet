@@ -8,7 +8,7 @@ must only panic explicitly
 
 import math { tau }
 import ./core/average { Average }
-import ./core/band { Band, exceed, sum_of_waves, total_size }
+import ./core/band { Band, SmallCuts, exceed, sum_of_waves }
 import ./core/counter { Counter, Counts, Move }
 import ./core/harmonic { Harmonic }
 import ./core/lap { Lap, Turn }
@@ -19,9 +19,6 @@ import ./core/settings
 import ./core/settling { Settling }
 import ./core/spectrum { Spectrum }
 import ./core/speeds
-
-// A measurement goes on through cuts that together leave at least this part of the correction.
-const least_left_by_small_cuts = 0.95
 
 pub type Settings = settings.Settings
 pub type InvalidSetting = settings.InvalidSetting
@@ -78,9 +75,8 @@ pub type Canceller {
   spectrum: Spectrum,
   internal readonly settling: Settling,
   averages: List<Average>,
+  small_cuts: SmallCuts,
   internal readonly bands: List<Band>,
-  // What the corrections' sizes added up to as this measurement began, if they've been cut since.
-  size_before_small_cuts: F64? = none,
   current: Size = 0,
   internal readonly index: Mark = :unknown,
   // A restored canceller gives no correction, and learns nothing, until it knows what to apply.
@@ -100,6 +96,7 @@ pub type Canceller {
 
   claim @current < @bands.size == speeds.band_count(@settings.band_edges)
   claim 0 < @averages.size == @settings.harmonics.size
+  claim @small_cuts.earlier_corrections.size == @settings.harmonics.size
   claim every average in @averages { average.count == @averages[0].count }
   claim every band in @bands { band.harmonics.size == @settings.harmonics.size }
   claim @spectrum.has_orders(@settings.harmonics)
@@ -144,6 +141,7 @@ pub fn Canceller.new(take chosen: Settings) -> Canceller fails InvalidSetting {
     spectrum: Spectrum.new(chosen.counts_per_turn, chosen.harmonics.map(order => order)),
     settling: Settling.new(chosen),
     averages: List.filled(chosen.harmonics.size, Average.new()),
+    small_cuts: SmallCuts.new(chosen.harmonics.size),
     bands: List.filled(speeds.band_count(chosen.band_edges), Band.new(chosen.harmonics.size)),
     settings: chosen,
   }
@@ -290,7 +288,7 @@ pub fn Canceller.set_limit(edit self, limit: F64) fails InvalidSetting {
   } else if succeeds and is_cut {
     @has_averaged((old self).turns_averaged())
       and identical(@settling, old @settling)
-      and identical(@size_before_small_cuts, uncut_size)
+      and identical(@small_cuts.size_before, uncut_size)
   } else {
     identical(self, Canceller { ..old self, settings: @settings, bands: @bands })
   }
@@ -301,8 +299,8 @@ pub fn Canceller.set_limit(edit self, limit: F64) fails InvalidSetting {
   @settings.limit = limit
   if @is_waiting or not @bands[@current].exceeds(limit) { return }
 
-  if limit >= least_left_by_small_cuts * @size_as_measurement_began() {
-    @record_small_cut()
+  if @small_cuts.has_room_for(@bands[@current], limit) {
+    @small_cuts.record(@bands[@current], @part_measured())
     @bands[@current].make_small_cut(@settings)
   } else {
     @restart_measurement(Settling.mid_turn(@settings))
@@ -310,19 +308,15 @@ pub fn Canceller.set_limit(edit self, limit: F64) fails InvalidSetting {
   }
 }
 
-// Records the corrections that the measurement has been made with so far.
-fn Canceller.record_small_cut(edit self) {
-  @size_before_small_cuts = @size_as_measurement_began()
-  if not @settling.is_over { return }
+// How much of the measurement under way has been made, from 0 to 1.
+fn Canceller.part_measured(self) -> F64 {
+  if not @settling.is_over { return 0.0 }
 
-  part = (F64(@averages[0].count) + @lap.progress()) / F64(@settings.turns_per_measurement)
-  for i, edit average in @averages {
-    average.note_small_cut(@bands[@current].harmonics[i].correction, part)
-  }
+  (F64(@averages[0].count) + @lap.progress()) / F64(@settings.turns_per_measurement)
 }
 
-internal fn Canceller.size_as_measurement_began(self) -> F64 {
-  @size_before_small_cuts else total_size(@bands[@current].harmonics)
+internal spec fn Canceller.size_as_measurement_began(self) -> F64 {
+  @small_cuts.size_before_any(@bands[@current])
 }
 
 // The limit that's in force.
@@ -407,6 +401,7 @@ pub fn Canceller.thaw(edit self) {
   claim (@has_averaged(0) and not @settling.is_over)
     or (@has_correction_of(old self)
       and identical(@averages, old @averages)
+      and identical(@small_cuts, old @small_cuts)
       and identical(@settling, old @settling))
 
   var is_disturbed = false
@@ -529,13 +524,13 @@ internal spec fn Canceller.has_correction_of(self, before: Canceller) -> Bool {
 }
 
 spec fn Canceller.goes_on_from(self, before: Canceller) -> Bool {
-  @has_correction_of(before) and identical(@size_before_small_cuts, before.size_before_small_cuts)
+  @has_correction_of(before) and identical(@small_cuts, before.small_cuts)
 }
 
 internal spec fn Canceller.turns_averaged(self) -> Int { @averages[0].count }
 
 spec fn Canceller.has_restarted(self) -> Bool {
-  @has_averaged(0) and @settling.is_fresh(@settings) and @size_before_small_cuts is none
+  @has_averaged(0) and @settling.is_fresh(@settings) and @small_cuts.size_before is none
 }
 
 spec fn Canceller.has_averaged(self, turns: Int) -> Bool {
@@ -597,7 +592,7 @@ fn Canceller.use_turn(edit self, turn: Turn) -> TurnUse {
   speed = turn.speed else panic("a turn with no flaw has a speed")
   @average_turn(speed, turn.blur)
   if @averages[0].count == @settings.turns_per_measurement {
-    @bands[@current].learn(@averages, @settings)
+    @bands[@current].learn(@averages, @small_cuts, @settings)
     @restart_measurement(Settling.new(@settings))
   }
 
@@ -649,5 +644,5 @@ fn Canceller.enter_band(edit self) {
 fn Canceller.restart_measurement(edit self, settling: Settling) {
   for edit average in @averages { average = Average.new() }
   @settling = settling
-  @size_before_small_cuts = none
+  @small_cuts.clear()
 }

@@ -23,10 +23,6 @@ pub type Average {
   wobble: F64 = 0.0,
   blur: F64 = 0.0,
   grain: F64 = 0.0,
-  // The part of the measurement that was made before the latest cut, and what the corrections until
-  // then add to the mean.
-  cut_at: F64 = 0.0,
-  earlier_corrections: Phasor = zero,
 }
   // An average of no turns holds nothing from earlier ones.
   claim if @count == 0 {
@@ -53,20 +49,6 @@ pub fn Average.add(edit self, wave: Phasor, speed: F64, blur: F64 = 0.0, grain: 
   surprise = wave.minus(@mean)
   @mean = @mean.plus(surprise.scaled(1.0 / F64(@count)))
   @squares += surprise.dot(surprise) * F64(@count - 1) / F64(@count)
-}
-
-// Takes a correction that's about to be cut, with this part of the measurement made.
-pub fn Average.note_small_cut(edit self, correction: Phasor, part: F64) {
-  // A turn that was skipped is made again.
-  if part <= @cut_at { return }
-
-  @earlier_corrections = @earlier_corrections.plus(correction.scaled(part - @cut_at))
-  @cut_at = part
-}
-
-// The correction that the whole measurement was in effect made with, if it ended with `last`.
-pub fn Average.mean_correction(self, last: Phasor) -> Phasor {
-  @earlier_corrections.plus(last.scaled(1.0 - @cut_at))
 }
 
 pub fn Average.measurement(self) -> Measurement {

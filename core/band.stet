@@ -4,8 +4,10 @@ part cut
 
 import math { tau }
 import ./average { Average }
-import ./harmonic { Harmonic, is_interrupted, is_retimed, keeps_learning, only_moves, stays_frozen }
-import ./phasor { Phasor }
+import ./harmonic {
+  Harmonic, Outcome, is_interrupted, is_retimed, keeps_learning, only_moves, stays_frozen,
+}
+import ./phasor { Phasor, zero }
 import ./room {
   cancelling_sizes, each_fits, fit_limit, fit_lower_limit, trial_sizes, frozen_gain, frozen_gains,
   serve_frozen, frozen_sizes, room_after, size_if,
@@ -110,15 +112,16 @@ fn turn_for(order: Int, shift: F64) -> Phasor { Phasor.polar(1.0, -tau * F64(ord
 
 // Takes a measurement of each harmonic, and chooses the next corrections. Their sizes add up to no
 // more than the limit, so their sum never has to be clipped, which would make new harmonics.
-pub fn Band.learn(edit self, averages: [Average], settings: Settings) {
+pub fn Band.learn(edit self, averages: [Average], small_cuts: SmallCuts, settings: Settings) {
   proved require averages.size == @harmonics.size and averages.all(average => average.count >= 2)
+  proved require small_cuts.earlier_corrections.size == @harmonics.size
   proved require settings.limit > 0.0
   claim @keeps_frozen(old self)
   claim @has_learned_from(old self, settings)
 
   // Frozen harmonics have the first call on the limit, then trials, and then the rest.
   var room = @room_beside_frozen(settings.limit)
-  room = @observe(averages, settings, room)
+  room = @observe(averages, small_cuts, settings, room)
   spec observed = self
   room = @inject_trials(settings.trial, room)
   spec injected = self
@@ -143,8 +146,15 @@ fn Band.room_beside_frozen(self, limit: F64) -> F64 {
 
 // Returns the room that's left by any harmonics that freeze, or that take back what they lost to a
 // cut.
-fn Band.observe(edit self, averages: [Average], settings: Settings, room: F64) -> F64 {
+fn Band.observe(
+  edit self,
+  averages: [Average],
+  small_cuts: SmallCuts,
+  settings: Settings,
+  room: F64,
+) -> F64 {
   proved require averages.size == @harmonics.size and averages.all(average => average.count >= 2)
+  proved require small_cuts.earlier_corrections.size == @harmonics.size
   claim @keeps_frozen(old self)
   claim @has_observed(old self, settings)
     and serve_frozen(old @harmonics, @harmonics, room, settings.limit)
@@ -166,8 +176,8 @@ fn Band.observe(edit self, averages: [Average], settings: Settings, room: F64) -
     }
 
     held = if harmonic.stage is :frozen { harmonic.correction.size() } else { 0.0 }
-    mean_correction = averages[i].mean_correction(harmonic.correction)
-    harmonic.observe(averages[i].measurement(), settings, left, mean_correction)
+    correction = small_cuts.mean_correction(i, harmonic)
+    harmonic.observe(Outcome { correction, measured: averages[i].measurement() }, settings, left)
     spec sizes = sizes + [frozen_gain((old @harmonics)[i], harmonic)]
     if harmonic.stage is :frozen { left = max(0.0, left - (harmonic.correction.size() - held)) }
   }

@@ -20,7 +20,7 @@ fn Band.see_with<n>(edit self, settings: Settings, rows: [[F64; n]]) {
       average
     })
 
-    @learn(averages, settings)
+    @learn(averages, SmallCuts.new(n), settings)
   }
 }
 

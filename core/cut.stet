@@ -9,6 +9,62 @@
 
 part of band
 
+const least_left_by_small_cuts = 0.95
+
+// The small cuts that the measurement under way has gone on through.
+pub type SmallCuts {
+  // What the corrections' sizes added up to before the first of them.
+  pub readonly size_before: F64? = none,
+  // The part of the measurement that was made before the latest, and what each harmonic's
+  // corrections until then add to its mean.
+  pub readonly part_made: F64 = 0.0,
+  pub readonly earlier_corrections: List<Phasor>,
+}
+
+pub fn SmallCuts.new(harmonic_count: Size) -> SmallCuts {
+  SmallCuts { earlier_corrections: List.filled(harmonic_count, zero) }
+}
+
+pub fn SmallCuts.clear(edit self) {
+  @size_before = none
+  @part_made = 0.0
+  for edit correction in @earlier_corrections { correction = zero }
+}
+
+// Whether a cut to this limit would be one more small one.
+pub fn SmallCuts.has_room_for(self, band: Band, limit: F64) -> Bool {
+  limit >= least_left_by_small_cuts * @size_before_any(band)
+}
+
+pub fn SmallCuts.size_before_any(self, band: Band) -> F64 {
+  @size_before else total_size(band.harmonics)
+}
+
+// Takes the band just before a small cut, with this part of the measurement made.
+pub fn SmallCuts.record(edit self, band: Band, part_made: F64) {
+  proved require band.harmonics.size == @earlier_corrections.size
+
+  @size_before = @size_before_any(band)
+
+  // A turn that was skipped is made again, so the part can go back.
+  if part_made <= @part_made { return }
+
+  for i, edit earlier in @earlier_corrections {
+    earlier = earlier.plus(band.harmonics[i].correction.scaled(part_made - @part_made))
+  }
+
+  @part_made = part_made
+}
+
+// The correction that the band's harmonic at this place was in effect measured with.
+fn SmallCuts.mean_correction(self, index: Size, harmonic: Harmonic) -> Phasor {
+  proved require index < @earlier_corrections.size
+
+  if not harmonic.had_small_cut { return harmonic.correction }
+
+  @earlier_corrections[index].plus(harmonic.correction.scaled(1.0 - @part_made))
+}
+
 // Corrections that were too large for the limit now fit it, and any others are as they were.
 pub spec fn Band.is_fitting_of(self, before: [Harmonic], limit: F64) -> Bool {
   @harmonics.size == before.size
@@ -34,7 +90,7 @@ pub fn Band.exceeds(self, limit: F64) -> Bool {
   total_size(@harmonics) > limit * (1.0 + rounding)
 }
 
-pub fn total_size(harmonics: [Harmonic]) -> F64 {
+fn total_size(harmonics: [Harmonic]) -> F64 {
   harmonics.sum(harmonic => harmonic.correction.size())
 }
 

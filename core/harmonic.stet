@@ -77,7 +77,8 @@ pub type Harmonic {
   // How things stood before the latest measurements, if those were upset.
   before_upset: Checkpoint? = none,
   // Whether small cuts have come between the latest outcome's correction and the present one.
-  had_small_cut: Bool = false,
+  // It can outlast the measurement that they came in, so it's saved.
+  pub readonly had_small_cut: Bool = false,
 }
   // The other stages have no part of the limit.
   claim @stage is :in_trial(_) | :cancelling | :frozen or identical(@correction, zero)
@@ -205,26 +206,16 @@ spec fn Harmonic.is_at_best(self, room: F64) -> Bool {
 
 pub fn Harmonic.new() -> Harmonic { Harmonic {} }
 
-// Takes a measurement that was made with the present correction or, if small cuts changed that
-// meanwhile, with `mean_correction`. `room` is how much of the limit isn't held by frozen
+// Takes the outcome of a measurement. `room` is how much of the limit isn't held by frozen
 // harmonics, in case this one freezes too, or was frozen and then cut.
-pub fn Harmonic.observe(
-  edit self,
-  measured: Measurement,
-  settings: Settings,
-  room: F64,
-  mean_correction: Phasor = zero,
-) {
+pub fn Harmonic.observe(edit self, outcome: Outcome, settings: Settings, room: F64) {
+  proved require @had_small_cut or identical(outcome.correction, @correction)
   claim @has_observed(old self, settings)
-  claim @latest is some(latest) and identical(latest.measured, measured)
+  claim @latest is some(latest) and identical(latest, outcome)
   claim if @stage is :frozen { @is_served(old self, room, settings.limit) }
   claim stays_frozen(old self, self)
 
-  outcome = Outcome {
-    correction: if @had_small_cut { mean_correction } else { @correction },
-    measured,
-  }
-
+  measured = outcome.measured
   has_shrunk_since = outcome.correction != @correction
   best = @best_with(outcome, settings.trial)
 

@@ -16,11 +16,8 @@ fn Harmonic.see(
   settings: Settings = usual,
 ) {
   for re in errors {
-    @observe(
-      Measurement { wave: Phasor { re, im: 0.0 }, noise, speed, wobble: 0.0 },
-      settings,
-      usual.limit,
-    )
+    measured = Measurement { wave: Phasor { re, im: 0.0 }, noise, speed, wobble: 0.0 }
+    @observe(Outcome { correction: @correction, measured }, settings, usual.limit)
     @inject_trial(usual.trial, usual.limit)
   }
 }
@@ -166,7 +163,8 @@ test "a limited step's rise is only excused if the response is near enough for s
   step = Phasor.polar(0.2, (100.0).to_radians())
   harmonic.correction = harmonic.correction.plus(step)
   wave = Phasor { re: 4.0, im: 0.0 }.plus(step.times(Phasor.polar(2.0, -degrees.to_radians())))
-  harmonic.observe(Measurement { wave, noise: 0.01, speed: 1.0, wobble: 0.0 }, usual, usual.limit)
+  measured = Measurement { wave, noise: 0.01, speed: 1.0, wobble: 0.0 }
+  harmonic.observe(Outcome { correction: harmonic.correction, measured }, usual, usual.limit)
   expect harmonic.watch.strikes == before + strikes
 }
 
