@@ -13,6 +13,15 @@ pub data Measurement { wave: Phasor, noise: F64, speed: F64, wobble: F64, blur: 
 // no measurement is trusted further than this.
 const least_relative_noise = 1e-3
 
+// The machine changed partway through a measurement whose noise is this many times the last one's,
+// and more than this part of its size.
+pub const upset_ratio = 4.0
+const upset_part = 0.01
+
+pub fn Measurement.is_upset_beside(self, other: Measurement) -> Bool {
+  @noise > max(upset_ratio * other.noise, upset_part * @wave.size())
+}
+
 // This is Welford's method, which stays accurate when the scatter is tiny beside the mean.
 pub type Average {
   pub readonly count: Size = 0,

@@ -4,9 +4,8 @@ part cut
 
 import math { tau }
 import ./average { Average }
-import ./harmonic {
-  Harmonic, Outcome, is_interrupted, is_retimed, keeps_learning, only_moves, stays_frozen,
-}
+import ./harmonic { Harmonic, is_interrupted, is_retimed, keeps_learning, only_moves, stays_frozen }
+import ./outcome { Outcome }
 import ./phasor { Phasor, zero }
 import ./room {
   cancelling_sizes, each_fits, fit_limit, fit_lower_limit, trial_sizes, frozen_gain, frozen_gains,

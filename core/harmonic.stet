@@ -1,54 +1,23 @@
 // What's known about one harmonic in one speed band, and what to do about it next.
 
-part cutting, memory
+part best, cutting, goal, memory
 
 import json { Json }
 import ./average { Measurement }
+import ./outcome { Outcome }
 import ./phasor { Phasor, zero }
 import ./settings { Settings, rounding }
 import ./sharing { Bid }
-import ./speeds { speed_change, speed_gain }
+import ./speeds { speed_change, speed_sensitivity }
 import ./stall { Runs }
+import ./trial { Trial }
 import ./watch { Watch, noise_margin }
-
-// A trial's effect has to be this many times the noise. Noise alone seldom does that.
-const sure_ratio = 4.0
-
-// A trial that frozen harmonics have cut to this part of its size is too small to show anything, so
-// what does show is the disturbance's doing.
-const least_trial_part = 0.01
-
-// An error under this many times the noise isn't chased. One wild sample makes an error that's
-// about the same size as the noise that it adds, so it moves nothing.
-const chase_ratio = 2.0
-
-// The machine changed partway through a measurement whose noise is this many times the last one's,
-// and more than this part of its size.
-const upset_ratio = 4.0
-const upset_part = 0.01
-
-// A goal is at most this many times the limit away, so that sharing the limit stays accurate.
-const furthest_goal = 1e6
-
-// A change of 1% in speed is taken to change a disturbance by up to this many percent. An unbalance
-// grows by 2, and its timing shifts too.
-const speed_sensitivity = 3.0
 
 // Across a band, the response is taken to be up to this many times the one that was learned.
 const response_slack = 2.0
 
-// A speed that changes by no more than this part from turn to turn is steady.
-const steady_wobble = 0.01
-
-// A correction, and what was measured while it was applied.
-pub data Outcome { correction: Phasor, measured: Measurement }
-
-pub data Trial { before: Measurement, during: Outcome }
-
 pub data Checkpoint { outcome: Outcome, watch: Watch }
 
-// The error is measured before, during and after a trial, so that a disturbance that happens to
-// change meanwhile isn't taken for the machine's response.
 pub type Stage =
   | before_trial
   | in_trial(Measurement)
@@ -175,35 +144,6 @@ spec fn Harmonic.is_fair_since(
   }
 }
 
-// An outcome with a larger error is only better if that's under the trial's effect, and it took
-// another correction to get there. Nothing is better once the harmonic is frozen.
-spec fn Harmonic.is_better(self, now: Outcome, best: Outcome, trial: F64) -> Bool {
-  (@stage is not :frozen and now.error() < best.error())
-    or (@stage is :cancelling
-      and @response is some(response)
-      and now.error() < response.size() * trial
-      and now.correction.minus(best.correction).size() > trial)
-}
-
-// One that freezes gets as much of its best correction as fits the room. One that was frozen
-// already has what it held as well, and stays as it was if there's no room but what rounding
-// leaves.
-pub spec fn Harmonic.is_served(self, before: Harmonic, room: F64, limit: F64) -> Bool {
-  if before.stage is not :frozen {
-    @is_at_best(room)
-  } else if room > 1e-12 * limit {
-    @is_at_best(before.correction.size() + room)
-  } else {
-    identical(@correction, before.correction)
-  }
-}
-
-spec fn Harmonic.is_at_best(self, room: F64) -> Bool {
-  @best is some(best)
-    and identical(@correction, best.correction.capped(room))
-    and (room < 0.0 or not (@correction.size() > room))
-}
-
 pub fn Harmonic.new() -> Harmonic { Harmonic {} }
 
 // Takes the outcome of a measurement. `room` is how much of the limit isn't held by frozen
@@ -222,7 +162,7 @@ pub fn Harmonic.observe(edit self, outcome: Outcome, settings: Settings, room: F
   // A change that hasn't been measured cleanly isn't chased yet. Otherwise nothing would show
   // whether the error that follows is the change's doing or the step's.
   keeps_goal =
-    @stage is :cancelling and @latest is some(latest) and is_upset(measured, latest.measured)
+    @stage is :cancelling and @latest is some(latest) and measured.is_upset_beside(latest.measured)
 
   match @stage {
     :before_trial => @stage = :in_trial(measured)
@@ -240,14 +180,11 @@ pub fn Harmonic.observe(edit self, outcome: Outcome, settings: Settings, room: F
       }
 
       if @watch.strikes >= settings.patience or @stalls_at(outcome, settings) {
-        @stage = :frozen
-        @correction = best.correction.capped(room)
+        @freeze(best, room)
       }
     }
-    :frozen if room > rounding * settings.limit => {
-      @correction = best.correction.capped(@correction.size() + room)
-    }
-    :frozen | :unresponsive => {}
+    :frozen => @grow_back(best, room, settings.limit)
+    :unresponsive => {}
   }
 
   @latest = outcome
@@ -255,20 +192,8 @@ pub fn Harmonic.observe(edit self, outcome: Outcome, settings: Settings, room: F
   @had_small_cut = has_shrunk_since
   if @stage is :cancelling and @response is some(response) {
     @runs.observe(outcome, response, settings.trial)
-    if not keeps_goal { @goal = outcome.goal(response, settings.limit) }
+    if not keeps_goal { @goal = goal_after(outcome, response, settings.limit) }
   }
-}
-
-// A harmless error from quite another correction shows that the machine has changed, and then the
-// best one's smaller error is out of date.
-fn Harmonic.best_with(self, now: Outcome, trial: F64) -> Outcome {
-  best = @best else return now
-  if @stage is :frozen { return best }
-  if now.error() < best.error() { return now }
-
-  is_harmless =
-    @stage is :cancelling and @response is some(response) and now.error() < response.size() * trial
-  if is_harmless and now.correction.minus(best.correction).size() > trial { now } else { best }
 }
 
 // Following a disturbance that fades away looks just like a stall, once the correction is small. A
@@ -279,10 +204,6 @@ fn Harmonic.stalls_at(self, now: Outcome, settings: Settings) -> Bool {
   (@had_small_cut or not has_shrunk)
     and @response is some(response)
     and @runs.stall_at(now, response, settings)
-}
-
-fn is_upset(measured: Measurement, before: Measurement) -> Bool {
-  measured.noise > max(upset_ratio * before.noise, upset_part * measured.wave.size())
 }
 
 fn Harmonic.watch_error(edit self, now: Outcome, best: Outcome, settings: Settings) {
@@ -332,98 +253,23 @@ fn Harmonic.watch_error(edit self, now: Outcome, best: Outcome, settings: Settin
 fn Harmonic.baseline_for(edit self, measured: Measurement) -> Outcome {
   latest = @latest else panic("the first measurement isn't judged")
   earlier = @before_upset else {
-    if is_upset(measured, latest.measured) {
+    if measured.is_upset_beside(latest.measured) {
       @before_upset = Checkpoint { outcome: latest, watch: @watch }
     }
 
     return latest
   }
 
-  if is_upset(measured, earlier.outcome.measured) { return latest }
+  if measured.is_upset_beside(earlier.outcome.measured) { return latest }
 
   @before_upset = none
   change = measured.wave.minus(earlier.outcome.measured.wave).size()
-  was_wild = is_upset(latest.measured, measured) and noise_margin * latest.measured.noise > change
+  was_wild =
+    latest.measured.is_upset_beside(measured) and noise_margin * latest.measured.noise > change
   if not was_wild { return latest }
 
   @watch = earlier.watch
   earlier.outcome
-}
-
-pub fn Outcome.error(self) -> F64 { @measured.wave.size() }
-
-// The error that there would have been with no correction, if the response is right.
-fn Outcome.uncorrected(self, response: Phasor) -> F64 {
-  @measured.wave.minus(response.times(@correction)).size()
-}
-
-// How much a move to another correction should add to the error.
-fn Outcome.change_by(self, correction: Phasor, response: Phasor) -> F64 {
-  @measured.wave.plus(response.times(correction.minus(@correction))).size() - @error()
-}
-
-// What that would be at a later outcome's speed, if it grew as an unbalance does.
-fn Outcome.grown_by(self, later: Outcome, response: Phasor) -> F64 {
-  @uncorrected(response) * (2.0 * speed_gain(@measured.speed, later.measured.speed)).exp()
-}
-
-// How large the disturbance is taken to be. In a runaway the response is wrong, and so would this
-// outcome's own figure be. But whatever its timing, a correction is doing good if the error is
-// under half its effect, and then the disturbance may really have grown with the speed.
-fn Outcome.disturbance(self, best: Outcome, response: Phasor) -> F64 {
-  at_best = best.uncorrected(response)
-  is_helping = 2.0 * @error() < response.size() * @correction.size()
-  if not is_helping { return at_best }
-
-  max(at_best, min(@uncorrected(response), best.grown_by(self, response)))
-}
-
-// Whether the error has followed the correction closely enough that a step with room would lower
-// it.
-fn Outcome.shows_convergence(self, latest: Outcome, response: Phasor, step: F64) -> Bool {
-  promised = response.times(@correction.minus(latest.correction))
-  delivered = @measured.wave.minus(latest.measured.wave)
-  promised.minus(delivered.scaled(step)).size() < promised.size()
-}
-
-// A correction that's at its limit can't follow a disturbance that grows with the speed. This is
-// how much that could have added to the error. It's nothing if the error is worse than with no
-// correction, and a rise of more than the step should change it also shows that the disturbance has
-// grown.
-fn Outcome.rise_from_speed(self, latest: Outcome, best: Outcome, response: Phasor) -> F64 {
-  gain = speed_gain(latest.measured.speed, @measured.speed)
-  if gain == 0.0 { return 0.0 }
-
-  has_grown = @error() - latest.error() > latest.change_by(@correction, response).abs()
-  disturbance = if has_grown { best.grown_by(self, response) } else { @disturbance(best, response) }
-  if @error() > disturbance { return 0.0 }
-
-  speed_sensitivity * gain * @uncorrected(response)
-}
-
-fn Outcome.goal(self, response: Phasor, limit: F64) -> Phasor {
-  error = @measured.wave
-  if error.size() <= chase_ratio * @measured.noise { return @correction }
-
-  distance = min(error.size() / response.size(), furthest_goal * limit)
-  @correction.minus(Phasor.polar(distance, error.phase() - response.phase()))
-}
-
-// What the harmonic asks of the limit. Only one that's cancelling asks for any.
-pub fn Harmonic.bid(self) -> Bid {
-  if @stage is :cancelling and @response is some(response) {
-    Bid { size: @goal.size(), response: response.size() }
-  } else {
-    Bid { size: 0.0, response: 0.0 }
-  }
-}
-
-// Moves part of the way to the goal, or to as much of the goal as is allowed.
-pub fn Harmonic.step(edit self, part: F64, allowed: F64) {
-  if @stage is not :cancelling { return }
-
-  @is_limited = allowed < @goal.size()
-  @correction = @correction.plus(@goal.capped(allowed).minus(@correction).scaled(part))
 }
 
 pub fn Harmonic.inject_trial(edit self, size: F64, room: F64) {
@@ -458,33 +304,4 @@ fn Harmonic.end_trial(edit self, trial: Trial, after: Measurement, settings: Set
       }
     }
   }
-}
-
-type Verdict = response(Phasor) | unsteady | silent
-
-fn Trial.verdict(self, after: Measurement, full_size: F64) -> Verdict {
-  drift = after.wave.minus(@before.wave).size()
-  drift_noise = after.noise.hypot(@before.noise)
-  effect = @during.measured.wave.minus(@before.wave.plus(after.wave).scaled(0.5))
-  effect_noise = @during.measured.noise.hypot(drift_noise / 2.0)
-  response = effect.over(@during.correction)
-
-  // A steady rise in speed cancels out as any drift does, but a peak during the trial doesn't.
-  speed_peak = speed_change((@before.speed + after.speed) / 2.0, @during.measured.speed)
-  doubt = max(drift, speed_sensitivity * speed_peak * after.wave.size())
-
-  is_clear = effect.size() > max(sure_ratio * effect_noise, 2.0 * doubt)
-  had_room = @during.correction.size() > least_trial_part * full_size
-  if is_clear and had_room and response.size() > 0.0 and response.size().is_finite() {
-    return :response(response)
-  }
-
-  // Only a trial in steady conditions shows that the machine doesn't respond. A change partway
-  // through a measurement shows only as noise that the others don't have.
-  noisiest = max(@before.noise, max(@during.measured.noise, after.noise))
-  quietest = min(@before.noise, min(@during.measured.noise, after.noise))
-  if noisiest > upset_ratio * quietest { return :unsteady }
-
-  wobble = max(@before.wobble, max(@during.measured.wobble, after.wobble))
-  if doubt > sure_ratio * drift_noise or wobble > steady_wobble { :unsteady } else { :silent }
 }

@@ -78,14 +78,20 @@ pub fn Memory.is_sound(self) -> Bool {
   is_standing_sound
     and is_in_range(@goal)
     and (@response.map(response => 0.0 < response.size() < F64.infinity()) else true)
-    and (@latest?.is_sound() else true)
-    and (@best?.is_sound() else true)
-    and (@before_upset?.is_sound() else true)
+    and (@latest.map(is_outcome_sound) else true)
+    and (@best.map(is_outcome_sound) else true)
+    and (@before_upset.map(is_checkpoint_sound) else true)
     and max(@watch.strikes, @silent_trials) <= largest_count
 }
 
-fn Outcome.is_sound(self) -> Bool { is_in_range(@correction) and is_in_range(@measured.wave) }
-fn Checkpoint.is_sound(self) -> Bool { @outcome.is_sound() and @watch.strikes <= largest_count }
+fn is_outcome_sound(outcome: Outcome) -> Bool {
+  is_in_range(outcome.correction) and is_in_range(outcome.measured.wave)
+}
+
+fn is_checkpoint_sound(checkpoint: Checkpoint) -> Bool {
+  is_outcome_sound(checkpoint.outcome) and checkpoint.watch.strikes <= largest_count
+}
+
 fn is_in_range(wave: Phasor) -> Bool { wave.size() <= largest_wave }
 
 pub fn Memory.recall(self) -> Harmonic {
@@ -151,9 +157,4 @@ pub fn Harmonic.retime(edit self, turn: Phasor) {
   if edit @latest is some(latest) { latest.retime(turn) }
   if edit @best is some(best) { best.retime(turn) }
   if edit @before_upset is some(earlier) { earlier.outcome.retime(turn) }
-}
-
-fn Outcome.retime(edit self, turn: Phasor) {
-  @correction = @correction.times(turn)
-  @measured.wave = @measured.wave.times(turn)
 }

@@ -5,6 +5,10 @@
 // runs right at an edge would keep switching bands, and learn in neither.
 const overlap = 0.02
 
+// A change of 1% in speed is taken to change a disturbance by up to this many percent. An unbalance
+// grows by 2, and its timing shifts too.
+pub const speed_sensitivity = 3.0
+
 pub fn band_count(edges: [F64]) -> Int { 2 * (edges.size + 1) }
 
 // A band's direction and edges. The fastest has no top.

@@ -1,6 +1,6 @@
 // Watches for a run of steps that make no difference to the error, as when the drive is off.
 
-import ./harmonic { Outcome }
+import ./outcome { Outcome }
 import ./phasor { Phasor }
 import ./settings { Settings }
 import ./speeds { speed_change }
