@@ -7,7 +7,7 @@ pub spec fn keeps_learning(before: Harmonic, after: Harmonic) -> Bool {
   identical(after.stage, before.stage)
     and identical(after.response, before.response)
     and identical(after.best, before.best)
-    and after.watch.strikes == before.watch.strikes
+    and after.judge.watch.strikes == before.judge.watch.strikes
 }
 
 pub fn Harmonic.cut_frozen(edit self, room: F64) {
@@ -18,13 +18,11 @@ pub fn Harmonic.give_way(edit self, factor: F64, room: F64) {
   if @stage is :cancelling { @correction = @correction.scaled(factor).capped(room) }
 }
 
-// The watch is told, and so is the one that a wild sample would bring back.
 pub fn Harmonic.note_large_cut(edit self) {
   if @stage is not :cancelling { return }
 
   @runs.end_above(@correction.size())
-  @watch.note_large_cut()
-  if edit @before_upset is some(earlier) { earlier.watch.note_large_cut() }
+  @judge.note_large_cut()
 }
 
 // Small cuts can come without end, so unlike a large one, they mustn't excuse whatever the error

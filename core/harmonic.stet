@@ -8,15 +8,10 @@ import ./outcome { Outcome }
 import ./phasor { Phasor, zero }
 import ./settings { Settings, rounding }
 import ./sharing { Bid }
-import ./speeds { speed_change, speed_sensitivity }
 import ./stall { Runs }
 import ./trial { Trial }
-import ./watch { Watch, noise_margin }
-
-// Across a band, the response is taken to be up to this many times the one that was learned.
-const response_slack = 2.0
-
-pub data Checkpoint { outcome: Outcome, watch: Watch }
+import ./watch { Watch }
+import ./worsening { Checkpoint, Judge, Step }
 
 pub type Stage =
   | before_trial
@@ -38,13 +33,9 @@ pub type Harmonic {
   pub readonly is_limited: Bool = false,
   // The correction that should cancel the error, by the latest measurement.
   goal: Phasor = zero,
-  watch: Watch = Watch.new(0.0),
+  judge: Judge = Judge {},
   runs: Runs = Runs.new(),
-  // The part of the disturbance that recent changes of speed may have left uncancelled.
-  speed_lag: F64 = 0.0,
   silent_trials: Size = 0,
-  // How things stood before the latest measurements, if those were upset.
-  before_upset: Checkpoint? = none,
   // Whether small cuts have come between the latest outcome's correction and the present one.
   // It can outlast the measurement that they came in, so it's saved.
   pub readonly had_small_cut: Bool = false,
@@ -88,14 +79,26 @@ pub spec fn Harmonic.has_observed(self, before: Harmonic, settings: Settings) ->
   latest = @latest else return false
   best = @best else return false
   is_out = before.stage is :cancelling
-    and (@watch.strikes >= settings.patience or before.stalls_at(latest, settings))
+    and (@judge.watch.strikes >= settings.patience or before.stalls_at(latest, settings))
   (before.had_small_cut or identical(latest.correction, before.correction))
     and (@stage is :frozen) == (before.stage is :frozen or is_out)
     and (if before.stage is :cancelling {
-      if before.latest is none {
-        identical(@watch, Watch.new(latest.error()))
+      if before.latest is some(last) {
+        @response is some(response)
+          and @judge.has_judged(
+            before.judge,
+            Step {
+              from: last,
+              to: latest,
+              best,
+              response,
+              is_limited: before.is_limited,
+              had_small_cut: before.had_small_cut,
+            },
+            settings,
+          )
       } else {
-        @has_judged(before, latest, best, settings)
+        identical(@judge.watch, Watch.new(latest.error()))
       }
     })
     and (if @stage is :cancelling and @response is some(response) {
@@ -106,42 +109,6 @@ pub spec fn Harmonic.has_observed(self, before: Harmonic, settings: Settings) ->
     } else {
       identical(best, latest)
     }
-}
-
-// The error is judged against the outcome before it, or the one before an upset.
-spec fn Harmonic.has_judged(
-  self,
-  before: Harmonic,
-  now: Outcome,
-  best: Outcome,
-  settings: Settings,
-) -> Bool {
-  (before.latest is some(last) and @is_fair_since(before, last, before.watch, now, best, settings))
-    or (before.before_upset is some(earlier)
-      and @is_fair_since(before, earlier.outcome, earlier.watch, now, best, settings))
-}
-
-// Where the speed hasn't risen and the step wasn't expected to raise the error, nothing is excused
-// but a step that the limit held back, on a machine where steps converge.
-spec fn Harmonic.is_fair_since(
-  self,
-  before: Harmonic,
-  earlier: Outcome,
-  watch: Watch,
-  now: Outcome,
-  best: Outcome,
-  settings: Settings,
-) -> Bool {
-  response = @response else return false
-  has_sped_up = now.measured.speed.abs() > earlier.measured.speed.abs()
-  harmless = max(response.size() * settings.trial, @speed_lag * now.disturbance(best, response))
-  is_held_back = before.is_limited or before.had_small_cut or watch.had_large_cut
-  if not has_sped_up
-      and not (is_held_back and now.shows_convergence(earlier, response, settings.step))
-      and earlier.change_by(now.correction, response) <= 0.0
-      and now.error() > harmless {
-    @watch.excuses_nothing(watch, now.error(), max(now.measured.noise, earlier.measured.noise))
-  }
 }
 
 pub fn Harmonic.new() -> Harmonic { Harmonic {} }
@@ -172,14 +139,8 @@ pub fn Harmonic.observe(edit self, outcome: Outcome, settings: Settings, room: F
     }
     :after_trial(trial) => @end_trial(trial, measured, settings)
     :cancelling => {
-      // One that was restored without its timings has no earlier error to be judged by.
-      if @latest is none {
-        @watch = Watch.new(outcome.error())
-      } else {
-        @watch_error(outcome, best, settings)
-      }
-
-      if @watch.strikes >= settings.patience or @stalls_at(outcome, settings) {
+      @judge_error(outcome, best, settings)
+      if @judge.watch.strikes >= settings.patience or @stalls_at(outcome, settings) {
         @freeze(best, room)
       }
     }
@@ -196,6 +157,25 @@ pub fn Harmonic.observe(edit self, outcome: Outcome, settings: Settings, room: F
   }
 }
 
+fn Harmonic.judge_error(edit self, now: Outcome, best: Outcome, settings: Settings) {
+  // One that was restored without its timings has no earlier error to be judged by.
+  latest = @latest else {
+    @judge.watch = Watch.new(now.error())
+    return
+  }
+
+  step = Step {
+    from: latest,
+    to: now,
+    best,
+    response: @response else panic("cancelling starts with a response"),
+    is_limited: @is_limited,
+    had_small_cut: @had_small_cut,
+  }
+
+  @judge.observe(step, settings)
+}
+
 // Following a disturbance that fades away looks just like a stall, once the correction is small. A
 // step that shrinks the correction is no climb, so the verdict can wait for one that doesn't. It
 // can't wait for a limit to stop falling.
@@ -204,72 +184,6 @@ fn Harmonic.stalls_at(self, now: Outcome, settings: Settings) -> Bool {
   (@had_small_cut or not has_shrunk)
     and @response is some(response)
     and @runs.stall_at(now, response, settings)
-}
-
-fn Harmonic.watch_error(edit self, now: Outcome, best: Outcome, settings: Settings) {
-  claim @has_judged(old self, now, best, settings)
-
-  response = @response else panic("cancelling starts with a response")
-  latest = @baseline_for(now.measured)
-  step = now.correction.minus(latest.correction)
-  expected = latest.change_by(now.correction, response)
-
-  // The user chose the trial to be harmless, so an error as small as its effect is too. Nor is the
-  // correction to blame for trailing a changing speed, unless it's worse than having none.
-  change = speed_change(latest.measured.speed, now.measured.speed)
-  @speed_lag = min(1.0, @speed_lag * (1.0 - settings.step) + speed_sensitivity * change)
-  harmless = max(response.size() * settings.trial, @speed_lag * now.disturbance(best, response))
-
-  // Giving up some of the limit is meant to raise the error, and the response is only known
-  // roughly.
-  gives_way = expected > 0.0 and now.correction.size() < latest.correction.size()
-  noise = max(now.measured.noise, latest.measured.noise)
-  if gives_way and @watch.had_large_cut and now.error() > harmless {
-    return @watch.observe_after_large_cut(now.error(), noise)
-  }
-
-  from_step = if gives_way { response_slack * response.size() * step.size() } else { 0.0 }
-
-  // The limit turns a step aside, and then a response that's a little off can raise the error.
-  is_held_back = @is_limited or @had_small_cut or @watch.had_large_cut
-  is_limits_doing = is_held_back and now.shows_convergence(latest, response, settings.step)
-  from_limit = if is_limits_doing { max(0.0, now.error() - latest.error()) } else { 0.0 }
-  from_speed = if @is_limited { now.rise_from_speed(latest, best, response) } else { 0.0 }
-
-  @watch.observe(
-    size: now.error(),
-    noise,
-    expected,
-    harmless,
-    stride: step.size() / latest.correction.size(),
-    excused: max(from_step, from_limit) + from_speed,
-    had_small_cut: @had_small_cut,
-  )
-}
-
-// Returns the outcome to compare a new measurement with. That's the latest, unless its noise came
-// and went, and would hide all that has changed meanwhile. That's what a wild sample does, so the
-// watch then goes back to before it.
-fn Harmonic.baseline_for(edit self, measured: Measurement) -> Outcome {
-  latest = @latest else panic("the first measurement isn't judged")
-  earlier = @before_upset else {
-    if measured.is_upset_beside(latest.measured) {
-      @before_upset = Checkpoint { outcome: latest, watch: @watch }
-    }
-
-    return latest
-  }
-
-  if measured.is_upset_beside(earlier.outcome.measured) { return latest }
-
-  @before_upset = none
-  change = measured.wave.minus(earlier.outcome.measured.wave).size()
-  was_wild =
-    latest.measured.is_upset_beside(measured) and noise_margin * latest.measured.noise > change
-  if not was_wild { return latest }
-
-  @watch = earlier.watch
-  earlier.outcome
 }
 
 pub fn Harmonic.inject_trial(edit self, size: F64, room: F64) {
@@ -291,7 +205,7 @@ fn Harmonic.end_trial(edit self, trial: Trial, after: Measurement, settings: Set
   match trial.verdict(after, settings.trial) {
     :response(response) => {
       @response = response
-      @watch = Watch.new(after.wave.size())
+      @judge.watch = Watch.new(after.wave.size())
       @stage = :cancelling
     }
     :unsteady => @stage = :in_trial(after)

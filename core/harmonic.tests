@@ -128,13 +128,13 @@ test "a rise from a noisy measurement has to stand above that noise" {
   var harmonic = cancelled()
   harmonic.see([0.9], noise: 0.5)
   harmonic.see([2.0])
-  expect harmonic.watch.strikes == 0
+  expect harmonic.judge.watch.strikes == 0
 }
 
 test "a change of speed only excuses an error for a while" {
   var harmonic = cancelled()
   harmonic.see([2.0, 3.0], speed: 2.0)
-  expect harmonic.watch.strikes == 0
+  expect harmonic.judge.watch.strikes == 0
   harmonic.see(List.filled(10, 0.0) + [2.0, 3.0, 4.0], speed: 2.0)
   expect harmonic.stage is :frozen
 }
@@ -150,14 +150,14 @@ test "giving way excuses a rise of twice what the response predicts, and no more
   var harmonic = cancelled()
   harmonic.give_way(0.5, usual.limit)
   harmonic.see([error])
-  expect harmonic.watch.strikes == strikes
+  expect harmonic.judge.watch.strikes == strikes
 }
 
 test "a limited step's rise is only excused if the response is near enough for steps to converge" {
   (degrees, is_limited, strikes) = each((70.0, true, 0), (80.0, true, 1), (70.0, false, 1))
   var harmonic = Harmonic { ..cancelled(), is_limited }
   harmonic.see([4.0, 4.0])
-  before = harmonic.watch.strikes
+  before = harmonic.judge.watch.strikes
 
   // The step is nearly square to the error, and should lower it a little.
   step = Phasor.polar(0.2, (100.0).to_radians())
@@ -165,45 +165,12 @@ test "a limited step's rise is only excused if the response is near enough for s
   wave = Phasor { re: 4.0, im: 0.0 }.plus(step.times(Phasor.polar(2.0, -degrees.to_radians())))
   measured = Measurement { wave, noise: 0.01, speed: 1.0, wobble: 0.0 }
   harmonic.observe(Outcome { correction: harmonic.correction, measured }, usual, usual.limit)
-  expect harmonic.watch.strikes == before + strikes
+  expect harmonic.judge.watch.strikes == before + strikes
 }
 
 test "a rise is seen across any number of wild measurements in a row" {
   var harmonic = cancelled()
   harmonic.see(List.filled(each(1..4), 50.0), noise: 50.0)
   harmonic.see([3.0])
-  expect harmonic.watch.strikes == 1
-}
-
-const response_of_2 = Phasor { re: 2.0, im: 0.0 }
-
-fn outcome_of(correction: F64, error: F64, speed: F64) -> Outcome {
-  wave = Phasor { re: error, im: 0.0 }
-  Outcome {
-    correction: Phasor { re: correction, im: 0.0 },
-    measured: Measurement { wave, noise: 0.01, speed, wobble: 0.0 },
-  }
-}
-
-test "a disturbance may have grown with the square of the speed, if the correction is helping" {
-  (correction, error, speed, expected) = each(
-    (-10.0, 1.0, 2.0, 21.0),
-    (-40.0, 1.0, 2.0, 32.0),
-    (-40.0, 1.0, 0.5, 8.0),
-    (-10.0, 10.0, 2.0, 8.0),
-  )
-
-  best = outcome_of(-4.0, 0.0, 1.0)
-  expect outcome_of(correction, error, speed)
-    .disturbance(best, response_of_2)
-    .is_near(expected, 1e-9)
-}
-
-test "a rising speed is no excuse for an error that may be worse than with no correction" {
-  // The disturbance was 8, and an unbalance would now be 32.
-  before = outcome_of(-1.0, 6.0, 1.0)
-  (correction, error, is_excused) =
-    each((-1.0, 31.0, true), (-1.0, 33.0, false), (-20.0, 31.0, false), (-20.0, 7.0, true))
-  excuse = outcome_of(correction, error, 2.0).rise_from_speed(before, before, response_of_2)
-  expect (excuse > 0.0) == is_excused
+  expect harmonic.judge.watch.strikes == 1
 }

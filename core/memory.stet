@@ -11,7 +11,7 @@ const largest_count = 1 << 48
 // A stage, with its correction if it has one. An unfinished trial is dropped.
 pub type Standing = learning | cancelling(Phasor) | frozen(Phasor) | unresponsive
 
-// The other fields are a Harmonic's.
+// The other fields are a Harmonic's and its Judge's. Their names and order make the text of a save.
 pub data Memory {
   standing: Standing,
   latest: Outcome?,
@@ -58,10 +58,10 @@ pub fn Harmonic.memory(self) -> Memory {
     response: @response,
     is_limited: @is_limited,
     goal: @goal,
-    watch: @watch,
-    speed_lag: @speed_lag,
+    watch: @judge.watch,
+    speed_lag: @judge.speed_lag,
     silent_trials: @silent_trials,
-    before_upset: @before_upset,
+    before_upset: @judge.before_upset,
     had_small_cut: @had_small_cut,
   }
 }
@@ -110,10 +110,8 @@ pub fn Memory.recall(self) -> Harmonic {
     response: @response,
     is_limited: @is_limited,
     goal: @goal,
-    watch: @watch,
-    speed_lag: @speed_lag,
+    judge: Judge { watch: @watch, speed_lag: @speed_lag, before_upset: @before_upset },
     silent_trials: @silent_trials,
-    before_upset: @before_upset,
     had_small_cut: @had_small_cut,
   }
 }
@@ -134,9 +132,12 @@ pub spec fn is_retimed(before: Harmonic, after: Harmonic, turn: Phasor) -> Bool 
     goal: before.goal.times(turn),
     latest: before.latest.map(latest => turned(latest, turn)),
     best: before.best.map(best => turned(best, turn)),
-    before_upset: before.before_upset.map(earlier => {
-      Checkpoint { ..earlier, outcome: turned(earlier.outcome, turn) }
-    }),
+    judge: Judge {
+      ..before.judge,
+      before_upset: before.judge.before_upset.map(earlier => {
+        Checkpoint { ..earlier, outcome: turned(earlier.outcome, turn) }
+      }),
+    },
   })
 }
 
@@ -156,5 +157,5 @@ pub fn Harmonic.retime(edit self, turn: Phasor) {
   @goal = @goal.times(turn)
   if edit @latest is some(latest) { latest.retime(turn) }
   if edit @best is some(best) { best.retime(turn) }
-  if edit @before_upset is some(earlier) { earlier.outcome.retime(turn) }
+  if edit @judge.before_upset is some(earlier) { earlier.outcome.retime(turn) }
 }

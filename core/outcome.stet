@@ -2,7 +2,7 @@
 
 import ./average { Measurement }
 import ./phasor { Phasor }
-import ./speeds { speed_gain, speed_sensitivity }
+import ./speeds { speed_gain }
 
 // A correction, and what was measured while it was applied.
 pub data Outcome { correction: Phasor, measured: Measurement }
@@ -41,21 +41,6 @@ pub fn Outcome.shows_convergence(self, latest: Outcome, response: Phasor, step: 
   promised = response.times(@correction.minus(latest.correction))
   delivered = @measured.wave.minus(latest.measured.wave)
   promised.minus(delivered.scaled(step)).size() < promised.size()
-}
-
-// A correction that's at its limit can't follow a disturbance that grows with the speed. This is
-// how much that could have added to the error. It's nothing if the error is worse than with no
-// correction, and a rise of more than the step should change it also shows that the disturbance has
-// grown.
-pub fn Outcome.rise_from_speed(self, latest: Outcome, best: Outcome, response: Phasor) -> F64 {
-  gain = speed_gain(latest.measured.speed, @measured.speed)
-  if gain == 0.0 { return 0.0 }
-
-  has_grown = @error() - latest.error() > latest.change_by(@correction, response).abs()
-  disturbance = if has_grown { best.grown_by(self, response) } else { @disturbance(best, response) }
-  if @error() > disturbance { return 0.0 }
-
-  speed_sensitivity * gain * @uncorrected(response)
 }
 
 pub fn Outcome.retime(edit self, turn: Phasor) {

@@ -1,4 +1,4 @@
-// Watches a harmonic's error for signs that it keeps getting worse.
+// Counts the times that a harmonic's error has clearly risen. worsening.stet says what's excused.
 
 import json { Json }
 
@@ -9,6 +9,25 @@ const relative_margin = 0.02
 
 // Steps that have promised a fall of this many times that margin should have shown one.
 const overdue_ratio = 4.0
+
+// An error that was measured after a step.
+pub data Reading {
+  size: F64,
+  noise: F64,
+  // The change in size that the step should have made, and the step as a part of the correction.
+  expected: F64,
+  stride: F64,
+}
+
+// How much of a change in the error isn't held against the step.
+pub data Allowance {
+  // A rise that the step was meant to make, if it's above 0. It's allowed until it shows.
+  meant: F64,
+  // A rise that something else may have made. Only this error is allowed it.
+  possible: F64,
+  // A runaway's error falls with the limit, where it should rise, and that's no recovery.
+  is_fall_suspect: Bool,
+}
 
 pub type Watch {
   latest: F64 = 0.0,
@@ -41,50 +60,42 @@ pub spec fn Watch.excuses_nothing(self, before: Watch, size: F64, noise: F64) ->
   }
 }
 
-// `expected` is the change in size that the latest step should have made, and `stride` is that step
-// as a part of the correction. An error that's no larger than `harmless` never counts as worsening,
-// and nor does a rise of up to `excused`. `had_small_cut` says that the step includes small cuts.
-pub fn Watch.observe(
-  edit self,
-  size: F64,
-  noise: F64,
-  expected: F64,
-  harmless: F64,
-  stride: F64,
-  excused: F64 = 0.0,
-  had_small_cut: Bool = false,
-) {
-  spec allowed = old @level + excused
-  spec is_clear_rise = size > allowed + (3.0 * noise + 0.02 * allowed)
-  spec is_sane = noise >= 0.0 and old @level >= 0.0 and excused >= 0.0
+pub fn Watch.observe(edit self, reading: Reading, allowance: Allowance) {
+  spec allowed = old @level + allowance.possible
+  spec is_clear_rise = reading.size > allowed + (3.0 * reading.noise + 0.02 * allowed)
+  spec is_sane = reading.noise >= 0.0 and old @level >= 0.0 and allowance.possible >= 0.0
 
   // A clear rise that no step meant is always a strike, and nothing is ever more than one.
-  claim if is_sane and expected <= 0.0 and size > harmless and is_clear_rise {
-    @strikes == old @strikes + 1
-  }
-
+  claim if is_sane and allowance.meant <= 0.0 and is_clear_rise { @strikes == old @strikes + 1 }
   claim @strikes <= old @strikes + 1
-  claim if excused == 0.0 and expected <= 0.0 and size > harmless {
-    @excuses_nothing(old self, size, noise)
+  claim if allowance.possible == 0.0 and allowance.meant <= 0.0 and not allowance.is_fall_suspect {
+    @excuses_nothing(old self, reading.size, reading.noise)
   }
 
   // An error that's lost in the noise says nothing against the correction.
-  claim if is_sane and size <= 3.0 * noise { @strikes <= old @strikes }
+  claim if is_sane and reading.size <= 3.0 * reading.noise { @strikes <= old @strikes }
 
-  // A harmless error has no strikes, and the first one takes a rise.
-  claim if size <= harmless { @strikes == 0 }
-  claim if is_sane and old @strikes == 0 and size <= allowed { @strikes == 0 }
+  // The first strike takes a rise.
+  claim if is_sane and old @strikes == 0 and reading.size <= allowed { @strikes == 0 }
 
   @had_large_cut = false
-  explained = min(size, @level + excused)
+  @allow_for(reading, allowance)
+  @count(reading)
+}
 
-  // A harmonic that gave up some of the limit to another is meant to get worse.
-  if expected > 0.0 { @level += expected }
+// Moves the level that the reading is about to be judged from.
+fn Watch.allow_for(edit self, reading: Reading, allowance: Allowance) {
+  Reading { size, noise, .. } = reading
+  explained = min(size, @level + allowance.possible)
+  if allowance.meant > 0.0 { @level += allowance.meant }
   if explained > @level { @level = explained }
 
-  // A runaway's error falls with the limit, where it should rise, and that's no recovery.
   is_still_high = @backfired_from is some(before) and size >= before and size > noise_margin * noise
-  if had_small_cut and expected > 0.0 and is_still_high { @level = min(@level, size) }
+  if allowance.is_fall_suspect and is_still_high { @level = min(@level, size) }
+}
+
+fn Watch.count(edit self, reading: Reading) {
+  Reading { size, noise, expected, stride } = reading
 
   // If the response has grown, a step can promise next to nothing and still do harm. So after one
   // strike, any sizable step that was meant to help can be to blame.
@@ -94,9 +105,7 @@ pub fn Watch.observe(
   @latest = size
 
   margin = @margin(noise)
-  if size <= harmless {
-    self = Watch.new(size)
-  } else if size < @level - margin {
+  if size < @level - margin {
     @fall_to(size, margin)
   } else if size > @level + margin {
     @strikes += 1

@@ -1,7 +1,20 @@
-// Starts from an error of 1, with a noise of 0.01. An error of 0.1 is harmless.
+// Takes an error after a step, whose expected change is all that's meant.
+fn Watch.see(
+  edit self,
+  size: F64,
+  noise: F64 = 0.01,
+  expected: F64 = 0.0,
+  stride: F64 = 0.0,
+  possible: F64 = 0.0,
+) {
+  allowance = Allowance { meant: expected, possible, is_fall_suspect: false }
+  @observe(Reading { size, noise, expected, stride }, allowance)
+}
+
+// Starts from an error of 1.
 fn strikes_after(sizes: [F64], expected: F64 = 0.0, stride: F64 = 0.0) -> Int {
   var watch = Watch.new(1.0)
-  for size in sizes { watch.observe(size, 0.01, expected, 0.1, stride) }
+  for size in sizes { watch.see(size, expected: expected, stride: stride) }
   watch.strikes
 }
 
@@ -10,10 +23,7 @@ test "each clear rise is a strike, until a clear fall" {
   expect strikes_after([1.2, 1.4, 1.2, 1.4]) == 1
 }
 
-test "noise, and an error that stays harmless, are no strikes" {
-  expect strikes_after([1.01, 1.02, 1.03, 0.98, 1.04]) == 0
-  expect strikes_after([0.0, 0.05, 0.1]) == 0
-}
+test "noise is no strike" { expect strikes_after([1.01, 1.02, 1.03, 0.98, 1.04]) == 0 }
 
 test "an error that creeps up is caught" {
   expect strikes_after(List.filled_by(20, i => 1.0 + 0.01 * F64(i))) == 3
@@ -47,8 +57,8 @@ test "a step that promises too little to see is only blamed if it's sizable, and
 
 test "a step isn't blamed for a rise that came before it, and was hidden by noise" {
   var watch = Watch.new(1.0)
-  watch.observe(2.0, 0.5, 0.0, 0.1, 0.0)
-  for _ in 0..3 { watch.observe(1.9, 0.01, -0.1, 0.1, 0.1) }
+  watch.see(2.0, noise: 0.5)
+  for _ in 0..3 { watch.see(1.9, expected: -0.1, stride: 0.1) }
   expect watch.strikes == 1
 }
 
@@ -58,21 +68,21 @@ test "a fall that comes in time pays off what was promised" {
 
 test "only the part of a rise that's past its excuse is a strike, and an excuse isn't saved up" {
   var watch = Watch.new(1.0)
-  for size in [1.5, 2.0, 2.0, 2.0] { watch.observe(size, 0.01, 0.0, 0.1, 0.0, excused: 0.5) }
+  for size in [1.5, 2.0, 2.0, 2.0] { watch.see(size, possible: 0.5) }
   expect watch.strikes == 0
-  watch.observe(2.7, 0.01, 0.0, 0.1, 0.0, excused: 0.5)
+  watch.see(2.7, possible: 0.5)
   expect watch.strikes == 1
 }
 
 test "a large cut keeps the count of worsenings, and only excuses the next error" {
   var watch = Watch.new(1.0)
-  watch.observe(2.0, noise: 0.01, expected: -0.5, harmless: 0.1, stride: 0.5)
+  watch.see(2.0, expected: -0.5, stride: 0.5)
   watch.note_large_cut()
   watch.observe_after_large_cut(9.0, noise: 0.01)
-  watch.observe(9.0, noise: 0.01, expected: 0.0, harmless: 0.1, stride: 0.0)
+  watch.see(9.0)
   expect watch.strikes == 1
 
   watch.note_large_cut()
-  watch.observe(10.0, noise: 0.01, expected: 0.0, harmless: 0.1, stride: 0.0)
+  watch.see(10.0)
   expect watch.strikes == 2 and not watch.had_large_cut
 }
