@@ -1,7 +1,10 @@
 // Cancels disturbances that repeat with a shaft's angle. Make a Canceller, pass each sample to
-// `update`, and add the correction that it returns to the machine's drive.
+// `update`, and add the correction that it returns to the machine's drive. This file has the
+// public calls, and canceller/ has their workings.
 
 pub module
+
+part canceller/reports, canceller/terms, canceller/turns
 
 // A panic would stop a control loop, so a release has to prove each index, sum and conversion.
 must only panic explicitly
@@ -170,15 +173,6 @@ pub fn Canceller.restore(take chosen: Settings, text: Str, zero: Zero) -> Cancel
   canceller
 }
 
-internal spec fn Canceller.is_unused(self, chosen: Settings) -> Bool {
-  identical(@settings, chosen)
-    and @counter is none
-    and @speed is none
-    and @has_averaged(0)
-    and @lap.entered is none
-    and @lap.samples == 0
-}
-
 // Takes a sample: the counter's reading, the error, and the time since the sample before. The
 // counter must have moved by less than half its size in that time. Returns the correction for the
 // shaft's angle, which has to be applied, since what's learned depends on it.
@@ -308,17 +302,6 @@ pub fn Canceller.set_limit(edit self, limit: F64) fails InvalidSetting {
   }
 }
 
-// How much of the measurement under way has been made, from 0 to 1.
-fn Canceller.part_measured(self) -> F64 {
-  if not @settling.is_over { return 0.0 }
-
-  (F64(@averages[0].count) + @lap.progress()) / F64(@settings.turns_per_measurement)
-}
-
-internal spec fn Canceller.size_as_measurement_began(self) -> F64 {
-  @small_cuts.size_before_any(@bands[@current])
-}
-
 // The limit that's in force.
 pub fn Canceller.limit(self) -> F64 { @settings.limit }
 
@@ -338,13 +321,6 @@ pub fn Canceller.correction_at(self, angle: F64) -> F64 {
   total.clamp(-@settings.limit, @settings.limit)
 }
 
-spec fn Canceller.correction_for(self, angle: F64) -> F64 {
-  if @is_waiting { return 0.0 }
-
-  sum = sum_of_waves(@bands[@current].harmonics, @settings.harmonics, angle.floor_mod(tau))
-  sum.clamp(-@settings.limit, @settings.limit)
-}
-
 // The shaft's angle at the latest sample, in radians from 0 up to 2 pi.
 pub fn Canceller.angle(self) -> F64 {
   claim identical(result, angle_of(@position(), @settings.counts_per_turn))
@@ -360,13 +336,6 @@ pub fn Canceller.turns(self) -> Int {
   @counter?.turns else 0
 }
 
-// How many counts the shaft is from the start of the turn that it was first read in.
-internal spec fn Canceller.position(self) -> Int { @counter?.position() else 0 }
-
-internal spec fn angle_of(position: Int, counts_per_turn: Counts) -> F64 {
-  tau * F64(position.floor_mod(counts_per_turn)) / F64(counts_per_turn)
-}
-
 // One report for each harmonic, in the order of the settings, for the present speed band.
 pub fn Canceller.reports(self) -> List<Report> { @reports_of(@bands[@current]) }
 
@@ -375,21 +344,6 @@ pub fn Canceller.reports_at(self, speed: F64) -> List<Report> {
   require not speed.is_nan()
 
   @reports_of(@bands[speeds.band_of(@settings.band_edges, speed)])
-}
-
-fn Canceller.reports_of(self, band: Band) -> List<Report> {
-  require band.harmonics.size == @settings.harmonics.size
-
-  List.filled_by(band.harmonics.size, i => {
-    harmonic = band.harmonics[i]
-    Report {
-      harmonic: @settings.harmonics[i],
-      status: status_of(harmonic),
-      remaining: harmonic.latest?.measured.wave,
-      correction: harmonic.correction,
-      response: harmonic.response,
-    }
-  })
 }
 
 // Learns each frozen or unresponsive harmonic again, in every band, starting from no correction.
@@ -417,232 +371,3 @@ pub fn Canceller.thaw(edit self) {
 
 // One line of plain text, which holds what every band has learned, and where the mark is.
 pub fn Canceller.save(self) -> Text { @learned().line() }
-
-internal fn Canceller.learned(self) -> Save {
-  claim result.bands.size == @bands.size and every band, saved in result.bands {
-    identical(saved.speeds, speeds.span_of(@settings.band_edges, band))
-      and saved.harmonics.size == @settings.harmonics.size
-      and every i, harmonic in saved.harmonics {
-        harmonic.order == @settings.harmonics[i]
-          and identical(harmonic.memory, @bands[band].harmonics[i].memory())
-      }
-  }
-
-  Save {
-    mark: @index.place(),
-    awaits_mark: @index is :awaited(_),
-    bands: List.filled_by(@bands.size, band => SavedBand {
-      speeds: speeds.span_of(@settings.band_edges, band),
-      harmonics: List.filled_by(@settings.harmonics.size, i => SavedHarmonic {
-        order: @settings.harmonics[i],
-        memory: @bands[band].harmonics[i].memory(),
-      }),
-    }),
-  }
-}
-
-fn status_of(harmonic: Harmonic) -> Status {
-  match harmonic.stage {
-    :before_trial | :in_trial(_) | :after_trial(_) => :learning
-    :cancelling => if harmonic.is_limited { :limited } else { :cancelling }
-    :frozen => :frozen
-    :unresponsive => :unresponsive
-  }
-}
-
-spec fn keep_frozen(bands: [Band], before: [Band]) -> Bool {
-  bands.size == before.size and every i, band in bands { band.keeps_frozen(before[i]) }
-}
-
-// Whether the sample since `before` ended a turn that the shaft went right through, with enough
-// samples.
-internal spec fn Canceller.has_completed_turn(self, before: Canceller) -> Bool {
-  before.counter is some(counter)
-    and before.lap.is_completed_by(counter.offset, @position() - before.position())
-}
-
-// The band in use can only learn at the end of a complete turn, and only if it stays in use. A band
-// that's left drops its trials and runs of steps, and one that comes into use is fitted to the
-// limit. Every other band stays exactly as it was.
-spec fn Canceller.changes_only_band_in_use(self, before: Canceller, is_complete: Bool) -> Bool {
-  @bands.size == before.bands.size and every i, band in @bands {
-    if i == @current and @has_entered_band(before) {
-      band.is_fitting_of(before.bands[i].harmonics, @settings.limit)
-    } else if i != before.current {
-      identical(band, before.bands[i])
-    } else if i != @current {
-      band.is_interruption_of(before.bands[i])
-    } else {
-      is_complete or identical(band, before.bands[i])
-    }
-  }
-}
-
-// No band is in use while a restored canceller waits.
-spec fn Canceller.has_entered_band(self, before: Canceller) -> Bool {
-  not @is_waiting and (before.is_waiting or @current != before.current)
-}
-
-// A turn is only averaged if it's complete and the wait was over, and the band in use only learns
-// from the turn that makes up a whole measurement.
-spec fn Canceller.measures_only(self, before: Canceller, is_complete: Bool) -> Bool {
-  is_usable = is_complete and before.settling.is_over
-  if @has_learned_since(before) {
-    is_usable
-      and before.has_averaged(@settings.turns_per_measurement - 1)
-      and @has_averaged(0)
-      and @bands[@current].has_learned_from(before.bands[@current], @settings)
-  } else {
-    @has_averaged(0)
-      or identical(@averages, before.averages)
-      or (is_usable and @has_averaged(before.turns_averaged() + 1))
-  }
-}
-
-// Only a whole turn first shows the speed. The wait ends exactly when the shaft passes angle zero
-// with the speed known and no mark awaited, and nothing is averaged or learned until it has.
-spec fn Canceller.waits_rightly(self, before: Canceller, is_whole: Bool, has_passed: Bool) -> Bool {
-  is_ready = has_passed and @speed is not none and @index is not :awaited(_)
-  (@speed is not none) == (before.speed is not none or is_whole)
-    and @is_waiting == (before.is_waiting and not is_ready)
-    and if before.is_waiting {
-      not @has_learned_since(before) and @turns_averaged() <= before.turns_averaged()
-    }
-}
-
-internal spec fn Canceller.has_learned_since(self, before: Canceller) -> Bool {
-  @current == before.current
-    and not @has_entered_band(before)
-    and not identical(@bands[@current], before.bands[@current])
-}
-
-// Whether the same band is in use, and gives the same correction at every angle.
-internal spec fn Canceller.has_correction_of(self, before: Canceller) -> Bool {
-  @current == before.current
-    and @is_waiting == before.is_waiting
-    and (@is_waiting or @bands[@current].has_corrections_of(before.bands[@current]))
-}
-
-spec fn Canceller.goes_on_from(self, before: Canceller) -> Bool {
-  @has_correction_of(before) and identical(@small_cuts, before.small_cuts)
-}
-
-internal spec fn Canceller.turns_averaged(self) -> Int { @averages[0].count }
-
-spec fn Canceller.has_restarted(self) -> Bool {
-  @has_averaged(0) and @settling.is_fresh(@settings) and @small_cuts.size_before is none
-}
-
-spec fn Canceller.has_averaged(self, turns: Int) -> Bool {
-  every average in @averages { average.count == turns }
-}
-
-fn Canceller.take_sample(edit self, move: Move, error: F64, seconds: F64) {
-  require move.from < @lap.counts_per_turn
-
-  spec is_complete = (old @lap).is_completed_by(move.from, move.step)
-  claim @changes_only_band_in_use(old self, is_complete)
-  claim @measures_only(old self, is_complete)
-  spec to = move.from + move.step
-  spec has_passed = not (0 <= to < (old @settings).counts_per_turn)
-  claim @lap.follows(old @lap, to)
-  claim @waits_rightly(old self, (old @lap).is_crossed_by(to), has_passed)
-  claim @goes_on_from(old self) or @has_restarted()
-  claim if not has_passed {
-    @has_correction_of(old self) and @settling.is_over == (old @settling).is_over
-  }
-
-  claim keep_frozen(@bands, old @bands)
-
-  @spectrum.advance(move, error)
-  @settling.pass_time(seconds)
-  if @lap.advance(move, seconds) is some(turn) { @last_turn = @use_turn(turn) }
-}
-
-fn Canceller.use_turn(edit self, turn: Turn) -> TurnUse {
-  claim @changes_only_band_in_use(old self, turn.flaw is none)
-  claim @measures_only(old self, turn.flaw is none)
-  claim @waits_rightly(old self, turn.speed is not none, true)
-  claim (result is :waiting_for_mark) == (@index is :awaited(_))
-  claim @goes_on_from(old self) or @has_restarted()
-  claim keep_frozen(@bands, old @bands)
-
-  // A turn that can't be measured still shows the speed, and the correction has to follow that.
-  has_switched = turn.speed is some(speed)
-    and @follow_speed(speeds.steadied(@speed else speed, speed, turn.blur))
-
-  if @index is :awaited(_) { return :waiting_for_mark }
-
-  was_waiting = @is_waiting
-  if was_waiting and @speed is not none {
-    @is_waiting = false
-    @enter_band()
-  }
-
-  if turn.flaw is some(flaw) { return :skipped(flaw) }
-  if not @spectrum.is_finite() { return :bad_error }
-
-  // This turn was made with the other band's correction, or with none.
-  if has_switched or was_waiting { return :settling }
-  if not @settling.is_over {
-    @settling.pass_turn()
-    return :settling
-  }
-
-  speed = turn.speed else panic("a turn with no flaw has a speed")
-  @average_turn(speed, turn.blur)
-  if @averages[0].count == @settings.turns_per_measurement {
-    @bands[@current].learn(@averages, @small_cuts, @settings)
-    @restart_measurement(Settling.new(@settings))
-  }
-
-  :measured
-}
-
-fn Canceller.average_turn(edit self, speed: F64, blur: F64) {
-  claim @has_averaged((old self).turns_averaged() + 1)
-  claim identical(self, Canceller { ..old self, averages: @averages })
-
-  for i, edit average in @averages {
-    average.add(@spectrum.wave(i), speed, blur, @spectrum.grain(i))
-  }
-}
-
-// Returns whether the band changed.
-fn Canceller.follow_speed(edit self, speed: F64) -> Bool {
-  claim identical(@speed, speed) and result == (@current != old @current)
-  claim @is_waiting == old @is_waiting
-  claim @changes_only_band_in_use(old self, false) and keep_frozen(@bands, old @bands)
-  claim if result {
-    @has_restarted()
-  } else {
-    identical(self, Canceller { ..old self, speed: @speed })
-  }
-
-  edges = @settings.band_edges
-  next = if @speed is none {
-    speeds.band_of(edges, speed)
-  } else {
-    speeds.next_band(edges, @current, speed)
-  }
-
-  @speed = speed
-  if next == @current { return false }
-
-  @bands[@current].leave()
-  @current = next
-  @enter_band()
-  true
-}
-
-// The limit may have fallen since the band was last in use.
-fn Canceller.enter_band(edit self) {
-  if not @is_waiting { @bands[@current].fit(@settings) }
-  @restart_measurement(Settling.new(@settings))
-}
-
-fn Canceller.restart_measurement(edit self, settling: Settling) {
-  for edit average in @averages { average = Average.new() }
-  @settling = settling
-  @small_cuts.clear()
-}
