@@ -4,7 +4,7 @@
 
 pub module
 
-part canceller/reports, canceller/terms, canceller/turns
+part canceller/measuring, canceller/reports, canceller/terms, canceller/turns
 
 // A panic would stop a control loop, so a release has to prove each index, sum and conversion.
 must only panic explicitly
@@ -81,7 +81,7 @@ pub type Canceller {
   small_cuts: SmallCuts,
   internal readonly bands: List<Band>,
   current: Size = 0,
-  internal readonly index: Mark = :unknown,
+  internal readonly index_mark: Mark = :unknown,
   // A restored canceller gives no correction, and learns nothing, until it knows what to apply.
   internal readonly is_waiting: Bool = false,
   // The mean speed of the latest whole turn, in turns per second. It's negative going backward.
@@ -111,8 +111,8 @@ pub type Canceller {
   claim every method except [set_limit] { identical(@settings, old @settings) }
 
   // No correction is given while the mark is awaited, and only `mark` changes what's known of it.
-  claim if @index is :awaited(_) { @is_waiting }
-  claim every method except [mark] { identical(@index, old @index) }
+  claim if @index_mark is :awaited(_) { @is_waiting }
+  claim every method except [mark] { identical(@index_mark, old @index_mark) }
 
   // Only a sample shows the speed or ends the wait.
   claim every pub method except [update] {
@@ -158,7 +158,7 @@ pub fn Canceller.restore(take chosen: Settings, text: Str, zero: Zero) -> Cancel
   claim never panics
   claim if not (old chosen).is_valid() { fails InvalidSetting }
   claim if succeeds { result.is_unused(old chosen) and result.is_waiting }
-  claim if succeeds and zero is :marked { result.index is :awaited(_) }
+  claim if succeeds and zero is :marked { result.index_mark is :awaited(_) }
 
   var canceller = Canceller.new(chosen)
   saved = Save.read(text)
@@ -168,7 +168,7 @@ pub fn Canceller.restore(take chosen: Settings, text: Str, zero: Zero) -> Cancel
     band = Band.restore(harmonics, canceller.settings)
   }
 
-  canceller.index = saved.mark_for(zero)
+  canceller.index_mark = saved.mark_for(zero)
   canceller.is_waiting = true
   canceller
 }
@@ -228,15 +228,15 @@ pub fn Canceller.update(edit self, count: Int, error: F64, seconds: F64) -> F64 
 // counter's size from the latest sample. Only the first mark counts.
 pub fn Canceller.mark(edit self, count: Int) fails NoSample {
   claim fails == (@counter is none)
-  claim if fails or old @index is :given(_) { identical(self, old self) }
-  claim if @counter is some(counter) and old @index is not :given(_) {
+  claim if fails or old @index_mark is :given(_) { identical(self, old self) }
+  claim if @counter is some(counter) and old @index_mark is not :given(_) {
     offset = (counter.offset + counter.short_way_to(count)).floor_mod(counter.counts_per_turn)
-    @index is :given(place) and identical(place, F64(offset) / F64(counter.counts_per_turn))
+    @index_mark is :given(place) and identical(place, F64(offset) / F64(counter.counts_per_turn))
   }
 
   // All that it changes besides is the timings that were waiting for it.
-  claim identical(self, Canceller { ..old self, index: @index, bands: @bands })
-  claim if old @index is :awaited(saved) and @index is :given(place) {
+  claim identical(self, Canceller { ..old self, index_mark: @index_mark, bands: @bands })
+  claim if old @index_mark is :awaited(saved) and @index_mark is :given(place) {
     every i, band in @bands {
       band.is_retiming_of((old @bands)[i], place - saved, @settings.harmonics)
     }
@@ -247,14 +247,14 @@ pub fn Canceller.mark(edit self, count: Int) fails NoSample {
   claim never allocates
 
   counter = @counter else fail NoSample {}
-  if @index is :given(_) { return }
+  if @index_mark is :given(_) { return }
 
   place = F64(counter.offset_of(count)) / F64(counter.counts_per_turn)
-  if @index is :awaited(saved) {
+  if @index_mark is :awaited(saved) {
     for edit band in @bands { band.retime(place - saved, @settings.harmonics) }
   }
 
-  @index = :given(place)
+  @index_mark = :given(place)
 }
 
 // Sets the limit for every speed. The band in use is cut at once if it doesn't fit, and any other
@@ -291,15 +291,7 @@ pub fn Canceller.set_limit(edit self, limit: F64) fails InvalidSetting {
 
   @settings.check_limit(limit)
   @settings.limit = limit
-  if @is_waiting or not @bands[@current].exceeds(limit) { return }
-
-  if @small_cuts.has_room_for(@bands[@current], limit) {
-    @small_cuts.record(@bands[@current], @part_measured())
-    @bands[@current].make_small_cut(@settings)
-  } else {
-    @restart_measurement(Settling.mid_turn(@settings))
-    @bands[@current].make_large_cut(@settings)
-  }
+  if not @is_waiting and @bands[@current].exceeds(limit) { @cut_band_in_use() }
 }
 
 // The limit that's in force.

@@ -276,7 +276,7 @@ pub fn waits_for_speed_and_mark(
     invariant if canceller.lap.entered == :forward { came_from < canceller.turns() }
     invariant if canceller.lap.entered == :backward { came_from > canceller.turns() }
     invariant has_gone_through or (canceller.is_waiting and canceller.speed is none)
-    invariant is_placed or canceller.index is :awaited(_)
+    invariant is_placed or canceller.index_mark is :awaited(_)
 
     here = canceller.turns()
     var drive = 0.0

@@ -37,8 +37,8 @@ internal fn Canceller.learned(self) -> Save {
   }
 
   Save {
-    mark: @index.place(),
-    awaits_mark: @index is :awaited(_),
+    mark: @index_mark.place(),
+    awaits_mark: @index_mark is :awaited(_),
     bands: List.filled_by(@bands.size, band => SavedBand {
       speeds: speeds.span_of(@settings.band_edges, band),
       harmonics: List.filled_by(@settings.harmonics.size, i => SavedHarmonic {

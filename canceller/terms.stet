@@ -77,7 +77,7 @@ spec fn Canceller.measures_only(self, before: Canceller, is_complete: Bool) -> B
 // Only a whole turn first shows the speed. The wait ends exactly when the shaft passes angle zero
 // with the speed known and no mark awaited, and nothing is averaged or learned until it has.
 spec fn Canceller.waits_rightly(self, before: Canceller, is_whole: Bool, has_passed: Bool) -> Bool {
-  is_ready = has_passed and @speed is not none and @index is not :awaited(_)
+  is_ready = has_passed and @speed is not none and @index_mark is not :awaited(_)
   (@speed is not none) == (before.speed is not none or is_whole)
     and @is_waiting == (before.is_waiting and not is_ready)
     and if before.is_waiting {

@@ -1,4 +1,4 @@
-// What the canceller does with each sample, and with each turn that ends.
+// Takes each sample, and decides at the end of a turn which band is in use and whether to measure.
 
 part of onceperturn
 
@@ -28,49 +28,28 @@ fn Canceller.use_turn(edit self, turn: Turn) -> TurnUse {
   claim @changes_only_band_in_use(old self, turn.flaw is none)
   claim @measures_only(old self, turn.flaw is none)
   claim @waits_rightly(old self, turn.speed is not none, true)
-  claim (result is :waiting_for_mark) == (@index is :awaited(_))
+  claim (result is :waiting_for_mark) == (@index_mark is :awaited(_))
   claim @goes_on_from(old self) or @has_restarted()
   claim keep_frozen(@bands, old @bands)
 
   // A turn that can't be measured still shows the speed, and the correction has to follow that.
+  was_band_in_use = @choose_band(turn)
+
+  if @index_mark is :awaited(_) { return :waiting_for_mark }
+  if turn.flaw is some(flaw) { return :skipped(flaw) }
+  if not @spectrum.is_finite() { return :bad_error }
+  if was_band_in_use { @measure_turn(turn) } else { :settling }
+}
+
+// Returns whether the turn was made with the chosen band's correction, and not another's or none.
+fn Canceller.choose_band(edit self, turn: Turn) -> Bool {
   has_switched = turn.speed is some(speed)
     and @follow_speed(speeds.steadied(@speed else speed, speed, turn.blur))
 
-  if @index is :awaited(_) { return :waiting_for_mark }
+  if not @is_waiting { return not has_switched }
 
-  was_waiting = @is_waiting
-  if was_waiting and @speed is not none {
-    @is_waiting = false
-    @enter_band()
-  }
-
-  if turn.flaw is some(flaw) { return :skipped(flaw) }
-  if not @spectrum.is_finite() { return :bad_error }
-
-  // This turn was made with the other band's correction, or with none.
-  if has_switched or was_waiting { return :settling }
-  if not @settling.is_over {
-    @settling.pass_turn()
-    return :settling
-  }
-
-  speed = turn.speed else panic("a turn with no flaw has a speed")
-  @average_turn(speed, turn.blur)
-  if @averages[0].count == @settings.turns_per_measurement {
-    @bands[@current].learn(@averages, @small_cuts, @settings)
-    @restart_measurement(Settling.new(@settings))
-  }
-
-  :measured
-}
-
-fn Canceller.average_turn(edit self, speed: F64, blur: F64) {
-  claim @has_averaged((old self).turns_averaged() + 1)
-  claim identical(self, Canceller { ..old self, averages: @averages })
-
-  for i, edit average in @averages {
-    average.add(@spectrum.wave(i), speed, blur, @spectrum.grain(i))
-  }
+  if @speed is not none and @index_mark is not :awaited(_) { @end_wait() }
+  false
 }
 
 // Returns whether the band changed.
@@ -96,25 +75,23 @@ fn Canceller.follow_speed(edit self, speed: F64) -> Bool {
 
   @bands[@current].leave()
   @current = next
-  @enter_band()
+  @restart_measurement(Settling.new(@settings))
+  if not @is_waiting { @fit_band_in_use() }
   true
 }
 
-// The limit may have fallen since the band was last in use.
-fn Canceller.enter_band(edit self) {
-  if not @is_waiting { @bands[@current].fit(@settings) }
+// Brings a restored canceller's first band into use.
+fn Canceller.end_wait(edit self) {
+  proved require @index_mark is not :awaited(_)
+
+  @is_waiting = false
   @restart_measurement(Settling.new(@settings))
+  @fit_band_in_use()
 }
 
-fn Canceller.restart_measurement(edit self, settling: Settling) {
-  for edit average in @averages { average = Average.new() }
-  @settling = settling
-  @small_cuts.clear()
-}
+// The limit may have fallen since the band was last in use.
+fn Canceller.fit_band_in_use(edit self) {
+  proved require not @is_waiting
 
-// How much of the measurement under way has been made, from 0 to 1.
-fn Canceller.part_measured(self) -> F64 {
-  if not @settling.is_over { return 0.0 }
-
-  (F64(@averages[0].count) + @lap.progress()) / F64(@settings.turns_per_measurement)
+  @bands[@current].fit(@settings)
 }
