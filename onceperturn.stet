@@ -11,7 +11,7 @@ must only panic explicitly
 
 import math { tau }
 import ./core/average { Average }
-import ./core/band { Band, SmallCuts, exceed, sum_of_waves }
+import ./core/band { Band, SmallCuts, are_over_limit, sum_of_waves }
 import ./core/counter { Counter, Counts, Move }
 import ./core/harmonic { Harmonic }
 import ./core/lap { Lap, Turn }
@@ -35,7 +35,7 @@ pub type TurnUse =
   | measured
   | settling  // The machine was still settling after a change of correction or of band.
   | skipped(Flaw)
-  | bad_error         // One of its errors was NaN, infinite or too large to square.
+  | bad_error         // An error was NaN or infinite, or a harmonic was too large to square.
   | waiting_for_mark  // A restored canceller can't place its corrections until `mark` is called.
 
 // The time since the last sample was negative or not finite.
@@ -127,7 +127,7 @@ pub type Canceller {
   claim every pub method except [set_limit] { @goes_on_from(old self) or @has_restarted() }
 
   // No limit costs a frozen harmonic its best correction.
-  claim every pub method except [thaw, mark] { keep_frozen(@bands, old @bands) }
+  claim every pub method except [thaw, mark] { are_frozen_kept(@bands, old @bands) }
 
   // Only a sample moves the shaft.
   claim every method except [update] { identical(@counter, old @counter) }
@@ -275,7 +275,7 @@ pub fn Canceller.set_limit(edit self, limit: F64) fails InvalidSetting {
 
   // Only a large cut interrupts the measurement, and then for the rest of this turn. Small ones add
   // up.
-  spec is_cut = not (old @is_waiting) and exceed(in_use, limit)
+  spec is_cut = not (old @is_waiting) and are_over_limit(in_use, limit)
   spec uncut_size = (old self).size_as_measurement_began()
   claim if succeeds and is_cut and not (limit >= 0.95 * uncut_size) {
     @has_restarted() and not @settling.is_over

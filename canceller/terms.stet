@@ -25,7 +25,7 @@ internal spec fn angle_of(position: Int, counts_per_turn: Counts) -> F64 {
   tau * F64(position.floor_mod(counts_per_turn)) / F64(counts_per_turn)
 }
 
-spec fn keep_frozen(bands: [Band], before: [Band]) -> Bool {
+spec fn are_frozen_kept(bands: [Band], before: [Band]) -> Bool {
   bands.size == before.size and every i, band in bands { band.keeps_frozen(before[i]) }
 }
 

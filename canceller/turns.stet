@@ -17,7 +17,7 @@ fn Canceller.take_sample(edit self, move: Move, error: F64, seconds: F64) {
     @has_correction_of(old self) and @settling.is_over == (old @settling).is_over
   }
 
-  claim keep_frozen(@bands, old @bands)
+  claim are_frozen_kept(@bands, old @bands)
 
   @spectrum.advance(move, error)
   @settling.pass_time(seconds)
@@ -30,7 +30,7 @@ fn Canceller.use_turn(edit self, turn: Turn) -> TurnUse {
   claim @waits_rightly(old self, turn.speed is not none, true)
   claim (result is :waiting_for_mark) == (@index_mark is :awaited(_))
   claim @goes_on_from(old self) or @has_restarted()
-  claim keep_frozen(@bands, old @bands)
+  claim are_frozen_kept(@bands, old @bands)
 
   // A turn that can't be measured still shows the speed, and the correction has to follow that.
   was_band_in_use = @choose_band(turn)
@@ -56,7 +56,7 @@ fn Canceller.choose_band(edit self, turn: Turn) -> Bool {
 fn Canceller.follow_speed(edit self, speed: F64) -> Bool {
   claim identical(@speed, speed) and result == (@current != old @current)
   claim @is_waiting == old @is_waiting
-  claim @changes_only_band_in_use(old self, false) and keep_frozen(@bands, old @bands)
+  claim @changes_only_band_in_use(old self, false) and are_frozen_kept(@bands, old @bands)
   claim if result {
     @has_restarted()
   } else {

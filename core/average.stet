@@ -45,7 +45,7 @@ pub type Average {
 
 pub fn Average.new() -> Average { Average {} }
 
-pub fn Average.add(edit self, wave: Phasor, speed: F64, blur: F64 = 0.0, grain: F64 = 0.0) {
+pub fn Average.add(edit self, wave: Phasor, speed: F64, blur: F64, grain: F64) {
   if @count > 0 {
     @wobble = max(@wobble, speed_change(@last_speed, speed) - 2.0 * blur)
   }

@@ -8,11 +8,11 @@ import ./harmonic { Harmonic, is_interrupted, is_retimed, keeps_learning, only_m
 import ./outcome { Outcome }
 import ./phasor { Phasor, zero }
 import ./room {
-  cancelling_sizes, each_fits, fit_limit, fit_lower_limit, trial_sizes, frozen_gain, frozen_gains,
-  serve_frozen, frozen_sizes, room_after, size_if,
+  cancelling_sizes, each_fits, are_within_limit_after_step, are_within_limit_after_cut, trial_sizes,
+  frozen_gain, frozen_gains, are_frozen_served, frozen_sizes, room_after, size_if,
 }
-import ./settings { Settings, rounding }
-import ./sharing { Bid, share }
+import ./settings { Settings }
+import ./sharing { Bid, limit_tolerance, share }
 
 pub type Band {
   pub readonly harmonics: List<Harmonic>,
@@ -53,8 +53,8 @@ pub spec fn Band.is_retiming_of(self, before: Band, shift: F64, orders: [Int]) -
 pub spec fn Band.has_learned_from(self, before: Band, settings: Settings) -> Bool {
   room = room_after(settings.limit, frozen_sizes(before.harmonics))
   @has_observed(before, settings)
-    and serve_frozen(before.harmonics, @harmonics, room, settings.limit)
-    and fit_limit(before.harmonics, @harmonics, settings.limit)
+    and are_frozen_served(before.harmonics, @harmonics, room, settings.limit)
+    and are_within_limit_after_step(before.harmonics, @harmonics, settings.limit)
 }
 
 spec fn Band.has_observed(self, before: Band, settings: Settings) -> Bool {
@@ -156,7 +156,7 @@ fn Band.observe(
   proved require small_cuts.earlier_corrections.size == @harmonics.size
   claim @keeps_frozen(old self)
   claim @has_observed(old self, settings)
-    and serve_frozen(old @harmonics, @harmonics, room, settings.limit)
+    and are_frozen_served(old @harmonics, @harmonics, room, settings.limit)
   claim identical(result, room_after(room, frozen_gains(old @harmonics, @harmonics)))
 
   var left = room

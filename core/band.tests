@@ -16,7 +16,10 @@ fn Band.see_with<n>(edit self, settings: Settings, rows: [[F64; n]]) {
   for errors in rows {
     averages = errors.map(re => {
       var average = Average.new()
-      for _ in 0..2 { average.add(Phasor { re, im: 0.0 }, speed: 1.0) }
+      for _ in 0..2 {
+        average.add(Phasor { re, im: 0.0 }, speed: 1.0, blur: 0.0, grain: 0.0)
+      }
+
       average
     })
 

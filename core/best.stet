@@ -51,7 +51,7 @@ fn Harmonic.freeze(edit self, best: Outcome, room: F64) {
 
 // A frozen correction that was cut takes back what room there is, beyond what rounding leaves.
 fn Harmonic.grow_back(edit self, best: Outcome, room: F64, limit: F64) {
-  if @stage is :frozen and room > rounding * limit {
+  if @stage is :frozen and room > limit_tolerance * limit {
     @correction = best.correction.capped(@correction.size() + room)
   }
 }

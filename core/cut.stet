@@ -68,8 +68,8 @@ fn SmallCuts.mean_correction(self, index: Size, harmonic: Harmonic) -> Phasor {
 // Corrections that were too large for the limit now fit it, and any others are as they were.
 pub spec fn Band.is_fitting_of(self, before: [Harmonic], limit: F64) -> Bool {
   @harmonics.size == before.size
-    and if exceed(before, limit) {
-      fit_lower_limit(@harmonics, limit) and @keeps_learning_of(before)
+    and if are_over_limit(before, limit) {
+      are_within_limit_after_cut(@harmonics, limit) and @keeps_learning_of(before)
     } else {
       identical(@harmonics, before)
     }
@@ -80,14 +80,14 @@ spec fn Band.keeps_learning_of(self, before: [Harmonic]) -> Bool {
     and every i, harmonic in @harmonics { keeps_learning(before[i], harmonic) }
 }
 
-pub spec fn exceed(harmonics: [Harmonic], limit: F64) -> Bool {
+pub spec fn are_over_limit(harmonics: [Harmonic], limit: F64) -> Bool {
   total_size(harmonics) > limit * (1.0 + 1e-12)
 }
 
 pub fn Band.exceeds(self, limit: F64) -> Bool {
-  claim result == exceed(@harmonics, limit)
+  claim result == are_over_limit(@harmonics, limit)
 
-  total_size(@harmonics) > limit * (1.0 + rounding)
+  total_size(@harmonics) > limit * (1.0 + limit_tolerance)
 }
 
 fn total_size(harmonics: [Harmonic]) -> F64 {
@@ -104,7 +104,8 @@ pub fn Band.fit(edit self, settings: Settings) {
 
 pub fn Band.make_large_cut(edit self, settings: Settings) {
   proved require settings.limit > 0.0
-  claim @keeps_learning_of(old @harmonics) and fit_lower_limit(@harmonics, settings.limit)
+  claim @keeps_learning_of(old @harmonics)
+    and are_within_limit_after_cut(@harmonics, settings.limit)
 
   has_given_way = @shrink_to(settings.limit, settings.trial)
   if has_given_way {
@@ -114,7 +115,8 @@ pub fn Band.make_large_cut(edit self, settings: Settings) {
 
 pub fn Band.make_small_cut(edit self, settings: Settings) {
   proved require settings.limit > 0.0
-  claim @keeps_learning_of(old @harmonics) and fit_lower_limit(@harmonics, settings.limit)
+  claim @keeps_learning_of(old @harmonics)
+    and are_within_limit_after_cut(@harmonics, settings.limit)
 
   _ = @shrink_to(settings.limit, settings.trial)
   for edit harmonic in @harmonics { harmonic.note_small_cut() }
@@ -124,7 +126,7 @@ pub fn Band.make_small_cut(edit self, settings: Settings) {
 // scaled down together, and this returns whether they had to be.
 fn Band.shrink_to(edit self, limit: F64, trial: F64) -> Bool {
   proved require limit > 0.0
-  claim @keeps_learning_of(old @harmonics) and fit_lower_limit(@harmonics, limit)
+  claim @keeps_learning_of(old @harmonics) and are_within_limit_after_cut(@harmonics, limit)
 
   var room = @cut_frozen(limit)
   spec served = self

@@ -6,8 +6,8 @@ import json { Json }
 import ./average { Measurement }
 import ./outcome { Outcome }
 import ./phasor { Phasor, zero }
-import ./settings { Settings, rounding }
-import ./sharing { Bid }
+import ./settings { Settings }
+import ./sharing { Bid, limit_tolerance }
 import ./stall { Runs }
 import ./trial { Trial }
 import ./watch { Watch }
@@ -102,7 +102,7 @@ pub spec fn Harmonic.has_observed(self, before: Harmonic, settings: Settings) ->
       }
     })
     and (if @stage is :cancelling and @response is some(response) {
-      @runs.follow(before.runs, latest, response, settings.trial)
+      @runs.follows(before.runs, latest, response, settings.trial)
     })
     and if before.best is some(earlier) and not before.is_better(latest, earlier, settings.trial) {
       identical(best, earlier)
@@ -183,7 +183,7 @@ fn Harmonic.stalls_at(self, now: Outcome, settings: Settings) -> Bool {
   has_shrunk = @latest is some(latest) and now.correction.size() < latest.correction.size()
   (@had_small_cut or not has_shrunk)
     and @response is some(response)
-    and @runs.stall_at(now, response, settings)
+    and @runs.has_stall_at(now, response, settings)
 }
 
 pub fn Harmonic.inject_trial(edit self, size: F64, room: F64) {

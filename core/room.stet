@@ -32,7 +32,12 @@ pub spec fn frozen_gain(before: Harmonic, after: Harmonic) -> F64? {
 
 // Each frozen harmonic gets its best correction. That's only cut if it doesn't fit what's left of
 // the room by those ahead of it.
-pub spec fn serve_frozen(before: [Harmonic], after: [Harmonic], room: F64, limit: F64) -> Bool {
+pub spec fn are_frozen_served(
+  before: [Harmonic],
+  after: [Harmonic],
+  room: F64,
+  limit: F64,
+) -> Bool {
   gains = frozen_gains(before, after)
   after.size == before.size and every i, harmonic in after {
     if harmonic.stage is :frozen {
@@ -57,7 +62,7 @@ pub spec fn each_fits(room: F64, sizes: [F64?]) -> Bool {
 }
 
 // Trials come after what frozen harmonics held and have gained, and then those that are cancelling.
-pub spec fn fit_limit(before: [Harmonic], after: [Harmonic], limit: F64) -> Bool {
+pub spec fn are_within_limit_after_step(before: [Harmonic], after: [Harmonic], limit: F64) -> Bool {
   for_frozen = room_after(limit, frozen_sizes(before))
   for_trials = room_after(for_frozen, frozen_gains(before, after))
   for_cancelling = room_after(for_trials, trial_sizes(after))
@@ -65,7 +70,7 @@ pub spec fn fit_limit(before: [Harmonic], after: [Harmonic], limit: F64) -> Bool
 }
 
 // Frozen harmonics come first, then trials, and then those that are cancelling.
-pub spec fn fit_lower_limit(harmonics: [Harmonic], limit: F64) -> Bool {
+pub spec fn are_within_limit_after_cut(harmonics: [Harmonic], limit: F64) -> Bool {
   for_trials = room_after(limit, frozen_sizes(harmonics))
   for_cancelling = room_after(for_trials, trial_sizes(harmonics))
   each_fits(limit, frozen_sizes(harmonics))

@@ -6,9 +6,6 @@ import ./speeds { is_rising }
 // This leaves floats room to add corrections up without overflowing.
 const max_limit = 1e150
 
-// Sizes that were fitted to a limit can add up to this part more or less than it, by rounding.
-pub const rounding = 1e-12
-
 pub data Settings {
   // The multiples of the turning rate to cancel, such as [1, 2, 4].
   harmonics: List<Int>,

@@ -1,5 +1,8 @@
 // Shares the limit among harmonics that together want more than it allows.
 
+// Sizes that were fitted to a limit can add up to this part more or less than it, by rounding.
+pub const limit_tolerance = 1e-12
+
 // The size of correction that a harmonic wants, and how much error each unit of it removes.
 pub data Bid { size: F64, response: F64 }
 

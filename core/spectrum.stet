@@ -80,7 +80,8 @@ pub fn Spectrum.grain(self, index: Size) -> F64 {
   @bins[index].grain
 }
 
-// Whether every error in the turn that ended last was a number, and not too large to square.
+// Whether every harmonic of the turn that ended last can be squared. An error that's NaN or
+// infinite rules that out, but one huge sample may not, since it's only a small part of the turn.
 pub fn Spectrum.is_finite(self) -> Bool { @bins.all(bin => bin.wave.dot(bin.wave).is_finite()) }
 
 fn Spectrum.add(edit self, offset: Int, error: F64, weight: F64) {
@@ -104,17 +105,25 @@ fn Spectrum.end_turn(edit self, direction: F64) {
     curvature += bin.wave.size() * F64(bin.order).powi(2)
   }
 
-  last_digit = max(F64.epsilon() * max(-@lowest, @highest), F64.smallest_normal())
-  rounding = 0.5 * last_digit * @terms.sqrt()
+  rounding_error = @rounding_error()
   swing = @highest / 2.0 - @lowest / 2.0
   for edit bin in @bins {
     // A higher harmonic leaks more, by the square of how much higher it is.
     leaked = leak_ratio * bin.leak.size() * max(swing, curvature / F64(bin.order).powi(2))
-    bin = Bin { order: bin.order, wave: bin.wave, grain: rounding + leaked }
+    bin = Bin { order: bin.order, wave: bin.wave, grain: rounding_error + leaked }
   }
 
   @mean = 0.0
   @terms = 0.0
   @lowest = F64.infinity()
   @highest = -F64.infinity()
+}
+
+// About how far rounding has put this turn's sums out. No sum is much larger than the largest
+// error, so adding a term rounds it by up to half of that error's last digit. Those go either way,
+// so they grow as the square root of their number. A tiny error has lost digits, which sets a
+// floor.
+fn Spectrum.rounding_error(self) -> F64 {
+  last_digit = max(F64.epsilon() * max(-@lowest, @highest), F64.smallest_normal())
+  0.5 * last_digit * @terms.sqrt()
 }

@@ -29,7 +29,7 @@ pub fn Runs.new() -> Runs { Runs {} }
 
 // Each run that the outcome doesn't end is one step longer, and any other starts from the outcome.
 // One does start there, unless there's no room for it.
-pub spec fn Runs.follow(self, before: Runs, now: Outcome, response: Phasor, trial: F64) -> Bool {
+pub spec fn Runs.follows(self, before: Runs, now: Outcome, response: Phasor, trial: F64) -> Bool {
   every i, slot in @open {
     if before.open[i] is some(earlier) and not earlier.is_ended_by(now, response, trial) {
       slot is some(run) and identical(run.start, earlier.start) and run.steps == earlier.steps + 1
@@ -43,7 +43,7 @@ pub spec fn Runs.follow(self, before: Runs, now: Outcome, response: Phasor, tria
 
 // Takes the outcome of a step. It adds to each run that it doesn't end, and starts another.
 pub fn Runs.observe(edit self, now: Outcome, response: Phasor, trial: F64) {
-  claim @follow(old self, now, response, trial)
+  claim @follows(old self, now, response, trial)
 
   var has_started = false
   for edit slot in @open {
@@ -65,7 +65,7 @@ pub fn Runs.end_above(edit self, size_left: F64) {
 }
 
 // Whether one more step, with this outcome, makes any of the runs a stall.
-pub fn Runs.stall_at(self, now: Outcome, response: Phasor, settings: Settings) -> Bool {
+pub fn Runs.has_stall_at(self, now: Outcome, response: Phasor, settings: Settings) -> Bool {
   @open.any(slot => slot is some(run) and run.stalls_at(now, response, settings))
 }
 

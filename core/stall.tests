@@ -30,7 +30,7 @@ fn stalls(outcomes: [Outcome], patience: Int = 1) -> Bool {
   last = outcomes.last() else panic("there's an outcome")
   var runs = Runs.new()
   for outcome in outcomes[..outcomes.size - 1] { runs.observe(outcome, response, usual.trial) }
-  runs.stall_at(last, response, Settings { ..usual, patience })
+  runs.has_stall_at(last, response, Settings { ..usual, patience })
 }
 
 test "a stall takes `patience` steps, however large they are" {
