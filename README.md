@@ -1,9 +1,11 @@
 # onceperturn
 
-A Stet package that cancels errors that repeat with a shaft's angle, as on a roller, a turntable or a pump. You pass in the angle and the measured error, and choose the harmonics (multiples of the turning rate) to cancel. It needs no model of your machine: in each speed band it measures each harmonic over whole turns, learns the response from a small trial correction, and steps toward cancellation.
+Rollers, turntables and pumps make errors that repeat with every turn of a shaft. This Stet package cancels them. You give it the shaft's angle and the measured error, and it returns a correction to add to your drive.
 
-## Using it
-Add it with `stet add PATH/TO/THIS/FOLDER local/onceperturn`. It needs no trust and no permissions.
+You choose which harmonics to cancel, where harmonic 2 repeats twice in each turn. The package needs no model of your machine. It measures each harmonic over whole turns, makes a small trial correction to learn how the machine responds, and then steps toward cancellation. It learns each range of speeds, or *band*, separately.
+
+## Cancelling an error
+Add the package to your project with `stet add PATH/TO/THIS/FOLDER local/onceperturn`. It needs no trust and no permissions. Then save this as main.stet, and run it with `stet run main.stet`.
 
 ```stet
 import local/onceperturn { Canceller, Settings }
@@ -37,48 +39,47 @@ fn main() {
 }
 ```
 
-This prints `1x: cancelling, 0.000 left`, and the same for `2x`. [demo/main.stet](demo/main.stet) runs a noisy roller through a change of speed and a fault.
+This prints `1x: cancelling, 0.000 left`, and the same for `2x`. With the defaults, a band learns in 15 turns, and then halves the error every 5. For a longer example, [demo/main.stet](demo/main.stet) runs a noisy roller through a change of speed and a fault.
+
+Call `update` for each sample, with the counter's reading, the error and the seconds since the last sample. Always apply the correction that it returns, since what's learned depends on it. `band_edges` are the speeds at which one band ends and the next begins.
+
+Make `trial` harmless, but large enough to show. A tenth of the correction that you expect is a good start. The correction never goes beyond `limit`. The counter can be signed or unsigned, and can wrap at any angle. If your angle is in radians, scale it to 65,536 counts a turn, and use that for `counter_size` too.
+
+Each report gives a harmonic's `remaining` error, its `correction` and the machine's `response`. An error or a correction is a `Phasor`, which for harmonic k stands for `size() * cos(k * angle + phase())`. The report also gives a status:
+
+| Status | What it means |
+|-|-|
+| `learning` | Its response isn't known yet. |
+| `cancelling` | It's stepping toward cancellation. |
+| `limited` | The limit has no room for all the correction that it needs. |
+| `frozen` | Its error kept worsening, or its steps made no difference, which is called a *stall*. It's held at its best earlier correction. |
+| `unresponsive` | Its trials didn't show above the noise, as when the sensor is stuck or the drive is off. |
+
+These are the other calls that you may need:
 
 | Call | What it does |
 |-|-|
-| `Canceller.new(settings)` | Fails with `InvalidSetting` if one is out of range. Its `name` says which, and its `problem` says why. |
-| `update(count, error, seconds)` | Takes a sample and the time since the last, and returns the correction to apply. Fails with `InvalidTime` if that time is negative or not finite. |
-| `correction_at(angle)` | The correction for any finite angle, in radians. |
-| `reports()`, `reports_at(speed)` | Each harmonic's `status`, `remaining` error, `correction` and `response`, in the present band or another. |
-| `thaw()` | Learns every frozen or unresponsive harmonic again. |
-| `set_limit(limit)`, `limit()` | Sets a new limit, as [below](#changing-the-limit), and reads the one in force. Fails with `InvalidSetting` if the settings would refuse it, and then changes nothing. |
-| `mark(count)` | Takes the reading that was latched at the index mark. Only the first counts. Fails with `NoSample` before any sample. |
-| `save()` | One line of plain text, with what every band has learned and where the mark is. It allocates memory, so call it outside a tight loop. |
-| `Canceller.restore(settings, text, zero)` | Carries on from a save, as [below](#across-a-power-up). Fails with `InvalidSetting` or `InvalidSave`. |
-| `angle()`, `turns()`, `speed` | Where the shaft is, and how fast it's turning. |
-| `last_turn` | Whether the latest turn was measured, and if not, why. Look here if nothing is being learned. It's `waiting_for_mark` if a restored canceller needs the mark. |
+| `correction_at(angle)` | Gives the correction for any angle, in radians. |
+| `reports_at(speed)` | Gives the reports for another band. |
+| `thaw()` | Learns each frozen or unresponsive harmonic again. Call it once a fault is mended. |
+| `angle()`, `turns()`, `speed` | Say where the shaft is, and how fast it's turning. |
+| `last_turn` | Says whether the latest turn was measured, and if not, why. Look here if nothing is being learned. |
 
-A status is `learning`, `cancelling`, `limited`, `frozen` or `unresponsive`. An error or a correction is a `Phasor`, which for harmonic k stands for `size() * cos(k * angle + phase())`.
+The other settings have defaults. If any setting is out of range, `Canceller.new` fails with an `InvalidSetting`, whose `name` and `problem` say which and why.
 
-- **Read the counter before it moves by half its size.** A sample that's refused doesn't count, so pass it again with a time of 0. The counter can be signed or unsigned, and can wrap at any angle. If your angle is in radians, scale it to counts, say 65,536 to a turn, and use that for `counter_size` too.
-- **Make the trial harmless, but large enough to show.** A tenth of the correction that you expect is a good start. A stuck sensor or a drive that's off leaves a harmonic `unresponsive`, so `thaw` once it's mended. But a change in the error that comes and goes with the trial looks just like a response, and chance occasionally makes one. With the drive off, noise did in 3 of 2,000 runs, and an encoder's whole counts in 12 of 2,000 that had no noise.
-- **Set the bands** so that the machine's response shifts by no more than about 45° across one. Use narrow ones near a resonance. With the defaults, a band learns in 15 turns, and then halves the error every 5.
-
-A harmonic goes back to its best earlier correction and is `frozen` if it keeps worsening, or if it stalls: its steps make no difference, as when the drive is off. The best correction is the one that left the least error, until a different one leaves less than the trial's effect, which shows that the machine has changed. Both rules have limits:
-- **A drive that's off while the speed changes can go unnoticed.** So can one that leaves no more error than the trial's effect, or a third of the correction's, as with a disturbance of 0.15 and a trial of 0.2, or a gain that had first fallen to 0.3. The correction then climbs to the limit, and is all applied when the drive comes back. Under the trial's effect, the best correction climbs with it.
-- **A machine that responds can look stalled,** if it has lost about nine tenths of its gain, or if a disturbance grows steadily from near nothing, or passes through it, and leaves more than the trial's effect. With the default `step`, a trial of 0.2 and a gain of 1, that takes 0.021 a turn.
-- **A best correction can still go out of date** if the error never gets under the trial's effect, as under a tight limit.
-
-The other settings have defaults:
-
-| Setting | Default | Meaning |
+| Setting | Default | What it sets |
 |-|-|-|
 | `step` | 0.5 | The part of the remaining error that each step tries to remove. |
-| `turns_per_measurement` | 4 | Turns that are averaged. Raise it for a noisy sensor. |
+| `turns_per_measurement` | 4 | How many turns are averaged. Raise it for a noisy sensor. |
 | `settle_turns`, `settle_seconds` | 1, 0 | The wait after each change. Make it longer than the machine rings. |
-| `samples_per_cycle` | 8 | A turn needs this many samples for each cycle of the highest harmonic. At least 4. |
-| `patience` | 3 | Times that a harmonic may worsen before it's frozen, and the fewest steps that make a stall. |
-| `trial_attempts` | 3 | Trials lost in the noise before a harmonic is called unresponsive. |
+| `samples_per_cycle` | 8 | How many samples a turn needs for each cycle of the highest harmonic. It's at least 4. |
+| `patience` | 3 | How often a harmonic may worsen before it's frozen, and the fewest steps that make a stall. |
+| `trial_attempts` | 3 | How many trials may be lost in the noise before a harmonic is unresponsive. |
 
-A sample took about 90 ns with 3 harmonics, and 210 ns with 16. [NOTES.md](NOTES.md) has the finer rules.
+A sample took about 90 ns with 3 harmonics, and about 230 ns with 16. [NOTES.md](NOTES.md) has the finer rules.
 
 ## Changing the limit
-You can set a new limit at any time, and it never allocates memory. It holds at once, at every speed, until you set another.
+You can call `set_limit` at any time, even before every sample. Corrections that don't fit are cut at once, and grow back from the next step when there's room.
 
 ```stet
 import local/onceperturn { Canceller, Settings }
@@ -109,18 +110,10 @@ fn main() {
 }
 ```
 
-This prints `1.25 of 2`, `0.50 of 0.5` and `1.25 of 2`.
+This prints `1.25 of 2`, `0.50 of 0.5` and `1.25 of 2`. A limit that the settings would refuse fails with `InvalidSetting`, and changes nothing.
 
-If the corrections of the band in use don't fit, they're cut at once. Any other band is left as it was, in reports and saves too, and is cut to the limit then in force as it comes into use. No band is in use while a restored canceller waits. Frozen harmonics are served first, in order, and then trials, and the rest are scaled down together. The error that this adds isn't worsening. Where they do fit, no correction changes and no measurement is interrupted, so you can make the call before every sample. Extra room is taken up from the next step, first by frozen corrections that were cut. Those go back to their best, in order, and stay `frozen`. The limit isn't saved, and a restored canceller takes it from its settings.
-
-Under a tight limit, a response that's 45° off leaves up to 1.4 times the least error that the limit allows. A limited harmonic's rising error isn't worsening if it followed the correction as it does on a machine where a step with room would lower it. With the learned gain, that's a response up to 75° off with the default `step`, and 60° with a step of 1.
-
-- **A limit that falls by up to 0.8% a turn is followed,** with the default turns for measuring and settling, however often you set it. In general it may fall by 5% over a measurement, its settling and one more turn. Cuts that add up to more start the measurement again, so while it falls faster, nothing may be learned or frozen. If a large cut comes before every measurement, a runaway that stays at the limit may not be frozen until they stop.
-- **A runaway at the limit is only told from a healthy harmonic by its steps.** Each is judged by itself, so one that's lost in the noise, or that the disturbance moves with, can be judged either way. A harmonic that's already at the limit when the drive reverses or goes off may have no step to take, and then stays `limited` until there's room.
-- **The call only looks at the band in use.** It took about 0.04 µs with 3 harmonics, or 0.3 µs if it had to cut them, and 4 µs with 1,000 that fit.
-
-## Across a power-up
-Save what's been learned, and start from it the next time. Here the encoder's zero moves in between, so the timings are placed by its index mark.
+## Carrying on after a power-up
+`save` returns what every band has learned, as one line of text. It allocates memory, so call it outside a tight loop. In this example the encoder's zero moves before the next run, so the corrections are placed by its index mark.
 
 ```stet
 import local/onceperturn { Canceller, Settings }
@@ -161,91 +154,77 @@ fn main() {
 }
 ```
 
-This prints `0.000 left after 100 turns`, and then `0.000 left after 3 turns`.
+This prints `0.000 left after 100 turns`, and then `0.000 left after 3 turns`. The last argument of `restore` says what has become of the encoder's zero:
 
-| Your zero is | What's restored |
+| Zero | What's restored |
 |-|-|
-| `:kept`, as with an absolute encoder | Everything but unfinished trials and steps toward a stall. |
-| `:marked` | The same, with the timings turned to the same places on the shaft. |
-| `:lost` | Only statuses and responses. Each harmonic starts from no correction, and needs no trial if it has a response. A frozen one has no correction until `thaw`. |
+| `:kept`, as with an absolute encoder | Everything comes back but unfinished trials and steps toward a stall. |
+| `:marked` | The same comes back, turned to the same places on the shaft. |
+| `:lost` | Only statuses and responses come back, so each harmonic starts from no correction. |
 
-A restored canceller gives no correction and learns nothing until a whole turn has shown the speed and, if marked, you've given the mark. The correction then starts as the shaft passes angle zero. You can save while it waits. If it was still waiting for the mark, that text needs the mark even when it's restored as `:kept`.
+A restored canceller gives no correction until a whole turn has shown the speed and, if the zero is marked, you've given the mark. `restore` fails with an `InvalidSave` if the text is `damaged`, has an `unknown_version`, or has `no_mark` when one is needed. You can still restore that last one as `:lost`.
 
-The new settings apply. Harmonics are matched by number, and bands by their direction and both edges. Any others start afresh. Under a lower limit, every band is cut at once. Frozen harmonics are served first, in order, and the rest are scaled down together.
+## Limits, and what to do about them
+The figures here are from one-off runs on simulated machines, and some are from earlier versions, so take them as a guide. They use the default settings unless they say otherwise.
 
-A text is refused whole with an `InvalidSave`: `damaged` if it's cut short or changed, `unknown_version`, or `no_mark` if the zero is marked and the save has none. That last one can still be restored as `:lost`.
+### Sampling and learning
+- **A counter that moves by half its size between samples loses turns.** Read it more often. If `update` refuses a sample with `InvalidTime`, because its time is negative or not finite, pass it again with a time of 0.
+- **Sparse, uneven samples need a larger trial,** because they blur each measurement. With `samples_per_cycle` at 4, and about 10 samples a turn whose spacing varied by half, a trial of a tenth of the disturbance never showed, and one of a quarter did. Raise `trial`, or sample more often.
+- **Chance can pass for a response,** since it's learned from one trial. With the drive off, noise did so in 3 of 2,000 runs, and an encoder's whole counts in 12 of 2,000 that had no noise. Only let it learn with the drive on, and check that each `response` is plausible.
+- **Bands must allow for a change of gain, as well as of timing.** Going from 14 to 6 turns a second gives an inertia 5.4 times the gain, which froze a harmonic with over four times its uncorrected error. Keep the gain within about a factor of 2 across a band, and the timing within 45°. Use narrow bands near a resonance.
+- **A second roller near a harmonic can keep it `learning` for good,** because it spoils every trial. One that was a twentieth as large, at 0.95 of the speed, was enough. Raise `trial` or `turns_per_measurement`.
+- **A harmonic whose trials had no room stays `unresponsive` until `thaw`.** That happens when frozen harmonics hold all of the limit. Thaw it once there's room.
+- **With 2 turns per measurement, a wild sample exactly at angle zero is believed,** and noise can freeze a limited harmonic. Keep the default of 4.
+- **An error that ramps steadily is measured as harmonics.** Take out any trend first. A constant offset does no harm.
 
-Restoring has limits:
-- **A zero that's wrongly called kept can't be detected.** The corrections then fall on the wrong places, and can double the error. The zero is only kept if each place on the shaft has the same `angle()` as before. The first reading sets that, so a counter that survives a restart isn't enough unless its size is a multiple of `counts_per_turn`.
-- **An encoder that slips after the mark can't be detected,** since later marks are ignored. The next save then has its mark in the wrong place.
-- **The checksum catches accidents,** and not a text from another machine or one that was made to pass it.
+### Harmonics that freeze when they shouldn't
+A frozen harmonic stays frozen, so watch for that status, and `thaw` once the machine is steady. A higher `patience` makes most of these cases rarer, but lets a real runaway go further.
+- **A disturbance that fades over 15 to 50 turns can freeze the whole correction, which then shakes the machine.** That happened in 59 of 100 runs. One that keeps growing, jumps, or shifts in timing can freeze it too. Thawing drops the correction at once.
+- **A gain that sags under a tight limit can freeze it,** as may happen with a hot drive. A fall of 5% over 200 turns was enough. Thaw it when you raise the limit again.
+- **An unbalance that speeds up quickly within a band can freeze it.** When the speed rose by up to 4 times in 10 to 300 turns, that happened in 6% to 21% of runs. It never did when the rise was under 2% of `step` each turn, so speed up gently.
+- **A machine that responds can look stalled,** if it has lost about nine tenths of its gain, or if a disturbance grows steadily from nothing or passes through it. With a trial of 0.2 and a gain of 1, growth of 0.021 a turn does that. A larger trial allows faster growth.
+- **A frozen harmonic's best correction can be out of date,** if the error never got under the trial's effect, as under a tight limit. Check its `remaining` error, and thaw it if that's high.
+
+### Faults that go unnoticed
+- **Coasting with the drive off takes the correction to the limit,** since a stall is only seen at a steady speed. All of it is applied when the drive comes back. Save before you turn the drive off, and afterward restore that text as you would after a power-up.
+- **A drive that's off can be missed at a steady speed too,** if the error stays within the trial's effect or a third of the correction's. The remedy is the same.
+- **A runaway is occasionally missed.** After a sudden change of response, 1 in 100,000 stayed unfrozen, and under 0.6% did if the speed changed or the sensor glitched too. One that's already at the limit may have no step to be judged by, and stays `limited`. Choose a limit that your machine can bear, and watch `remaining`.
+
+### The limit
+- **Rounding can refuse a limit that the trials exactly fit,** such as 0.6 for three of 0.2. Leave a little to spare.
+- **While the limit falls by more than 0.8% a turn, nothing may be learned or frozen,** because cuts that add up to over 5% start the measurement again. Lower it in one go, or by under 5% over a measurement, its settling and one more turn.
+- **Under a tight limit, a response that's 45° off leaves up to 1.4 times the least possible error.** Use narrower bands.
+
+### Restoring
+- **A zero that's wrongly called kept can't be detected, and can double the error.** A counter that survives a restart only keeps the zero if its size is a multiple of `counts_per_turn`. If in doubt, use `:marked` or `:lost`.
+- **An encoder that slips after the mark can't be detected,** since only the first mark counts. If it may have slipped, restore the next save as `:lost`.
+- **The checksum only catches accidents.** It doesn't catch a text from another machine or a forged one, so keep each machine's save apart.
 
 ## What's proved
-These hold for any settings, for a new canceller or one restored from any text, and for any order of calls to `update`, `thaw`, `mark` and `set_limit`. [proved.stet](proved.stet) has the laws that span many calls.
+These hold for any settings, for a canceller that's new or restored from any text, and for any order of calls. [proved.stet](proved.stet) has the laws that span many calls.
 
-**The limit**
-- No correction that's returned is beyond the limit in force, at any angle. That's the latest limit that `set_limit` accepted, or else the one in the settings.
-- `update` returns the corrections of the band in use, added up at the shaft's angle and clamped to the limit, or 0 while a restored canceller waits. That the sum is a number is checked on every call.
-- Before that clamp, no step or trial gives a harmonic more of the limit than the others have left. Only harmonics that are frozen, in a trial or cancelling have a correction.
-- `set_limit` changes nothing in a band that isn't in use, or in any band while a restored canceller waits. If the sizes in the band in use add up to no more than the limit, give or take a part in 10^12, its corrections and its measurement go on untouched.
-- If the band in use doesn't fit, or one that comes into use, it's cut until it does. Each harmonic keeps its response, its best correction and its count of worsenings. A frozen one stays frozen, and a trial goes on, though it may be cut to nothing.
-- That proves that no harmonic gets too much, but not that it gets enough. It's only tested that frozen harmonics and trials get their full share first, that a cut is even, keeps each timing and is no deeper than needed, and that the clamp only takes off rounding error.
+- **No correction is beyond the latest limit, at any angle.** No step, trial or cut gives a harmonic more of the limit than the others have left. That each gets its fair share is only tested.
+- **The counter's wrapping never loses or adds a turn,** so long as it moves by less than half its size between samples.
+- **Only whole turns with enough samples are learned from.** A measurement takes `turns_per_measurement` of them, all in one band and with one correction, apart from cuts that add up to 5% or less. The arithmetic on those turns is only tested.
+- **No sample or new limit changes a band that isn't in use.** A band that's left only drops its unfinished trials and its steps toward a stall. The band in use holds `speed`, to within 2%. Measuring that speed is only tested.
+- **A limit that the corrections fit changes none of them, and interrupts nothing.** A cut keeps each harmonic's response, its best correction and its count of worsenings.
+- **A cancelling harmonic freezes exactly when that count reaches `patience` or a stall is found.** It gets as much of its best correction as fits, and no sample or limit unfreezes it or replaces that best. A larger error only becomes the best if it's under the trial's effect.
+- **A clear rise in the error adds to the count** if the error isn't harmless, the speed didn't rise, the limit didn't hold the step back, and the step wasn't expected to raise it. Working out the noise and those excuses is only tested, so it isn't proved that a healthy harmonic never freezes.
+- **A run of steps isn't a stall** if it has fewer than `patience` steps, is too small to cover the error, or has at least a fifth of the effect that it should. Choosing the runs, and finding a real stall, are only tested.
+- **A restored canceller gives no correction, and learns nothing, until it has the speed and any mark that it needs.** With the same settings, and the zero kept or marked, what's saved holds each harmonic's state as the table above says. Writing and reading the text, restoring it to every band, and turning it by the right amount for the mark are only tested.
+- **`Canceller.new` and `set_limit` refuse exactly the settings that are out of range.** `update` refuses exactly the impossible times, and `mark` only fails, with `NoSample`, before the first sample. A refused call changes nothing.
+- **`Canceller.new` and `Canceller.restore` never panic.** In the other calls, no index, sum or conversion goes out of range, apart from counts that would take billions of samples to overflow. `update`, `correction_at`, `mark` and `set_limit` never allocate memory.
 
-**The counter**
-- If it moves by less than half its size between samples that are accepted, `turns()` and `angle()` give the shaft's exact position, through any number of wraps in either direction.
-
-**Whole turns**
-- A turn is only averaged or learned from if the shaft came in at one end and left at the other, and had `samples_per_cycle` samples for each cycle of every harmonic.
-- A change of band or of correction, even by `thaw`, drops the turns so far and starts the wait again. A cut does so exactly when the limit is under 95% of what the sizes added up to before that measurement's first cut. A band only learns after `turns_per_measurement` whole turns with that band in use, and with its present correction, apart from smaller cuts.
-- Those are claims about which turns are counted. That each harmonic's measurement holds just those turns' errors, and is put down to their mean correction, is only tested.
-
-**Bands**
-- A sample leaves every band but the one in use exactly as it was, corrections included. A band that's left only drops its unfinished trials, and the steps that it had counted toward a stall. One that comes into use is only fitted to the limit. `thaw` resets just the frozen and unresponsive harmonics.
-- The band in use holds `speed`, or would if that were 2% different. Measuring the speed is only tested.
-
-**Freezing**
-- Until a harmonic is frozen, its best correction is replaced exactly when a smaller error is measured, or when it's cancelling and measures an error under the trial's effect with a correction that's more than `trial` from the best.
-- It freezes exactly when it's cancelling and either its count of worsenings reaches `patience` or it's found to have stalled. It's then given its best correction, which is cut if it doesn't fit the limit beside other frozen ones. It then stays frozen, with the same best, through any samples and limits. At each step it's given as much of that best as fits what it holds and what other frozen harmonics leave, unless they leave under a part in 10^12 of the limit.
-- A rise of over 3 times the noise plus 2% adds to that count, and a smaller one doesn't raise the level that the next is judged from. That's proved unless the speed rose, the step or a cut was expected to raise the error, a limited or cut step showed that steps would converge, the error is small enough to be harmless, or it's the first measurement since the zero was lost.
-- The rule that keeps the count never adds to it for an error under 3 times the noise, and clears it for a harmless one. That this is applied at every measurement is only tested.
-- It's only tested that the noise, the expected change, what's harmless and what a rise in speed, a cut or a limited step excuses are worked out rightly, and that a wild sample is passed over. So it isn't proved that a healthy harmonic never freezes, and [REVIEWS.md](REVIEWS.md) has cases where one does.
-- A run of steps isn't a stall if it has fewer than `patience` steps, if it should have changed the error by less than the error's size, or if it made at least a fifth of the change that it should. Nor is it one if the error is within the trial's effect, or a third of the earlier correction's. Which runs are followed, and that a harmonic is called stalled just when one of them is a stall, are only tested.
-
-**Saving and restoring**
-- A restored canceller gives no correction, at any angle, until the shaft has gone right through a turn and, if the zero is marked, the mark has been given. It learns nothing meanwhile. The wait ends at the first pass of angle zero when the speed is known and no mark is awaited.
-- With the same settings, and the zero kept or marked, what's saved gives each harmonic of each band its own state back, less only an unfinished trial and its steps toward a stall. A band is fitted to the limit by the same rule as in `set_limit`. Writing the text, reading it again, and that `restore` does all this for every band are only tested.
-- The mark is placed the shorter way around the counter, and only the first counts. If it was awaited, it turns every timing of a harmonic by the same amount, in every band. It changes nothing else. That this amount puts a correction on the same place on the shaft is only tested.
-
-**Calls**
-- `Canceller.new` fails exactly when a setting is out of range, and never panics. `Canceller.restore` refuses the same settings, and never panics on any text. `set_limit` fails exactly when the settings would be out of range with that limit, and then changes nothing. That it gives the same reason is only tested. `mark` fails exactly when there has been no sample. `update` fails exactly when its time is negative or not finite, and then changes nothing.
-- No index, sum or conversion can go out of range, apart from counts that would take billions of samples to overflow. That a text with such a count is refused is only tested.
-- `update`, `correction_at`, `mark` and `set_limit` never allocate memory, even when they fail.
-
-## What's checked at run time
-A call panics if `correction_at` is given an angle that isn't finite, if `reports_at` is given a NaN, or if the turns pass 2^63. A few more checks guard against a bug in the package, such as a correction that's NaN. That no input trips those, even after restoring a forged text, is only tested.
+Some things are checked on every call instead. A call panics if `correction_at` is given an angle that isn't finite, if `reports_at` is given a NaN, or if the turns pass 2^63. A few more checks guard against a bug in the package, such as a correction that's NaN. That no input trips those is only tested.
 
 ## What's only tested
-The proofs rule out harm, and a canceller that never learned would satisfy them. The rest is tested on simulated machines, with no real hardware:
-- That the error dies away at the rate that `step` sets, on generated machines in any units.
-- The accuracy of measurements and responses, the trigonometry behind a `Phasor`, and that reports show what's in use.
-- That a stuck sensor, a drive that's off or a trial with no room teaches no response, and that a faint one is still learned.
-- That gaps, backtracking and bad errors spoil a turn, and that the wait lasts as long as the settings say.
-- That a tight limit is used in full, and shared so as to leave the least error.
-- That a text which is cut short or changed is refused, and that a canceller's own save never is.
-- Matching harmonics and bands to other settings, starting again with the zero lost, and that a lower limit's cut isn't taken for worsening or a stall.
-- That extra room is taken up, and that a limit which goes up and down, or falls smoothly, doesn't hide a runaway or a stall.
-- That the package needs no trust or permissions, by adding it to a new project and running the examples above.
-- Recognizing that a harmonic keeps worsening, and that noise, a wild sample, giving way, a tight limit or a changing speed isn't mistaken for it.
-- Recognizing a stall through noise and wild samples, and that a limit, small steps or a gentle drift isn't mistaken for one.
+The proofs rule out harm, and a canceller that never learned would satisfy them. That it works is tested on simulated machines, and has never been tried on real hardware. The tests check that:
+- The error dies away at the rate that `step` sets, and measurements, responses and reports are accurate.
+- A stuck sensor, a drive that's off or a trial with no room teaches no response, and a faint response is still learned.
+- A gap, backtracking, or an error that's NaN or infinite spoils a turn, and settling lasts as long as the settings say.
+- A tight limit is used in full and shared so as to leave the least error, and extra room is taken up.
+- A runaway or a stall is frozen, and noise, a wild sample, a moving limit or a gentle change isn't mistaken for one.
+- A damaged text is refused, a forged one does no harm, and a canceller's own save is accepted, even with other settings or the zero lost.
+- The examples above print what they say, in a new project that grants the package nothing.
 
-Those last two are judgments, and can go wrong both ways. These figures are from one-off sweeps of random machines. All but the last three rows were taken with the rule for worsening alone, and with a best correction that only a smaller error replaced.
-
-| What happened | How often it was misjudged |
-|-|-|
-| The response changed suddenly | 1 in 100,000 stayed unfrozen, with up to 1.1 times the error that the best correction leaves |
-| The same, while the speed changed or the sensor glitched | Under 0.6% did, with up to 8.5 times that error |
-| The disturbance jumped | Under 0.5% of healthy harmonics froze, nearly all of them under a tight limit |
-| An unbalance sped up within a band, by up to 4 times in 10 to 300 turns | 6% to 21% froze. None did if the speed rose by under 2% of `step` each turn |
-| The drive went off at a steady speed, with noise on each turn of up to about 40% of the error | 1 in 10,000 stayed unfrozen |
-| A harmonic gave way, with its response up to 45° off | None of 10,000 froze |
-| The limit was lowered, at once or smoothly, with the response up to 45° off | None of 40,000 froze |
+To run all the checks, use `stet prove --thorough` and then `stet test --thorough --scripts`.
